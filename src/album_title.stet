@@ -1,0 +1,128 @@
+// Takes an album's title apart into its name, its edition and its disc.
+import unicode
+import ./spelling { Name }
+
+pub type Ordinal = Int where it >= 1
+
+const separators = ascii_set(" -_:,.")
+const disc_words: List<Text> = ["disc", "disk", "cd"]
+const spelled_numbers: List<Text> = ["one", "two", "three", "four", "five", "six"]
+const roman_numbers: List<Text> = ["i", "ii", "iii", "iv", "v", "vi"]
+const unknown_keys: List<Text> = ["unknownalbum", "unknown", "noalbum", "nonalbumtracks"]
+
+// Words that mark an edition. Others in brackets, such as "Live", are part of the album's name.
+const edition_words: List<Text> = [
+  "edition", "version", "deluxe", "remaster", "remastered", "expanded", "anniversary", "reissue",
+  "bonus", "special", "limited", "collectors", "mono", "stereo", "explicit", "clean",
+]
+
+// `key` is the same for labels that mean the same, such as "2009 Remaster" and "Remastered 2009".
+// The ordinary edition has an empty label.
+pub data Edition { label: Text = "", key: Text = "" }
+
+pub fn Edition.read(label: Str) -> Edition {
+  words = spelling.words(label).map(word => edition_word(word) else word)
+  telling = words.filter(word => word is not "edition" | "version" | "the")
+  stems = telling.map(word => if word == "remastered" { "remaster" } else { word })
+  Edition { label, key: Set.of(stems).keys().sorted().join(" ") }
+}
+
+fn edition_word(word: Str) -> Text? {
+  if edition_words.any(known => known == word) { return word }
+
+  // A short word is too often one letter from a real one, as "bones" is from "bonus".
+  name = Name(word)
+  try edition_words.first_where(known => known.size > 5 and Name(known).is_like(name))
+}
+
+pub data AlbumTitle { name: Name, edition: Edition, disc: Ordinal? }
+
+pub fn AlbumTitle.read(tag: Str) -> AlbumTitle {
+  (without_disc, disc) = split_disc(tag)
+  (without_brackets, bracketed) = split_bracketed_editions(without_disc)
+  (text, trailing) = split_trailing_edition(without_brackets)
+  name = Name(text)
+  label = (bracketed + [trailing]).filter(part => not part.is_empty()).join(", ")
+  AlbumTitle {
+    name: if unknown_keys.has(name.key) { Name("") } else { name },
+    edition: Edition.read(label),
+    disc,
+  }
+}
+
+// Removes a mark such as "CD2" or "(Disc 1: The Hits)", and returns the disc that it names.
+pub fn split_disc(text: Str) -> (Text, Ordinal?) {
+  lower = text.lower_ascii()
+  for at in 0..lower.size {
+    if at > 0 and not is_word_break(lower[at - 1]) { continue }
+    if not lower.is_boundary(at) { continue }
+    disc = disc_named_by(lower[at..]) else continue
+
+    // What follows the number, up to the next bracket, is the disc's own subtitle.
+    end = at + (lower[at..].find_in(ascii_set("()[]")) else lower.size - at)
+    (before, after) = (text[..at].trim_end_chars(separators), text[end..])
+    if after.get(0) is some(')' | ']') {
+      if before.bytes.last() is some('(' | '[') {
+        return (joined(before[..before.size - 1], after[1..]), disc)
+      }
+
+      return ("{before}{after}", disc)
+    }
+
+    return (joined(before, after), disc)
+  }
+
+  (text, none)
+}
+
+fn is_word_break(byte: u8) -> Bool { separators.has(byte) or byte is '(' | '[' }
+
+fn joined(before: Str, after: Str) -> Text { "{before.trim()} {after.trim()}".trim() }
+
+fn disc_named_by(text: Str) -> Ordinal? {
+  prefix = try disc_words.first_where(word => text.starts_with(word))
+  rest = text[prefix.size..]
+  number = try spelling.words(rest).first()
+
+  // Longer numbers are years or catalog numbers.
+  if number.size <= 2 and number.to_int() is some(digits) { return Ordinal.of(digits) }
+  if not rest.starts_with(" ") { return none }
+  Ordinal.of(try (spelled_numbers.find(number) else roman_numbers.find(number)) + 1)
+}
+
+// Removes each part in brackets that names an edition, and returns those parts.
+fn split_bracketed_editions(text: Str) -> (Text, List<Text>) {
+  var kept = "", labels = List<Text>(), rest = text
+  while rest.find_in(ascii_set("([")) is some(open) {
+    length = rest[open..].find_in(ascii_set(")]")) else break
+    inside = rest[open + 1..open + length]
+    is_edition = spelling.words(inside).any(word => edition_word(word) is not none)
+    if is_edition and not (kept.is_empty() and open == 0) {
+      kept.add(rest[..open].trim_end())
+      labels.push(inside.trim())
+    } else {
+      kept.add(rest[..=open + length])
+    }
+
+    rest = rest[open + length + 1..]
+  }
+
+  (kept + rest, labels)
+}
+
+// Removes an ending such as "Deluxe Edition" or "- 2009 Remaster". Without a dash, only a word that
+// can't be part of a name will do, so that "Love Deluxe" keeps its name.
+fn split_trailing_edition(text: Str) -> (Text, Text) {
+  if text.cut_last_text(" - ") is (name, some(ending)) {
+    if spelling.words(ending).any(word => edition_word(word) is not none) { return (name, ending) }
+  }
+
+  words = unicode.words(text)
+  if words.last()?.lower_ascii() is not some("edition" | "remaster" | "remastered") {
+    return (text, "")
+  }
+
+  last_of_name =
+    words.find_last_where(word => edition_word(word.lower_ascii()) is none) else return (text, "")
+  (words[..=last_of_name].join(" ").trim_end_chars(separators), words[last_of_name + 1..].join(" "))
+}

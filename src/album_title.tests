@@ -1,0 +1,66 @@
+fn parts(tag: Str) -> (Text, Text, Int?) {
+  title = AlbumTitle.read(tag)
+  (title.name.text, title.edition.label, title.disc)
+}
+
+test "a disc mark is taken out of the title" {
+  mark = each(
+    " CD2",
+    " - cd 02",
+    " (Disc 2)",
+    " [Disk 2 of 3]",
+    ", Disc Two",
+    " (Disc II: Live)",
+    " Disc 2: Live",
+  )
+  expect parts("The Wall{mark}") == ("The Wall", "", 2)
+}
+
+test "an edition is taken out of the title" {
+  expect parts("Tides (Deluxe Edition)") == ("Tides", "Deluxe Edition", none)
+  expect parts("Tides: Deluxe Edition") == ("Tides", "Deluxe Edition", none)
+  expect parts("Tides - 2009 Remaster") == ("Tides", "2009 Remaster", none)
+  expect parts("Tides (Live) [Mono] CD1") == ("Tides (Live)", "Mono", 1)
+  expect parts("Tides (Deluxe, Disc 2)") == ("Tides", "Deluxe", 2)
+  expect parts("Tides Disc 2 (Deluxe)") == ("Tides", "Deluxe", 2)
+}
+
+test "names that only look like marks are left whole" {
+  tag = each(
+    "Love Deluxe",
+    "Disco 2",
+    "ACD 2",
+    "Discipline",
+    "The CD 2009",
+    "(What's the Story) Morning Glory?",
+    "Tides (Live)",
+    "(Mono) Tides",
+    "Special Edition",
+    "Tides (Bare Bones)",
+  )
+  expect parts(tag) == (tag, "", none)
+}
+
+test "labels that mean the same have the same key" {
+  expect Edition.read("2009 Remaster").key == Edition.read("Remastered 2009").key
+  expect Edition.read("Deluxe Edition").key == Edition.read("delux version").key
+  expect Edition.read("2009 Remaster").key != Edition.read("2015 Remaster").key
+  expect Edition.read("Mono").key != Edition.read("Stereo").key
+}
+
+test "a placeholder is no title" { expect parts(each("", "Unknown Album", "[unknown]")).0 == "" }
+
+type Piece = word(Text) | open | close | disc | deluxe | dash
+
+test "any title can be read" (pieces: List<Piece>) {
+  texts = pieces.map(piece => match piece {
+    :word(text) => text
+    :open => "("
+    :close => ")"
+    :disc => " cd 2"
+    :deluxe => " deluxe edition"
+    :dash => " - "
+  })
+
+  _ = AlbumTitle.read(texts.join(""))
+}
