@@ -1,0 +1,117 @@
+// What's known about one music file, from its tags and its name.
+import ./album_title { AlbumTitle, Edition, Ordinal }
+import ./credit { Credit }
+import ./export { Row }
+import ./files
+import ./spelling { Name }
+
+// A place on a release, which only one file may have. A track with no number goes by its title.
+pub data Slot { disc: Ordinal, position: Position }
+pub type Position = numbered(Ordinal) | titled(Text)
+
+pub data Track {
+  path: Text,
+  home: Text,  // The file's folder, which is the same for all the disc folders of a set.
+  format: Text,
+  artist: Credit,
+  album_artist: Credit,
+  album: Name,
+  edition: Edition,
+  title: Name,
+  disc: Ordinal,
+  is_disc_sure: Bool,  // Rippers often call every disc of a set "1" or "1 of 1".
+  number: Ordinal?,
+  track_total: Ordinal?,
+  disc_total: Ordinal?,
+  year: Int?,
+  is_compilation: Bool,
+}
+
+pub fn Track.slot(self) -> Slot {
+  Slot {
+    disc: @disc,
+    position: if @number is some(n) { :numbered(n) } else { :titled(@title.key) },
+  }
+}
+
+// Whom the tags file the album under.
+pub fn Track.owner(self) -> read Credit {
+  if @album_artist.lead.is_empty() { @artist } else { @album_artist }
+}
+
+// Moves the track to another disc, and forgets a total that can't be right then.
+pub fn Track.set_disc(edit self, disc: Ordinal) {
+  @disc = disc
+  if @disc_total is some(total) and total < disc { @disc_total = none }
+}
+
+pub fn Track.read(row: Row) -> Track {
+  album = AlbumTitle.read(row.album)
+  from_name = FileName.read(row)
+  (tagged_number, track_total) = read_count(row.track, row.track_total)
+  (tagged_disc, disc_total) = read_count(row.disc, row.disc_total)
+  number = tagged_number else from_name.number
+  named_disc = if from_name.number == number { from_name.disc } else { none }
+  disc = album.disc else tagged_disc else named_disc else 1
+  labels = [album.edition.label, row.edition].filter(label => not label.is_empty())
+  edition = Edition.read(labels.join(", "))
+  Track {
+    path: row.path,
+    home: files.folder_of(row.path),
+    format: files.extension_of(row.path),
+    artist: Credit.read(row.artist),
+    album_artist: Credit.read(row.album_artist),
+    album: album.name,
+    edition: if edition.key == album.edition.key { album.edition } else { edition },
+    title: Name(if row.title.is_empty() { from_name.title } else { row.title }),
+    disc,
+    is_disc_sure: album.disc is not none or disc > 1 or (disc_total else 1) > 1,
+    number,
+    track_total: if (track_total else 0) < (number else 1) { none } else { track_total },
+    disc_total: if (disc_total else 0) < disc { none } else { disc_total },
+    year: read_year(row.year),
+    is_compilation: row.compilation.lower_ascii() is "1" | "yes" | "true",
+  }
+}
+
+// Reads "3", "3/12" or "3 of 12", with a total that may have a tag of its own. Taggers write 0 for
+// a number that they don't know.
+fn read_count(tag: Str, total_tag: Str) -> (Ordinal?, Ordinal?) {
+  slashed = tag.replace(" of ", "/")
+  (number, total) = slashed.cut('/')
+  (read_ordinal(number), read_ordinal(total else "") else read_ordinal(total_tag))
+}
+
+fn read_ordinal(text: Str) -> Ordinal? { Ordinal.of(try text.trim().to_int()) }
+
+fn read_year(date: Str) -> Int? {
+  word_with_year =
+    try spelling.words(date).first_where(word => word.size is 4 | 8 and word.to_int() is not none)
+  year = try word_with_year.first_bytes(4).to_int()
+  if year < 1000 { none } else { year }
+}
+
+// What a name such as "03 - Title.mp3" or "2-03 Title.mp3" says, for tags that leave it out.
+type FileName { disc: Ordinal? = none, number: Ordinal? = none, title: Text }
+
+const digits = ascii_set("0123456789")
+const gaps = ascii_set(" -_.")
+
+fn FileName.read(row: Row) -> FileName {
+  stem = files.stem_of(row.path)
+  (prefix, after) = stem.cut('-')
+  has_disc = prefix.size <= 2 and (after else "").skip(0, digits) == 2
+  disc = if has_disc { read_ordinal(prefix) } else { none }
+  rest = if disc is none { stem } else { after else stem }
+  length = rest.skip(0, digits)
+  is_numbered = 1 <= length <= 3 and (length == rest.size or gaps.has(rest[length]))
+
+  // In "99 Luftballons" and "50 Cent - Heat", the number belongs to the title or the artist.
+  key = Name(stem).key
+  is_in_tags = key == Name(row.title).key
+    or (row.artist.starts_with(rest[..length]) and key.starts_with(Name(row.artist).key))
+  if not is_numbered or is_in_tags { return FileName { title: stem } }
+
+  title = rest[length..].trim_start_chars(gaps)
+  FileName { disc, number: read_ordinal(rest[..length]), title }
+}

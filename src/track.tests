@@ -1,0 +1,50 @@
+fn numbers(row: Row) -> (Int, Int?, Int?, Int?) {
+  track = Track.read(row)
+  (track.disc, track.disc_total, track.number, track.track_total)
+}
+
+test "numbers and totals are read in their usual forms" {
+  expect numbers(Row { path: "a.mp3", track: "03/12", disc: "2 of 3" }) == (2, 3, 3, 12)
+  expect numbers(Row { path: "a.mp3", track: "3", track_total: "12", disc_total: "2" })
+    == (1, 2, 3, 12)
+  unknown = each("", "0/0", "-3", "A1", "99999999999999999999")
+  expect numbers(Row { path: "a.mp3", track: unknown, disc: unknown }) == (1, none, none, none)
+}
+
+test "a total below the number is dropped" {
+  expect numbers(Row { path: "a.mp3", track: "13/12", disc: "2/1" }) == (2, none, 13, none)
+}
+
+test "a disc in the album's title outranks the disc tag" {
+  expect numbers(Row { path: "a.mp3", album: "X CD2", disc: "1/1" }) == (2, none, none, none)
+}
+
+test "the file's name fills in what the tags leave out" {
+  track = Track.read(Row { path: "x/2-03 - Low Tide.mp3" })
+  expect (track.disc, track.number, track.title.text) == (2, 3, "Low Tide")
+  expect Track.read(Row { path: "07 Low Tide.mp3", track: "4" }).number == 4
+  expect Track.read(Row { path: "03-50 Ways.mp3", track: "3" }).disc == 1
+}
+
+test "a number in a title or an artist isn't a track number" {
+  row = each(
+    Row { path: "99 Luftballons.mp3", title: "99 Luftballons" },
+    Row { path: "50 Cent - Heat.mp3", artist: "50 Cent" },
+    Row { path: "1979.mp3" },
+    Row { path: "2nd Song.mp3" },
+  )
+  expect Track.read(row).number is none
+}
+
+test "the year is found in a date" {
+  expect read_year(each("1999", "1999-05-01", "01.05.1999", "19990501")) == 1999
+  expect read_year(each("", "0000", "99")) is none
+}
+
+test "an edition that's in both the title and its own column is named once" {
+  expect Track.read(Row { path: "a", album: "X (Deluxe Edition)", edition: "Deluxe" }).edition.label
+    == "Deluxe Edition"
+  expect Track.read(Row { path: "a", album: "X", edition: "Japan" }).edition.label == "Japan"
+}
+
+test "any row can be read" (row: Row) { _ = Track.read(row) }
