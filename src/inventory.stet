@@ -1,0 +1,82 @@
+// Matches the export's rows with the files that are really in the heap.
+import unicode
+import ./export { Row }
+import ./files
+import ./track { Track }
+
+// Why a file isn't shelved.
+pub table Reason   | message: Str {
+  not_in_export    | "the export has no row for it"
+  conflicting_rows | "the export has different rows for it"
+  other_kind       | "it isn't music, a picture or lyrics"
+  not_a_file       | "it's a link or a special file"
+}
+
+pub data Leftover { path: Text, reason: Reason }
+
+// What's below a folder, apart from folders, with paths relative to it.
+pub data Listing { files: List<Text> = [], special: List<Text> = [] }
+
+// `extras` are the pictures and lyrics. `absent` are the rows for music that isn't in the heap.
+pub data Inventory {
+  tracks: List<Track> = [],
+  extras: List<Text> = [],
+  leftovers: List<Leftover> = [],
+  absent: List<Row> = [],
+}
+
+// A row's path is relative to the heap, or begins with one of the `heap_names`.
+pub fn Inventory.of(rows: [Row], heap: Listing, heap_names: [Text]) -> Inventory {
+  finder = Finder.new(heap.files + heap.special, heap_names)
+  var inventory = Inventory {}, rows_by_path = Map<Text, List<Row>>()
+  for row in rows {
+    if finder.find(row.path) is some(path) {
+      rows_by_path.get_or_insert(path, []).push_unique(Row { ..row, path, line: 0 })
+    } else if files.kind_of(row.path) is some(:music) | none {
+      inventory.absent.push(row)
+    }
+  }
+
+  for path in heap.files.sorted() {
+    match files.kind_of(path) {
+      some(:music) => match rows_by_path.get(path) {
+        some([row]) => inventory.tracks.push(Track.read(row))
+        some(_) => inventory.leave(path, :conflicting_rows)
+        none => inventory.leave(path, :not_in_export)
+      }
+      some(:picture | :lyrics) => inventory.extras.push(path)
+      none => inventory.leave(path, :other_kind)
+    }
+  }
+
+  for path in heap.special { inventory.leave(path, :not_a_file) }
+
+  inventory
+}
+
+fn Inventory.leave(edit self, path: Str, reason: Reason) {
+  @leftovers.push(Leftover { path, reason })
+}
+
+// An export may store an accent apart from its letter where the disk doesn't, or the reverse.
+type Finder { paths: Set<Text>, by_composed_form: Map<Text, List<Text>>, prefixes: List<Text> }
+
+fn Finder.new(paths: [Text], heap_names: [Text]) -> Finder {
+  Finder {
+    paths: Set.of(paths),
+    by_composed_form: paths.group_by(path => unicode.nfc(path)),
+    prefixes: [""] + heap_names.map(name => "{name.trim_prefix("./").trim_end_chars("/")}/"),
+  }
+}
+
+fn Finder.find(self, written: Str) -> Text? {
+  for spelled in [copy written, written.trim().replace("\\", "/")] {
+    for prefix in @prefixes {
+      path = spelled.trim_prefix("./").strip_prefix(prefix) else continue
+      if @paths.has(path) { return path }
+      if @by_composed_form.get(unicode.nfc(path)) is some([only]) { return only }
+    }
+  }
+
+  none
+}
