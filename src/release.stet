@@ -1,0 +1,51 @@
+// One edition of an album. However the tracks were grouped, they get in only through this module.
+import ./track { Slot, Track }
+
+pub type Release { pub readonly edition: Text, pub readonly tracks: Map<Slot, Track> }
+  claim @tracks.size > 0
+  claim every slot, track in @tracks { track.slot() == slot and track.edition.key == @edition }
+
+pub fn Release.of(take track: Track) -> Release {
+  claim result.tracks.size == 1 and result.tracks.get((old track).slot()) == old track
+
+  var tracks = Map<Slot, Track>()
+  edition = track.edition.key
+  tracks.put(track.slot(), track)
+  Release { edition, tracks }
+}
+
+pub fn Release.has_room_for(self, other: Release) -> Bool {
+  claim result
+    == (@edition == other.edition and every slot, _ in other.tracks { not @tracks.has(slot) })
+
+  @edition == other.edition and other.tracks.all((slot, _) => not @tracks.has(slot))
+}
+
+pub fn Release.absorb(edit self, other: Release) {
+  require @has_room_for(other)
+
+  // Every track of both is kept, and there are no others.
+  claim every slot: Slot {
+    @tracks.get(slot) == ((old @tracks).get(slot) else other.tracks.get(slot))
+  }
+
+  claim every slot, track in other.tracks { @tracks.get(slot) == track }
+
+  for slot, track in other.tracks { @tracks[slot] = track }
+}
+
+// No album gets two files at the same disc and track number, or files of two editions.
+pub proof fn tracks_never_compete(release: Release, first: Slot, second: Slot) {
+  require first != second and release.tracks.has(first) and release.tracks.has(second)
+
+  spec a = release.tracks[first]
+  spec b = release.tracks[second]
+  claim not (a.disc == b.disc and a.number is not none and a.number == b.number)
+  claim a.edition.key == b.edition.key
+}
+
+// Returns the tracks by disc and number, with those that have no number last on their disc.
+pub fn Release.in_order(self) -> List<Track> {
+  @tracks.values()
+    .sorted_by(track => (track.disc, track.number is none, track.number else 0, track.path[..]))
+}
