@@ -1,0 +1,120 @@
+// Works out which discs and tracks a release lacks.
+import ./album_title { Ordinal }
+import ./common { commonest }
+import ./release { Release }
+import ./track { Track }
+
+pub data Span { first: Int, last: Int }
+
+pub data Missing { discs: List<Span>, tracks_by_disc: Map<Int, List<Span>> }
+
+pub fn Missing.is_empty(self) -> Bool { @discs.is_empty() and @tracks_by_disc.is_empty() }
+
+spec fn is_in(span: Span, number: Int) -> Bool { span.first <= number <= span.last }
+
+// Returns the runs of numbers from 1 to `last` that aren't present.
+fn gaps(present: [Ordinal], last: Int) -> List<Span> {
+  require present.is_sorted() and present.all(number => number <= last)
+  claim every span in result { 1 <= span.first <= span.last <= last }
+  claim every span in result {
+    every number in present { not is_in(span, number) }
+  }
+
+  claim every number in 1..=last {
+    present.has(number) or any span in result { is_in(span, number) }
+  }
+
+  var found = List<Span>(), previous = 0
+  for at, number in present {
+    invariant previous == if at == 0 { 0 } else { present[at - 1] }
+    invariant every span in found { 1 <= span.first <= span.last < previous }
+    invariant every span in found {
+      every other in present { not is_in(span, other) }
+    }
+
+    invariant every done in 1..=previous {
+      present.has(done) or any span in found { is_in(span, done) }
+    }
+
+    if number - 1 > previous { found.push(Span { first: previous + 1, last: number - 1 }) }
+    previous = number
+  }
+
+  if last > previous { found.push(Span { first: previous + 1, last }) }
+  found
+}
+
+// The numbers that are present out of a series, and the total that most of their tags give.
+type Series { numbers: List<Ordinal>, total: Ordinal? }
+
+fn Series.of(numbers: [Ordinal], totals: [Ordinal]) -> Series {
+  // In a tie the larger total wins, since a false alarm does less harm than a hidden gap.
+  Series { numbers: numbers.sorted(), total: commonest(totals.sorted().reversed()) }
+}
+
+fn Series.last(self) -> Int { max(@numbers.last() else 0, @total else 0) }
+
+fn Series.gaps(self) -> List<Span> { gaps(@numbers, @last()) }
+
+fn disc_series(tracks: [Track]) -> Series {
+  Series.of(tracks.map(track => track.disc), tracks.filter_map(track => track.disc_total))
+}
+
+fn track_series(tracks: [Track]) -> Series {
+  Series.of(tracks.filter_map(track => track.number), tracks.filter_map(track => track.track_total))
+}
+
+pub fn disc_count(release: Release) -> Int { disc_series(release.in_order()).last() }
+
+// Some sets are numbered straight through, so that disc 2 begins where disc 1 ends.
+fn is_numbered_through(discs: [Series]) -> Bool {
+  for at in 1..discs.size {
+    last = discs[at - 1].numbers.last() else return false
+    first = discs[at].numbers.first() else return false
+    if first - 1 != last or discs[at].total != discs[0].total { return false }
+  }
+
+  true
+}
+
+pub fn Missing.of(release: Release) -> Missing {
+  tracks = release.in_order()
+  discs = tracks.group_by(track => track.disc).map((disc, on_disc) => (disc, track_series(on_disc)))
+  is_one_series = is_numbered_through(discs.map(((_, series)) => series))
+
+  var tracks_by_disc = Map<Int, List<Span>>()
+  for at, (disc, series) in discs {
+    var spans = series.gaps()
+    if is_one_series {
+      if at > 0 { spans.retain(span => span.first > series.numbers[0]) }
+      if at < discs.size - 1 {
+        spans.retain(span => span.last < series.numbers[series.numbers.size - 1])
+      }
+    }
+
+    if not spans.is_empty() { tracks_by_disc[disc] = spans }
+  }
+
+  Missing { discs: disc_series(tracks).gaps(), tracks_by_disc }
+}
+
+// Returns a phrase for each disc that lacks tracks, and one for the discs that are missing whole.
+pub fn Missing.phrases(self, is_multi_disc: Bool) -> List<Text> {
+  var phrases = @tracks_by_disc.map((disc, spans) => {
+    if is_multi_disc { "disc {disc} {listed("track", spans)}" } else { listed("track", spans) }
+  })
+
+  if not @discs.is_empty() { phrases.push(listed("disc", @discs)) }
+  phrases
+}
+
+fn listed(noun: Str, spans: [Span]) -> Text {
+  if spans is [only] and only.first == only.last { return "{noun} {only.first}" }
+  runs = spans.map(span => if span.first == span.last {
+    "{span.first}"
+  } else {
+    "{span.first}-{span.last}"
+  })
+
+  "{noun}s {runs.join(", ")}"
+}

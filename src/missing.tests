@@ -1,0 +1,36 @@
+import ./samples
+
+// Each entry is a track tag, and then any other tags.
+fn lacks(entries: [Text]) -> Text {
+  tracks = samples.tracks(entries.map(entry => "a.mp3|Ada|Tides|{entry}"))
+  var release = Release.of(tracks[0])
+  for track in tracks[1..] { release.absorb(Release.of(track)) }
+  Missing.of(release).phrases(disc_count(release) > 1).join("; ")
+}
+
+test "gaps are found up to the total, or else up to the highest number" {
+  expect lacks(["1/2", "2/2"]) == ""
+  expect lacks(["1", "3"]) == "track 2"
+  expect lacks(["5/9", "2/9", "6"]) == "tracks 1, 3-4, 7-9"
+  expect lacks(["|title=Ebb"]) == ""
+}
+
+test "most tags decide the total, and a tie goes to the larger" {
+  expect lacks(["1/3", "2/13", "3/3"]) == ""
+  expect lacks(["1/2", "2/3"]) == "track 3"
+}
+
+test "each disc has its own total, and whole discs may be missing" {
+  expect lacks(["1/2|disc=1/4", "2/3|disc=3/4"]) == "disc 1 track 2; disc 3 tracks 1, 3; discs 2, 4"
+}
+
+test "a set that's numbered straight through lacks only its real gaps" {
+  expect lacks(["1/4|disc=1", "2/4|disc=1", "3/4|disc=2", "4/4|disc=2"]) == ""
+  expect lacks(["1/7|disc=1", "3/7|disc=1", "4/7|disc=2", "6/7|disc=2"])
+    == "disc 1 track 2; disc 2 tracks 5, 7"
+  expect lacks(["1/2|disc=1", "2/2|disc=1", "3/4|disc=2", "4/4|disc=2"]) == "disc 2 tracks 1-2"
+}
+
+test "a huge number is one run" {
+  expect lacks(["9223372036854775807"]) == "tracks 1-9223372036854775806"
+}
