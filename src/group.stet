@@ -1,0 +1,169 @@
+// A release while it's being put together, with a summary of what its tracks' tags say.
+import ./credit { Credit }
+import ./release { Release }
+import ./spelling { Name }
+import ./track { Track }
+
+pub type Group {
+  pub readonly release: Release,
+  pub readonly homes: Set<Text>,
+  pub readonly years: Set<Int>,
+  pub readonly leads: Set<Text>,
+  pub readonly album_artists: Set<Text>,
+  front_names: Set<Text>,
+  tracks_by_name: Map<Text, Int>,
+  formats: Set<Text>,
+  discs: Map<Int, Disc>,
+  disc_totals: Set<Int>,
+  titles: Set<Text>,
+  unnumbered_titles: Set<Text>,
+}
+
+type Disc { highest: Int = 0, totals: Set<Int> = Set() }
+
+// `artists` gives the usual spelling for the key of each name in the track's credits.
+pub fn Group.of(track: Track, artists: Map<Text, Name>) -> Group {
+  credits: List<Credit> = if track.album_artist.is_various() {
+    [track.album_artist]
+  } else {
+    [track.album_artist, track.artist]
+  }
+
+  names = usual_keys(credits.flat_map(credit => credit.names), artists)
+  Group {
+    release: Release.of(track),
+    homes: Set.of([track.home]),
+    years: set_of(track.year),
+    leads: usual_keys(track.artist.names.first_items(1), artists),
+    album_artists: usual_keys(track.album_artist.names.first_items(1), artists),
+    front_names: usual_keys(credits.flat_map(credit => credit.front_names()), artists),
+    tracks_by_name: Map.of(names.keys(), name => (name, 1)),
+    formats: Set.of([track.format]),
+    discs: Map.of_pairs([
+      (track.disc, Disc { highest: track.number else 0, totals: set_of(track.track_total) }),
+    ]),
+    disc_totals: set_of(track.disc_total),
+    titles: Set.of([track.title.key]),
+    unnumbered_titles: if track.number is none { Set.of([track.title.key]) } else { Set() },
+  }
+}
+
+fn usual_keys(names: [Name], artists: Map<Text, Name>) -> Set<Text> {
+  Set.of(names.map(name => artists[name.key].key))
+}
+
+fn set_of(number: Int?) -> Set<Int> {
+  if number is some(n) { Set.of([n]) } else { Set() }
+}
+
+pub fn Group.size(self) -> Int { @release.tracks.size }
+
+// A track with no number is taken for a second copy of any track with its title.
+pub fn Group.has_room_for(self, other: Group) -> Bool {
+  @release.has_room_for(other.release)
+    and not other.unnumbered_titles.any(title => @titles.has(title))
+    and not other.titles.any(title => @unnumbered_titles.has(title))
+}
+
+pub fn Group.absorb(edit self, other: Group) {
+  @release.absorb(other.release)
+  @homes.add_all(other.homes)
+  @years.add_all(other.years)
+  @leads.add_all(other.leads)
+  @album_artists.add_all(other.album_artists)
+  @front_names.add_all(other.front_names)
+  @formats.add_all(other.formats)
+  @disc_totals.add_all(other.disc_totals)
+  @titles.add_all(other.titles)
+  @unnumbered_titles.add_all(other.unnumbered_titles)
+  for name, count in other.tracks_by_name { @tracks_by_name.get_or_insert(name, 0) += count }
+
+  for number, theirs in other.discs {
+    edit disc = @discs.get_or_insert(number, Disc {})
+    disc.highest = max(disc.highest, theirs.highest)
+    disc.totals.add_all(theirs.totals)
+  }
+}
+
+// What two groups' tags say about being the same release. They're silent if either has no such tag.
+pub type Evidence = agrees | silent | disagrees
+
+pub fn compare<T: Key>(ours: Set<T>, theirs: Set<T>) -> Evidence {
+  if ours.is_empty() or theirs.is_empty() { return :silent }
+  if theirs.any(value => ours.has(value)) { :agrees } else { :disagrees }
+}
+
+fn Disc.exceeds(self, other: Disc) -> Bool {
+  not other.totals.is_empty() and other.totals.all(total => total < @highest)
+}
+
+pub fn Group.compare_track_totals(self, other: Group) -> Evidence {
+  var evidence = Evidence.silent
+  for number, theirs in other.discs {
+    ours = @discs.get(number) else continue
+    match compare(ours.totals, theirs.totals) {
+      :agrees => evidence = :agrees
+      :disagrees => return :disagrees
+      :silent => if ours.exceeds(theirs) or theirs.exceeds(ours) { return :disagrees }
+    }
+  }
+
+  evidence
+}
+
+pub fn Group.has_compatible_totals(self, other: Group) -> Bool {
+  @compare_track_totals(other) != :disagrees
+    and compare(@disc_totals, other.disc_totals) != :disagrees
+}
+
+pub fn Group.is_consistent_with(self, other: Group) -> Bool {
+  @has_compatible_totals(other) and compare(@years, other.years) != :disagrees
+}
+
+fn is_different<T: Key>(ours: Set<T>, theirs: Set<T>) -> Bool {
+  compare(ours, theirs) != :agrees and not (ours.is_empty() and theirs.is_empty())
+}
+
+// Counts the ways in which the groups don't look as if they were tagged together.
+pub fn Group.differences(self, other: Group) -> Int {
+  [
+    is_different(@formats, other.formats),
+    is_different(@years, other.years),
+    is_different(@leads, other.leads),
+    is_different(@album_artists, other.album_artists),
+    is_different(@disc_totals, other.disc_totals),
+    other.discs.any(
+      (number, theirs) => @discs.get(number) is some(ours)
+        and is_different(ours.totals, theirs.totals)
+    ),
+  ].count(differs => differs)
+}
+
+fn Group.is_mostly_by(self, name: Str) -> Bool { (@tracks_by_name.get(name) else 0) * 2 > @size() }
+
+// Whether one artist is on most tracks of both, and in front on some. Two albums that merely have a
+// guest in common aren't by the same artist.
+pub fn Group.is_by_same_artist(self, other: Group) -> Bool {
+  if @tracks_by_name.is_empty() and other.tracks_by_name.is_empty() { return true }
+  other.tracks_by_name.any((name, _) => {
+    @is_mostly_by(name)
+      and other.is_mostly_by(name)
+      and (@front_names.has(name) or other.front_names.has(name))
+  })
+}
+
+// Whether the other group is so much smaller that its tags may be the odd ones out.
+pub fn Group.outweighs(self, other: Group) -> Bool { other.size() * 2 <= @size() }
+
+// Whether the other group's numbers are within this one's totals. Where there's no total, they may
+// also come straight after its last track.
+pub fn Group.expects(self, other: Group) -> Bool {
+  other.discs.all((number, theirs) => {
+    ours = @discs.get(number) else return false
+    if ours.totals.is_empty() {
+      theirs.highest - other.size() <= ours.highest
+    } else {
+      not theirs.exceeds(ours)
+    }
+  })
+}
