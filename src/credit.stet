@@ -3,7 +3,9 @@ import ./spelling { Name }
 
 const guest_words: List<Text> = ["feat", "ft", "featuring", "f/", "w/"]
 const joining_words: List<Text> = ["&", "+", "and", "x", "vs", "with", "meets", ",", ";", "/"]
-const various_keys: List<Text> = ["variousartists", "variousartist", "various", "va"]
+pub const various_artists = "Various Artists"
+pub const various_key = "variousartists"
+const various_keys: List<Text> = [various_key, "variousartist", "various", "va"]
 const unknown_keys: List<Text> = ["unknownartist", "unknown"]
 
 // Nothing in a tag says whether "A & B" is a duo or A with a guest. So `lead` keeps it whole, and
@@ -14,7 +16,7 @@ pub fn Credit.read(tag: Str) -> Credit {
   (lead_text, guests) = split_guests(tag)
   var lead = Name(lead_text)
   if unknown_keys.has(lead.key) { lead = Name("") }
-  if various_keys.has(lead.key) { lead = Name("Various Artists") }
+  if various_keys.has(lead.key) { lead = Name(various_artists) }
   if lead.is_empty() { return Credit { lead, names: [] } }
 
   var names: List<Name> = [lead]
@@ -25,7 +27,7 @@ pub fn Credit.read(tag: Str) -> Credit {
   Credit { lead, names }
 }
 
-pub fn Credit.is_various(self) -> Bool { various_keys.has(@lead.key) }
+pub fn Credit.is_various(self) -> Bool { @lead.key == various_key }
 
 // The lead as a whole, and whoever is named first in it.
 pub fn Credit.front_names(self) -> List<Name> {

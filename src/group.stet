@@ -1,5 +1,5 @@
 // A release while it's being put together, with a summary of what its tracks' tags say.
-import ./credit { Credit }
+import ./credit { Credit, various_key }
 import ./release { Release }
 import ./spelling { Name }
 import ./track { Track }
@@ -12,6 +12,8 @@ pub type Group {
   pub readonly album_artists: Set<Text>,
   front_names: Set<Text>,
   tracks_by_name: Map<Text, Int>,
+  top_name_count: Int,     // The largest count in tracks_by_name.
+  compilation_count: Int,  // How many tracks are tagged as being on a compilation.
   formats: Set<Text>,
   discs: Map<Int, Disc>,
   disc_totals: Set<Int>,
@@ -38,6 +40,8 @@ pub fn Group.of(track: Track, artists: Map<Text, Name>) -> Group {
     album_artists: usual_keys(track.album_artist.names.first_items(1), artists),
     front_names: usual_keys(credits.flat_map(credit => credit.front_names()), artists),
     tracks_by_name: Map.of(names.keys(), name => (name, 1)),
+    top_name_count: min(names.size, 1),
+    compilation_count: if track.is_compilation or track.album_artist.is_various() { 1 } else { 0 },
     formats: Set.of([track.format]),
     discs: Map.of_pairs([
       (track.disc, Disc { highest: track.number else 0, totals: set_of(track.track_total) }),
@@ -76,7 +80,12 @@ pub fn Group.absorb(edit self, other: Group) {
   @disc_totals.add_all(other.disc_totals)
   @titles.add_all(other.titles)
   @unnumbered_titles.add_all(other.unnumbered_titles)
-  for name, count in other.tracks_by_name { @tracks_by_name.get_or_insert(name, 0) += count }
+  @compilation_count += other.compilation_count
+  for name, count in other.tracks_by_name {
+    edit total = @tracks_by_name.get_or_insert(name, 0)
+    total += count
+    @top_name_count = max(@top_name_count, total)
+  }
 
   for number, theirs in other.discs {
     edit disc = @discs.get_or_insert(number, Disc {})
@@ -141,10 +150,28 @@ pub fn Group.differences(self, other: Group) -> Int {
 
 fn Group.is_mostly_by(self, name: Str) -> Bool { (@tracks_by_name.get(name) else 0) * 2 > @size() }
 
+pub fn Group.is_various(self) -> Bool {
+  @is_mostly_by(various_key) or (@leads.size > 1 and @top_name_count * 2 <= @size())
+}
+
+pub fn Group.is_tagged_as_compilation(self) -> Bool { @compilation_count * 2 > @size() }
+
+// Whether the tags name someone in particular as the album's artist.
+pub fn Group.has_album_artist(self) -> Bool { @album_artists.any(key => key != various_key) }
+
+// Whether it has more than half of the tracks that its numbers call for.
+pub fn Group.is_mostly_present(self) -> Bool {
+  i128(@size()) * 2
+    > @discs.values().sum(disc => i128(max(disc.highest, disc.totals.keys().max() else 0)))
+}
+
+pub fn Group.has_track_totals(self) -> Bool { @discs.all((_, disc) => not disc.totals.is_empty()) }
+
 // Whether one artist is on most tracks of both, and in front on some. Two albums that merely have a
 // guest in common aren't by the same artist.
 pub fn Group.is_by_same_artist(self, other: Group) -> Bool {
   if @tracks_by_name.is_empty() and other.tracks_by_name.is_empty() { return true }
+  if @is_various() and other.is_various() { return true }
   other.tracks_by_name.any((name, _) => {
     @is_mostly_by(name)
       and other.is_mostly_by(name)

@@ -2,9 +2,25 @@
 // title are joined in stages, with the strongest evidence first.
 import ./files
 import ./group { Group, compare }
+import ./missing { Missing }
 import ./release { Release }
-import ./spelling
+import ./spelling { Name }
 import ./track { Track }
+
+const artists_on_compilation = 3
+
+// Words of which titles are made that many unrelated albums share, such as "The Very Best Of".
+const generic_words: List<Text> = [
+  "the", "of", "in", "and", "greatest", "hits", "best", "very", "live", "concert", "unplugged",
+  "collection", "anthology", "essential", "ultimate", "definitive", "gold", "platinum", "singles",
+  "demo", "demos", "ep", "remixes", "untitled", "christmas", "album", "vol", "volume", "i", "ii",
+  "iii",
+]
+
+fn is_generic_title(title: Name) -> Bool {
+  spelling.words(title.text)
+    .all(word => generic_words.has(word) or (word.size == 1 and word[0].is_digit()))
+}
 
 // Every track needs an album title.
 pub fn releases(tracks: [Track]) -> List<Release> {
@@ -26,6 +42,7 @@ pub fn releases(tracks: [Track]) -> List<Release> {
 fn group_namesakes(tracks: [Track], tracks_in_home: Map<Text, Int>) -> List<Group> {
   artists =
     spelling.corrections(tracks.flat_map(track => track.artist.names + track.album_artist.names))
+  is_generic = is_generic_title(tracks[0].album)
   var groups = List<Group>()
   for home, here in tracks.group_by(track => track.home) {
     var local = List<Group>()
@@ -35,14 +52,18 @@ fn group_namesakes(tracks: [Track], tracks_in_home: Map<Text, Int>) -> List<Grou
 
     local = join(local, is_same_album)
     if is_album_folder(home, here.size, tracks_in_home[home]) {
-      local = join_in_album_folder(local)
+      local = join_in_album_folder(local, is_generic)
     }
 
     groups.append(local)
   }
 
   groups = join(groups, is_same_album)
-  join(groups, is_mistagged_neighbor)
+  groups = join_songs_of_many_years(groups)
+  groups = join_scattered_compilations(groups, is_generic)
+  groups = join_songs_of_many_years(groups)  // This time for the compilations just found.
+  groups = join(groups, is_mistagged_neighbor)
+  join(groups, (host, part) => is_guest_spot(host, part, is_generic))
 }
 
 // A folder is evidence only if it's mostly given over to one title. The top of the heap never is.
@@ -55,10 +76,26 @@ fn is_same_album(host: Group, part: Group) -> Bool {
 }
 
 // In an album's own folder, years don't matter, and nor does the total on a few of its tracks.
-fn join_in_album_folder(take groups: List<Group>) -> List<Group> {
-  join(groups, (host, part) => {
+fn join_in_album_folder(take groups: List<Group>, is_generic: Bool) -> List<Group> {
+  by_artist = join(groups, (host, part) => {
     host.is_by_same_artist(part)
       and (host.compare_track_totals(part) != :disagrees or host.outweighs(part))
+  })
+
+  has_many_artists =
+    Set.of(by_artist.flat_map(group => group.leads.keys())).size >= artists_on_compilation
+  join(by_artist, (host, part) => {
+    years = compare(host.years, part.years)
+    has_other_owner = compare(host.album_artists, part.album_artists) == :disagrees
+    if host.compare_track_totals(part) == :disagrees {
+      host.outweighs(part) and years == :agrees
+    } else if has_many_artists {
+      not has_other_owner or is_small(part) or host.outweighs(part)
+    } else if host.outweighs(part) {
+      not (has_other_owner and years == :disagrees)
+    } else {
+      not (has_other_owner or years == :disagrees or is_generic)  // Two artists share a record.
+    }
   })
 }
 
@@ -68,6 +105,91 @@ fn is_mistagged_neighbor(host: Group, part: Group) -> Bool {
     and host.is_by_same_artist(part)
     and compare(host.homes, part.homes) == :agrees
     and host.expects(part)
+}
+
+// On a collection, each song may be tagged with the year that it first came out. For one artist,
+// two years are more likely two editions.
+fn join_songs_of_many_years(take groups: List<Group>) -> List<Group> {
+  join_on_trial(
+    groups,
+    (host, part) => host.is_by_same_artist(part) and host.has_compatible_totals(part),
+    joined => (joined.years.size >= 3 or (joined.is_various() and joined.has_track_totals()))
+      and is_whole(joined),
+  )
+}
+
+// A compilation whose tracks were filed under their artists, or lie loose among other music.
+fn join_scattered_compilations(take groups: List<Group>, is_generic: Bool) -> List<Group> {
+  of_one_year = join_on_trial(
+    groups,
+    (host, part) => may_be_on_compilation(host, part) and host.is_consistent_with(part),
+    joined => is_compilation(joined, is_generic),
+  )
+
+  // Stray tracks from many artists' "Greatest Hits" would sooner or later make up a whole album.
+  join_on_trial(
+    of_one_year,
+    (host, part) => may_be_on_compilation(host, part) and host.has_compatible_totals(part),
+    joined => {
+      if is_generic {
+        joined.is_tagged_as_compilation() and is_whole(joined)
+      } else {
+        is_compilation(joined, is_generic) and joined.is_mostly_present()
+      }
+    },
+  )
+}
+
+fn is_small(group: Group) -> Bool { group.size() <= 2 }
+
+fn is_whole(group: Group) -> Bool { Missing.of(group.release).is_empty() }
+
+fn is_claimed(group: Group) -> Bool {
+  group.has_album_artist() and not group.is_tagged_as_compilation()
+}
+
+fn may_be_on_compilation(host: Group, part: Group) -> Bool {
+  is_small(part)
+    and (is_small(host) or host.is_various())
+    and not is_claimed(host)
+    and not is_claimed(part)
+}
+
+fn is_compilation(group: Group, is_generic: Bool) -> Bool {
+  if group.is_tagged_as_compilation() { return true }
+  if group.leads.size < artists_on_compilation { return false }
+  if group.years.size == 1 and group.has_track_totals() { return true }
+  if not is_generic { return group.is_mostly_present() }
+  is_whole(group) and (group.homes.size == 1 or group.has_track_totals())
+}
+
+// A track that's credited to the guest alone, and fills a gap in the album. If the title is a
+// common one, or the track names an album artist of its own, both its year and its total have to
+// agree.
+fn is_guest_spot(host: Group, part: Group, is_generic: Bool) -> Bool {
+  if not (host.outweighs(part) and host.expects(part) and host.has_compatible_totals(part)) {
+    return false
+  }
+
+  years = compare(host.years, part.years)
+  totals = host.compare_track_totals(part)
+  if is_generic or part.has_album_artist() { return years == :agrees and totals == :agrees }
+  years != :disagrees or (totals == :agrees and compare(host.homes, part.homes) == :agrees)
+}
+
+// Joins groups where only the outcome can show that they belong together, and takes apart again
+// each one that isn't convincing.
+fn join_on_trial(
+  take groups: List<Group>,
+  belongs: fn(Group, Group) -> Bool,
+  is_convincing: fn(Group) -> Bool,
+) -> List<Group> {
+  if groups.size == 1 { return groups }
+
+  var kept = join(groups, belongs)
+  kept.retain(is_convincing)
+  placed = Set.of(kept.flat_map(group => group.release.tracks.map((_, track) => track.path)))
+  kept + groups.filter(group => not placed.has(group.release.tracks.value_at(0).path))
 }
 
 // Joins groups for as long as any belong together. Those that look most alike go first, so that

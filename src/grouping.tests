@@ -96,3 +96,108 @@ test "a duet doesn't tie two artists' albums together, and nor does a guest of b
   ) == "a1 a2 a3 / b4 b5"
   expect grouped(["a1.mp3|Ada feat. Cy|Tides|1", "b2.mp3|Bo feat. Cy|Tides|2"]) == "a1 / b2"
 }
+
+test "a track that's credited to the guest alone fills its gap in the album" {
+  (album, guest) = each(("x/", "x/"), ("", ""), ("Ada/Tides/", "Bo/Tides/"))
+  (own, spot) = each(([1, 2, 4], 3), ([1, 2, 3], 4))
+  total = each("", "/4")
+  expect grouped(
+    rows("{album}a#.mp3|Ada|Tides|#{total}", own) + rows("{guest}a#.mp3|Bo|Tides|#{total}", [spot])
+  ) == "a1 a2 a3 a4"
+}
+
+test "an album artist holds an album together" {
+  expect grouped([
+    "x/a1.mp3|Bo|Tides|1|by=Ada", "y/a2.mp3|Cy|Tides|2|by=Ada", "z/a3.mp3|Ada|Tides|3",
+  ]) == "a1 a2 a3"
+}
+
+test "a stray from an unrelated album isn't taken for a guest" {
+  (title, stray) = each(
+    ("Greatest Hits", "3"),
+    ("Tides", "3/9"),
+    ("Tides", "3/4|year=2009"),
+    ("Tides", "3|by=Bo"),
+    ("Tides", "9"),
+  )
+  expect grouped(
+    rows("x/a#.mp3|Ada|{title}|#/4|year=1999", [1, 2, 4]) + ["y/b.mp3|Bo|{title}|{stray}"]
+  ) == "a1 a2 a4 / b"
+}
+
+test "whole albums with the same title stay apart, even in one folder" {
+  folder = each("", "x/")
+  title = each("Greatest Hits", "Tides")
+  tags = each("", "|compilation=1")
+  lines = ["a", "b", "c"].flat_map(
+    artist => rows("{folder}{artist}#.mp3|{artist}|{title}|#{tags}", [1, 2])
+  )
+  expect grouped(lines) == "a1 a2 / b1 b2 / c1 c2"
+}
+
+test "parts of two unrelated albums stay apart, though their numbers would fit" {
+  (folder, title) = each(("", "Tides"), ("", "Greatest Hits"), ("x/", "Greatest Hits"))
+  expect grouped(
+    rows("{folder}a#.mp3|Ada|{title}|#", [1, 2]) + rows("{folder}b#.mp3|Bo|{title}|#", [3, 4])
+  ) == "a1 a2 / b3 b4"
+}
+
+test "two artists may share a record in its own folder" {
+  expect grouped(rows("x/a#.mp3|Ada|Tides|#", [1, 2]) + rows("x/a#.mp3|Bo|Tides|#", [3, 4]))
+    == "a1 a2 a3 a4"
+}
+
+test "a compilation is recognized with no tag that says so" {
+  folder = each("x/", "", "Artist #/Summer/")
+  tags = each("", "/4", "/4|year=1999", "/4|year=199#")
+  expect grouped(rows("{folder}a#.mp3|Artist #|Summer|#{tags}", [1, 2, 3, 4])) == "a1 a2 a3 a4"
+}
+
+test "a compilation in its own folder may name each artist as the album's" {
+  expect grouped(rows("x/a#.mp3|Artist #|Summer|#|by=Artist #|year=199#", [1, 2, 3])) == "a1 a2 a3"
+}
+
+test "a loose compilation may have songs from two years" {
+  expect grouped(
+    rows("a#.mp3|Artist #|Summer|#/6|year=1998", [1, 3, 5])
+      + rows("a#.mp3|Artist #|Summer|#/6|year=1999", [2, 4, 6])
+  ) == "a1 a2 a3 a4 a5 a6"
+}
+
+test "a tag is enough to gather a few tracks of a compilation" {
+  tag = each("compilation=1", "by=VA")
+  expect grouped(rows("#/a#.mp3|Artist #|Summer|#/20|{tag}", [2, 9])) == "a2 a9"
+}
+
+test "strays from unrelated albums don't make a compilation" {
+  expect grouped(rows("#/a#.mp3|Artist #|Greatest Hits|#/3|year=199#", [1, 2, 3])) == "a1 / a2 / a3"
+  expect grouped(rows("#/a#.mp3|Artist #|Summer|#/1#", [1, 2, 3])) == "a1 / a2 / a3"
+  expect grouped(rows("#/a#.mp3|Artist #|Summer|#", [2, 5, 9])) == "a2 / a5 / a9"
+}
+
+test "a compilation is told from an album with its title, though they share an artist" {
+  (album, mix) = each(("x/", "y/"), ("", ""))
+  expect grouped(
+    rows("{album}a#.mp3|Artist 3|Gold|#/5|year=1999", [1, 2, 4])
+      + rows("{mix}b#.mp3|Artist #|Gold|#/3|year=2005", [1, 2, 3])
+  ) == "a1 a2 a4 / b1 b2 b3"
+}
+
+test "two compilations with the same title stay apart" {
+  tag = each("", "|by=Various")
+  expect grouped(
+    rows("#/a#.mp3|Artist #|Summer|#/3|year=1999{tag}", [1, 2, 3])
+      + rows("#/b#.mp3|Band #|Summer|#/3|year=2005{tag}", [1, 2, 3])
+  ) == "a1 a2 a3 / b1 b2 b3"
+}
+
+test "a compilation's discs are joined from different folders" {
+  expect grouped(
+    rows("x/a#.mp3|Artist #|Summer|#|disc=1", [1, 2, 3])
+      + rows("y/b#.mp3|Band #|Summer|#|disc=2", [1, 2, 3])
+  ) == "a1 a2 a3 b1 b2 b3"
+}
+
+test "a collection may give each song's own year" {
+  expect grouped(rows("a#.mp3|Ada|Greatest Hits|#/3|year=199#", [1, 2, 3])) == "a1 a2 a3"
+}
