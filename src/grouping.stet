@@ -32,11 +32,30 @@ pub fn releases(tracks: [Track]) -> List<Release> {
   for track in ordered { tracks_in_home.increment(track.home) }
 
   var found = List<Release>()
-  for _, namesakes in ordered.group_by(track => track.album.key) {
+  for namesakes in split_by_title(ordered) {
     for group in group_namesakes(namesakes, tracks_in_home) { found.push(group.release) }
   }
 
   found
+}
+
+// A title is taken for a typo of another only in the same folder, or on the same artist's tracks.
+fn split_by_title(tracks: [Track]) -> List<List<Track>> {
+  var titles = tracks.map(track => track.album)
+  correct_within(edit titles, tracks.map(track => track.home))
+  correct_within(edit titles, tracks.map(track => track.owner().front_names().last()?.key else ""))
+
+  var by_title = Map<Text, List<Track>>()
+  for at, track in tracks { by_title.get_or_insert(titles[at].key, []).push(track) }
+  by_title.values()
+}
+
+// Corrects each title by the others that have the same entry in `scopes`.
+fn correct_within(edit titles: List<Name>, scopes: [Text]) {
+  for _, positions in List.filled_by(titles.size, at => at).group_by(at => scopes[at]) {
+    usual = spelling.corrections(positions.map(at => titles[at]))
+    for at in positions { titles[at] = usual[titles[at].key] }
+  }
 }
 
 fn group_namesakes(tracks: [Track], tracks_in_home: Map<Text, Int>) -> List<Group> {

@@ -201,3 +201,12 @@ test "a compilation's discs are joined from different folders" {
 test "a collection may give each song's own year" {
   expect grouped(rows("a#.mp3|Ada|Greatest Hits|#/3|year=199#", [1, 2, 3])) == "a1 a2 a3"
 }
+
+test "a typo in the title doesn't split an album or a compilation" {
+  expect grouped(["x/a1.mp3|Ada|Night Ferry|1", "y/a2.mp3|Ada feat. Bo|Nigth Ferry|2"]) == "a1 a2"
+  expect grouped(rows("x/a#.mp3|Artist #|Summer|#", [1, 2]) + ["x/a3.mp3|Bo|Sumer|3"]) == "a1 a2 a3"
+}
+
+test "the next volume isn't a typo" {
+  expect grouped(["x/a1.mp3|Ada|Sessions II|1", "x/b2.mp3|Ada|Sessions III|2"]) == "a1 / b2"
+}
