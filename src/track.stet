@@ -39,12 +39,6 @@ pub fn Track.owner(self) -> read Credit {
   if @album_artist.lead.is_empty() { @artist } else { @album_artist }
 }
 
-// Moves the track to another disc, and forgets a total that can't be right then.
-pub fn Track.set_disc(edit self, disc: Ordinal) {
-  @disc = disc
-  if @disc_total is some(total) and total < disc { @disc_total = none }
-}
-
 pub fn Track.read(row: Row) -> Track {
   album = AlbumTitle.read(row.album)
   from_name = FileName.read(row)

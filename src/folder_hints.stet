@@ -1,0 +1,87 @@
+// Fills in what the tags leave out, from the folders that the tracks are in.
+import ./album_title { AlbumTitle, split_disc }
+import ./common { commonest }
+import ./files
+import ./spelling
+import ./track { Track }
+
+pub fn apply(tracks: [Track]) -> List<Track> {
+  var with_discs = List<Track>()
+  for folder, in_folder in tracks.group_by(track => track.home) {
+    with_discs.append(with_disc_from_name(folder, in_folder))
+  }
+
+  var hinted = List<Track>()
+  for home, in_home in with_discs.group_by(track => track.home) {
+    hinted.append(if home.is_empty() { in_home } else { with_album_from_folder(home, in_home) })
+  }
+
+  hinted
+}
+
+// A folder such as "CD2" or "Tides (Disc 2)" is part of a set, unless it holds a mixture of albums,
+// as the copy of a backup disc would.
+fn with_disc_from_name(folder: Str, take tracks: List<Track>) -> List<Track> {
+  (rest, some(disc)) = split_disc(files.name_of(folder)) else return tracks
+  titles = tracks.map(track => track.album).filter(album => not album.is_empty())
+  if Set.of(spelling.corrections(titles).map((_, usual) => usual.key)).size > 1 { return tracks }
+
+  parent = files.folder_of(folder)
+  var in_set = tracks
+  for edit track in in_set {
+    track.home = if rest.is_empty() { parent } else { files.join(parent, rest) }
+    if not track.is_disc_sure {
+      track.disc = disc
+      track.disc_total = none
+    }
+  }
+
+  in_set
+}
+
+fn with_album_from_folder(home: Str, take tracks: List<Track>) -> List<Track> {
+  named = AlbumTitle.read(files.name_of(home))
+  var hinted = tracks
+  is_untitled_album = looks_like_one_album(hinted)
+  for edit track in hinted {
+    if is_untitled_album { track.album = named.name }
+    if track.edition.key.is_empty()
+        and not track.album.is_empty()
+        and named.name.key.contains(track.album.key) {
+      track.edition = named.edition
+    }
+  }
+
+  fill_gaps(edit hinted)
+  hinted
+}
+
+// Whether tracks that have no album tag are by one artist, and numbered as an album's would be.
+fn looks_like_one_album(tracks: [Track]) -> Bool {
+  tracks.size > 1
+    and tracks.all(track => track.album.is_empty() and track.number is not none)
+    and Set.of(tracks.map(track => track.slot())).size == tracks.size
+    and Set.of(tracks.map(track => track.owner().front_names().last()?.key else "")).size == 1
+}
+
+// Where most of a folder is one edition of one album, a track that lacks only the album or the
+// edition in its tags is taken to be on it, if its number is free there.
+fn fill_gaps(edit tracks: List<Track>) {
+  usual = commonest(tracks.map(track => (track.album.key, track.edition.key))) else return
+  members = tracks.filter(track => (track.album.key, track.edition.key) == usual)
+  if usual.0.is_empty() or members.size * 3 < tracks.size * 2 { return }
+
+  var taken = Set.of(members.map(track => track.slot()))
+  totals = Set.of(members.filter_map(track => track.track_total))
+  for edit track in tracks {
+    lacks_only_tag =
+      track.edition.key.is_empty() and (track.album.is_empty() or track.album.key == usual.0)
+    has_other_total =
+      track.track_total is some(total) and not totals.is_empty() and not totals.has(total)
+    fits = track.number is not none and not has_other_total
+    if lacks_only_tag and fits and taken.add(track.slot()) {
+      track.album = members[0].album
+      track.edition = members[0].edition
+    }
+  }
+}
