@@ -8,6 +8,7 @@ import ./track { Track }
 pub table Reason   | message: Str {
   not_in_export    | "the export has no row for it"
   conflicting_rows | "the export has different rows for it"
+  no_album         | "nothing says which album it's from"
   other_kind       | "it isn't music, a picture or lyrics"
   not_a_file       | "it's a link or a special file"
 }
