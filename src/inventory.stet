@@ -10,12 +10,12 @@ pub table Reason   | message: Str {
   conflicting_rows | "the export has different rows for it"
   no_album         | "nothing says which album it's from"
   other_kind       | "it isn't music, a picture or lyrics"
-  not_a_file       | "it's a link or a special file"
+  not_a_file       | "it's a link, a special file or a closed folder"
 }
 
 pub data Leftover { path: Text, reason: Reason }
 
-// What's below a folder, apart from folders, with paths relative to it.
+// What's below a folder. `special` has the links, the devices and the folders that can't be read.
 pub data Listing { files: List<Text> = [], special: List<Text> = [] }
 
 // `extras` are the pictures and lyrics. `absent` are the rows for music that isn't in the heap.

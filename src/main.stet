@@ -2,15 +2,24 @@ import cli
 import io
 import system
 import ./export
+import ./preview
+import ./survey { Places }
 
-// Counts the files in an export of their tags.
-data Options { tags: cli.File }
+// Works out which music files in the folder HEAP form albums, from the export of their tags in the
+// file TAGS, and shows where they belong in the folder SHELF.
+data Options { tags: cli.File, heap: cli.File, shelf: cli.File }
 
-Options is cli.Cli { tags as "TAGS" }
+Options is cli.Cli { tags as "TAGS", heap as "HEAP", shelf as "SHELF" }
 
 fn run(options: Options) {
-  rows = export.parse(io.read(options.tags.path()))
-  io.write_stdout("{rows.size.with_noun("file", "files")}\n")
+  places = Places {
+    tags: options.tags.path(),
+    heap: options.heap.path(),
+    shelf: options.shelf.path(),
+  }
+
+  roots = survey.roots_of(places)
+  io.write_stdout(preview.describe(survey.make_plan(places, roots), roots))
 }
 
 fn report(exit_code: u8, message: Str) -> u8 {

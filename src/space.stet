@@ -5,12 +5,14 @@ import ./files
 import ./inventory { Listing }
 import ./spelling { Name }
 
-// The absolute paths of the two folders. They may be the same, or one may be inside the other.
-pub data Roots { heap: Text, shelf: Text }
+// The absolute paths of the two folders. They may be the same, or one may be inside the other. The
+// shelf has none until it's made.
+pub data Roots { heap: Text, shelf: Text? }
 
 // Returns the heap's own path for a file on the shelf, if it's in the heap too.
 pub fn Roots.heap_path(self, on_shelf: Str) -> Text? {
-  try "{@shelf.trim_suffix("/")}/{on_shelf}".strip_prefix("{@heap.trim_suffix("/")}/")
+  shelf = try @shelf
+  try "{shelf.trim_suffix("/")}/{on_shelf}".strip_prefix("{@heap.trim_suffix("/")}/")
 }
 
 // A file that's on the shelf already.
