@@ -9,6 +9,7 @@ pub table Reason   | message: Str {
   not_in_export    | "the export has no row for it"
   conflicting_rows | "the export has different rows for it"
   no_album         | "nothing says which album it's from"
+  no_owner         | "it doesn't clearly belong to any music that's being shelved"
   other_kind       | "it isn't music, a picture or lyrics"
   not_a_file       | "it's a link, a special file or a closed folder"
 }

@@ -1,5 +1,7 @@
 // Decides where on the shelf every file goes. Nothing here touches the disk.
+import ./companions { Finder }
 import ./export { Row }
+import ./files
 import ./folder_hints
 import ./grouping
 import ./inventory { Inventory, Leftover }
@@ -17,9 +19,16 @@ pub data Album {
   missing: Missing,
   unnumbered_count: Int,
   tracks: List<Placement>,
+  extras: List<Placement> = [],  // Its pictures and lyrics.
 }
 
-pub data Plan { albums: List<Album>, leftovers: List<Leftover>, absent: List<Row> }
+// `kept` has the pictures and lyrics that are only copied, since music that stays needs them too.
+pub data Plan {
+  albums: List<Album>,
+  kept: Set<Text> = Set(),
+  leftovers: List<Leftover>,
+  absent: List<Row>,
+}
 
 pub fn Plan.make(inventory: Inventory, take space: Space) -> Plan {
   tracks = folder_hints.apply(inventory.tracks)
@@ -38,9 +47,49 @@ pub fn Plan.make(inventory: Inventory, take space: Space) -> Plan {
   var free = space, albums = List<Album>()
   for at, release in releases { albums.push(shelve(release, labels[at], edit free)) }
 
-  albums.sort_by(album => (album.label.artist.key[..], album.folder[..]))
-  leftovers.sort_by(left => left.path[..])
-  Plan { albums, leftovers, absent: inventory.absent }
+  unshelved = leftovers.map(left => left.path).filter(path => files.kind_of(path) == :music)
+  var plan = Plan { albums, leftovers, absent: inventory.absent }
+  plan.add_extras(inventory.extras, Finder.new(releases, labels, unshelved), edit free)
+
+  plan.albums.sort_by(album => (album.label.artist.key[..], album.folder[..]))
+  plan.leftovers.sort_by(left => left.path[..])
+  plan
+}
+
+// The albums have to be in the order of the finder's releases.
+fn Plan.add_extras(edit self, extras: [Text], finder: Finder, edit space: Space) {
+  var new_stems = Map<Text, (Size, Text)>()
+  for at, album in @albums {
+    for track in album.tracks {
+      new_stems[track.from] = (at, "{album.folder}/{files.stem_of(track.to)}")
+    }
+  }
+
+  // Those of tracks get their names first, since a player finds them only by those names.
+  var found = extras.map(path => (path, finder.companion(path)))
+  found.sort_by(((_, companion)) => companion.owners.first() is some(:release(_)))
+  for (path, companion) in found {
+    if companion.owners.is_empty() {
+      @leftovers.push(Leftover { path, reason: :no_owner })
+    } else if companion.is_still_needed {
+      @kept.add(path)
+    }
+
+    for owner in companion.owners {
+      (at, to) = match owner {
+        :track(track, ending) => {
+          (album, stem) = new_stems[track]
+          (album, space.give_file(path, stem, ending))
+        }
+        :release(album) => {
+          stem = "{@albums[album].folder}/{safe_name(files.stem_of(path))}"
+          (album, space.give_file(path, stem, ".{files.extension_of(path)}"))
+        }
+      }
+
+      @albums[at].extras.push(Placement { from: path, to })
+    }
+  }
 }
 
 // Spells each artist as most of their albums do.

@@ -5,7 +5,7 @@ import ./plan { Album, Placement, Plan }
 import ./space { Roots }
 
 pub fn describe(plan: Plan, roots: Roots) -> Text {
-  var sections = plan.albums.map(album => album_lines(album, roots))
+  var sections = plan.albums.map(album => album_lines(album, plan.kept, roots))
   if not plan.leftovers.is_empty() {
     sections.push(
       ["Staying where they are:"]
@@ -29,7 +29,7 @@ pub fn printable(lines: [Text]) -> Text {
   lines.map(line => "{printf.replace_control_chars(line)}\n").join("")
 }
 
-fn album_lines(album: Album, roots: Roots) -> List<Text> {
+fn album_lines(album: Album, kept: Set<Text>, roots: Roots) -> List<Text> {
   label = album.label
   var facts: List<Text> = [if label.is_compilation { "compilation" } else { "album" }]
   if label.disc_count > 1 { facts.push("{label.disc_count} discs") }
@@ -37,9 +37,16 @@ fn album_lines(album: Album, roots: Roots) -> List<Text> {
   if album.unnumbered_count > 0 { facts.push("{album.unnumbered_count} with no number") }
 
   var lines: List<Text> = ["{album.folder}/  ({facts.join(", ")})"]
-  width = album.tracks.map(file => unicode.display_width(name_in(album, file))).max() else 0
-  for file in album.tracks {
-    origin = if roots.heap_path(file.to) == file.from { "(in place)" } else { "<- {file.from}" }
+  contents = album.tracks + album.extras
+  width = contents.map(file => unicode.display_width(name_in(album, file))).max() else 0
+  for file in contents {
+    note = if kept.has(file.from) { " (copied)" } else { "" }
+    origin = if roots.heap_path(file.to) == file.from {
+      "(in place)"
+    } else {
+      "<- {file.from}{note}"
+    }
+
     lines.push("  {unicode.pad_end(name_in(album, file), width)}  {origin}")
   }
 

@@ -1,0 +1,179 @@
+// Finds the tracks or releases that each picture and lyrics file belongs to.
+import unicode
+import ./common { commonest }
+import ./files
+import ./naming { Label }
+import ./release { Release }
+import ./spelling { Name }
+import ./track { Track }
+
+// Words in the names of folders that lie beside an album's tracks, and of its pictures.
+const side_words: List<Text> = [
+  "album", "albumart", "art", "artwork", "back", "booklet", "cover", "covers", "folder", "front",
+  "images", "inlay", "lyrics", "pictures", "scan", "scans",
+]
+
+// `ending` is what follows the track's name in its companion's, such as ".en.lrc". A release is
+// given by its position.
+pub type Owner = track(path: Text, ending: Text) | release(Size)
+
+// `is_still_needed` says that it also belongs to music that isn't being shelved.
+pub data Companion { owners: List<Owner> = [], is_still_needed: Bool = false }
+
+// The music that's in a folder, or in the disc folders below it. The keys of the maps are names.
+type Scope {
+  tracks_by_file_name: Map<Text, List<Text>> = Map(),
+  tracks_by_title: Map<Text, List<Text>> = Map(),
+  releases_by_edition: Map<Text, Set<Size>> = Map(),
+  releases_by_title: Map<Text, Set<Size>> = Map(),
+  track_releases: List<Size> = [],
+  unshelved_count: Int = 0,
+  main_releases: List<Size> = [],
+}
+
+pub type Finder {
+  scopes: Map<Text, Scope> = Map(),
+  artists_by_track: Map<Text, Text> = Map(),  // It has every track that's being shelved.
+  albums: List<(Text, Text)>,  // The artist and title of each release, which its editions share.
+}
+
+// `labels` has one for each release, and `unshelved` has the music files that aren't on any.
+pub fn Finder.new(releases: [Release], labels: [Label], unshelved: [Text]) -> Finder {
+  var finder = Finder { albums: labels.map(label => (label.artist.key, label.title.key)) }
+  for at, release in releases {
+    for _, track in release.tracks {
+      finder.artists_by_track[track.path] = track.artist.lead.key
+      for folder in folders_around(track) {
+        finder.scopes.get_or_insert(folder, Scope {}).add_track(track, at, labels[at])
+      }
+    }
+  }
+
+  for path in unshelved {
+    edit scope = finder.scopes.get_or_insert(files.folder_of(path), Scope {})
+    scope.add_file_names(path)
+    scope.unshelved_count += 1
+  }
+
+  for _, edit scope in finder.scopes { scope.find_main_releases(finder.albums) }
+
+  finder
+}
+
+// The track's folder, and the one above if that's the album's, as it is above "CD1" or "FLAC".
+fn folders_around(track: Track) -> List<Text> {
+  folder = files.folder_of(track.path)
+  parent = files.folder_of(folder)
+  has_parent_name = Name(files.name_of(parent)).key.contains(track.album.key)
+  if not folder.is_empty() and (track.home == parent or has_parent_name) {
+    [folder, parent]
+  } else {
+    [folder]
+  }
+}
+
+fn Scope.add_file_names(edit self, path: Str) {
+  for name in [files.stem_of(path), files.name_of(path)] {
+    @tracks_by_file_name.get_or_insert(unicode.name_key(name), []).push(path)
+  }
+}
+
+fn Scope.add_track(edit self, track: Track, release: Size, label: Label) {
+  @add_file_names(track.path)
+  for key in [track.title.key, Name("{track.artist.lead.text} {track.title.text}").key] {
+    @tracks_by_title.get_or_insert(key, []).push(track.path)
+  }
+
+  is_new = @track_releases.last() != release
+  @track_releases.push(release)
+  if not is_new { return }
+
+  for name in [label.title.text, "{label.artist.text} {label.title.text}"] {
+    @releases_by_title.get_or_insert(picture_key(name), Set()).add(release)
+    @releases_by_edition.get_or_insert(picture_key("{name} {label.edition}"), Set()).add(release)
+  }
+}
+
+// So that "Ada - Tides (front).jpg" is known for a picture of Tides.
+fn picture_key(name: Str) -> Text {
+  Name(
+    spelling.words(name.replace(" & ", " and ")).filter(word => not side_words.has(word)).join(" ")
+  ).key
+}
+
+// Finds the editions of the album that has at least two thirds of the music here, if one does.
+fn Scope.find_main_releases(edit self, albums: [(Text, Text)]) {
+  usual = commonest(@track_releases.map(release => albums[release])) else return
+  theirs = @track_releases.filter(release => albums[release] == usual)
+  if theirs.size * 3 >= (@track_releases.size + @unshelved_count) * 2 {
+    @main_releases = Set.of(theirs).keys()
+  }
+}
+
+pub fn Finder.companion(self, path: Str) -> Companion {
+  var folder = files.folder_of(path)
+  while not @scopes.has(folder) {
+    if not has_side_word(files.name_of(folder)) { return Companion {} }
+    folder = files.folder_of(folder)
+  }
+
+  scope = @scopes[folder]
+  @of_tracks(path, scope)
+    else @of_named_album(path, scope)
+    else of_main_album(path, scope, folder.is_empty())
+}
+
+fn has_side_word(name: Str) -> Bool { spelling.words(name).any(word => side_words.has(word)) }
+
+fn Finder.of_tracks(self, path: Str, scope: Scope) -> Companion? {
+  stem = files.stem_of(path)
+  ending = ".{files.extension_of(path)}"
+  if scope.namesakes(stem, path) is some(tracks) { return @following(tracks, ending) }
+  if files.kind_of(path) != :lyrics { return none }
+
+  // Lyrics may have a language in their name, as in "Song.en.lrc".
+  if stem.cut_last('.') is (bare, some(language))
+      and language.size <= 5
+      and scope.namesakes(bare, path) is some(tracks) {
+    return @following(tracks, ".{language}{ending}")
+  }
+
+  titled = try scope.tracks_by_title.get(Name(stem).key)
+  if Set.of(titled.map(track => @artists_by_track[track])).size > 1 { return Companion {} }
+  @following(titled, ending)
+}
+
+// Returns the tracks with this file name. Those beside `path` come before those in a disc folder,
+// and if two disc folders have the name, it stands for neither.
+fn Scope.namesakes(self, name: Str, path: Str) -> List<Text>? {
+  tracks = try @tracks_by_file_name.get(unicode.name_key(name))
+  by_folder = tracks.group_by(track => copy files.folder_of(track))
+  if by_folder.size == 1 { tracks } else { try by_folder.get(files.folder_of(path)) }
+}
+
+fn Finder.following(self, tracks: [Text], ending: Str) -> Companion {
+  shelved = Set.of(tracks).filter(track => @artists_by_track.has(track))
+  Companion {
+    owners: shelved.map(track => Owner.track(track, ending)),
+    is_still_needed: tracks.any(track => not shelved.has(track)),
+  }
+}
+
+fn Finder.of_named_album(self, path: Str, scope: Scope) -> Companion? {
+  key = picture_key(files.stem_of(path))
+  if key.is_empty() { return none }
+
+  releases: read Set<Size> =
+    try (scope.releases_by_edition.get(key) else scope.releases_by_title.get(key))
+  if Set.of(releases.map(release => @albums[release])).size > 1 { return Companion {} }
+  Companion { owners: releases.map(release => Owner.release(release)) }
+}
+
+// Anything may lie at the top of the heap, so there a file's name has to say what it is.
+fn of_main_album(path: Str, scope: Scope, is_top: Bool) -> Companion {
+  if is_top and not has_side_word(path) { return Companion {} }
+  Companion {
+    owners: scope.main_releases.map(release => Owner.release(release)),
+    is_still_needed: scope.unshelved_count > 0,
+  }
+}
