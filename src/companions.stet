@@ -163,8 +163,13 @@ fn Finder.of_named_album(self, path: Str, scope: Scope) -> Companion? {
   key = picture_key(files.stem_of(path))
   if key.is_empty() { return none }
 
-  releases: read Set<Size> =
-    try (scope.releases_by_edition.get(key) else scope.releases_by_title.get(key))
+  by_name = if scope.releases_by_edition.has(key) {
+    scope.releases_by_edition
+  } else {
+    scope.releases_by_title
+  }
+
+  releases = try by_name.get(key)
   if Set.of(releases.map(release => @albums[release])).size > 1 { return Companion {} }
   Companion { owners: releases.map(release => Owner.release(release)) }
 }
