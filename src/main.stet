@@ -2,24 +2,91 @@ import cli
 import io
 import system
 import ./export
+import ./journal { Journal }
+import ./mover
 import ./preview
 import ./survey { Places }
+import ./transfer
+
+// Apart from locks, only the mover and the making of the shelf can change anything on the disk.
+claim never uses files except [files.read, lock, io.make_folders, mover.move_all]
 
 // Works out which music files in the folder HEAP form albums, from the export of their tags in the
 // file TAGS, and shows where they belong in the folder SHELF.
-data Options { tags: cli.File, heap: cli.File, shelf: cli.File }
+data Options {
+  tags: cli.File,
+  heap: cli.File,
+  shelf: cli.File,
+  move: Bool,  // move the files, or finish a move that was interrupted
+}
 
 Options is cli.Cli { tags as "TAGS", heap as "HEAP", shelf as "SHELF" }
 
-fn run(options: Options) {
-  places = Places {
-    tags: options.tags.path(),
-    heap: options.heap.path(),
-    shelf: options.shelf.path(),
+type Refusal = busy | other_heap(Text)
+type Unfinished { problems: List<Text> }
+
+// Returns what to print, and the moves that it describes.
+fn decide(rows: [export.Row], places: Places) -> (Text, Journal) uses files.read {
+  roots = survey.roots_of(places)
+  if journal.load(places.shelf) is some(unfinished) {
+    if unfinished.heap != roots.heap { fail Refusal.other_heap(unfinished.heap) }
+    return (preview.describe_unfinished(unfinished.transfers), unfinished)
   }
 
-  roots = survey.roots_of(places)
-  io.write_stdout(preview.describe(survey.make_plan(places, roots), roots))
+  plan = survey.make_plan(rows, places, roots)
+  (
+    preview.describe(plan, roots),
+    Journal { heap: roots.heap, transfers: transfer.list_for(plan, roots) },
+  )
+}
+
+fn show(rows: [export.Row], places: Places) uses files.read, Stdout {
+  (description, moves) = decide(rows, places)
+  advice = if moves.transfers.is_empty() {
+    "There's nothing to move."
+  } else {
+    "Nothing has moved yet. Add --move to go ahead."
+  }
+
+  io.write_stdout("{description}{advice}\n")
+}
+
+fn lock(folder: Path) -> io.Lock {
+  io.Folder.open_to_edit(folder).lock(wait: 0s) catch io.Error { reason: :busy, .. } {
+    fail Refusal.busy
+  }
+}
+
+fn move(rows: [export.Row], places: Places) {
+  claim before mover.move_all(_, _, _) { io.write_stdout returned _ }
+
+  _heap_lock = lock(places.heap)
+  io.make_folders(places.shelf) catch io.Error { reason: :exists, .. } {
+    fail io.error(places.shelf, :not_folder)
+  }
+
+  _shelf_lock = if io.is_same_file(places.heap, places.shelf) {
+    none
+  } else {
+    some(lock(places.shelf))
+  }
+
+  (description, moves) = decide(rows, places)
+  io.write_stdout(description)
+  failures = mover.move_all(moves, places.heap, places.shelf) catch e { [e] }
+  if not failures.is_empty() {
+    fail Unfinished { problems: failures.map(e => e.unquoted()) }
+  }
+
+  io.write_stdout("Shelved {moves.transfers.size.with_noun("file", "files")}.\n")
+}
+
+fn run(places: Places, should_move: Bool) {
+  claim if not should_move { move never called }
+  claim never uses files except [files.read, move]
+
+  rows = export.parse(io.read(places.tags))
+  if should_move { move(rows, places) } else { show(rows, places) }
 }
 
 fn report(exit_code: u8, message: Str) -> u8 {
@@ -28,10 +95,25 @@ fn report(exit_code: u8, message: Str) -> u8 {
 
 fn main() -> u8 {
   options = cli.read<Options>("albums") catch e { return cli.report(e) }
-  run(options) catch failure {
+  places = Places {
+    tags: options.tags.path(),
+    heap: options.heap.path(),
+    shelf: options.shelf.path(),
+  }
+
+  give_up = "To give that up, delete {journal.path_in(places.shelf).display()}"
+  run(places, options.move) catch failure {
     return match failure {
       export.Unreadable(e) => report(2, "{options.tags.text()}: {e.reason}")
       io.Error(e) => report(2, e.unquoted())
+      journal.Damaged(_) => report(2, "the list of an unfinished move is damaged. {give_up}")
+      Refusal(:busy) => report(2, "the heap or the shelf is busy with another move")
+      Refusal(:other_heap(heap)) =>
+        report(2, "a move from {heap} has to be finished first. {give_up}")
+      Unfinished(e) => {
+        for problem in e.problems { _ = report(1, problem) }
+        report(1, "run this again to finish the move. {give_up}")
+      }
     }
   }
 

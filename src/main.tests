@@ -1,5 +1,7 @@
 // These tests run the real main on a simulated machine.
-import server/scenarios { CommandResult, run_command, write_file }
+import server/scenarios {
+  CommandResult, check_concurrent, main_host, power_loss, run_command, write_file,
+}
 
 const tags = """
   path,artist,album,title,track,year
@@ -34,6 +36,7 @@ test "the preview shows the shelves, what's missing and what stays" with scenari
         gone.mp3 (line 4)
 
       2 tracks in 1 release. 1 release is incomplete.
+      Nothing has moved yet. Add --move to go ahead.
 
       """
     expect run_command("tags.csv heap shelf") == CommandResult { stdout: expected }
@@ -50,6 +53,106 @@ test "input that can't be used is refused with the reason" with scenarios {
       ("tags.csv bad.csv shelf", "bad.csv: it isn't a folder"),
       ("tags.csv heap bad.csv", "bad.csv: it isn't a folder"),
     )
-    expect run_command(arguments) == CommandResult { exit_code: 2, stderr: "albums: {message}\n" }
+    expect run_command(arguments + each("", " --move"))
+      == CommandResult { exit_code: 2, stderr: "albums: {message}\n" }
+  })
+}
+
+// Lists the files in the heap and on the shelf, each with the path that it first had.
+fn tree() -> List<Text> {
+  main_host().edit_disk(disk => {
+    disk.files
+      .filter_map((path, bytes) => {
+        is_listed = path.starts_with("heap/") or path.starts_with("shelf/")
+        if is_listed { "{path} = {bytes.first_items(20).utf8_lossy()}" } else { none }
+      })
+      .sorted()
+  })
+}
+
+const two_copies = """
+  path,artist,album,title,track
+  x/a.flac,Ada,Tides,Ebb,1
+  x/a.mp3,Ada,Tides,Ebb,1
+  b.flac,Ada,Tides,Flow,2
+  """
+const two_copies_heap: List<Text> = ["x/a.flac", "x/a.mp3", "x/a.lrc", "b.flac"]
+
+const two_copies_shelved: List<Text> = [
+  "shelf/Ada/Tides [MP3]/01 Ebb.lrc = x/a.lrc",
+  "shelf/Ada/Tides [MP3]/01 Ebb.mp3 = x/a.mp3",
+  "shelf/Ada/Tides/01 Ebb.flac = x/a.flac",
+  "shelf/Ada/Tides/01 Ebb.lrc = x/a.lrc",
+  "shelf/Ada/Tides/02 Flow.flac = b.flac",
+]
+
+const move_command = "tags.csv heap shelf --move"
+
+test "the move does what the preview showed, and a second one does nothing" with scenarios {
+  with_heap(two_copies, two_copies_heap, () => {
+    before = tree()
+    shown = run_command("tags.csv heap shelf").stdout
+    expect tree() == before
+
+    expected = shown.replace("Nothing has moved yet. Add --move to go ahead.", "Shelved 4 files.")
+    expect run_command(move_command) == CommandResult { stdout: expected }
+    expect tree() == two_copies_shelved
+    expect not main_host().edit_disk(disk => disk.is_folder("heap/x"))
+
+    expect run_command(move_command).stdout.ends_with("Shelved 0 files.\n")
+    expect tree() == two_copies_shelved
+  })
+}
+
+test "a file that can't be moved is reported, and joins its album on the next run" with scenarios {
+  with_heap(two_copies, two_copies_heap, () => {
+    main_host().edit_disk(disk => { disk.denied = ["shelf/Ada/Tides/02 Flow.flac"] })
+    failed = run_command(move_command)
+    expect failed.exit_code == 1
+    expect failed.stderr.ends_with(
+      "run this again to finish the move. To give that up, delete shelf/.albums-unfinished.json\n"
+    )
+    expect tree().has("heap/b.flac = b.flac")
+      and tree().has("shelf/Ada/Tides/01 Ebb.flac = x/a.flac")
+
+    expect run_command("tags.csv heap shelf").stdout
+      .starts_with("An earlier move has to be finished first.")
+    write_file("other/b.flac", "another heap")
+    refused = run_command("tags.csv other shelf --move")
+    expect refused.exit_code == 2 and refused.stderr.contains("/heap has to be finished first")
+
+    main_host().edit_disk(disk => disk.denied.clear())
+    expect run_command(move_command).exit_code == 0
+    expect tree() == two_copies_shelved
+  })
+}
+
+test "nothing moves while the list of an unfinished move is damaged" with scenarios {
+  with_heap(two_copies, two_copies_heap, () => {
+    write_file("shelf/.albums-unfinished.json", "[")
+    before = tree()
+    expect run_command(move_command).exit_code == 2 and tree() == before
+  })
+}
+
+test "after a kill, a power cut or a disk error, running it again finishes the move"
+    with scenarios {
+  set_time_limit(300s)
+  with_heap(two_copies, two_copies_heap, () => {
+    main_host().edit_disk(disk => { disk.folders["shelf"] = true })
+    if each(false, true) { main_host().edit_disk(disk => disk.mount("shelf")) }
+    simulate(() => { _ = run_command(move_command) })
+
+    expect run_command(move_command).exit_code == 0
+    power_loss()
+    expect tree() == two_copies_shelved
+  })
+}
+
+test "two moves at once act as if one ran after the other" with scenarios {
+  with_heap(two_copies, two_copies_heap, () => {
+    write_file("other/b.flac", "another heap")
+    second = each(move_command, "tags.csv other shelf --move", "tags.csv heap elsewhere --move")
+    check_concurrent(move_command, second, busy: ["busy with another move"])
   })
 }

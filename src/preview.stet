@@ -3,6 +3,7 @@ import printf
 import unicode
 import ./plan { Album, Placement, Plan }
 import ./space { Roots }
+import ./transfer { Transfer }
 
 pub fn describe(plan: Plan, roots: Roots) -> Text {
   var sections = plan.albums.map(album => album_lines(album, plan.kept, roots))
@@ -24,8 +25,15 @@ pub fn describe(plan: Plan, roots: Roots) -> Text {
   sections.map(lines => printable(lines)).join("\n")
 }
 
+pub fn describe_unfinished(transfers: [Transfer]) -> Text {
+  lines = transfers.flat_map(transfer => transfer.to.map(to => "  {to}  <- {transfer.from}"))
+  printable(
+    ["An earlier move has to be finished first. Some of its files may have moved already:"] + lines
+  )
+}
+
 // File names may hold characters that a terminal would act on.
-pub fn printable(lines: [Text]) -> Text {
+fn printable(lines: [Text]) -> Text {
   lines.map(line => "{printf.replace_control_chars(line)}\n").join("")
 }
 

@@ -1,6 +1,6 @@
-// Looks at the export, the heap and the shelf, and changes nothing.
+// Looks at the heap and the shelf, and changes nothing.
 import io
-import ./export
+import ./export { Row }
 import ./inventory { Inventory, Listing }
 import ./plan { Plan }
 import ./space { Roots, Space }
@@ -12,8 +12,7 @@ pub fn roots_of(places: Places) -> Roots {
   Roots { heap: io.real_path(places.heap), shelf }
 }
 
-pub fn make_plan(places: Places, roots: Roots) -> Plan {
-  rows = export.parse(io.read(places.tags))
+pub fn make_plan(rows: [Row], places: Places, roots: Roots) -> Plan {
   var heap = list_tree(places.heap)
   shelf = if roots.shelf is none { Listing {} } else { list_tree(places.shelf) }
 

@@ -32,6 +32,7 @@ pub fn Transfer.carry_out(self, heap: Path, shelf: Path) {
     io.sync_parent,
   ]
   claim before io.remove(removed, _) { last is_copy(removed, _) returned true }
+  claim before io.remove(_, _) { last is_one_entry returned false }
   claim if @keeps_original { io.remove never called and io.rename_new never called }
 
   source = below(heap, @from)
@@ -43,8 +44,8 @@ pub fn Transfer.carry_out(self, heap: Path, shelf: Path) {
       // An earlier run moved it, and may have been stopped before that was safely on the disk.
       io.sync_parent(target)
       io.sync_parent(source)
-    } else if not io.is_same_file(source, target) {  // They may be, on a disk that ignores case.
-      io.make_folders(below(shelf, folder_of(name)))
+    } else if not is_one_entry(heap, @from, shelf, name) {
+      io.make_folders(folder_below(shelf, name))
       if @keeps_original or at < @to.size - 1 {
         copy_to(source, target)
       } else {
@@ -57,6 +58,17 @@ pub fn Transfer.carry_out(self, heap: Path, shelf: Path) {
 // Paths may come from a saved list that someone has edited.
 pub fn below(top: Path, relative: Str) -> Path {
   top.inside(relative) else fail io.Error { path: relative, reason: :invalid }
+}
+
+fn folder_below(top: Path, file: Str) -> Path {
+  if folder_of(file).is_empty() { top } else { below(top, folder_of(file)) }
+}
+
+// On a disk that ignores case, two paths may be one name, and removing either loses the file. That
+// differs from a file with a name in each of two folders, which a power cut in a move can leave.
+fn is_one_entry(heap: Path, from: Str, shelf: Path, to: Str) -> Bool {
+  io.is_same_file(below(heap, from), below(shelf, to))
+    and io.is_same_file(folder_below(heap, from), folder_below(shelf, to))
 }
 
 fn move_to(source: Path, target: Path) {
@@ -76,7 +88,7 @@ fn copy_to(source: Path, target: Path) {
 }
 
 fn is_copy(original: Path, other: Path) -> Bool {
-  if io.is_same_file(original, other) { return false }
+  if io.stat_no_follow(other)?.kind != :file { return false }
 
   (first, second) = (io.open(original), io.open(other))
   size = first.size()

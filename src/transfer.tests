@@ -47,6 +47,19 @@ test "on a disk that ignores case, a file isn't taken for a copy of itself" {
   expect contents("heap/a/1.mp3") == "only"
 }
 
+test "a second name for the file finishes the move, but a symbolic link to it doesn't" {
+  io.make_folders("shelf/A")
+  if each(true, false) {
+    file_details.make_hard_link("heap/a.mp3", "shelf/A/1.mp3")
+    one_move.carry_out("heap", "shelf")
+    expect contents("heap/a.mp3") is none and contents("shelf/A/1.mp3") == "song"
+  } else {
+    file_details.make_symlink("../../heap/a.mp3", "shelf/A/1.mp3")
+    expect one_move.carry_out("heap", "shelf") fails io.Error { .. }
+    expect contents("heap/a.mp3") == "song"
+  }
+}
+
 test "a file that has vanished is reported, and a path can't lead out" {
   expect Transfer { ..one_move, from: "b.mp3" }.carry_out("heap", "shelf") fails io.Error {
     reason: :missing,

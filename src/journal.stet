@@ -1,0 +1,25 @@
+// The list of moves, which is on the shelf from before the first until after the last. The export
+// no longer describes a half-moved heap, so planning again would split the albums that were cut
+// off.
+import io
+import json { Json }
+import ./transfer { Transfer }
+
+pub data Journal { heap: Text, transfers: List<Transfer> }
+
+pub Journal is Json { is_saved = true }
+
+pub data Damaged {}
+
+pub fn path_in(shelf: Path) -> Path { "{shelf}/.albums-unfinished.json" }
+
+pub fn load(shelf: Path) -> Journal? {
+  path = path_in(shelf)
+  if not io.exists(path) { return none }
+  saved = io.read(path)
+  json.decode_saved<Journal>(saved) catch _ { fail Damaged {} }
+}
+
+pub fn Journal.save(self, shelf: Path) { io.save(path_in(shelf), json.encode(self)) }
+
+pub fn discard(shelf: Path) { io.remove(path_in(shelf)) }

@@ -1,0 +1,40 @@
+// Carries out a list of moves.
+import io
+import ./files { folder_of }
+import ./journal { Journal }
+import ./transfer { Transfer, below }
+
+// Goes on past files that can't be moved, and returns why. The journal stays if there were any.
+pub fn move_all(moves: Journal, heap: Path, shelf: Path) -> List<io.Error> {
+  claim before Transfer.carry_out(_, _, _) { Journal.save(moves, _) returned _ }
+  claim before journal.discard(_) { not Transfer.carry_out failed }
+
+  moves.save(shelf)
+  var failures = List<io.Error>()
+  for transfer in moves.transfers {
+    transfer.carry_out(heap, shelf) catch e { failures.push(e) }
+  }
+
+  if failures.is_empty() {
+    remove_emptied_folders(moves.transfers, heap)
+    journal.discard(shelf)
+  }
+
+  failures
+}
+
+fn remove_emptied_folders(transfers: [Transfer], heap: Path) {
+  var folders = Set<Text>()
+  for transfer in transfers {
+    var folder = folder_of(transfer.from)
+    while not folder.is_empty() and folders.add(folder) { folder = folder_of(folder) }
+  }
+
+  // In this order, a folder comes after those inside it. One that's mounted or protected may stay.
+  for folder in reverse folders.keys().sorted() {
+    _ = io.remove_folder_if_empty(below(heap, folder)) catch io.Error { reason: :busy
+        | :denied, .. } {
+      false
+    }
+  }
+}
