@@ -10,7 +10,7 @@ const unknown_keys: List<Text> = ["unknownartist", "unknown"]
 
 // Nothing in a tag says whether "A & B" is a duo or A with a guest. So `lead` keeps it whole, and
 // `names` has it along with each of its parts, and then the guests.
-pub data Credit { lead: Name, names: List<Name> }
+pub data Credit { lead: Name, names: List<Name>, first_guest: Size = 0 }
 
 pub fn Credit.read(tag: Str) -> Credit {
   (lead_text, guests) = split_guests(tag)
@@ -20,12 +20,19 @@ pub fn Credit.read(tag: Str) -> Credit {
   if lead.is_empty() { return Credit { lead, names: [] } }
 
   var names: List<Name> = [lead]
-  for name in members(lead.text) + members(guests) {
+  add_new(edit names, members(lead.text))
+  first_guest = names.size
+  add_new(edit names, members(guests))
+  Credit { lead, names, first_guest }
+}
+
+fn add_new(edit names: List<Name>, more: [Name]) {
+  for name in more {
     if not names.any(known => known.key == name.key) { names.push(name) }
   }
-
-  Credit { lead, names }
 }
+
+pub fn Credit.names_without_guests(self) -> [Name] { @names.first_items(@first_guest) }
 
 pub fn Credit.is_various(self) -> Bool { @lead.key == various_key }
 

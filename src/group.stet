@@ -12,8 +12,9 @@ pub type Group {
   pub readonly album_artists: Set<Text>,
   front_names: Set<Text>,
   tracks_by_name: Map<Text, Int>,
-  top_name_count: Int,     // The largest count in tracks_by_name.
-  compilation_count: Int,  // How many tracks are tagged as being on a compilation.
+  tracks_by_lead: Map<Text, Int>,  // The same, but for appearances as a guest.
+  top_lead_count: Int,             // The largest count in tracks_by_lead.
+  compilation_count: Int,          // How many tracks are tagged as being on a compilation.
   formats: Set<Text>,
   discs: Map<Int, Disc>,
   disc_totals: Set<Int>,
@@ -32,6 +33,7 @@ pub fn Group.of(track: Track, artists: Map<Text, Name>) -> Group {
   }
 
   names = usual_keys(credits.flat_map(credit => credit.names), artists)
+  lead_names = usual_keys(credits.flat_map(credit => copy credit.names_without_guests()), artists)
   Group {
     release: Release.of(track),
     homes: Set.of([track.home]),
@@ -40,7 +42,8 @@ pub fn Group.of(track: Track, artists: Map<Text, Name>) -> Group {
     album_artists: usual_keys(track.album_artist.names.first_items(1), artists),
     front_names: usual_keys(credits.flat_map(credit => credit.front_names()), artists),
     tracks_by_name: Map.of(names.keys(), name => (name, 1)),
-    top_name_count: min(names.size, 1),
+    tracks_by_lead: Map.of(lead_names.keys(), name => (name, 1)),
+    top_lead_count: min(lead_names.size, 1),
     compilation_count: if track.is_compilation or track.album_artist.is_various() { 1 } else { 0 },
     formats: Set.of([track.format]),
     discs: Map.of_pairs([
@@ -81,10 +84,11 @@ pub fn Group.absorb(edit self, other: Group) {
   @titles.add_all(other.titles)
   @unnumbered_titles.add_all(other.unnumbered_titles)
   @compilation_count += other.compilation_count
-  for name, count in other.tracks_by_name {
-    edit total = @tracks_by_name.get_or_insert(name, 0)
+  for name, count in other.tracks_by_name { @tracks_by_name.get_or_insert(name, 0) += count }
+  for name, count in other.tracks_by_lead {
+    edit total = @tracks_by_lead.get_or_insert(name, 0)
     total += count
-    @top_name_count = max(@top_name_count, total)
+    @top_lead_count = max(@top_lead_count, total)
   }
 
   for number, theirs in other.discs {
@@ -151,7 +155,7 @@ pub fn Group.differences(self, other: Group) -> Int {
 fn Group.is_mostly_by(self, name: Str) -> Bool { (@tracks_by_name.get(name) else 0) * 2 > @size() }
 
 pub fn Group.is_various(self) -> Bool {
-  @is_mostly_by(various_key) or (@leads.size > 1 and @top_name_count * 2 <= @size())
+  @is_mostly_by(various_key) or (@leads.size > 1 and @top_lead_count * 2 <= @size())
 }
 
 pub fn Group.is_tagged_as_compilation(self) -> Bool { @compilation_count * 2 > @size() }

@@ -198,6 +198,13 @@ test "a compilation's discs are joined from different folders" {
   ) == "a1 a2 a3 b1 b2 b3"
 }
 
+test "a guest on most of a disc doesn't split it from the rest of a compilation" {
+  expect grouped(
+    rows("x/a#.mp3|Artist # feat. Di|Summer|#|disc=1", [1, 2, 3])
+      + rows("y/b#.mp3|Band #|Summer|#|disc=2", [1, 2, 3])
+  ) == "a1 a2 a3 b1 b2 b3"
+}
+
 test "a collection may give each song's own year" {
   expect grouped(rows("a#.mp3|Ada|Greatest Hits|#/3|year=199#", [1, 2, 3])) == "a1 a2 a3"
 }

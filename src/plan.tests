@@ -55,3 +55,121 @@ test "a track of no known album stays" {
   expect plan.albums.is_empty()
     and plan.leftovers == [Leftover { path: "a.mp3", reason: :no_album }]
 }
+
+// The generated heaps draw on few values, so that tracks often compete.
+type Few = Int where 0 <= it <= 3
+
+data Sketch {
+  folder: Few,
+  artist: Few,
+  album: Few,
+  number: Few,
+  disc: Few,
+  year: Few,
+  is_flac: Bool,
+  has_lyrics: Bool,
+}
+
+const folders: List<Text> = ["", "x/", "x/CD2/", "y/"]
+const artists: List<Text> = ["Ada", "Bo", "Ada & Bo", "Cy"]
+const titles: List<Text> = ["Tides", "Tidse", "Tides (Mono)", "Gold"]
+
+fn Sketch.path(self, at: Int) -> Text {
+  "{folders[@folder]}t{at}.{if @is_flac { "flac" } else { "mp3" }}"
+}
+
+fn Sketch.line(self, at: Int, guest: Str = "") -> Text {
+  tags = "{@number}|disc={@disc}|year={@year * 1000}|title=Song"
+  "{@path(at)}|{artists[@artist]}{guest}|{titles[@album]}|{tags}"
+}
+
+fn plan_for(lines: [Text], extras: [Text] = []) -> Plan {
+  Plan.make(Inventory { tracks: samples.tracks(lines), extras }, Space.new(Listing {}, apart))
+}
+
+test "any heap is shelved whole, with no two files at one place" (sketches: List<Sketch>) {
+  lines = List.filled_by(sketches.size, at => sketches[at].line(at))
+  paths = List.filled_by(sketches.size, at => sketches[at].path(at))
+  lyrics = List.filled_by(sketches.size, at => if sketches[at].has_lyrics {
+    "{paths[at]}.lrc"
+  } else {
+    ""
+  })
+
+  albums = plan_for(lines, lyrics.filter(path => not path.is_empty())).albums
+  expect albums.flat_map(album => album.tracks.map(file => file.from)).sorted() == paths.sorted()
+  expect Set.of(albums.map(album => album.folder.lower_ascii())).size == albums.size
+
+  for album in albums {
+    // Every title is the same, so a second file at one place would have needed a "(2)".
+    places = album.tracks.map(file => copy files.stem_of(file.to).words().first() else "")
+    if not album.label.is_compilation { expect Set.of(places).size == places.size }
+    expect album.tracks.all(
+      file => files.folder_of(file.to) == album.folder and not file.to.contains("Song (2)")
+    )
+
+    for file in album.tracks {
+      if not lyrics.has("{file.from}.lrc") { continue }
+      expect album.extras.has(Placement {
+        from: "{file.from}.lrc",
+        to: "{album.folder}/{files.stem_of(file.to)}.lrc",
+      })
+    }
+  }
+}
+
+fn memberships(plan: Plan) -> List<List<Text>> {
+  plan.albums.map(album => album.tracks.map(file => file.from).sorted()).sorted()
+}
+
+test "crediting a guest changes no album" (sketches: List<(Sketch, Bool)>) {
+  plain = List.filled_by(sketches.size, at => sketches[at].0.line(at))
+  credited = List.filled_by(
+    sketches.size,
+    at => sketches[at].0.line(at, if sketches[at].1 { " feat. Di" } else { "" }),
+  )
+  expect memberships(plan_for(credited)) == memberships(plan_for(plain))
+}
+
+// One track of a known collection, and what has happened to it.
+type Fate = intact | lost | strayed | misspelled | duet | no_year | no_total
+
+// The pattern for each release's rows, where # is the number.
+const collection: List<Text> = [
+  "Ada|Night Ferry|#/6|year=1999",
+  "Ada|Night Ferry (Deluxe)|#/6|year=1999",
+  "Bo|Night Ferry|#/6|year=2004",
+  "Ada|Greatest Hits|#/6|year=2010",
+  "Bo|Greatest Hits|#/6|year=2010",
+  "Artist #|Greatest Hits|#/6|by=Various Artists|year=2010",
+]
+
+test "a known collection is put back together, whatever happened to its tracks" (
+  fates: [Fate; 30],
+) {
+  var lines = List<Text>(), expected = List<List<Text>>()
+  for release, pattern in collection {
+    var members = List<Text>()
+    for number in 1..=6 {
+      // The first stays, since nothing could tell an album's last stray from a guest on its
+      // namesake.
+      fate: Fate = if number == 1 { :intact } else { fates[release * 5 + number - 2] }
+      path = if fate == :strayed { "{release}_{number}.mp3" } else { "r{release}/{number}.mp3" }
+      tags = match fate {
+        :lost => continue
+        :intact | :strayed => pattern
+        :misspelled => pattern.replace("Ferry", "Fery").replace("Greatest", "GRAETEST")
+        :duet => pattern.replace_first("|", " & Cy|")
+        :no_year => pattern.cut_text("|year").0
+        :no_total => pattern.replace("/6", "")
+      }
+
+      lines.append(rows("{path}|{tags}", [number]))
+      members.push(path)
+    }
+
+    expected.push(members.sorted())
+  }
+
+  expect memberships(plan_for(lines)) == expected.sorted()
+}
