@@ -15,6 +15,7 @@ pub type Group {
   tracks_by_lead: Map<Text, Int>,  // The same, but for appearances as a guest.
   top_lead_count: Int,             // The largest count in tracks_by_lead.
   compilation_count: Int,          // How many tracks are tagged as being on a compilation.
+  pub readonly numbered_count: Int,
   formats: Set<Text>,
   discs: Map<Int, Disc>,
   disc_totals: Set<Int>,
@@ -45,6 +46,7 @@ pub fn Group.of(track: Track, artists: Map<Text, Name>) -> Group {
     tracks_by_lead: Map.of(lead_names.keys(), name => (name, 1)),
     top_lead_count: min(lead_names.size, 1),
     compilation_count: if track.is_compilation or track.album_artist.is_various() { 1 } else { 0 },
+    numbered_count: if track.number is none { 0 } else { 1 },
     formats: Set.of([track.format]),
     discs: Map.of_pairs([
       (track.disc, Disc { highest: track.number else 0, totals: set_of(track.track_total) }),
@@ -84,6 +86,7 @@ pub fn Group.absorb(edit self, other: Group) {
   @titles.add_all(other.titles)
   @unnumbered_titles.add_all(other.unnumbered_titles)
   @compilation_count += other.compilation_count
+  @numbered_count += other.numbered_count
   for name, count in other.tracks_by_name { @tracks_by_name.get_or_insert(name, 0) += count }
   for name, count in other.tracks_by_lead {
     edit total = @tracks_by_lead.get_or_insert(name, 0)
@@ -165,7 +168,7 @@ pub fn Group.has_album_artist(self) -> Bool { @album_artists.any(key => key != v
 
 // Whether it has more than half of the tracks that its numbers call for.
 pub fn Group.is_mostly_present(self) -> Bool {
-  i128(@size()) * 2
+  i128(@numbered_count) * 2
     > @discs.values().sum(disc => i128(max(disc.highest, disc.totals.keys().max() else 0)))
 }
 

@@ -177,9 +177,12 @@ fn may_be_on_compilation(host: Group, part: Group) -> Bool {
 fn is_compilation(group: Group, is_generic: Bool) -> Bool {
   if group.is_tagged_as_compilation() { return true }
   if group.leads.size < artists_on_compilation { return false }
-  if group.years.size == 1 and group.has_track_totals() { return true }
-  if not is_generic { return group.is_mostly_present() }
-  is_whole(group) and (group.homes.size == 1 or group.has_track_totals())
+
+  is_tagged_alike = group.years.size == 1 and group.has_track_totals()
+  if not is_generic { return is_tagged_alike or group.is_mostly_present() }
+  group.is_mostly_present()
+    and (is_tagged_alike
+      or (is_whole(group) and (group.homes.size == 1 or group.has_track_totals())))
 }
 
 // A track that's credited to the guest alone, and fills a gap in the album. If the title is a
@@ -193,6 +196,7 @@ fn is_guest_spot(host: Group, part: Group, is_generic: Bool) -> Bool {
   years = compare(host.years, part.years)
   totals = host.compare_track_totals(part)
   if is_generic or part.has_album_artist() { return years == :agrees and totals == :agrees }
+  if part.numbered_count == 0 { return years == :agrees }
   years != :disagrees or (totals == :agrees and compare(host.homes, part.homes) == :agrees)
 }
 

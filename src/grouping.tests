@@ -119,6 +119,7 @@ test "a stray from an unrelated album isn't taken for a guest" {
     ("Tides", "3/4|year=2009"),
     ("Tides", "3|by=Bo"),
     ("Tides", "9"),
+    ("Tides", ""),
   )
   expect grouped(
     rows("x/a#.mp3|Ada|{title}|#/4|year=1999", [1, 2, 4]) + ["y/b.mp3|Bo|{title}|{stray}"]
@@ -173,6 +174,9 @@ test "strays from unrelated albums don't make a compilation" {
   expect grouped(rows("#/a#.mp3|Artist #|Greatest Hits|#/3|year=199#", [1, 2, 3])) == "a1 / a2 / a3"
   expect grouped(rows("#/a#.mp3|Artist #|Summer|#/1#", [1, 2, 3])) == "a1 / a2 / a3"
   expect grouped(rows("#/a#.mp3|Artist #|Summer|#", [2, 5, 9])) == "a2 / a5 / a9"
+  expect grouped(rows("#/a#.mp3|Artist #|Greatest Hits|#/20|year=1999", [1, 2, 3]))
+    == "a1 / a2 / a3"
+  expect grouped(rows("a#.mp3|Artist #|{each("Summer", "Gold")}|", [1, 2, 3])) == "a1 / a2 / a3"
 }
 
 test "a compilation is told from an album with its title, though they share an artist" {
