@@ -114,7 +114,8 @@ fn split_bracketed_editions(text: Str) -> (Text, List<Text>) {
 // can't be part of a name will do, so that "Love Deluxe" keeps its name.
 fn split_trailing_edition(text: Str) -> (Text, Text) {
   if text.cut_last_text(" - ") is (name, some(ending)) {
-    if spelling.words(ending).any(word => edition_word(word) is not none) { return (name, ending) }
+    last_word = copy spelling.words(ending).last_where(word => word.to_int() is none) else ""
+    if edition_word(last_word) is not none { return (name, ending) }
   }
 
   words = unicode.words(text)

@@ -36,6 +36,7 @@ test "names that only look like marks are left whole" {
     "Tides (Live)",
     "(Mono) Tides",
     "Special Edition",
+    "Tides - A Special Evening",
     "Tides (Bare Bones)",
   )
   expect parts(tag) == (tag, "", none)

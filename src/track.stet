@@ -45,8 +45,8 @@ pub fn Track.read(row: Row) -> Track {
   (tagged_number, track_total) = read_count(row.track, row.track_total)
   (tagged_disc, disc_total) = read_count(row.disc, row.disc_total)
   number = tagged_number else from_name.number
-  named_disc = if from_name.number == number { from_name.disc } else { none }
-  disc = album.disc else tagged_disc else named_disc else 1
+  disc = album.disc else tagged_disc else from_name.disc_of(number) else 1
+  least_disc_total = if album.disc is none { disc } else { max(disc, 2) }
   labels = [album.edition.label, row.edition].filter(label => not label.is_empty())
   edition = Edition.read(labels.join(", "))
   Track {
@@ -62,7 +62,7 @@ pub fn Track.read(row: Row) -> Track {
     is_disc_sure: album.disc is not none or disc > 1 or (disc_total else 1) > 1,
     number,
     track_total: if (track_total else 0) < (number else 1) { none } else { track_total },
-    disc_total: if (disc_total else 0) < disc { none } else { disc_total },
+    disc_total: if (disc_total else 0) < least_disc_total { none } else { disc_total },
     year: read_year(row.year),
     is_compilation: row.compilation.lower_ascii() is "1" | "yes" | "true",
   }
@@ -87,6 +87,13 @@ fn read_year(date: Str) -> Int? {
 
 // What a name such as "03 - Title.mp3" or "2-03 Title.mp3" says, for tags that leave it out.
 type FileName { disc: Ordinal? = none, number: Ordinal? = none, title: Text }
+
+// A name gives a disc only if it gives the track's number too, as "2-03" and "203" do for track 3.
+fn FileName.disc_of(self, track: Ordinal?) -> Ordinal? {
+  number = try @number
+  if number == track { return @disc }
+  if number % 100 == (try track) { Ordinal.of(number / 100) } else { none }
+}
 
 const digits = ascii_set("0123456789")
 const gaps = ascii_set(" -_.")

@@ -17,6 +17,7 @@ test "a total below the number is dropped" {
 
 test "a disc in the album's title outranks the disc tag" {
   expect numbers(Row { path: "a.mp3", album: "X CD2", disc: "1/1" }) == (2, none, none, none)
+  expect numbers(Row { path: "a.mp3", album: "X CD1", disc: "1/1" }) == (1, none, none, none)
 }
 
 test "the file's name fills in what the tags leave out" {
@@ -24,6 +25,7 @@ test "the file's name fills in what the tags leave out" {
   expect (track.disc, track.number, track.title.text) == (2, 3, "Low Tide")
   expect Track.read(Row { path: "07 Low Tide.mp3", track: "4" }).number == 4
   expect Track.read(Row { path: "03-50 Ways.mp3", track: "3" }).disc == 1
+  expect Track.read(Row { path: "203-low_tide.mp3", track: "3" }).disc == 2
 }
 
 test "a number in a title or an artist isn't a track number" {
