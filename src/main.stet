@@ -81,12 +81,18 @@ fn move(rows: [export.Row], places: Places) {
   io.write_stdout("Shelved {moves.transfers.size.with_noun("file", "files")}.\n")
 }
 
-fn run(places: Places, should_move: Bool) {
-  claim if not should_move { move never called }
+fn run(options: Options) {
+  claim if not options.move { move never called }
   claim never uses files except [files.read, move]
 
+  places = Places {
+    tags: options.tags.path(),
+    heap: options.heap.path(),
+    shelf: options.shelf.path(),
+  }
+
   rows = export.parse(io.read(places.tags))
-  if should_move { move(rows, places) } else { show(rows, places) }
+  if options.move { move(rows, places) } else { show(rows, places) }
 }
 
 fn report(exit_code: u8, message: Str) -> u8 {
@@ -94,15 +100,11 @@ fn report(exit_code: u8, message: Str) -> u8 {
 }
 
 fn main() -> u8 {
-  options = cli.read<Options>("albums") catch e { return cli.report(e) }
-  places = Places {
-    tags: options.tags.path(),
-    heap: options.heap.path(),
-    shelf: options.shelf.path(),
-  }
+  claim never uses files except [run]
 
-  give_up = "To give that up, delete {journal.path_in(places.shelf).display()}"
-  run(places, options.move) catch failure {
+  options = cli.read<Options>("albums") catch e { return cli.report(e) }
+  give_up = "To give that up, delete {journal.path_in(options.shelf.path()).display()}"
+  run(options) catch failure {
     return match failure {
       export.Unreadable(e) => report(2, "{options.tags.text()}: {e.reason}")
       io.Error(e) => report(2, e.unquoted())

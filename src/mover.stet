@@ -8,6 +8,12 @@ import ./transfer { Transfer, below }
 pub fn move_all(moves: Journal, heap: Path, shelf: Path) -> List<io.Error> {
   claim before Transfer.carry_out(_, _, _) { Journal.save(moves, _) returned _ }
   claim before journal.discard(_) { not Transfer.carry_out failed }
+  claim never uses files except [
+    Transfer.carry_out,
+    Journal.save,
+    journal.discard,
+    io.remove_folder_if_empty,
+  ]
 
   moves.save(shelf)
   var failures = List<io.Error>()
