@@ -12,3 +12,29 @@
 5. A guest artist never splits an album.
 6. Cover pictures and lyrics follow the tracks they belong to.
 7. The preview tells me which tracks an album is missing.
+
+## Other rules
+Reading the tags
+- A number or a title that the tags leave out is taken from the file's name, as in `03 Title`, `2-03 Title` or `203 Title`. A track tag such as `0` or `A1` counts as no number.
+- A disc in the album's title outranks the disc tag. A folder such as `CD2` gives the disc if the tag is absent, `1` or `1/1`, unless it holds several albums.
+- An edition is a part of the album's title with a word such as Deluxe, Remastered or Mono, or else such a part of the album's folder name. Other words in brackets, such as Live, make a different title.
+- A track with no album or no edition in its tags takes them from two thirds of its folder, if its number is free there. A folder of one artist's numbered tracks with no album tags is an album of that folder's name.
+- Names are the same whatever their case, accents, punctuation or "The". A name of 5 letters may have one typo, and one of 12 two, but not in its first letter or in a number. An artist's typos are corrected only among albums of one title, so a whole album under a misspelled artist gets its own artist folder.
+
+Grouping
+- One artist's tracks with one title are one release wherever they lie, unless their years or totals disagree or their numbers collide. A few tracks with an odd year or total still join the album that they lie beside. Years are ignored in the album's own folder, and on a complete collection with three or more of them.
+- A track that's credited only to another artist is a guest spot if it's in the album's own folder, or fills a gap in it and nothing contradicts that. For a common title such as Greatest Hits, a track from elsewhere needs the same year and total too.
+- Scattered tracks are a compilation if a tag says so, or if three or more artists share a year and a total or supply most of the numbers. A common title needs more of that evidence.
+- A release is filed under Various Artists if its album artist says so, or if nobody is on more than half of its tracks. A compilation flag alone doesn't do that.
+- Without a total, only the gaps below the highest number count as missing.
+
+Pictures and lyrics
+- A file with a track's name, or lyrics with its title, takes that track's new name. Any other follows the album that it names, or else the one that has two thirds of its folder. Folders such as Scans and Lyrics count as part of the one above.
+- One that belongs to several editions is copied to each, and one that's also needed by music that stays is copied and not moved.
+
+Moving
+- These stay in the heap, and the preview lists them: music with no row, conflicting rows or no known album; pictures and lyrics with no clear owner; links; and other kinds of file, such as cue sheets. Folders that a move empties are removed.
+- A release never goes into a folder that has other music in it. To add a late track to a shelved album, put it on the shelf, export the tags again, and give the shelf as both HEAP and SHELF.
+- Of releases that want the same folder, the one with the most tracks gets it. A file whose name is taken gets `(2)`.
+- Names are cut to 200 bytes, and lose the characters that Windows and FAT forbid.
+- While `.albums-unfinished.json` is on the shelf, `--move` only finishes that move. Deleting the file gives it up.
