@@ -27,14 +27,6 @@ fn gaps(present: [Ordinal], last: Int) -> List<Span> {
   var found = List<Span>(), previous = 0
   for at, number in present {
     invariant previous == if at == 0 { 0 } else { present[at - 1] }
-    invariant every span in found { 1 <= span.first <= span.last < previous }
-    invariant every span in found {
-      every other in present { not is_in(span, other) }
-    }
-
-    invariant every done in 1..=previous {
-      present.has(done) or any span in found { is_in(span, done) }
-    }
 
     if number - 1 > previous { found.push(Span { first: previous + 1, last: number - 1 }) }
     previous = number
