@@ -103,19 +103,24 @@ fn join_in_album_folder(take groups: List<Group>, is_generic: Bool) -> List<Grou
 
   has_many_artists =
     Set.of(by_artist.flat_map(group => group.leads.keys())).size >= artists_on_compilation
-  join(by_artist, (host, part) => {
-    years = compare(host.years, part.years)
-    has_other_owner = compare(host.album_artists, part.album_artists) == :disagrees
-    if host.compare_track_totals(part) == :disagrees {
-      host.outweighs(part) and years == :agrees
-    } else if has_many_artists {
-      not has_other_owner or is_small(part) or host.outweighs(part)
-    } else if host.outweighs(part) {
-      not (has_other_owner and years == :disagrees)
-    } else {
-      not (has_other_owner or years == :disagrees or is_generic)  // Two artists share a record.
-    }
-  })
+  join(by_artist, (host, part) => shares_album_folder(host, part, is_generic, has_many_artists))
+}
+
+// Whether another artist's tracks in an album's own folder are on that album. A guest's track often
+// has the album artist, the year and the total of the record that it first came out on.
+fn shares_album_folder(host: Group, part: Group, is_generic: Bool, has_many_artists: Bool) -> Bool {
+  years = compare(host.years, part.years)
+  totals = host.compare_track_totals(part)
+  if totals == :disagrees {
+    return host.outweighs(part) and (host.expects(part) or years == :agrees)
+  }
+
+  if host.outweighs(part) { return true }
+  if part.size() < host.size() and (totals == :agrees or not is_generic) { return true }
+
+  has_other_owner = compare(host.album_artists, part.album_artists) == :disagrees
+  if has_many_artists { return not has_other_owner or is_small(part) }
+  not (has_other_owner or years == :disagrees or is_generic)  // Two artists share a record.
 }
 
 // A few tracks with the wrong year or total, which lie beside the album and fill its gaps.

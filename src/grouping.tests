@@ -106,6 +106,37 @@ test "a track that's credited to the guest alone fills its gap in the album" {
   ) == "a1 a2 a3 a4"
 }
 
+test "in the album's own folder, a guest's track may name its own album artist, year and total" {
+  title = each("Night Ferry", "Greatest Hits")
+  spot = each("4/10|year=1990", "4|year=1990", "4/12|year=1990", "4/12")
+  expect grouped(
+    rows("x/a#.mp3|Ada|{title}|#/10|by=Ada|year=1999", [1, 2, 3, 5, 6, 7, 8, 9, 10])
+      + ["x/a4.mp3|Bo|{title}|{spot}|by=Bo"]
+  ) == "a1 a10 a2 a3 a4 a5 a6 a7 a8 a9"
+}
+
+test "a guest may have two tracks of five" {
+  (title, total) = each(("Tides", ""), ("Tides", "/5"), ("Greatest Hits", "/5"))
+  expect grouped(
+    rows("x/a#.mp3|Ada|{title}|#{total}|by=Ada|year=1999", [1, 3, 5])
+      + rows("x/a#.mp3|Bo|{title}|#{total}|by=Bo|year=1990", [2, 4])
+  ) == "a1 a2 a3 a4 a5"
+}
+
+test "past the album's total, a track in its folder needs its year" {
+  album = rows("x/a#.mp3|Ada|Tides|#/3|year=1999", [1, 2, 3])
+  expect grouped(album + ["x/b4.mp3|Bo|Tides|4/4|year=1999"]) == "a1 a2 a3 b4"
+  expect grouped(album + ["x/b4.mp3|Bo|Tides|4/9{each("", "|year=1990")}"]) == "a1 a2 a3 / b4"
+}
+
+test "large parts of two albums stay apart in one folder, if a common title is all that they share" {
+  (ours, theirs) = each(("", ""), ("/9", "/12"))
+  expect grouped(
+    rows("x/a#.mp3|Ada|Greatest Hits|#{ours}", [1, 3, 5])
+      + rows("x/b#.mp3|Bo|Greatest Hits|#{theirs}", [2, 4])
+  ) == "a1 a3 a5 / b2 b4"
+}
+
 test "an album artist holds an album together" {
   expect grouped([
     "x/a1.mp3|Bo|Tides|1|by=Ada", "y/a2.mp3|Cy|Tides|2|by=Ada", "z/a3.mp3|Ada|Tides|3",

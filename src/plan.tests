@@ -173,3 +173,84 @@ test "a known collection is put back together, whatever happened to its tracks" 
 
   expect memberships(plan_for(lines)) == expected.sorted()
 }
+
+// How a tag on a guest's own track compares with the album's.
+type Tagging = same | other | absent
+type Guest = bo | cy | di
+
+type Billing =
+  | plain
+  | featuring(Guest)
+  | duet(Guest)
+  | alone(guest: Guest, album_artist: Tagging, year: Tagging, total: Tagging)
+
+type Billings = List<Billing> where it.size <= 8
+
+fn Tagging.choose(self, same: Str, other: Str) -> Text {
+  match self {
+    :same => same
+    :other => other
+    :absent => ""
+  }
+}
+
+fn Billing.guest(self) -> Guest? {
+  match self {
+    :plain => none
+    :featuring(guest) | :duet(guest) | :alone(guest, _, _, _) => guest
+  }
+}
+
+// Returns the row of a track on Ada's album of 1999, from its artist on.
+fn Billing.tags(self, title: Str, number: Int, total: Int, album_artist: Str) -> Text {
+  artist = match self {
+    :plain => "Ada"
+    :featuring(guest) => "Ada feat. {guest.name}"
+    :duet(guest) => "{guest.name} & Ada"
+    :alone(guest, by, year, of) => {
+      count = of.choose("/{total}", "/{total + 5}")
+      owner = by.choose("Ada", guest.name)
+      return "{guest.name}|{title}|{number}{count}|by={owner}|year={year.choose("1999", "1990")}"
+    }
+  }
+
+  "{artist}|{title}|{number}/{total}|by={album_artist}|year=1999"
+}
+
+test "no guest splits an album in its own folder, or draws in the guest's album of that title" (
+  drawn: Billings,
+  is_common_title: Bool,
+  has_album_artist: Bool,
+  has_two_copies: Bool,
+) {
+  // Ada is alone on enough further tracks that guests have at most a third of the album.
+  guest_spots = drawn.count(billing => billing is :alone(..))
+  billings = drawn + List.filled(max(guest_spots * 3 - drawn.size, 0) + 1, Billing.plain)
+  title = if is_common_title { "Greatest Hits" } else { "Night Ferry" }
+  album_artist = if has_album_artist { "Ada" } else { "" }
+  formats: List<Text> = if has_two_copies { ["flac", "mp3"] } else { ["mp3"] }
+
+  var lines = rows("y/#.mp3|Bo|{title}|#/3|by=Bo|year=1990", [1, 2, 3])
+  var expected: List<List<Text>> = [rows("y/#.mp3", [1, 2, 3])]
+  for format in formats {
+    paths = List.filled_by(billings.size, at => "x/{at + 1}.{format}")
+    for at, billing in billings {
+      lines.push("{paths[at]}|{billing.tags(title, at + 1, billings.size, album_artist)}")
+    }
+
+    expected.push(paths.sorted())
+  }
+
+  // If someone else is on most of the tracks too, the tags don't say which of them is the guest.
+  guests = billings.filter_map(billing => billing.guest())
+  is_clearly_adas = Guest.all.all(guest => guests.count(one => one == guest) * 2 <= billings.size)
+
+  plan = plan_for(lines)
+  expect memberships(plan) == expected.sorted()
+  for album in plan.albums {
+    expect album.missing.is_empty()
+    if album.tracks[0].from.starts_with("y/") { continue }
+    expect album.label.year == 1999
+    if is_clearly_adas { expect album.label.artist.text == "Ada" }
+  }
+}
