@@ -31,7 +31,8 @@ Grouping
 - Without a total, only the gaps below the highest number count as missing.
 
 Pictures and lyrics
-- A file with a track's name, or lyrics with its title, takes that track's new name. Any other follows the album that it names, or else the one that has two thirds of its folder. Folders such as Scans and Lyrics count as part of the one above.
+- A file with a track's name, or lyrics with its title, takes that track's new name. Any other follows the album in its folder that it names, or else the one that has two thirds of that folder. Folders such as Scans and Lyrics count as part of the one above, unless they have music.
+- An album's disc folders count as part of the one above, and so does its own folder if the one above has its title. It then needs two thirds of all the music below that one.
 - One that belongs to several editions is copied to each, and one that's also needed by music that stays is copied and not moved.
 
 Moving

@@ -27,12 +27,14 @@ type Scope {
   releases_by_edition: Map<Text, Set<Size>> = Map(),
   releases_by_title: Map<Text, Set<Size>> = Map(),
   track_releases: List<Size> = [],
+  has_tracks_below: Bool = false,
   unshelved_count: Int = 0,
   main_releases: List<Size> = [],
 }
 
 pub type Finder {
   scopes: Map<Text, Scope> = Map(),
+  music_counts: Map<Text, Int> = Map(),  // For each folder, the music at any depth in it.
   artists_by_track: Map<Text, Text> = Map(),  // It has every track that's being shelved.
   albums: List<(Text, Text)>,  // The artist and title of each release, which its editions share.
 }
@@ -44,7 +46,9 @@ pub fn Finder.new(releases: [Release], labels: [Label], unshelved: [Text]) -> Fi
     for _, track in release.tracks {
       finder.artists_by_track[track.path] = track.artist.lead.key
       for folder in folders_around(track) {
-        finder.scopes.get_or_insert(folder, Scope {}).add_track(track, at, labels[at])
+        edit scope = finder.scopes.get_or_insert(folder, Scope {})
+        scope.add_track(track, at, labels[at])
+        if folder != files.folder_of(track.path) { scope.has_tracks_below = true }
       }
     }
   }
@@ -55,9 +59,34 @@ pub fn Finder.new(releases: [Release], labels: [Label], unshelved: [Text]) -> Fi
     scope.unshelved_count += 1
   }
 
-  for _, edit scope in finder.scopes { scope.find_main_releases(finder.albums) }
+  // If an album is in a folder below, it has to share this one with all else that's below it.
+  finder.music_counts = count_by_folder(finder.artists_by_track.keys() + unshelved)
+  unshelved_counts = count_by_folder(unshelved)
+  for folder, edit scope in finder.scopes {
+    var music_count = scope.track_releases.size + scope.unshelved_count
+    if scope.has_tracks_below {
+      music_count = finder.music_counts[folder]
+      scope.unshelved_count = unshelved_counts.get(folder) else 0
+    }
+
+    scope.find_main_releases(finder.albums, music_count)
+  }
 
   finder
+}
+
+// Counts each file in its own folder, and in every one above that.
+fn count_by_folder(paths: [Text]) -> Map<Text, Int> {
+  var counts = Map<Text, Int>()
+  for path in paths {
+    var folder: Str = path
+    while not folder.is_empty() {
+      folder = files.folder_of(folder)
+      counts.increment(folder)
+    }
+  }
+
+  counts
 }
 
 // The track's folder, and the one above if that's the album's, as it is above "CD1" or "FLAC".
@@ -102,18 +131,17 @@ fn picture_key(name: Str) -> Text {
 }
 
 // Finds the editions of the album that has at least two thirds of the music here, if one does.
-fn Scope.find_main_releases(edit self, albums: [(Text, Text)]) {
+fn Scope.find_main_releases(edit self, albums: [(Text, Text)], music_count: Int) {
   usual = commonest(@track_releases.map(release => albums[release])) else return
   theirs = @track_releases.filter(release => albums[release] == usual)
-  if theirs.size * 3 >= (@track_releases.size + @unshelved_count) * 2 {
-    @main_releases = Set.of(theirs).keys()
-  }
+  if theirs.size * 3 >= music_count * 2 { @main_releases = Set.of(theirs).keys() }
 }
 
 pub fn Finder.companion(self, path: Str) -> Companion {
   var folder = files.folder_of(path)
   while not @scopes.has(folder) {
-    if not has_side_word(files.name_of(folder)) { return Companion {} }
+    is_side_folder = has_side_word(files.name_of(folder)) and not @music_counts.has(folder)
+    if not is_side_folder { return Companion {} }
     folder = files.folder_of(folder)
   }
 

@@ -102,3 +102,23 @@ test "music that stays keeps its lyrics and its cover" {
       "x/cover.jpg stays",
     ]
 }
+
+test "a picture among several albums' folders isn't taken by one whose title is in its path" {
+  (folder, title) = each(("Ada", "Ada"), ("Music", "Us"))
+  expect placed(
+    ["{folder}/{title}/a.mp3|Ada|{title}|1", "{folder}/Tides/a.mp3|Ada|Tides|1"],
+    ["{folder}/folder.jpg"],
+  ) == ["{folder}/folder.jpg stays"]
+}
+
+test "a folder with albums below it isn't a folder of pictures, whatever its name" {
+  expect placed(
+    ["a.mp3|Ada|Tides|1", "Art Blakey/Moanin/a.mp3|Art Blakey|Moanin|1"],
+    ["Art Blakey/portrait.jpg"],
+  ) == ["Art Blakey/portrait.jpg stays"]
+}
+
+test "a disc that stays keeps the cover of its set" {
+  expect placed(rows("x/CD1/a#.mp3|Ada|Tides|#", [1, 2]), ["x/cover.jpg"], ["x/CD2/b.mp3"])
+    == ["Ada/Tides/cover.jpg", "x/cover.jpg stays"]
+}
