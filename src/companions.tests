@@ -122,3 +122,139 @@ test "a disc that stays keeps the cover of its set" {
   expect placed(rows("x/CD1/a#.mp3|Ada|Tides|#", [1, 2]), ["x/cover.jpg"], ["x/CD2/b.mp3"])
     == ["Ada/Tides/cover.jpg", "x/cover.jpg stays"]
 }
+
+// The generated heaps have three albums of four tracks, and know whose each picture and lyrics is.
+type Layout = own_folder | disc_folders | format_folders | loose
+
+// What a track's own companion is called.
+type Naming =
+  | absent
+  | stem
+  | file_name
+  | language
+  | title
+  | artist_and_title
+  | side_folder
+  | picture
+
+data AlbumSketch {
+  layout: Layout,
+  namings: [Naming; 4],
+  strays: [Bool; 2],  // Whether the second and the fourth track lie at the top of the heap.
+  has_mp3_copy: Bool,
+  has_untagged_track: Bool,
+}
+
+// `expected` has each companion with a track that it has to follow, and the ending that it gets
+// after that track's name. It has no ending if it belongs to the whole album.
+type Heap {
+  lines: List<Text> = [],
+  untagged: List<Text> = [],
+  expected: List<(Text, Text, Text?)> = [],
+  staying: List<Text> = [],
+}
+
+// Returns the companion's path below its track's folder, and the ending that it keeps.
+fn Naming.file(self, stem: Str, title: Str) -> (Text, Text)? {
+  match self {
+    :absent => none
+    :stem => ("{stem.upper_ascii()}.LRC", ".lrc")
+    :file_name => ("{stem}.flac.lrc", ".lrc")
+    :language => ("{stem}.fr.srt", ".fr.srt")
+    :title => ("{title}.txt", ".txt")
+    :artist_and_title => ("Ada - {title}.lrc", ".lrc")
+    :side_folder => ("Lyrics/{stem}.lrc", ".lrc")
+    :picture => ("{stem}.png", ".png")
+  }
+}
+
+fn AlbumSketch.folder(self, home: Str, number: Int, format: Str) -> Text {
+  if number % 2 == 0 and @strays[number / 2 - 1] { return "" }
+  match @layout {
+    :own_folder => home
+    :disc_folders => "{home}CD{(number + 1) / 2}/"
+    :format_folders => "{home}{format}/"
+    :loose => ""
+  }
+}
+
+// Returns the track's path. Tracks in folders have the same names and titles on every album.
+fn Heap.add_track(
+  edit self,
+  album: Str,
+  home: Str,
+  sketch: AlbumSketch,
+  number: Int,
+  format: Str,
+) -> Text {
+  folder = sketch.folder(home, number, format)
+  mark = if folder.is_empty() { "{album} {number}" } else { "{number}" }
+  path = "{folder}t{mark}.{format}"
+  disc = if sketch.layout == :disc_folders { (number + 1) / 2 } else { 1 }
+  @lines.push("{path}|Ada|{album}|{number}|disc={disc}|title=Song {mark}")
+
+  // The companion lies beside the FLAC, and is the MP3's too if that's there and it could be.
+  naming = sketch.namings[number - 1]
+  is_shared = naming != :file_name and folder == sketch.folder(home, number, "flac")
+  if (format == "flac" or is_shared)
+      and naming.file("t{mark}", "Song {mark}") is some((name, ending)) {
+    @expected.push(("{folder}{name}", path, ending))
+  }
+
+  path
+}
+
+fn Heap.add_album(edit self, album: Str, home: Str, sketch: AlbumSketch) {
+  var pictures: List<Text> = ["Ada - {album} (front).jpg"]
+  if sketch.layout != :loose {
+    pictures = ["{home}cover.jpg", "{home}notes.txt", "{home}Scans/Booklet/p1.png"]
+    if sketch.has_untagged_track {
+      folder = sketch.folder(home, 1, "flac")
+      @untagged.push("{folder}extra.flac")
+      @staying.append(pictures + ["{folder}extra.lrc"])
+    }
+  }
+
+  if sketch.layout == :disc_folders { pictures.push("{home}CD2/disc.jpg") }
+  formats: List<Text> = if sketch.has_mp3_copy { ["flac", "mp3"] } else { ["flac"] }
+  for format in formats {
+    first = @add_track(album, home, sketch, 1, format)
+    for number in 2..=4 { _ = @add_track(album, home, sketch, number, format) }
+    for picture in pictures { @expected.push((picture, first, none)) }
+  }
+}
+
+type Parent = Int where 0 <= it <= 3
+
+test "each picture and lyrics file goes with its own tracks, and with no others" (
+  sketches: [AlbumSketch; 3],
+  parent: Parent,
+) {
+  // Two of these have an album's title in them, and one has a word for pictures.
+  above = ["", "Ada/", "Music/", "Pop Art/"][parent]
+  var heap = Heap {
+    lines: rows("{above}Gold/t#.mp3|Bo|Gold|#|title=Song #", [1, 2, 3, 4, 5]),
+    staying: ["{above}portrait.jpg", "Photos/cover.jpg", "gone/t1.lrc"],
+  }
+
+  for at, album in ["Ada", "Us", "Tides"] { heap.add_album(album, "{above}{album}/", sketches[at]) }
+
+  inventory = Inventory {
+    tracks: samples.tracks(heap.lines),
+    extras: Set.of(heap.expected.map(entry => entry.0) + heap.staying).keys().sorted(),
+    leftovers: heap.untagged.map(path => Leftover { path, reason: :not_in_export }),
+  }
+
+  made = Plan.make(inventory, Space.new(Listing {}, Roots { heap: "/heap", shelf: none }))
+  shelved = Map.of(made.albums.flat_map(album => album.tracks), file => (file.from, file.to))
+  expected = heap.expected.map(((path, track, ending)) => {
+    to = shelved[track]
+    name = if ending is some(end) { "{files.stem_of(to)}{end}" } else { copy files.name_of(path) }
+    "{path} -> {files.folder_of(to)}/{name}"
+  })
+
+  extras = made.albums.flat_map(album => album.extras)
+  expect extras.map(file => "{file.from} -> {file.to}").sorted() == expected.sorted()
+  expect (made.kept.keys() + made.leftovers.map(left => left.path)).sorted()
+    == (heap.staying + heap.untagged).sorted()
+}
