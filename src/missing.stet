@@ -59,11 +59,15 @@ fn track_series(tracks: [Track]) -> Series {
 pub fn disc_count(release: Release) -> Int { disc_series(release.in_order()).last() }
 
 // Some sets are numbered straight through, so that disc 2 begins where disc 1 ends.
-fn is_numbered_through(discs: [Series]) -> Bool {
+fn is_numbered_through(discs: [(Ordinal, Series)]) -> Bool {
   for at in 1..discs.size {
-    last = discs[at - 1].numbers.last() else return false
-    first = discs[at].numbers.first() else return false
-    if first - 1 != last or discs[at].total != discs[0].total { return false }
+    (earlier_disc, earlier) = discs[at - 1]
+    (disc, series) = discs[at]
+    last = earlier.numbers.last() else return false
+    first = series.numbers.first() else return false
+    if disc - 1 != earlier_disc or first - 1 != last or series.total != earlier.total {
+      return false
+    }
   }
 
   true
@@ -72,7 +76,7 @@ fn is_numbered_through(discs: [Series]) -> Bool {
 pub fn Missing.of(release: Release) -> Missing {
   tracks = release.in_order()
   discs = tracks.group_by(track => track.disc).map((disc, on_disc) => (disc, track_series(on_disc)))
-  is_one_series = is_numbered_through(discs.map(((_, series)) => series))
+  is_one_series = is_numbered_through(discs)
 
   var tracks_by_disc = Map<Int, List<Span>>()
   for at, (disc, series) in discs {

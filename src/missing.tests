@@ -31,6 +31,15 @@ test "a set that's numbered straight through lacks only its real gaps" {
   expect lacks(["1/2|disc=1", "2/2|disc=1", "3/4|disc=2", "4/4|disc=2"]) == "disc 2 tracks 1-2"
 }
 
+test "numbers can't run straight on past a missing disc" {
+  expect lacks(["1|disc=1", "2|disc=3"]) == "disc 3 track 1; disc 2"
+}
+
+test "a disc with no numbers isn't part of a series" {
+  expect lacks(["|disc=1|title=Ebb", "2|disc=2"]) == "disc 2 track 1"
+  expect lacks(["2|disc=1", "|disc=2|title=Ebb"]) == "disc 1 track 1"
+}
+
 test "a huge number is one run" {
   expect lacks(["9223372036854775807"]) == "tracks 1-9223372036854775806"
 }

@@ -1,0 +1,119 @@
+import ./inventory { Inventory, Listing }
+import ./samples
+import ./space { Space }
+
+// Returns what the preview of one album calls missing, as in "disc 2" and "disc 1 track 3".
+fn called_missing(lines: [Text]) -> List<Text> {
+  roots = Roots { heap: "/heap", shelf: none }
+  made = Plan.make(Inventory { tracks: samples.tracks(lines) }, Space.new(Listing {}, roots))
+  shown = describe(made, roots)
+  found = shown.lines().filter_map(line => line.strip_prefix("  MISSING ")).flat_map(spelled_out)
+  verdict = if found.is_empty() { "0 releases are" } else { "1 release is" }
+  expect shown.ends_with(" in 1 release. {verdict} incomplete.\n")
+  found.sorted()
+}
+
+fn spelled_out(phrase: Str) -> List<Text> {
+  plain = phrase.replace("s ", " ").replace(", ", ",")
+  (noun, some(runs)) = plain.cut_last(' ') else panic("expected a noun and numbers")
+  var each_one = List<Text>()
+  for run in runs.split(',') {
+    (first, last) = run.cut('-')
+    for number in number_in(first)..=number_in(last else first) {
+      each_one.push(if noun == "track" { "disc 1 track {number}" } else { "{noun} {number}" })
+    }
+  }
+
+  each_one
+}
+
+fn number_in(text: Str) -> Int { text.to_int() else panic("expected a number") }
+
+// One track of a true album. Each that's in the heap is tagged with the totals, or with neither.
+type Fate = lost | with_totals | without_totals
+type DiscFates = List<Fate> where 1 <= it.size <= 5
+type AlbumFates = List<DiscFates> where 1 <= it.size <= 3
+
+fn line(disc: Int, number: Int, fate: Fate, disc_total: Int, track_total: Int) -> Text {
+  counts = if fate == :with_totals {
+    "{number}/{track_total}|disc={disc}/{disc_total}"
+  } else {
+    "{number}|disc={disc}"
+  }
+
+  "x/d{disc}t{number}.mp3|Ada|Tides|{counts}"
+}
+
+// Whether anything in the heap shows that the album has this position.
+fn is_evident(fates: [Fate], at: Int) -> Bool {
+  fates.has(:with_totals) or fates[at..].has(:without_totals)
+}
+
+// Whether what's left of the discs is just what a set that's numbered straight through would leave.
+fn looks_numbered_through(discs: [DiscFates]) -> Bool {
+  left = discs.find_where(fates => fates.any(fate => fate != :lost)) else return false
+  right = discs.find_last_where(fates => fates.any(fate => fate != :lost)) else return false
+  for at in left..right {
+    (earlier, later) = (discs[at], discs[at + 1])
+    last = earlier.find_last_where(fate => fate != :lost) else return false
+    if later.find_where(fate => fate != :lost) != last + 1 { return false }
+    if earlier.has(:with_totals) != later.has(:with_totals) { return false }
+    if earlier.has(:with_totals) and earlier.size != later.size { return false }
+  }
+
+  left < right
+}
+
+test "the preview calls missing just the tracks and discs that were left out" (discs: AlbumFates) {
+  var lines = List<Text>(), left_out = List<Text>()
+  for disc_at, fates in discs {
+    if fates.all(fate => fate == :lost) {
+      is_known = discs.any(other => other.has(:with_totals))
+        or discs[disc_at..].any(later => later.has(:without_totals))
+      if is_known { left_out.push("disc {disc_at + 1}") }
+      continue
+    }
+
+    for at, fate in fates {
+      if fate != :lost {
+        lines.push(line(disc_at + 1, at + 1, fate, discs.size, fates.size))
+      } else if is_evident(fates, at) {
+        left_out.push("disc {disc_at + 1} track {at + 1}")
+      }
+    }
+  }
+
+  if lines.is_empty() { return }
+  called = called_missing(lines)
+  if looks_numbered_through(discs) {
+    expect called.all(one => left_out.has(one))
+  } else {
+    expect called == left_out.sorted()
+  }
+}
+
+test "in a set that's numbered straight through, the preview names each track that was left out" (
+  discs: AlbumFates,
+) {
+  if discs.any(fates => fates.all(fate => fate == :lost)) { return }
+
+  total = discs.sum(fates => fates.size)
+  var lines = List<Text>(), left_out = List<Text>(), number = 0
+  for disc_at, fates in discs {
+    for fate in fates {
+      number += 1
+      if fate == :lost {
+        left_out.push("disc {disc_at + 1} track {number}")
+      } else {
+        lines.push(line(disc_at + 1, number, :with_totals, discs.size, total))
+      }
+    }
+  }
+
+  // With a gap where two discs meet, each disc is taken to begin at 1, which can only add alarms.
+  has_gap_between_discs = discs[1..].any(fates => fates[0] == :lost)
+    or discs[..discs.size - 1].any(fates => fates.last() == :lost)
+  called = called_missing(lines)
+  expect left_out.all(one => called.has(one))
+  if not has_gap_between_discs { expect called == left_out.sorted() }
+}
