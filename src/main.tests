@@ -156,3 +156,66 @@ test "two moves at once act as if one ran after the other" with scenarios {
     check_concurrent(move_command, second, busy: ["busy with another move"])
   })
 }
+
+fn contents() -> Map<Text, List<u8>> { main_host().edit_disk(disk => copy disk.files) }
+
+// Returns the files that there would be if a preview's words came true.
+fn as_promised(shown: Str, shelf: Str, before: Map<Text, List<u8>>) -> Map<Text, List<u8>> {
+  var folder = "", after = copy before, in_place = List<Text>()
+  for line in shown.lines() {
+    if line.cut_text("/  (") is (name, some(_)) { folder = "{shelf}/{name}" }
+    if line.strip_suffix("(in place)") is some(name) { in_place.push("{folder}/{name.trim()}") }
+    (name, some(origin)) = line.cut_text("  <- ") else continue
+    (from, to) = ("heap/{origin.trim_suffix(" (copied)")}", "{folder}/{name.trim()}")
+    expect not before.has(to) and not after.has(to)
+    after[to] = before[from]
+    if not origin.ends_with(" (copied)") { _ = after.swap_remove(from) }
+  }
+
+  for path in in_place { after[path] = before[path] }
+  after
+}
+
+// These draw on few names, some of which are the very ones that the plan wants.
+type Pick = Int where 0 <= it <= 2
+
+data Loose {
+  folder: Pick,
+  name: Pick,
+  album: Pick,
+  number: Pick,
+  has_lyrics: Bool,
+  has_cover: Bool,
+}
+
+type LooseFiles = List<Loose> where it.size <= 5
+
+const folders: List<Text> = ["x", "Ada/Tides", "in/Ada/Tides"]
+const names: List<Text> = ["01 Ebb", "02 Ebb", "a"]
+const albums: List<Text> = ["Tides", "Tides (Mono)", ""]
+
+test "any move does just what its preview showed, wherever the shelf is" (
+  drawn: LooseFiles,
+  shelf_at: Pick,
+  has_shelved_lyrics: Bool,
+) with scenarios {
+  var export_text = "path,artist,album,title,track\n", paths = Set<Text>()
+  for file in drawn {
+    stem = "{folders[file.folder]}/{names[file.name]}"
+    export_text.add("{stem}.mp3,Ada,{albums[file.album]},Ebb,{file.number}\n")
+    paths.add("{stem}.mp3")
+    if file.has_lyrics { paths.add("{stem}.lrc") }
+    if file.has_cover { paths.add("{folders[file.folder]}/cover.jpg") }
+  }
+
+  shelf = ["shelf", "heap", "heap/in"][shelf_at]
+  with_heap(export_text, paths.keys() + ["rip.log"], () => {
+    if has_shelved_lyrics { write_file("{shelf}/Ada/Tides/01 Ebb.lrc", "shelved") }
+    before = contents()
+    shown = run_command("tags.csv heap {shelf}").stdout
+    expect contents() == before
+
+    expect run_command("tags.csv heap {shelf} --move").exit_code == 0
+    expect contents() == as_promised(shown, shelf, before)
+  })
+}

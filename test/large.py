@@ -41,17 +41,25 @@ def albums(*arguments):
 
 
 rows = []
-incomplete = 0
+left_out = {}  # What the preview has to call missing, for each release.
+followers = {}  # The track that each lyrics file belongs to.
 for release in range(RELEASES):
     is_compilation = release % 10 == 0
     artist, total, year = name(), rng.randint(8, 14), rng.randint(1960, 2020)
     title = "Greatest Hits" if release % 10 == 1 else name()
+    if title == "Greatest Hits" and release % 3 == 0:
+        year = 1960 + release // 30  # If two loose ones had one year and total, no tag could place their guests.
     discs = rng.choice([1, 1, 1, 2])
     is_loose = release % 3 == 0
-    lost = rng.choice([None, None, None, (1, 3)])
-    incomplete += lost is not None
+    lost = rng.choice([None, None, None, (rng.randint(1, discs), rng.randint(1, total))])
+    left_out[release] = []
+    if lost:
+        left_out[release].append(f"disc {lost[0]} track {lost[1]}" if discs > 1 else f"track {lost[1]}")
     if not is_loose:
         write(f"r{release}/cover.jpg", release)
+        write(f"r{release}/Scans/back.png", release)
+    elif not is_compilation:
+        write(f"{artist} - {title} (front).jpg", release)
     for disc in range(1, discs + 1):
         for number in range(1, total + 1):
             if (disc, number) == lost:
@@ -64,29 +72,52 @@ for release in range(RELEASES):
             album = {4: title.upper(), 5: title[:3] + title[4:]}.get(number, title)
             if discs > 1:
                 album += f" (Disc {disc})"
-            rows.append([stem + ".mp3", credit, album, name(), f"{number}/{total}", year])
+            song, owner, song_year = name(), "", year
+            if number == 7 and not is_compilation:
+                credit = name()  # A guest alone, who in the album's folder has other tags too.
+                if not is_loose:
+                    owner, song_year = credit, year - 9
+            rows.append([stem + ".mp3", credit, owner, album, song, f"{number}/{total}", song_year])
             write(stem + ".mp3", release)
-            if number == 6:
-                write(stem + ".lrc", release)
+            lyrics = {6: stem + ".lrc", 7: f"{folder}{song}.lrc", 8: f"{folder}Lyrics/{credit} - {song}.lrc"}
+            if number in lyrics:
+                write(lyrics[number], release)
+                followers[lyrics[number]] = stem + ".mp3"
 
 rng.shuffle(rows)
 with open("tags.csv", "w", newline="") as file:
-    csv.writer(file).writerows([["path", "artist", "album", "title", "track", "year"], *rows])
+    csv.writer(file).writerows([["path", "artist", "album artist", "album", "title", "track", "year"], *rows])
 
 before = files_below("heap")
 preview = albums("tags.csv", "heap", "shelf")
+incomplete = sum(1 for lost in left_out.values() if lost)
 summary = f"{len(rows):,} tracks in {RELEASES:,} releases. {incomplete:,} releases are incomplete."
 assert summary in preview, (summary, preview[-200:])
+
+promised, called_missing = {}, {release: [] for release in left_out}
+for section in preview.split("\n\n")[:-1]:
+    heading, *lines = section.split("\n")
+    for line in lines:
+        if line.startswith("  MISSING "):
+            called_missing[release].append(line.removeprefix("  MISSING "))
+        else:
+            file, origin = line.split("  <- ")
+            contents = before["heap/" + origin]
+            promised[f"shelf/{heading.split('/  (')[0]}/{file.strip()}"] = contents
+            release = int(contents.split()[0])
+assert called_missing == left_out
 
 albums("tags.csv", "heap", "shelf", "--move")
 after = files_below("shelf")
 assert os.listdir("heap") == []
+assert after == promised
 assert sorted(after.values()) == sorted(before.values())
 
 releases_by_folder = collections.defaultdict(set)
 for path, contents in after.items():
-    releases_by_folder[os.path.dirname(path)].add(contents.split()[0])
+    release, origin = contents.split(" ", 1)
+    releases_by_folder[os.path.dirname(path)].add(release)
     if path.endswith(".lrc"):
-        assert after[path[:-4] + ".mp3"] == contents[:-4] + ".mp3"
+        assert after[path[:-4] + ".mp3"] == f"{release} {followers[origin]}"
 assert len(releases_by_folder) == RELEASES
 assert all(len(releases) == 1 for releases in releases_by_folder.values())
