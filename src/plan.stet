@@ -8,10 +8,7 @@ import ./inventory { Inventory, Leftover }
 import ./missing { Missing }
 import ./naming { Label, safe_name }
 import ./release { Release }
-import ./space { Space }
-
-// `from` is relative to the heap, and `to` to the shelf.
-pub data Placement { from: Text, to: Text }
+import ./space { Placement, Space }
 
 pub data Album {
   folder: Text,
@@ -60,9 +57,7 @@ pub fn Plan.make(inventory: Inventory, take space: Space) -> Plan {
 fn Plan.add_extras(edit self, extras: [Text], finder: Finder, edit space: Space) {
   var new_stems = Map<Text, (Size, Text)>()
   for at, album in @albums {
-    for track in album.tracks {
-      new_stems[track.from] = (at, "{album.folder}/{files.stem_of(track.to)}")
-    }
+    for track in album.tracks { new_stems[track.from] = (at, files.stem_of(track.to)) }
   }
 
   // Those of tracks get their names first, since a player finds them only by those names.
@@ -76,18 +71,12 @@ fn Plan.add_extras(edit self, extras: [Text], finder: Finder, edit space: Space)
     }
 
     for owner in companion.owners {
-      (at, to) = match owner {
-        :track(track, ending) => {
-          (album, stem) = new_stems[track]
-          (album, space.give_file(path, stem, ending))
-        }
-        :release(album) => {
-          stem = "{@albums[album].folder}/{safe_name(files.stem_of(path))}"
-          (album, space.give_file(path, stem, ".{files.extension_of(path)}"))
-        }
+      (at, stem, ending) = match owner {
+        :track(track, ending) => (new_stems[track].0, new_stems[track].1, ending)
+        :release(at) => (at, safe_name(files.stem_of(path)), ".{files.extension_of(path)}")
       }
 
-      @albums[at].extras.push(Placement { from: path, to })
+      @albums[at].extras.push(space.give_file(path, @albums[at].folder, stem, ending))
     }
   }
 }
@@ -108,9 +97,8 @@ fn shelve(release: Release, label: Label, edit space: Space) -> Album {
     label,
     missing: Missing.of(release),
     unnumbered_count: tracks.count(track => track.number is none),
-    tracks: tracks.map(track => Placement {
-      from: track.path,
-      to: space.give_file(track.path, "{folder}/{label.stem_for(track)}", ".{track.format}"),
-    }),
+    tracks: tracks.map(
+      track => space.give_file(track.path, folder, label.stem_for(track), ".{track.format}")
+    ),
   }
 }

@@ -1,8 +1,8 @@
 // Puts a plan into words.
 import printf
 import unicode
-import ./plan { Album, Placement, Plan }
-import ./space { Roots }
+import ./plan { Album, Plan }
+import ./space { Placement, Roots }
 import ./transfer { Transfer }
 
 pub fn describe(plan: Plan, roots: Roots) -> Text {

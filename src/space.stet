@@ -1,7 +1,7 @@
 // Hands out folders and file names on the shelf, so that no two releases or files get the same one.
 // Names that differ only in case count as the same, since they are on some disks.
-import unicode
-import ./files
+import unicode { name_key }
+import ./files { folder_of }
 import ./inventory { Listing }
 import ./spelling { Name }
 
@@ -15,56 +15,106 @@ pub fn Roots.heap_path(self, on_shelf: Str) -> Text? {
   try "{shelf.trim_suffix("/")}/{on_shelf}".strip_prefix("{@heap.trim_suffix("/")}/")
 }
 
-// A file that's on the shelf already.
-type Occupant { format: Text, heap_path: Text? }
+// `from` is relative to the heap, and `to` to the shelf.
+pub data Placement { from: Text, to: Text }
 
+// The keys of the maps and sets are from `name_key`, but for those of `artist_folders`.
 pub type Space {
-  occupants: Map<Text, List<Occupant>> = Map(),
-  music_by_folder: Map<Text, List<Occupant>> = Map(),
-  existing_folders: Set<Text> = Set(),
-  artist_folders: Map<Text, Text> = Map(),
-  formats_of_given_folders: Map<Text, Text> = Map(),
-  given_files: Set<Text> = Set(),
+  pub readonly roots: Roots,
+  pub readonly shelf: Listing,
+  occupants: Map<Text, List<Text>>,
+  music_by_folder: Map<Text, List<Text>>,
+  existing_folders: Set<Text>,
+  artist_folders: Map<Text, Text>,
+  pub readonly formats_of_given_folders: Map<Text, Text> = Map(),
+  pub readonly given_files: Set<Text> = Set(),
+}
+  // The maps leave out nothing that's on the shelf.
+  claim every path in @shelf.files + @shelf.special { is_listed(@occupants, name_key(path), path) }
+
+  claim every path in @shelf.files + @shelf.special {
+    if is_music_in_folder(path) { is_listed(@music_by_folder, name_key(folder_of(path)), path) }
+  }
+
+spec fn is_listed(paths: Map<Text, List<Text>>, name: Str, path: Str) -> Bool {
+  paths.get(name) is some(listed) and listed.has(path)
 }
 
-fn key(path: Str) -> Text { unicode.name_key(path) }
+pub fn is_music_in_folder(path: Str) -> Bool {
+  files.kind_of(path) == :music and not folder_of(path).is_empty()
+}
 
 pub fn Space.new(shelf: Listing, roots: Roots) -> Space {
-  var space = Space {}
-  for path in shelf.files + shelf.special {
-    occupant = Occupant { format: files.extension_of(path), heap_path: roots.heap_path(path) }
-    space.occupants.get_or_insert(key(path), []).push(occupant)
+  claim result.shelf == shelf and result.roots == roots
 
-    var folder = files.folder_of(path)
+  paths = shelf.files + shelf.special
+  var music_by_folder = Map<Text, List<Text>>(), existing_folders = Set<Text>()
+  var artist_folders = Map<Text, Text>()
+  for at, path in paths {
+    invariant every done in paths[..at] {
+      if is_music_in_folder(done) { is_listed(music_by_folder, name_key(folder_of(done)), done) }
+    }
+
+    is_music = is_music_in_folder(path)
+    var folder = folder_of(path)
     while not folder.is_empty() {
-      space.existing_folders.add(key(folder))
-      if files.kind_of(path) is some(:music) {
-        space.music_by_folder.get_or_insert(key(folder), []).push(occupant)
+      invariant every done in paths[..at] {
+        if is_music_in_folder(done) { is_listed(music_by_folder, name_key(folder_of(done)), done) }
       }
 
-      folder = files.folder_of(folder)
+      invariant not is_music
+        or folder == folder_of(path)
+        or is_listed(music_by_folder, name_key(folder_of(path)), path)
+
+      existing_folders.add(name_key(folder))
+      if is_music {
+        music_by_folder.get_or_insert(name_key(folder), []).push(path)
+      }
+
+      folder = folder_of(folder)
     }
 
     // An artist keeps the spelling that they have on the shelf, unless that's being sorted too.
-    if occupant.heap_path is none and path.cut('/') is (artist, some(_)) {
-      _ = space.artist_folders.get_or_insert(Name(artist).key, artist)
+    if roots.heap_path(path) is none and path.cut('/') is (artist, some(_)) {
+      _ = artist_folders.get_or_insert(Name(artist).key, artist)
     }
   }
 
-  space
+  Space {
+    roots,
+    shelf,
+    occupants: paths.group_by(path => name_key(path)),
+    music_by_folder,
+    existing_folders,
+    artist_folders,
+  }
 }
 
 pub fn Space.artist_folder(self, name: Str) -> Text {
   var folder = copy @artist_folders.get(Name(name).key) else name
-  while @occupants.has(key(folder)) { folder.push('_') }
+  while @occupants.has(name_key(folder)) { folder.push('_') }
   folder
 }
 
 // Returns a folder that has no music but the release's own. If the wanted one is taken, the release
 // is told apart by its format if that differs, and otherwise by a number.
 pub fn Space.give_folder(edit self, wanted: Str, format: Str, own_tracks: Set<Text>) -> Text {
-  claim not (old @formats_of_given_folders).has(key(result))
-    and @formats_of_given_folders.has(key(result))
+  // The folder wasn't taken, and now it's taken along with all that were.
+  claim not (old @formats_of_given_folders).has(name_key(result))
+  claim every key: Text {
+    @formats_of_given_folders.has(key)
+      == ((old @formats_of_given_folders).has(key) or key == name_key(result))
+  }
+
+  claim identical(self, Space { ..old self, formats_of_given_folders: @formats_of_given_folders })
+
+  // On the shelf, no file has its name, and the only music in it is the release's own.
+  claim every path in @shelf.files + @shelf.special { name_key(path) != name_key(result) }
+  claim every path in @shelf.files + @shelf.special {
+    if is_music_in_folder(path) and name_key(folder_of(path)) == name_key(result) {
+      @roots.heap_path(path) is some(own) and own_tracks.has(own)
+    }
+  }
 
   var folder = copy wanted, copy_number = 1
   if not @is_free_for(folder, own_tracks) and not @has_format(folder, format) {
@@ -76,40 +126,63 @@ pub fn Space.give_folder(edit self, wanted: Str, format: Str, own_tracks: Set<Te
     folder = "{wanted} [{copy_number}]"
   }
 
-  @formats_of_given_folders[key(folder)] = format
+  @formats_of_given_folders[name_key(folder)] = format
   folder
 }
 
 fn Space.is_free_for(self, folder: Str, own_tracks: Set<Text>) -> Bool {
-  folder_key = key(folder)
+  folder_key = name_key(folder)
   if @formats_of_given_folders.has(folder_key) or @occupants.has(folder_key) { return false }
   music = @music_by_folder.get(folder_key) else return true
-  music.all(file => file.heap_path is some(path) and own_tracks.has(path))
+  music.all(path => @roots.heap_path(path) is some(own) and own_tracks.has(own))
 }
 
 fn Space.has_format(self, folder: Str, format: Str) -> Bool {
-  if @formats_of_given_folders.get(key(folder)) is some(given) { return given == format }
-  @music_by_folder.get(key(folder)) is some(music) and music.any(file => file.format == format)
+  if @formats_of_given_folders.get(name_key(folder)) is some(given) { return given == format }
+  @music_by_folder.get(name_key(folder)) is some(music)
+    and music.any(path => files.extension_of(path) == format)
 }
 
-// Returns a path for the heap's file `source` that no other file has or will have. `ending` begins
-// with a dot, and any number that's needed goes before it.
-pub fn Space.give_file(edit self, source: Str, wanted_stem: Str, ending: Str) -> Text {
-  claim not (old @given_files).has(key(result)) and @given_files.has(key(result))
+// Finds a path in `folder` for the heap's file `source` that no other file has or will have.
+// `ending` begins with a dot, and any number that's needed goes before it.
+pub fn Space.give_file(edit self, source: Str, folder: Str, stem: Str, ending: Str) -> Placement {
+  claim result.from == source and folder_of(result.to) == folder
 
-  var path = "{wanted_stem}{ending}", copy_number = 1
-  while not @can_hold(path, source) {
-    copy_number += 1
-    path = "{wanted_stem} ({copy_number}){ending}"
+  // The name wasn't taken, and now it's taken along with all that were.
+  claim not (old @given_files).has(name_key(result.to))
+  claim every key: Text {
+    @given_files.has(key) == ((old @given_files).has(key) or key == name_key(result.to))
   }
 
-  @given_files.add(key(path))
-  path
+  claim identical(self, Space { ..old self, given_files: @given_files })
+
+  // On the shelf, no other file has that name.
+  claim every path in @shelf.files + @shelf.special {
+    if name_key(path) == name_key(result.to) { @roots.heap_path(path) == source }
+  }
+
+  var path = path_in(folder, "{stem}{ending}"), copy_number = 1
+  while not @can_hold(path, source) {
+    invariant folder_of(path) == folder
+
+    copy_number += 1
+    path = path_in(folder, "{stem} ({copy_number}){ending}")
+  }
+
+  @given_files.add(name_key(path))
+  Placement { from: source, to: path }
+}
+
+fn path_in(folder: Str, name: Str) -> Text {
+  require not name.has('/')
+  claim folder_of(result) == folder
+
+  "{folder}/{name}"
 }
 
 fn Space.can_hold(self, path: Str, source: Str) -> Bool {
-  path_key = key(path)
+  path_key = name_key(path)
   if @given_files.has(path_key) or @existing_folders.has(path_key) { return false }
   there = @occupants.get(path_key) else return true
-  there.all(file => file.heap_path == source)
+  there.all(other => @roots.heap_path(other) == source)
 }
