@@ -27,6 +27,8 @@ type Disc { highest: Int = 0, totals: Set<Int> = Set() }
 
 // `artists` gives the usual spelling for the key of each name in the track's credits.
 pub fn Group.of(track: Track, artists: Map<Text, Name>) -> Group {
+  claim every other: Track { result.release.has(other) == (other == track) }
+
   credits: List<Credit> = if track.album_artist.is_various() {
     [track.album_artist]
   } else {
@@ -75,6 +77,10 @@ pub fn Group.has_room_for(self, other: Group) -> Bool {
 }
 
 pub fn Group.absorb(edit self, other: Group) {
+  claim every track: Track {
+    Int(@release.has(track)) == Int((old @release).has(track)) + Int(other.release.has(track))
+  }
+
   @release.absorb(other.release)
   @homes.add_all(other.homes)
   @years.add_all(other.years)

@@ -7,6 +7,8 @@ import ./release { Release }
 import ./spelling { Name }
 import ./track { Track }
 
+part grouping_proofs
+
 const artists_on_compilation = 3
 
 // Words of which titles are made that many unrelated albums share, such as "The Very Best Of".
@@ -22,8 +24,19 @@ fn is_generic_title(title: Name) -> Bool {
     .all(word => generic_words.has(word) or (word.size == 1 and word[0].is_digit()))
 }
 
+pub spec fn has_no_repeats(tracks: [Track]) -> Bool {
+  every track: Track { tracks.count_of(track) <= 1 }
+}
+
 // Every track needs an album title.
 pub fn releases(tracks: [Track]) -> List<Release> {
+  // Each track is on exactly one release, and there are no others.
+  claim if has_no_repeats(tracks) {
+    every track: Track {
+      result.count(release => release.has(track)) == tracks.count_of(track)
+    }
+  }
+
   // By stem, so that "Song.mp3" gets its place before "Song (1).mp3" does.
   ordered = tracks.sorted_by(
     track => (files.folder_of(track.path), files.stem_of(track.path), track.path[..])
@@ -32,8 +45,17 @@ pub fn releases(tracks: [Track]) -> List<Release> {
   for track in ordered { tracks_in_home.increment(track.home) }
 
   var found = List<Release>()
-  for namesakes in split_by_title(ordered) {
-    for group in group_namesakes(namesakes, tracks_in_home) { found.push(group.release) }
+  by_title = split_by_title(ordered)
+  for at, namesakes in by_title {
+    invariant if has_no_repeats(tracks) {
+      every track: Track {
+        found.count(release => release.has(track))
+          == by_title[..at].sum(part => part.count_of(track))
+      }
+    }
+
+    prove every track: Track { namesakes.count_of(track) <= tracks.count_of(track) }
+    found.append(group_namesakes(namesakes, tracks_in_home).map(group => group.release))
   }
 
   found
@@ -41,6 +63,10 @@ pub fn releases(tracks: [Track]) -> List<Release> {
 
 // A title is taken for a typo of another only in the same folder, or on the same artist's tracks.
 fn split_by_title(tracks: [Track]) -> List<List<Track>> {
+  claim every track: Track {
+    result.sum(part => part.count_of(track)) == tracks.count_of(track)
+  }
+
   var titles = tracks.map(track => track.album)
   correct_within(edit titles, tracks.map(track => track.home))
   correct_within(edit titles, tracks.map(track => track.owner().front_names().last()?.key else ""))
@@ -59,17 +85,23 @@ fn correct_within(edit titles: List<Name>, scopes: [Text]) {
 }
 
 fn group_namesakes(tracks: [Track], tracks_in_home: Map<Text, Int>) -> List<Group> {
+  claim if has_no_repeats(tracks) { hold_just(result, tracks) }
+
   artists =
     spelling.corrections(tracks.flat_map(track => track.artist.names + track.album_artist.names))
   is_generic = is_generic_title(tracks[0].album)
   var groups = List<Group>()
-  for home, here in tracks.group_by(track => track.home) {
-    var local = List<Group>()
-    for _, batch in here.group_by(track => track.artist.lead.key) {
-      local.append(join_closest(batch.map(track => Group.of(track, artists)), 0, (_, _) => true))
+  by_home = tracks.group_by(track => track.home)
+  for home, here in by_home {
+    invariant every track: Track {
+      holders(groups, track) == if _rest.has(track.home) { 0 } else { tracks.count_of(track) }
     }
 
-    local = join(local, is_same_album)
+    prove every track: Track {
+      here.count_of(track) == if track.home == home { tracks.count_of(track) } else { 0 }
+    }
+
+    var local = join(batches(here, artists), is_same_album)
     if is_album_folder(home, here.size, tracks_in_home[home]) {
       local = join_in_album_folder(local, is_generic)
     }
@@ -77,12 +109,38 @@ fn group_namesakes(tracks: [Track], tracks_in_home: Map<Text, Int>) -> List<Grou
     groups.append(local)
   }
 
+  prove hold_just(groups, tracks)
   groups = join(groups, is_same_album)
   groups = join_songs_of_many_years(groups)
   groups = join_scattered_compilations(groups, is_generic)
   groups = join_songs_of_many_years(groups)  // This time for the compilations just found.
   groups = join(groups, is_mistagged_neighbor)
   join(groups, (host, part) => is_guest_spot(host, part, is_generic))
+}
+
+// Gathers the tracks that have one lead artist, and look as if they were tagged together.
+fn batches(tracks: [Track], artists: Map<Text, Name>) -> List<Group> {
+  claim hold_just(result, tracks)
+
+  var groups = List<Group>()
+  by_lead = tracks.group_by(track => track.artist.lead.key)
+  for lead, batch in by_lead {
+    invariant every track: Track {
+      holders(groups, track)
+        == if _rest.has(track.artist.lead.key) { 0 } else { tracks.count_of(track) }
+    }
+
+    prove every track: Track {
+      batch.count_of(track)
+        == if track.artist.lead.key == lead { tracks.count_of(track) } else { 0 }
+    }
+
+    singles = batch.map(track => Group.of(track, artists))
+    prove hold_just(singles, batch)
+    groups.append(join_closest(singles, 0, (_, _) => true))
+  }
+
+  groups
 }
 
 // A folder is evidence only if it's mostly given over to one title. The top of the heap never is.
@@ -96,6 +154,8 @@ fn is_same_album(host: Group, part: Group) -> Bool {
 
 // In an album's own folder, years don't matter, and nor does the total on a few of its tracks.
 fn join_in_album_folder(take groups: List<Group>, is_generic: Bool) -> List<Group> {
+  claim have_same_tracks(result, old groups)
+
   by_artist = join(groups, (host, part) => {
     host.is_by_same_artist(part)
       and (host.compare_track_totals(part) != :disagrees or host.outweighs(part))
@@ -134,6 +194,8 @@ fn is_mistagged_neighbor(host: Group, part: Group) -> Bool {
 // On a collection, each song may be tagged with the year that it first came out. For one artist,
 // two years are more likely two editions.
 fn join_songs_of_many_years(take groups: List<Group>) -> List<Group> {
+  claim if are_disjoint(old groups) { have_same_tracks(result, old groups) }
+
   join_on_trial(
     groups,
     (host, part) => host.is_by_same_artist(part) and host.has_compatible_totals(part),
@@ -144,6 +206,8 @@ fn join_songs_of_many_years(take groups: List<Group>) -> List<Group> {
 
 // A compilation whose tracks were filed under their artists, or lie loose among other music.
 fn join_scattered_compilations(take groups: List<Group>, is_generic: Bool) -> List<Group> {
+  claim if are_disjoint(old groups) { have_same_tracks(result, old groups) }
+
   of_one_year = join_on_trial(
     groups,
     (host, part) => may_be_on_compilation(host, part) and host.is_consistent_with(part),
@@ -212,19 +276,43 @@ fn join_on_trial(
   belongs: fn(Group, Group) -> Bool,
   is_convincing: fn(Group) -> Bool,
 ) -> List<Group> {
+  claim if are_disjoint(old groups) { have_same_tracks(result, old groups) }
+
   if groups.size == 1 { return groups }
 
   var kept = join(groups, belongs)
+  spec joined = kept
   kept.retain(is_convincing)
-  placed = Set.of(kept.flat_map(group => group.release.tracks.map((_, track) => track.path)))
-  kept + groups.filter(group => not placed.has(group.release.tracks.value_at(0).path))
+  rest = groups.filter(part => not is_taken(part, kept))
+  prove if are_disjoint(groups) {
+    every track: Track {
+      holders(kept, track) + holders(rest, track) == holders(groups, track)
+    }
+  } by {
+    prove every track: Track {
+      holders(kept, track) + holders(rest, track) == holders(groups, track)
+    } by {
+      taking_apart_keeps(track, groups, joined, kept)
+    }
+  }
+
+  kept + rest
+}
+
+// A part is never split, so one of its tracks shows where it went.
+fn is_taken(part: Group, wholes: [Group]) -> Bool {
+  wholes.any(whole => whole.release.has(part.release.tracks.value_at(0)))
 }
 
 // Joins groups for as long as any belong together. Those that look most alike go first, so that
 // the discs of a FLAC copy find each other before one of them meets a disc of the MP3 copy.
 fn join(take groups: List<Group>, belongs: fn(Group, Group) -> Bool) -> List<Group> {
+  claim have_same_tracks(result, old groups) and are_within(old groups, result)
+
   var joined = groups
   loop {
+    invariant have_same_tracks(joined, old groups) and are_within(old groups, joined)
+
     joined.sort_by(group => -group.size())
     differences = fewest_differences(joined, belongs) else return joined
     joined = join_closest(joined, differences, belongs)
@@ -252,8 +340,13 @@ fn join_closest(
   differences: Int,
   belongs: fn(Group, Group) -> Bool,
 ) -> List<Group> {
+  claim have_same_tracks(result, old groups) and are_within(old groups, result)
+
   var hosts = List<Group>()
-  for part in take groups {
+  for done, part in take groups {
+    invariant have_same_tracks(hosts, (old groups)[..done])
+      and are_within((old groups)[..done], hosts)
+
     found = hosts.find_where(host => {
       belongs(host, part) and host.has_room_for(part) and host.differences(part) <= differences
     })

@@ -5,8 +5,11 @@ pub type Release { pub readonly edition: Text, pub readonly tracks: Map<Slot, Tr
   claim @tracks.size > 0
   claim every slot, track in @tracks { track.slot() == slot and track.edition.key == @edition }
 
+pub fn Release.has(self, track: Track) -> Bool { @tracks.get(track.slot()) == track }
+
 pub fn Release.of(take track: Track) -> Release {
   claim result.tracks.size == 1 and result.tracks.get((old track).slot()) == old track
+  claim every other: Track { result.has(other) == (other == old track) }
 
   var tracks = Map<Slot, Track>()
   edition = track.edition.key
@@ -30,6 +33,9 @@ pub fn Release.absorb(edit self, other: Release) {
   }
 
   claim every slot, track in other.tracks { @tracks.get(slot) == track }
+  claim every track: Track {
+    Int(@has(track)) == Int((old self).has(track)) + Int(other.has(track))
+  }
 
   for slot, track in other.tracks { @tracks[slot] = track }
 }
@@ -46,6 +52,32 @@ pub proof fn tracks_never_compete(release: Release, first: Slot, second: Slot) {
 
 // Returns the tracks by disc and number, with those that have no number last on their disc.
 pub fn Release.in_order(self) -> List<Track> {
+  claim every track: Track { result.count_of(track) == Int(@has(track)) }
+
+  prove every track: Track { @tracks.values().count_of(track) == Int(@has(track)) } by {
+    is_listed_once(self, track)
+  }
+
   @tracks.values()
     .sorted_by(track => (track.disc, track.number is none, track.number else 0, track.path[..]))
+}
+
+proof fn is_listed_once(release: Release, track: Track) {
+  claim release.tracks.values().count_of(track) == Int(release.has(track))
+
+  spec all = release.tracks.values()
+  prove all.has(track) == release.has(track)
+  prove every i, a in all {
+    every j, b in all { i == j or a != b }
+  }
+
+  count_of_distinct(all, track)
+}
+
+proof fn count_of_distinct(tracks: [Track], track: Track) {
+  require every i, a in tracks {
+    every j, b in tracks { i == j or a != b }
+  }
+
+  claim tracks.count_of(track) == Int(tracks.has(track))
 }
