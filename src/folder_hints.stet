@@ -3,16 +3,34 @@ import ./album_title { AlbumTitle, split_disc }
 import ./common { commonest }
 import ./files
 import ./spelling
-import ./track { Track }
+import ./track { Track, times_in }
+
+spec fn are_same_files(a: [Track], b: [Track]) -> Bool {
+  every path: Text { times_in(a, path) == times_in(b, path) }
+}
 
 pub fn apply(tracks: [Track]) -> List<Track> {
+  claim every path: Text { times_in(result, path) == times_in(tracks, path) }
+
   var with_discs = List<Track>()
-  for folder, in_folder in tracks.group_by(track => track.home) {
+  by_folder = tracks.group_by(track => track.home)
+  for folder, in_folder in by_folder {
+    invariant every path: Text {
+      times_in(with_discs, path)
+        == tracks.count(track => track.path == path and not _rest.has(track.home))
+    }
+
     with_discs.append(with_disc_from_name(folder, in_folder))
   }
 
   var hinted = List<Track>()
-  for home, in_home in with_discs.group_by(track => track.home) {
+  by_home = with_discs.group_by(track => track.home)
+  for home, in_home in by_home {
+    invariant every path: Text {
+      times_in(hinted, path)
+        == with_discs.count(track => track.path == path and not _rest.has(track.home))
+    }
+
     hinted.append(if home.is_empty() { in_home } else { with_album_from_folder(home, in_home) })
   }
 
@@ -22,6 +40,8 @@ pub fn apply(tracks: [Track]) -> List<Track> {
 // A folder such as "CD2" or "Tides (Disc 2)" is part of a set, unless it holds a mixture of albums,
 // as the copy of a backup disc would.
 fn with_disc_from_name(folder: Str, take tracks: List<Track>) -> List<Track> {
+  claim are_same_files(result, old tracks)
+
   (rest, some(disc)) = split_disc(files.name_of(folder)) else return tracks
   titles = tracks.map(track => track.album).filter(album => not album.is_empty())
   if Set.of(spelling.corrections(titles).map((_, usual) => usual.key)).size > 1 { return tracks }
@@ -40,6 +60,8 @@ fn with_disc_from_name(folder: Str, take tracks: List<Track>) -> List<Track> {
 }
 
 fn with_album_from_folder(home: Str, take tracks: List<Track>) -> List<Track> {
+  claim are_same_files(result, old tracks)
+
   named = AlbumTitle.read(files.name_of(home))
   var hinted = tracks
   is_untitled_album = looks_like_one_album(hinted)
@@ -67,6 +89,8 @@ fn looks_like_one_album(tracks: [Track]) -> Bool {
 // Where most of a folder is one edition of one album, a track that lacks only the album or the
 // edition in its tags is taken to be on it, if its number is free there.
 fn fill_gaps(edit tracks: List<Track>) {
+  claim are_same_files(tracks, old tracks)
+
   usual = commonest(tracks.map(track => (track.album.key, track.edition.key))) else return
   members = tracks.filter(track => (track.album.key, track.edition.key) == usual)
   if usual.0.is_empty() or members.size * 3 < tracks.size * 2 { return }

@@ -2,7 +2,7 @@
 import unicode
 import ./export { Row }
 import ./files
-import ./track { Track }
+import ./track { Track, times_in }
 
 // Why a file isn't shelved.
 pub table Reason   | message: Str {
@@ -27,11 +27,26 @@ pub data Inventory {
   absent: List<Row> = [],
 }
 
+pub spec fn Inventory.times_listed(self, path: Str) -> Int {
+  times_in(@tracks, path) + @extras.count_of(path) + @leftovers.count(left => left.path == path)
+}
+
 // A row's path is relative to the heap, or begins with one of the `heap_names`.
 pub fn Inventory.of(rows: [Row], heap: Listing, heap_names: [Text]) -> Inventory {
+  // Each file of the heap is a track, an extra or a leftover, and no music is an extra.
+  claim every path: Text {
+    result.times_listed(path) == heap.files.count_of(path) + heap.special.count_of(path)
+  }
+
+  claim every path in result.extras { files.kind_of(path) != :music }
+
   finder = Finder.new(heap.files + heap.special, heap_names)
   var inventory = Inventory {}, rows_by_path = Map<Text, List<Row>>()
   for row in rows {
+    invariant every path, found in rows_by_path {
+      every one in found { one.path == path }
+    }
+
     if finder.find(row.path) is some(path) {
       rows_by_path.get_or_insert(path, []).push_unique(Row { ..row, path, line: 0 })
     } else if files.kind_of(row.path) is some(:music) | none {
@@ -39,7 +54,12 @@ pub fn Inventory.of(rows: [Row], heap: Listing, heap_names: [Text]) -> Inventory
     }
   }
 
-  for path in heap.files.sorted() {
+  ordered = heap.files.sorted()
+  for at, path in ordered {
+    invariant every other: Text {
+      inventory.times_listed(other) == ordered[..at].count_of(other)
+    }
+
     match files.kind_of(path) {
       some(:music) => match rows_by_path.get(path) {
         some([row]) => inventory.tracks.push(Track.read(row))
@@ -51,7 +71,14 @@ pub fn Inventory.of(rows: [Row], heap: Listing, heap_names: [Text]) -> Inventory
     }
   }
 
-  for path in heap.special { inventory.leave(path, :not_a_file) }
+  for at, path in heap.special {
+    invariant every other: Text {
+      inventory.times_listed(other)
+        == heap.files.count_of(other) + heap.special[..at].count_of(other)
+    }
+
+    inventory.leave(path, :not_a_file)
+  }
 
   inventory
 }

@@ -34,12 +34,18 @@ pub fn Track.slot(self) -> Slot {
   }
 }
 
+pub spec fn times_in(tracks: [Track], path: Str) -> Int {
+  tracks.count(track => track.path == path)
+}
+
 // Whom the tags file the album under.
 pub fn Track.owner(self) -> read Credit {
   if @album_artist.lead.is_empty() { @artist } else { @album_artist }
 }
 
 pub fn Track.read(row: Row) -> Track {
+  claim result.path == row.path
+
   album = AlbumTitle.read(row.album)
   from_name = FileName.read(row)
   (tagged_number, track_total) = read_count(row.track, row.track_total)
