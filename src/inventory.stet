@@ -31,6 +31,10 @@ pub spec fn Inventory.times_listed(self, path: Str) -> Int {
   times_in(@tracks, path) + @extras.count_of(path) + @leftovers.count(left => left.path == path)
 }
 
+pub spec fn Inventory.has_no_repeats(self) -> Bool {
+  every path: Text { @times_listed(path) <= 1 }
+}
+
 // A row's path is relative to the heap, or begins with one of the `heap_names`.
 pub fn Inventory.of(rows: [Row], heap: Listing, heap_names: [Text]) -> Inventory {
   // Each file of the heap is a track, an extra or a leftover, and no music is an extra.

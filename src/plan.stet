@@ -1,60 +1,156 @@
 // Decides where on the shelf every file goes. Nothing here touches the disk.
+import unicode { name_key }
 import ./companions { Finder }
 import ./export { Row }
-import ./files
+import ./files { folder_of }
 import ./folder_hints
 import ./grouping
-import ./inventory { Inventory, Leftover }
+import ./inventory { Inventory, Leftover, Listing }
 import ./missing { Missing }
 import ./naming { Label, safe_name }
 import ./release { Release }
-import ./space { Placement, Space }
+import ./space { Placement, Roots, Space, has_no_other_music }
+import ./track { Track, times_in }
 
-pub data Album {
-  folder: Text,
-  label: Label,
-  missing: Missing,
-  unnumbered_count: Int,
-  tracks: List<Placement>,
-  extras: List<Placement> = [],  // Its pictures and lyrics.
+part plan_proofs
+
+pub type Album {
+  pub readonly folder: Text,
+  pub readonly label: Label,
+  pub readonly missing: Missing,
+  pub readonly unnumbered_count: Int,
+  pub readonly tracks: List<Placement>,
+  pub readonly extras: List<Placement> = [],  // Its pictures and lyrics.
+  pub readonly tags: ProofOnly<List<Track>>,  // What's known about each of `tracks`.
 }
+  claim @tags.size == @tracks.size and every at, file in @tracks { file.from == @tags[at].path }
+  claim every file in @tracks + @extras { folder_of(file.to) == @folder }
 
-// `kept` has the pictures and lyrics that are only copied, since music that stays needs them too.
-pub data Plan {
-  albums: List<Album>,
-  kept: Set<Text> = Set(),
-  leftovers: List<Leftover>,
-  absent: List<Row>,
-}
-
-pub fn Plan.make(inventory: Inventory, take space: Space) -> Plan {
-  tracks = folder_hints.apply(inventory.tracks)
-  var leftovers = copy inventory.leftovers
-  for track in tracks {
-    if track.album.is_empty() {
-      leftovers.push(Leftover { path: track.path, reason: :no_album })
+  // No two files have the same disc and track number, and all are of one edition.
+  claim every i, a in @tags {
+    every j, b in @tags {
+      i == j or (a.slot() != b.slot() and a.edition.key == b.edition.key)
     }
   }
 
+// `kept` has the pictures and lyrics that are only copied, since music that stays needs them too.
+pub type Plan {
+  pub readonly albums: List<Album>,
+  pub readonly kept: Set<Text> = Set(),
+  pub readonly leftovers: List<Leftover>,
+  pub readonly absent: List<Row>,
+}
+  // No folder is given to two albums, and no name to two files.
+  claim every key: Text { times_folder_given(@albums, key) <= 1 }
+  claim every key: Text { times_name_given(@albums, key) <= 1 }
+
+pub fn Plan.make(inventory: Inventory, take space: Space) -> Plan {
+  // Each file but for pictures and lyrics is a track of exactly one album, or is listed as staying.
+  claim if inventory.has_no_repeats() {
+    every path: Text {
+      inventory.extras.has(path)
+        or times_shelved(result.albums, path) + times_left(result.leftovers, path)
+          == inventory.times_listed(path)
+    }
+  }
+
+  // The albums' tracks are just those whose album is known, from their tags or their folder.
+  spec hinted = folder_hints.apply(inventory.tracks)
+  claim if inventory.has_no_repeats() {
+    every track: Track {
+      times_held(result.albums, track)
+        == if track.album.is_empty() { 0 } else { hinted.count_of(track) }
+    }
+  }
+
+  // Each picture and lyrics file goes to an album, or is listed as staying.
+  claim every path in inventory.extras { is_mentioned(path, result.albums, result.leftovers) }
+
+  claim every album in result.albums { album.fits_on((old space).shelf, (old space).roots) }
+
+  tracks = folder_hints.apply(inventory.tracks)
+  unplaced = tracks.filter(track => track.album.is_empty())
+  leftovers =
+    inventory.leftovers + unplaced.map(track => Leftover { path: track.path, reason: :no_album })
+
   // Of releases that want the same folder, the fullest gets it.
-  var releases = grouping.releases(tracks.filter(track => not track.album.is_empty()))
+  titled = tracks.filter(track => not track.album.is_empty())
+  var releases = grouping.releases(titled)
   releases.sort_by(release => -release.tracks.size)
   labels = with_uniform_artists(releases.map(release => Label.of(release)))
 
-  var free = space, albums = List<Album>()
-  for at, release in releases { albums.push(shelve(release, labels[at], edit free)) }
+  prove every path: Text {
+    times_in(titled, path) + times_in(unplaced, path) == times_in(tracks, path)
+  }
+
+  prove every path: Text {
+    times_left(leftovers, path) == times_left(inventory.leftovers, path) + times_in(unplaced, path)
+  }
+
+  var free = space
+  albums = shelve_all(releases, labels, edit free)
+  prove if inventory.has_no_repeats() {
+    every path: Text { times_shelved(albums, path) == times_in(titled, path) }
+  } by {
+    prove every track: Track { titled.count_of(track) <= times_in(tracks, track.path) }
+    prove grouping.has_no_repeats(titled)
+    prove every track: Track { times_held(albums, track) == titled.count_of(track) }
+
+    prove every path: Text { times_shelved(albums, path) == times_in(titled, path) } by {
+      shelves_each_path(albums, titled, path)
+    }
+  }
 
   unshelved = leftovers.map(left => left.path).filter(path => files.kind_of(path) == :music)
   var plan = Plan { albums, leftovers, absent: inventory.absent }
   plan.add_extras(inventory.extras, Finder.new(releases, labels, unshelved), edit free)
 
-  plan.albums.sort_by(album => (album.label.artist.key[..], album.folder[..]))
-  plan.leftovers.sort_by(left => left.path[..])
+  plan.put_in_order()
   plan
+}
+
+fn Plan.put_in_order(edit self) {
+  claim is_permutation(@albums, old @albums) and have_same_tracks(@albums, old @albums)
+  claim every path: Text {
+    times_attached(@albums, path) == times_attached(old @albums, path)
+      and times_left(@leftovers, path) == times_left(old @leftovers, path)
+  }
+
+  @albums.sort_by(album => (album.label.artist.key[..], album.folder[..]))
+  @leftovers.sort_by(left => left.path[..])
+}
+
+fn shelve_all(releases: [Release], labels: [Label], edit space: Space) -> List<Album> {
+  claim every track: Track {
+    times_held(result, track) == releases.count(release => release.has(track))
+  }
+
+  claim are_recorded_in(result, space) and space.has_shelf_of(old space)
+
+  var albums = List<Album>()
+  for at, release in releases {
+    invariant every track: Track {
+      times_held(albums, track) == releases[..at].count(done => done.has(track))
+    }
+
+    invariant are_recorded_in(albums, space) and space.has_shelf_of(old space)
+
+    albums.push(shelve(release, labels[at], edit space))
+  }
+
+  albums
 }
 
 // The albums have to be in the order of the finder's releases.
 fn Plan.add_extras(edit self, extras: [Text], finder: Finder, edit space: Space) {
+  proved require are_recorded_in(@albums, space)
+  claim are_recorded_in(@albums, space) and space.has_shelf_of(old space)
+  claim have_same_tracks(@albums, old @albums)
+  claim every path in extras { is_mentioned(path, @albums, @leftovers) }
+  claim every path: Text {
+    extras.has(path) or times_left(@leftovers, path) == times_left(old @leftovers, path)
+  }
+
   var new_stems = Map<Text, (Size, Text)>()
   for at, album in @albums {
     for track in album.tracks { new_stems[track.from] = (at, files.stem_of(track.to)) }
@@ -63,14 +159,28 @@ fn Plan.add_extras(edit self, extras: [Text], finder: Finder, edit space: Space)
   // Those of tracks get their names first, since a player finds them only by those names.
   var found = extras.map(path => (path, finder.companion(path)))
   found.sort_by(((_, companion)) => companion.owners.first() is some(:release(_)))
-  for (path, companion) in found {
+  for done, (path, companion) in found {
+    invariant are_recorded_in(@albums, space) and space.has_shelf_of(old space)
+    invariant have_same_tracks(@albums, old @albums)
+    invariant every seen in found[..done] { is_mentioned(seen.0, @albums, @leftovers) }
+    invariant every other: Text {
+      extras.has(other) or times_left(@leftovers, other) == times_left(old @leftovers, other)
+    }
+
     if companion.owners.is_empty() {
       @leftovers.push(Leftover { path, reason: :no_owner })
     } else if companion.is_still_needed {
       @kept.add(path)
     }
 
-    for owner in companion.owners {
+    for given, owner in companion.owners {
+      invariant are_recorded_in(@albums, space) and space.has_shelf_of(old space)
+      invariant have_same_tracks(@albums, old @albums)
+      invariant every seen in found[..done] { is_mentioned(seen.0, @albums, @leftovers) }
+      invariant if given > 0 or companion.owners.is_empty() {
+        is_mentioned(path, @albums, @leftovers)
+      }
+
       (at, stem, ending) = match owner {
         :track(track, ending) => (new_stems[track].0, new_stems[track].1, ending)
         :release(at) => (at, safe_name(files.stem_of(path)), ".{files.extension_of(path)}")
@@ -89,16 +199,46 @@ fn with_uniform_artists(labels: [Label]) -> List<Label> {
 }
 
 fn shelve(release: Release, label: Label, edit space: Space) -> Album {
+  claim every track: Track { result.tags.count_of(track) == Int(release.has(track)) }
+  claim result.extras.is_empty() and result.fits_on(space.shelf, space.roots)
+  claim space.has_shelf_of(old space)
+  claim every key: Text {
+    Int(space.formats_of_given_folders.has(key))
+      == Int((old space).formats_of_given_folders.has(key)) + Int(name_key(result.folder) == key)
+  }
+
+  claim every key: Text {
+    Int(space.given_files.has(key))
+      == Int((old space).given_files.has(key)) + times_named(result.tracks, key)
+  }
+
   tracks = release.in_order()
   wanted = "{space.artist_folder(safe_name(label.artist.text))}/{label.folder_name()}"
-  folder = space.give_folder(wanted, label.format, Set.of(tracks.map(track => track.path)))
+  paths = tracks.map(track => track.path)
+  folder = space.give_folder(wanted, label.format, paths)
+  spec with_folder = space
+  var placed = List<Placement>()
+  for at, track in tracks {
+    invariant placed.size == at
+      and every i, file in placed { file.from == tracks[i].path and folder_of(file.to) == folder }
+    invariant space.has_shelf_of(old space)
+    invariant every file in placed { file.is_free_on(space.shelf, space.roots) }
+    invariant identical(space.formats_of_given_folders, with_folder.formats_of_given_folders)
+    invariant every key: Text {
+      Int(space.given_files.has(key))
+        == Int(with_folder.given_files.has(key)) + times_named(placed, key)
+    }
+
+    placed.push(space.give_file(track.path, folder, label.stem_for(track), ".{track.format}"))
+  }
+
+  prove placed.map(file => file.from) == paths
   Album {
     folder,
     label,
     missing: Missing.of(release),
     unnumbered_count: tracks.count(track => track.number is none),
-    tracks: tracks.map(
-      track => space.give_file(track.path, folder, label.stem_for(track), ".{track.format}")
-    ),
+    tracks: placed,
+    tags: proof_only(tracks),
   }
 }

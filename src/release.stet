@@ -53,6 +53,8 @@ pub proof fn tracks_never_compete(release: Release, first: Slot, second: Slot) {
 // Returns the tracks by disc and number, with those that have no number last on their disc.
 pub fn Release.in_order(self) -> List<Track> {
   claim every track: Track { result.count_of(track) == Int(@has(track)) }
+  claim every track in result { track.edition.key == @edition }
+  claim result.all_distinct(track => track.slot())
 
   prove every track: Track { @tracks.values().count_of(track) == Int(@has(track)) } by {
     is_listed_once(self, track)

@@ -18,6 +18,32 @@ pub fn Roots.heap_path(self, on_shelf: Str) -> Text? {
 // `from` is relative to the heap, and `to` to the shelf.
 pub data Placement { from: Text, to: Text }
 
+// Whether nothing on the shelf has the file's new name, unless it's that very file.
+pub spec fn Placement.is_free_on(self, shelf: Listing, roots: Roots) -> Bool {
+  opaque
+  every path in shelf.files + shelf.special {
+    if name_key(path) returns key
+        and name_key(@to) returns wanted
+        and roots.heap_path(path) returns in_heap {
+      key != wanted or in_heap == @from
+    }
+  }
+}
+
+// Whether the shelf has no music in this folder but for the heap's files `own`.
+pub spec fn has_no_other_music(folder: Text, own: [Text], shelf: Listing, roots: Roots) -> Bool {
+  opaque
+  every path in shelf.files + shelf.special {
+    if is_music_in_folder(path) returns true
+        and folder_of(path) returns there
+        and name_key(there) returns key
+        and name_key(folder) returns wanted
+        and roots.heap_path(path) returns in_heap {
+      key != wanted or (in_heap is some(file) and own.has(file))
+    }
+  }
+}
+
 // The keys of the maps and sets are from `name_key`, but for those of `artist_folders`.
 pub type Space {
   pub readonly roots: Roots,
@@ -36,11 +62,15 @@ pub type Space {
     if is_music_in_folder(path) { is_listed(@music_by_folder, name_key(folder_of(path)), path) }
   }
 
+pub spec fn Space.has_shelf_of(self, other: Space) -> Bool {
+  @shelf == other.shelf and @roots == other.roots
+}
+
 spec fn is_listed(paths: Map<Text, List<Text>>, name: Str, path: Str) -> Bool {
   paths.get(name) is some(listed) and listed.has(path)
 }
 
-pub fn is_music_in_folder(path: Str) -> Bool {
+fn is_music_in_folder(path: Str) -> Bool {
   files.kind_of(path) == :music and not folder_of(path).is_empty()
 }
 
@@ -98,7 +128,7 @@ pub fn Space.artist_folder(self, name: Str) -> Text {
 
 // Returns a folder that has no music but the release's own. If the wanted one is taken, the release
 // is told apart by its format if that differs, and otherwise by a number.
-pub fn Space.give_folder(edit self, wanted: Str, format: Str, own_tracks: Set<Text>) -> Text {
+pub fn Space.give_folder(edit self, wanted: Str, format: Str, own_paths: [Text]) -> Text {
   // The folder wasn't taken, and now it's taken along with all that were.
   claim not (old @formats_of_given_folders).has(name_key(result))
   claim every key: Text {
@@ -110,12 +140,9 @@ pub fn Space.give_folder(edit self, wanted: Str, format: Str, own_tracks: Set<Te
 
   // On the shelf, no file has its name, and the only music in it is the release's own.
   claim every path in @shelf.files + @shelf.special { name_key(path) != name_key(result) }
-  claim every path in @shelf.files + @shelf.special {
-    if is_music_in_folder(path) and name_key(folder_of(path)) == name_key(result) {
-      @roots.heap_path(path) is some(own) and own_tracks.has(own)
-    }
-  }
+  claim has_no_other_music(result, own_paths, @shelf, @roots)
 
+  own_tracks = Set.of(own_paths)
   var folder = copy wanted, copy_number = 1
   if not @is_free_for(folder, own_tracks) and not @has_format(folder, format) {
     folder = "{wanted} [{format.upper_ascii()}]"
@@ -155,11 +182,7 @@ pub fn Space.give_file(edit self, source: Str, folder: Str, stem: Str, ending: S
   }
 
   claim identical(self, Space { ..old self, given_files: @given_files })
-
-  // On the shelf, no other file has that name.
-  claim every path in @shelf.files + @shelf.special {
-    if name_key(path) == name_key(result.to) { @roots.heap_path(path) == source }
-  }
+  claim result.is_free_on(@shelf, @roots)
 
   var path = path_in(folder, "{stem}{ending}"), copy_number = 1
   while not @can_hold(path, source) {
