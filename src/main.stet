@@ -27,6 +27,18 @@ type Unfinished { problems: List<Text> }
 
 // Returns what to print, and the moves that it describes.
 fn decide(rows: [export.Row], places: Places) -> (Text, Journal) uses files.read {
+  // The moves are those of the very plan that's described, or of the unfinished list that is.
+  claim if succeeds {
+    (any preview.describe(shown, at) returned text {
+      text == result.0 and any transfer.list_for(listed, to) returned moves {
+        identical(listed, shown) and to == at and moves == result.1.transfers
+      }
+    })
+      or any preview.describe_unfinished(moves) returned text {
+        text == result.0 and moves == result.1.transfers
+      }
+  }
+
   roots = survey.roots_of(places)
   if journal.load(places.shelf) is some(unfinished) {
     if unfinished.heap != roots.heap { fail Refusal.other_heap(unfinished.heap) }
@@ -58,7 +70,11 @@ fn lock(folder: Path) -> io.Lock {
 }
 
 fn move(rows: [export.Row], places: Places) {
-  claim before mover.move_all(_, _, _) { io.write_stdout returned _ }
+  claim before mover.move_all(made, _, _) {
+    any decide returned decided {
+      decided.1 == made and any io.write_stdout(shown) returned _ { shown == decided.0 }
+    }
+  }
 
   _heap_lock = lock(places.heap)
   io.make_folders(places.shelf) catch io.Error { reason: :exists, .. } {

@@ -44,6 +44,14 @@ pub type Plan {
   claim every key: Text { times_folder_given(@albums, key) <= 1 }
   claim every key: Text { times_name_given(@albums, key) <= 1 }
 
+pub fn Plan.placements(self) -> List<Placement> {
+  claim every file: Placement {
+    result.has(file) == any album in @albums { album.tracks.has(file) or album.extras.has(file) }
+  }
+
+  @albums.flat_map(album => album.tracks + album.extras)
+}
+
 pub fn Plan.make(inventory: Inventory, take space: Space) -> Plan {
   // Each file but for pictures and lyrics is a track of exactly one album, or is listed as staying.
   claim if inventory.has_no_repeats() {

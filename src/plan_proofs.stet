@@ -13,7 +13,7 @@ spec fn times_name_given(albums: [Album], key: Str) -> Int {
   albums.sum(album => times_named(album.tracks, key) + times_named(album.extras, key))
 }
 
-spec fn times_shelved(albums: [Album], path: Str) -> Int {
+pub spec fn times_shelved(albums: [Album], path: Str) -> Int {
   albums.sum(album => times_in(album.tags, path))
 }
 
@@ -25,12 +25,12 @@ spec fn times_attached(albums: [Album], path: Str) -> Int {
   albums.sum(album => album.extras.count(file => file.from == path))
 }
 
-spec fn times_left(leftovers: [Leftover], path: Str) -> Int {
+pub spec fn times_left(leftovers: [Leftover], path: Str) -> Int {
   leftovers.count(left => left.path == path)
 }
 
 // No file of the album gets the name of another on the shelf, and its folder has no other music.
-spec fn Album.fits_on(self, shelf: Listing, roots: Roots) -> Bool {
+pub spec fn Album.fits_on(self, shelf: Listing, roots: Roots) -> Bool {
   has_no_other_music(@folder, @tracks.map(file => file.from), shelf, roots)
     and every file in @tracks + @extras { file.is_free_on(shelf, roots) }
 }

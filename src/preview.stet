@@ -49,11 +49,7 @@ fn album_lines(album: Album, kept: Set<Text>, roots: Roots) -> List<Text> {
   width = contents.map(file => unicode.display_width(name_in(album, file))).max() else 0
   for file in contents {
     note = if kept.has(file.from) { " (copied)" } else { "" }
-    origin = if roots.heap_path(file.to) == file.from {
-      "(in place)"
-    } else {
-      "<- {file.from}{note}"
-    }
+    origin = if file.is_in_place(roots) { "(in place)" } else { "<- {file.from}{note}" }
 
     lines.push("  {unicode.pad_end(name_in(album, file), width)}  {origin}")
   }

@@ -18,6 +18,8 @@ pub fn Roots.heap_path(self, on_shelf: Str) -> Text? {
 // `from` is relative to the heap, and `to` to the shelf.
 pub data Placement { from: Text, to: Text }
 
+pub fn Placement.is_in_place(self, roots: Roots) -> Bool { roots.heap_path(@to) == @from }
+
 // Whether nothing on the shelf has the file's new name, unless it's that very file.
 pub spec fn Placement.is_free_on(self, shelf: Listing, roots: Roots) -> Bool {
   opaque

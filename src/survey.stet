@@ -1,8 +1,9 @@
 // Looks at the heap and the shelf, and changes nothing.
 import io
 import ./export { Row }
+import ./files
 import ./inventory { Inventory, Listing }
-import ./plan { Plan }
+import ./plan { Plan, times_left, times_shelved }
 import ./space { Roots, Space }
 
 pub data Places { tags: Path, heap: Path, shelf: Path }
@@ -22,8 +23,22 @@ pub fn make_plan(rows: [Row], places: Places, roots: Roots) -> Plan {
     heap.files.retain(path => tags != path)
   }
 
-  inventory = Inventory.of(rows, heap, [places.heap.display(), roots.heap])
-  Plan.make(inventory, Space.new(shelf, roots))
+  plan_for(rows, heap, [places.heap.display(), roots.heap], shelf, roots)
+}
+
+fn plan_for(rows: [Row], heap: Listing, heap_names: [Text], shelf: Listing, roots: Roots) -> Plan {
+  // Each music file of the heap is in exactly one album, or else is listed once as staying.
+  claim if every path: Text { (heap.files + heap.special).count_of(path) <= 1 } {
+    every path in heap.files + heap.special {
+      if files.kind_of(path) == :music {
+        times_shelved(result.albums, path) + times_left(result.leftovers, path) == 1
+      }
+    }
+  }
+
+  claim every album in result.albums { album.fits_on(shelf, roots) }
+
+  Plan.make(Inventory.of(rows, heap, heap_names), Space.new(shelf, roots))
 }
 
 fn list_tree(top: Path) -> Listing {

@@ -3,7 +3,7 @@ import file_details
 import io
 import ./files { folder_of }
 import ./plan { Plan }
-import ./space { Roots }
+import ./space { Placement, Roots }
 
 const chunk_bytes = 1 << 20
 
@@ -13,12 +13,53 @@ pub data Transfer { from: Text, to: List<Text>, keeps_original: Bool }
 
 // Leaves out the files that are in place already.
 pub fn list_for(plan: Plan, roots: Roots) -> List<Transfer> {
-  placements = plan.albums.flat_map(album => album.tracks + album.extras)
-  placements.group_by(file => file.from).filter_map((from, wanted) => {
-    to = wanted.map(file => file.to).filter(target => roots.heap_path(target) != from)
-    keeps_original = plan.kept.has(from) or to.size < wanted.size
-    if to.is_empty() { none } else { Transfer { from, to, keeps_original } }
-  })
+  // The moves are just the plan's, and one transfer has all of a file's.
+  claim every transfer in result { transfer.follows(plan.placements(), plan.kept, roots) }
+  claim every file in plan.placements() {
+    file.is_in_place(roots)
+      or any transfer in result { transfer.from == file.from and transfer.to.has(file.to) }
+  }
+
+  claim result.all_distinct(transfer => transfer.from)
+
+  placements = plan.placements()
+  by_source = placements.group_by(file => file.from)
+  var transfers = List<Transfer>()
+  for from, wanted in by_source {
+    invariant every transfer in transfers {
+      transfer.follows(placements, plan.kept, roots) and not _rest.has(transfer.from)
+    }
+
+    invariant every file in placements {
+      _rest.has(file.from)
+        or file.is_in_place(roots)
+        or any transfer in transfers { transfer.from == file.from and transfer.to.has(file.to) }
+    }
+
+    invariant transfers.all_distinct(transfer => transfer.from)
+
+    moved = wanted.filter(file => not file.is_in_place(roots))
+    keeps_original = plan.kept.has(from) or wanted.any(file => file.is_in_place(roots))
+    transfer = Transfer { from, to: moved.map(file => file.to), keeps_original }
+    prove every file in placements {
+      if file.from == from { wanted.has(file) }
+    }
+
+    prove every file in wanted { file.from == from and placements.has(file) }
+    prove every file in wanted { file.is_in_place(roots) or transfer.to.has(file.to) }
+    prove transfer.follows(placements, plan.kept, roots)
+    if not moved.is_empty() { transfers.push(transfer) }
+  }
+
+  transfers
+}
+
+// Whether the file goes only where it's planned to. The original is kept just if music that stays
+// needs it, or if it's in one of its places already.
+spec fn Transfer.follows(self, planned: [Placement], kept: Set<Text>, roots: Roots) -> Bool {
+  (every to in @to { planned.has(Placement { from: @from, to }) })
+    and @keeps_original
+      == (kept.has(@from) or any file in planned { file.from == @from and file.is_in_place(roots) })
 }
 
 pub fn Transfer.carry_out(self, heap: Path, shelf: Path) {
