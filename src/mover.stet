@@ -8,6 +8,19 @@ import ./transfer { Transfer, below }
 pub fn move_all(moves: Journal, heap: Path, shelf: Path) -> List<io.Error> {
   claim before Transfer.carry_out(_, _, _) { Journal.save(moves, _) returned _ }
   claim before journal.discard(_) { not Transfer.carry_out failed }
+
+  // It makes the listed moves and no others, and gives up the list only after trying them all.
+  claim before Transfer.carry_out(transfer, from, to) {
+    moves.transfers.has(transfer) and identical(from, heap) and identical(to, shelf)
+  }
+
+  claim before journal.discard(_) {
+    every transfer in moves.transfers {
+      any Transfer.carry_out(done, _, _) returned _ { done == transfer }
+    }
+  }
+
+  claim if succeeds and result.is_empty() { journal.discard returned _ }
   claim never uses files except [
     Transfer.carry_out,
     Journal.save,
@@ -17,7 +30,13 @@ pub fn move_all(moves: Journal, heap: Path, shelf: Path) -> List<io.Error> {
 
   moves.save(shelf)
   var failures = List<io.Error>()
-  for transfer in moves.transfers {
+  for at, transfer in moves.transfers {
+    invariant if failures.is_empty() {
+      every earlier in moves.transfers[..at] {
+        any Transfer.carry_out(done, _, _) returned _ { done == earlier }
+      }
+    }
+
     transfer.carry_out(heap, shelf) catch e { failures.push(e) }
   }
 

@@ -72,9 +72,22 @@ pub fn Transfer.carry_out(self, heap: Path, shelf: Path) {
     io.remove,
     io.sync_parent,
   ]
-  claim before io.remove(removed, _) { last is_copy(removed, _) returned true }
+  claim before io.remove(removed, _) {
+    last is_copy(removed, other) returned true and any name in @to { is_at(other, shelf, name) }
+  }
+
   claim before io.remove(_, _) { last is_one_entry returned false }
   claim if @keeps_original { io.remove never called and io.rename_new never called }
+
+  // It touches only this file, and takes it only to its listed places.
+  claim before io.remove(removed, _) { is_at(removed, heap, @from) }
+  claim before io.rename_new(from, to, _) {
+    is_at(from, heap, @from) and any name in @to { is_at(to, shelf, name) }
+  }
+
+  claim before file_details.copy_new(from, to, _) {
+    is_at(from, heap, @from) and any name in @to { is_at(to, shelf, name) }
+  }
 
   source = below(heap, @from)
   for at, name in @to {
@@ -94,6 +107,10 @@ pub fn Transfer.carry_out(self, heap: Path, shelf: Path) {
       }
     }
   }
+}
+
+spec fn is_at(path: Path, top: Path, relative: Text) -> Bool {
+  top.inside(relative) is some(inside) and identical(inside, path)
 }
 
 // Paths may come from a saved list that someone has edited.
@@ -129,12 +146,35 @@ fn copy_to(source: Path, target: Path) {
 }
 
 fn is_copy(original: Path, other: Path) -> Bool {
+  // Unless someone writes to them meanwhile, it's true only of files with the same bytes.
+  claim never uses files except [files.read]
+  claim every ours: List<u8> {
+    every theirs: List<u8> {
+      if succeeds
+          and result
+          and io.holds(original.display(), ours)
+          and io.holds(other.display(), theirs) {
+        ours == theirs
+      }
+    }
+  }
+
   if io.stat_no_follow(other)?.kind != :file { return false }
 
   (first, second) = (io.open(original), io.open(other))
   size = first.size()
   if second.size() != size { return false }
   for at in 0..size by chunk_bytes {
+    invariant every ours: List<u8> {
+      every theirs: List<u8> {
+        if io.holds(original.display(), ours) and io.holds(other.display(), theirs) {
+          ours.size == size
+            and theirs.size == size
+            and ours[..min(at, size)] == theirs[..min(at, size)]
+        }
+      }
+    }
+
     length = min(chunk_bytes, size - at)
     chunk = first.read_exact(at, length) else return false
     if second.read_exact(at, length) != chunk { return false }
