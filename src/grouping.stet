@@ -230,7 +230,7 @@ fn join_scattered_compilations(take groups: List<Group>, is_generic: Bool) -> Li
 
 fn is_small(group: Group) -> Bool { group.size() <= 2 }
 
-fn is_whole(group: Group) -> Bool { Missing.of(group.release).is_empty() }
+fn is_whole(group: Group) -> Bool { Missing.of(group.release.in_order()).is_empty() }
 
 fn is_claimed(group: Group) -> Bool {
   group.has_album_artist() and not group.is_tagged_as_compilation()

@@ -5,7 +5,7 @@ fn lacks(entries: [Text]) -> Text {
   tracks = samples.tracks(entries.map(entry => "a.mp3|Ada|Tides|{entry}"))
   var release = Release.of(tracks[0])
   for track in tracks[1..] { release.absorb(Release.of(track)) }
-  Missing.of(release).phrases(disc_count(release) > 1).join("; ")
+  Missing.of(release.in_order()).phrases(disc_count(release) > 1).join("; ")
 }
 
 test "gaps are found up to the total, or else up to the highest number" {

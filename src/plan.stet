@@ -25,6 +25,7 @@ pub type Album {
 }
   claim @tags.size == @tracks.size and every at, file in @tracks { file.from == @tags[at].path }
   claim every file in @tracks + @extras { folder_of(file.to) == @folder }
+  claim @missing.is_right_for(@tags)
 
   // No two files have the same disc and track number, and all are of one edition.
   claim every i, a in @tags {
@@ -194,8 +195,34 @@ fn Plan.add_extras(edit self, extras: [Text], finder: Finder, edit space: Space)
         :release(at) => (at, safe_name(files.stem_of(path)), ".{files.extension_of(path)}")
       }
 
-      @albums[at].extras.push(space.give_file(path, @albums[at].folder, stem, ending))
+      attach(edit @albums, at, path, stem, ending, edit space)
     }
+  }
+}
+
+fn attach(
+  edit albums: List<Album>,
+  at: Size,
+  extra: Str,
+  stem: Str,
+  ending: Str,
+  edit space: Space,
+) {
+  proved require are_recorded_in(albums, space)
+  claim are_recorded_in(albums, space) and space.has_shelf_of(old space)
+  claim have_same_tracks(albums, old albums)
+  claim every path: Text {
+    times_attached(albums, path) == times_attached(old albums, path) + Int(path == extra)
+  }
+
+  file = space.give_file(extra, albums[at].folder, stem, ending)
+  spec name = name_key(file.to)
+  albums[at].extras.push(file)
+
+  // These steps make the proof quicker and steadier.
+  prove albums[at].fits_on(space.shelf, space.roots)
+  prove every key: Text {
+    times_name_given(albums, key) == times_name_given(old albums, key) + Int(name == key)
   }
 }
 
@@ -244,7 +271,7 @@ fn shelve(release: Release, label: Label, edit space: Space) -> Album {
   Album {
     folder,
     label,
-    missing: Missing.of(release),
+    missing: Missing.of(tracks),
     unnumbered_count: tracks.count(track => track.number is none),
     tracks: placed,
     tags: proof_only(tracks),
