@@ -149,6 +149,31 @@ test "after a kill, a power cut or a disk error, running it again finishes the m
   })
 }
 
+test "an interrupted move within one folder is finished too, and keeps what was in place"
+    with scenarios {
+  set_time_limit(300s)
+  rows = """
+    path,artist,album,title,track
+    Ada/Tides/01 Ebb.flac,Ada,Tides,Ebb,1
+    Ada/Tides/02 Ebb.flac,Ada,Tides,Ebb,3
+    b.flac,Ada,Tides,Ebb,2
+    """
+  paths: List<Text> = ["Ada/Tides/01 Ebb.flac", "Ada/Tides/02 Ebb.flac", "b.flac", "b.lrc"]
+  with_heap(rows, paths, () => {
+    simulate(() => { _ = run_command("tags.csv heap heap --move") })
+
+    // The export is out of date once the move has ended, and a further run has to be harmless.
+    expect run_command("tags.csv heap heap --move").exit_code == 0
+    power_loss()
+    expect tree() == [
+      "heap/Ada/Tides/01 Ebb.flac = Ada/Tides/01 Ebb.fla",
+      "heap/Ada/Tides/02 Ebb (2).flac = b.flac",
+      "heap/Ada/Tides/02 Ebb (2).lrc = b.lrc",
+      "heap/Ada/Tides/03 Ebb.flac = Ada/Tides/02 Ebb.fla",
+    ]
+  })
+}
+
 test "two moves at once act as if one ran after the other" with scenarios {
   with_heap(two_copies, two_copies_heap, () => {
     write_file("other/b.flac", "another heap")

@@ -9,7 +9,7 @@ import ./inventory { Inventory, Leftover, Listing }
 import ./missing { Missing }
 import ./naming { Label, safe_name }
 import ./release { Release }
-import ./space { Placement, Roots, Space, has_no_other_music }
+import ./space { Placement, Roots, Space, meet_no_other_music }
 import ./track { Track, times_in }
 
 part plan_proofs
@@ -250,7 +250,8 @@ fn shelve(release: Release, label: Label, edit space: Space) -> Album {
   tracks = release.in_order()
   wanted = "{space.artist_folder(safe_name(label.artist.text))}/{label.folder_name()}"
   paths = tracks.map(track => track.path)
-  folder = space.give_folder(wanted, label.format, paths)
+  are_named = tracks.all(track => files.stem_of(track.path) == label.stem_for(track))
+  folder = space.give_folder(wanted, label.format, paths, are_named)
   spec with_folder = space
   var placed = List<Placement>()
   for at, track in tracks {

@@ -43,6 +43,18 @@ test "when the shelf is the heap, a newcomer joins its album there" {
     == ["Ada/Tides/01 Ebb.mp3", "Ada/Tides/02 Flow.mp3"]
 }
 
+test "tracks that are in place stay there, though the export lacks the rest of their album" {
+  (first, second) = ("Ada/Tides/01 Ebb.mp3", "Ada/Tides/02 Flow.mp3")
+  row = "{first}|Ada|Tides|1|title=Ebb"
+  expect targets([row], [first, second], in_place) == [first]
+
+  // That doesn't let a track join music that it may compete with, or take a new number beside it.
+  expect targets([row, "b.mp3|Ada|Tides|2"], [first, second, "b.mp3"], in_place)
+    == ["Ada/Tides [2]/01 Ebb.mp3", "Ada/Tides [2]/02 b.mp3"]
+  expect targets(["{first}|Ada|Tides|2|title=Ebb"], [first, second], in_place)
+    == ["Ada/Tides [2]/02 Ebb.mp3"]
+}
+
 test "a file never gets a name that another has yet to give up" {
   shelf: List<Text> = ["Ada/Tides/01 X.mp3", "Ada/Tides/02 X.mp3"]
   expect targets(["{shelf[0]}|Ada|Tides|2", "{shelf[1]}|Ada|Tides|1"], shelf, in_place)

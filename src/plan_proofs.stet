@@ -29,9 +29,9 @@ pub spec fn times_left(leftovers: [Leftover], path: Str) -> Int {
   leftovers.count(left => left.path == path)
 }
 
-// No file of the album gets the name of another on the shelf, and its folder has no other music.
+// No file of the album gets the name of another on the shelf, and it joins no other music there.
 pub spec fn Album.fits_on(self, shelf: Listing, roots: Roots) -> Bool {
-  has_no_other_music(@folder, @tracks.map(file => file.from), shelf, roots)
+  meet_no_other_music(@tracks.map(file => file.from), @folder, shelf, roots)
     and every file in @tracks + @extras { file.is_free_on(shelf, roots) }
 }
 

@@ -15,6 +15,10 @@ pub fn Roots.heap_path(self, on_shelf: Str) -> Text? {
   try "{shelf.trim_suffix("/")}/{on_shelf}".strip_prefix("{@heap.trim_suffix("/")}/")
 }
 
+fn Roots.is_in_folder(self, in_heap: Str, on_shelf: Str) -> Bool {
+  @heap_path(on_shelf) == folder_of(in_heap)
+}
+
 // `from` is relative to the heap, and `to` to the shelf.
 pub data Placement { from: Text, to: Text }
 
@@ -32,18 +36,22 @@ pub spec fn Placement.is_free_on(self, shelf: Listing, roots: Roots) -> Bool {
   }
 }
 
-// Whether the shelf has no music in this folder but for the heap's files `own`.
-pub spec fn has_no_other_music(folder: Text, own: [Text], shelf: Listing, roots: Roots) -> Bool {
+// Whether the heap's files `own` meet no other music by going to this folder. Either it has none,
+// or they're all there already.
+pub spec fn meet_no_other_music(own: [Text], folder: Text, shelf: Listing, roots: Roots) -> Bool {
   opaque
-  every path in shelf.files + shelf.special {
-    if is_music_in_folder(path) returns true
-        and folder_of(path) returns there
-        and name_key(there) returns key
-        and name_key(folder) returns wanted
-        and roots.heap_path(path) returns in_heap {
-      key != wanted or (in_heap is some(file) and own.has(file))
+  (every file in own {
+    if roots.is_in_folder(file, folder) returns is_there { is_there }
+  })
+    or every path in shelf.files + shelf.special {
+      if is_music_in_folder(path) returns true
+          and folder_of(path) returns there
+          and name_key(there) returns key
+          and name_key(folder) returns wanted
+          and roots.heap_path(path) returns in_heap {
+        key != wanted or (in_heap is some(file) and own.has(file))
+      }
     }
-  }
 }
 
 // The keys of the maps and sets are from `name_key`, but for those of `artist_folders`.
@@ -129,8 +137,16 @@ pub fn Space.artist_folder(self, name: Str) -> Text {
 }
 
 // Returns a folder that has no music but the release's own. If the wanted one is taken, the release
-// is told apart by its format if that differs, and otherwise by a number.
-pub fn Space.give_folder(edit self, wanted: Str, format: Str, own_paths: [Text]) -> Text {
+// is told apart by its format if that differs, and otherwise by a number. But tracks that have
+// their names and their folder already stay there, so that an old export doesn't take an album
+// apart.
+pub fn Space.give_folder(
+  edit self,
+  wanted: Str,
+  format: Str,
+  own_paths: [Text],
+  are_named: Bool,
+) -> Text {
   // The folder wasn't taken, and now it's taken along with all that were.
   claim not (old @formats_of_given_folders).has(name_key(result))
   claim every key: Text {
@@ -140,17 +156,17 @@ pub fn Space.give_folder(edit self, wanted: Str, format: Str, own_paths: [Text])
 
   claim identical(self, Space { ..old self, formats_of_given_folders: @formats_of_given_folders })
 
-  // On the shelf, no file has its name, and the only music in it is the release's own.
+  // On the shelf, no file has its name, and the release meets no other music there.
   claim every path in @shelf.files + @shelf.special { name_key(path) != name_key(result) }
-  claim has_no_other_music(result, own_paths, @shelf, @roots)
+  claim meet_no_other_music(own_paths, result, @shelf, @roots)
 
   own_tracks = Set.of(own_paths)
   var folder = copy wanted, copy_number = 1
-  if not @is_free_for(folder, own_tracks) and not @has_format(folder, format) {
+  if not @is_free_for(folder, own_tracks, are_named) and not @has_format(folder, format) {
     folder = "{wanted} [{format.upper_ascii()}]"
   }
 
-  while not @is_free_for(folder, own_tracks) {
+  while not @is_free_for(folder, own_tracks, are_named) {
     copy_number += 1
     folder = "{wanted} [{copy_number}]"
   }
@@ -159,11 +175,12 @@ pub fn Space.give_folder(edit self, wanted: Str, format: Str, own_paths: [Text])
   folder
 }
 
-fn Space.is_free_for(self, folder: Str, own_tracks: Set<Text>) -> Bool {
+fn Space.is_free_for(self, folder: Str, own_tracks: Set<Text>, are_named: Bool) -> Bool {
   folder_key = name_key(folder)
   if @formats_of_given_folders.has(folder_key) or @occupants.has(folder_key) { return false }
   music = @music_by_folder.get(folder_key) else return true
   music.all(path => @roots.heap_path(path) is some(own) and own_tracks.has(own))
+    or (are_named and own_tracks.all(path => @roots.is_in_folder(path, folder)))
 }
 
 fn Space.has_format(self, folder: Str, format: Str) -> Bool {
