@@ -46,7 +46,6 @@ proof fn taking_apart_keeps(track: Track, parts: [Group], joined: [Group], kept:
     if part.release.has(track) { is_taken(part, kept) == (holders(kept, track) > 0) }
   } by {
     spec first = part.release.tracks.value_at(0)
-    prove part.release.has(first)
     if joined.first_where(whole => is_within(part, whole)) is some(whole) {
       go_together(first, track, whole, joined, kept)
       go_together(track, first, whole, joined, kept)

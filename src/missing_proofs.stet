@@ -95,9 +95,6 @@ proof fn runs_on(tracks: [Track], discs: [(Ordinal, Series)]) {
   claim not is_numbered_by_disc(tracks)
 
   prove every at in 0..discs.size { discs[at].0 == discs[0].0 + at }
-  prove follows(discs[0], discs[1])
-  prove is_present(tracks, discs[0].0, discs[0].1.numbers[discs[0].1.numbers.size - 1])
-  prove is_present(tracks, discs[1].0, discs[1].1.numbers[0])
   prove every a in tracks {
     every b in tracks { not starts_again(a, b) }
   } by {

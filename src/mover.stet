@@ -31,6 +31,7 @@ pub fn move_all(moves: Journal, heap: Path, shelf: Path) -> List<io.Error> {
   moves.save(shelf)
   var failures = List<io.Error>()
   for at, transfer in moves.transfers {
+    // With no failure so far, every earlier move has been made.
     invariant if failures.is_empty() {
       every earlier in moves.transfers[..at] {
         any Transfer.carry_out(done, _, _) returned _ { done == earlier }

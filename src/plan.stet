@@ -137,15 +137,7 @@ fn shelve_all(releases: [Release], labels: [Label], edit space: Space) -> List<A
   claim are_recorded_in(result, space) and space.has_shelf_of(old space)
 
   var albums = List<Album>()
-  for at, release in releases {
-    invariant every track: Track {
-      times_held(albums, track) == releases[..at].count(done => done.has(track))
-    }
-
-    invariant are_recorded_in(albums, space) and space.has_shelf_of(old space)
-
-    albums.push(shelve(release, labels[at], edit space))
-  }
+  for at, release in releases { albums.push(shelve(release, labels[at], edit space)) }
 
   albums
 }
@@ -172,9 +164,6 @@ fn Plan.add_extras(edit self, extras: [Text], finder: Finder, edit space: Space)
     invariant are_recorded_in(@albums, space) and space.has_shelf_of(old space)
     invariant have_same_tracks(@albums, old @albums)
     invariant every seen in found[..done] { is_mentioned(seen.0, @albums, @leftovers) }
-    invariant every other: Text {
-      extras.has(other) or times_left(@leftovers, other) == times_left(old @leftovers, other)
-    }
 
     if companion.owners.is_empty() {
       @leftovers.push(Leftover { path, reason: :no_owner })
@@ -183,8 +172,6 @@ fn Plan.add_extras(edit self, extras: [Text], finder: Finder, edit space: Space)
     }
 
     for given, owner in companion.owners {
-      invariant are_recorded_in(@albums, space) and space.has_shelf_of(old space)
-      invariant have_same_tracks(@albums, old @albums)
       invariant every seen in found[..done] { is_mentioned(seen.0, @albums, @leftovers) }
       invariant if given > 0 or companion.owners.is_empty() {
         is_mentioned(path, @albums, @leftovers)
@@ -216,14 +203,10 @@ fn attach(
   }
 
   file = space.give_file(extra, albums[at].folder, stem, ending)
-  spec name = name_key(file.to)
   albums[at].extras.push(file)
 
-  // These steps make the proof quicker and steadier.
+  // The new name is free on the shelf, so the album still fits there.
   prove albums[at].fits_on(space.shelf, space.roots)
-  prove every key: Text {
-    times_name_given(albums, key) == times_name_given(old albums, key) + Int(name == key)
-  }
 }
 
 // Spells each artist as most of their albums do.
@@ -252,17 +235,15 @@ fn shelve(release: Release, label: Label, edit space: Space) -> Album {
   paths = tracks.map(track => track.path)
   are_named = tracks.all(track => files.stem_of(track.path) == label.stem_for(track))
   folder = space.give_folder(wanted, label.format, paths, are_named)
-  spec with_folder = space
   var placed = List<Placement>()
   for at, track in tracks {
     invariant placed.size == at
       and every i, file in placed { file.from == tracks[i].path and folder_of(file.to) == folder }
-    invariant space.has_shelf_of(old space)
-    invariant every file in placed { file.is_free_on(space.shelf, space.roots) }
-    invariant identical(space.formats_of_given_folders, with_folder.formats_of_given_folders)
+
+    // Each placed file has taken one name that was free, which is why no two share one.
     invariant every key: Text {
       Int(space.given_files.has(key))
-        == Int(with_folder.given_files.has(key)) + times_named(placed, key)
+        == Int((old space).given_files.has(key)) + times_named(placed, key)
     }
 
     placed.push(space.give_file(track.path, folder, label.stem_for(track), ".{track.format}"))

@@ -69,17 +69,4 @@ proof fn is_listed_once(release: Release, track: Track) {
 
   spec all = release.tracks.values()
   prove all.has(track) == release.has(track)
-  prove every i, a in all {
-    every j, b in all { i == j or a != b }
-  }
-
-  count_of_distinct(all, track)
-}
-
-proof fn count_of_distinct(tracks: [Track], track: Track) {
-  require every i, a in tracks {
-    every j, b in tracks { i == j or a != b }
-  }
-
-  claim tracks.count_of(track) == Int(tracks.has(track))
 }

@@ -91,10 +91,6 @@ pub fn Space.new(shelf: Listing, roots: Roots) -> Space {
   var music_by_folder = Map<Text, List<Text>>(), existing_folders = Set<Text>()
   var artist_folders = Map<Text, Text>()
   for at, path in paths {
-    invariant every done in paths[..at] {
-      if is_music_in_folder(done) { is_listed(music_by_folder, name_key(folder_of(done)), done) }
-    }
-
     is_music = is_music_in_folder(path)
     var folder = folder_of(path)
     while not folder.is_empty() {
