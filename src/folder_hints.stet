@@ -9,8 +9,31 @@ spec fn are_same_files(a: [Track], b: [Track]) -> Bool {
   every path: Text { times_in(a, path) == times_in(b, path) }
 }
 
+// Whether it's the same file, with the number and any sure disc, album and edition that were read.
+pub spec fn keeps_tags(hinted: Track, tagged: Track) -> Bool {
+  hinted.path == tagged.path
+    and hinted.number == tagged.number
+    and hinted.track_total == tagged.track_total
+    and hinted.is_disc_sure == tagged.is_disc_sure
+    and (not tagged.is_disc_sure
+      or (hinted.disc == tagged.disc and hinted.disc_total == tagged.disc_total))
+    and (tagged.album.key.is_empty() or hinted.album.key == tagged.album.key)
+    and (tagged.edition.key.is_empty() or hinted.edition.key == tagged.edition.key)
+}
+
+pub spec fn all_keep_tags(hinted: [Track], tagged: [Track]) -> Bool {
+  every track in hinted {
+    any original in tagged { keeps_tags(track, original) }
+  }
+}
+
+spec fn keep_tags_in_order(hinted: [Track], tagged: [Track]) -> Bool {
+  hinted.size == tagged.size and every at, track in hinted { keeps_tags(track, tagged[at]) }
+}
+
 pub fn apply(tracks: [Track]) -> List<Track> {
   claim every path: Text { times_in(result, path) == times_in(tracks, path) }
+  claim all_keep_tags(result, tracks)
 
   var with_discs = List<Track>()
   by_folder = tracks.group_by(track => track.home)
@@ -19,6 +42,8 @@ pub fn apply(tracks: [Track]) -> List<Track> {
       times_in(with_discs, path)
         == tracks.count(track => track.path == path and not _rest.has(track.home))
     }
+
+    invariant all_keep_tags(with_discs, tracks)
 
     with_discs.append(with_disc_from_name(folder, in_folder))
   }
@@ -31,6 +56,8 @@ pub fn apply(tracks: [Track]) -> List<Track> {
         == with_discs.count(track => track.path == path and not _rest.has(track.home))
     }
 
+    invariant all_keep_tags(hinted, tracks)
+
     hinted.append(if home.is_empty() { in_home } else { with_album_from_folder(home, in_home) })
   }
 
@@ -40,7 +67,7 @@ pub fn apply(tracks: [Track]) -> List<Track> {
 // A folder such as "CD2" or "Tides (Disc 2)" is part of a set, unless it holds a mixture of albums,
 // as the copy of a backup disc would.
 fn with_disc_from_name(folder: Str, take tracks: List<Track>) -> List<Track> {
-  claim are_same_files(result, old tracks)
+  claim are_same_files(result, old tracks) and keep_tags_in_order(result, old tracks)
 
   (rest, some(disc)) = split_disc(files.name_of(folder)) else return tracks
   titles = tracks.map(track => track.album).filter(album => not album.is_empty())
@@ -60,7 +87,7 @@ fn with_disc_from_name(folder: Str, take tracks: List<Track>) -> List<Track> {
 }
 
 fn with_album_from_folder(home: Str, take tracks: List<Track>) -> List<Track> {
-  claim are_same_files(result, old tracks)
+  claim are_same_files(result, old tracks) and keep_tags_in_order(result, old tracks)
 
   named = AlbumTitle.read(files.name_of(home))
   var hinted = tracks
@@ -89,7 +116,7 @@ fn looks_like_one_album(tracks: [Track]) -> Bool {
 // Where most of a folder is one edition of one album, a track that lacks only the album or the
 // edition in its tags is taken to be on it, if its number is free there.
 fn fill_gaps(edit tracks: List<Track>) {
-  claim are_same_files(tracks, old tracks)
+  claim are_same_files(tracks, old tracks) and keep_tags_in_order(tracks, old tracks)
 
   usual = commonest(tracks.map(track => (track.album.key, track.edition.key))) else return
   members = tracks.filter(track => (track.album.key, track.edition.key) == usual)

@@ -72,6 +72,11 @@ pub fn Plan.make(inventory: Inventory, take space: Space) -> Plan {
     }
   }
 
+  // What an album knows of its tracks is what their tags said, with only the blanks filled in.
+  claim if inventory.has_no_repeats() {
+    every album in result.albums { folder_hints.all_keep_tags(album.tags, inventory.tracks) }
+  }
+
   // Each picture and lyrics file goes to an album, or is listed as staying.
   claim every path in inventory.extras { is_mentioned(path, result.albums, result.leftovers) }
 
