@@ -20,6 +20,21 @@ pub fn load(shelf: Path) -> Journal? {
   json.decode_saved<Journal>(saved) catch _ { fail Damaged {} }
 }
 
-pub fn Journal.save(self, shelf: Path) { io.save(path_in(shelf), json.encode(self)) }
+pub fn Journal.save(self, shelf: Path) {
+  // It saves this very list, and touches no other file.
+  claim if succeeds { io.save returned _ }
+  claim before io.save(path, bytes, _) {
+    identical(path, path_in(shelf)) and bytes == json.encode(self).bytes
+  }
 
-pub fn discard(shelf: Path) { io.remove(path_in(shelf)) }
+  claim never uses files except [io.save]
+
+  io.save(path_in(shelf), json.encode(self))
+}
+
+pub fn discard(shelf: Path) {
+  claim before io.remove(path, _) { identical(path, path_in(shelf)) }
+  claim never uses files except [io.remove]
+
+  io.remove(path_in(shelf))
+}

@@ -76,6 +76,10 @@ fn move(rows: [export.Row], places: Places) {
     }
   }
 
+  claim before mover.move_all(_, from, to) {
+    identical(from, places.heap) and identical(to, places.shelf)
+  }
+
   _heap_lock = lock(places.heap)
   io.make_folders(places.shelf) catch io.Error { reason: :exists, .. } {
     fail io.error(places.shelf, :not_folder)

@@ -6,7 +6,10 @@ import ./transfer { Transfer, below }
 
 // Goes on past files that can't be moved, and returns why. The journal stays if there were any.
 pub fn move_all(moves: Journal, heap: Path, shelf: Path) -> List<io.Error> {
-  claim before Transfer.carry_out(_, _, _) { Journal.save(moves, _) returned _ }
+  claim before Transfer.carry_out(_, _, _) {
+    any Journal.save(saved, on) returned _ { saved == moves and identical(on, shelf) }
+  }
+
   claim before journal.discard(_) { not Transfer.carry_out failed }
 
   // It makes the listed moves and no others, and gives up the list only after trying them all.
