@@ -28,7 +28,7 @@ Grouping
 - A guest's track from elsewhere has to fill a gap in the album, with nothing to contradict that. If the title is a common one, or the track has an album artist of its own, it needs the same year and total too.
 - Scattered tracks are a compilation if a tag says so, or if three or more artists share a year and a total or supply most of the numbers. A common title needs more of that evidence.
 - A release is filed under Various Artists if its album artist says so, or if nobody is on more than half of its tracks. A compilation flag alone doesn't do that. A joint credit on three quarters of its tracks is taken for a band's name.
-- Without a total, only the gaps below the highest number count as missing.
+- Without a total, only the gaps below the highest number count as missing. Otherwise the commonest total counts, or the larger in a tie. So if only a guest's track has one, from another record, a whole album may be said to miss its end.
 - A set is taken to be numbered straight through only if its discs have one total, and each begins just after the one before it ends. Otherwise each disc is expected to begin at 1, so a gap where two such discs meet is reported with false alarms around it.
 
 Pictures and lyrics

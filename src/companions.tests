@@ -51,6 +51,15 @@ test "a set gets the pictures above, in and beside its disc folders" {
   ]) == ["Ada/Tides/2-01 a.lrc", "Ada/Tides/cover.jpg", "Ada/Tides/cover (2).jpg"]
 }
 
+test "lyrics go to the track beside them, and to neither of two namesakes in the disc folders" {
+  discs = rows("x/CD#/a.mp3|Ada|Tides|1|title=Song #", [1, 2])
+  expect placed(discs + ["x/a.mp3|Ada|Tides|2|title=Ebb"], ["x/a.lrc"])
+    == ["Ada/Tides/1-02 Ebb.lrc"]
+
+  // It still goes with the set, under its own name.
+  expect placed(discs, ["x/a.lrc"]) == ["Ada/Tides/a.lrc"]
+}
+
 test "an artist's picture isn't an album's" {
   expect placed(["Ada/Tides/a.mp3|Ada|Tides|1"], ["Ada/folder.jpg"]) == ["Ada/folder.jpg stays"]
 }

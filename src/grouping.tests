@@ -16,6 +16,10 @@ test "an album is gathered from several folders" {
   ]) == "a1 a2 a3"
 }
 
+test "tracks with no artist are gathered by their album" {
+  expect grouped(["x/a1.mp3||Tides|1", "y/a2.mp3|Unknown Artist|Tides|2"]) == "a1 a2"
+}
+
 test "the discs of a set are joined, and may have different totals" {
   expect grouped(
     rows("x/a#.mp3|Ada|Tides CD1|#/2|disc=1/1", [1, 2])

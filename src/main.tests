@@ -1,4 +1,5 @@
 // These tests run the real main on a simulated machine.
+import file_details
 import server/scenarios {
   CommandResult, check_concurrent, main_host, power_loss, run_command, write_file,
 }
@@ -40,6 +41,47 @@ test "the preview shows the shelves, what's missing and what stays" with scenari
 
       """
     expect run_command("tags.csv heap shelf") == CommandResult { stdout: expected }
+  })
+}
+
+test "the preview tells a compilation from an album with its title" with scenarios {
+  rows = """
+    path,artist,album,title,track,disc
+    mix/a.mp3,Ada,Summer,Ebb,1,1/2
+    mix/b.mp3,Bo,Summer,Flow,2,1/2
+    mix/c.mp3,Cy,Summer,Slack,3,1/2
+    own/a.mp3,Ada,Summer,Ebb,1,
+    """
+  with_heap(rows, ["mix/a.mp3", "mix/b.mp3", "mix/c.mp3", "own/a.mp3"], () => {
+    expected = """
+      Ada/Summer/  (album, 1 track)
+        01 Ebb.mp3  <- own/a.mp3
+
+      Various Artists/Summer/  (compilation, 2 discs, 3 tracks)
+        1-01 Ada - Ebb.mp3   <- mix/a.mp3
+        1-02 Bo - Flow.mp3   <- mix/b.mp3
+        1-03 Cy - Slack.mp3  <- mix/c.mp3
+        MISSING disc 2
+
+      4 tracks in 2 releases. 1 release is incomplete.
+      Nothing has moved yet. Add --move to go ahead.
+
+      """
+    expect run_command("tags.csv heap shelf") == CommandResult { stdout: expected }
+  })
+}
+
+test "a folder that can't be read is listed as staying" with scenarios {
+  with_heap(tags, ["x/one.mp3", "closed/b.mp3"], () => {
+    main_host().edit_disk(disk => {
+      with Fs, Disk, FileInfo, FileControl = edit disk { file_details.chmod("heap/closed", 0) }
+    })
+
+    shown = run_command("tags.csv heap shelf")
+    expect shown.exit_code == 0
+    expect shown.stdout.contains(
+      "Staying where they are:\n  closed: it's a link, a special file or a closed folder\n\n"
+    )
   })
 }
 

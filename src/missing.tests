@@ -18,6 +18,7 @@ test "gaps are found up to the total, or else up to the highest number" {
 test "most tags decide the total, and a tie goes to the larger" {
   expect lacks(["1/3", "2/13", "3/3"]) == ""
   expect lacks(["1/2", "2/3"]) == "track 3"
+  expect lacks(["1", "2/5", "3"]) == "tracks 4-5"
 }
 
 test "each disc has its own total, and whole discs may be missing" {
