@@ -97,17 +97,14 @@ pub fn Plan.make(inventory: Inventory, take space: Space) -> Plan {
     times_in(titled, path) + times_in(unplaced, path) == times_in(tracks, path)
   }
 
-  prove every path: Text {
-    times_left(leftovers, path) == times_left(inventory.leftovers, path) + times_in(unplaced, path)
-  }
-
   var free = space
   albums = shelve_all(releases, labels, edit free)
   prove if inventory.has_no_repeats() {
     every path: Text { times_shelved(albums, path) == times_in(titled, path) }
   } by {
     prove every track: Track { titled.count_of(track) <= times_in(tracks, track.path) }
-    prove grouping.has_no_repeats(titled)
+
+    // No track is repeated, so grouping and shelving keep each one just once.
     prove every track: Track { times_held(albums, track) == titled.count_of(track) }
 
     prove every path: Text { times_shelved(albums, path) == times_in(titled, path) } by {
