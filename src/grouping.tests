@@ -256,3 +256,23 @@ test "a typo in the title doesn't split an album or a compilation" {
 test "the next volume isn't a typo" {
   expect grouped(["x/a1.mp3|Ada|Sessions II|1", "x/b2.mp3|Ada|Sessions III|2"]) == "a1 / b2"
 }
+
+test "several guests on a scattered album aren't a compilation of their own" {
+  (own, spots, tags) =
+    each(([1, 2, 3, 4, 5], [6, 7, 8], "/8|year=1999"), ([4, 5, 6, 7, 8], [1, 2, 3], ""))
+  folder = each("", "Guest #/Tides/")
+  expect grouped(
+    rows("a#.mp3|Ada|Tides|#{tags}", own) + rows("{folder}a#.mp3|Guest #|Tides|#{tags}", spots)
+  ) == "a1 a2 a3 a4 a5 a6 a7 a8"
+}
+
+test "a guest with the album's year and total may have much of it, or a whole disc" {
+  expect grouped(
+    rows("x/a#.mp3|Ada|Tides|#/5|year=1999", [1, 2, 3])
+      + rows("y/a#.mp3|Bo|Tides|#/5|year=1999", [4, 5])
+  ) == "a1 a2 a3 a4 a5"
+  expect grouped(
+    rows("a#.mp3|Ada|Tides|#/2|year=1999|disc=1/2", [1, 2])
+      + ["b.mp3|Bo|Tides|1/1|year=1999|disc=2/2"]
+  ) == "a1 a2 b"
+}
