@@ -266,3 +266,46 @@ test "no guest splits an album in its own folder, or draws in the guest's album 
     if is_clearly_adas { expect album.label.artist.text == "Ada" }
   }
 }
+
+// Whom a track is credited to, if all its other tags are the album's.
+type Artist = ada | featuring(Guest) | duet(Guest) | alone(Guest)
+type Artists = List<Artist> where it.size <= 10
+type Scattering = loose | by_artist | by_disc
+
+fn Artist.text(self) -> Text {
+  match self {
+    :ada => "Ada"
+    :featuring(guest) => "Ada feat. {guest.name}"
+    :duet(guest) => "{guest.name} & Ada"
+    :alone(guest) => guest.name
+  }
+}
+
+test "tracks with one title, year and total are one album, whoever is on them and wherever they lie" (
+  drawn: Artists,
+  scattering: Scattering,
+  second_disc_size: Few,
+) {
+  credits = [Artist.ada] + drawn
+  first_disc_size = max(credits.size - second_disc_size, 1)
+  disc_total = if first_disc_size < credits.size { 2 } else { 1 }
+  var lines = rows("y/#.mp3|Bo|Tides|#/12|year=1990", [1, 2, 12]), paths = List<Text>()
+  for at, credit in credits {
+    (disc, count) = if at < first_disc_size {
+      (1, "{at + 1}/{first_disc_size}")
+    } else {
+      (2, "{at + 1 - first_disc_size}/{credits.size - first_disc_size}")
+    }
+
+    path = match scattering {
+      :loose => "t{at}.mp3"
+      :by_artist => "{credit.text()}/Tides/t{at}.mp3"
+      :by_disc => "rip {disc}/t{at}.mp3"
+    }
+
+    paths.push(path)
+    lines.push("{path}|{credit.text()}|Tides|{count}|disc={disc}/{disc_total}|year=1999")
+  }
+
+  expect memberships(plan_for(lines)) == [paths.sorted(), rows("y/#.mp3", [1, 12, 2])].sorted()
+}
