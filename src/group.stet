@@ -207,3 +207,9 @@ pub fn Group.expects(self, other: Group) -> Bool {
     }
   })
 }
+
+// Whether the other group is on just such discs as this one's disc total calls for, and it lacks.
+pub fn Group.lacks_discs_of(self, other: Group) -> Bool {
+  compare(@disc_totals, other.disc_totals) == :agrees
+    and other.discs.all((number, _) => not @discs.has(number))
+}

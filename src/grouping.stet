@@ -254,19 +254,30 @@ fn is_compilation(group: Group, is_generic: Bool) -> Bool {
       or (is_whole(group) and (group.homes.size == 1 or group.has_track_totals())))
 }
 
-// A track that's credited to the guest alone, and fills a gap in the album. If the title is a
-// common one, or the track names an album artist of its own, both its year and its total have to
-// agree.
+// Tracks that are credited to guests alone, and fill gaps in the album. If the title is a common
+// one, or the tracks name an album artist of their own, both their year and their total have to
+// agree, and they have to be few.
 fn is_guest_spot(host: Group, part: Group, is_generic: Bool) -> Bool {
-  if not (host.outweighs(part) and host.expects(part) and host.has_compatible_totals(part)) {
-    return false
-  }
+  if not host.has_compatible_totals(part) { return false }
 
   years = compare(host.years, part.years)
   totals = host.compare_track_totals(part)
-  if is_generic or part.has_album_artist() { return years == :agrees and totals == :agrees }
+  are_few = host.outweighs(part) or may_be_guests(part, host) or may_be_guests(host, part)
+  if is_generic or part.has_album_artist() {
+    return are_few and host.expects(part) and years == :agrees and totals == :agrees
+  }
+
+  if years == :agrees and (totals == :agrees or host.lacks_discs_of(part)) { return true }
+  if not (are_few and host.expects(part)) { return false }
   if part.numbered_count == 0 { return years == :agrees }
   years != :disagrees or (totals == :agrees and compare(host.homes, part.homes) == :agrees)
+}
+
+// Several guests on one album look like a compilation, but one with no tag or folder of its own.
+fn may_be_guests(group: Group, album: Group) -> Bool {
+  group.is_various()
+    and not group.is_tagged_as_compilation()
+    and (group.homes.size > 1 or compare(group.homes, album.homes) == :agrees)
 }
 
 // Joins groups where only the outcome can show that they belong together, and takes apart again

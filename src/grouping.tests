@@ -276,3 +276,11 @@ test "a guest with the album's year and total may have much of it, or a whole di
       + ["b.mp3|Bo|Tides|1/1|year=1999|disc=2/2"]
   ) == "a1 a2 b"
 }
+
+test "a compilation with a tag or a folder of its own isn't taken for an album's guests" {
+  (folder, tag) = each(("y/", ""), ("", "|compilation=1"))
+  expect grouped(
+    rows("x/a#.mp3|Ada|Tides|#", [4, 5, 6, 7])
+      + rows("{folder}b#.mp3|Artist #|Tides|#{tag}", [1, 2, 3])
+  ) == "a4 a5 a6 a7 / b1 b2 b3"
+}
