@@ -284,3 +284,19 @@ test "a compilation with a tag or a folder of its own isn't taken for an album's
       + rows("{folder}b#.mp3|Artist #|Tides|#{tag}", [1, 2, 3])
   ) == "a4 a5 a6 a7 / b1 b2 b3"
 }
+
+test "a guest's own album with a similar title doesn't draw the guest's track away" {
+  album = each("x/a#.mp3|Ada|Tides|#/4", "x/a#.mp3|Artist #|Tides|#/4")
+  expect grouped(
+    rows(album, [1, 2, 3]) + ["x/a4.mp3|Bo|Tides|4/4"] + rows("y/b#.mp3|Bo|Times|#/2", [1, 2])
+  ) == "a1 a2 a3 a4 / b1 b2"
+}
+
+test "a typo in the title is allowed for on a guest's track too" {
+  album = rows("x/a#.mp3|Ada|Night Ferry|#/5|year=1999", [1, 2, 3])
+  expect grouped(album + ["y/a4.mp3|Ada|Nigth Ferry|4", "y/a5.mp3|Bo|Nigth Ferry|5"])
+    == "a1 a2 a3 a4 a5"
+  expect grouped(
+    album + ["y/a4.mp3|{each("Bo & Ada|Nigth Ferry|4", "Bo|Nigth Ferry|4/5|year=1999")}"]
+  ) == "a1 a2 a3 a4"
+}
