@@ -309,3 +309,26 @@ test "tracks with one title, year and total are one album, whoever is on them an
 
   expect memberships(plan_for(lines)) == [paths.sorted(), rows("y/#.mp3", [1, 12, 2])].sorted()
 }
+
+test "neither a typo nor a guest's own album with a similar title splits an album" (
+  drawn: [(Artist, Bool); 6],
+  is_by_artist: Bool,
+  has_similar_album: Bool,
+) {
+  var lines = List<Text>(), paths = List<Text>()
+  for at, (credit, is_misspelled) in drawn {
+    path = if is_by_artist { "{credit.text()}/{at}/t.mp3" } else { "x/t{at}.mp3" }
+    title = if is_misspelled { "Tidse" } else { "Tides" }
+    paths.push(path)
+    lines.push("{path}|{credit.text()}|{title}|{at + 1}/6|year=1999")
+  }
+
+  var expected: List<List<Text>> = [paths.sorted()]
+  if has_similar_album {
+    numbers = [1, 2, 3, 4, 5, 6, 7]
+    lines.append(rows("y/#.mp3|Bo|Times|#/7|year=1990", numbers))
+    expected.push(rows("y/#.mp3", numbers))
+  }
+
+  expect memberships(plan_for(lines)) == expected.sorted()
+}
