@@ -19,14 +19,14 @@ Reading the tags
 - A disc in the album's title outranks the disc tag. A folder such as `CD2` gives the disc if the tag is absent, `1` or `1/1`, unless it holds several albums.
 - An edition is a part of the album's title with a word such as Deluxe, Remastered or Mono, or else such a part of the album's folder name. Other words in brackets, such as Live, make a different title.
 - A track with no album or no edition in its tags takes them from two thirds of its folder, if its number is free there. A folder of one artist's numbered tracks with no album tags is an album of that folder's name.
-- Names are the same whatever their case, accents, punctuation or "The". A name of 5 letters may have one typo, and one of 12 two, but not in its first letter or in a number. An artist's typos are corrected only among albums of one title, so a whole album under a misspelled artist gets its own artist folder.
+- Names are the same whatever their case, accents, punctuation or "The". A name of 5 letters may have one typo, and one of 12 two, but not in its first letter or in a number. Two titles are taken for one only if some of their tracks share a folder, an artist, or a year and a total. An artist's typos are corrected only among albums of one title, so a whole album under a misspelled artist gets its own artist folder.
 
 Grouping
 - One artist's tracks with one title are one release wherever they lie, unless their years or totals disagree or their numbers collide. A few tracks with an odd year or total still join the album that they lie beside. Years are ignored in the album's own folder, and on a complete collection with three or more of them.
 - A track that's credited only to another artist is a guest spot if it's in the album's own folder, whatever its album artist and year. One with another total has to fall within the album's numbers, or have its year.
 - A guest with over half as many tracks as the album's artist can't have another total, and under a common title such as Greatest Hits needs the same one. Two artists with equal shares are on one record unless their years or album artists differ, or the title is a common one.
 - A guest's track from elsewhere has to fill a gap in the album, with nothing to contradict that. A guest with over half as many tracks as the album's artist needs the album's year and total. If the title is a common one, or the track has an album artist of its own, it always needs those, and the guest can't have that many.
-- Scattered tracks are a compilation if a tag says so, or if three or more artists share a year and a total or supply most of the numbers. A common title needs more of that evidence. If such a compilation has no tag or folder of its own, and fits the gaps of an album with its title, it's taken for that album's guests.
+- Scattered tracks are a compilation if a tag says so, or if three or more artists share a year and a total or supply most of the numbers. A common title needs more of that evidence. One with no such tag that fits the gaps of an album with its title is taken for that album's guests, unless it has a folder to itself and none of the album's artists.
 - A release is filed under Various Artists if its album artist says so, or if nobody is on more than half of its tracks. A compilation flag alone doesn't do that. A joint credit on three quarters of its tracks is taken for a band's name.
 - Without a total, only the gaps below the highest number count as missing. Otherwise the commonest total counts, or the larger in a tie. So if only a guest's track has one, from another record, a whole album may be said to miss its end.
 - A set is taken to be numbered straight through only if its discs have one total, and each begins just after the one before it ends. Otherwise each disc is expected to begin at 1, so a gap where two such discs meet is reported with false alarms around it.

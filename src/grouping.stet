@@ -1,5 +1,6 @@
 // Decides which tracks form a release. Each track starts alone, and groups with the same album
 // title are joined in stages, with the strongest evidence first.
+import graph
 import ./files
 import ./group { Group, compare }
 import ./missing { Missing }
@@ -61,27 +62,48 @@ pub fn releases(tracks: [Track]) -> List<Release> {
   found
 }
 
-// A title is taken for a typo of another only in the same folder, or on the same artist's tracks.
+// Tracks whose titles are spelled alike are never parted here. So a guest's track stays with its
+// album, even if the guest has another whose title is one letter off.
 fn split_by_title(tracks: [Track]) -> List<List<Track>> {
   claim every track: Track {
     result.sum(part => part.count_of(track)) == tracks.count_of(track)
   }
 
-  var titles = tracks.map(track => track.album)
-  correct_within(edit titles, tracks.map(track => track.home))
-  correct_within(edit titles, tracks.map(track => track.owner().front_names().last()?.key else ""))
-
-  var by_title = Map<Text, List<Track>>()
-  for at, track in tracks { by_title.get_or_insert(titles[at].key, []).push(track) }
+  labels = label_titles(tracks)
+  var by_title = Map<Size, List<Track>>()
+  for at, track in tracks { by_title.get_or_insert(labels[at], []).push(track) }
   by_title.values()
 }
 
-// Corrects each title by the others that have the same entry in `scopes`.
-fn correct_within(edit titles: List<Name>, scopes: [Text]) {
-  for _, positions in List.filled_by(titles.size, at => at).group_by(at => scopes[at]) {
-    usual = spelling.corrections(positions.map(at => titles[at]))
-    for at in positions { titles[at] = usual[titles[at].key] }
+// What two tracks have to share, for one's album title to be taken for a typo of the other's.
+type Tie = home(Text) | artist(Text) | year_and_total(Int, Int)
+
+fn ties_of(track: Track) -> List<Tie> {
+  var ties: List<Tie> = [:home(track.home), :artist(track.owner().lead.key)]
+  for name in track.owner().names { ties.push_unique(:artist(name.key)) }
+  if (track.year, track.track_total) is (some(year), some(total)) {
+    ties.push(:year_and_total(year, total))
   }
+
+  ties
+}
+
+// Returns a label for each track, which is the same for spellings of one album title.
+fn label_titles(tracks: [Track]) -> List<Size> {
+  var same = graph.UnionFind.new()
+  var first_uses = Map<Text, Size>(), titles_by_tie = Map<Tie, List<Name>>()
+  for at, track in tracks {
+    _ = same.union(at, first_uses.get_or_insert(track.album.key, at))
+    for tie in ties_of(track) { titles_by_tie.get_or_insert(tie, []).push(track.album) }
+  }
+
+  for _, titles in titles_by_tie {
+    for key, usual in spelling.corrections(titles) {
+      _ = same.union(first_uses[key], first_uses[usual.key])
+    }
+  }
+
+  same.labels(tracks.size)
 }
 
 fn group_namesakes(tracks: [Track], tracks_in_home: Map<Text, Int>) -> List<Group> {
@@ -89,7 +111,7 @@ fn group_namesakes(tracks: [Track], tracks_in_home: Map<Text, Int>) -> List<Grou
 
   artists =
     spelling.corrections(tracks.flat_map(track => track.artist.names + track.album_artist.names))
-  is_generic = is_generic_title(tracks[0].album)
+  is_generic = tracks.any(track => is_generic_title(track.album))
   var groups = List<Group>()
   by_home = tracks.group_by(track => track.home)
   for home, here in by_home {
@@ -273,11 +295,14 @@ fn is_guest_spot(host: Group, part: Group, is_generic: Bool) -> Bool {
   years != :disagrees or (totals == :agrees and compare(host.homes, part.homes) == :agrees)
 }
 
-// Several guests on one album look like a compilation, but one with no tag or folder of its own.
+// Several guests on one album look like a compilation, but one with no tag. If they have a folder
+// of their own, the album's artist is in it too.
 fn may_be_guests(group: Group, album: Group) -> Bool {
   group.is_various()
     and not group.is_tagged_as_compilation()
-    and (group.homes.size > 1 or compare(group.homes, album.homes) == :agrees)
+    and (group.homes.size > 1
+      or compare(group.homes, album.homes) == :agrees
+      or compare(group.leads, album.leads) == :agrees)
 }
 
 // Joins groups where only the outcome can show that they belong together, and takes apart again

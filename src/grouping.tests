@@ -300,3 +300,11 @@ test "a typo in the title is allowed for on a guest's track too" {
     album + ["y/a4.mp3|{each("Bo & Ada|Nigth Ferry|4", "Bo|Nigth Ferry|4/5|year=1999")}"]
   ) == "a1 a2 a3 a4"
 }
+
+test "a common title is still one if its first track has a typo" {
+  expect grouped(
+    ["a1.mp3|Ada|Greatest Hist|1"]
+      + rows("a#.mp3|Ada|Greatest Hits|#", [2, 3])
+      + ["b4.mp3|Bo|Greatest Hits|4"]
+  ) == "a1 a2 a3 / b4"
+}
