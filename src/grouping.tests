@@ -308,3 +308,13 @@ test "a common title is still one if its first track has a typo" {
       + ["b4.mp3|Bo|Greatest Hits|4"]
   ) == "a1 a2 a3 / b4"
 }
+
+test "a guest doesn't split an album by being written in an unusual way" {
+  (artist, album) = each(
+    ("Ada ft.Bo", "Tides"),
+    ("Ada feat. X Ambassadors", "Tides"),
+    ("Ada (duet with Bo)", "Tides"),
+    ("Ada", "Tides (feat. Bo)"),
+  )
+  expect grouped(["a1.mp3|Ada|Tides|1", "a2.mp3|{artist}|{album}|2"]) == "a1 a2"
+}
