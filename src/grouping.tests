@@ -318,3 +318,19 @@ test "a guest doesn't split an album by being written in an unusual way" {
   )
   expect grouped(["a1.mp3|Ada|Tides|1", "a2.mp3|{artist}|{album}|2"]) == "a1 a2"
 }
+
+test "any word, case, spacing and brackets that introduce a guest leave the album whole" {
+  word = each("feat.", "ft.", "feat:", "featuring ", "w/")
+  cased = each(word, word.upper_ascii())
+  named = "{cased}{each("", " ")}{each("Bo", "X Ambassadors")}"
+  bracketed = each(" ({named})", "[{named}]")
+  (artist, album) =
+    each(("Ada {named}", "Tides"), ("Ada{bracketed}", "Tides"), ("Ada", "Tides{bracketed}"))
+  expect grouped(["a1.mp3|Ada|Tides|1", "a2.mp3|{artist}|{album}|2"]) == "a1 a2"
+}
+
+test "any sign that joins two artists leaves the album whole, with or without spaces" {
+  sign = each("&", "+", ",", ";", "/", `\\`)
+  space = each("", " ")
+  expect grouped(["a1.mp3|Ada|Tides|1", "a2.mp3|Ada{space}{sign}{space}Bo|Tides|2"]) == "a1 a2"
+}
