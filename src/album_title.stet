@@ -1,5 +1,6 @@
 // Takes an album's title apart into its name, its edition and its disc.
 import unicode
+import ./credit
 import ./spelling { Name }
 
 pub type Ordinal = Int where it >= 1
@@ -90,14 +91,16 @@ fn disc_named_by(text: Str) -> Ordinal? {
   Ordinal.of(try (spelled_numbers.find(number) else roman_numbers.find(number)) + 1)
 }
 
-// Removes each part in brackets that names an edition, and returns those parts.
+// Removes each part in brackets that names guests or an edition, and returns the editions.
 fn split_bracketed_editions(text: Str) -> (Text, List<Text>) {
   var kept = "", labels = List<Text>(), rest = text
   while rest.find_in(ascii_set("([")) is some(open) {
     length = rest[open..].find_in(ascii_set(")]")) else break
     inside = rest[open + 1..open + length]
-    is_edition = spelling.words(inside).any(word => edition_word(word) is not none)
-    if is_edition and not (kept.is_empty() and open == 0) {
+    is_first = kept.is_empty() and open == 0
+    if not is_first and credit.names_guests(inside) {
+      kept.add(rest[..open].trim_end())
+    } else if not is_first and spelling.words(inside).any(word => edition_word(word) is not none) {
       kept.add(rest[..open].trim_end())
       labels.push(inside.trim())
     } else {

@@ -65,3 +65,8 @@ test "any title can be read" (pieces: List<Piece>) {
 
   _ = AlbumTitle.read(texts.join(""))
 }
+
+test "a guest is taken out of the title, and isn't an edition" {
+  expect parts("Tides (feat. Clean Bandit) [Mono]") == ("Tides", "Mono", none)
+  expect parts("Tides (with Strings)").0 == "Tides (with Strings)"
+}

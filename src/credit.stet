@@ -2,7 +2,12 @@
 import ./spelling { Name }
 
 const guest_words: List<Text> = ["feat", "ft", "featuring", "f/", "w/"]
-const joining_words: List<Text> = ["&", "+", "and", "x", "vs", "with", "meets", ",", ";", "/"]
+
+const joining_words: List<Text> = [
+  "&", "+", "and", "x", "vs", "with", "duet", "meets", ",", ";", "/",
+]
+
+const joining_signs = ascii_set("&+,;/\\")
 pub const various_artists = "Various Artists"
 pub const various_key = "variousartists"
 const various_keys: List<Text> = [various_key, "variousartist", "various", "va"]
@@ -41,7 +46,29 @@ pub fn Credit.front_names(self) -> List<Name> {
   @names.first_items(2).filter(name => @lead.text.starts_with(name.text))
 }
 
-fn bare(word: Str) -> Text { word.trim_chars(ascii_set("([.")).lower_ascii() }
+fn bare(word: Str) -> Text { word.trim_chars(ascii_set("([.:")).lower_ascii() }
+
+// Splits at spaces, before brackets, and after a guest word that has no space, as in "ft.Bo".
+fn words_of(text: Str) -> List<Text> {
+  var words = List<Text>()
+  for word in text.replace("(", " (").replace("[", " [").words() {
+    length = if word.find_in(ascii_set(".:/")) is some(at) { at + 1 } else { word.size }
+    is_run_on = length < word.size and guest_words.has(bare(word[..length]))
+    if is_run_on and bare(word) is not "w/o" | "f/x" {
+      words.push(word[..length])
+      words.push(word[length..])
+    } else {
+      words.push(word)
+    }
+  }
+
+  words
+}
+
+// Whether the text begins with a word such as "feat.".
+pub fn names_guests(text: Str) -> Bool {
+  words_of(text) is [first, _, ..] and guest_words.has(bare(first))
+}
 
 fn introduces_guests(word: Str) -> Bool {
   guest_words.has(bare(word)) or (word.get(0) is some('(' | '[') and bare(word) == "with")
@@ -49,12 +76,12 @@ fn introduces_guests(word: Str) -> Bool {
 
 // Returns the lead artist and the guests.
 fn split_guests(tag: Str) -> (Text, Text) {
-  spaced = tag.replace("(", " (").replace("feat.", "feat. ").replace("Feat.", "Feat. ")
-  words = spaced.words().list()
+  words = words_of(tag)
   for at in 1..words.size - 1 {
-    // The word may be the end of a name, as in "Little Feat & Friends".
+    // With no dot or bracket, "Feat" may be the end of a name, as in "Little Feat & Friends".
     next = words[at + 1]
-    ends_name = introduces_guests(next) or joining_words.has(bare(next))
+    ends_name = words[at].lower_ascii() == "feat"
+      and (introduces_guests(next) or joining_words.has(bare(next)))
     if introduces_guests(words[at]) and not ends_name {
       guests = words[at + 1..].join(" ")
       return (
@@ -68,10 +95,12 @@ fn split_guests(tag: Str) -> (Text, Text) {
 }
 
 fn members(text: Str) -> List<Name> {
-  spaced = text.replace(",", " , ").replace(";", " ; ").replace("/", " / ")
-  words = spaced.words().list()
-  words
-    .split_where(word => joining_words.has(bare(word)))
-    .map(part => Name(part.join(" ")))
+  text.split_in(joining_signs)
+    .flat_map(
+      part => part.words()
+        .list()
+        .split_where(word => joining_words.has(bare(word)))
+        .map(words => Name(words.join(" ")))
+    )
     .filter(name => not name.is_empty() and name.key != "the")
 }

@@ -35,3 +35,8 @@ test "placeholders aren't artists" {
 }
 
 test "any tag can be read" (tag: Text) { _ = Credit.read(tag) }
+
+test "a name that only looks as if it had a guest is left whole" {
+  name = each("Special F/X", "Band w/o Name", "R.E.M.", "AC/DC", "Little Feat x Bo")
+  expect Credit.read(name).lead.text == name
+}
