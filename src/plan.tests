@@ -332,3 +332,9 @@ test "neither a typo nor a guest's own album with a similar title splits an albu
 
   expect memberships(plan_for(lines)) == expected.sorted()
 }
+
+test "a shelved set stays as it is, though each disc is tagged as the only one" {
+  shelf: List<Text> = ["Ada/Tides/1-01 Ebb.mp3", "Ada/Tides/2-01 Flow.mp3"]
+  disc = each("1", "1/1")
+  expect targets(shelf.map(path => "{path}|Ada|Tides|1|disc={disc}"), shelf, in_place) == shelf
+}
