@@ -338,3 +338,45 @@ test "a shelved set stays as it is, though each disc is tagged as the only one" 
   disc = each("1", "1/1")
   expect targets(shelf.map(path => "{path}|Ada|Tides|1|disc={disc}"), shelf, in_place) == shelf
 }
+
+// How the heap shows which disc of a set a track is on, and what its number is.
+type DiscMark = tag | title | folder | folder_and_wrong_tag | file_name
+type Numbering = tags | high_tags | file_names | sides
+
+test "what's been shelved stays in place when it's exported and shelved again" {
+  (mark, numbering) = (each(DiscMark.all), each(Numbering.all))
+  artist = each("Ada", "Artist #")
+  var tags_by_path = Map<Text, Text>()
+  for disc in 1..=2 {
+    (folder, album, disc_tag) = match mark {
+      :tag => ("x/", "Tides", "{disc}")
+      :title => ("x/", "Tides CD{disc}", "1/1")
+      :folder => ("x/CD{disc}/", "Tides", "")
+      :folder_and_wrong_tag => ("x/CD{disc}/", "Tides", "1/1")
+      :file_name => ("x/{disc}-", "Tides", "")
+    }
+
+    for number in 1..=3 {
+      track = match numbering {
+        :tags => "{number}"
+        :high_tags => "{100 + number}"
+        :file_names => ""
+        :sides => "A{number}"
+      }
+
+      stem = match numbering {
+        :tags | :file_names => "0{number} t{disc}"
+        :high_tags => "{track} t{disc}"
+        :sides => "{track} t{disc}"
+      }
+
+      tags = "{artist}|{album}|{track}|disc={disc_tag}|title=Song {disc} #"
+      tags_by_path["{folder}{stem}.mp3"] = tags.replace("#", "{number}")
+    }
+  }
+
+  shelved = plan_for(tags_by_path.map((path, tags) => "{path}|{tags}")).placements()
+  shelf = shelved.map(file => file.to)
+  again = targets(shelved.map(file => "{file.to}|{tags_by_path[file.from]}"), shelf, in_place)
+  expect again == shelf
+}
