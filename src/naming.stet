@@ -98,13 +98,19 @@ pub fn Label.folder_name(self) -> Text {
   safe_name(name)
 }
 
-// As in "03 Ebb", "2-03 Ebb" in a set, or "03 Ada - Ebb" on a compilation.
+// As in "03 Ebb", "2-03 Ebb" in a set, or "03 Ada - Ebb" on a compilation. In a set, a track with
+// no number is "2-00 Ebb", since "2-Ebb" would be read back as track 2.
 pub fn Label.stem_for(self, track: Track) -> Text {
   var stem = copy track.title.text
   artist = track.artist.lead.text
   if @is_compilation and not artist.is_empty() { stem = with_prefix("{artist} - ", stem) }
-  if track.number is some(number) { stem = "{number.zero_pad(@number_width)} {stem}" }
-  if @disc_count > 1 { stem = with_prefix("{track.disc}-", stem) }
+  number = (track.number else 0).zero_pad(@number_width)
+  if @disc_count > 1 {
+    stem = "{track.disc}-{number} {stem}"
+  } else if track.number is not none {
+    stem = "{number} {stem}"
+  }
+
   safe_name(stem)
 }
 

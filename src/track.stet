@@ -51,7 +51,12 @@ pub fn Track.read(row: Row) -> Track {
   (tagged_number, track_total) = read_count(row.track, row.track_total)
   (tagged_disc, disc_total) = read_count(row.disc, row.disc_total)
   number = tagged_number else from_name.number
-  disc = album.disc else tagged_disc else from_name.disc_of(number) else 1
+  named_disc = from_name.disc_of(number)
+
+  // A name such as "2-03", which is what the shelf has, outranks a tag of "1" or "1/1".
+  is_tag_sure = (tagged_disc else 1) > 1 or (disc_total else 1) > 1
+  overruling_disc = if is_tag_sure or from_name.disc is none { none } else { named_disc }
+  disc = album.disc else overruling_disc else tagged_disc else named_disc else 1
   least_disc_total = if album.disc is none { disc } else { max(disc, 2) }
   labels = [album.edition.label, row.edition].filter(label => not label.is_empty())
   edition = Edition.read(labels.join(", "))
@@ -65,7 +70,7 @@ pub fn Track.read(row: Row) -> Track {
     edition: if edition.key == album.edition.key { album.edition } else { edition },
     title: Name(if row.title.is_empty() { from_name.title } else { row.title }),
     disc,
-    is_disc_sure: album.disc is not none or disc > 1 or (disc_total else 1) > 1,
+    is_disc_sure: album.disc is not none or disc > 1 or is_tag_sure,
     number,
     track_total: if (track_total else 0) < (number else 1) { none } else { track_total },
     disc_total: if (disc_total else 0) < least_disc_total { none } else { disc_total },
@@ -94,10 +99,11 @@ fn read_year(date: Str) -> Int? {
 // What a name such as "03 - Title.mp3" or "2-03 Title.mp3" says, for tags that leave it out.
 type FileName { disc: Ordinal? = none, number: Ordinal? = none, title: Text }
 
-// A name gives a disc only if it gives the track's number too, as "2-03" and "203" do for track 3.
+// A name gives a disc only if it gives the track's number too, as "2-03" and "203" do for track 3,
+// and "2-00" does for a track that has none.
 fn FileName.disc_of(self, track: Ordinal?) -> Ordinal? {
+  if @number == track { return @disc }
   number = try @number
-  if number == track { return @disc }
   if number % 100 == (try track) { Ordinal.of(number / 100) } else { none }
 }
 
@@ -107,7 +113,7 @@ const gaps = ascii_set(" -_.")
 fn FileName.read(row: Row) -> FileName {
   stem = files.stem_of(row.path)
   (prefix, after) = stem.cut('-')
-  has_disc = prefix.size <= 2 and (after else "").skip(0, digits) == 2
+  has_disc = prefix.size <= 2 and (after else "").skip(0, digits) is 2 | 3
   disc = if has_disc { read_ordinal(prefix) } else { none }
   rest = if disc is none { stem } else { after else stem }
   length = rest.skip(0, digits)
