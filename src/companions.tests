@@ -267,3 +267,18 @@ test "each picture and lyrics file goes with its own tracks, and with no others"
   expect (made.kept.keys() + made.leftovers.map(left => left.path)).sorted()
     == (heap.staying + heap.untagged).sorted()
 }
+
+test "lyrics aren't given to a track whose name is only nearly theirs" {
+  expect placed(["Intro.mp3|Ada|Tides|1", "intro.mp3|Bo|Gold|1"], ["Intro.lrc", "intro.lrc"])
+    == ["Ada/Tides/01 Intro.lrc", "Bo/Gold/01 intro.lrc"]
+  expect placed(["Mr.mp3|Ada|Tides|1", "b.mp3|Bo|Gold|1|title=Mr. Blue"], ["Mr. Blue.lrc"])
+    == ["Bo/Gold/01 Mr. Blue.lrc"]
+}
+
+test "a stray track's lyrics don't go to the album that it lay beside" {
+  (lyrics, ending) =
+    each(("b.zh-Hans.lrc", ".zh-Hans.lrc"), ("Ebb.en.lrc", ".en.lrc"), ("01 Ebb.lrc", ".lrc"))
+  expect placed(rows("x/a#.mp3|Ada|Tides|#", [1, 2]) + ["x/b.mp3|Bo|Gold|1|title=Ebb"], [
+    "x/{lyrics}",
+  ]) == ["Bo/Gold/01 Ebb{ending}"]
+}
