@@ -282,3 +282,11 @@ test "a stray track's lyrics don't go to the album that it lay beside" {
     "x/{lyrics}",
   ]) == ["Bo/Gold/01 Ebb{ending}"]
 }
+
+test "however lyrics name their track and language, they go to it and not to a near namesake" {
+  name = each("Intro", "Intro.mp3", "Mr. Blue", "Bo - Mr. Blue", "3 Mr. Blue", "03 - Mr. Blue")
+  ending = "{each("", ".en", ".eng", ".pt_BR", ".zh-Hans")}.lrc"
+  lines = ["x/Intro.mp3|Bo|Gold|3|title=Mr. Blue"]
+    + ["intro", "Mr", "Bo - Mr", "3 Mr"].map(stem => "x/{stem}.mp3|Ada|Tides||title=Song {stem}")
+  expect placed(lines, ["x/{name}{ending}"]) == ["Bo/Gold/03 Mr. Blue{ending}"]
+}
