@@ -13,6 +13,8 @@ const side_words: List<Text> = [
   "images", "inlay", "lyrics", "pictures", "scan", "scans",
 ]
 
+const max_language_bytes = 10  // As in "zh-Hans-CN".
+
 // `ending` is what follows the track's name in its companion's, such as ".en.lrc". A release is
 // given by its position.
 pub type Owner = track(path: Text, ending: Text) | release(Size)
@@ -109,7 +111,10 @@ fn Scope.add_file_names(edit self, path: Str) {
 
 fn Scope.add_track(edit self, track: Track, release: Size, label: Label) {
   @add_file_names(track.path)
-  for key in [track.title.key, Name("{track.artist.lead.text} {track.title.text}").key] {
+  var prefixes: List<Text> = ["", track.artist.lead.text]
+  if track.number is some(number) { prefixes.append(["{number}", number.zero_pad(2)]) }
+  for prefix in prefixes {
+    key = Name("{prefix} {track.title.text}".trim()).key
     @tracks_by_title.get_or_insert(key, []).push(track.path)
   }
 
@@ -156,27 +161,37 @@ fn has_side_word(name: Str) -> Bool { spelling.words(name).any(word => side_word
 fn Finder.of_tracks(self, path: Str, scope: Scope) -> Companion? {
   stem = files.stem_of(path)
   ending = ".{files.extension_of(path)}"
-  if scope.namesakes(stem, path) is some(tracks) { return @following(tracks, ending) }
-  if files.kind_of(path) != :lyrics { return none }
+  if files.kind_of(path) != :lyrics { return @following(try scope.namesakes(stem, path), ending) }
+  if @of_song(stem, ending, path, scope) is some(companion) { return companion }
 
   // Lyrics may have a language in their name, as in "Song.en.lrc".
-  if stem.cut_last('.') is (bare, some(language))
-      and language.size <= 5
-      and scope.namesakes(bare, path) is some(tracks) {
-    return @following(tracks, ".{language}{ending}")
-  }
+  (bare, some(language)) = stem.cut_last('.') else return none
+  if not may_be_language(language) { return none }
+  @of_song(bare, ".{language}{ending}", path, scope)
+}
 
-  titled = try scope.tracks_by_title.get(Name(stem).key)
+// It goes into the new name as it is.
+fn may_be_language(text: Str) -> Bool {
+  text.size <= max_language_bytes and not text.has(' ') and naming.safe_name(text) == text
+}
+
+// The name is that of the track's file, or else has its title.
+fn Finder.of_song(self, name: Str, ending: Str, path: Str, scope: Scope) -> Companion? {
+  if scope.namesakes(name, path) is some(tracks) { return @following(tracks, ending) }
+
+  titled = try scope.tracks_by_title.get(Name(name).key)
   if Set.of(titled.map(track => @artists_by_track[track])).size > 1 { return Companion {} }
   @following(titled, ending)
 }
 
 // Returns the tracks with this file name. Those beside `path` come before those in a disc folder,
-// and if two disc folders have the name, it stands for neither.
+// and if two disc folders have the name, it stands for neither. Case matters only if some match it.
 fn Scope.namesakes(self, name: Str, path: Str) -> List<Text>? {
   tracks = try @tracks_by_file_name.get(unicode.name_key(name))
   by_folder = tracks.group_by(track => copy files.folder_of(track))
-  if by_folder.size == 1 { tracks } else { try by_folder.get(files.folder_of(path)) }
+  nearest = if by_folder.size == 1 { tracks } else { try by_folder.get(files.folder_of(path)) }
+  exact = nearest.filter(track => files.stem_of(track) == name or files.name_of(track) == name)
+  if exact.is_empty() { nearest } else { exact }
 }
 
 fn Finder.following(self, tracks: [Text], ending: Str) -> Companion {
