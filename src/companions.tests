@@ -290,3 +290,14 @@ test "however lyrics name their track and language, they go to it and not to a n
     + ["intro", "Mr", "Bo - Mr", "3 Mr"].map(stem => "x/{stem}.mp3|Ada|Tides||title=Song {stem}")
   expect placed(lines, ["x/{name}{ending}"]) == ["Bo/Gold/03 Mr. Blue{ending}"]
 }
+
+test "pictures deep in an album's folder of scans follow it, but a tree of photos doesn't" {
+  expect placed([ebb], ["x/Scans/CD1/disc.jpg"]) == ["Ada/Tides/disc.jpg"]
+  expect placed(["a.mp3|Ada|Tides|1"], ["Pictures/Spain/beach.jpg"])
+    == ["Pictures/Spain/beach.jpg stays"]
+}
+
+test "a disc that stays keeps a cover that's named after its set" {
+  expect placed(rows("x/CD1/a#.mp3|Ada|Tides|#", [1, 2]), ["x/Tides.jpg"], ["x/CD2/b.mp3"])
+    == ["Ada/Tides/Tides.jpg", "x/Tides.jpg stays"]
+}
