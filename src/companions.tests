@@ -216,7 +216,14 @@ fn Heap.add_track(
 fn Heap.add_album(edit self, album: Str, home: Str, sketch: AlbumSketch) {
   var pictures: List<Text> = ["Ada - {album} (front).jpg"]
   if sketch.layout != :loose {
-    pictures = ["{home}cover.jpg", "{home}notes.txt", "{home}Scans/Booklet/p1.png"]
+    pictures = [
+      "cover.jpg",
+      "notes.txt",
+      "Ada - {album} (back).jpg",
+      "Scans/Booklet/p1.png",
+      "Scans/CD1/p2.png",
+      "Artwork/600 dpi/Inside/p3.png",
+    ].map(name => "{home}{name}")
     if sketch.has_untagged_track {
       folder = sketch.folder(home, 1, "flac")
       @untagged.push("{folder}extra.flac")
