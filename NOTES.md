@@ -32,7 +32,7 @@ Grouping
 - A set is taken to be numbered straight through only if its discs have one total, and each begins just after the one before it ends. Otherwise each disc is expected to begin at 1, so a gap where two such discs meet is reported with false alarms around it.
 
 Pictures and lyrics
-- A file with a track's name, or lyrics with its title, which may follow its artist or its number, takes that track's new name. Any other follows the album in its folder that it names, or else the one that has two thirds of that folder. Folders such as Scans and Lyrics count as part of the one above, unless they have music.
+- A file with a track's name, or lyrics with its title, which may follow its artist or its number, takes that track's new name. Any other follows the album in its folder that it names, or else the one that has two thirds of that folder. Folders such as Scans and Lyrics count as part of the one above, unless they have music. So do all the folders inside them, except at the top of the heap, where those need such names too.
 - An album's disc folders count as part of the one above, and so does its own folder if the one above has its title. It then needs two thirds of all the music below that one.
 - One that belongs to several editions is copied to each, and one that's also needed by music that stays is copied and not moved.
 

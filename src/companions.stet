@@ -143,17 +143,25 @@ fn Scope.find_main_releases(edit self, albums: [(Text, Text)], music_count: Int)
 }
 
 pub fn Finder.companion(self, path: Str) -> Companion {
-  var folder = files.folder_of(path)
+  folder = @music_folder_for(path) else return Companion {}
+  scope = @scopes[folder]
+  @of_tracks(path, scope)
+    else @of_named_album(path, scope, folder.is_empty())
+    else of_main_album(path, scope, folder.is_empty())
+}
+
+// All that's below a folder such as Scans counts as part of the folder above. At the top of the
+// heap, "Pictures" may hold any photos, so there each folder on the way needs such a name.
+fn Finder.music_folder_for(self, path: Str) -> Text? {
+  var folder = files.folder_of(path), is_side_folder = true, are_all_side_folders = true
   while not @scopes.has(folder) {
-    is_side_folder = has_side_word(files.name_of(folder)) and not @music_counts.has(folder)
-    if not is_side_folder { return Companion {} }
+    if folder.is_empty() or @music_counts.has(folder) { return none }
+    is_side_folder = has_side_word(files.name_of(folder))
+    are_all_side_folders = are_all_side_folders and is_side_folder
     folder = files.folder_of(folder)
   }
 
-  scope = @scopes[folder]
-  @of_tracks(path, scope)
-    else @of_named_album(path, scope)
-    else of_main_album(path, scope, folder.is_empty())
+  if are_all_side_folders or (is_side_folder and not folder.is_empty()) { folder } else { none }
 }
 
 fn has_side_word(name: Str) -> Bool { spelling.words(name).any(word => side_words.has(word)) }
@@ -202,7 +210,7 @@ fn Finder.following(self, tracks: [Text], ending: Str) -> Companion {
   }
 }
 
-fn Finder.of_named_album(self, path: Str, scope: Scope) -> Companion? {
+fn Finder.of_named_album(self, path: Str, scope: Scope, is_top: Bool) -> Companion? {
   key = picture_key(files.stem_of(path))
   if key.is_empty() { return none }
 
@@ -214,7 +222,10 @@ fn Finder.of_named_album(self, path: Str, scope: Scope) -> Companion? {
 
   releases = try by_name.get(key)
   if Set.of(releases.map(release => @albums[release])).size > 1 { return Companion {} }
-  Companion { owners: releases.map(release => Owner.release(release)) }
+  Companion {
+    owners: releases.map(release => Owner.release(release)),
+    is_still_needed: not is_top and scope.unshelved_count > 0,
+  }
 }
 
 // Anything may lie at the top of the heap, so there a file's name has to say what it is.
