@@ -39,3 +39,16 @@ test "an album with no album tags is named after its folder" {
   expect albums(rows(each("x/a#.mp3|Artist #||#", "a#.mp3|Ada||#", "x/a#.mp3|Ada||1"), [1, 2]))
     == ["", ""]
 }
+
+test "a set's disc isn't taken for a second copy because of one stray in its folder" {
+  tracks = hinted(rows("x/CD2/a#.mp3|Ada|Tides|#", [1, 2, 3]) + ["x/CD2/b.mp3|Bo|Summer|1"])
+  expect tracks.map(track => "{track.album.text} {track.disc}")
+    == ["Tides 2", "Tides 2", "Tides 2", "Summer 1"]
+}
+
+test "a track that lacks its edition takes its neighbors', though the folder words it differently" {
+  folder = "Tides (Remastered)"
+  expect albums(
+    rows("{folder}/a#.mp3|Ada|Tides (2009 Remaster)|#", [1, 2]) + ["{folder}/b.mp3|Ada|Tides|3"]
+  )[2] == "Tides 2009 Remaster"
+}
