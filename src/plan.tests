@@ -380,3 +380,19 @@ test "what's been shelved stays in place when it's exported and shelved again" {
   again = targets(shelved.map(file => "{file.to}|{tags_by_path[file.from]}"), shelf, in_place)
   expect again == shelf
 }
+
+test "a set in its own folders stays whole, whatever they're called and whatever else is in them" {
+  home = each("x", "Tides", "Tides (Remastered)", "Ada - Tides [Deluxe]")
+  odd_album = each("Tides (2009 Remaster)", "Tides", "Tidse (2009 Remaster)", "")
+  strays = each(0..=2)
+  var set = List<Text>(), others = List<Text>()
+  for disc in 1..=2 {
+    set.append(rows("{home}/CD{disc}/#.mp3|Ada|Tides (2009 Remaster)|#", [1, 2, 3, 4]))
+    set.push("{home}/CD{disc}/5.mp3|Ada|{odd_album}|5")
+    if disc > 2 - strays { others.push("{home}/CD{disc}/b.mp3|Bo|Gold|{disc}") }
+  }
+
+  albums = plan_for(set + others).albums
+  expect albums[0].tracks.map(file => file.from) == set.map(line => copy line.cut('|').0)
+  expect albums[1..].all(album => album.label.disc_count == 1)
+}
