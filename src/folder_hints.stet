@@ -64,18 +64,22 @@ pub fn apply(tracks: [Track]) -> List<Track> {
   hinted
 }
 
-// A folder such as "CD2" or "Tides (Disc 2)" is part of a set, unless it holds a mixture of albums,
-// as the copy of a backup disc would.
+// A folder such as "CD2" or "Tides (Disc 2)" is a disc of the album that has two thirds of it. The
+// copy of a backup disc, which holds a mixture of albums, has none.
 fn with_disc_from_name(folder: Str, take tracks: List<Track>) -> List<Track> {
   claim are_same_files(result, old tracks) and keep_tags_in_order(result, old tracks)
 
   (rest, some(disc)) = split_disc(files.name_of(folder)) else return tracks
   titles = tracks.map(track => track.album).filter(album => not album.is_empty())
-  if Set.of(spelling.corrections(titles).map((_, usual) => usual.key)).size > 1 { return tracks }
+  usual = spelling.corrections(titles)
+  keys = titles.map(title => usual[title.key].key)
+  main_key = commonest(keys)
+  if keys.count(key => key == main_key) * 3 < keys.size * 2 { return tracks }
 
   parent = files.folder_of(folder)
   var in_set = tracks
   for edit track in in_set {
+    if not track.album.is_empty() and usual[track.album.key].key != main_key { continue }
     track.home = if rest.is_empty() { parent } else { files.join(parent, rest) }
     if not track.is_disc_sure {
       track.disc = disc
@@ -92,6 +96,9 @@ fn with_album_from_folder(home: Str, take tracks: List<Track>) -> List<Track> {
   named = AlbumTitle.read(files.name_of(home))
   var hinted = tracks
   is_untitled_album = looks_like_one_album(hinted)
+
+  // The neighbors' tags come first, since the folder may have other words for their edition.
+  fill_gaps(edit hinted)
   for edit track in hinted {
     if is_untitled_album { track.album = named.name }
     if track.edition.key.is_empty()
