@@ -52,3 +52,8 @@ test "a track that lacks its edition takes its neighbors', though the folder wor
     rows("{folder}/a#.mp3|Ada|Tides (2009 Remaster)|#", [1, 2]) + ["{folder}/b.mp3|Ada|Tides|3"]
   )[2] == "Tides 2009 Remaster"
 }
+
+test "a folder that names the medium isn't a disc of a set" {
+  folder = each("Tides [CD] 16-44", "Tides [CD 16bit]", "Tides (2 CD) [24-96]")
+  expect hinted(["{folder}/a.mp3|Ada|Tides|1"])[0].disc == 1
+}

@@ -44,3 +44,8 @@ test "a disc with no numbers isn't part of a series" {
 test "a huge number is one run" {
   expect lacks(["9223372036854775807"]) == "tracks 1-9223372036854775806"
 }
+
+test "a title such as Disc 1 of 2 shows that a disc is missing" {
+  expect Missing.of(samples.tracks(["a.mp3|Ada|Tides (Disc 1 of 2)|1/1"])).phrases(true)
+    == ["disc 2"]
+}
