@@ -117,3 +117,19 @@ test "in a set that's numbered straight through, the preview names each track th
   expect left_out.all(one => called.has(one))
   if not has_gap_between_discs { expect called == left_out.sorted() }
 }
+
+test "a mark in the title or the folder calls for just the discs that it names" {
+  (mark, absent) = each(
+    ("Disc 1 of 3", "2 3"),
+    ("CD2of3", "1 3"),
+    ("Disk 2/3", "1 3"),
+    ("Disc Two of Three", "1 3"),
+    ("CD 3", "1 2"),
+    ("CD", ""),
+    ("CD 16-44", ""),
+    ("CD, 24 bit", ""),
+  )
+  name = "Tides {each("({mark})", "[{mark}]")}{each("", " [16-44]", " 2", " (3 of 4)")}"
+  track = each("{name.replace("/", " of ")}/a.mp3|Ada|Tides|1", "a.mp3|Ada|{name}|1")
+  expect called_missing([track]) == absent.words().map(disc => "disc {disc}")
+}
