@@ -36,7 +36,9 @@ fn edition_word(word: Str) -> Text? {
   try edition_words.first_where(known => known.size > 5 and Name(known).is_like(name))
 }
 
-pub data AlbumTitle { name: Name, edition: Edition, disc: Ordinal? }
+pub data DiscMark { number: Ordinal, total: Ordinal? }
+
+pub data AlbumTitle { name: Name, edition: Edition, disc: DiscMark? }
 
 pub fn AlbumTitle.read(tag: Str) -> AlbumTitle {
   (without_disc, disc) = split_disc(tag)
@@ -52,15 +54,16 @@ pub fn AlbumTitle.read(tag: Str) -> AlbumTitle {
 }
 
 // Removes a mark such as "CD2" or "(Disc 1: The Hits)", and returns the disc that it names.
-pub fn split_disc(text: Str) -> (Text, Ordinal?) {
+pub fn split_disc(text: Str) -> (Text, DiscMark?) {
   lower = text.lower_ascii()
   for at in 0..lower.size {
     if at > 0 and not is_word_break(lower[at - 1]) { continue }
     if not lower.is_boundary(at) { continue }
-    disc = disc_named_by(lower[at..]) else continue
+    word = disc_words.first_where(known => lower[at..].starts_with(known)) else continue
 
     // What follows the number, up to the next bracket, is the disc's own subtitle.
     end = at + (lower[at..].find_in(ascii_set("()[]")) else lower.size - at)
+    disc = read_disc_mark(lower[at + word.size..end]) else continue
     (before, after) = (text[..at].trim_end_chars(separators), text[end..])
     if after.get(0) is some(')' | ']') {
       if before.bytes.last() is some('(' | '[') {
@@ -80,15 +83,22 @@ fn is_word_break(byte: u8) -> Bool { separators.has(byte) or byte is '(' | '[' }
 
 fn joined(before: Str, after: Str) -> Text { "{before.trim()} {after.trim()}".trim() }
 
-fn disc_named_by(text: Str) -> Ordinal? {
-  prefix = try disc_words.first_where(word => text.starts_with(word))
-  rest = text[prefix.size..]
-  number = try spelling.words(rest).first()
+// Reads what follows a word such as "disc".
+fn read_disc_mark(text: Str) -> DiscMark? {
+  words = spelling.words(text.replace("/", " of "))
+  first = try words.first()
+  is_sample_size = words is ["16" | "24", "bit" | "44" | "48" | "96", ..]
+  if is_sample_size or not (text.starts_with(" ") or first[0].is_digit()) { return none }
 
+  number = try read_disc_number(first)
+  total = if words is [_, "of", last, ..] { read_disc_number(last) } else { none }
+  DiscMark { number, total: if (total else 0) < number { none } else { total } }
+}
+
+fn read_disc_number(word: Str) -> Ordinal? {
   // Longer numbers are years or catalog numbers.
-  if number.size <= 2 and number.to_int() is some(digits) { return Ordinal.of(digits) }
-  if not rest.starts_with(" ") { return none }
-  Ordinal.of(try (spelled_numbers.find(number) else roman_numbers.find(number)) + 1)
+  if word.size <= 2 and word.to_int() is some(digits) { return Ordinal.of(digits) }
+  Ordinal.of(try (spelled_numbers.find(word) else roman_numbers.find(word)) + 1)
 }
 
 // Removes each part in brackets that names guests or an edition, and returns the editions.

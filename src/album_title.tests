@@ -1,6 +1,6 @@
 fn parts(tag: Str) -> (Text, Text, Int?) {
   title = AlbumTitle.read(tag)
-  (title.name.text, title.edition.label, title.disc)
+  (title.name.text, title.edition.label, title.disc?.number)
 }
 
 test "a disc mark is taken out of the title" {

@@ -82,8 +82,8 @@ fn with_disc_from_name(folder: Str, take tracks: List<Track>) -> List<Track> {
     if not track.album.is_empty() and usual[track.album.key].key != main_key { continue }
     track.home = if rest.is_empty() { parent } else { files.join(parent, rest) }
     if not track.is_disc_sure {
-      track.disc = disc
-      track.disc_total = none
+      track.disc = disc.number
+      track.disc_total = disc.total
     }
   }
 

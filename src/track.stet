@@ -49,14 +49,15 @@ pub fn Track.read(row: Row) -> Track {
   album = AlbumTitle.read(row.album)
   from_name = FileName.read(row)
   (tagged_number, track_total) = read_count(row.track, row.track_total)
-  (tagged_disc, disc_total) = read_count(row.disc, row.disc_total)
+  (tagged_disc, tagged_disc_total) = read_count(row.disc, row.disc_total)
+  disc_total = album.disc?.total else tagged_disc_total
   number = tagged_number else from_name.number
   named_disc = from_name.disc_of(number)
 
   // A name such as "2-03", which is what the shelf has, outranks a tag of "1" or "1/1".
   is_tag_sure = (tagged_disc else 1) > 1 or (disc_total else 1) > 1
   overruling_disc = if is_tag_sure or from_name.disc is none { none } else { named_disc }
-  disc = album.disc else overruling_disc else tagged_disc else named_disc else 1
+  disc = album.disc?.number else overruling_disc else tagged_disc else named_disc else 1
   least_disc_total = if album.disc is none { disc } else { max(disc, 2) }
   labels = [album.edition.label, row.edition].filter(label => not label.is_empty())
   edition = Edition.read(labels.join(", "))
