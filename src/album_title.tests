@@ -70,3 +70,8 @@ test "a guest is taken out of the title, and isn't an edition" {
   expect parts("Tides (feat. Clean Bandit) [Mono]") == ("Tides", "Mono", none)
   expect parts("Tides (with Strings)").0 == "Tides (with Strings)"
 }
+
+test "the word Edition alone isn't an edition" {
+  tag = each("New Edition", "Second Edition", "Tides Japanese Edition")
+  expect parts(tag) == (tag, "", none)
+}
