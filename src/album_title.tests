@@ -75,3 +75,11 @@ test "the word Edition alone isn't an edition" {
   tag = each("New Edition", "Second Edition", "Tides Japanese Edition")
   expect parts(tag) == (tag, "", none)
 }
+
+test "whatever is taken from a title as its edition tells it from the ordinary one" {
+  words =
+    each("Edition", "Version", "The Edition", "Japanese Edition", "Deluxe Edition", "Remastered")
+  title = AlbumTitle.read(each("Tides {words}", "Tides - {words}", "Tides ({words})"))
+  expect (title.name.key, title.edition.key) != ("tides", "")
+  expect title.edition.key.is_empty() == title.edition.label.is_empty()
+}
