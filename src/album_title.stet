@@ -36,6 +36,12 @@ fn edition_word(word: Str) -> Text? {
   try edition_words.first_where(known => known.size > 5 and Name(known).is_like(name))
 }
 
+// A bare "Edition" or "Version", as in "New Edition", says nothing of which one it is.
+fn names_edition(text: Str) -> Bool {
+  spelling.words(text).any(word => edition_word(word) is not none)
+    and not Edition.read(text).key.is_empty()
+}
+
 pub data DiscMark { number: Ordinal, total: Ordinal? }
 
 pub data AlbumTitle { name: Name, edition: Edition, disc: DiscMark? }
@@ -110,7 +116,7 @@ fn split_bracketed_editions(text: Str) -> (Text, List<Text>) {
     is_first = kept.is_empty() and open == 0
     if not is_first and credit.names_guests(inside) {
       kept.add(rest[..open].trim_end())
-    } else if not is_first and spelling.words(inside).any(word => edition_word(word) is not none) {
+    } else if not is_first and names_edition(inside) {
       kept.add(rest[..open].trim_end())
       labels.push(inside.trim())
     } else {
@@ -128,7 +134,7 @@ fn split_bracketed_editions(text: Str) -> (Text, List<Text>) {
 fn split_trailing_edition(text: Str) -> (Text, Text) {
   if text.cut_last_text(" - ") is (name, some(ending)) {
     last_word = copy spelling.words(ending).last_where(word => word.to_int() is none) else ""
-    if edition_word(last_word) is not none { return (name, ending) }
+    if edition_word(last_word) is not none and names_edition(ending) { return (name, ending) }
   }
 
   words = unicode.words(text)
@@ -138,5 +144,7 @@ fn split_trailing_edition(text: Str) -> (Text, Text) {
 
   last_of_name =
     words.find_last_where(word => edition_word(word.lower_ascii()) is none) else return (text, "")
-  (words[..=last_of_name].join(" ").trim_end_chars(separators), words[last_of_name + 1..].join(" "))
+  label = words[last_of_name + 1..].join(" ")
+  if not names_edition(label) { return (text, "") }
+  (words[..=last_of_name].join(" ").trim_end_chars(separators), label)
 }
