@@ -61,3 +61,8 @@ test "a damaged export is read or refused in good time" (position: u8, new_byte:
   if new_byte is some(byte) { bytes[at] = byte } else { bytes.truncate(at) }
   _ = tasks.isolated(limits: tasks.Limits { cpu: :total(1s) }, () => refusal(bytes).size)
 }
+
+test "a quote that opens one title and a quote that ends another don't swallow the rows between" {
+  rows = parse("path\talbum\ttitle\na.mp3\tX\t\"Heroes\nb.mp3\tX\tFlow\nc.mp3\tX\tMix 12\"\n")
+  expect rows.map(row => row.title) == [`"Heroes`, "Flow", `Mix 12"`]
+}
