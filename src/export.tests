@@ -66,3 +66,30 @@ test "a quote that opens one title and a quote that ends another don't swallow t
   rows = parse("path\talbum\ttitle\na.mp3\tX\t\"Heroes\nb.mp3\tX\tFlow\nc.mp3\tX\tMix 12\"\n")
   expect rows.map(row => row.title) == [`"Heroes`, "Flow", `Mix 12"`]
 }
+
+test "every file keeps its row, wherever quotes stand and whether or not the cells are quoted" {
+  separator = each(",", "\t", ";", "|")
+  titles = [each(`"Heroes`, `"Heroes"`, "Ebb"), "Flow", each(`Mix 12"`, `"`, "Slack")]
+  is_quoted = each(false, true)
+  var text = "path{separator}album{separator}title\n"
+  for at, title in titles {
+    cell = if is_quoted {
+      "\"{title.replace(`"`, `""`)}\nsecond{separator} line\""
+    } else {
+      copy title
+    }
+
+    text.add("{at}.mp3{separator}X{separator}{cell}\n")
+  }
+
+  // Only a tab-separated export may have a quote that's never closed.
+  unclosed = [
+    titles[0] == `"Heroes` and titles[2] == "Slack",
+    titles[0] != `"Heroes` and titles[2] == `"`,
+  ]
+  if not is_quoted and separator != "\t" and unclosed.has(true) {
+    expect refusal(text).ends_with("a quote isn't closed")
+  } else {
+    expect parse(text).map(row => row.path) == ["0.mp3", "1.mp3", "2.mp3"]
+  }
+}
