@@ -15,6 +15,7 @@
 
 ## Other rules
 Reading the tags
+- Quotes in the export are taken for part of the text if that finds rows for more music files.
 - A number or a title that the tags leave out is taken from the file's name, as in `03 Title`, `2-03 Title` or `203 Title`. A track tag such as `0` or `A1` counts as no number.
 - A disc in the album's title outranks the disc tag, and so does its total, as in `Disc 1 of 2`. What follows it is the disc's subtitle, so a title that begins with one counts as no title. A folder such as `CD2` gives the disc of the album that has two thirds of it, if the tag is absent, `1` or `1/1`. So does a file name such as `2-03 Title`.
 - An edition is a part of the album's title with a word such as Deluxe, Remastered or Mono, or else such a part of the album's folder name. A guest in brackets, as in `(feat. Bo)`, is dropped from the title. Other words in brackets, such as Live, make a different title.

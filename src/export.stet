@@ -1,6 +1,7 @@
 // Reads the tag export: a table with a header line and a row for each file.
 import csv
 import unicode
+import ./files
 
 // The columns that are understood. A heading is compared by its letters alone, in lower case. If an
 // export has several headings for a column, the first listed here that has a value is used.
@@ -41,12 +42,18 @@ pub data Unreadable { reason: Text }
 pub fn parse(bytes: [u8]) -> List<Row> {
   text = decode(bytes) else fail Unreadable { reason: "it isn't UTF-8 or UTF-16 text" }
   separator = csv.guess_separator(text)
-  parse_table(text, separator, :allow_stray) catch e {
+  quoted = parse_table(text, separator, :allow_stray) catch e {
     // Tab-separated exports seldom quote their cells, so a quote there may be just part of a title.
     if separator != '\t' { fail e }
-    parse_table(text, separator, :off)
+    return parse_table(text, separator, :off)
   }
+
+  // If cells aren't quoted, two quotes in titles may pass for a pair, and hide the rows between.
+  bare = parse_table(text, separator, :off) catch _ { return quoted }
+  if music_count(bare) > music_count(quoted) { bare } else { quoted }
 }
+
+fn music_count(rows: [Row]) -> Int { rows.count(row => files.kind_of(row.path) == :music) }
 
 fn decode(bytes: [u8]) -> Text? {
   is_little_endian = bytes.starts_with([0xff, 0xfe])
