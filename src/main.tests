@@ -286,3 +286,11 @@ test "any move does just what its preview showed, wherever the shelf is" (
     expect contents() == as_promised(shown, shelf, before)
   })
 }
+
+test "an empty folder on the shelf doesn't block the move" with scenarios {
+  with_heap(tags, ["x/one.mp3"], () => {
+    main_host().edit_disk(disk => { disk.folders["shelf/Ada/Tides (1999)/01 Ebb.mp3"] = true })
+    expect run_command(move_command).exit_code == 0
+    expect tree() == ["shelf/Ada/Tides (1999)/01 Ebb (2).mp3 = x/one.mp3"]
+  })
+}

@@ -396,3 +396,7 @@ test "a set in its own folders stays whole, whatever they're called and whatever
   expect albums[0].tracks.map(file => file.from) == set.map(line => copy line.cut('|').0)
   expect albums[1..].all(album => album.label.disc_count == 1)
 }
+
+test "a system's folder on the shelf isn't taken for an artist's" {
+  expect targets(["a.mp3|Trash|Tides|1"], [".Trash/old.txt"]) == ["Trash/Tides/01 a.mp3"]
+}
