@@ -294,3 +294,22 @@ test "an empty folder on the shelf doesn't block the move" with scenarios {
     expect tree() == ["shelf/Ada/Tides (1999)/01 Ebb (2).mp3 = x/one.mp3"]
   })
 }
+
+test "whatever is in its way on the shelf, a track ends up where the preview says, and in sight"
+    with scenarios {
+  obstacle = each(".ada", "#Ada", "@Ada", "$ADA", "Ada", "Ada/Tides", "Ada/Tides/01 Ebb.mp3")
+  kind = each("file", "empty folder", "folder")
+  with_heap("path,artist,album,title,track\na.mp3,Ada,Tides,Ebb,1", ["a.mp3"], () => {
+    match kind {
+      "file" => write_file("shelf/{obstacle}", "in the way")
+      "folder" => write_file("shelf/{obstacle}/old.txt", "in the way")
+      else => main_host().edit_disk(disk => { disk.folders["shelf/{obstacle}"] = true })
+    }
+
+    before = contents()
+    shown = run_command("tags.csv heap shelf").stdout
+    expect shown.starts_with("Ada")
+    expect run_command(move_command).exit_code == 0
+    expect contents() == as_promised(shown, "shelf", before)
+  })
+}
