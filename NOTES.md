@@ -40,6 +40,7 @@ Pictures and lyrics
 Moving
 - These stay in the heap, and the preview lists them: music with no row, conflicting rows or no known album; pictures and lyrics with no clear owner; links; and other kinds of file, such as cue sheets. Folders that a move empties are removed.
 - A release never goes into a folder that has other music in it, though it stays in one if all its tracks have their places and names already. To add a late track to a shelved album, put it on the shelf, export the tags again, and give the shelf as both HEAP and SHELF.
+- An artist's folder keeps the spelling that it has on the shelf, unless that begins with `.`, `#`, `@` or `$`, as a system's folders do.
 - Of releases that want the same folder, the one with the most tracks gets it. A file whose name is taken gets `(2)`.
 - In a set, a track with no number is named like `2-00 Title`.
 - Names are cut to 200 bytes, and lose the characters that Windows and FAT forbid.

@@ -17,7 +17,7 @@ pub table Reason   | message: Str {
 pub data Leftover { path: Text, reason: Reason }
 
 // What's below a folder. `special` has the links, the devices and the folders that can't be read.
-pub data Listing { files: List<Text> = [], special: List<Text> = [] }
+pub data Listing { files: List<Text> = [], special: List<Text> = [], folders: List<Text> = [] }
 
 // `extras` are the pictures and lyrics. `absent` are the rows for music that isn't in the heap.
 pub data Inventory {

@@ -88,8 +88,7 @@ pub fn Space.new(shelf: Listing, roots: Roots) -> Space {
   claim result.shelf == shelf and result.roots == roots
 
   paths = shelf.files + shelf.special
-  var music_by_folder = Map<Text, List<Text>>(), existing_folders = Set<Text>()
-  var artist_folders = Map<Text, Text>()
+  var music_by_folder = Map<Text, List<Text>>(), artist_folders = Map<Text, Text>()
   for at, path in paths {
     is_music = is_music_in_folder(path)
     var folder = folder_of(path)
@@ -102,7 +101,6 @@ pub fn Space.new(shelf: Listing, roots: Roots) -> Space {
         or folder == folder_of(path)
         or is_listed(music_by_folder, name_key(folder_of(path)), path)
 
-      existing_folders.add(name_key(folder))
       if is_music {
         music_by_folder.get_or_insert(name_key(folder), []).push(path)
       }
@@ -111,7 +109,9 @@ pub fn Space.new(shelf: Listing, roots: Roots) -> Space {
     }
 
     // An artist keeps the spelling that they have on the shelf, unless that's being sorted too.
-    if roots.heap_path(path) is none and path.cut('/') is (artist, some(_)) {
+    if roots.heap_path(path) is none
+        and path.cut('/') is (artist, some(_))
+        and not is_system_folder(artist) {
       _ = artist_folders.get_or_insert(Name(artist).key, artist)
     }
   }
@@ -121,10 +121,13 @@ pub fn Space.new(shelf: Listing, roots: Roots) -> Space {
     shelf,
     occupants: paths.group_by(path => name_key(path)),
     music_by_folder,
-    existing_folders,
+    existing_folders: Set.of(shelf.folders.map(folder => name_key(folder))),
     artist_folders,
   }
 }
+
+// As in ".Trash", "#recycle", "@eaDir" and "$RECYCLE.BIN".
+fn is_system_folder(name: Str) -> Bool { name.get(0) is some('.' | '#' | '@' | '$') }
 
 pub fn Space.artist_folder(self, name: Str) -> Text {
   var folder = copy @artist_folders.get(Name(name).key) else name

@@ -52,7 +52,7 @@ fn list_tree(top: Path) -> Listing {
   for entry in entries {
     match entry.stat.kind {
       :file => listing.files.push(entry.name)
-      :folder => {}
+      :folder => listing.folders.push(entry.name)
       else => listing.special.push(entry.name)
     }
   }
