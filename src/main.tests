@@ -313,3 +313,17 @@ test "whatever is in its way on the shelf, a track ends up where the preview say
     expect contents() == as_promised(shown, "shelf", before)
   })
 }
+
+test "running a finished move again doesn't take a track out of its compilation" with scenarios {
+  folder = "Various Artists/Summer"
+  rows = """
+    path,artist,album,title,track
+    {folder}/01 Ada - Ebb.mp3,Ada,Summer,Ebb,1
+    {folder}/b.mp3,Bo,Summer,Flow,2
+    {folder}/c.mp3,Cy,Summer,Slack,3
+    """
+  with_heap(rows, ["{folder}/01 Ada - Ebb.mp3", "{folder}/b.mp3", "{folder}/c.mp3"], () => {
+    expect run_command("tags.csv heap heap --move").stdout.ends_with("Shelved 2 files.\n")
+    expect run_command("tags.csv heap heap --move").stdout.ends_with("Shelved 0 files.\n")
+  })
+}
