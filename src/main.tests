@@ -327,3 +327,35 @@ test "running a finished move again doesn't take a track out of its compilation"
     expect run_command("tags.csv heap heap --move").stdout.ends_with("Shelved 0 files.\n")
   })
 }
+
+test "whichever tracks were in place, running a finished move again changes nothing" (
+  are_in_place: [Bool; 4],
+  is_compilation: Bool,
+  is_set: Bool,
+  has_year: [Bool; 4],
+  is_shelf_inside: Bool,
+) with scenarios {
+  top = if is_shelf_inside { "in/" } else { "" }
+  artist_folder = if is_compilation { "Various Artists" } else { "Ada" }
+  folder = "{top}{artist_folder}/Tides{if has_year.has(true) { " (1999)" } else { "" }}"
+  var export_text = "path,artist,album,title,track,disc,year\n", paths = List<Text>()
+  for at, is_in_place in are_in_place {
+    (disc, number) = if is_set { (at / 2 + 1, at % 2 + 1) } else { (1, at + 1) }
+    artist = if is_compilation { "Band {at}" } else { "Ada" }
+    prefix = if is_set { "{disc}-0{number}" } else { "0{number}" }
+    stem = if is_compilation { "{prefix} {artist} - Ebb" } else { "{prefix} Ebb" }
+    path = "{folder}/{if is_in_place { stem } else { "old {at}" }}.mp3"
+    paths.push(path)
+    export_text.add(
+      "{path},{artist},Tides,Ebb,{number},{disc},{if has_year[at] { "1999" } else { "" }}\n"
+    )
+  }
+
+  command = "tags.csv heap {if is_shelf_inside { "heap/in" } else { "heap" }} --move"
+  with_heap(export_text, paths + ["{folder}/cover.jpg"], () => {
+    expect run_command(command).stdout.contains("4 tracks in 1 release.")
+    after_first = contents()
+    expect run_command(command).exit_code == 0
+    expect contents() == after_first
+  })
+}
