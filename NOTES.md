@@ -39,6 +39,7 @@ Pictures and lyrics
 
 Moving
 - These stay in the heap, and the preview lists them: music with no row, conflicting rows or no known album; pictures and lyrics with no clear owner; links; and other kinds of file, such as cue sheets. Folders that a move empties are removed.
+- A track that's on the shelf already stays too, if the export is out of date for its album. That's so if its folder has music with no row, and rows with its album's title have no file, as after a finished move.
 - A release never goes into a folder that has other music in it, though it stays in one if all its tracks have their places and names already. To add a late track to a shelved album, put it on the shelf, export the tags again, and give the shelf as both HEAP and SHELF.
 - An artist's folder keeps the spelling that it has on the shelf, unless that begins with `.`, `#`, `@` or `$`, as a system's folders do.
 - Of releases that want the same folder, the one with the most tracks gets it. A file whose name is taken gets `(2)`.

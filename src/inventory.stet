@@ -1,13 +1,16 @@
 // Matches the export's rows with the files that are really in the heap.
 import unicode
+import ./album_title { AlbumTitle }
 import ./export { Row }
 import ./files
+import ./spelling { Name }
 import ./track { Track, times_in }
 
 // Why a file isn't shelved.
 pub table Reason   | message: Str {
   not_in_export    | "the export has no row for it"
   conflicting_rows | "the export has different rows for it"
+  out_of_date      | "its album's files have changed since the export, so export the tags again"
   no_album         | "nothing says which album it's from"
   no_owner         | "it doesn't clearly belong to any music that's being shelved"
   other_kind       | "it isn't music, a picture or lyrics"
@@ -35,8 +38,14 @@ pub spec fn Inventory.has_no_repeats(self) -> Bool {
   every path: Text { @times_listed(path) <= 1 }
 }
 
-// A row's path is relative to the heap, or begins with one of the `heap_names`.
-pub fn Inventory.of(rows: [Row], heap: Listing, heap_names: [Text]) -> Inventory {
+// A row's path is relative to the heap, or begins with one of the `heap_names`. `on_shelf` has the
+// heap's files that are on the shelf too.
+pub fn Inventory.of(
+  rows: [Row],
+  heap: Listing,
+  heap_names: [Text],
+  on_shelf: [Text] = [],
+) -> Inventory {
   // Each file of the heap is a track, an extra or a leftover, and no music is an extra.
   claim every path: Text {
     result.times_listed(path) == heap.files.count_of(path) + heap.special.count_of(path)
@@ -58,6 +67,7 @@ pub fn Inventory.of(rows: [Row], heap: Listing, heap_names: [Text]) -> Inventory
     }
   }
 
+  changes = Changes.new(on_shelf.filter(path => not rows_by_path.has(path)), inventory.absent)
   ordered = heap.files.sorted()
   for at, path in ordered {
     invariant every other: Text {
@@ -66,6 +76,7 @@ pub fn Inventory.of(rows: [Row], heap: Listing, heap_names: [Text]) -> Inventory
 
     match files.kind_of(path) {
       some(:music) => match rows_by_path.get(path) {
+        some([row]) if changes.affect(row) => inventory.leave(path, :out_of_date)
         some([row]) => inventory.tracks.push(Track.read(row))
         some(_) => inventory.leave(path, :conflicting_rows)
         none => inventory.leave(path, :not_in_export)
@@ -89,6 +100,24 @@ pub fn Inventory.of(rows: [Row], heap: Listing, heap_names: [Text]) -> Inventory
 
 fn Inventory.leave(edit self, path: Str, reason: Reason) {
   @leftovers.push(Leftover { path, reason })
+}
+
+// After a move within the heap, the export describes only the tracks that were in place. Alone they
+// may look like another release, so they stay with the rest, which lie beside them with no rows.
+type Changes { folders_with_new_music: Set<Text>, albums_with_absent_music: Set<Name> }
+
+fn Changes.new(without_rows: [Text], absent: [Row]) -> Changes {
+  music = without_rows.filter(path => files.kind_of(path) == :music and path.has('/'))
+  Changes {
+    folders_with_new_music: Set.of(music.map(path => copy files.folder_of(path))),
+    albums_with_absent_music: Set.of(absent.map(row => AlbumTitle.read(row.album).name)),
+  }
+}
+
+fn Changes.affect(self, row: Row) -> Bool {
+  if not @folders_with_new_music.has(files.folder_of(row.path)) { return false }
+  album = AlbumTitle.read(row.album).name
+  @albums_with_absent_music.any(other => other.is_like(album))
 }
 
 // An export may store an accent apart from its letter where the disk doesn't, or the reverse.

@@ -37,3 +37,13 @@ test "every file is a track, an extra or a leftover" {
     "link.mp3 not_a_file",
   ]
 }
+
+test "a shelved track waits for a new export only if its album's files have changed" {
+  (gone, is_on_shelf) = (each("Tides CD2", "Gold"), each(true, false))
+  rows = [Row { path: "x/a.mp3", album: "Tides" }, Row { path: "gone.mp3", album: gone }]
+  heap = Listing { files: ["x/a.mp3", "x/new.mp3"] }
+  inventory = Inventory.of(rows, heap, [], if is_on_shelf { heap.files } else { [] })
+  waits = is_on_shelf and gone != "Gold"
+  expect inventory.leftovers.has(Leftover { path: "x/a.mp3", reason: :out_of_date }) == waits
+  expect inventory.tracks.is_empty() == waits
+}

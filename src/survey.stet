@@ -38,7 +38,8 @@ fn plan_for(rows: [Row], heap: Listing, heap_names: [Text], shelf: Listing, root
 
   claim every album in result.albums { album.fits_on(shelf, roots) }
 
-  Plan.make(Inventory.of(rows, heap, heap_names), Space.new(shelf, roots))
+  on_shelf = shelf.files.filter_map(path => roots.heap_path(path))
+  Plan.make(Inventory.of(rows, heap, heap_names, on_shelf), Space.new(shelf, roots))
 }
 
 fn list_tree(top: Path) -> Listing {
