@@ -75,12 +75,7 @@ pub fn Inventory.of(
     }
 
     match files.kind_of(path) {
-      some(:music) => match rows_by_path.get(path) {
-        some([row]) if changes.affect(row) => inventory.leave(path, :out_of_date)
-        some([row]) => inventory.tracks.push(Track.read(row))
-        some(_) => inventory.leave(path, :conflicting_rows)
-        none => inventory.leave(path, :not_in_export)
-      }
+      some(:music) => inventory.add_music(path, rows_by_path.get(path) else [], changes)
       some(:picture | :lyrics) => inventory.extras.push(path)
       none => inventory.leave(path, :other_kind)
     }
@@ -96,6 +91,22 @@ pub fn Inventory.of(
   }
 
   inventory
+}
+
+fn Inventory.add_music(edit self, path: Text, rows: [Row], changes: Changes) {
+  proved require every row in rows { row.path == path }
+  claim every other: Text {
+    @times_listed(other) == (old self).times_listed(other) + Int(other == path)
+  }
+
+  claim @extras == old @extras
+
+  match rows {
+    [] => @leave(path, :not_in_export)
+    [row] if changes.affect(row) => @leave(path, :out_of_date)
+    [row] => @tracks.push(Track.read(row))
+    else => @leave(path, :conflicting_rows)
+  }
 }
 
 fn Inventory.leave(edit self, path: Str, reason: Reason) {
