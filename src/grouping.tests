@@ -334,3 +334,11 @@ test "any sign that joins two artists leaves the album whole, with or without sp
   space = each("", " ")
   expect grouped(["a1.mp3|Ada|Tides|1", "a2.mp3|Ada{space}{sign}{space}Bo|Tides|2"]) == "a1 a2"
 }
+
+test "a guest with an album's year and total isn't drawn into a compilation of that title" {
+  expect grouped(
+    rows("a#.mp3|Ada|Tides|#/4|year=1999", [1, 2, 4])
+      + ["a3.mp3|Bo|Tides|3/4|year=1999"]
+      + rows("y/b#.mp3|Artist #|Tides|#", [1, 2, 4])
+  ) == "a1 a2 a3 a4 / b1 b2 b4"
+}
