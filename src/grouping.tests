@@ -342,3 +342,15 @@ test "a guest with an album's year and total isn't drawn into a compilation of t
       + rows("y/b#.mp3|Artist #|Tides|#", [1, 2, 4])
   ) == "a1 a2 a3 a4 / b1 b2 b4"
 }
+
+test "a guest goes to the album that it was tagged with, whatever namesake has room for it" {
+  rival = each("Cy", "Artist #")
+  tags = each("", "/6", "|year=1999", "/6|year=1990", "|by=Various Artists")
+  (album, guest) = each(("", ""), ("Ada/Tides/", "Bo/Tides/"))
+  folder = each("", "y/")
+  expect grouped(
+    rows("{album}a#.mp3|Ada|Tides|#/6|year=1999", [1, 2, 4])
+      + ["{guest}a3.mp3|Bo|Tides|3/6|year=1999"]
+      + rows("{folder}b#.mp3|{rival}|Tides|#{tags}", [1, 2, 4, 5, 6])
+  ) == "a1 a2 a3 a4 / b1 b2 b4 b5 b6"
+}
