@@ -26,7 +26,7 @@ Grouping
 - One artist's tracks with one title are one release wherever they lie, unless their years or totals disagree or their numbers collide. A few tracks with an odd year or total still join the album that they lie beside. Years are ignored in the album's own folder, and on a complete collection with three or more of them.
 - A track that's credited only to another artist is a guest spot if it's in the album's own folder, whatever its album artist and year. One with another total has to fall within the album's numbers, or have its year.
 - A guest with over half as many tracks as the album's artist can't have another total, and under a common title such as Greatest Hits needs the same one. Two artists with equal shares are on one record unless their years or album artists differ, or the title is a common one.
-- A guest's track from elsewhere has to fill a gap in the album, with nothing to contradict that. A guest with over half as many tracks as the album's artist needs the album's year and total. If the title is a common one, or the track has an album artist of its own, it always needs those, and the guest can't have that many.
+- A guest's track from elsewhere has to fill a gap in the album, with nothing to contradict that. An album with its year and total gets it before a compilation can. A guest with over half as many tracks as the album's artist needs the album's year and total. If the title is a common one, or the track has an album artist of its own, it always needs those, and the guest can't have that many.
 - Scattered tracks are a compilation if a tag says so, or if three or more artists share a year and a total or supply most of the numbers. A common title needs more of that evidence. One with no such tag that fits the gaps of an album with its title is taken for that album's guests, unless it has a folder to itself and none of the album's artists.
 - A release is filed under Various Artists if its album artist says so, or if nobody is on more than half of its tracks. A compilation flag alone doesn't do that. A joint credit on three quarters of its tracks is taken for a band's name.
 - Without a total, only the gaps below the highest number count as missing. Otherwise the commonest total counts, or the larger in a tie. So if only a guest's track has one, from another record, a whole album may be said to miss its end.

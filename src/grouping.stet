@@ -134,6 +134,7 @@ fn group_namesakes(tracks: [Track], tracks_in_home: Map<Text, Int>) -> List<Grou
   prove hold_just(groups, tracks)
   groups = join(groups, is_same_album)
   groups = join_songs_of_many_years(groups)
+  groups = join(groups, is_sure_guest_spot)  // Before a compilation can take the guest.
   groups = join_scattered_compilations(groups, is_generic)
   groups = join_songs_of_many_years(groups)  // This time for the compilations just found.
   groups = join(groups, is_mistagged_neighbor)
@@ -293,6 +294,16 @@ fn is_guest_spot(host: Group, part: Group, is_generic: Bool) -> Bool {
   if not (are_few and host.expects(part)) { return false }
   if part.numbered_count == 0 { return years == :agrees }
   years != :disagrees or (totals == :agrees and compare(host.homes, part.homes) == :agrees)
+}
+
+// A guest who has the year and the total of what's clearly one artist's album.
+fn is_sure_guest_spot(host: Group, part: Group) -> Bool {
+  not (is_small(host) or host.is_various())
+    and host.outweighs(part)
+    and host.has_compatible_totals(part)
+    and host.expects(part)
+    and compare(host.years, part.years) == :agrees
+    and host.compare_track_totals(part) == :agrees
 }
 
 // Several guests on one album look like a compilation, but one with no tag. If they have a folder
