@@ -3,6 +3,11 @@
 ## Open questions
 - SPEC.md gives no format for the export. It's taken to be a table with a header line, which most taggers can write.
 - SPEC.md doesn't say what becomes of a second file for the same track. Tags can't tell a spare copy from another edition, so it's shelved as an edition of its own, and is never deleted.
+- Should a guest's track total count, if it's the only one? It does now, so a whole album of 5 with a guest tagged `4/12` is said to miss tracks 6-12. Ignoring it would end that false alarm, but hide a real gap where the guest's tag is right.
+- Is a set with tracks 1-9 on disc 1 and 11-20 on disc 2, all "of 20", missing one track or 21? The preview says 21, since each disc may begin at 1. It also says that disc 2 lacks 1-10 if a whole set runs straight through with a total for each disc. It could assume that such sets run straight through, and so hide some real gaps.
+- Should vinyl positions such as `A1` be track numbers? They aren't, so those tracks lose their order on the shelf, and are all called missing if they have a total. They could be numbered in order of side, though a lost one would then go unnoticed.
+- What does the name `203 Title` mean? Now it's disc 2 if the track tag says 3, and track 203 if there's no tag. So a playlist's numbering can invent a disc, and an untagged set is said to miss tracks 1-100. The folder's other names could be made to decide.
+- Is `Tides (Bonus Disc)` an edition, or a disc of Tides? It's an edition now, even if it's tagged 2/2, so each part is said to miss the other. The disc tag could be made to decide.
 
 ## Rules that must always hold
 1. None of my files is lost or overwritten, even if a move is interrupted.
@@ -16,7 +21,7 @@
 ## Other rules
 Reading the tags
 - Quotes in the export are taken for part of the text if that finds rows for more music files.
-- A number or a title that the tags leave out is taken from the file's name, as in `03 Title`, `2-03 Title` or `203 Title`. A track tag such as `0` or `A1` counts as no number.
+- A number or a title that the tags leave out is taken from the file's name, as in `03 Title` or `2-03 Title`. A track tag such as `0` or `A1` counts as no number.
 - A disc in the album's title outranks the disc tag, and so does its total, as in `Disc 1 of 2`. What follows it is the disc's subtitle, so a title that begins with one counts as no title. A folder such as `CD2` gives the disc of the album that has two thirds of it, if the tag is absent, `1` or `1/1`. So does a file name such as `2-03 Title`.
 - An edition is a part of the album's title with a word such as Deluxe, Remastered or Mono, or else such a part of the album's folder name. A guest in brackets, as in `(feat. Bo)`, is dropped from the title. Other words in brackets, such as Live, make a different title.
 - A track with no album or no edition in its tags takes them from two thirds of its folder, if its number is free there. A folder of one artist's numbered tracks with no album tags is an album of that folder's name.
@@ -26,11 +31,11 @@ Grouping
 - One artist's tracks with one title are one release wherever they lie, unless their years or totals disagree or their numbers collide. A few tracks with an odd year or total still join the album that they lie beside. Years are ignored in the album's own folder, and on a complete collection with three or more of them.
 - A track that's credited only to another artist is a guest spot if it's in the album's own folder, whatever its album artist and year. One with another total has to fall within the album's numbers, or have its year.
 - A guest with over half as many tracks as the album's artist can't have another total, and under a common title such as Greatest Hits needs the same one. Two artists with equal shares are on one record unless their years or album artists differ, or the title is a common one.
-- A guest's track from elsewhere has to fill a gap in the album, with nothing to contradict that. An album with its year and total gets it before a compilation can. A guest with over half as many tracks as the album's artist needs the album's year and total. If the title is a common one, or the track has an album artist of its own, it always needs those, and the guest can't have that many.
+- A guest's track from elsewhere has to fill a gap in the album, with nothing to contradict that. An album with its year and total gets it before a compilation can. A guest with over half as many tracks as the album's artist needs the album's year and total. If the title is a common one, or the track has an album artist of its own other than Various Artists, it always needs those, and the guest can't have that many.
 - Scattered tracks are a compilation if a tag says so, or if three or more artists share a year and a total or supply most of the numbers. A common title needs more of that evidence. One with no such tag that fits the gaps of an album with its title is taken for that album's guests, unless it has a folder to itself and none of the album's artists.
 - A release is filed under Various Artists if its album artist says so, or if nobody is on more than half of its tracks. A compilation flag alone doesn't do that. A joint credit on three quarters of its tracks is taken for a band's name.
-- Without a total, only the gaps below the highest number count as missing. Otherwise the commonest total counts, or the larger in a tie. So if only a guest's track has one, from another record, a whole album may be said to miss its end.
-- A set is taken to be numbered straight through only if its discs have one total, and each begins just after the one before it ends. Otherwise each disc is expected to begin at 1, so a gap where two such discs meet is reported with false alarms around it.
+- Without a total, only the gaps below the highest number count as missing. Otherwise the commonest total counts, or the larger in a tie.
+- A set is taken to be numbered straight through only if its discs have one total, and each begins just after the one before it ends. Otherwise each disc is expected to begin at 1.
 
 Pictures and lyrics
 - A file with a track's name, or lyrics with its title, which may follow its artist or its number, takes that track's new name. Any other follows the album in its folder that it names, or else the one that has two thirds of that folder. Folders such as Scans and Lyrics count as part of the one above, unless they have music. So do all the folders inside them, except at the top of the heap, where those need such names too.

@@ -208,7 +208,7 @@ pub fn Group.expects(self, other: Group) -> Bool {
   })
 }
 
-// Whether the other group is on just such discs as this one's disc total calls for, and it lacks.
+// Whether the groups have the same disc total, and no disc in common.
 pub fn Group.lacks_discs_of(self, other: Group) -> Bool {
   compare(@disc_totals, other.disc_totals) == :agrees
     and other.discs.all((number, _) => not @discs.has(number))
