@@ -1,10 +1,6 @@
 # Notes
 
 ## Open questions
-- SPEC.md gives no format for the export. It's taken to be a table with a header line, which most taggers can write.
-- SPEC.md doesn't say what becomes of a second file for the same track. Tags can't tell a spare copy from another edition, so it's shelved as an edition of its own, and is never deleted.
-- Should a guest's track total count, if it's the only one? It does now, so a whole album of 5 with a guest tagged `4/12` is said to miss tracks 6-12. Ignoring it would end that false alarm, but hide a real gap where the guest's tag is right.
-- Is a set with tracks 1-9 on disc 1 and 11-20 on disc 2, all "of 20", missing one track or 21? The preview says 21, since each disc may begin at 1. It also says that disc 2 lacks 1-10 if a whole set runs straight through with a total for each disc. It could assume that such sets run straight through, and so hide some real gaps.
 - Should vinyl positions such as `A1` be track numbers? They aren't, so those tracks lose their order on the shelf, and are all called missing if they have a total. They could be numbered in order of side, though a lost one would then go unnoticed.
 - What does the name `203 Title` mean? Now it's disc 2 if the track tag says 3, and track 203 if there's no tag. So a playlist's numbering can invent a disc, and an untagged set is said to miss tracks 1-100. The folder's other names could be made to decide.
 - Is `Tides (Bonus Disc)` an edition, or a disc of Tides? It's an edition now, even if it's tagged 2/2, so each part is said to miss the other. The disc tag could be made to decide.
@@ -29,13 +25,14 @@ Reading the tags
 
 Grouping
 - One artist's tracks with one title are one release wherever they lie, unless their years or totals disagree or their numbers collide. A few tracks with an odd year or total still join the album that they lie beside. Years are ignored in the album's own folder, and on a complete collection with three or more of them.
+- A second file for the same track is shelved as an edition of its own, and is never deleted.
 - A track that's credited only to another artist is a guest spot if it's in the album's own folder, whatever its album artist and year. One with another total has to fall within the album's numbers, or have its year.
 - A guest with over half as many tracks as the album's artist can't have another total, and under a common title such as Greatest Hits needs the same one. Two artists with equal shares are on one record unless their years or album artists differ, or the title is a common one.
 - A guest's track from elsewhere has to fill a gap in the album, with nothing to contradict that. An album with its year and total gets it before a compilation can. A guest with over half as many tracks as the album's artist needs the album's year and total. If the title is a common one, or the track has an album artist of its own other than Various Artists, it always needs those, and the guest can't have that many.
 - Scattered tracks are a compilation if a tag says so, or if three or more artists share a year and a total or supply most of the numbers. A common title needs more of that evidence. One with no such tag that fits the gaps of an album with its title is taken for that album's guests, unless it has a folder to itself and none of the album's artists.
 - A release is filed under Various Artists if its album artist says so, or if nobody is on more than half of its tracks. A compilation flag alone doesn't do that. A joint credit on three quarters of its tracks is taken for a band's name.
-- Without a total, only the gaps below the highest number count as missing. Otherwise the commonest total counts, or the larger in a tie.
-- A set is taken to be numbered straight through only if its discs have one total, and each begins just after the one before it ends. Otherwise each disc is expected to begin at 1.
+- Without a total, only the gaps below the highest number count as missing. Otherwise the commonest total counts, or the larger in a tie. A guest's total counts even if it's the only one, since a false alarm is better than a hidden gap.
+- A set is taken to be numbered straight through only if its discs have one total, and each begins just after the one before it ends. Otherwise each disc is expected to begin at 1, though that may raise a false alarm.
 
 Pictures and lyrics
 - A file with a track's name, or lyrics with its title, which may follow its artist or its number, takes that track's new name. Any other follows the album in its folder that it names, or else the one that has two thirds of that folder. Folders such as Scans and Lyrics count as part of the one above, unless they have music. So do all the folders inside them, except at the top of the heap, where those need such names too.
