@@ -400,3 +400,55 @@ test "a set in its own folders stays whole, whatever they're called and whatever
 test "a system's folder on the shelf isn't taken for an artist's" {
   expect targets(["a.mp3|Trash|Tides|1"], [".Trash/old.txt"]) == ["Trash/Tides/01 a.mp3"]
 }
+
+// What has become of one of an album's last three tracks. It may lie in the folder of the first or
+// the second of its namesakes.
+type Whereabouts = at_home | lost | loose | with_next | with_last
+type Difference = year | total | both
+type Namesake = other_artist | same_artist | compilation
+
+test "namesakes get their own tracks back, whichever of their folders those lie in" (
+  whereabouts: [[Whereabouts; 3]; 3],
+  difference: Difference,
+  namesake: Namesake,
+  is_common_title: Bool,
+  has_album_artist: Bool,
+  folder_names: [Few; 3],
+) {
+  title = if is_common_title { "Greatest Hits" } else { "Night Ferry" }
+  second = match namesake {
+    :other_artist => "Bo"
+    :same_artist => "Ada"
+    :compilation => "Artist #"
+  }
+
+  homes = List.filled_by(
+    3,
+    at => "r{at}/{["rip", title, "{title} (Remastered)", "CD2"][folder_names[at]]}/",
+  )
+  var lines = List<Text>(), expected = List<List<Text>>()
+  for at, artist in ["Ada", second, "Cy"] {
+    year = if difference == :total { 1999 } else { 1990 + at }
+    total = if difference == :year { 8 } else { 8 + at }
+    owner = if artist.has('#') { "VA" } else if has_album_artist { artist } else { "" }
+    var members = List<Text>()
+    for number in 1..=8 {
+      place: Whereabouts = if number <= 5 { :at_home } else { whereabouts[at][number - 6] }
+      folder = match place {
+        :at_home => homes[at]
+        :lost => continue
+        :loose => if folder_names[at] < 2 { "" } else { continue }  // It would need its folder.
+        :with_next => homes[(at + 1) % 3]
+        :with_last => homes[(at + 2) % 3]
+      }
+
+      path = "{folder}{at}_{number}.mp3"
+      lines.append(rows("{path}|{artist}|{title}|#/{total}|by={owner}|year={year}", [number]))
+      members.push(path)
+    }
+
+    expected.push(members.sorted())
+  }
+
+  expect memberships(plan_for(lines)) == expected.sorted()
+}
