@@ -2,6 +2,7 @@
 import unicode
 import ./common { commonest }
 import ./files
+import ./folder_hints
 import ./naming { Label }
 import ./release { Release }
 import ./spelling { Name }
@@ -96,7 +97,8 @@ fn folders_around(track: Track) -> List<Text> {
   folder = files.folder_of(track.path)
   parent = files.folder_of(folder)
   has_parent_name = Name(files.name_of(parent)).key.contains(track.album.key)
-  if not folder.is_empty() and (track.home == parent or has_parent_name) {
+  is_on_disc = track.home != folder and folder_hints.is_bare_disc(files.name_of(folder))
+  if not folder.is_empty() and (is_on_disc or has_parent_name) {
     [folder, parent]
   } else {
     [folder]

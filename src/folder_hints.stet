@@ -3,6 +3,7 @@ import ./album_title { AlbumTitle, split_disc }
 import ./common { commonest }
 import ./files
 import ./spelling
+import ./strays
 import ./track { Track, times_in }
 
 spec fn are_same_files(a: [Track], b: [Track]) -> Bool {
@@ -32,6 +33,21 @@ spec fn keep_tags_in_order(hinted: [Track], tagged: [Track]) -> Bool {
 }
 
 pub fn apply(tracks: [Track]) -> List<Track> {
+  claim every path: Text { times_in(result, path) == times_in(tracks, path) }
+  claim all_keep_tags(result, tracks)
+
+  // What its folder says doesn't go for a stray from another album.
+  hinted = from_own_folders(tracks)
+  mates = strays.find(hinted, tracks)
+  if mates.is_empty() { return hinted }
+
+  hinted.filter(track => not mates.has(track.path))
+    + tracks
+      .filter(track => mates.has(track.path))
+      .map(track => strays.beside(track, mates[track.path]))
+}
+
+fn from_own_folders(tracks: [Track]) -> List<Track> {
   claim every path: Text { times_in(result, path) == times_in(tracks, path) }
   claim all_keep_tags(result, tracks)
 
@@ -89,6 +105,9 @@ fn with_disc_from_name(folder: Str, take tracks: List<Track>) -> List<Track> {
 
   in_set
 }
+
+// Whether the name, like "CD2", is only that of a disc.
+pub fn is_bare_disc(name: Str) -> Bool { split_disc(name) is ("", some(_)) }
 
 fn with_album_from_folder(home: Str, take tracks: List<Track>) -> List<Track> {
   claim are_same_files(result, old tracks) and keep_tags_in_order(result, old tracks)

@@ -11,6 +11,7 @@ import ./track { Track }
 part grouping_proofs
 
 const artists_on_compilation = 3
+pub const years_on_collection = 3
 
 // Words of which titles are made that many unrelated albums share, such as "The Very Best Of".
 const generic_words: List<Text> = [
@@ -24,6 +25,8 @@ fn is_generic_title(title: Name) -> Bool {
   spelling.words(title.text)
     .all(word => generic_words.has(word) or (word.size == 1 and word[0].is_digit()))
 }
+
+fn has_generic_title(tracks: [Track]) -> Bool { tracks.any(track => is_generic_title(track.album)) }
 
 pub spec fn has_no_repeats(tracks: [Track]) -> Bool {
   every track: Track { tracks.count_of(track) <= 1 }
@@ -42,8 +45,7 @@ pub fn releases(tracks: [Track]) -> List<Release> {
   ordered = tracks.sorted_by(
     track => (files.folder_of(track.path), files.stem_of(track.path), track.path[..])
   )
-  var tracks_in_home = Map<Text, Int>()
-  for track in ordered { tracks_in_home.increment(track.home) }
+  tracks_in_home = count_by_home(ordered)
 
   var found = List<Release>()
   by_title = split_by_title(ordered)
@@ -60,6 +62,12 @@ pub fn releases(tracks: [Track]) -> List<Release> {
   }
 
   found
+}
+
+pub fn count_by_home(tracks: [Track]) -> Map<Text, Int> {
+  var counts = Map<Text, Int>()
+  for track in tracks { counts.increment(track.home) }
+  counts
 }
 
 // Tracks whose titles are spelled alike are never parted here. So a guest's track stays with its
@@ -89,7 +97,7 @@ fn ties_of(track: Track) -> List<Tie> {
 }
 
 // Returns a label for each track, which is the same for spellings of one album title.
-fn label_titles(tracks: [Track]) -> List<Size> {
+pub fn label_titles(tracks: [Track]) -> List<Size> {
   var same = graph.UnionFind.new()
   var first_uses = Map<Text, Size>(), titles_by_tie = Map<Tie, List<Name>>()
   for at, track in tracks {
@@ -109,9 +117,30 @@ fn label_titles(tracks: [Track]) -> List<Size> {
 fn group_namesakes(tracks: [Track], tracks_in_home: Map<Text, Int>) -> List<Group> {
   claim if has_no_repeats(tracks) { hold_just(result, tracks) }
 
-  artists =
-    spelling.corrections(tracks.flat_map(track => track.artist.names + track.album_artist.names))
-  is_generic = tracks.any(track => is_generic_title(track.album))
+  is_generic = has_generic_title(tracks)
+  var groups = join_by_artist(tracks, usual_artists(tracks), tracks_in_home)
+  groups = join_songs_of_many_years(groups)
+  groups = join(groups, is_sure_guest_spot)  // Before a compilation can take the guest.
+  groups = join_scattered_compilations(groups, is_generic)
+  groups = join_songs_of_many_years(groups)  // This time for the compilations just found.
+  groups = join(groups, is_mistagged_neighbor)
+  join(groups, (host, part) => is_guest_spot(host, part, is_generic))
+}
+
+// Returns the usual spelling for the key of each name in the tracks' credits.
+pub fn usual_artists(tracks: [Track]) -> Map<Text, Name> {
+  spelling.corrections(tracks.flat_map(track => track.artist.names + track.album_artist.names))
+}
+
+// The first stages, for tracks with one title: each folder by itself, and then each artist.
+pub fn join_by_artist(
+  tracks: [Track],
+  artists: Map<Text, Name>,
+  tracks_in_home: Map<Text, Int>,
+) -> List<Group> {
+  claim hold_just(result, tracks)
+
+  is_generic = has_generic_title(tracks)
   var groups = List<Group>()
   by_home = tracks.group_by(track => track.home)
   for home, here in by_home {
@@ -132,13 +161,7 @@ fn group_namesakes(tracks: [Track], tracks_in_home: Map<Text, Int>) -> List<Grou
   }
 
   prove hold_just(groups, tracks)
-  groups = join(groups, is_same_album)
-  groups = join_songs_of_many_years(groups)
-  groups = join(groups, is_sure_guest_spot)  // Before a compilation can take the guest.
-  groups = join_scattered_compilations(groups, is_generic)
-  groups = join_songs_of_many_years(groups)  // This time for the compilations just found.
-  groups = join(groups, is_mistagged_neighbor)
-  join(groups, (host, part) => is_guest_spot(host, part, is_generic))
+  join(groups, is_same_album)
 }
 
 // Gathers the tracks that have one lead artist, and look as if they were tagged together.
@@ -222,7 +245,8 @@ fn join_songs_of_many_years(take groups: List<Group>) -> List<Group> {
   join_on_trial(
     groups,
     (host, part) => host.is_by_same_artist(part) and host.has_compatible_totals(part),
-    joined => (joined.years.size >= 3 or (joined.is_various() and joined.has_track_totals()))
+    joined => (joined.years.size >= years_on_collection
+        or (joined.is_various() and joined.has_track_totals()))
       and is_whole(joined),
   )
 }

@@ -422,10 +422,10 @@ test "namesakes get their own tracks back, whichever of their folders those lie 
     :compilation => "Artist #"
   }
 
-  homes = List.filled_by(
-    3,
-    at => "r{at}/{["rip", title, "{title} (Remastered)", "CD2"][folder_names[at]]}/",
-  )
+  // One artist's tracks of one year, on different discs, would rightly be one set.
+  disc = if namesake == :same_artist and difference == :total { "CD1" } else { "CD2" }
+  names: List<Text> = ["rip", title, "{title} (Remastered)", disc]
+  homes = List.filled_by(3, at => "r{at}/{names[folder_names[at]]}/")
   var lines = List<Text>(), expected = List<List<Text>>()
   for at, artist in ["Ada", second, "Cy"] {
     year = if difference == :total { 1999 } else { 1990 + at }
@@ -451,4 +451,118 @@ test "namesakes get their own tracks back, whichever of their folders those lie 
   }
 
   expect memberships(plan_for(lines)) == expected.sorted()
+}
+
+fn albums_of(lines: [Text]) -> Text {
+  memberships(plan_for(lines))
+    .map(paths => paths.map(path => copy files.stem_of(path)).sorted().join(" "))
+    .sorted()
+    .join(" / ")
+}
+
+fn ada_in_x(numbers: [Int]) -> List<Text> { rows("x/a#.mp3|Ada|Tides|#/6|year=1999", numbers) }
+
+test "an odd track stays as a guest unless its artist has its edition, year, total and a gap" {
+  (tags, numbers) = each(
+    ("Tides (Mono)|#/6|year=1990", [1, 2]),
+    ("Tides|#/6|year=1991", [1, 2]),
+    ("Tides|#/6", [1, 2]),
+    ("Tides|#/7|year=1990", [1, 2]),
+    ("Tides|#/6|year=1990", [1, 3]),
+  )
+  expect albums_of(
+    ada_in_x([1, 2, 4]) + ["x/a3.mp3|Bo|Tides|3/6|year=1990"] + rows("y/b#.mp3|Bo|{tags}", numbers)
+  ) == "a1 a2 a3 a4 / b1 b{numbers[1]}"
+}
+
+test "a stray finds its album despite a guest, a typo, or a tag that neither has" {
+  (stray, own) = each(
+    ("Bo feat. Cy|Tides|3/4|year=1990", "/4|year=1990"),
+    ("Cy|Tidse|3/4|year=1990|by=Bo", "/4|year=1990"),
+    ("Bo|Tides|3/4", "/4"),
+    ("Bo|Tides|3|year=1990", "|year=1990"),
+  )
+  expect albums_of(
+    ada_in_x([1, 2, 4]) + ["x/b3.mp3|{stray}"] + rows("y#/b#.mp3|Bo|Tides|#{own}", [1, 2, 4])
+  ) == "a1 a2 a4 / b1 b2 b3 b4"
+}
+
+test "a gap that the album's own guest fills is no gap" {
+  expect albums_of(
+    ada_in_x([1, 2, 4])
+      + ["x/a3.mp3|Bo|Tides|3/4|year=1990", "y/b3.mp3|Cy|Tides|3/4|year=1985"]
+      + rows("y/b#.mp3|Bo|Tides|#/4|year=1990", [1, 2, 4])
+  ) == "a1 a2 a3 a4 / b1 b2 b3 b4"
+}
+
+test "of two odd tracks, only the one with a gap leaves" {
+  expect albums_of(
+    ada_in_x([1, 2, 5, 6])
+      + ["x/b3.mp3|Bo|Tides|3/4|year=1990", "x/a4.mp3|Bo|Tides|4/4|year=1990"]
+      + rows("y/b#.mp3|Bo|Tides|#/4|year=1990", [1, 2, 4])
+  ) == "a1 a2 a4 a5 a6 / b1 b2 b3 b4"
+}
+
+test "strays find each other, though none of them is at home" {
+  expect albums_of(
+    ada_in_x([1, 2, 5, 6])
+      + rows("x/b#.mp3|Bo|Tides|#/4|year=1990", [3, 4])
+      + rows("y/c#.mp3|Cy|Tides|#/5|year=1985", [2, 3, 4])
+      + ["y/b1.mp3|Bo|Tides|1/4|year=1990"]
+  ) == "a1 a2 a5 a6 / b1 b3 b4 / c2 c3 c4"
+}
+
+test "a guest isn't drawn away by their other track on the same album, or on a copy of it" {
+  guest = "#.mp3|Bo|Tides|#/6|year=1990"
+  expect albums_of(
+    ada_in_x([1, 2])
+      + rows("y/a#.mp3|Ada|Tides|#/6|year=1999", [5, 6])
+      + rows("x/a{guest}", [3])
+      + rows("y/a{guest}", [4])
+  ) == "a1 a2 a3 a4 a5 a6"
+  expect albums_of(ada_in_x([1, 2, 5, 6]) + rows("x/a{guest}", [3, 4]) + rows("b{guest}", [4]))
+    == "a1 a2 a3 a4 a5 a6 / b4"
+  expect albums_of(
+    ada_in_x([1, 2])
+      + rows("y/b#.mp3|Ada|Tides|#/6|year=1999", [1, 2])
+      + rows("x/a{guest}", [3])
+      + rows("y/b{guest}", [4])
+  ) == "a1 a2 a3 / b1 b2 b4"
+}
+
+test "two guests with one year don't leave together just because they name the album's artist" {
+  expect albums_of(
+    ada_in_x([1, 2, 5, 6])
+      + ["x/a3.mp3|Bo|Tides|3/6|year=1990|by=Ada", "a4.mp3|Cy|Tides|4/6|year=1990|by=Ada"]
+  ) == "a1 a2 a3 a4 a5 a6"
+}
+
+test "a stray doesn't draw the rest of its album into the gaps of another" {
+  tags = "{each("Ada", "Bo")}|Tides|#/6|year=1990"
+  expect albums_of(
+    ada_in_x([1, 2, 4, 6]) + rows("x/b#.mp3|{tags}", [3]) + rows("y/b#.mp3|{tags}", [5])
+  ) == "a1 a2 a4 a6 / b3 b5"
+}
+
+test "a track isn't taken away from a guest who has nothing else to go by" {
+  expect albums_of(
+    ada_in_x([1])
+      + ["x/a2.mp3|Bo|Tides|2/6|year=1990"]
+      + rows("y/a#.mp3|Ada|Tides|#/6|year=1999", [3, 4, 5])
+  ) == "a1 a2 a3 a4 a5"
+}
+
+test "a collection keeps the songs that share a year with one that's loose" {
+  expect albums_of(
+    rows("x/a#.mp3|Ada|Gold|#/9|year=199#", [1, 2, 3]) + ["a5.mp3|Ada|Gold|5/9|year=1993"]
+  ) == "a1 a2 a3 a5"
+}
+
+test "a stray takes its lyrics along, and leaves each album its cover" {
+  lines = rows("x/y/CD1/a#.mp3|Ada|Tides|#/6|year=1999", [1, 2, 4])
+    + ["x/y/CD1/b3.mp3|Bo|Tides|3/4|year=1990|title=Ebb"]
+    + rows("x/b#.mp3|Bo|Tides|#/4|year=1990", [1, 2])
+  plan = plan_for(lines, ["x/y/Ebb.lrc", "x/y/cover.jpg", "x/cover.jpg"])
+  expect plan.albums.map(album => album.extras.map(file => file.from))
+    == [["x/y/cover.jpg"], ["x/y/Ebb.lrc", "x/cover.jpg"]]
 }

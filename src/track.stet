@@ -11,7 +11,7 @@ pub type Position = numbered(Ordinal) | titled(Text)
 
 pub data Track {
   path: Text,
-  home: Text,  // The file's folder, which is the same for all the disc folders of a set.
+  home: Text,  // The file's folder, but one for all of a set's discs, and its album's for a stray.
   format: Text,
   artist: Credit,
   album_artist: Credit,
