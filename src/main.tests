@@ -451,3 +451,59 @@ test "an odd track whose artist has nothing elsewhere is still a guest" with sce
     """
   expect_preview(rows, expected)
 }
+
+test "vinyl tracks keep their sides and their order" with scenarios {
+  rows = """
+    path,artist,album,title,track,disc,year
+    lp/w.flac,Ada,Tides,Calm,b2/4,,1994
+    lp/x.flac,Ada,Tides,Surf,A1/4,,1994
+    lp/y.flac,Ada,Tides,Skit,B1/4,,1994
+    lp/z.flac,Ada,Tides,Skit,A2/4,,1994
+    arcs/e.flac,Bo,Arcs,Rise,A1/4,1/2,2001
+    arcs/f.flac,Bo,Arcs,Peak,B1/4,1/2,2001
+    arcs/g.flac,Bo,Arcs,Fall,C1/4,2/2,2001
+    arcs/h.flac,Bo,Arcs,Rest,D1/4,2/2,2001
+    """
+  expected = """
+    Ada/Tides (1994)/  (album, 4 tracks)
+      A1 Surf.flac  <- lp/x.flac
+      A2 Skit.flac  <- lp/z.flac
+      B1 Skit.flac  <- lp/y.flac
+      B2 Calm.flac  <- lp/w.flac
+      B1 Skit.lrc   <- lp/y.lrc
+
+    Bo/Arcs (2001)/  (album, 2 discs, 4 tracks)
+      1-A1 Rise.flac  <- arcs/e.flac
+      1-B1 Peak.flac  <- arcs/f.flac
+      2-C1 Fall.flac  <- arcs/g.flac
+      2-D1 Rest.flac  <- arcs/h.flac
+
+    8 tracks in 2 releases. 0 releases are incomplete.
+    """
+  expect_preview(rows, expected, ["lp/y.lrc"])
+}
+
+test "the preview names the gaps on each side, and counts what else is missing" with scenarios {
+  rows = """
+    path,artist,album,title,track,year
+    lp/x.flac,Ada,Tides,Surf,A1/6,1994
+    lp/y.flac,Ada,Tides,Ebb,A3/6,1994
+    lp/z.flac,Ada,Tides,Calm,B2/6,1994
+    old/x.mp3,Ada,Tides,Surf (edit),A1/6,1994
+    """
+  expected = """
+    Ada/Tides (1994)/  (album, 3 tracks)
+      A1 Surf.flac  <- lp/x.flac
+      A3 Ebb.flac   <- lp/y.flac
+      B2 Calm.flac  <- lp/z.flac
+      MISSING tracks A2, B1
+      MISSING tracks of unknown position: 1
+
+    Ada/Tides (1994) [MP3]/  (album, 1 track)
+      A1 Surf (edit).mp3  <- old/x.mp3
+      MISSING tracks of unknown position: 5
+
+    4 tracks in 2 releases. 2 releases are incomplete.
+    """
+  expect_preview(rows, expected)
+}
