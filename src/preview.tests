@@ -133,3 +133,61 @@ test "a mark in the title or the folder calls for just the discs that it names" 
   track = each("{name.replace("/", " of ")}/a.mp3|Ada|Tides|1", "a.mp3|Ada|{name}|1")
   expect called_missing([track]) == absent.words().map(disc => "disc {disc}")
 }
+
+// For each side of a record, whether each of its tracks is in the heap.
+type Side = List<Bool> where 1 <= it.size <= 4
+type Record = List<Side> where 1 <= it.size <= 2
+type Records = List<Record> where 1 <= it.size <= 2
+type Total = absent | of_record | of_set
+
+test "records keep their order whatever their titles, and lack just what was left out" (
+  records: Records,
+  total: Total,
+  is_lower_case: Bool,
+  has_titles: Bool,
+) {
+  if records.any(sides => sides.all(side => not side.has(true))) { return }
+
+  set_size = records.sum(sides => sides.sum(side => side.size))
+  in_heap = records.sum(sides => sides.sum(side => side.count(is_there => is_there)))
+  var lines = List<Text>(), names = List<Text>(), lacks = List<Text>()
+  for record_at, sides in records {
+    size = if total == :of_set { set_size } else { sides.sum(side => side.size) }
+    (prefix, disc) = if records.size > 1 {
+      ("{record_at + 1}-", "disc {record_at + 1} ")
+    } else {
+      ("", "")
+    }
+
+    var gaps = List<Text>(), known = 0
+    for side_at, side in sides {
+      for at, is_there in side {
+        position = "{["A", "B", "C", "D"][record_at * 2 + side_at]}{at + 1}"
+        if side[at..].has(true) { known += 1 } else { continue }
+        if not is_there {
+          gaps.push(position)
+          continue
+        }
+
+        tag = if is_lower_case { position.lower_ascii() } else { position }
+        count = if total == :absent { "" } else { "/{size}" }
+        title = if has_titles { "|title=Skit" } else { "" }
+        lines.push("x/CD{record_at + 1}/{tag} Skit.mp3|Ada|Tides|{tag}{count}{title}")
+        names.push("Ada/Tides/{prefix}{position} Skit.mp3")
+      }
+    }
+
+    noun = if gaps.size == 1 { "track" } else { "tracks" }
+    if not gaps.is_empty() { lacks.push("{disc}{noun} {gaps.join(", ")}") }
+    if total != :absent and size > known and size != in_heap {
+      lacks.push("{disc}tracks of unknown position: {size - known}")
+    }
+  }
+
+  expect samples.shelved(lines) == names
+  made = samples.plan_of(lines.reversed())
+  expect made.placements().map(file => file.to) == names
+  shown = describe(made, Roots { heap: "/heap", shelf: none })
+  expect shown.lines().filter_map(line => copy line.strip_prefix("  MISSING ")) == lacks
+  expect not shown.contains("with no number")
+}

@@ -1,5 +1,8 @@
 // Helpers that make tracks for tests.
 import ./export { Row }
+import ./inventory { Inventory, Listing }
+import ./plan { Plan }
+import ./space { Roots, Space }
 import ./track { Track }
 
 // Reads rows such as "a/1.mp3|Ada|Tides|1/9|disc=2|year=1999". The first four cells are the path,
@@ -27,4 +30,22 @@ fn row(line: Str) -> Row {
 // Makes a row from the pattern for each number, which takes the place of every #.
 pub fn rows(pattern: Str, numbers: [Int]) -> List<Text> {
   numbers.map(number => pattern.replace("#", "{number}"))
+}
+
+// Plans a heap that has just the rows' files and the `others`. With `is_shelf`, it's sorted in
+// place.
+pub fn plan_of(lines: [Text], others: [Text] = [], is_shelf: Bool = false) -> Plan {
+  read = lines.map(line => row(line))
+  heap = Listing { files: read.map(one => one.path) + others }
+  roots = Roots { heap: "/heap", shelf: if is_shelf { "/heap" } else { "/shelf" } }
+  shelf = if is_shelf { heap } else { Listing {} }
+  Plan.make(Inventory.of(read, heap, []), Space.new(shelf, roots))
+}
+
+// Returns each row's new path, having checked that exporting and sorting the shelf moves nothing.
+pub fn shelved(lines: [Text], others: [Text] = []) -> List<Text> {
+  new_paths = Map.of(plan_of(lines, others).placements(), file => (file.from, file.to))
+  moved = lines.map(line => "{new_paths[line.cut('|').0]}|{line.cut('|').1 else ""}")
+  expect plan_of(moved, is_shelf: true).placements().filter(file => file.to != file.from) == []
+  lines.map(line => new_paths[line.cut('|').0])
 }
