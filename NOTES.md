@@ -1,23 +1,24 @@
 # Notes
 
 ## Open questions
-- Should vinyl positions such as `A1` be track numbers? They aren't, so those tracks lose their order on the shelf, and are all called missing if they have a total. They could be numbered in order of side, though a lost one would then go unnoticed.
 - What does the name `203 Title` mean? Now it's disc 2 if the track tag says 3, and track 203 if there's no tag. So a playlist's numbering can invent a disc, and an untagged set is said to miss tracks 1-100. The folder's other names could be made to decide.
 - Is `Tides (Bonus Disc)` an edition, or a disc of Tides? It's an edition now, even if it's tagged 2/2, so each part is said to miss the other. The disc tag could be made to decide.
 
 ## Rules that must always hold
 1. None of my files is lost or overwritten, even if a move is interrupted.
 2. Nothing changes until I ask for the move, and then files go where the preview says.
-3. No album gets two files at the same disc and track number.
+3. No album gets two files at the same disc and number or position.
 4. Competing editions stay separate, and so do unrelated albums with the same title.
 5. A guest artist never splits an album.
 6. Cover pictures and lyrics follow the tracks they belong to.
 7. The preview tells me which tracks an album is missing.
+8. Exporting and sorting the shelf again moves nothing that the rules for strays, positions, numbers such as 203 and bonus discs put there.
 
 ## Other rules
 Reading the tags
 - Quotes in the export are taken for part of the text if that finds rows for more music files.
-- A number or a title that the tags leave out is taken from the file's name, as in `03 Title` or `2-03 Title`. A track tag such as `0` or `A1` counts as no number.
+- A number or a title that the tags leave out is taken from the file's name, as in `03 Title` or `2-03 Title`. A track tag such as `0` counts as no number.
+- A track tag of one letter from A to Z and a number from 1 up is a position on a record, and outranks a number in the file's name. A name alone gives no position.
 - A disc in the album's title outranks the disc tag, and so does its total, as in `Disc 1 of 2`. What follows it is the disc's subtitle, so a title that begins with one counts as no title. A folder such as `CD2` gives the disc of the album that has two thirds of it, if the tag is absent, `1` or `1/1`. So does a file name such as `2-03 Title`.
 - An edition is a part of the album's title with a word such as Deluxe, Remastered or Mono, or else such a part of the album's folder name. A guest in brackets, as in `(feat. Bo)`, is dropped from the title. Other words in brackets, such as Live, make a different title.
 - A track with no album or no edition in its tags takes them from two thirds of its folder, if its number is free there. A folder of one artist's numbered tracks with no album tags is an album of that folder's name.
@@ -25,6 +26,7 @@ Reading the tags
 
 Grouping
 - One artist's tracks with one title are one release wherever they lie, unless their years or totals disagree or their numbers collide. A few tracks with an odd year or total still join the album that they lie beside. Years are ignored in the album's own folder, and on a complete collection with three or more of them.
+- Different positions are different tracks, and the same disc and position is a second copy. Otherwise two tracks with one title are copies, unless both have numbers.
 - A second file for the same track is shelved as an edition of its own, and is never deleted.
 - A track that's credited only to another artist, and isn't a stray, is a guest spot if it's in the album's own folder, whatever its album artist and year. One with another total has to fall within the album's numbers, or have its year.
 - A track whose year, or whose total on its disc, isn't the commonest for its title in its folder is a stray if its artist or album artist has tracks elsewhere with its title, edition, year and total, and a gap at its number. It's treated as if it lay beside those. A tag that both lack counts as the same. Copies of the tracks that lie with it don't count, and nor do the guests on another part or copy of that album, or the rest of a collection with three or more years.
@@ -33,10 +35,11 @@ Grouping
 - Scattered tracks are a compilation if a tag says so, or if three or more artists share a year and a total or supply most of the numbers. A common title needs more of that evidence. One with no such tag that fits the gaps of an album with its title is taken for that album's guests, unless it has a folder to itself and none of the album's artists.
 - A release is filed under Various Artists if its album artist says so, or if nobody is on more than half of its tracks. A compilation flag alone doesn't do that. A joint credit on three quarters of its tracks is taken for a band's name.
 - Without a total, only the gaps below the highest number count as missing. Otherwise the commonest total counts, or the larger in a tie. A guest's total counts even if it's the only one, since a false alarm is better than a hidden gap.
+- Where all of a disc's tracks have positions, each gap below a side's highest is named, as in `A2, A3`, or as a run if it's 100 or longer. What else the total calls for is counted, unless the whole set has exactly that many tracks present. On any other disc, positions count as no number for this.
 - A set is taken to be numbered straight through only if its discs have one total, and each begins just after the one before it ends. Otherwise each disc is expected to begin at 1, though that may raise a false alarm.
 
 Pictures and lyrics
-- A file with a track's name, or lyrics with its title, which may follow its artist or its number, takes that track's new name. Any other follows the album in its folder that it names, or else the one that has two thirds of that folder. Folders such as Scans and Lyrics count as part of the one above, unless they have music. So do all the folders inside them, except at the top of the heap, where those need such names too.
+- A file with a track's name, or lyrics with its title, which may follow its artist, number or position, takes that track's new name. Any other follows the album in its folder that it names, or else the one that has two thirds of that folder. Folders such as Scans and Lyrics count as part of the one above, unless they have music. So do all the folders inside them, except at the top of the heap, where those need such names too.
 - An album's disc folders count as part of the one above, and so does its own folder if the one above has its title. It then needs two thirds of all the music below that one.
 - One that belongs to several editions is copied to each, and one that's also needed by music that stays is copied and not moved.
 

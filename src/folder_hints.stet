@@ -14,6 +14,7 @@ spec fn are_same_files(a: [Track], b: [Track]) -> Bool {
 pub spec fn keeps_tags(hinted: Track, tagged: Track) -> Bool {
   hinted.path == tagged.path
     and hinted.number == tagged.number
+    and hinted.position == tagged.position
     and hinted.track_total == tagged.track_total
     and hinted.is_disc_sure == tagged.is_disc_sure
     and (not tagged.is_disc_sure
@@ -134,7 +135,7 @@ fn with_album_from_folder(home: Str, take tracks: List<Track>) -> List<Track> {
 // Whether tracks that have no album tag are by one artist, and numbered as an album's would be.
 fn looks_like_one_album(tracks: [Track]) -> Bool {
   tracks.size > 1
-    and tracks.all(track => track.album.is_empty() and track.number is not none)
+    and tracks.all(track => track.album.is_empty() and track.is_numbered())
     and Set.of(tracks.map(track => track.slot())).size == tracks.size
     and Set.of(tracks.map(track => track.owner().front_names().last()?.key else "")).size == 1
 }
@@ -150,12 +151,14 @@ fn fill_gaps(edit tracks: List<Track>) {
 
   var taken = Set.of(members.map(track => track.slot()))
   totals = Set.of(members.filter_map(track => track.track_total))
+  has_sides = members.any(track => track.position is not none)
   for edit track in tracks {
     lacks_only_tag =
       track.edition.key.is_empty() and (track.album.is_empty() or track.album.key == usual.0)
     has_other_total =
       track.track_total is some(total) and not totals.is_empty() and not totals.has(total)
-    fits = track.number is not none and not has_other_total
+    fits = (track.number is not none or (has_sides and track.position is not none))
+      and not has_other_total
     if lacks_only_tag and fits and taken.add(track.slot()) {
       track.album = members[0].album
       track.edition = members[0].edition

@@ -57,3 +57,9 @@ test "a folder that names the medium isn't a disc of a set" {
   folder = each("Tides [CD] 16-44", "Tides [CD 16bit]", "Tides (2 CD) [24-96]")
   expect hinted(["{folder}/a.mp3|Ada|Tides|1"])[0].disc == 1
 }
+
+test "a position is free only on a record" {
+  stray = "x/b.mp3|Ada|Tides|B1"
+  expect albums(rows("x/a#.mp3|Ada|Tides (Mono)|A#", [1, 2]) + [stray])[2] == "Tides Mono"
+  expect albums(rows("x/a#.mp3|Ada|Tides (Mono)|#", [1, 2]) + [stray])[2] == "Tides"
+}

@@ -16,14 +16,32 @@ pub type Group {
   top_lead_count: Int,             // The largest count in tracks_by_lead.
   compilation_count: Int,          // How many tracks are tagged as being on a compilation.
   pub readonly numbered_count: Int,
+  position_count: Int,
   formats: Set<Text>,
   discs: Map<Int, Disc>,
   disc_totals: Set<Int>,
-  titles: Set<Text>,
-  unnumbered_titles: Set<Text>,
+  numbered_titles: Set<Text>,
+  position_titles: Set<Text>,
+  bare_titles: Set<Text>,  // Of the tracks with no number or position.
 }
 
-type Disc { highest: Int = 0, totals: Set<Int> = Set() }
+// `sides` has the highest number on each side of a record.
+type Disc { highest: Int = 0, sides: Map<u8, Int> = Map(), totals: Set<Int> = Set() }
+
+fn Disc.of(track: Track) -> Disc {
+  var disc = Disc { highest: track.number else 0, totals: set_of(track.track_total) }
+  if track.position is some(position) { disc.sides[position.side] = position.number }
+  disc
+}
+
+fn Disc.absorb(edit self, other: Disc) {
+  @highest = max(@highest, other.highest)
+  @totals.add_all(other.totals)
+  for side, highest in other.sides { @sides[side] = max(@sides.get(side) else 0, highest) }
+}
+
+// How many tracks its positions call for.
+fn Disc.size_of_sides(self) -> i128 { @sides.values().sum(highest => i128(highest)) }
 
 // `artists` gives the usual spelling for the key of each name in the track's credits.
 pub fn Group.of(track: Track, artists: Map<Text, Name>) -> Group {
@@ -49,13 +67,13 @@ pub fn Group.of(track: Track, artists: Map<Text, Name>) -> Group {
     top_lead_count: min(lead_names.size, 1),
     compilation_count: if track.is_compilation or track.album_artist.is_various() { 1 } else { 0 },
     numbered_count: if track.number is none { 0 } else { 1 },
+    position_count: if track.position is none { 0 } else { 1 },
     formats: Set.of([track.format]),
-    discs: Map.of_pairs([
-      (track.disc, Disc { highest: track.number else 0, totals: set_of(track.track_total) }),
-    ]),
+    discs: Map.of_pairs([(track.disc, Disc.of(track))]),
     disc_totals: set_of(track.disc_total),
-    titles: Set.of([track.title.key]),
-    unnumbered_titles: if track.number is none { Set.of([track.title.key]) } else { Set() },
+    numbered_titles: if track.number is none { Set() } else { Set.of([track.title.key]) },
+    position_titles: if track.position is none { Set() } else { Set.of([track.title.key]) },
+    bare_titles: if track.is_numbered() { Set() } else { Set.of([track.title.key]) },
   }
 }
 
@@ -69,11 +87,18 @@ fn set_of(number: Int?) -> Set<Int> {
 
 pub fn Group.size(self) -> Int { @release.tracks.size }
 
-// A track with no number is taken for a second copy of any track with its title.
+// Two tracks with one title are taken for copies, unless both have numbers or both have positions.
 pub fn Group.has_room_for(self, other: Group) -> Bool {
   @release.has_room_for(other.release)
-    and not other.unnumbered_titles.any(title => @titles.has(title))
-    and not other.titles.any(title => @unnumbered_titles.has(title))
+    and not other.numbered_titles.any(
+      title => @position_titles.has(title) or @bare_titles.has(title)
+    )
+    and not other.position_titles.any(
+      title => @numbered_titles.has(title) or @bare_titles.has(title)
+    )
+    and not other.bare_titles.any(
+      title => @numbered_titles.has(title) or @position_titles.has(title) or @bare_titles.has(title)
+    )
 }
 
 pub fn Group.absorb(edit self, other: Group) {
@@ -89,10 +114,12 @@ pub fn Group.absorb(edit self, other: Group) {
   @front_names.add_all(other.front_names)
   @formats.add_all(other.formats)
   @disc_totals.add_all(other.disc_totals)
-  @titles.add_all(other.titles)
-  @unnumbered_titles.add_all(other.unnumbered_titles)
+  @numbered_titles.add_all(other.numbered_titles)
+  @position_titles.add_all(other.position_titles)
+  @bare_titles.add_all(other.bare_titles)
   @compilation_count += other.compilation_count
   @numbered_count += other.numbered_count
+  @position_count += other.position_count
   for name, count in other.tracks_by_name { @tracks_by_name.get_or_insert(name, 0) += count }
   for name, count in other.tracks_by_lead {
     edit total = @tracks_by_lead.get_or_insert(name, 0)
@@ -100,11 +127,7 @@ pub fn Group.absorb(edit self, other: Group) {
     @top_lead_count = max(@top_lead_count, total)
   }
 
-  for number, theirs in other.discs {
-    edit disc = @discs.get_or_insert(number, Disc {})
-    disc.highest = max(disc.highest, theirs.highest)
-    disc.totals.add_all(theirs.totals)
-  }
+  for number, theirs in other.discs { @discs.get_or_insert(number, Disc {}).absorb(theirs) }
 }
 
 // What two groups' tags say about being the same release. They're silent if either has no such tag.
@@ -174,8 +197,9 @@ pub fn Group.has_album_artist(self) -> Bool { @album_artists.any(key => key != v
 
 // Whether it has more than half of the tracks that its numbers call for.
 pub fn Group.is_mostly_present(self) -> Bool {
-  i128(@numbered_count) * 2
-    > @discs.values().sum(disc => i128(max(disc.highest, disc.totals.keys().max() else 0)))
+  i128(@numbered_count + @position_count) * 2 > @discs.values().sum(
+    disc => max(disc.size_of_sides(), i128(max(disc.highest, disc.totals.keys().max() else 0)))
+  )
 }
 
 pub fn Group.has_track_totals(self) -> Bool { @discs.all((_, disc) => not disc.totals.is_empty()) }
@@ -205,6 +229,23 @@ pub fn Group.expects(self, other: Group) -> Bool {
     } else {
       not theirs.exceeds(ours)
     }
+  })
+}
+
+// The same for a group of positions, which only a record can expect.
+pub fn Group.expects_positions(self, other: Group) -> Bool {
+  other.position_count == other.size() and other.discs.all((number, theirs) => {
+    ours = @discs.get(number) else return false
+    if ours.sides.is_empty() { return false }
+    if ours.totals.is_empty() {
+      return theirs.sides.all(
+        (side, highest) => highest - other.size() <= (ours.sides.get(side) else 0)
+      )
+    }
+
+    var both = copy ours
+    both.absorb(theirs)
+    ours.totals.any(total => both.size_of_sides() <= total)
   })
 }
 

@@ -316,7 +316,7 @@ fn is_guest_spot(host: Group, part: Group, is_generic: Bool) -> Bool {
 
   if years == :agrees and (totals == :agrees or host.lacks_discs_of(part)) { return true }
   if not (are_few and host.expects(part)) { return false }
-  if part.numbered_count == 0 { return years == :agrees }
+  if part.numbered_count == 0 and not host.expects_positions(part) { return years == :agrees }
   years != :disagrees or (totals == :agrees and compare(host.homes, part.homes) == :agrees)
 }
 

@@ -354,3 +354,23 @@ test "a guest goes to the album that it was tagged with, whatever namesake has r
       + rows("{folder}b#.mp3|{rival}|Tides|#{tags}", [1, 2, 4, 5, 6])
   ) == "a1 a2 a3 a4 / b1 b2 b4 b5 b6"
 }
+
+test "against a track with no position, titles decide" {
+  record: List<Text> = ["a1.mp3|Ada|Tides|A1|title=Ebb", "a2.mp3|Ada|Tides|A2|title=Flow"]
+  number = each("", "7")
+  expect grouped(record + ["b.mp3|Ada|Tides|{number}|title=Ebb"]) == "a1 a2 / b"
+  expect grouped(record + ["b.mp3|Ada|Tides|{number}|title=Calm"]) == "a1 a2 b"
+}
+
+test "a guest from elsewhere fills a gap on a record" {
+  total = each("", "/4")
+  record = rows("x/a#.mp3|Ada|Tides|A#{total}", [1, 3]) + ["x/a4.mp3|Ada|Tides|B1{total}"]
+  expect grouped(record + ["y/b.mp3|Bo|Tides|A2"]) == "a1 a3 a4 b"
+  expect grouped(record + ["y/b.mp3|Bo|Tides|B5"]) == "a1 a3 a4 / b"
+}
+
+test "scattered positions are a compilation only if most are there" {
+  tags = "#/a#.mp3|Artist #|Summer|A#"
+  expect grouped(rows(tags, [1, 2, 3])) == "a1 a2 a3"
+  expect grouped(rows(tags, [2, 5, 9])) == "a2 / a5 / a9"
+}

@@ -8,9 +8,23 @@ part missing_proofs
 
 pub data Span { first: Int, last: Int }
 
-pub data Missing { discs: List<Span>, tracks_by_disc: Map<Int, List<Span>> }
+// A record is a disc whose tracks all have positions. `unplaced_by_disc` counts the further tracks
+// that a record's total calls for.
+pub data Missing {
+  discs: List<Span>,
+  tracks_by_disc: Map<Int, List<Span>>,
+  tracks_by_side: Map<Side, List<Span>>,
+  unplaced_by_disc: Map<Int, Int>,
+}
 
-pub fn Missing.is_empty(self) -> Bool { @discs.is_empty() and @tracks_by_disc.is_empty() }
+pub data Side { disc: Ordinal, letter: u8 }
+
+pub fn Missing.is_empty(self) -> Bool {
+  @discs.is_empty()
+    and @tracks_by_disc.is_empty()
+    and @tracks_by_side.is_empty()
+    and @unplaced_by_disc.is_empty()
+}
 
 spec fn is_in(span: Span, number: Int) -> Bool { span.first <= number <= span.last }
 
@@ -80,11 +94,55 @@ fn disc_series(tracks: [Track]) -> Series {
 fn track_series(tracks: [Track], disc: Ordinal) -> Series {
   claim result.describes(tracks, disc)
 
+  if is_record(tracks, disc) { return Series.of([], []) }
+
   on_disc = tracks.filter(track => track.disc == disc)
   Series.of(
     on_disc.filter_map(track => track.number),
     on_disc.filter_map(track => track.track_total),
   )
+}
+
+fn is_record(tracks: [Track], disc: Ordinal) -> Bool {
+  claim result == has_only_positions(tracks, disc)
+
+  tracks.all(track => track.disc != disc or track.position is not none)
+}
+
+fn side_of(track: Track) -> Side? { Side { disc: track.disc, letter: (try track.position).side } }
+
+fn side_series(tracks: [Track], side: Side) -> Series {
+  claim every number: Ordinal {
+    result.numbers.has(number) == has_position(tracks, side, number)
+  }
+
+  claim every number: Ordinal { (number <= result.last()) == reaches(tracks, side, number) }
+
+  on_side = tracks.filter(track => side_of(track) == side)
+  Series.of(on_side.filter_map(track => track.position?.number), [])
+}
+
+fn gaps_by_side(tracks: [Track]) -> Map<Side, List<Span>> {
+  claim lists_just_gaps(result, tracks)
+
+  var found = Map<Side, List<Span>>()
+  for side in Set.of(tracks.filter_map(track => side_of(track))) {
+    spans = side_series(tracks, side).gaps()
+    if is_record(tracks, side.disc) and not spans.is_empty() { found[side] = spans }
+  }
+
+  found
+}
+
+// The total may be that of the whole set.
+fn unplaced_count(tracks: [Track], disc: Ordinal) -> Int? {
+  if not is_record(tracks, disc) { return none }
+
+  on_disc = tracks.filter(track => track.disc == disc)
+  total = try Series.of([], on_disc.filter_map(track => track.track_total)).total
+  sides = Set.of(on_disc.filter_map(track => side_of(track))).keys()
+  placed = sides.sum(side => i128(side_series(on_disc, side).last()))
+  if total <= placed or total == tracks.size { none } else { total - Int(placed) }
 }
 
 pub fn disc_count(release: Release) -> Int { disc_series(release.in_order()).last() }
@@ -148,13 +206,29 @@ pub fn Missing.of(tracks: [Track]) -> Missing {
     if not spans.is_empty() { tracks_by_disc[disc] = spans }
   }
 
-  Missing { discs: disc_series(tracks).gaps(), tracks_by_disc }
+  Missing {
+    discs: disc_series(tracks).gaps(),
+    tracks_by_disc,
+    tracks_by_side: gaps_by_side(tracks),
+    unplaced_by_disc: Map.of_pairs(
+      numbers.filter_map(disc => (Int(disc), try unplaced_count(tracks, disc)))
+    ),
+  }
 }
 
-// Returns a phrase for each disc that lacks tracks, and one for the discs that are missing whole.
+// Returns the phrases for each disc that lacks tracks, and one for the discs that are missing
+// whole.
 pub fn Missing.phrases(self, is_multi_disc: Bool) -> List<Text> {
-  var phrases = @tracks_by_disc.map((disc, spans) => {
-    if is_multi_disc { "disc {disc} {listed("track", spans)}" } else { listed("track", spans) }
+  var positions = Map<Int, List<Text>>()
+  for side, spans in @tracks_by_side {
+    positions.get_or_insert(side.disc, []).append(spans.flat_map(span => positions_in(span, side)))
+  }
+
+  by_disc = @tracks_by_disc.map((disc, spans) => (disc, listed("track", spans)))
+    + positions.map((disc, names) => (disc, listed_positions(names)))
+    + @unplaced_by_disc.map((disc, count) => (disc, "tracks of unknown position: {count}"))
+  var phrases = by_disc.sorted_by(entry => entry.0).map(((disc, phrase)) => {
+    if is_multi_disc { "disc {disc} {phrase}" } else { phrase }
   })
 
   if not @discs.is_empty() { phrases.push(listed("disc", @discs)) }
@@ -170,4 +244,18 @@ fn listed(noun: Str, spans: [Span]) -> Text {
   })
 
   "{noun}s {runs.join(", ")}"
+}
+
+// Only a mistaken tag leaves so long a gap on a side, and its number may be of any size.
+const longest_gap_spelled_out = 99
+
+fn positions_in(span: Span, side: Side) -> List<Text> {
+  letter = Char(side.letter)
+  size = span.last - span.first + 1
+  if size > longest_gap_spelled_out { return ["{letter}{span.first}-{letter}{span.last}"] }
+  List.filled_by(size, at => "{letter}{span.first + at}")
+}
+
+fn listed_positions(names: [Text]) -> Text {
+  if names is [only] and not only.has('-') { "track {only}" } else { "tracks {names.join(", ")}" }
 }

@@ -49,3 +49,20 @@ test "a title such as Disc 1 of 2 shows that a disc is missing" {
   expect Missing.of(samples.tracks(["a.mp3|Ada|Tides (Disc 1 of 2)|1/1"])).phrases(true)
     == ["disc 2"]
 }
+
+test "a record lacks the gaps on its sides, and a count of what else its total calls for" {
+  expect lacks(["A1", "A3"]) == "track A2"
+  expect lacks(["B1/5", "B4/5"]) == "tracks B2, B3; tracks of unknown position: 1"
+  expect lacks(["A2/4|disc=1", "2/2|disc=2", "E2|disc=4"])
+    == "disc 1 track A1; disc 1 tracks of unknown position: 2; disc 2 track 1; disc 4 track E1; disc 3"
+}
+
+test "a disc where only some tracks have positions goes by its numbers" {
+  expect lacks(["1/3", "A3/3"]) == "tracks 2-3"
+}
+
+test "a huge position is one run" {
+  huge = "9223372036854775807"
+  expect lacks(["A{huge}/{huge}", "B{huge}"])
+    == "tracks A1-A9223372036854775806, B1-B9223372036854775806"
+}

@@ -2,7 +2,8 @@
 part of missing
 
 // Nothing that's present is called missing. Each absent disc that the tags call for is, and so is
-// each such track, unless the set may be numbered straight through.
+// each such track, unless the set may be numbered straight through. On a record, just the gaps
+// below each side's highest are named.
 pub spec fn Missing.is_right_for(self, tracks: [Track]) -> Bool {
   opaque
   (every track in tracks { not covers(@discs, track.disc) })
@@ -14,6 +15,7 @@ pub spec fn Missing.is_right_for(self, tracks: [Track]) -> Bool {
         covers(@discs, disc) or any track in tracks { track.disc == disc }
       }
     })
+    and lists_just_gaps(@tracks_by_side, tracks)
     and if is_numbered_by_disc(tracks) {
       every disc: Ordinal {
         every number: Ordinal {
@@ -35,12 +37,46 @@ spec fn is_present(tracks: [Track], disc: Int, number: Int) -> Bool {
   }
 }
 
-// Whether the disc has a number that high, or has totals that all reach it.
+spec fn has_only_positions(tracks: [Track], disc: Int) -> Bool {
+  every track in tracks { track.disc != disc or track.position is not none }
+}
+
+spec fn has_position(tracks: [Track], side: Side, number: Int) -> Bool {
+  any track in tracks {
+    track.disc == side.disc
+      and track.position is some(own)
+      and own.side == side.letter
+      and own.number == number
+  }
+}
+
+spec fn reaches(tracks: [Track], side: Side, number: Int) -> Bool {
+  any track in tracks {
+    track.disc == side.disc
+      and track.position is some(own)
+      and own.side == side.letter
+      and own.number >= number
+  }
+}
+
+spec fn lists_just_gaps(tracks_by_side: Map<Side, List<Span>>, tracks: [Track]) -> Bool {
+  every side: Side {
+    every number: Ordinal {
+      (tracks_by_side.get(side) is some(spans) and covers(spans, number))
+        == (has_only_positions(tracks, side.disc)
+          and reaches(tracks, side, number)
+          and not has_position(tracks, side, number))
+    }
+  }
+}
+
+// Whether the disc has a number that high, or isn't a record and has totals that all reach it.
 spec fn is_expected(tracks: [Track], disc: Int, number: Int) -> Bool {
   (any track in tracks {
     track.disc == disc and track.number is some(own) and own >= number
   })
-    or ((any track in tracks { track.disc == disc and track.track_total is not none })
+    or (not has_only_positions(tracks, disc)
+      and (any track in tracks { track.disc == disc and track.track_total is not none })
       and every track in tracks {
         if track.disc == disc and track.track_total is some(total) { total >= number }
       })

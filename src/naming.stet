@@ -98,21 +98,23 @@ pub fn Label.folder_name(self) -> Text {
   safe_name(name)
 }
 
-// As in "03 Ebb", "2-03 Ebb" in a set, or "03 Ada - Ebb" on a compilation. In a set, a track with
-// no number is "2-00 Ebb", since "2-Ebb" would be read back as track 2.
+// As in "03 Ebb", "A1 Ebb", "2-03 Ebb" in a set, or "03 Ada - Ebb" on a compilation. In a set, a
+// track with no number is "2-00 Ebb", since "2-Ebb" would be read back as track 2.
 pub fn Label.stem_for(self, track: Track) -> Text {
   var stem = copy track.title.text
   artist = track.artist.lead.text
   if @is_compilation and not artist.is_empty() { stem = with_prefix("{artist} - ", stem) }
-  number = (track.number else 0).zero_pad(@number_width)
+  number = track.position?.text() else (track.number else 0).zero_pad(@number_width)
   if @disc_count > 1 {
     stem = "{track.disc}-{number} {stem}"
-  } else if track.number is not none {
+  } else if track.is_numbered() {
     stem = "{number} {stem}"
   }
 
   safe_name(stem)
 }
 
-// A title that came from a file's name may have the prefix already.
-fn with_prefix(prefix: Str, text: Str) -> Text { "{prefix}{text.trim_prefix(prefix)}" }
+// A title that came from a file's name may have the prefix already, or be nothing but the prefix.
+fn with_prefix(prefix: Str, text: Str) -> Text {
+  if text == prefix.trim() { text } else { "{prefix}{text.trim_prefix(prefix)}" }
+}

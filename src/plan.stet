@@ -27,7 +27,7 @@ pub type Album {
   claim every file in @tracks + @extras { folder_of(file.to) == @folder }
   claim @missing.is_right_for(@tags)
 
-  // No two files have the same disc and track number, and all are of one edition.
+  // No two files have the same disc and number or position, and all are of one edition.
   claim every i, a in @tags {
     every j, b in @tags {
       i == j or (a.slot() != b.slot() and a.edition.key == b.edition.key)
@@ -256,7 +256,7 @@ fn shelve(release: Release, label: Label, edit space: Space) -> Album {
     folder,
     label,
     missing: Missing.of(tracks),
-    unnumbered_count: tracks.count(track => track.number is none),
+    unnumbered_count: tracks.count(track => not track.is_numbered()),
     tracks: placed,
     tags: proof_only(tracks),
   }

@@ -566,3 +566,19 @@ test "a stray takes its lyrics along, and leaves each album its cover" {
   expect plan.albums.map(album => album.extras.map(file => file.from))
     == [["x/y/cover.jpg"], ["x/y/Ebb.lrc", "x/cover.jpg"]]
 }
+
+test "a record is listed by side and number, and a compilation's names have the artist" {
+  lines: List<Text> = [
+    "x/b1.mp3|Cy|Tides|B1",
+    "x/a10 Ebb.mp3|Bo|Tides|a10",
+    "x/c.mp3|Ada|Tides|A9|title=Surf",
+  ]
+  expect samples.shelved(lines).reversed() == targets(lines)
+  expect targets(lines).map(path => copy files.stem_of(path))
+    == ["A9 Ada - Surf", "A10 Bo - Ebb", "B1 Cy -"]
+}
+
+test "lyrics may name a track by its position and title" {
+  plan = plan_for(rows("x/t#.mp3|Ada|Tides|A#|title=Skit", [1, 2]), ["x/a2 - Skit.lrc"])
+  expect plan.albums[0].extras.map(file => file.to) == ["Ada/Tides/A2 Skit.lrc"]
+}

@@ -72,8 +72,8 @@ proof fn shelves_each_path(albums: [Album], tracks: [Track], path: Text) {
   prove is_permutation(all_tags(albums), tracks)
 }
 
-// Of any two tracks that a plan sends to one folder, neither has the other's disc and number, and
-// they're of one edition.
+// Of any two tracks that a plan sends to one folder, neither has the other's disc and number or
+// position, and they're of one edition.
 pub proof fn folders_never_mix(
   plan: Plan,
   first_album: Size,
@@ -93,6 +93,7 @@ pub proof fn folders_never_mix(
   claim if name_key(folder_of(ours.tracks[first].to))
       == name_key(folder_of(theirs.tracks[second].to)) {
     not (a.disc == b.disc and a.number is not none and a.number == b.number)
+      and not (a.disc == b.disc and a.position is not none and a.position == b.position)
       and a.edition.key == b.edition.key
   }
 

@@ -1,5 +1,5 @@
 // One edition of an album. However the tracks were grouped, they get in only through this module.
-import ./track { Slot, Track }
+import ./track { Place, Slot, Track }
 
 pub type Release { pub readonly edition: Text, pub readonly tracks: Map<Slot, Track> }
   claim @tracks.size > 0
@@ -40,17 +40,19 @@ pub fn Release.absorb(edit self, other: Release) {
   for slot, track in other.tracks { @tracks[slot] = track }
 }
 
-// No album gets two files at the same disc and track number, or files of two editions.
+// No album gets two files at the same disc and number or position, or files of two editions.
 pub proof fn tracks_never_compete(release: Release, first: Slot, second: Slot) {
   require first != second and release.tracks.has(first) and release.tracks.has(second)
 
   spec a = release.tracks[first]
   spec b = release.tracks[second]
   claim not (a.disc == b.disc and a.number is not none and a.number == b.number)
+  claim not (a.disc == b.disc and a.position is not none and a.position == b.position)
   claim a.edition.key == b.edition.key
 }
 
-// Returns the tracks by disc and number, with those that have no number last on their disc.
+// Returns the tracks by disc, and then by number or by side and number, with any that have neither
+// last on their disc.
 pub fn Release.in_order(self) -> List<Track> {
   claim every track: Track { result.count_of(track) == Int(@has(track)) }
   claim every track in result { track.edition.key == @edition }
@@ -60,8 +62,15 @@ pub fn Release.in_order(self) -> List<Track> {
     is_listed_once(self, track)
   }
 
-  @tracks.values()
-    .sorted_by(track => (track.disc, track.number is none, track.number else 0, track.path[..]))
+  @tracks.values().sorted_by(track => (track.disc, rank(track.slot().place), track.path[..]))
+}
+
+fn rank(place: Place) -> (Int, u8, Int) {
+  match place {
+    :numbered(number) => (0, 0, number)
+    :on_side(position) => (1, position.side, position.number)
+    :titled(_) => (2, 0, 0)
+  }
 }
 
 proof fn is_listed_once(release: Release, track: Track) {

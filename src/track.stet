@@ -5,9 +5,21 @@ import ./export { Row }
 import ./files
 import ./spelling { Name }
 
-// A place on a release, which only one file may have. A track with no number goes by its title.
-pub data Slot { disc: Ordinal, position: Position }
-pub type Position = numbered(Ordinal) | titled(Text)
+// Where a track is on a vinyl record, as in A1. The side is a capital letter.
+pub data Position { side: u8, number: Ordinal }
+
+pub fn Position.text(self) -> Text { "{Char(@side)}{@number}" }
+
+fn Position.read(text: Str) -> Position? {
+  letter = try text.get(0)
+  if not letter.is_letter() { return none }
+  Position { side: letter.upper_ascii(), number: try Ordinal.of(try text[1..].parse_digits(10)) }
+}
+
+// A place on a release, which only one file may have. A track with no number or position goes by
+// its title.
+pub data Slot { disc: Ordinal, place: Place }
+pub type Place = numbered(Ordinal) | on_side(Position) | titled(Text)
 
 pub data Track {
   path: Text,
@@ -21,17 +33,23 @@ pub data Track {
   disc: Ordinal,
   is_disc_sure: Bool,  // Rippers often call every disc of a set "1" or "1 of 1".
   number: Ordinal?,
+  position: Position?,
   track_total: Ordinal?,
   disc_total: Ordinal?,
   year: Int?,
   is_compilation: Bool,
-}
+} where number is none or position is none
+
+pub fn Track.is_numbered(self) -> Bool { @number is not none or @position is not none }
 
 pub fn Track.slot(self) -> Slot {
-  Slot {
-    disc: @disc,
-    position: if @number is some(n) { :numbered(n) } else { :titled(@title.key) },
+  place: Place = match (@number, @position) {
+    (some(number), _) => :numbered(number)
+    (_, some(position)) => :on_side(position)
+    else => :titled(@title.key)
   }
+
+  Slot { disc: @disc, place }
 }
 
 pub spec fn times_in(tracks: [Track], path: Str) -> Int {
@@ -47,12 +65,13 @@ pub fn Track.read(row: Row) -> Track {
   claim result.path == row.path
 
   album = AlbumTitle.read(row.album)
-  from_name = FileName.read(row)
+  position = Position.read(split_count(row.track).0)
+  from_name = FileName.read_with_position(row, position) else FileName.read(row)
   (tagged_number, track_total) = read_count(row.track, row.track_total)
   (tagged_disc, tagged_disc_total) = read_count(row.disc, row.disc_total)
   disc_total = album.disc?.total else tagged_disc_total
-  number = tagged_number else from_name.number
-  named_disc = from_name.disc_of(number)
+  number = if position is none { tagged_number else from_name.number } else { none }
+  named_disc = from_name.disc_of(tagged_number else from_name.number)
 
   // A name such as "2-03", which is what the shelf has, outranks a tag of "1" or "1/1".
   is_tag_sure = (tagged_disc else 1) > 1 or (disc_total else 1) > 1
@@ -73,6 +92,7 @@ pub fn Track.read(row: Row) -> Track {
     disc,
     is_disc_sure: album.disc is not none or disc > 1 or is_tag_sure,
     number,
+    position,
     track_total: if (track_total else 0) < (number else 1) { none } else { track_total },
     disc_total: if (disc_total else 0) < least_disc_total { none } else { disc_total },
     year: read_year(row.year),
@@ -83,9 +103,14 @@ pub fn Track.read(row: Row) -> Track {
 // Reads "3", "3/12" or "3 of 12", with a total that may have a tag of its own. Taggers write 0 for
 // a number that they don't know.
 fn read_count(tag: Str, total_tag: Str) -> (Ordinal?, Ordinal?) {
+  (number, total) = split_count(tag)
+  (read_ordinal(number), read_ordinal(total) else read_ordinal(total_tag))
+}
+
+fn split_count(tag: Str) -> (Text, Text) {
   slashed = tag.replace(" of ", "/")
   (number, total) = slashed.cut('/')
-  (read_ordinal(number), read_ordinal(total else "") else read_ordinal(total_tag))
+  (number.trim(), total else "")
 }
 
 fn read_ordinal(text: Str) -> Ordinal? { Ordinal.of(try text.trim().to_int()) }
@@ -128,4 +153,16 @@ fn FileName.read(row: Row) -> FileName {
 
   title = rest[length..].trim_start_chars(gaps)
   FileName { disc, number: read_ordinal(rest[..length]), title }
+}
+
+// Reads a name such as "C1 Title" or "2-C1 Title", if it has the position that the tag gives.
+fn FileName.read_with_position(row: Row, tagged: Position?) -> FileName? {
+  position = try tagged
+  stem = files.stem_of(row.path)
+  (prefix, after) = stem.cut('-')
+  disc = if prefix.size <= 2 { read_ordinal(prefix) } else { none }
+  rest = if disc is none { stem } else { try after }
+  length = rest.find_in(gaps) else rest.size
+  if Position.read(rest[..length]) != position { return none }
+  FileName { disc, title: rest[length..].trim_start_chars(gaps) }
 }

@@ -50,3 +50,15 @@ test "an edition that's in both the title and its own column is named once" {
 }
 
 test "any row can be read" (row: Row) { _ = Track.read(row) }
+
+test "one letter and a number from 1 up is a position, whatever number the name has" {
+  track = Track.read(Row { path: "03 Ebb.mp3", track: each("b2", "B02/9", "B2 of 9") })
+  expect (track.position?.text(), track.number, track.title.text) == ("B2", none, "Ebb")
+  tag = each("A", "A0", "AA1", "A1b", "A-1", "A+1", "A 1", "1A", "é1")
+  expect Track.read(Row { path: "A1 Ebb.mp3", track: tag }).position is none
+}
+
+test "a record's track gets its disc from its name, as the shelf has it or once had it" {
+  track = Track.read(Row { path: each("2-C1 Ebb.mp3", "2-00 Ebb.mp3"), track: "C1", disc: "1/1" })
+  expect (track.disc, track.title.text) == (2, "Ebb")
+}
