@@ -507,3 +507,60 @@ test "the preview names the gaps on each side, and counts what else is missing" 
     """
   expect_preview(rows, expected)
 }
+
+test "numbers such as 203 are a disc and a track, unless the album counts that high"
+    with scenarios {
+  rows = """
+    path,artist,album,title,track,year
+    t/surf.mp3,Ada,Tides,Surf,101,1994
+    t/ebb.mp3,Ada,Tides,Ebb,102,1994
+    t/flow.mp3,Ada,Tides,Flow,201,1994
+    t/calm.mp3,Ada,Tides,Calm,203,1994
+    a/101 Rise.mp3,Bo,Arcs,Rise,,2001
+    a/201 Fall.mp3,Bo,Arcs,Fall,,2001
+    s/ink.mp3,Cy,Sketches,Ink,99,2010
+    s/chalk.mp3,Cy,Sketches,Chalk,101,2010
+    """
+  expected = """
+    Ada/Tides (1994)/  (album, 2 discs, 4 tracks)
+      1-01 Surf.mp3  <- t/surf.mp3
+      1-02 Ebb.mp3   <- t/ebb.mp3
+      2-01 Flow.mp3  <- t/flow.mp3
+      2-03 Calm.mp3  <- t/calm.mp3
+      MISSING disc 2 track 2
+
+    Bo/Arcs (2001)/  (album, 2 discs, 2 tracks)
+      1-01 Rise.mp3  <- a/101 Rise.mp3
+      2-01 Fall.mp3  <- a/201 Fall.mp3
+
+    Cy/Sketches (2010)/  (album, 2 tracks)
+      099 Ink.mp3    <- s/ink.mp3
+      101 Chalk.mp3  <- s/chalk.mp3
+      MISSING tracks 1-98, 100
+
+    8 tracks in 3 releases. 2 releases are incomplete.
+    """
+  expect_preview(rows, expected)
+}
+
+test "a playlist's numbering doesn't invent a disc" with scenarios {
+  rows = """
+    path,artist,album,title,track,year
+    t/1.mp3,Ada,Tides,Surf,1/3,1994
+    t/2.mp3,Ada,Tides,Ebb,2/3,1994
+    mix/203 Calm.mp3,Ada,Tides,Calm,3/3,1994
+    mix/100 Rise.mp3,Bo,Arcs,Rise,1/1,2001
+    """
+  expected = """
+    Ada/Tides (1994)/  (album, 3 tracks)
+      01 Surf.mp3  <- t/1.mp3
+      02 Ebb.mp3   <- t/2.mp3
+      03 Calm.mp3  <- mix/203 Calm.mp3
+
+    Bo/Arcs (2001)/  (album, 1 track)
+      01 Rise.mp3  <- mix/100 Rise.mp3
+
+    4 tracks in 2 releases. 0 releases are incomplete.
+    """
+  expect_preview(rows, expected)
+}
