@@ -191,3 +191,96 @@ test "records keep their order whatever their titles, and lack just what was lef
   expect shown.lines().filter_map(line => copy line.strip_prefix("  MISSING ")) == lacks
   expect not shown.contains("with no number")
 }
+
+// Where a track of a set has its number, such as 203, and what else shows its disc.
+type Source = tag | name | both
+type DiscSign = nothing | tag | wrong_tag | only_total | title | folder
+type Sources = List<Source?> where 1 <= it.size <= 4
+type SourcesByDisc = List<Sources> where 1 <= it.size <= 3
+
+test "a set numbered in hundreds is shelved just as one with plain numbers and disc tags is" (
+  discs: SourcesByDisc,
+  sign: DiscSign,
+  has_totals: Bool,
+) {
+  var lines = List<Text>(), plain = List<Text>()
+  for disc_at, sources in discs {
+    disc = disc_at + 1
+    (folder, album, disc_tag) = match sign {
+      :nothing => ("x", "Tides", "")
+      :tag => ("x", "Tides", "{disc}/{discs.size}")
+      :wrong_tag => ("x", "Tides", "1/1")
+      :only_total => ("x", "Tides", "/{discs.size}")
+      :title => ("x", "Tides CD{disc}", "")
+      :folder => ("x/CD{disc}", "Tides", "")
+    }
+
+    total = if has_totals { "/{sources.size}" } else { "" }
+    of_discs = if sign is :tag | :only_total { "/{discs.size}" } else { "" }
+    for at, source in sources {
+      number = disc * 100 + at + 1
+      (stem, tag) = match source else continue {
+        :tag => ("t{number}", "{number}")
+        :name => ("{number} t", "")
+        :both => ("{number} t", "{number}")
+      }
+
+      lines.push("{folder}/{stem}.mp3|Ada|{album}|{tag}{total}|disc={disc_tag}|title=Ebb")
+      plain.push("x/t{number}.mp3|Ada|Tides|{at + 1}{total}|disc={disc}{of_discs}|title=Ebb")
+    }
+  }
+
+  expect samples.shelved(lines) == samples.shelved(plain)
+  expect samples.plan_of(lines).albums.map(album => album.missing)
+    == samples.plan_of(plain).albums.map(album => album.missing)
+}
+
+test "any sign of plain numbers on a track with the title keeps them plain for all" {
+  (path, album, tags) = each(
+    ("y/a", "Tides", "99"),
+    ("y/07 a", "Tides", ""),
+    ("y/2-07 a", "Tides", ""),
+    ("y/a", "TIDES (Mono)", "100"),
+    ("y/300 a", "Tides", ""),
+    ("y/a", "Tides", "1001"),
+    ("y/a", "Tides", "105/105"),
+    ("y/a", "Tides", "105|disc=2"),
+    ("y/a", "Tides", "205|disc=1/2"),
+    ("y/a", "Tides CD1", "205"),
+    ("y/CD2/a", "Tides", "105"),
+    ("y/Disc 1 of 2/a", "Tides", "205"),
+    ("y/2-105 a", "Tides", ""),
+  )
+  artist = each("Ada", "Bo")
+  shelf = samples.shelved([
+    "x/a.mp3|Ada|Tides|203|title=Ebb",
+    "z/a.mp3|Ada|Gold|203|title=Ebb",
+    "{path}.mp3|{artist}|{album}|{tags}|title=Flow",
+  ])
+  expect shelf[0].ends_with("203 Ebb.mp3") and shelf[1] == "Ada/Gold/2-03 Ebb.mp3"
+}
+
+test "a name such as 203 gives its disc unless music beside it is numbered 100" {
+  (other, is_playlist) = each(
+    ("mix/100 Rise.mp3", true),
+    ("mix/100.flac", true),
+    ("mix/100-rise.mp3", true),
+    ("mix/100 Rise.jpg", false),
+    ("mix/1000 Rise.mp3", false),
+    ("mix/200 Rise.mp3", false),
+    ("mix/100th.mp3", false),
+    ("mix/a/100 Rise.mp3", false),
+    ("100 Rise.mp3", false),
+  )
+  (disc, number) = (each(2, 9), each(3, 12))
+  lines: List<Text> = ["mix/{disc * 100 + number} Calm.mp3|Ada|Tides|{number}"]
+  has_row = each(false, true) and not other.ends_with(".jpg")
+  shelf = if has_row {
+    samples.shelved(lines + ["{other}|Bo|Arcs|1"])
+  } else {
+    samples.shelved(lines, [other])
+  }
+
+  prefix = if is_playlist { "" } else { "{disc}-" }
+  expect shelf[0] == "Ada/Tides/{prefix}{number.zero_pad(2)} Calm.mp3"
+}
