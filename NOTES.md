@@ -19,6 +19,7 @@ Reading the tags
 - Quotes in the export are taken for part of the text if that finds rows for more music files.
 - A number or a title that the tags leave out is taken from the file's name, as in `03 Title` or `2-03 Title`. A track tag such as `0` counts as no number.
 - A track tag of one letter from A to Z and a number from 1 up is a position on a record, and outranks a number in the file's name. A name alone gives no position.
+- A number from 101 to 999, from the tag or else the name, is a disc and a track. But numbers stay plain for all tracks with that album title, whatever their artist or edition, if any has a number below 101, a round hundred, one above 999, a total as high as its number, or a known disc of a set that contradicts it. So that the shelf stays as it is, a disc 1 that only a folder or a name gives isn't known unless something shows a set, and a low number that's only in a name doesn't count if every track tagged like 203 is already named like `2-03`.
 - A disc in the album's title outranks the disc tag, and so does its total, as in `Disc 1 of 2`. What follows it is the disc's subtitle, so a title that begins with one counts as no title. A folder such as `CD2` gives the disc of the album that has two thirds of it, if the tag is absent, `1` or `1/1`. So does a file name such as `2-03 Title`.
 - An edition is a part of the album's title with a word such as Deluxe, Remastered or Mono, or else such a part of the album's folder name. A guest in brackets, as in `(feat. Bo)`, is dropped from the title. Other words in brackets, such as Live, make a different title.
 - A track with no album or no edition in its tags takes them from two thirds of its folder, if its number is free there. A folder of one artist's numbered tracks with no album tags is an album of that folder's name.

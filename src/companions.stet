@@ -115,6 +115,7 @@ fn Scope.add_track(edit self, track: Track, release: Size, label: Label) {
   @add_file_names(track.path)
   var prefixes: List<Text> = ["", track.artist.lead.text]
   if track.number is some(number) { prefixes.append(["{number}", number.zero_pad(2)]) }
+  if track.written.number is some(number) { prefixes.push_unique("{number}") }
   if track.position is some(position) { prefixes.push(position.text()) }
   for prefix in prefixes {
     key = Name("{prefix} {track.title.text}".trim()).key

@@ -48,7 +48,7 @@ pub fn apply(tracks: [Track]) -> List<Track> {
       .map(track => strays.beside(track, mates[track.path]))
 }
 
-fn from_own_folders(tracks: [Track]) -> List<Track> {
+pub fn from_own_folders(tracks: [Track]) -> List<Track> {
   claim every path: Text { times_in(result, path) == times_in(tracks, path) }
   claim all_keep_tags(result, tracks)
 

@@ -3,6 +3,7 @@ import unicode
 import ./album_title { AlbumTitle }
 import ./export { Row }
 import ./files
+import ./hundreds
 import ./spelling { Name }
 import ./track { Track, times_in }
 
@@ -81,6 +82,7 @@ pub fn Inventory.of(
     }
   }
 
+  inventory.tracks = hundreds.split(inventory.tracks)
   for at, path in heap.special {
     invariant every other: Text {
       inventory.times_listed(other)

@@ -248,7 +248,6 @@ test "any sign of plain numbers on a track with the title keeps them plain for a
     ("y/a", "Tides", "205|disc=1/2"),
     ("y/a", "Tides CD1", "205"),
     ("y/CD2/a", "Tides", "105"),
-    ("y/Disc 1 of 2/a", "Tides", "205"),
     ("y/2-105 a", "Tides", ""),
   )
   artist = each("Ada", "Bo")
@@ -283,4 +282,21 @@ test "a name such as 203 gives its disc unless music beside it is numbered 100" 
 
   prefix = if is_playlist { "" } else { "{disc}-" }
   expect shelf[0] == "Ada/Tides/{prefix}{number.zero_pad(2)} Calm.mp3"
+}
+
+test "a lone CD1 folder doesn't contradict 201, but one in a set does" {
+  first = "x/CD1/a.mp3|Ada|Tides|201"
+  expect samples.shelved([first]) == ["Ada/Tides/2-01 a.mp3"]
+  expect samples.shelved([first, "x/CD2/b.mp3|Ada|Tides|202"])
+    == ["Ada/Tides/1-201 a.mp3", "Ada/Tides/2-202 b.mp3"]
+  expect samples.plan_of(["x/Disc 1 of 2/a.mp3|Ada|Tides|201"]).placements()[0].to
+    == "Ada/Tides/1-201 a.mp3"
+}
+
+test "a set numbered in hundreds keeps its folder's disc total, and its lyrics" {
+  folder = "x/Disc 2 of 3"
+  album =
+    samples.plan_of(["{folder}/a.mp3|Ada|Tides|201|title=Ebb"], ["{folder}/201 Ebb.lrc"]).albums[0]
+  expect album.missing.phrases(true) == ["discs 1, 3"]
+  expect album.extras.map(file => file.to) == ["Ada/Tides/2-01 Ebb.lrc"]
 }

@@ -38,7 +38,17 @@ pub data Track {
   disc_total: Ordinal?,
   year: Int?,
   is_compilation: Bool,
+  written: Written,
 } where number is none or position is none
+
+// How a track's number was written, which helps to tell whether one such as 203 has a disc in it.
+pub data Written {
+  number: Ordinal?,
+  total: Ordinal?,
+  is_tagged: Bool,
+  has_disc: Bool,  // Whether the album's title, a sure tag or a name such as "2-03" gave the disc.
+  name_in_hundreds: Int?,  // It's 203 for a name such as "2-03", and 103 for "03".
+}
 
 pub fn Track.is_numbered(self) -> Bool { @number is not none or @position is not none }
 
@@ -97,6 +107,15 @@ pub fn Track.read(row: Row) -> Track {
     disc_total: if (disc_total else 0) < least_disc_total { none } else { disc_total },
     year: read_year(row.year),
     is_compilation: row.compilation.lower_ascii() is "1" | "yes" | "true",
+    written: Written {
+      number,
+      total: track_total,
+      is_tagged: tagged_number is not none,
+      has_disc: album.disc is not none
+        or (is_tag_sure and tagged_disc is not none)
+        or (from_name.disc is not none and named_disc is not none),
+      name_in_hundreds: from_name.number.map(own => (from_name.disc else 1) * 100 + own),
+    },
   }
 }
 

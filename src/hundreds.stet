@@ -1,0 +1,68 @@
+// Reads a track number such as 203 as disc 2, track 3, unless its album may really count that high.
+import ./album_title { Ordinal }
+import ./files
+import ./folder_hints
+import ./grouping
+import ./track { Track, times_in }
+
+pub fn split(take tracks: List<Track>) -> List<Track> {
+  claim every path: Text { times_in(result, path) == times_in(old tracks, path) }
+
+  if not tracks.any(track => split_number(track) is not none) { return tracks }
+
+  // A folder may give a track its title or its disc.
+  hinted = folder_hints.from_own_folders(tracks)
+  labels = grouping.label_titles(hinted)
+  var by_title = Map<Size, List<Track>>(), disc_totals = Map<Text, Ordinal?>()
+  for at, track in hinted { by_title.get_or_insert(labels[at], []).push(track) }
+  for _, namesakes in by_title {
+    if are_plain(namesakes) { continue }
+    for track in namesakes { disc_totals[track.path] = track.disc_total }
+  }
+
+  tracks.map(track => {
+    if disc_totals.get(track.path) is some(total) { on_its_disc(track, total) } else { track }
+  })
+}
+
+fn split_number(track: Track) -> (Ordinal, Ordinal)? {
+  number = try track.number
+  if number > 999 { return none }
+  (try Ordinal.of(number / 100), try Ordinal.of(number % 100))
+}
+
+fn on_its_disc(track: Track, disc_total: Ordinal?) -> Track {
+  claim result.path == track.path
+
+  (disc, number) = split_number(track) else return track
+  Track {
+    ..track,
+    disc,
+    is_disc_sure: true,
+    number,
+    track_total: if (track.written.total else 0) < number { none } else { track.written.total },
+    disc_total: if (disc_total else 0) < disc { none } else { disc_total },
+  }
+}
+
+// Whether any of the tracks with one title shows that their numbers are only numbers.
+fn are_plain(namesakes: [Track]) -> Bool {
+  // On the shelf, a track that had 203 only in its name is "2-03", beside those that are
+  // tagged 203.
+  is_shelved = namesakes.all(track => {
+    split_number(track) is none or track.written.name_in_hundreds == track.number
+  })
+
+  // A lone "CD1" folder isn't shelved as a set, so the shelf would lose what it says.
+  is_set =
+    namesakes.any(track => track.is_disc_sure or track.disc > 1 or (track.disc_total else 1) > 1)
+
+  namesakes.any(track => {
+    number = track.number else return false
+    (disc, _) =
+      split_number(track) else return track.written.is_tagged or number >= 100 or not is_shelved
+    is_disc_known = track.written.has_disc
+      or (not track.is_disc_sure and track.home != files.folder_of(track.path))
+    (track.written.total else 0) >= number or (is_set and is_disc_known and track.disc != disc)
+  })
+}
