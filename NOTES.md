@@ -1,7 +1,6 @@
 # Notes
 
 ## Open questions
-- What does the name `203 Title` mean? Now it's disc 2 if the track tag says 3, and track 203 if there's no tag. So a playlist's numbering can invent a disc, and an untagged set is said to miss tracks 1-100. The folder's other names could be made to decide.
 - Is `Tides (Bonus Disc)` an edition, or a disc of Tides? It's an edition now, even if it's tagged 2/2, so each part is said to miss the other. The disc tag could be made to decide.
 
 ## Rules that must always hold
@@ -20,7 +19,7 @@ Reading the tags
 - A number or a title that the tags leave out is taken from the file's name, as in `03 Title` or `2-03 Title`. A track tag such as `0` counts as no number.
 - A track tag of one letter from A to Z and a number from 1 up is a position on a record, and outranks a number in the file's name. A name alone gives no position.
 - A number from 101 to 999, from the tag or else the name, is a disc and a track. But numbers stay plain for all tracks with that album title, whatever their artist or edition, if any has a number below 101, a round hundred, one above 999, a total as high as its number, or a known disc of a set that contradicts it. So that the shelf stays as it is, a disc 1 that only a folder or a name gives isn't known unless something shows a set, and a low number that's only in a name doesn't count if every track tagged like 203 is already named like `2-03`.
-- A disc in the album's title outranks the disc tag, and so does its total, as in `Disc 1 of 2`. What follows it is the disc's subtitle, so a title that begins with one counts as no title. A folder such as `CD2` gives the disc of the album that has two thirds of it, if the tag is absent, `1` or `1/1`. So does a file name such as `2-03 Title`.
+- A disc in the album's title outranks the disc tag, and so does its total, as in `Disc 1 of 2`. What follows it is the disc's subtitle, so a title that begins with one counts as no title. A folder such as `CD2` gives the disc of the album that has two thirds of it, if the tag is absent, `1` or `1/1`. So does a file name such as `2-03 Title`. A name such as `203 Title` gives the disc of a track that's tagged 3 and has no disc tag, unless a music file in its folder, with or without a row, has a name numbered 100.
 - An edition is a part of the album's title with a word such as Deluxe, Remastered or Mono, or else such a part of the album's folder name. A guest in brackets, as in `(feat. Bo)`, is dropped from the title. Other words in brackets, such as Live, make a different title.
 - A track with no album or no edition in its tags takes them from two thirds of its folder, if its number is free there. A folder of one artist's numbered tracks with no album tags is an album of that folder's name.
 - Names are the same whatever their case, accents, punctuation or "The". A name of 5 letters may have one typo, and one of 12 two, but not in its first letter or in a number. Two titles are taken for one only if some of their tracks share a folder, an artist, or a year and a total. An artist's typos are corrected only among albums of one title, so a whole album under a misspelled artist gets its own artist folder.

@@ -5,7 +5,7 @@ import ./export { Row }
 import ./files
 import ./hundreds
 import ./spelling { Name }
-import ./track { Track, times_in }
+import ./track { Track, is_hundredth, times_in }
 
 // Why a file isn't shelved.
 pub table Reason   | message: Str {
@@ -69,6 +69,7 @@ pub fn Inventory.of(
   }
 
   changes = Changes.new(on_shelf.filter(path => not rows_by_path.has(path)), inventory.absent)
+  playlists = playlist_folders(heap.files, rows_by_path)
   ordered = heap.files.sorted()
   for at, path in ordered {
     invariant every other: Text {
@@ -76,7 +77,7 @@ pub fn Inventory.of(
     }
 
     match files.kind_of(path) {
-      some(:music) => inventory.add_music(path, rows_by_path.get(path) else [], changes)
+      some(:music) => inventory.add_music(path, rows_by_path.get(path) else [], changes, playlists)
       some(:picture | :lyrics) => inventory.extras.push(path)
       none => inventory.leave(path, :other_kind)
     }
@@ -95,7 +96,7 @@ pub fn Inventory.of(
   inventory
 }
 
-fn Inventory.add_music(edit self, path: Text, rows: [Row], changes: Changes) {
+fn Inventory.add_music(edit self, path: Text, rows: [Row], changes: Changes, playlists: Set<Text>) {
   proved require every row in rows { row.path == path }
   claim every other: Text {
     @times_listed(other) == (old self).times_listed(other) + Int(other == path)
@@ -106,9 +107,20 @@ fn Inventory.add_music(edit self, path: Text, rows: [Row], changes: Changes) {
   match rows {
     [] => @leave(path, :not_in_export)
     [row] if changes.affect(row) => @leave(path, :out_of_date)
-    [row] => @tracks.push(Track.read(row))
+    [row] => @tracks.push(Track.read(row, playlists.has(files.folder_of(path))))
     else => @leave(path, :conflicting_rows)
   }
+}
+
+// Returns the folders that have music with a name numbered 100, whether or not it has a row.
+fn playlist_folders(paths: [Text], rows_by_path: Map<Text, List<Row>>) -> Set<Text> {
+  hundredths = paths.filter(path => {
+    files.name_of(path).contains("100")
+      and files.kind_of(path) == :music
+      and is_hundredth(copy rows_by_path.get(path)?.first() else Row { path })
+  })
+
+  Set.of(hundredths.map(path => copy files.folder_of(path)))
 }
 
 fn Inventory.leave(edit self, path: Str, reason: Reason) {

@@ -300,3 +300,8 @@ test "a set numbered in hundreds keeps its folder's disc total, and its lyrics" 
   expect album.missing.phrases(true) == ["discs 1, 3"]
   expect album.extras.map(file => file.to) == ["Ada/Tides/2-01 Ebb.lrc"]
 }
+
+test "a song called 100 Years doesn't make its folder a playlist" {
+  lines: List<Text> = ["x/203 Calm.mp3|Ada|Tides|3", "x/100 Years.mp3|Bo|Arcs|1|title=100 Years"]
+  expect samples.shelved(lines)[0] == "Ada/Tides/2-03 Calm.mp3"
+}

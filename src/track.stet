@@ -71,7 +71,10 @@ pub fn Track.owner(self) -> read Credit {
   if @album_artist.lead.is_empty() { @artist } else { @album_artist }
 }
 
-pub fn Track.read(row: Row) -> Track {
+// Whether the file's name shows that the names in its folder count straight on, as a playlist's do.
+pub fn is_hundredth(row: Row) -> Bool { FileName.read(row).number == 100 }
+
+pub fn Track.read(row: Row, is_in_playlist: Bool = false) -> Track {
   claim result.path == row.path
 
   album = AlbumTitle.read(row.album)
@@ -81,7 +84,7 @@ pub fn Track.read(row: Row) -> Track {
   (tagged_disc, tagged_disc_total) = read_count(row.disc, row.disc_total)
   disc_total = album.disc?.total else tagged_disc_total
   number = if position is none { tagged_number else from_name.number } else { none }
-  named_disc = from_name.disc_of(tagged_number else from_name.number)
+  named_disc = from_name.disc_of(tagged_number else from_name.number, is_in_playlist)
 
   // A name such as "2-03", which is what the shelf has, outranks a tag of "1" or "1/1".
   is_tag_sure = (tagged_disc else 1) > 1 or (disc_total else 1) > 1
@@ -145,9 +148,10 @@ fn read_year(date: Str) -> Int? {
 type FileName { disc: Ordinal? = none, number: Ordinal? = none, title: Text }
 
 // A name gives a disc only if it gives the track's number too, as "2-03" and "203" do for track 3,
-// and "2-00" does for a track that has none.
-fn FileName.disc_of(self, track: Ordinal?) -> Ordinal? {
+// and "2-00" does for a track that has none. In a playlist, "203" is only the 203rd song.
+fn FileName.disc_of(self, track: Ordinal?, is_in_playlist: Bool) -> Ordinal? {
   if @number == track { return @disc }
+  if is_in_playlist { return none }
   number = try @number
   if number % 100 == (try track) { Ordinal.of(number / 100) } else { none }
 }
