@@ -564,3 +564,29 @@ test "a playlist's numbering doesn't invent a disc" with scenarios {
     """
   expect_preview(rows, expected)
 }
+
+test "a bonus disc with a disc tag is part of its set" with scenarios {
+  rows = """
+    path,artist,album,title,track,disc,year
+    t/1.mp3,Ada,Tides (Deluxe),Surf,1/2,1/2,1994
+    t/2.mp3,Ada,Tides (Deluxe),Ebb,2/2,1/2,1994
+    b/1.mp3,Ada,Tides (Deluxe) (Bonus Disc),Demo,1/1,2/2,1994
+    a/1.mp3,Bo,Arcs,Rise,1/1,,2001
+    c/1.mp3,Bo,Arcs (Bonus Disc),Sketch,1/1,,2001
+    """
+  expected = """
+    Ada/Tides (1994) [Deluxe]/  (album, 2 discs, 3 tracks)
+      1-01 Surf.mp3  <- t/1.mp3
+      1-02 Ebb.mp3   <- t/2.mp3
+      2-01 Demo.mp3  <- b/1.mp3
+
+    Bo/Arcs (2001)/  (album, 1 track)
+      01 Rise.mp3  <- a/1.mp3
+
+    Bo/Arcs (2001) [Bonus Disc]/  (album, 1 track)
+      01 Sketch.mp3  <- c/1.mp3
+
+    5 tracks in 3 releases. 0 releases are incomplete.
+    """
+  expect_preview(rows, expected)
+}
