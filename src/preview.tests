@@ -305,3 +305,35 @@ test "a song called 100 Years doesn't make its folder a playlist" {
   lines: List<Text> = ["x/203 Calm.mp3|Ada|Tides|3", "x/100 Years.mp3|Bo|Arcs|1|title=100 Years"]
   expect samples.shelved(lines)[0] == "Ada/Tides/2-03 Calm.mp3"
 }
+
+test "wherever and however a bonus disc is named, its disc tag joins it to its own edition" {
+  words = each("Bonus Disc", "BONUS CD", "bonus-disk", "Bonus CD 2")
+  (edition, name) = each(
+    ("", "Tides ({words})"),
+    ("", "Tides [{words}: Demos]"),
+    ("", "Tides - {words}"),
+    ("", "Tides ({words} Edition)"),
+    (" [Deluxe]", "Tides ({words}) [Deluxe]"),
+    (" [Deluxe]", "Tides (Deluxe, {words})"),
+    (" [Deluxe]", "Tides ({words} - Deluxe)"),
+    (" [Deluxe Edition]", "Tides Deluxe Edition {words}"),
+  )
+  (folder, album) = each(("y", name), (name, "Tides"), (name, name))
+  expect samples.shelved([
+    "x/a.mp3|Ada|Tides{edition}|1|disc=1/2",
+    "z/a.mp3|Ada|Tides (Mono)|1|disc=1/2",
+    "{folder}/b.mp3|Ada|{album}|1|disc={each("2", "2/2")}",
+  ])
+    == [
+      "Ada/Tides{edition}/1-01 a.mp3",
+      "Ada/Tides [Mono]/1-01 a.mp3",
+      "Ada/Tides{edition}/2-01 b.mp3",
+    ]
+}
+
+test "without a disc tag of 2 or more, a bonus disc is an edition" {
+  (folder, album) = each(("y", "Tides (Bonus Disc)"), ("Tides (Bonus Disc)", "Tides"))
+  (file, tag) = each(("b", ""), ("b", "1"), ("b", "1/2"), ("CD2/b", ""), ("2-02 b", ""))
+  shelf = samples.shelved(["x/a.mp3|Ada|Tides|1", "{folder}/{file}.mp3|Ada|{album}|2|disc={tag}"])
+  expect shelf[0] == "Ada/Tides/01 a.mp3" and shelf[1].starts_with("Ada/Tides [Bonus Disc]/")
+}
