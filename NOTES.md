@@ -1,7 +1,7 @@
 # Notes
 
 ## Open questions
-- Is `Tides (Bonus Disc)` an edition, or a disc of Tides? It's an edition now, even if it's tagged 2/2, so each part is said to miss the other. The disc tag could be made to decide.
+- What if every disc of a set has a title such as `Tides (with Bonus Disc)`? As built, disc 1 is an edition and disc 2 is a disc of plain Tides, so the set is parted, unless disc 1 is two thirds of their folder. The words could be kept as an edition wherever a disc 1 has them too.
 
 ## Rules that must always hold
 1. None of my files is lost or overwritten, even if a move is interrupted.
@@ -21,6 +21,7 @@ Reading the tags
 - A number from 101 to 999, from the tag or else the name, is a disc and a track. But numbers stay plain for all tracks with that album title, whatever their artist or edition, if any has a number below 101, a round hundred, one above 999, a total as high as its number, or a known disc of a set that contradicts it. So that the shelf stays as it is, a disc 1 that only a folder or a name gives isn't known unless something shows a set, and a low number that's only in a name doesn't count if every track tagged like 203 is already named like `2-03`.
 - A disc in the album's title outranks the disc tag, and so does its total, as in `Disc 1 of 2`. What follows it is the disc's subtitle, so a title that begins with one counts as no title. A folder such as `CD2` gives the disc of the album that has two thirds of it, if the tag is absent, `1` or `1/1`. So does a file name such as `2-03 Title`. A name such as `203 Title` gives the disc of a track that's tagged 3 and has no disc tag, unless a music file in its folder, with or without a row, has a name numbered 100.
 - An edition is a part of the album's title with a word such as Deluxe, Remastered or Mono, or else such a part of the album's folder name. A guest in brackets, as in `(feat. Bo)`, is dropped from the title. Other words in brackets, such as Live, make a different title.
+- With a disc tag of 2 or more, `Bonus Disc` or `Bonus CD` in the title, the edition or the folder's name means that disc of the album. Edition words beside it still count, and other words in its brackets or after it are the disc's subtitle. Without such a tag it's an edition, and so it is in the name of a folder that has the set's first disc too.
 - A track with no album or no edition in its tags takes them from two thirds of its folder, if its number is free there. A folder of one artist's numbered tracks with no album tags is an album of that folder's name.
 - Names are the same whatever their case, accents, punctuation or "The". A name of 5 letters may have one typo, and one of 12 two, but not in its first letter or in a number. Two titles are taken for one only if some of their tracks share a folder, an artist, or a year and a total. An artist's typos are corrected only among albums of one title, so a whole album under a misspelled artist gets its own artist folder.
 

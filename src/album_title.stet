@@ -85,6 +85,47 @@ pub fn split_disc(text: Str) -> (Text, DiscMark?) {
   (text, none)
 }
 
+// Returns what comes before and after words such as "Bonus Disc" or "Bonus CD 2".
+pub fn cut_bonus_disc(text: Str) -> (Text, Text)? {
+  lower = text.lower_ascii()
+  for at in 0..lower.size {
+    if at > 0 and not is_word_break(lower[at - 1]) { continue }
+    if not lower.is_boundary(at) { continue }
+    after_bonus = lower[at..].strip_prefix("bonus") else continue
+    disc = after_bonus.trim_start_chars(separators)
+    word = disc_words.first_where(known => disc.starts_with(known)) else continue
+    after_disc = disc[word.size..]
+    if after_disc.get(0) is some(next) and next.is_letter() { continue }
+
+    rest = after_disc.trim_start()
+    digit_count = rest.skip(0, ascii_set("0123456789"))
+    is_numbered = digit_count <= 2 and rest.get(digit_count)?.is_letter() != true
+    end = text.size - rest.size + if is_numbered { digit_count } else { 0 }
+    return (text[..at].trim_end_chars(separators), text[end..].trim_start_chars(separators))
+  }
+
+  none
+}
+
+// Removes those words from a title or a folder's name. Of the others in their brackets, or after
+// them, any that don't name an edition or a disc are the disc's own subtitle.
+pub fn without_bonus_disc(text: Str) -> Text? {
+  (before, after) = try cut_bonus_disc(text)
+  brackets = ascii_set("()[]")
+  open = before.bytes.find_last_where(byte => brackets.has(byte))
+  (title, leading) = if open is some(at) and before[at] is '(' | '[' {
+    (before[..at], before[at + 1..])
+  } else {
+    (before[..], "")
+  }
+
+  close = after.find_in(brackets) else after.size
+  rest = if after.get(close) is some(')' | ']') { after[close + 1..] } else { after[close..] }
+  kept =
+    [leading, after[..close]].filter(part => names_edition(part) or split_disc(part).1 is not none)
+  joined(if kept.is_empty() { copy title } else { joined(title, "({kept.join(", ")})") }, rest)
+}
+
 fn is_word_break(byte: u8) -> Bool { separators.has(byte) or byte is '(' | '[' }
 
 fn joined(before: Str, after: Str) -> Text { "{before.trim()} {after.trim()}".trim() }

@@ -51,7 +51,7 @@ test "labels that mean the same have the same key" {
 
 test "a placeholder is no title" { expect parts(each("", "Unknown Album", "[unknown]")).0 == "" }
 
-type Piece = word(Text) | open | close | disc | deluxe | dash
+type Piece = word(Text) | open | close | disc | deluxe | dash | bonus
 
 test "any title can be read" (pieces: List<Piece>) {
   texts = pieces.map(piece => match piece {
@@ -61,9 +61,11 @@ test "any title can be read" (pieces: List<Piece>) {
     :disc => " cd 2"
     :deluxe => " deluxe edition"
     :dash => " - "
+    :bonus => " bonus cd"
   })
 
   _ = AlbumTitle.read(texts.join(""))
+  _ = without_bonus_disc(texts.join(""))
 }
 
 test "a guest is taken out of the title, and isn't an edition" {

@@ -1,5 +1,5 @@
 // Fills in what the tags leave out, from the folders that the tracks are in.
-import ./album_title { AlbumTitle, split_disc }
+import ./album_title { AlbumTitle, split_disc, without_bonus_disc }
 import ./common { commonest }
 import ./files
 import ./spelling
@@ -62,7 +62,7 @@ pub fn from_own_folders(tracks: [Track]) -> List<Track> {
 
     invariant all_keep_tags(with_discs, tracks)
 
-    with_discs.append(with_disc_from_name(folder, in_folder))
+    with_discs.append(with_bonus_disc(folder, with_disc_from_name(folder, in_folder)))
   }
 
   var hinted = List<Track>()
@@ -93,11 +93,10 @@ fn with_disc_from_name(folder: Str, take tracks: List<Track>) -> List<Track> {
   main_key = commonest(keys)
   if keys.count(key => key == main_key) * 3 < keys.size * 2 { return tracks }
 
-  parent = files.folder_of(folder)
   var in_set = tracks
   for edit track in in_set {
     if not track.album.is_empty() and usual[track.album.key].key != main_key { continue }
-    track.home = if rest.is_empty() { parent } else { files.join(parent, rest) }
+    track.home = set_folder(folder, rest)
     if not track.is_disc_sure {
       track.disc = disc.number
       track.disc_total = disc.total
@@ -107,8 +106,35 @@ fn with_disc_from_name(folder: Str, take tracks: List<Track>) -> List<Track> {
   in_set
 }
 
+// A folder such as "Tides (Bonus Disc)" is a disc's too, for the tracks that are tagged disc 2 or
+// more. But if the set's first disc is in it, those words are the whole set's edition.
+fn with_bonus_disc(folder: Str, take tracks: List<Track>) -> List<Track> {
+  claim are_same_files(result, old tracks) and keep_tags_in_order(result, old tracks)
+
+  name = without_bonus_disc(files.name_of(folder)) else return tracks
+  untagged = tracks.count(track => track.written.disc_tag is none)
+  if tracks.any(track => track.written.disc_tag == 1) or untagged * 3 >= tracks.size * 2 {
+    return tracks
+  }
+
+  var in_set = tracks
+  for edit track in in_set {
+    if track.written.disc_tag is not none { track.home = set_folder(folder, split_disc(name).0) }
+  }
+
+  in_set
+}
+
+// `rest` is what's left of the name of a disc's folder, without the words for the disc.
+fn set_folder(folder: Str, rest: Str) -> Text {
+  parent = files.folder_of(folder)
+  if rest.is_empty() { parent } else { files.join(parent, rest) }
+}
+
 // Whether the name, like "CD2", is only that of a disc.
-pub fn is_bare_disc(name: Str) -> Bool { split_disc(name) is ("", some(_)) }
+pub fn is_bare_disc(name: Str) -> Bool {
+  split_disc(name) is ("", some(_)) or without_bonus_disc(name) == ""
+}
 
 fn with_album_from_folder(home: Str, take tracks: List<Track>) -> List<Track> {
   claim are_same_files(result, old tracks) and keep_tags_in_order(result, old tracks)

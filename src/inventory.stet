@@ -1,11 +1,10 @@
 // Matches the export's rows with the files that are really in the heap.
 import unicode
-import ./album_title { AlbumTitle }
 import ./export { Row }
 import ./files
 import ./hundreds
 import ./spelling { Name }
-import ./track { Track, is_hundredth, times_in }
+import ./track { Track, album_of, is_hundredth, times_in }
 
 // Why a file isn't shelved.
 pub table Reason   | message: Str {
@@ -135,13 +134,13 @@ fn Changes.new(without_rows: [Text], absent: [Row]) -> Changes {
   music = without_rows.filter(path => files.kind_of(path) == :music and path.has('/'))
   Changes {
     folders_with_new_music: Set.of(music.map(path => copy files.folder_of(path))),
-    albums_with_absent_music: Set.of(absent.map(row => AlbumTitle.read(row.album).name)),
+    albums_with_absent_music: Set.of(absent.map(row => album_of(row).name)),
   }
 }
 
 fn Changes.affect(self, row: Row) -> Bool {
   if not @folders_with_new_music.has(files.folder_of(row.path)) { return false }
-  album = AlbumTitle.read(row.album).name
+  album = album_of(row).name
   @albums_with_absent_music.any(other => other.is_like(album))
 }
 

@@ -337,3 +337,13 @@ test "without a disc tag of 2 or more, a bonus disc is an edition" {
   shelf = samples.shelved(["x/a.mp3|Ada|Tides|1", "{folder}/{file}.mp3|Ada|{album}|2|disc={tag}"])
   expect shelf[0] == "Ada/Tides/01 a.mp3" and shelf[1].starts_with("Ada/Tides [Bonus Disc]/")
 }
+
+test "a bonus disc's folder is part of its set's, and a whole set's folder keeps its edition" {
+  lines: List<Text> = [
+    "Tides (Mono)/a.mp3|Ada|Tides|1",
+    "Tides (Mono)/Bonus CD/b.mp3|Ada|Tides|1|disc=2",
+  ]
+  expect samples.shelved(lines) == ["Ada/Tides [Mono]/1-01 a.mp3", "Ada/Tides [Mono]/2-01 b.mp3"]
+  expect samples.shelved(samples.rows("Tides (Bonus Disc)/a#.mp3|Ada|Tides|1|disc=#", [1, 2]))
+    == ["Ada/Tides [Bonus Disc]/1-01 a1.mp3", "Ada/Tides [Bonus Disc]/2-01 a2.mp3"]
+}

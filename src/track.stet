@@ -41,11 +41,12 @@ pub data Track {
   written: Written,
 } where number is none or position is none
 
-// How a track's number was written, which helps to tell whether one such as 203 has a disc in it.
+// How a track's number and disc were written, for the rules that need other tracks or the folder.
 pub data Written {
   number: Ordinal?,
   total: Ordinal?,
   is_tagged: Bool,
+  disc_tag: Ordinal?,
   has_disc: Bool,  // Whether the album's title, a sure tag or a name such as "2-03" gave the disc.
   name_in_hundreds: Int?,  // It's 203 for a name such as "2-03", and 103 for "03".
 }
@@ -77,7 +78,7 @@ pub fn is_hundredth(row: Row) -> Bool { FileName.read(row).number == 100 }
 pub fn Track.read(row: Row, is_in_playlist: Bool = false) -> Track {
   claim result.path == row.path
 
-  album = AlbumTitle.read(row.album)
+  album = album_of(row)
   position = Position.read(split_count(row.track).0)
   from_name = FileName.read_with_position(row, position) else FileName.read(row)
   (tagged_number, track_total) = read_count(row.track, row.track_total)
@@ -91,7 +92,7 @@ pub fn Track.read(row: Row, is_in_playlist: Bool = false) -> Track {
   overruling_disc = if is_tag_sure or from_name.disc is none { none } else { named_disc }
   disc = album.disc?.number else overruling_disc else tagged_disc else named_disc else 1
   least_disc_total = if album.disc is none { disc } else { max(disc, 2) }
-  labels = [album.edition.label, row.edition].filter(label => not label.is_empty())
+  labels = [album.edition.label, edition_column_of(row)].filter(label => not label.is_empty())
   edition = Edition.read(labels.join(", "))
   Track {
     path: row.path,
@@ -114,12 +115,31 @@ pub fn Track.read(row: Row, is_in_playlist: Bool = false) -> Track {
       number,
       total: track_total,
       is_tagged: tagged_number is not none,
+      disc_tag: tagged_disc,
       has_disc: album.disc is not none
         or (is_tag_sure and tagged_disc is not none)
         or (from_name.disc is not none and named_disc is not none),
       name_in_hundreds: from_name.number.map(own => (from_name.disc else 1) * 100 + own),
     },
   }
+}
+
+// With a disc tag of 2 or more, "Bonus Disc" names that disc, and isn't an edition.
+fn is_later_disc(row: Row) -> Bool { (read_count(row.disc, "").0 else 1) > 1 }
+
+pub fn album_of(row: Row) -> AlbumTitle {
+  if is_later_disc(row) and album_title.without_bonus_disc(row.album) is some(rest) {
+    album = AlbumTitle.read(rest)
+    if not album.name.is_empty() { return album }
+  }
+
+  AlbumTitle.read(row.album)
+}
+
+fn edition_column_of(row: Row) -> Text {
+  if not is_later_disc(row) { return row.edition }
+  (before, after) = album_title.cut_bonus_disc(row.edition) else return row.edition
+  "{before} {after}".trim_chars(ascii_set(" ()[]"))
 }
 
 // Reads "3", "3/12" or "3 of 12", with a total that may have a tag of its own. Taggers write 0 for

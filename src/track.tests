@@ -62,3 +62,17 @@ test "a record's track gets its disc from its name, as the shelf has it or once 
   track = Track.read(Row { path: each("2-C1 Ebb.mp3", "2-00 Ebb.mp3"), track: "C1", disc: "1/1" })
   expect (track.disc, track.title.text) == (2, "Ebb")
 }
+
+test "a disc tag takes only the words for a bonus disc out of a title or an edition" {
+  (album, edition, title, label) = each(
+    ("Tides", "Bonus Disc", "Tides", ""),
+    ("Tides", "Japan, Bonus CD", "Tides", "Japan"),
+    ("Tides (Live) (Bonus Disc, 2009 Remaster)", "", "Tides (Live)", "2009 Remaster"),
+    ("Tides (Bonus CD 25th Anniversary)", "", "Tides", "25th Anniversary"),
+    ("Tides (Bonus Tracks)", "", "Tides", "Bonus Tracks"),
+    ("Tides (Bonus Disco Mixes)", "", "Tides", "Bonus Disco Mixes"),
+    ("Bonus Disc", "", "Bonus Disc", ""),
+  )
+  track = Track.read(Row { path: "a", album, edition, disc: "3" })
+  expect (track.album.text, track.edition.label, track.disc) == (title, label, 3)
+}
