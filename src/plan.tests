@@ -582,3 +582,19 @@ test "lyrics may name a track by its position and title" {
   plan = plan_for(rows("x/t#.mp3|Ada|Tides|A#|title=Skit", [1, 2]), ["x/a2 - Skit.lrc"])
   expect plan.albums[0].extras.map(file => file.to) == ["Ada/Tides/A2 Skit.lrc"]
 }
+
+test "a stray that goes back doesn't help its album to take a namesake's track in turn" {
+  expect albums_of(
+    ada_in_x([1, 2])
+      + ["x/b5.mp3|Bo|Tides|5/6|year=1990", "y/a3.mp3|Ada|Tides|3/6|year=1999"]
+      + ["y/b2.mp3|Bo|Tides|2/6|year=1990", "z/b4.mp3|Bo|Tides|4/6|year=1990"]
+  ) == "a1 a2 a3 / b2 b4 b5"
+}
+
+test "an album's tracks don't leave their folder because as many guests share another year" {
+  expect albums_of(
+    ada_in_x([2, 4])
+      + rows("x/a#.mp3|Guest #|Tides|#/6|year=1990", [3, 5])
+      + ["a6.mp3|Ada|Tides|6/6|year=1999"]
+  ) == "a2 a3 a4 a5 a6"
+}

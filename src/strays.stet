@@ -74,15 +74,17 @@ fn Namesakes.strays(self, tracks_in_home: Map<Text, Int>) -> Map<Text, Track> {
 // Returns the tracks that are odd in their folder, and have kin.
 fn Namesakes.suspects(self, tracks_in_home: Map<Text, Int>) -> List<Suspect> {
   odd_in_folder = odd_paths(@tracks)
-  with_kin = @tracks.filter(track => {
-    odd_in_folder.has(track.path)
-      and @tracks.any(other => other.home != track.home and @are_alike(track, other))
-  })
+  odd = @tracks.filter(track => odd_in_folder.has(track.path))
+  scattered = paths_of(odd.filter(track => {
+    @tracks.any(other => other.home != track.home and @are_alike(track, other))
+  }))
 
-  if with_kin.is_empty() { return [] }
+  if scattered.is_empty() { return [] }
 
   trial = Trial.of(grouping.join_by_artist(@tracks, @artists, tracks_in_home))
-  with_kin.filter_map(track => @as_suspect(track, trial))
+  odd.filter_map(track => {
+    if scattered.has(track.path) { @as_suspect(track, scattered, trial) } else { none }
+  })
 }
 
 // The albums that there would be. `odd` has the tracks that differ from their neighbors on one.
@@ -98,23 +100,36 @@ fn Trial.of(take albums: List<Group>) -> Trial {
   Trial { albums, album_at, odd }
 }
 
-fn Namesakes.as_suspect(self, track: Track, trial: Trial) -> Suspect? {
-  own_at = trial.album_at[track.path]
-  album = trial.albums[own_at]
-  neighbors = album.release.tracks.values().filter(other => other.home == track.home)
+// `scattered` has the odd tracks that are like some in another folder.
+fn Namesakes.as_suspect(self, track: Track, scattered: Set<Text>, trial: Trial) -> Suspect? {
   alike = @tracks.filter(other => @are_alike(track, other))
   slots_here = Set.of(alike.filter(other => other.home == track.home).map(other => other.slot()))
 
+  // If the rest of the folder could be its guests, it's at home, though they're as many.
+  rest = @tracks.filter(other => {
+    other.home == track.home and not (scattered.has(other.path) or @are_alike(track, other))
+  })
+
+  if 1 <= rest.size <= slots_here.size
+      and rest.all(
+        guest => not is_on(track, guest) and not alike.any(own => own.slot() == guest.slot())
+      ) {
+    return none
+  }
+
   // Kin that are on its album already may be more guests, or a collection's songs from one year.
-  own_years = neighbors.filter(other => is_on(track, other)).filter_map(other => other.year)
+  own_at = trial.album_at[track.path]
+  album = trial.albums[own_at]
+  own_years = album.release.tracks.filter_map((_, other) => {
+    if other.home == track.home and is_on(track, other) { other.year } else { none }
+  })
+
   is_odd = trial.odd.has(track.path)
   is_misfit = is_odd and Set.of(own_years).size < grouping.years_on_collection
 
-  // A track that found its album by itself may still be taken once another has left. But with half
-  // of this folder or most of its album here, it's at home, and may have guests beside it.
-  is_loose = not is_odd
-    and slots_here.size * 2 <= alike.size
-    and slots_here.size * 2 < @tracks.count(other => other.home == track.home)
+  // A track that found its album by itself may still be taken once another has left, so it goes
+  // too, unless most of that album is here.
+  is_loose = not is_odd and slots_here.size * 2 <= alike.size
   kin = alike.filter(other => {
     at = trial.album_at[other.path]
     is_on_copy = trial.odd.has(other.path) and album.is_by_same_artist(trial.albums[at])
@@ -141,11 +156,12 @@ fn Namesakes.place(self, suspects: [Suspect], trial: Trial) -> Map<Text, Track> 
       }
     }
 
-    if gaps.min_by(gap => albums[gap.0].differences(gap.2)) is some((at, mate, part)) {
+    if gaps.find_min_by(gap => albums[gap.0].differences(gap.2)) is some(best) {
+      (at, mate, part) = gaps[best]
       albums[at].absorb(part)
       placed.push((at, mate))
     } else {
-      // Its kin may all be strays too, so it starts an album in a place of its own.
+      // Its kin may all be strays too, so it starts an album for them, in a home of its own.
       alone = Track { ..suspect.tagged, home: suspect.tagged.path }
       placed.push((albums.size, alone))
       albums.push(Group.of(alone, @artists))
