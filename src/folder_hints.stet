@@ -37,15 +37,37 @@ pub fn apply(tracks: [Track]) -> List<Track> {
   claim every path: Text { times_in(result, path) == times_in(tracks, path) }
   claim all_keep_tags(result, tracks)
 
-  // What its folder says doesn't go for a stray from another album.
   hinted = from_own_folders(tracks)
-  mates = strays.find(hinted, tracks)
-  if mates.is_empty() { return hinted }
+  with_strays_at_home(hinted, tracks, strays.find(hinted, tracks))
+}
 
-  hinted.filter(track => not mates.has(track.path))
-    + tracks
-      .filter(track => mates.has(track.path))
-      .map(track => strays.beside(track, mates[track.path]))
+// What its folder said doesn't go for a stray from another album.
+fn with_strays_at_home(
+  take hinted: List<Track>,
+  tagged: [Track],
+  mates: Map<Text, Track>,
+) -> List<Track> {
+  proved require are_same_files(hinted, tagged) and all_keep_tags(hinted, tagged)
+  claim are_same_files(result, tagged) and all_keep_tags(result, tagged)
+
+  var settled = hinted
+  settled.retain(track => not mates.has(track.path))
+  prove every path: Text {
+    times_in(settled, path) == if mates.has(path) { 0 } else { times_in(old hinted, path) }
+  }
+
+  for at, track in tagged {
+    invariant every path: Text {
+      times_in(settled, path)
+        == if mates.has(path) { times_in(tagged[..at], path) } else { times_in(tagged, path) }
+    }
+
+    invariant all_keep_tags(settled, tagged)
+
+    if mates.get(track.path) is some(mate) { settled.push(strays.beside(track, mate)) }
+  }
+
+  settled
 }
 
 pub fn from_own_folders(tracks: [Track]) -> List<Track> {

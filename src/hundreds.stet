@@ -33,6 +33,11 @@ fn split_number(track: Track) -> (Ordinal, Ordinal)? {
 
 fn on_its_disc(track: Track, disc_total: Ordinal?) -> Track {
   claim result.path == track.path
+  claim result == track
+    or (result.number is some(own)
+      and own < 100
+      and track.number is some(whole)
+      and whole == result.disc * 100 + own)
 
   (disc, number) = split_number(track) else return track
   Track {

@@ -126,7 +126,20 @@ fn gaps_by_side(tracks: [Track]) -> Map<Side, List<Span>> {
   claim lists_just_gaps(result, tracks)
 
   var found = Map<Side, List<Span>>()
-  for side in Set.of(tracks.filter_map(track => side_of(track))) {
+  sides = Set.of(tracks.filter_map(track => side_of(track))).keys()
+  prove every side: Side {
+    every number: Ordinal {
+      if reaches(tracks, side, number) { sides.has(side) }
+    }
+  }
+
+  for at, side in sides {
+    invariant every other: Side {
+      every number: Ordinal {
+        names(found, other, number) == (sides[..at].has(other) and is_gap(tracks, other, number))
+      }
+    }
+
     spans = side_series(tracks, side).gaps()
     if is_record(tracks, side.disc) and not spans.is_empty() { found[side] = spans }
   }

@@ -59,13 +59,20 @@ spec fn reaches(tracks: [Track], side: Side, number: Int) -> Bool {
   }
 }
 
+spec fn is_gap(tracks: [Track], side: Side, number: Int) -> Bool {
+  has_only_positions(tracks, side.disc)
+    and reaches(tracks, side, number)
+    and not has_position(tracks, side, number)
+}
+
+spec fn names(tracks_by_side: Map<Side, List<Span>>, side: Side, number: Int) -> Bool {
+  tracks_by_side.get(side) is some(spans) and covers(spans, number)
+}
+
 spec fn lists_just_gaps(tracks_by_side: Map<Side, List<Span>>, tracks: [Track]) -> Bool {
   every side: Side {
     every number: Ordinal {
-      (tracks_by_side.get(side) is some(spans) and covers(spans, number))
-        == (has_only_positions(tracks, side.disc)
-          and reaches(tracks, side, number)
-          and not has_position(tracks, side, number))
+      names(tracks_by_side, side, number) == is_gap(tracks, side, number)
     }
   }
 }

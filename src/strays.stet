@@ -1,5 +1,6 @@
 // Finds the tracks that lie with an album of their title, but fill a gap in a namesake elsewhere.
 import ./credit { Credit }
+import ./folder_hints { keeps_tags }
 import ./group { Group }
 import ./grouping
 import ./spelling { Name }
@@ -41,6 +42,8 @@ pub fn find(hinted: [Track], tagged: [Track]) -> Map<Text, Track> {
 
 // Returns the track as it would be if it lay beside the other one.
 pub fn beside(tagged: Track, mate: Track) -> Track {
+  claim keeps_tags(result, tagged)
+
   takes_disc = not (tagged.is_disc_sure or mate.is_disc_sure)
   Track {
     ..tagged,
