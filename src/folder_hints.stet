@@ -52,17 +52,12 @@ fn with_strays_at_home(
 
   var settled = hinted
   settled.retain(track => not mates.has(track.path))
-  prove every path: Text {
-    times_in(settled, path) == if mates.has(path) { 0 } else { times_in(old hinted, path) }
-  }
 
   for at, track in tagged {
     invariant every path: Text {
       times_in(settled, path)
         == if mates.has(path) { times_in(tagged[..at], path) } else { times_in(tagged, path) }
     }
-
-    invariant all_keep_tags(settled, tagged)
 
     if mates.get(track.path) is some(mate) { settled.push(strays.beside(track, mate)) }
   }

@@ -57,7 +57,6 @@ pub fn releases(tracks: [Track]) -> List<Release> {
       }
     }
 
-    prove every track: Track { namesakes.count_of(track) <= tracks.count_of(track) }
     found.append(group_namesakes(namesakes, tracks_in_home).map(group => group.release))
   }
 
@@ -160,7 +159,6 @@ pub fn join_by_artist(
     groups.append(local)
   }
 
-  prove hold_just(groups, tracks)
   join(groups, is_same_album)
 }
 
@@ -170,15 +168,10 @@ fn batches(tracks: [Track], artists: Map<Text, Name>) -> List<Group> {
 
   var groups = List<Group>()
   by_lead = tracks.group_by(track => track.artist.lead.key)
-  for lead, batch in by_lead {
+  for _, batch in by_lead {
     invariant every track: Track {
       holders(groups, track)
         == if _rest.has(track.artist.lead.key) { 0 } else { tracks.count_of(track) }
-    }
-
-    prove every track: Track {
-      batch.count_of(track)
-        == if track.artist.lead.key == lead { tracks.count_of(track) } else { 0 }
     }
 
     singles = batch.map(track => Group.of(track, artists))
