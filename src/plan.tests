@@ -598,3 +598,20 @@ test "an album's tracks don't leave their folder because as many guests share an
       + ["a6.mp3|Ada|Tides|6/6|year=1999"]
   ) == "a2 a3 a4 a5 a6"
 }
+
+test "piles of strays aren't taken for copies of a compilation, but real copies stay whole" {
+  piles = ["a", "b", "c"].flat_map(artist => {
+    at = Int(artist[0] - 'a')
+    [0, 1].map(pile => {
+      number = (at + pile) % 3 + 1
+      "{pile}/{artist}{number}.mp3|{artist}|Gold|{number}/3|year=199{at}"
+    })
+  })
+
+  expect albums_of(piles) == "a1 a2 / b2 b3 / c1 c3"
+  expect albums_of(
+    rows("x/a#.mp3|Artist #|Gold|#/5|year=199#", [1, 2, 3])
+      + rows("y/b#.mp3|Artist #|Gold|#/5|year=199#", [1, 2, 3])
+      + ["x/a4.mp3|Bo|Gold|4/5|year=1985", "y/b5.mp3|Bo|Gold|5/5|year=1985"]
+  ) == "a1 a2 a3 a4 / b1 b2 b3 b5"
+}

@@ -4,23 +4,18 @@ import ./folder_hints { keeps_tags }
 import ./group { Group }
 import ./grouping
 import ./spelling { Name }
-import ./track { Track }
-
-// A track whose year or total differs from its neighbors'. `alike` has the paths of the tracks that
-// were tagged as it was. `kin` has those that show it to have an album elsewhere, which rules out
-// copies of the tracks that lie here, and the odd tracks on another copy of the album here.
-type Suspect { tagged: Track, alike: Set<Text>, kin: Set<Text> }
+import ./track { Slot, Track }
 
 // For the path of each stray, returns a track of its own album. `tagged` has the same tracks as
 // `hinted`, without what their folders said.
 pub fn find(hinted: [Track], tagged: [Track]) -> Map<Text, Track> {
   labels = grouping.label_titles(hinted)
-  positions = List.filled_by(hinted.size, at => at).filter(at => not hinted[at].album.is_empty())
-  tagged_at = Map.of_pairs(List.filled_by(tagged.size, at => (tagged[at].path, at)))
+  titled = List.filled_by(hinted.size, at => at).filter(at => not hinted[at].album.is_empty())
+  tagged_at = indexes_by_path(tagged)
   tracks_in_home = grouping.count_by_home(hinted)
 
   var found = Map<Text, Track>()
-  for _, same_title in positions.group_by(at => labels[at]) {
+  for _, same_title in titled.group_by(at => labels[at]) {
     first = hinted[same_title[0]]
     if same_title.all(at => hinted[at].home == first.home)
         or same_title.all(at => has_year_and_total_of(hinted[at], first)) {
@@ -30,7 +25,8 @@ pub fn find(hinted: [Track], tagged: [Track]) -> Map<Text, Track> {
     tracks = same_title.map(at => hinted[at])
     namesakes = Namesakes {
       tracks,
-      tagged: Map.of(tracks, track => (track.path, tagged[tagged_at[track.path]])),
+      tagged: tracks.map(track => tagged[tagged_at[track.path]]),
+      index_of: indexes_by_path(tracks),
       artists: grouping.usual_artists(tracks),
     }
 
@@ -55,39 +51,53 @@ pub fn beside(tagged: Track, mate: Track) -> Track {
   }
 }
 
-// The tracks that have one album title. The keys of `tagged` are their paths.
-type Namesakes { tracks: List<Track>, tagged: Map<Text, Track>, artists: Map<Text, Name> }
+fn indexes_by_path(tracks: [Track]) -> Map<Text, Size> {
+  Map.of_pairs(List.filled_by(tracks.size, at => (tracks[at].path, Size(at))))
+}
+
+// The tracks that have one album title, with and without what their folders said.
+type Namesakes {
+  tracks: List<Track>,
+  tagged: List<Track>,
+  index_of: Map<Text, Size>,
+  artists: Map<Text, Name>,
+}
+
+fn Namesakes.as_tagged(self, track: Track) -> read Track { @tagged[@index_of[track.path]] }
 
 fn Namesakes.strays(self, tracks_in_home: Map<Text, Int>) -> Map<Text, Track> {
-  var suspects = @suspects(tracks_in_home)
+  odd = odd_paths(@tracks)
+  scattered = @tracks.filter(track => {
+    odd.has(track.path)
+      and @tracks.any(other => other.home != track.home and @are_alike(track, other))
+  })
+
+  if scattered.is_empty() { return Map() }
+
+  as_they_lie = Trial.of(grouping.join_by_artist(@tracks, @artists, tracks_in_home))
+  scattered_paths = Set.of(scattered.map(track => track.path))
+  var suspects = scattered.filter_map(track => @as_suspect(track, scattered_paths, as_they_lie))
 
   // Two albums may each have a stray in their gap. So all are taken out at once, and any that then
   // finds no gap is put back, where it may close another's.
   while not suspects.is_empty() {
-    paths = Set.of(suspects.map(suspect => suspect.tagged.path))
+    paths = Set.of(suspects.map(suspect => suspect.track.path))
     others = @tracks.filter(track => not paths.has(track.path))
-    mates = @place(suspects, Trial.of(grouping.join_by_artist(others, @artists, tracks_in_home)))
+    var trial = Trial.of(grouping.join_by_artist(others, @artists, tracks_in_home))
+    places = suspects.map(suspect => @place(suspect.track, edit trial))
+    var mates = Map<Text, Track>()
+    for done, (at, mate) in places {
+      suspect = suspects[done]
+      if trial.albums[at].release.tracks.any((_, other) => @is_kin(suspect, other, as_they_lie)) {
+        mates[suspect.track.path] = mate
+      }
+    }
+
     if mates.size == suspects.size { return mates }
-    suspects.retain(suspect => mates.has(suspect.tagged.path))
+    suspects.retain(suspect => mates.has(suspect.track.path))
   }
 
   Map()
-}
-
-// Returns the tracks that are odd in their folder, and have kin.
-fn Namesakes.suspects(self, tracks_in_home: Map<Text, Int>) -> List<Suspect> {
-  odd_in_folder = odd_paths(@tracks)
-  odd = @tracks.filter(track => odd_in_folder.has(track.path))
-  scattered = paths_of(odd.filter(track => {
-    @tracks.any(other => other.home != track.home and @are_alike(track, other))
-  }))
-
-  if scattered.is_empty() { return [] }
-
-  trial = Trial.of(grouping.join_by_artist(@tracks, @artists, tracks_in_home))
-  odd.filter_map(track => {
-    if scattered.has(track.path) { @as_suspect(track, scattered, trial) } else { none }
-  })
 }
 
 // The albums that there would be. `odd` has the tracks that differ from their neighbors on one.
@@ -103,91 +113,108 @@ fn Trial.of(take albums: List<Group>) -> Trial {
   Trial { albums, album_at, odd }
 }
 
+// A track that's odd in its folder. `slots_here` are those of the tracks like it in that folder.
+type Suspect { track: Track, slots_here: Set<Slot>, standing: Standing }
+
+// How it stands on the album that it would be on, if nothing were taken for a stray.
+type Standing = loose | misfit | settled
+
 // `scattered` has the odd tracks that are like some in another folder.
 fn Namesakes.as_suspect(self, track: Track, scattered: Set<Text>, trial: Trial) -> Suspect? {
-  alike = @tracks.filter(other => @are_alike(track, other))
-  slots_here = Set.of(alike.filter(other => other.home == track.home).map(other => other.slot()))
+  var slots = Set<Slot>(), slots_here = Set<Slot>(), rest = List<Size>()
+  for at, other in @tracks {
+    if @are_alike(track, other) {
+      slots.add(other.slot())
+      if other.home == track.home { slots_here.add(other.slot()) }
+    } else if other.home == track.home and not scattered.has(other.path) {
+      rest.push(at)
+    }
+  }
 
   // If the rest of the folder could be its guests, it's at home, though they're as many.
-  rest = @tracks.filter(other => {
-    other.home == track.home and not (scattered.has(other.path) or @are_alike(track, other))
-  })
-
   if 1 <= rest.size <= slots_here.size
-      and rest.all(
-        guest => not is_on(track, guest) and not alike.any(own => own.slot() == guest.slot())
-      ) {
+      and rest.all(at => not is_on(track, @tracks[at]) and not slots.has(@tracks[at].slot())) {
     return none
   }
 
-  // Kin that are on its album already may be more guests, or a collection's songs from one year.
-  own_at = trial.album_at[track.path]
-  album = trial.albums[own_at]
-  own_years = album.release.tracks.filter_map((_, other) => {
+  // A track that found its album by itself may still be taken once another has left, so it's loose
+  // unless most of that album is here. On a collection, an odd year is no misfit.
+  own_years = trial.albums[trial.album_at[track.path]].release.tracks.filter_map((_, other) => {
     if other.home == track.home and is_on(track, other) { other.year } else { none }
   })
 
-  is_odd = trial.odd.has(track.path)
-  is_misfit = is_odd and Set.of(own_years).size < grouping.years_on_collection
+  standing: Standing = match trial.odd.has(track.path) {
+    false if slots_here.size * 2 <= slots.size => :loose
+    true if Set.of(own_years).size < grouping.years_on_collection => :misfit
+    else => :settled
+  }
 
-  // A track that found its album by itself may still be taken once another has left, so it goes
-  // too, unless most of that album is here.
-  is_loose = not is_odd and slots_here.size * 2 <= alike.size
-  kin = alike.filter(other => {
-    at = trial.album_at[other.path]
-    is_on_copy = trial.odd.has(other.path) and album.is_by_same_artist(trial.albums[at])
-    not (slots_here.has(other.slot()) or is_on_copy)
-      and (at != own_at or is_loose or (is_misfit and other.artist.lead.is_like(track.artist.lead)))
-  })
-
-  if kin.is_empty() { return none }
-  Suspect { tagged: @tagged[track.path], alike: paths_of(alike), kin: paths_of(kin) }
+  suspect = Suspect { track, slots_here, standing }
+  if @tracks.any(other => @is_kin(suspect, other, trial)) { suspect } else { none }
 }
 
-// Returns a mate for each suspect that finds a gap among its kin.
-fn Namesakes.place(self, suspects: [Suspect], trial: Trial) -> Map<Text, Track> {
-  var albums = copy trial.albums, placed = List<(Size, Track)>()
-  for suspect in suspects {
-    var gaps = List<(Size, Track, Group)>()
-    for at, album in albums {
-      for _, mate in album.release.tracks {
-        if not suspect.alike.has(mate.path) or trial.odd.has(mate.path) { continue }
-        part = Group.of(beside(suspect.tagged, mate), @artists)
-        if album.has_room_for(part) and (album.expects(part) or album.lacks_discs_of(part)) {
-          gaps.push((at, mate, part))
-        }
+// Whether the other track shows the suspect to have an album elsewhere. A copy of a track that lies
+// here doesn't, and nor does another guest on this album or on a copy of it.
+fn Namesakes.is_kin(self, suspect: Suspect, placed: Track, trial: Trial) -> Bool {
+  track = suspect.track
+  other = @tracks[@index_of[placed.path]]
+  if not @are_alike(track, other) or suspect.slots_here.has(other.slot()) { return false }
+
+  (ours, theirs) = (trial.album_at[track.path], trial.album_at[other.path])
+  if trial.odd.has(other.path) and @are_one_album(trial.albums[ours], trial.albums[theirs]) {
+    return false
+  }
+
+  ours != theirs
+    or suspect.standing == :loose
+    or (suspect.standing == :misfit and other.artist.lead.is_like(track.artist.lead))
+}
+
+// Whether they're parts or copies of one album. Any two piles of strays look like compilations, so
+// those need a tag, or a track in common.
+fn Namesakes.are_one_album(self, a: Group, b: Group) -> Bool {
+  if not a.is_by_same_artist(b) { return false }
+  not a.is_various() or a.is_tagged_as_compilation() or a.release.tracks.any((slot, track) => {
+    b.release.tracks.get(slot) is some(other) and @are_alike(track, other)
+  })
+}
+
+// Puts the track in a gap among those like it. Returns that album, and the track that it's beside.
+fn Namesakes.place(self, track: Track, edit trial: Trial) -> (Size, Track) {
+  tagged = @as_tagged(track)
+  var gaps = List<(Size, Track, Group)>()
+  for at, album in trial.albums {
+    var discs = Set<Int>()
+    for _, mate in album.release.tracks {
+      if discs.has(mate.disc) or not @are_alike(track, mate) or trial.odd.has(mate.path) {
+        continue
+      }
+
+      discs.add(mate.disc)
+      part = Group.of(beside(tagged, mate), @artists)
+      if album.has_room_for(part) and (album.expects(part) or album.lacks_discs_of(part)) {
+        gaps.push((at, mate, part))
       }
     }
-
-    if gaps.find_min_by(gap => albums[gap.0].differences(gap.2)) is some(best) {
-      (at, mate, part) = gaps[best]
-      albums[at].absorb(part)
-      placed.push((at, mate))
-    } else {
-      // Its kin may all be strays too, so it starts an album for them, in a home of its own.
-      alone = Track { ..suspect.tagged, home: suspect.tagged.path }
-      placed.push((albums.size, alone))
-      albums.push(Group.of(alone, @artists))
-    }
   }
 
-  var mates = Map<Text, Track>()
-  for done, (at, mate) in placed {
-    suspect = suspects[done]
-    if albums[at].release.tracks.any((_, track) => suspect.kin.has(track.path)) {
-      mates[suspect.tagged.path] = mate
-    }
+  if gaps.find_min_by(gap => trial.albums[gap.0].differences(gap.2)) is some(best) {
+    (at, mate, part) = gaps[best]
+    trial.albums[at].absorb(part)
+    return (at, mate)
   }
 
-  mates
+  // Its kin may all be strays too, so it starts an album for them, in a home of its own.
+  alone = Track { ..tagged, home: track.path, album: track.album }
+  trial.albums.push(Group.of(alone, @artists))
+  (trial.albums.size - 1, alone)
 }
 
 // Whether the tracks have one artist, edition, year and total.
 fn Namesakes.are_alike(self, a: Track, b: Track) -> Bool {
   has_year_and_total_of(a, b)
     and (is_on(a, b) or is_on(b, a))
-    and (a.edition.key == b.edition.key
-      or @tagged[a.path].edition.key == @tagged[b.path].edition.key)
+    and (a.edition.key == b.edition.key or @as_tagged(a).edition.key == @as_tagged(b).edition.key)
 }
 
 fn has_year_and_total_of(a: Track, b: Track) -> Bool {
@@ -200,13 +227,12 @@ fn is_on(track: Track, other: Track) -> Bool {
 }
 
 fn is_named(credit: Credit, track: Track) -> Bool {
+  if not credit.lead.is_empty() and credit.lead.key == track.artist.lead.key { return true }
   credit.front_names().any(front => {
     track.artist.names.any(name => name.is_like(front))
       or track.album_artist.names.any(name => name.is_like(front))
   })
 }
-
-fn paths_of(tracks: [Track]) -> Set<Text> { Set.of(tracks.map(track => track.path)) }
 
 // Returns the tracks whose year isn't the commonest in their folder, or whose total isn't on their
 // disc there. In a tie, none is the commonest.
