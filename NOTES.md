@@ -1,7 +1,7 @@
 # Notes
 
 ## Open questions
-- What if every disc of a set has a title such as `Tides (with Bonus Disc)`? As built, disc 1 is an edition and disc 2 is a disc of plain Tides, so the set is parted, unless disc 1 is two thirds of their folder. The words could be kept as an edition wherever a disc 1 has them too.
+- Where shelf and heap overlap, what if the export's only row in a remembered album's folder is for a file that isn't remembered, such as a late track put there by hand? As built, that's a row of the album, which is sorted afresh, so the late track is shelved apart unless the rest is exported too. It could join instead, but a folder with music that isn't remembered is never joined.
 
 ## Rules that must always hold
 1. None of my files is lost or overwritten, even if a move is interrupted.
@@ -12,6 +12,9 @@
 6. Cover pictures and lyrics follow the tracks they belong to.
 7. The preview tells me which tracks an album is missing.
 8. Exporting and sorting the shelf again moves nothing that the rules for strays, positions, numbers such as 203 and bonus discs put there.
+9. A later batch never takes a file out of a shelved album's folder, and never merges two shelved albums.
+10. Rules 3 and 4 count what was on the shelf already, so a folder with music that isn't remembered is never joined.
+11. A move that's interrupted and then finished leaves the same shelf, remembered the same way, as one that wasn't.
 
 ## Other rules
 Reading the tags
@@ -22,6 +25,7 @@ Reading the tags
 - A disc in the album's title outranks the disc tag, and so does its total, as in `Disc 1 of 2`. What follows it is the disc's subtitle, so a title that begins with one counts as no title. A folder such as `CD2` gives the disc of the album that has two thirds of it, if the tag is absent, `1` or `1/1`. So does a file name such as `2-03 Title`. A name such as `203 Title` gives the disc of a track that's tagged 3 and has no disc tag, unless a music file in its folder, with or without a row, has a name numbered 100.
 - An edition is a part of the album's title with a word such as Deluxe, Remastered or Mono, or else such a part of the album's folder name. A guest in brackets, as in `(feat. Bo)`, is dropped from the title. Other words in brackets, such as Live, make a different title.
 - With a disc tag of 2 or more, `Bonus Disc` or `Bonus CD` in the title, the edition or the folder's name means that disc of the album. Edition words beside it still count, and other words in its brackets or after it are the disc's subtitle. Without such a tag it's an edition, and so it is in the name of a folder that has the set's first disc too.
+- If the album's disc 1 has those words in its title or edition too, the bonus disc takes disc 1's edition, however it words them. Of several discs 1, it goes with the one in its folder, or else one that's marked as disc 1 and worded like it, or else one without the words.
 - A track with no album or no edition in its tags takes them from two thirds of its folder, if its number is free there. A folder of one artist's numbered tracks with no album tags is an album of that folder's name.
 - Names are the same whatever their case, accents, punctuation or "The". A name of 5 letters may have one typo, and one of 12 two, but not in its first letter or in a number. Two titles are taken for one only if some of their tracks share a folder, an artist, or a year and a total. An artist's typos are corrected only among albums of one title, so a whole album under a misspelled artist gets its own artist folder.
 
@@ -30,7 +34,7 @@ Grouping
 - Different positions are different tracks, and the same disc and position is a second copy. Otherwise two tracks with one title are copies, unless both have numbers.
 - A second file for the same track is shelved as an edition of its own, and is never deleted.
 - A track that's credited only to another artist, and isn't a stray, is a guest spot if it's in the album's own folder, whatever its album artist and year. One with another total has to fall within the album's numbers, or have its year.
-- A track whose year, or whose total on its disc, isn't the commonest for its title in its folder is a stray if its artist or album artist has tracks elsewhere with its title, edition, year and total, and a gap at its number. It's treated as if it lay beside those. A tag that both lack counts as the same. In a tie, it stays if the folder's other tracks would fit its album as guests. Copies of the tracks that lie with it don't count, and nor do the guests on another part or copy of that album, or the rest of a collection with three or more years.
+- A track whose year, or whose total on its disc, isn't the commonest for its title in its folder is a stray if its artist or album artist has tracks elsewhere with its title, edition and year, and a gap at its number. Its total has to match that of those on its disc, if there are any. It's treated as if it lay beside those. A tag that both lack counts as the same. In a tie, it stays if the folder's other tracks would fit its album as guests. Copies of the tracks that lie with it don't count, and nor do the guests on another part or copy of that album, or the rest of a collection with three or more years.
 - A guest with over half as many tracks as the album's artist can't have another total, and under a common title such as Greatest Hits needs the same one. Two artists with equal shares are on one record unless their years or album artists differ, or the title is a common one.
 - A guest's track from elsewhere has to fill a gap in the album, with nothing to contradict that. An album with its year and total gets it before a compilation can. A guest with over half as many tracks as the album's artist needs the album's year and total. If the title is a common one, or the track has an album artist of its own other than Various Artists, it always needs those, and the guest can't have that many.
 - Scattered tracks are a compilation if a tag says so, or if three or more artists share a year and a total or supply most of the numbers. A common title needs more of that evidence. One with no such tag that fits the gaps of an album with its title is taken for that album's guests, unless it has a folder to itself and none of the album's artists.
@@ -47,9 +51,15 @@ Pictures and lyrics
 Moving
 - These stay in the heap, and the preview lists them: music with no row, conflicting rows or no known album; pictures and lyrics with no clear owner; links; and other kinds of file, such as cue sheets. Folders that a move empties are removed.
 - A track that's on the shelf already stays too, if the export is out of date for its album. That's so if its folder has music with no row, and rows with its album's title have no file, as after a finished move.
-- A release never goes into a folder that has other music in it, though it stays in one if all its tracks have their places and names already. To add a late track to a shelved album, put it on the shelf, export the tags again, and give the shelf as both HEAP and SHELF.
+- Unless it joins a remembered album, a release never goes into a folder that has other music in it, though it stays in one if all its tracks have their places and names already.
 - An artist's folder keeps the spelling that it has on the shelf, unless that begins with `.`, `#`, `@` or `$`, as a system's folders do.
 - Of releases that want the same folder, the one with the most tracks gets it. A file whose name is taken gets `(2)`.
 - In a set, a track with no number is named like `2-00 Title`.
 - Names are cut to 200 bytes, and lose the characters that Windows and FAT forbid.
 - While `.albums-unfinished.json` is on the shelf, `--move` only finishes that move. Deleting the file gives it up.
+
+Later batches
+- A new track joins a remembered album wherever the rules above would join them if that album lay in the heap, in a folder of its own. A remembered album that gains nothing has no say in how the heap is sorted.
+- A joined album keeps its folder, and stays an album or a compilation. Its old tracks are renamed only if their numbering changes, and then so are the files beside them that are named after them.
+- Where shelf and heap overlap, an album with any row in the export is sorted afresh. Any other remembered album isn't part of the heap, and nor is anything in its folder but music that isn't remembered.
+- A track whose file has gone no longer counts, and the next move forgets it.
