@@ -35,6 +35,7 @@ Grouping
 - A second file for the same track is shelved as an edition of its own, and is never deleted.
 - A track that's credited only to another artist, and isn't a stray, is a guest spot if it's in the album's own folder, whatever its album artist and year. One with another total has to fall within the album's numbers, or have its year.
 - A track whose year, or whose total on its disc, isn't the commonest for its title in its folder is a stray if its artist or album artist has tracks elsewhere with its title, edition and year, and a gap at its number. Its total has to match that of those on its disc, if there are any. It's treated as if it lay beside those. A tag that both lack counts as the same. In a tie, it stays if the folder's other tracks would fit its album as guests. Copies of the tracks that lie with it don't count, and nor do the guests on another part or copy of that album, or the rest of a collection with three or more years.
+- A disc that a stray's album lacks is a gap, unless the disc totals rule it out, or that album has no disc tags and the stray lies with others of its disc. A disc that only one album has in a folder is odd there if that album is on the discs that it shares.
 - A guest with over half as many tracks as the album's artist can't have another total, and under a common title such as Greatest Hits needs the same one. Two artists with equal shares are on one record unless their years or album artists differ, or the title is a common one.
 - A guest's track from elsewhere has to fill a gap in the album, with nothing to contradict that. An album with its year and total gets it before a compilation can. A guest with over half as many tracks as the album's artist needs the album's year and total. If the title is a common one, or the track has an album artist of its own other than Various Artists, it always needs those, and the guest can't have that many.
 - Scattered tracks are a compilation if a tag says so, or if three or more artists share a year and a total or supply most of the numbers. A common title needs more of that evidence. One with no such tag that fits the gaps of an album with its title is taken for that album's guests, unless it has a folder to itself and none of the album's artists.

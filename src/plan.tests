@@ -615,3 +615,40 @@ test "piles of strays aren't taken for copies of a compilation, but real copies 
       + ["x/a4.mp3|Bo|Gold|4/5|year=1985", "y/b5.mp3|Bo|Gold|5/5|year=1985"]
   ) == "a1 a2 a3 a4 / b1 b2 b3 b5"
 }
+
+test "a set that's mixed with a namesake keeps its later discs, whatever their lengths" {
+  (ours, theirs) = each(("1985", "2011"), ("1985", "1985"), ("", ""))
+  (album, disc_tag) = each(("Tides", "@/3"), ("Tides", "@"), ("Tides (Disc @)", ""))
+  var lines = rows("x/b#.mp3|Bo|Tides|#/12|year={theirs}", [1, 3, 4, 5, 6, 7, 8, 9, 10])
+  for (path, disc, count) in [
+    ("y/a1", "1", "1/2"),
+    ("x/a2", "1", "2/2"),
+    ("x/a3", "2", "1/1"),
+    ("x/a4", "3", "1/3"),
+    (each("x/a5", "y/a5"), "3", "3/3"),
+  ] {
+    lines.push("{path}.mp3|Ada|{album}|{count}|disc={disc_tag}|year={ours}".replace("@", disc))
+  }
+
+  expect albums_of(lines) == "a1 a2 a3 a4 a5 / b1 b10 b3 b4 b5 b6 b7 b8 b9"
+}
+
+test "a guest on a later disc stays, if their own album has no such disc or another total on it" {
+  set = rows("x/a#.mp3|Ada|Tides|#/4|disc=2|year=1999", [1, 2, 4])
+    + ["x/a3.mp3|Bo|Tides|3/4|disc=2|year=1990"]
+  (first, second) = each(("", ""), ("1/1", "1/1"), ("1", "2"), ("1/2", "2/2"))
+  expect albums_of(
+    set + [
+      "y/b1.mp3|Bo|Tides|1/5|disc={first}|year=1990",
+      "y/b2.mp3|Bo|Tides|2/5|disc={second}|year=1990",
+    ]
+  ) == "a1 a2 a3 a4 / b1 b2"
+}
+
+test "a later disc in a folder of its own leaves a namesake as that disc" {
+  expect albums_of(
+    rows("x/b#.mp3|Bo|Tides|#/4|year=2011", [1, 3, 4])
+      + ["y/a1.mp3|Ada|Tides|1/2|year=1985", "x/CD1/a2.mp3|Ada|Tides|2/2|year=1985"]
+      + ["x/CD2/a3.mp3|Ada|Tides|1/1|year=1985"]
+  ) == "a1 a2 a3 / b1 b3 b4"
+}

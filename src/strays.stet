@@ -1,5 +1,6 @@
 // Finds the tracks that lie with an album of their title, but fill a gap in a namesake elsewhere.
 import ./credit { Credit }
+import ./files { folder_of }
 import ./folder_hints { keeps_tags }
 import ./group { Group }
 import ./grouping
@@ -67,8 +68,9 @@ fn Namesakes.as_tagged(self, track: Track) -> read Track { @tagged[@index_of[tra
 
 fn Namesakes.strays(self, tracks_in_home: Map<Text, Int>) -> Map<Text, Track> {
   odd = odd_paths(@tracks)
+  by_home = List.filled_by(@tracks.size, at => Size(at)).group_by(at => @tracks[at].home)
   scattered = @tracks.filter(track => {
-    odd.has(track.path)
+    (odd.has(track.path) or @is_disc_of_odd_set(track, by_home[track.home], odd))
       and @tracks.any(other => other.home != track.home and @are_alike(track, other))
   })
 
@@ -98,6 +100,22 @@ fn Namesakes.strays(self, tracks_in_home: Map<Text, Int>) -> Map<Text, Track> {
   }
 
   Map()
+}
+
+// A disc that only one album has here has no other total to differ from. So it's odd if that album
+// is on the discs that it shares. `here` has the tracks in its folder.
+fn Namesakes.is_disc_of_odd_set(self, track: Track, here: [Size], odd: Set<Text>) -> Bool {
+  if not here.any(at => @tracks[at].disc != track.disc and odd.has(@tracks[at].path)) {
+    return false
+  }
+
+  var own = List<Size>(), shared_discs = Set<Int>()
+  for at in here {
+    if @are_alike(track, @tracks[at]) { own.push(at) } else { shared_discs.add(@tracks[at].disc) }
+  }
+
+  own.retain(at => shared_discs.has(@tracks[at].disc))
+  not own.is_empty() and own.all(at => odd.has(@tracks[at].path))
 }
 
 // The albums that there would be. `odd` has the tracks that differ from their neighbors on one.
@@ -182,6 +200,12 @@ fn Namesakes.are_one_album(self, a: Group, b: Group) -> Bool {
 // Puts the track in a gap among those like it. Returns that album, and the track that it's beside.
 fn Namesakes.place(self, track: Track, edit trial: Trial) -> (Size, Track) {
   tagged = @as_tagged(track)
+
+  // A folder such as CD2 does give its disc, if no other album is in it.
+  keeps_disc = track.disc != tagged.disc and @tracks.all(other => {
+    folder_of(other.path) != folder_of(track.path) or @are_alike(track, other)
+  })
+
   var gaps = List<(Size, Track, Group)>()
   for at, album in trial.albums {
     var discs = Set<Int>()
@@ -191,9 +215,17 @@ fn Namesakes.place(self, track: Track, edit trial: Trial) -> (Size, Track) {
       }
 
       discs.add(mate.disc)
-      part = Group.of(beside(tagged, mate), @artists)
-      if album.has_room_for(part) and (album.expects(part) or album.lacks_discs_of(part)) {
-        gaps.push((at, mate, part))
+      neighbor = if keeps_disc { Track { ..track, home: mate.home } } else { copy mate }
+      moved = beside(tagged, neighbor)
+      part = Group.of(moved, @artists)
+      if not (album.has_room_for(part) and has_total_of_its_disc(moved, album)) { continue }
+
+      had_disc = album.release.tracks.any((slot, other) => {
+        slot.disc == moved.disc and trial.album_at.has(other.path)
+      })
+
+      if album.expects(part) or (not had_disc and @may_be_further_disc(track, moved.disc, mate)) {
+        gaps.push((at, neighbor, part))
       }
     }
   }
@@ -210,9 +242,33 @@ fn Namesakes.place(self, track: Track, edit trial: Trial) -> (Size, Track) {
   (trial.albums.size - 1, alone)
 }
 
-// Whether the tracks have one artist, edition, year and total.
+// Discs differ in length, so only its artist's tracks on the same disc count, if there are any.
+fn has_total_of_its_disc(track: Track, album: Group) -> Bool {
+  matches = album.release.tracks.filter_map((slot, other) => {
+    is_own = slot.disc == track.disc and (is_on(track, other) or is_on(other, track))
+    if is_own { some(other.track_total == track.track_total) } else { none }
+  })
+
+  matches.is_empty() or matches.has(true)
+}
+
+// Whether the track may be from a disc that its mate's album lacks. If nothing shows that album to
+// have discs, a track that lies with others of its disc is rather their guest.
+fn Namesakes.may_be_further_disc(self, track: Track, disc: Int, mate: Track) -> Bool {
+  if disc == mate.disc { return false }
+  if mate.disc_total is some(total) {
+    return disc <= total and (track.disc_total else total) == total
+  }
+
+  mate.is_disc_sure or mate.written.disc_tag is not none or not @tracks.any(other => {
+    other.disc == disc and other.home == track.home and not @are_alike(track, other)
+  })
+}
+
+// Whether the tracks have one artist, edition and year, and one total if they're on one disc.
 fn Namesakes.are_alike(self, a: Track, b: Track) -> Bool {
-  has_year_and_total_of(a, b)
+  a.year == b.year
+    and (a.disc != b.disc or a.track_total == b.track_total)
     and (is_on(a, b) or is_on(b, a))
     and (a.edition.key == b.edition.key or @as_tagged(a).edition.key == @as_tagged(b).edition.key)
 }
