@@ -113,7 +113,7 @@ pub fn label_titles(tracks: [Track]) -> List<Size> {
   same.labels(tracks.size)
 }
 
-fn group_namesakes(tracks: [Track], tracks_in_home: Map<Text, Int>) -> List<Group> {
+pub fn group_namesakes(tracks: [Track], tracks_in_home: Map<Text, Int>) -> List<Group> {
   claim if has_no_repeats(tracks) { hold_just(result, tracks) }
 
   is_generic = has_generic_title(tracks)

@@ -1,5 +1,6 @@
 // Matches the export's rows with the files that are really in the heap.
 import unicode
+import ./bonus_discs
 import ./export { Row }
 import ./files
 import ./hundreds
@@ -82,7 +83,7 @@ pub fn Inventory.of(
     }
   }
 
-  inventory.tracks = hundreds.split(inventory.tracks)
+  inventory.tracks = bonus_discs.settle(hundreds.split(inventory.tracks))
   for at, path in heap.special {
     invariant every other: Text {
       inventory.times_listed(other)

@@ -590,3 +590,35 @@ test "a bonus disc with a disc tag is part of its set" with scenarios {
     """
   expect_preview(rows, expected)
 }
+
+test "a set keeps its later discs from a namesake, and a bonus disc that disc 1 names"
+    with scenarios {
+  rows = """
+    path,artist,album,title,track,disc,year
+    pile1/a.mp3,Ada,Tides,Ebb,2/2,1/2,1985
+    pile1/b.mp3,Ada,Tides,Flow,1/1,2/2,1985
+    pile1/c.mp3,Bo,Tides,Rise,1/3,1/1,2011
+    pile1/d.mp3,Bo,Tides,Fall,3/3,1/1,2011
+    pile2/e.mp3,Ada,Tides,Surf,1/2,1/2,1985
+    s/ink.mp3,Cy,Sketches (with Bonus Disc),Ink,1/1,1/2,2010
+    s/chalk.mp3,Cy,Sketches (with Bonus Disc),Chalk,1/1,2/2,2010
+    """
+  expected = """
+    Ada/Tides (1985)/  (album, 2 discs, 3 tracks)
+      1-01 Surf.mp3  <- pile2/e.mp3
+      1-02 Ebb.mp3   <- pile1/a.mp3
+      2-01 Flow.mp3  <- pile1/b.mp3
+
+    Bo/Tides (2011)/  (album, 2 tracks)
+      01 Rise.mp3  <- pile1/c.mp3
+      03 Fall.mp3  <- pile1/d.mp3
+      MISSING track 2
+
+    Cy/Sketches (2010) [with Bonus Disc]/  (album, 2 discs, 2 tracks)
+      1-01 Ink.mp3    <- s/ink.mp3
+      2-01 Chalk.mp3  <- s/chalk.mp3
+
+    7 tracks in 3 releases. 1 release is incomplete.
+    """
+  expect_preview(rows, expected)
+}

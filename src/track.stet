@@ -49,7 +49,13 @@ pub data Written {
   disc_tag: Ordinal?,
   has_disc: Bool,  // Whether the album's title, a sure tag or a name such as "2-03" gave the disc.
   name_in_hundreds: Int?,  // It's 203 for a name such as "2-03", and 103 for "03".
+  bonus: AlbumTags?,  // It's there if they have words such as "Bonus Disc".
 }
+
+pub data AlbumTags { album: Text, edition: Text }
+
+// What words such as "Bonus Disc" name.
+pub type BonusMeaning = disc | edition
 
 pub fn Track.is_numbered(self) -> Bool { @number is not none or @position is not none }
 
@@ -78,7 +84,8 @@ pub fn is_hundredth(row: Row) -> Bool { FileName.read(row).number == 100 }
 pub fn Track.read(row: Row, is_in_playlist: Bool = false) -> Track {
   claim result.path == row.path
 
-  album = album_of(row)
+  tags = AlbumTags { album: row.album, edition: row.edition }
+  album = tags.read(bonus_meaning(row))
   position = Position.read(split_count(row.track).0)
   from_name = FileName.read_with_position(row, position) else FileName.read(row)
   (tagged_number, track_total) = read_count(row.track, row.track_total)
@@ -92,8 +99,6 @@ pub fn Track.read(row: Row, is_in_playlist: Bool = false) -> Track {
   overruling_disc = if is_tag_sure or from_name.disc is none { none } else { named_disc }
   disc = album.disc?.number else overruling_disc else tagged_disc else named_disc else 1
   least_disc_total = if album.disc is none { disc } else { max(disc, 2) }
-  labels = [album.edition.label, edition_column_of(row)].filter(label => not label.is_empty())
-  edition = Edition.read(labels.join(", "))
   Track {
     path: row.path,
     home: files.folder_of(row.path),
@@ -101,7 +106,7 @@ pub fn Track.read(row: Row, is_in_playlist: Bool = false) -> Track {
     artist: Credit.read(row.artist),
     album_artist: Credit.read(row.album_artist),
     album: album.name,
-    edition: if edition.key == album.edition.key { album.edition } else { edition },
+    edition: album.edition,
     title: Name(if row.title.is_empty() { from_name.title } else { row.title }),
     disc,
     is_disc_sure: album.disc is not none or disc > 1 or is_tag_sure,
@@ -120,25 +125,53 @@ pub fn Track.read(row: Row, is_in_playlist: Bool = false) -> Track {
         or (is_tag_sure and tagged_disc is not none)
         or (from_name.disc is not none and named_disc is not none),
       name_in_hundreds: from_name.number.map(own => (from_name.disc else 1) * 100 + own),
+      bonus: if tags.name_bonus_disc() { tags } else { none },
     },
   }
 }
 
-// With a disc tag of 2 or more, "Bonus Disc" names that disc, and isn't an edition.
-fn is_later_disc(row: Row) -> Bool { (read_count(row.disc, "").0 else 1) > 1 }
+// With a disc tag of 2 or more, "Bonus Disc" names that disc, unless disc 1 shows otherwise.
+fn bonus_meaning(row: Row) -> BonusMeaning {
+  if (read_count(row.disc, "").0 else 1) > 1 { :disc } else { :edition }
+}
 
-pub fn album_of(row: Row) -> AlbumTitle {
-  if is_later_disc(row) and album_title.without_bonus_disc(row.album) is some(rest) {
+pub fn Track.with_bonus_as(self, meaning: BonusMeaning) -> Track {
+  tags = @written.bonus else return self
+  album = tags.read(meaning)
+  Track {
+    ..self,
+    album: if album.name.is_empty() { @album } else { album.name },
+    edition: album.edition,
+  }
+}
+
+pub fn album_of(row: Row) -> AlbumTitle { read_title(row.album, bonus_meaning(row)) }
+
+fn AlbumTags.name_bonus_disc(self) -> Bool {
+  album_title.cut_bonus_disc(@album) is not none or album_title.cut_bonus_disc(@edition) is not none
+}
+
+fn AlbumTags.read(self, meaning: BonusMeaning) -> AlbumTitle {
+  var album = read_title(@album, meaning)
+  labels =
+    [album.edition.label, read_edition(@edition, meaning)].filter(label => not label.is_empty())
+  edition = Edition.read(labels.join(", "))
+  if edition.key != album.edition.key { album.edition = edition }
+  album
+}
+
+fn read_title(tag: Str, meaning: BonusMeaning) -> AlbumTitle {
+  if meaning == :disc and album_title.without_bonus_disc(tag) is some(rest) {
     album = AlbumTitle.read(rest)
     if not album.name.is_empty() { return album }
   }
 
-  AlbumTitle.read(row.album)
+  AlbumTitle.read(tag)
 }
 
-fn edition_column_of(row: Row) -> Text {
-  if not is_later_disc(row) { return row.edition }
-  (before, after) = album_title.cut_bonus_disc(row.edition) else return row.edition
+fn read_edition(tag: Str, meaning: BonusMeaning) -> Text {
+  if meaning == :edition { return tag }
+  (before, after) = album_title.cut_bonus_disc(tag) else return tag
   "{before} {after}".trim_chars(ascii_set(" ()[]"))
 }
 
