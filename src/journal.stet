@@ -3,9 +3,11 @@
 // off.
 import io
 import json { Json }
+import ./record { Record }
 import ./transfer { Transfer }
 
-pub data Journal { heap: Text, transfers: List<Transfer> }
+// `record` is what the shelf is to remember afterwards. An older program's list has none.
+pub data Journal { heap: Text, transfers: List<Transfer>, record: Record? = none }
 
 pub Journal is Json { is_saved = true }
 

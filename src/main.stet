@@ -5,6 +5,7 @@ import ./export
 import ./journal { Journal }
 import ./mover
 import ./preview
+import ./record
 import ./survey { Places }
 import ./transfer
 
@@ -40,15 +41,16 @@ fn decide(rows: [export.Row], places: Places) -> (Text, Journal) uses files.read
   }
 
   roots = survey.roots_of(places)
+  recorded = record.load(places.shelf) else []
   if journal.load(places.shelf) is some(unfinished) {
     if unfinished.heap != roots.heap { fail Refusal.other_heap(unfinished.heap) }
     return (preview.describe_unfinished(unfinished.transfers), unfinished)
   }
 
-  plan = survey.make_plan(rows, places, roots)
+  (plan, known) = survey.make_plan(rows, recorded, places, roots)
   (
     preview.describe(plan, roots),
-    Journal { heap: roots.heap, transfers: transfer.list_for(plan, roots) },
+    Journal { heap: roots.heap, transfers: transfer.list_for(plan, roots), record: known },
   )
 }
 
@@ -124,11 +126,14 @@ fn main() -> u8 {
 
   options = cli.read<Options>("albums") catch e { return cli.report(e) }
   give_up = "To give that up, delete {journal.path_in(options.shelf.path()).display()}"
+  start_afresh = "To start afresh, delete {record.path_in(options.shelf.path()).display()}, "
+    + "export the shelf's tags, and sort it onto itself with --move"
   run(options) catch failure {
     return match failure {
       export.Unreadable(e) => report(2, "{options.tags.text()}: {e.reason}")
       io.Error(e) => report(2, e.unquoted())
       journal.Damaged(_) => report(2, "the list of an unfinished move is damaged. {give_up}")
+      record.Damaged(_) => report(2, "the shelf's record is damaged. {start_afresh}")
       Refusal(:busy) => report(2, "the heap or the shelf is busy with another move")
       Refusal(:other_heap(heap)) =>
         report(2, "a move from {heap} has to be finished first. {give_up}")

@@ -1,7 +1,8 @@
 // These tests run the real main on a simulated machine.
 import file_details
+import json
 import server/scenarios {
-  CommandResult, check_concurrent, main_host, power_loss, run_command, write_file,
+  CommandResult, check_concurrent, main_host, power_loss, read_file, run_command, write_file,
 }
 
 const tags = """
@@ -100,12 +101,13 @@ test "input that can't be used is refused with the reason" with scenarios {
   })
 }
 
-// Lists the files in the heap and on the shelf, each with the path that it first had.
+// Lists the files in the heap and on the shelf but for its record, each with its first path.
 fn tree() -> List<Text> {
   main_host().edit_disk(disk => {
     disk.files
       .filter_map((path, bytes) => {
-        is_listed = path.starts_with("heap/") or path.starts_with("shelf/")
+        is_listed = (path.starts_with("heap/") or path.starts_with("shelf/"))
+          and not path.ends_with(record.file_name)
         if is_listed { "{path} = {bytes.first_items(20).utf8_lossy()}" } else { none }
       })
       .sorted()
@@ -240,6 +242,9 @@ fn as_promised(shown: Str, shelf: Str, before: Map<Text, List<u8>>) -> Map<Text,
   }
 
   for path in in_place { after[path] = before[path] }
+
+  // Every move also leaves a record, which the preview doesn't mention.
+  after["{shelf}/{record.file_name}"] = contents()["{shelf}/{record.file_name}"]
   after
 }
 
@@ -621,4 +626,96 @@ test "a set keeps its later discs from a namesake, and a bonus disc that disc 1 
     7 tracks in 3 releases. 1 release is incomplete.
     """
   expect_preview(rows, expected)
+}
+
+fn remembered(shelf: Str = "shelf") -> List<Text> {
+  saved = read_file("{shelf}/{record.file_name}") else panic("expected a record")
+  json.decode<record.Record>(saved).tracks.map(entry => entry.path)
+}
+
+fn delete_file(path: Str) {
+  expect main_host().edit_disk(disk => disk.files.swap_remove(path)) is not none
+}
+
+// Writes an export, and any of its files that aren't in the heap yet.
+fn add_batch(rows: [Text], others: [Text] = []) {
+  write_file("tags.csv", "path,artist,album,title,track,year\n{rows.join("\n")}")
+  for path in rows.map(row => copy row.cut(',').0) + others {
+    if read_file("heap/{path}") is none { write_file("heap/{path}", path) }
+  }
+}
+
+// Moves a batch, and returns what was printed.
+fn shelve(rows: [Text], others: [Text] = [], shelf: Str = "shelf") -> Text {
+  add_batch(rows, others)
+  moved = run_command("tags.csv heap {shelf} --move")
+  expect moved.stderr == "" and moved.exit_code == 0
+  moved.stdout
+}
+
+test "each move adds to the record, and forgets the files that have gone" with scenarios {
+  with_heap("", [], () => {
+    _ = shelve(["a.mp3,Ada,Tides,Ebb,1", "b.mp3,Ada,Tides,Flow,2"])
+    delete_file("shelf/Ada/Tides/01 Ebb.mp3")
+    _ = shelve(["c.mp3,Bo,Arcs,Rise,1"])
+    expect remembered() == ["Ada/Tides/02 Flow.mp3", "Bo/Arcs/01 Rise.mp3"]
+  })
+}
+
+test "sorting an old shelf onto itself makes it known, and never lists the record" with scenarios {
+  (first, second) = ("Ada/Tides/01 Ebb.mp3", "Ada/Tides/02 Flow.mp3")
+  with_heap("", [], () => {
+    rows: List<Text> = ["{first},Ada,Tides,Ebb,1", "{second},Ada,Tides,Flow,2"]
+    shown = shelve(rows, shelf: "heap")
+    expect shown.ends_with("Shelved 0 files.\n") and remembered("heap") == [first, second]
+    expect shelve(rows, shelf: "heap") == shown
+
+    // A track that the export leaves out stays remembered, and one that's retagged is followed.
+    _ = shelve(rows[..1], shelf: "heap")
+    expect remembered("heap") == [first, second]
+    _ = shelve(["{first},Bo,Arcs,Rise,1"], shelf: "heap")
+    expect remembered("heap") == [second, "Bo/Arcs/01 Rise.mp3"]
+  })
+}
+
+test "a damaged record stops the run, until it's deleted" with scenarios {
+  with_heap("", [], () => {
+    _ = shelve(["a.mp3,Ada,Tides,Ebb,1", "b.mp3,Ada,Tides,Flow,2"])
+    path = "shelf/{record.file_name}"
+    good = read_file(path) else panic("expected a record")
+    write_file(
+      path,
+      each(
+        "",
+        "\{}",
+        good[..good.size / 2],
+        good.replace(`"number":2`, `"number":1`),
+        good.replace("02 Flow", "01 Ebb"),
+        good.replace("Ada/Tides/", ""),
+        good.replace_first(`"edition":""`, `"edition":"Mono"`),
+      ),
+    )
+    add_batch(["c.mp3,Bo,Arcs,Rise,1"])
+    before = contents()
+    refused = run_command(each(move_command, "tags.csv heap shelf"))
+    expect refused.exit_code == 2 and refused.stdout == "" and contents() == before
+    expect refused.stderr.contains("To start afresh, delete {path}")
+
+    delete_file(path)
+    expect run_command(move_command).exit_code == 0 and remembered() == ["Bo/Arcs/01 Rise.mp3"]
+  })
+}
+
+test "a move that an older program began is finished" with scenarios {
+  with_heap(two_copies, two_copies_heap, () => {
+    main_host().edit_disk(disk => { disk.denied = ["shelf/Ada/Tides/02 Flow.flac"] })
+    expect run_command(move_command).exit_code == 1
+    list = read_file("shelf/.albums-unfinished.json") else panic("expected a list")
+    write_file("shelf/.albums-unfinished.json", list.cut_text(`,"record":`).0 + "}")
+    delete_file("shelf/{record.file_name}")
+
+    main_host().edit_disk(disk => disk.denied.clear())
+    expect run_command(move_command).exit_code == 0 and tree() == two_copies_shelved
+    expect read_file("shelf/{record.file_name}") is none
+  })
 }

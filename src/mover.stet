@@ -2,6 +2,7 @@
 import io
 import ./files { folder_of }
 import ./journal { Journal }
+import ./record { Record }
 import ./transfer { Transfer, below }
 
 // Goes on past files that can't be moved, and returns why. The journal stays if there were any.
@@ -23,10 +24,15 @@ pub fn move_all(moves: Journal, heap: Path, shelf: Path) -> List<io.Error> {
     }
   }
 
+  // Whichever run finishes the move, the shelf remembers what was listed with it.
+  claim before Record.save(saved, on) { moves.record == saved and identical(on, shelf) }
+  claim before journal.discard(_) { moves.record is none or Record.save returned _ }
+
   claim if succeeds and result.is_empty() { journal.discard returned _ }
   claim never uses files except [
     Transfer.carry_out,
     Journal.save,
+    Record.save,
     journal.discard,
     io.remove_folder_if_empty,
   ]
@@ -42,6 +48,11 @@ pub fn move_all(moves: Journal, heap: Path, shelf: Path) -> List<io.Error> {
     }
 
     transfer.carry_out(heap, shelf) catch e { failures.push(e) }
+  }
+
+  // Even if the move is then given up, the tracks that did arrive are remembered.
+  if moves.record is some(known) {
+    known.save(shelf) catch e { failures.push(e) }
   }
 
   if failures.is_empty() {

@@ -21,7 +21,7 @@ pub type Album {
   pub readonly unnumbered_count: Int,
   pub readonly tracks: List<Placement>,
   pub readonly extras: List<Placement> = [],  // Its pictures and lyrics.
-  pub readonly tags: ProofOnly<List<Track>>,  // What's known about each of `tracks`.
+  pub readonly tags: List<Track>,             // What's known about each of `tracks`.
 }
   claim @tags.size == @tracks.size and every at, file in @tracks { file.from == @tags[at].path }
   claim every file in @tracks + @extras { folder_of(file.to) == @folder }
@@ -258,6 +258,6 @@ fn shelve(release: Release, label: Label, edit space: Space) -> Album {
     missing: Missing.of(tracks),
     unnumbered_count: tracks.count(track => not track.is_numbered()),
     tracks: placed,
-    tags: proof_only(tracks),
+    tags: tracks,
   }
 }

@@ -3,8 +3,11 @@ import io
 import ./export { Row }
 import ./files
 import ./inventory { Inventory, Listing }
+import ./memory { Memory }
 import ./plan { Plan, times_left, times_shelved }
+import ./record { Record }
 import ./space { Roots, Space }
+import ./track { Track }
 
 pub data Places { tags: Path, heap: Path, shelf: Path }
 
@@ -13,7 +16,13 @@ pub fn roots_of(places: Places) -> Roots {
   Roots { heap: io.real_path(places.heap), shelf }
 }
 
-pub fn make_plan(rows: [Row], places: Places, roots: Roots) -> Plan {
+// Also returns what the shelf has to remember after the move.
+pub fn make_plan(
+  rows: [Row],
+  take recorded: List<Track>,
+  places: Places,
+  roots: Roots,
+) -> (Plan, Record) {
   var heap = list_tree(places.heap)
   shelf = if roots.shelf is none { Listing {} } else { list_tree(places.shelf) }
 
@@ -23,7 +32,12 @@ pub fn make_plan(rows: [Row], places: Places, roots: Roots) -> Plan {
     heap.files.retain(path => tags != path)
   }
 
-  plan_for(rows, heap, [places.heap.display(), roots.heap], shelf, roots)
+  heap.files.retain(path => files.name_of(path) != record.file_name)
+
+  memory = Memory.of(recorded, shelf)
+  plan = plan_for(rows, heap, [places.heap.display(), roots.heap], shelf, roots)
+  known = memory.after(plan, roots)
+  (plan, known)
 }
 
 fn plan_for(rows: [Row], heap: Listing, heap_names: [Text], shelf: Listing, roots: Roots) -> Plan {

@@ -109,6 +109,7 @@ assert called_missing == left_out
 
 albums("tags.csv", "heap", "shelf", "--move")
 after = files_below("shelf")
+del after["shelf/.albums-shelved.json"]
 assert os.listdir("heap") == []
 assert after == promised
 assert sorted(after.values()) == sorted(before.values())

@@ -1,0 +1,73 @@
+// The remembered albums, as far as their files are still on the shelf.
+import unicode { name_key }
+import ./files { folder_of }
+import ./inventory { Listing }
+import ./plan { Plan }
+import ./record { Entry, Record }
+import ./release { Release }
+import ./space { Roots }
+import ./track { Track }
+
+// The keys are the albums' folders, relative to the shelf.
+pub type Memory { pub readonly albums: Map<Text, Release> = Map() }
+
+pub fn Memory.of(take recorded: List<Track>, shelf: Listing) -> Memory {
+  var memory = Memory {}, unknown = Set.of(shelf.files), gone = List<Track>()
+  for track in take recorded {
+    if unknown.swap_remove(shelf_path(track)) { memory.add(track) } else { gone.push(track) }
+  }
+
+  if gone.is_empty() { return memory }
+
+  // Some disks list a name in another case, or with its accents apart, than it was given.
+  var respelled = Map.of(unknown.keys(), path => (name_key(path), files.shelved(path)))
+  for track in gone {
+    path = respelled.swap_remove(name_key(shelf_path(track))) else continue
+    memory.add(Track { ..track, path, home: folder_of(path) })
+  }
+
+  memory
+}
+
+fn shelf_path(track: Track) -> Str {
+  files.shelf_path(track.path) else panic("a remembered track is on the shelf")
+}
+
+// A track that would compete with another in its folder is forgotten, so that nothing joins them.
+fn Memory.add(edit self, take track: Track) {
+  folder = copy folder_of(shelf_path(track))
+  single = Release.of(track)
+  if edit @albums.get(folder) is some(album) {
+    if album.has_room_for(single) { album.absorb(single) }
+  } else {
+    @albums[folder] = single
+  }
+}
+
+// Returns what the shelf has to remember once the plan has been carried out.
+pub fn Memory.after(self, plan: Plan, roots: Roots) -> Record {
+  var entries = List<Entry>(), planned = Set<Text>(), album_at = Map<Text, Size>()
+  for at, album in plan.albums {
+    album_at[album.folder] = at
+    for i, file in album.tracks {
+      entries.push(Entry.of(album.tags[i], file.to))
+      planned.add(file.from)
+    }
+  }
+
+  for folder, album in @albums {
+    // If only part of an album was sorted afresh, its new tags outrank what's remembered.
+    fresh: [Track] = if album_at.get(folder) is some(at) { plan.albums[at].tags } else { [] }
+    taken = Set.of(fresh.map(track => track.slot()))
+    if fresh.any(track => track.edition.key != album.edition) { continue }
+
+    for slot, track in album.tracks {
+      path = shelf_path(track)
+      is_planned = roots.heap_path(path) is some(in_heap) and planned.has(in_heap)
+      if not (is_planned or taken.has(slot)) { entries.push(Entry.of(track, path)) }
+    }
+  }
+
+  entries.sort_by(entry => entry.path[..])
+  Record { tracks: entries }
+}
