@@ -17,9 +17,17 @@ pub fn settle(take tracks: List<Track>) -> List<Track> {
   for namesakes in by_title(hinted) {
     if not (namesakes.any(is_on_bonus_disc) and namesakes.any(announces_bonus_disc)) { continue }
 
-    others = namesakes.filter(track => not is_on_bonus_disc(track))
+    // A bonus disc that's shelved with other discs has found its set.
+    settled = Set.of(
+      namesakes
+        .filter(track => track.is_shelved() and not is_on_bonus_disc(track))
+        .map(track => track.home)
+    )
+    others = namesakes.filter(track => not is_on_bonus_disc(track) or settled.has(track.home))
     albums = grouping.group_namesakes(others, tracks_in_home)
-    worded = namesakes.filter(is_on_bonus_disc).map(track => track.with_bonus_as(:edition))
+    worded = namesakes
+      .filter(track => is_on_bonus_disc(track) and not settled.has(track.home))
+      .map(track => track.with_bonus_as(:edition))
     for disc in grouping.group_namesakes(worded, tracks_in_home) {
       first = first_disc_for(disc, albums) else continue
       if not announces_bonus_disc(first) { continue }

@@ -47,6 +47,7 @@ pub fn Finder.new(releases: [Release], labels: [Label], unshelved: [Text]) -> Fi
   var finder = Finder { albums: labels.map(label => (label.artist.key, label.title.key)) }
   for at, release in releases {
     for _, track in release.tracks {
+      if track.is_shelved() { continue }
       finder.artists_by_track[track.path] = track.artist.lead.key
       for folder in folders_around(track) {
         edit scope = finder.scopes.get_or_insert(folder, Scope {})
@@ -180,6 +181,17 @@ fn Finder.of_tracks(self, path: Str, scope: Scope) -> Companion? {
   (bare, some(language)) = stem.cut_last('.') else return none
   if not may_be_language(language) { return none }
   @of_song(bare, ".{language}{ending}", path, scope)
+}
+
+// Returns the stems of the tracks that a file on the shelf may be named after, longest first, as
+// "01 Ebb.en.lrc" and "01 Ebb (2).lrc" are after "01 Ebb".
+pub fn stems_in(path: Str) -> List<Text> {
+  var stems: List<Text> = [files.stem_of(path)]
+  if files.stem_of(path).cut_last('.') is (bare, some(language)) and may_be_language(language) {
+    stems.push(bare)
+  }
+
+  stems + stems.map(stem => copy files.without_copy_number(stem))
 }
 
 // It goes into the new name as it is.

@@ -20,6 +20,16 @@ pub fn name_of(path: Str) -> Str { path.cut_last('/').1 else path }
 
 pub fn stem_of(path: Str) -> Str { name_of(path).cut_last('.').0 }
 
+// Takes off an ending such as " (2)".
+pub fn without_copy_number(stem: Str) -> Str {
+  (bare, some(mark)) = stem.cut_last_text(" (") else return stem
+  if mark.strip_suffix(")") is some(number) and number.parse_digits(10) is not none {
+    bare
+  } else {
+    stem
+  }
+}
+
 // Returns it in lower case, and without the dot.
 pub fn extension_of(path: Str) -> Text { (name_of(path).cut_last('.').1 else "").lower_ascii() }
 
@@ -32,6 +42,8 @@ pub fn shelved(on_shelf: Str) -> Text { "/{on_shelf}" }
 
 // Undoes `shelved`, and returns none for a file of the heap.
 pub fn shelf_path(path: Str) -> Str? { path.strip_prefix("/") }
+
+pub fn is_shelved(path: Str) -> Bool { path.starts_with("/") }
 
 expect folder_of("a/b.c/d.e.MP3") == "a/b.c" and folder_of("d.mp3") == ""
 expect stem_of("a/b.c/d.e.MP3") == "d.e" and extension_of("a/b.c/d.e.MP3") == "mp3"

@@ -79,7 +79,13 @@ pub fn from_own_folders(tracks: [Track]) -> List<Track> {
 
     invariant all_keep_tags(with_discs, tracks)
 
-    with_discs.append(with_bonus_disc(folder, with_disc_from_name(folder, in_folder)))
+    with_discs.append(
+      if files.is_shelved(folder) {
+        in_folder
+      } else {
+        with_bonus_disc(folder, with_disc_from_name(folder, in_folder))
+      }
+    )
   }
 
   var hinted = List<Track>()
@@ -92,7 +98,8 @@ pub fn from_own_folders(tracks: [Track]) -> List<Track> {
 
     invariant all_keep_tags(hinted, tracks)
 
-    hinted.append(if home.is_empty() { in_home } else { with_album_from_folder(home, in_home) })
+    says_nothing = home.is_empty() or files.is_shelved(home)
+    hinted.append(if says_nothing { in_home } else { with_album_from_folder(home, in_home) })
   }
 
   hinted

@@ -10,6 +10,7 @@ pub type Group {
   pub readonly years: Set<Int>,
   pub readonly leads: Set<Text>,
   pub readonly album_artists: Set<Text>,
+  shelved_in: Set<Text>,  // The folder of any tracks that are on the shelf already.
   front_names: Set<Text>,
   tracks_by_name: Map<Text, Int>,
   tracks_by_lead: Map<Text, Int>,  // The same, but for appearances as a guest.
@@ -58,6 +59,7 @@ pub fn Group.of(track: Track, artists: Map<Text, Name>) -> Group {
   Group {
     release: Release.of(track),
     homes: Set.of([track.home]),
+    shelved_in: if track.is_shelved() { Set.of([track.home]) } else { Set() },
     years: set_of(track.year),
     leads: usual_keys(track.artist.names.first_items(1), artists),
     album_artists: usual_keys(track.album_artist.names.first_items(1), artists),
@@ -90,6 +92,7 @@ pub fn Group.size(self) -> Int { @release.tracks.size }
 // Two tracks with one title are taken for copies, unless both have numbers or both have positions.
 pub fn Group.has_room_for(self, other: Group) -> Bool {
   @release.has_room_for(other.release)
+    and compare(@shelved_in, other.shelved_in) != :disagrees
     and not other.numbered_titles.any(
       title => @position_titles.has(title) or @bare_titles.has(title)
     )
@@ -108,6 +111,7 @@ pub fn Group.absorb(edit self, other: Group) {
 
   @release.absorb(other.release)
   @homes.add_all(other.homes)
+  @shelved_in.add_all(other.shelved_in)
   @years.add_all(other.years)
   @leads.add_all(other.leads)
   @album_artists.add_all(other.album_artists)

@@ -167,19 +167,24 @@ fn batches(tracks: [Track], artists: Map<Text, Name>) -> List<Group> {
   claim hold_just(result, tracks)
 
   var groups = List<Group>()
-  by_lead = tracks.group_by(track => track.artist.lead.key)
+  by_lead = tracks.group_by(track => batch_key(track))
   for _, batch in by_lead {
     invariant every track: Track {
-      holders(groups, track)
-        == if _rest.has(track.artist.lead.key) { 0 } else { tracks.count_of(track) }
+      holders(groups, track) == if _rest.has(batch_key(track)) { 0 } else { tracks.count_of(track) }
     }
 
     singles = batch.map(track => Group.of(track, artists))
     prove hold_just(singles, batch)
-    groups.append(join_closest(singles, 0, (_, _) => true))
+    differences = if batch[0].is_shelved() { Int.max_value() } else { 0 }
+    groups.append(join_closest(singles, differences, (_, _) => true))
   }
 
   groups
+}
+
+// A shelved album is one batch, whoever is on it.
+fn batch_key(track: Track) -> (Bool, Text) {
+  if track.is_shelved() { (true, "") } else { (false, track.artist.lead.key) }
 }
 
 // A folder is evidence only if it's mostly given over to one title. The top of the heap never is.

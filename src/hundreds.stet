@@ -64,6 +64,12 @@ fn are_plain(namesakes: [Track]) -> Bool {
 
   namesakes.any(track => {
     number = track.number else return false
+
+    // A remembered track keeps its reading, and 203 is no low number for having been split.
+    if track.is_shelved() and (number > 100 or track.written.number != number) {
+      return number > 100
+    }
+
     (disc, _) =
       split_number(track) else return track.written.is_tagged or number >= 100 or not is_shelved
     is_disc_known = track.written.has_disc

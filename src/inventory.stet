@@ -40,16 +40,18 @@ pub spec fn Inventory.has_no_repeats(self) -> Bool {
 }
 
 // A row's path is relative to the heap, or begins with one of the `heap_names`. `on_shelf` has the
-// heap's files that are on the shelf too.
+// heap's files that are on the shelf too, and `shelved` the remembered tracks that others may join.
 pub fn Inventory.of(
   rows: [Row],
   heap: Listing,
   heap_names: [Text],
   on_shelf: [Text] = [],
+  shelved: [Track] = [],
 ) -> Inventory {
   // Each file of the heap is a track, an extra or a leftover, and no music is an extra.
   claim every path: Text {
-    result.times_listed(path) == heap.files.count_of(path) + heap.special.count_of(path)
+    result.times_listed(path)
+      == heap.files.count_of(path) + heap.special.count_of(path) + times_in(shelved, path)
   }
 
   claim every path in result.extras { files.kind_of(path) != :music }
@@ -83,17 +85,26 @@ pub fn Inventory.of(
     }
   }
 
+  inventory.tracks.extend(shelved)
   inventory.tracks = bonus_discs.settle(hundreds.split(inventory.tracks))
   for at, path in heap.special {
     invariant every other: Text {
       inventory.times_listed(other)
-        == heap.files.count_of(other) + heap.special[..at].count_of(other)
+        == heap.files.count_of(other)
+          + heap.special[..at].count_of(other)
+          + times_in(shelved, other)
     }
 
     inventory.leave(path, :not_a_file)
   }
 
   inventory
+}
+
+// Returns the heap's files that have a row.
+pub fn exported(rows: [Row], heap: Listing, heap_names: [Text]) -> Set<Text> {
+  finder = Finder.new(heap.files + heap.special, heap_names)
+  Set.of(rows.filter_map(row => finder.find(row.path)))
 }
 
 fn Inventory.add_music(edit self, path: Text, rows: [Row], changes: Changes, playlists: Set<Text>) {

@@ -44,6 +44,29 @@ fn Memory.add(edit self, take track: Track) {
   }
 }
 
+// The remembered albums that aren't sorted afresh. `in_heap` has the heap's paths for their files.
+pub data Settled { tracks: List<Track> = [], in_heap: Set<Text> = Set() }
+
+// `exported` has the heap's files that have rows.
+pub fn Memory.settled(self, shelf: Listing, roots: Roots, exported: Set<Text>) -> Settled {
+  contents =
+    (shelf.files + shelf.special).group_by(path => path.split('/').list().first_items(2).join("/"))
+  var settled = Settled {}
+  for folder, album in @albums {
+    paths = contents[folder]
+    if paths.any(path => roots.heap_path(path) is some(own) and exported.has(own)) { continue }
+
+    settled.tracks.append(album.tracks.values())
+    known = Set.of(album.tracks.map((_, track) => copy shelf_path(track)))
+    for path in paths {
+      in_heap = roots.heap_path(path) else continue
+      if known.has(path) or files.kind_of(path) != :music { settled.in_heap.add(in_heap) }
+    }
+  }
+
+  settled
+}
+
 // Returns what the shelf has to remember once the plan has been carried out.
 pub fn Memory.after(self, plan: Plan, roots: Roots) -> Record {
   var entries = List<Entry>(), planned = Set<Text>(), album_at = Map<Text, Size>()
@@ -63,7 +86,8 @@ pub fn Memory.after(self, plan: Plan, roots: Roots) -> Record {
 
     for slot, track in album.tracks {
       path = shelf_path(track)
-      is_planned = roots.heap_path(path) is some(in_heap) and planned.has(in_heap)
+      is_planned =
+        planned.has(track.path) or (roots.heap_path(path) is some(in_heap) and planned.has(in_heap))
       if not (is_planned or taken.has(slot)) { entries.push(Entry.of(track, path)) }
     }
   }

@@ -1,6 +1,7 @@
 // Chooses what a release and its files are called on the shelf.
 import ./common { commonest }
-import ./credit { various_artists }
+import ./credit { various_artists, various_key }
+import ./files
 import ./missing
 import ./release { Release }
 import ./spelling { Name }
@@ -79,6 +80,13 @@ fn majority(years: [Int]) -> Int? {
 
 // Returns none for a compilation.
 fn main_artist(tracks: [Track]) -> Name? {
+  // A shelved album stays where it was filed.
+  if tracks.first_where(track => track.is_shelved()) is some(track)
+      and files.shelf_path(track.path) is some(path) {
+    filed = Name(path.cut('/').0)
+    return if filed.key == various_key { none } else { filed }
+  }
+
   credits = tracks.map(track => track.owner()).filter(credit => not credit.lead.is_empty())
   if credits.is_empty() { return Name("Unknown Artist") }
 

@@ -34,6 +34,9 @@ pub type Album {
     }
   }
 
+// How many of its tracks come from the heap.
+pub fn Album.new_count(self) -> Int { @tracks.count(file => not files.is_shelved(file.from)) }
+
 // `kept` has the pictures and lyrics that are only copied, since music that stays needs them too.
 pub type Plan {
   pub readonly albums: List<Album>,
@@ -160,6 +163,13 @@ fn Plan.add_extras(edit self, extras: [Text], finder: Finder, edit space: Space)
   }
 
   // Those of tracks get their names first, since a player finds them only by those names.
+  for (path, at, stem, ending) in named_after_renamed(new_stems, space.shelf.files) {
+    invariant are_recorded_in(@albums, space) and space.has_shelf_of(old space)
+    invariant have_same_tracks(@albums, old @albums)
+
+    attach(edit @albums, at, path, stem, ending, edit space)
+  }
+
   var found = extras.map(path => (path, finder.companion(path)))
   found.sort_by(((_, companion)) => companion.owners.first() is some(:release(_)))
   for done, (path, companion) in found {
@@ -187,6 +197,28 @@ fn Plan.add_extras(edit self, extras: [Text], finder: Finder, edit space: Space)
       attach(edit @albums, at, path, stem, ending, edit space)
     }
   }
+}
+
+// Returns each file on the shelf that's named after a track that's being renamed, with its album,
+// and its new stem and ending.
+fn named_after_renamed(
+  new_stems: Map<Text, (Size, Text)>,
+  shelf: [Text],
+) -> List<(Text, Size, Text, Text)> {
+  shelved = new_stems.keys().filter(path => files.is_shelved(path))
+  if shelved.all(path => files.stem_of(path) == new_stems[path].1) { return [] }
+
+  by_stem = Map.of(shelved, path => (name_key("{folder_of(path)}/{files.stem_of(path)}"), path))
+  shelf.filter_map(on_shelf => {
+    if files.kind_of(on_shelf) == :music { return none }
+    path = files.shelved(on_shelf)
+    stems = companions.stems_in(path)
+    stem = try stems.first_where(one => by_stem.has(name_key("{folder_of(path)}/{one}")))
+    track = by_stem[name_key("{folder_of(path)}/{stem}")]
+    (at, new_stem) = new_stems[track]
+    if new_stem == files.stem_of(track) { return none }
+    some((copy path, at, copy new_stem, copy files.name_of(path)[stem.size..]))
+  })
 }
 
 fn attach(
@@ -218,6 +250,20 @@ fn with_uniform_artists(labels: [Label]) -> List<Label> {
   labels.map(label => Label { ..label, artist: usual[label.artist.key] })
 }
 
+fn wanted_folder(tracks: [Track], label: Label, space: Space) -> Text {
+  for track in tracks {
+    if files.shelf_path(track.path) is some(path) { return folder_of(path) }
+  }
+
+  "{space.artist_folder(safe_name(label.artist.text))}/{label.folder_name()}"
+}
+
+// A shelved track keeps any "(2)", unless its numbering changes.
+fn wanted_stem(track: Track, label: Label) -> Text {
+  (stem, own) = (label.stem_for(track), files.stem_of(track.path))
+  if track.is_shelved() and files.without_copy_number(own) == stem { own } else { stem }
+}
+
 fn shelve(release: Release, label: Label, edit space: Space) -> Album {
   claim every track: Track { result.tags.count_of(track) == Int(release.has(track)) }
   claim result.extras.is_empty() and result.fits_on(space.shelf, space.roots)
@@ -233,7 +279,7 @@ fn shelve(release: Release, label: Label, edit space: Space) -> Album {
   }
 
   tracks = release.in_order()
-  wanted = "{space.artist_folder(safe_name(label.artist.text))}/{label.folder_name()}"
+  wanted = wanted_folder(tracks, label, space)
   paths = tracks.map(track => track.path)
   are_named = tracks.all(track => files.stem_of(track.path) == label.stem_for(track))
   folder = space.give_folder(wanted, label.format, paths, are_named)
@@ -248,7 +294,7 @@ fn shelve(release: Release, label: Label, edit space: Space) -> Album {
         == Int((old space).given_files.has(key)) + times_named(placed, key)
     }
 
-    placed.push(space.give_file(track.path, folder, label.stem_for(track), ".{track.format}"))
+    placed.push(space.give_file(track.path, folder, wanted_stem(track, label), ".{track.format}"))
   }
 
   prove placed.map(file => file.from) == paths

@@ -1,6 +1,7 @@
 // Puts a plan into words.
 import printf
 import unicode
+import ./files
 import ./plan { Album, Plan }
 import ./space { Placement, Roots }
 import ./transfer { Transfer }
@@ -43,13 +44,20 @@ fn album_lines(album: Album, kept: Set<Text>, roots: Roots) -> List<Text> {
   if label.disc_count > 1 { facts.push("{label.disc_count} discs") }
   facts.push(album.tracks.size.with_noun("track", "tracks"))
   if album.unnumbered_count > 0 { facts.push("{album.unnumbered_count} with no number") }
+  if album.new_count() < album.tracks.size { facts.push("{album.new_count().with_commas()} new") }
 
   var lines: List<Text> = ["{album.folder}/  ({facts.join(", ")})"]
-  contents = album.tracks + album.extras
+  contents = (album.tracks + album.extras).filter(file => files.shelf_path(file.from) != file.to)
   width = contents.map(file => unicode.display_width(name_in(album, file))).max() else 0
   for file in contents {
     note = if kept.has(file.from) { " (copied)" } else { "" }
-    origin = if file.is_in_place(roots) { "(in place)" } else { "<- {file.from}{note}" }
+    origin = if file.is_in_place(roots) {
+      "(in place)"
+    } else if files.is_shelved(file.from) {
+      "(was {files.name_of(file.from)})"
+    } else {
+      "<- {file.from}{note}"
+    }
 
     lines.push("  {unicode.pad_end(name_in(album, file), width)}  {origin}")
   }
@@ -63,7 +71,7 @@ fn name_in(album: Album, file: Placement) -> Text { file.to.trim_prefix("{album.
 
 fn summary(plan: Plan) -> Text {
   releases = plan.albums.size.with_noun("release", "releases")
-  tracks = plan.albums.sum(album => album.tracks.size).with_noun("track", "tracks")
+  tracks = plan.albums.sum(album => album.new_count()).with_noun("track", "tracks")
   incomplete =
     plan.albums.count(album => not album.missing.is_empty()).with_noun("release is", "releases are")
   "{tracks} in {releases}. {incomplete} incomplete."

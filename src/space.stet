@@ -15,14 +15,19 @@ pub fn Roots.heap_path(self, on_shelf: Str) -> Text? {
   try "{shelf.trim_suffix("/")}/{on_shelf}".strip_prefix("{@heap.trim_suffix("/")}/")
 }
 
+// Whether a file that's being sorted is this very one on the shelf.
+fn Roots.is_same_file(self, on_shelf: Str, source: Str) -> Bool {
+  @heap_path(on_shelf) == source or files.shelf_path(source) == on_shelf
+}
+
 fn Roots.is_in_folder(self, in_heap: Str, on_shelf: Str) -> Bool {
   @heap_path(on_shelf) == folder_of(in_heap)
 }
 
-// `from` is relative to the heap, and `to` to the shelf.
+// `from` is relative to the heap unless it's from `files.shelved`, and `to` to the shelf.
 pub data Placement { from: Text, to: Text }
 
-pub fn Placement.is_in_place(self, roots: Roots) -> Bool { roots.heap_path(@to) == @from }
+pub fn Placement.is_in_place(self, roots: Roots) -> Bool { roots.is_same_file(@to, @from) }
 
 // Whether nothing on the shelf has the file's new name, unless it's that very file.
 pub spec fn Placement.is_free_on(self, shelf: Listing, roots: Roots) -> Bool {
@@ -30,13 +35,13 @@ pub spec fn Placement.is_free_on(self, shelf: Listing, roots: Roots) -> Bool {
   every path in shelf.files + shelf.special {
     if name_key(path) returns key
         and name_key(@to) returns wanted
-        and roots.heap_path(path) returns in_heap {
-      key != wanted or in_heap == @from
+        and roots.is_same_file(path, @from) returns is_itself {
+      key != wanted or is_itself
     }
   }
 }
 
-// Whether the heap's files `own` meet no other music by going to this folder. Either it has none,
+// Whether the files `own` meet no other music by going to this folder. Either it has none,
 // or they're all there already.
 pub spec fn meet_no_other_music(own: [Text], folder: Text, shelf: Listing, roots: Roots) -> Bool {
   opaque
@@ -48,8 +53,9 @@ pub spec fn meet_no_other_music(own: [Text], folder: Text, shelf: Listing, roots
           and folder_of(path) returns there
           and name_key(there) returns key
           and name_key(folder) returns wanted
-          and roots.heap_path(path) returns in_heap {
-        key != wanted or (in_heap is some(file) and own.has(file))
+          and roots.heap_path(path) returns in_heap
+          and files.shelved(path) returns remembered {
+        key != wanted or own.has(remembered) or (in_heap is some(file) and own.has(file))
       }
     }
 }
@@ -84,7 +90,8 @@ fn is_music_in_folder(path: Str) -> Bool {
   files.kind_of(path) == :music and not folder_of(path).is_empty()
 }
 
-pub fn Space.new(shelf: Listing, roots: Roots) -> Space {
+// `settled` has the heap's paths for the files that count as shelved, though they lie in it.
+pub fn Space.new(shelf: Listing, roots: Roots, settled: Set<Text> = Set()) -> Space {
   claim result.shelf == shelf and result.roots == roots
 
   paths = shelf.files + shelf.special
@@ -109,9 +116,8 @@ pub fn Space.new(shelf: Listing, roots: Roots) -> Space {
     }
 
     // An artist keeps the spelling that they have on the shelf, unless that's being sorted too.
-    if roots.heap_path(path) is none
-        and path.cut('/') is (artist, some(_))
-        and not is_system_folder(artist) {
+    is_being_sorted = roots.heap_path(path) is some(in_heap) and not settled.has(in_heap)
+    if not is_being_sorted and path.cut('/') is (artist, some(_)) and not is_system_folder(artist) {
       _ = artist_folders.get_or_insert(Name(artist).key, artist)
     }
   }
@@ -178,8 +184,10 @@ fn Space.is_free_for(self, folder: Str, own_tracks: Set<Text>, are_named: Bool) 
   folder_key = name_key(folder)
   if @formats_of_given_folders.has(folder_key) or @occupants.has(folder_key) { return false }
   music = @music_by_folder.get(folder_key) else return true
-  music.all(path => @roots.heap_path(path) is some(own) and own_tracks.has(own))
-    or (are_named and own_tracks.all(path => @roots.is_in_folder(path, folder)))
+  music.all(
+    path => own_tracks.has(files.shelved(path))
+      or (@roots.heap_path(path) is some(own) and own_tracks.has(own))
+  ) or (are_named and own_tracks.all(path => @roots.is_in_folder(path, folder)))
 }
 
 fn Space.has_format(self, folder: Str, format: Str) -> Bool {
@@ -225,5 +233,5 @@ fn Space.can_hold(self, path: Str, source: Str) -> Bool {
   path_key = name_key(path)
   if @given_files.has(path_key) or @existing_folders.has(path_key) { return false }
   there = @occupants.get(path_key) else return true
-  there.all(other => @roots.heap_path(other) == source)
+  there.all(other => @roots.is_same_file(other, source))
 }

@@ -70,7 +70,8 @@ fn Namesakes.strays(self, tracks_in_home: Map<Text, Int>) -> Map<Text, Track> {
   odd = odd_paths(@tracks)
   by_home = List.filled_by(@tracks.size, at => Size(at)).group_by(at => @tracks[at].home)
   scattered = @tracks.filter(track => {
-    (odd.has(track.path) or @is_disc_of_odd_set(track, by_home[track.home], odd))
+    not track.is_shelved()
+      and (odd.has(track.path) or @is_disc_of_odd_set(track, by_home[track.home], odd))
       and @tracks.any(other => other.home != track.home and @are_alike(track, other))
   })
 

@@ -1,13 +1,13 @@
 // Looks at the heap and the shelf, and changes nothing.
 import io
 import ./export { Row }
-import ./files
+import ./files { folder_of }
 import ./inventory { Inventory, Listing }
-import ./memory { Memory }
-import ./plan { Plan, times_left, times_shelved }
+import ./memory { Memory, Settled }
+import ./plan { Album, Plan, times_left, times_shelved }
 import ./record { Record }
 import ./space { Roots, Space }
-import ./track { Track }
+import ./track { Track, times_in }
 
 pub data Places { tags: Path, heap: Path, shelf: Path }
 
@@ -35,12 +35,28 @@ pub fn make_plan(
   heap.files.retain(path => files.name_of(path) != record.file_name)
 
   memory = Memory.of(recorded, shelf)
-  plan = plan_for(rows, heap, [places.heap.display(), roots.heap], shelf, roots)
+  heap_names: List<Text> = [places.heap.display(), roots.heap]
+  settled = if memory.albums.is_empty() {
+    Settled {}
+  } else {
+    memory.settled(shelf, roots, inventory.exported(rows, heap, heap_names))
+  }
+
+  heap.files.retain(path => not settled.in_heap.has(path))
+  heap.special.retain(path => not settled.in_heap.has(path))
+  plan = plan_for(rows, heap, heap_names, shelf, roots, settled)
   known = memory.after(plan, roots)
   (plan, known)
 }
 
-fn plan_for(rows: [Row], heap: Listing, heap_names: [Text], shelf: Listing, roots: Roots) -> Plan {
+fn plan_for(
+  rows: [Row],
+  heap: Listing,
+  heap_names: [Text],
+  shelf: Listing,
+  roots: Roots,
+  settled: Settled,
+) -> Plan {
   // Each music file of the heap is in exactly one album, or else is listed once as staying.
   claim if every path: Text { (heap.files + heap.special).count_of(path) <= 1 } {
     every path in heap.files + heap.special {
@@ -52,8 +68,63 @@ fn plan_for(rows: [Row], heap: Listing, heap_names: [Text], shelf: Listing, root
 
   claim every album in result.albums { album.fits_on(shelf, roots) }
 
+  // No shelved file leaves its folder, and so no two shelved albums are merged.
+  claim every album in result.albums { keeps_shelved_files(album) }
+
   on_shelf = shelf.files.filter_map(path => roots.heap_path(path))
-  Plan.make(Inventory.of(rows, heap, heap_names, on_shelf), Space.new(shelf, roots))
+  var hosts = copy settled.tracks
+
+  // A remembered album has a say only if it gains a track where it is. One that can't, as its
+  // folder has other music, goes first, since another may then get its tracks.
+  loop {
+    check_distinct(hosts, heap.files + heap.special)
+    plan = Plan.make(
+      Inventory.of(rows, heap, heap_names, on_shelf, hosts),
+      Space.new(shelf, roots, settled.in_heap),
+    )
+    if plan.albums.all(album => album.new_count() > 0 and keeps_shelved_files(album)) {
+      return plan
+    }
+
+    var unfit =
+      shelved_folders(plan, album => album.new_count() > 0 and not keeps_shelved_files(album))
+    if unfit.is_empty() {
+      unfit = shelved_folders(plan, album => album.new_count() == 0)
+    }
+
+    hosts.retain(track => not unfit.has(folder_of(track.path)))
+  }
+}
+
+fn keeps_shelved_files(album: Album) -> Bool {
+  (album.tracks + album.extras).all(file => {
+    if files.shelf_path(file.from) is some(path) { folder_of(path) == album.folder } else { true }
+  })
+}
+
+fn shelved_folders(plan: Plan, is_chosen: fn(Album) -> Bool) -> Set<Text> {
+  var folders = Set<Text>()
+  for album in plan.albums {
+    if is_chosen(album) {
+      folders.extend(album.tracks.map(file => copy folder_of(file.from)))
+    }
+  }
+
+  folders.retain(folder => files.is_shelved(folder))
+  folders
+}
+
+fn check_distinct(shelved: [Track], heap: [Text]) {
+  claim every path: Text { times_in(shelved, path) + Int(heap.has(path)) <= 1 }
+
+  var seen = Set.of(heap)
+  for at, track in shelved {
+    invariant every path: Text {
+      times_in(shelved[..at], path) + Int(heap.has(path)) == Int(seen.has(path))
+    }
+
+    if not seen.add(track.path) { panic("each shelved track has a path of its own") }
+  }
 }
 
 fn list_tree(top: Path) -> Listing {

@@ -7,7 +7,7 @@ import ./space { Placement, Roots }
 
 const chunk_bytes = 1 << 20
 
-// `from` is relative to the heap, and `to` to the shelf. A picture or lyrics that several releases
+// `from` and `to` are as in a Placement. A picture or lyrics that several releases
 // share goes to several places.
 pub data Transfer { from: Text, to: List<Text>, keeps_original: Bool }
 
@@ -80,16 +80,18 @@ pub fn Transfer.carry_out(self, heap: Path, shelf: Path) {
   claim if @keeps_original { io.remove never called and io.rename_new never called }
 
   // It touches only this file, and takes it only to its listed places.
-  claim before io.remove(removed, _) { is_at(removed, heap, @from) }
+  claim before io.remove(removed, _) { is_source(removed, heap, shelf, @from) }
   claim before io.rename_new(from, to, _) {
-    is_at(from, heap, @from) and any name in @to { is_at(to, shelf, name) }
+    is_source(from, heap, shelf, @from) and any name in @to { is_at(to, shelf, name) }
   }
 
   claim before file_details.copy_new(from, to, _) {
-    is_at(from, heap, @from) and any name in @to { is_at(to, shelf, name) }
+    is_source(from, heap, shelf, @from) and any name in @to { is_at(to, shelf, name) }
   }
 
-  source = below(heap, @from)
+  top = if files.shelf_path(@from) is none { heap } else { shelf }
+  relative = files.shelf_path(@from) else @from
+  source = below(top, relative)
   for at, name in @to {
     target = below(shelf, name)
     if not io.exists(source) {
@@ -98,7 +100,7 @@ pub fn Transfer.carry_out(self, heap: Path, shelf: Path) {
       // An earlier run moved it, and may have been stopped before that was safely on the disk.
       io.sync_parent(target)
       io.sync_parent(source)
-    } else if not is_one_entry(heap, @from, shelf, name) {
+    } else if not is_one_entry(top, relative, shelf, name) {
       io.make_folders(folder_below(shelf, name))
       if @keeps_original or at < @to.size - 1 {
         copy_to(source, target)
@@ -109,7 +111,15 @@ pub fn Transfer.carry_out(self, heap: Path, shelf: Path) {
   }
 }
 
-spec fn is_at(path: Path, top: Path, relative: Text) -> Bool {
+spec fn is_source(path: Path, heap: Path, shelf: Path, from: Text) -> Bool {
+  if files.shelf_path(from) is some(on_shelf) {
+    is_at(path, shelf, on_shelf)
+  } else {
+    is_at(path, heap, from)
+  }
+}
+
+spec fn is_at(path: Path, top: Path, relative: Str) -> Bool {
   top.inside(relative) is some(inside) and identical(inside, path)
 }
 
