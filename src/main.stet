@@ -10,20 +10,30 @@ import ./survey { Places }
 import ./transfer
 
 // Apart from locks, only the mover and the making of the shelf can change anything on the disk.
-claim never uses files except [files.read, lock, io.make_folders, mover.move_all]
+claim never uses files except [files.read, lock, lock_to_read, io.make_folders, mover.move_all]
 
 // Works out which music files in the folder HEAP form albums, from the export of their tags in the
-// file TAGS, and shows where they belong in the folder SHELF.
+// file TAGS, and shows where they belong in the folder SHELF. All three are needed, except with
+// --missing.
 data Options {
-  tags: cli.File,
-  heap: cli.File,
-  shelf: cli.File,
-  move: Bool,  // move the files, or finish a move that was interrupted
+  tags: cli.File?,
+  heap: cli.File?,
+  shelf: cli.File?,
+  move: Bool,          // move the files, or finish a move that was interrupted
+  missing: cli.File?,  // only list what the albums on this shelf still miss
+}
+  where missing is none or (tags is none and not move), "--missing SHELF takes no other arguments",
+    missing is not none or shelf is not none, "too few arguments for TAGS HEAP SHELF: expected 3"
+
+Options is cli.Cli {
+  tags as "TAGS", heap as "HEAP", shelf as "SHELF", missing as "--missing SHELF"
 }
 
-Options is cli.Cli { tags as "TAGS", heap as "HEAP", shelf as "SHELF" }
+fn Options.shelf_path(self) -> Path { @missing?.path() else operand(@shelf?.path()) }
 
-type Refusal = busy | other_heap(Text)
+fn operand(path: Path?) -> Path { path else panic("the options have all three operands") }
+
+type Refusal = busy | other_heap(Text) | unfinished_move | no_record
 type Unfinished { problems: List<Text> }
 
 // Returns what to print, and the moves that it describes.
@@ -71,6 +81,22 @@ fn lock(folder: Path) -> io.Lock {
   }
 }
 
+fn lock_to_read(folder: Path) -> io.Lock {
+  io.Folder.open_to_read(folder).lock(wait: 0s, shared: true) catch io.Error { reason: :busy, .. } {
+    fail Refusal.busy
+  }
+}
+
+fn show_missing(shelf: Path) {
+  claim never uses files except [files.read, lock_to_read]
+
+  // In the middle of a move, renamed tracks would seem to have gone.
+  _lock = lock_to_read(shelf)
+  if journal.load(shelf) is not none { fail Refusal.unfinished_move }
+  recorded = record.load(shelf) else fail Refusal.no_record
+  io.write_stdout(preview.describe_missing(survey.remembered(recorded, shelf).albums))
+}
+
 fn move(rows: [export.Row], places: Places) {
   claim before mover.move_all(made, _, _) {
     any decide returned decided {
@@ -105,12 +131,14 @@ fn move(rows: [export.Row], places: Places) {
 
 fn run(options: Options) {
   claim if not options.move { move never called }
-  claim never uses files except [files.read, move]
+  claim never uses files except [files.read, lock_to_read, move]
+
+  if options.missing is not none { return show_missing(options.shelf_path()) }
 
   places = Places {
-    tags: options.tags.path(),
-    heap: options.heap.path(),
-    shelf: options.shelf.path(),
+    tags: operand(options.tags?.path()),
+    heap: operand(options.heap?.path()),
+    shelf: options.shelf_path(),
   }
 
   rows = export.parse(io.read(places.tags))
@@ -125,18 +153,21 @@ fn main() -> u8 {
   claim never uses files except [run]
 
   options = cli.read<Options>("albums") catch e { return cli.report(e) }
-  give_up = "To give that up, delete {journal.path_in(options.shelf.path()).display()}"
-  start_afresh = "To start afresh, delete {record.path_in(options.shelf.path()).display()}, "
-    + "export the shelf's tags, and sort it onto itself with --move"
+  give_up = "To give that up, delete {journal.path_in(options.shelf_path()).display()}"
+  make_known = "export the shelf's tags, and sort it onto itself with --move"
+  start_afresh =
+    "To start afresh, delete {record.path_in(options.shelf_path()).display()}, {make_known}"
   run(options) catch failure {
     return match failure {
-      export.Unreadable(e) => report(2, "{options.tags.text()}: {e.reason}")
+      export.Unreadable(e) => report(2, "{operand(options.tags?.path()).display()}: {e.reason}")
       io.Error(e) => report(2, e.unquoted())
       journal.Damaged(_) => report(2, "the list of an unfinished move is damaged. {give_up}")
       record.Damaged(_) => report(2, "the shelf's record is damaged. {start_afresh}")
       Refusal(:busy) => report(2, "the heap or the shelf is busy with another move")
       Refusal(:other_heap(heap)) =>
         report(2, "a move from {heap} has to be finished first. {give_up}")
+      Refusal(:unfinished_move) => report(2, "a move has to be finished first. {give_up}")
+      Refusal(:no_record) => report(2, "the shelf has no record. To make one, {make_known}")
       Unfinished(e) => {
         for problem in e.problems { _ = report(1, problem) }
         report(1, "run this again to finish the move. {give_up}")

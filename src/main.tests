@@ -697,7 +697,7 @@ test "a damaged record stops the run, until it's deleted" with scenarios {
     )
     add_batch(["c.mp3,Bo,Arcs,Rise,1"])
     before = contents()
-    refused = run_command(each(move_command, "tags.csv heap shelf"))
+    refused = run_command(each(move_command, "tags.csv heap shelf", "--missing shelf"))
     expect refused.exit_code == 2 and refused.stdout == "" and contents() == before
     expect refused.stderr.contains("To start afresh, delete {path}")
 
@@ -728,6 +728,12 @@ fn expect_batch(name: Str, flags: Str, rows: Str, others: [Text], stdout: Str) {
   }
 
   expect run_command("{name}.csv {name} shelf{flags}") == CommandResult { stdout }
+}
+
+fn expect_missing(stdout: Str) {
+  before = contents()
+  expect run_command("--missing shelf") == CommandResult { stdout }
+  expect contents() == before
 }
 
 test "later batches complete the albums on the shelf" with scenarios {
@@ -772,6 +778,21 @@ test "later batches complete the albums on the shelf" with scenarios {
 
       """
     expect_batch("first", " --move", first, ["t/cover.jpg", "a/rise.lrc"], first_shown)
+
+    missing_at_first = """
+      Ada/Tides (1999)/  (album, 2 tracks)
+        MISSING tracks 2, 4-5
+
+      Queen/Greatest Hits (1981)/  (album, 2 tracks)
+        MISSING track 2
+
+      Various Artists/Night Ferry (2004)/  (compilation, 3 tracks)
+        MISSING track 3
+
+      9 tracks in 4 releases. 3 releases are incomplete.
+
+      """
+    expect_missing(missing_at_first)
 
     others = """
       path,artist,album,title,track,year
@@ -841,6 +862,21 @@ test "later batches complete the albums on the shelf" with scenarios {
 
       """
     expect_batch("third", " --move", third, [], third_shown)
+
+    still_missing = """
+      Ada/Tides (1999)/  (album, 4 tracks)
+        MISSING track 5
+
+      Bo/Arcs (2001)/  (album, 2 discs, 4 tracks)
+        MISSING disc 2 track 2
+
+      Queen/Greatest Hits (1981)/  (album, 2 tracks)
+        MISSING track 2
+
+      14 tracks in 4 releases. 3 releases are incomplete.
+
+      """
+    expect_missing(still_missing)
 
     write_file("shelf/Queen/Greatest Hits (1981)/put here by hand.mp3", "by hand")
     fourth = """
@@ -921,5 +957,74 @@ test "an interrupted batch leaves the same shelf and record as one that wasn't" 
       "shelf/Bo/Arcs/2-01 Fall.mp3 = b.mp3",
     ]
     expect read_file("shelf/{record.file_name}") == read_file("calm/{record.file_name}")
+  })
+}
+
+test "--missing goes in the preview's order, and counts only the files that are there"
+    with scenarios {
+  with_heap("", [], () => {
+    _ = shelve([
+      "a.mp3,The Adas,Tides,Ebb,1/2",
+      "b.mp3,The Adas,Tides,Flow,2/2",
+      "c.mp3,Bo,Arcs,Rise,1/2",
+      "d.mp3,Bo,Arcs,Fall,2/2",
+      "e.mp3,Bo,Arcs,Skit,",
+      "f.mp3,Cy,Ink,Blot,1/1",
+    ])
+    expect_missing("6 tracks in 3 releases. 0 releases are incomplete.\n")
+
+    for path in ["The Adas/Tides/02 Flow", "Bo/Arcs/01 Rise", "Cy/Ink/01 Blot"] {
+      delete_file("shelf/{path}.mp3")
+    }
+
+    write_file("shelf/Bo/Arcs/01 By Hand.mp3", "by hand")
+    expected = """
+      The Adas/Tides/  (album, 1 track)
+        MISSING track 2
+
+      Bo/Arcs/  (album, 2 tracks, 1 with no number)
+        MISSING track 1
+
+      3 tracks in 2 releases. 2 releases are incomplete.
+
+      """
+    expect_missing(expected)
+  })
+}
+
+fn expect_refusal(command: Str, reason: Str) {
+  before = contents()
+  refused = run_command(command)
+  expect refused.exit_code == 2 and refused.stdout == "" and refused.stderr.contains(reason)
+  expect contents() == before
+}
+
+test "--missing needs a record, and no unfinished move" with scenarios {
+  with_heap(two_copies, two_copies_heap, () => {
+    expect_refusal("--missing shelf", "shelf: no such file or folder")
+    expect_refusal("--missing heap", "the shelf has no record")
+
+    main_host().edit_disk(disk => { disk.denied = ["shelf/Ada/Tides/02 Flow.flac"] })
+    expect run_command(move_command).exit_code == 1
+    expect_refusal("--missing shelf", "a move has to be finished first")
+  })
+}
+
+test "a command line has either all three operands or just --missing" with scenarios {
+  with_heap(two_copies, two_copies_heap, () => {
+    expect_refusal(each("--move", "tags.csv", "tags.csv heap --move"), "too few arguments")
+    expect_refusal(
+      "--missing shelf " + each("--move", "tags.csv", "tags.csv heap shelf"),
+      "takes no other arguments",
+    )
+  })
+}
+
+test "--missing never sees half of a move" with scenarios {
+  with_heap("", [], () => {
+    _ = shelve(["a.mp3,Bo,Arcs CD1,Rise,1/2"])
+    add_batch(["b.mp3,Bo,Arcs CD2,Fall,1/1"])
+    (first, second) = each(("--missing shelf", move_command), (move_command, "--missing shelf"))
+    check_concurrent(first, second, busy: ["busy with another move"])
   })
 }

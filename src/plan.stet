@@ -18,7 +18,6 @@ pub type Album {
   pub readonly folder: Text,
   pub readonly label: Label,
   pub readonly missing: Missing,
-  pub readonly unnumbered_count: Int,
   pub readonly tracks: List<Placement>,
   pub readonly extras: List<Placement> = [],  // Its pictures and lyrics.
   pub readonly tags: List<Track>,             // What's known about each of `tracks`.
@@ -298,12 +297,5 @@ fn shelve(release: Release, label: Label, edit space: Space) -> Album {
   }
 
   prove placed.map(file => file.from) == paths
-  Album {
-    folder,
-    label,
-    missing: Missing.of(tracks),
-    unnumbered_count: tracks.count(track => not track.is_numbered()),
-    tracks: placed,
-    tags: tracks,
-  }
+  Album { folder, label, missing: Missing.of(tracks), tracks: placed, tags: tracks }
 }

@@ -2,8 +2,12 @@
 import printf
 import unicode
 import ./files
+import ./missing { Missing }
+import ./naming { Label }
 import ./plan { Album, Plan }
+import ./release { Release }
 import ./space { Placement, Roots }
+import ./track { Track }
 import ./transfer { Transfer }
 
 pub fn describe(plan: Plan, roots: Roots) -> Text {
@@ -22,7 +26,27 @@ pub fn describe(plan: Plan, roots: Roots) -> Text {
     )
   }
 
-  sections.push([summary(plan)])
+  track_count = plan.albums.sum(album => album.new_count())
+  incomplete_count = plan.albums.count(album => not album.missing.is_empty())
+  sections.push([summary(track_count, plan.albums.size, incomplete_count)])
+  sections.map(lines => printable(lines)).join("\n")
+}
+
+// The keys are the albums' folders on the shelf.
+pub fn describe_missing(albums: Map<Text, Release>) -> Text {
+  var incomplete = albums.filter_map((folder, release) => {
+    tracks = release.in_order()
+    missing = Missing.of(tracks)
+    if missing.is_empty() { return none }
+    label = Label.of(release)
+    lines = [heading(folder, label, tracks)] + missing_lines(missing, label)
+    some(((copy label.artist.key, copy folder), lines))
+  })
+
+  incomplete.sort_by(((order, _)) => order)
+  track_count = albums.map((_, release) => release.tracks.size).sum()
+  sections =
+    incomplete.map(((_, lines)) => lines) + [[summary(track_count, albums.size, incomplete.size)]]
   sections.map(lines => printable(lines)).join("\n")
 }
 
@@ -38,15 +62,24 @@ fn printable(lines: [Text]) -> Text {
   lines.map(line => "{printf.replace_control_chars(line)}\n").join("")
 }
 
-fn album_lines(album: Album, kept: Set<Text>, roots: Roots) -> List<Text> {
-  label = album.label
+// `new_count` is for an album that's joined.
+fn heading(folder: Str, label: Label, tracks: [Track], new_count: Int? = none) -> Text {
   var facts: List<Text> = [if label.is_compilation { "compilation" } else { "album" }]
   if label.disc_count > 1 { facts.push("{label.disc_count} discs") }
-  facts.push(album.tracks.size.with_noun("track", "tracks"))
-  if album.unnumbered_count > 0 { facts.push("{album.unnumbered_count} with no number") }
-  if album.new_count() < album.tracks.size { facts.push("{album.new_count().with_commas()} new") }
+  facts.push(tracks.size.with_noun("track", "tracks"))
+  unnumbered_count = tracks.count(track => not track.is_numbered())
+  if unnumbered_count > 0 { facts.push("{unnumbered_count} with no number") }
+  if new_count is some(count) { facts.push("{count.with_commas()} new") }
+  "{folder}/  ({facts.join(", ")})"
+}
 
-  var lines: List<Text> = ["{album.folder}/  ({facts.join(", ")})"]
+fn missing_lines(missing: Missing, label: Label) -> List<Text> {
+  missing.phrases(label.disc_count > 1).map(phrase => "  MISSING {phrase}")
+}
+
+fn album_lines(album: Album, kept: Set<Text>, roots: Roots) -> List<Text> {
+  new_count: Int? = if album.new_count() < album.tracks.size { album.new_count() } else { none }
+  var lines: List<Text> = [heading(album.folder, album.label, album.tags, new_count)]
   contents = (album.tracks + album.extras).filter(file => files.shelf_path(file.from) != file.to)
   width = contents.map(file => unicode.display_width(name_in(album, file))).max() else 0
   for file in contents {
@@ -62,17 +95,14 @@ fn album_lines(album: Album, kept: Set<Text>, roots: Roots) -> List<Text> {
     lines.push("  {unicode.pad_end(name_in(album, file), width)}  {origin}")
   }
 
-  for phrase in album.missing.phrases(label.disc_count > 1) { lines.push("  MISSING {phrase}") }
-
-  lines
+  lines + missing_lines(album.missing, album.label)
 }
 
 fn name_in(album: Album, file: Placement) -> Text { file.to.trim_prefix("{album.folder}/") }
 
-fn summary(plan: Plan) -> Text {
-  releases = plan.albums.size.with_noun("release", "releases")
-  tracks = plan.albums.sum(album => album.new_count()).with_noun("track", "tracks")
-  incomplete =
-    plan.albums.count(album => not album.missing.is_empty()).with_noun("release is", "releases are")
+fn summary(track_count: Int, release_count: Int, incomplete_count: Int) -> Text {
+  tracks = track_count.with_noun("track", "tracks")
+  releases = release_count.with_noun("release", "releases")
+  incomplete = incomplete_count.with_noun("release is", "releases are")
   "{tracks} in {releases}. {incomplete} incomplete."
 }

@@ -16,6 +16,10 @@ pub fn roots_of(places: Places) -> Roots {
   Roots { heap: io.real_path(places.heap), shelf }
 }
 
+pub fn remembered(take recorded: List<Track>, shelf: Path) -> Memory {
+  Memory.of(recorded, list_tree(shelf))
+}
+
 // Also returns what the shelf has to remember after the move.
 pub fn make_plan(
   rows: [Row],

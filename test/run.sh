@@ -38,6 +38,10 @@ for shelf in shelf heap/sorted heap; do
   expect_shelved "$shelf"
 done
 
+# The shelf remembers what's missing.
+"$PROGRAM" --missing heap > out
+grep -qF 'MISSING track 2' out
+
 # A tree that's sorted already is left alone, and an export inside it isn't taken for lyrics.
 printf 'path\tartist\talbum\ttitle\ttrack\nAda/Tides/01 Ebb.mp3\tAda\tTides\tEbb\t1/2\n' > heap/lyrics.txt
 "$PROGRAM" heap/lyrics.txt heap heap > out
