@@ -5,10 +5,13 @@ import ./folder_hints
 import ./grouping
 import ./track { Track, times_in }
 
+// Beside a remembered 101, a higher number is nearer to that than to the start of a disc.
+const highest_number_on_disc = 50
+
 pub fn split(take tracks: List<Track>) -> List<Track> {
   claim every path: Text { times_in(result, path) == times_in(old tracks, path) }
 
-  if not tracks.any(track => split_number(track) is not none) { return tracks }
+  if not tracks.any(track => split_number(track) is not none or was_split(track)) { return tracks }
 
   // A folder may give a track its title or its disc.
   hinted = folder_hints.from_own_folders(tracks)
@@ -21,7 +24,11 @@ pub fn split(take tracks: List<Track>) -> List<Track> {
   }
 
   tracks.map(track => {
-    if disc_totals.get(track.path) is some(total) { on_its_disc(track, total) } else { track }
+    if disc_totals.get(track.path) is some(total) {
+      on_its_disc(track, total)
+    } else {
+      unsplit(track)
+    }
   })
 }
 
@@ -50,6 +57,22 @@ fn on_its_disc(track: Track, disc_total: Ordinal?) -> Track {
   }
 }
 
+// Whether it's remembered as a track such as 2-03, though it was numbered 203.
+fn was_split(track: Track) -> Bool { track.is_shelved() and track.written.number != track.number }
+
+fn unsplit(track: Track) -> Track {
+  claim result.path == track.path
+
+  if not was_split(track) or track.position is not none { return track }
+  Track {
+    ..track,
+    disc: if track.written.has_disc { track.disc } else { 1 },
+    is_disc_sure: track.written.has_disc,
+    number: track.written.number,
+    track_total: none,
+  }
+}
+
 // Whether any of the tracks with one title shows that their numbers are only numbers.
 fn are_plain(namesakes: [Track]) -> Bool {
   // On the shelf, a track that had 203 only in its name is "2-03", beside those that are
@@ -62,13 +85,14 @@ fn are_plain(namesakes: [Track]) -> Bool {
   is_set =
     namesakes.any(track => track.is_disc_sure or track.disc > 1 or (track.disc_total else 1) > 1)
 
+  has_remembered_set = namesakes.any(was_split)
   namesakes.any(track => {
     number = track.number else return false
 
-    // A remembered track keeps its reading, and 203 is no low number for having been split.
-    if track.is_shelved() and (number > 100 or track.written.number != number) {
-      return number > 100
-    }
+    // A remembered album keeps its reading, and a late track may be numbered 3 and not 203.
+    if was_split(track) { return false }
+    if track.is_shelved() and number > 100 { return true }
+    if has_remembered_set and number <= highest_number_on_disc { return false }
 
     (disc, _) =
       split_number(track) else return track.written.is_tagged or number >= 100 or not is_shelved

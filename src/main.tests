@@ -1028,3 +1028,48 @@ test "--missing never sees half of a move" with scenarios {
     check_concurrent(first, second, busy: ["busy with another move"])
   })
 }
+
+test "a remembered set that was numbered like 203 is completed, whatever a namesake's numbers"
+    with scenarios {
+  with_heap("", [], () => {
+    _ = shelve(["a.mp3,Ada,Tides,Surf,101/2,1994", "b.mp3,Ada,Tides,Calm,202/2,1994"])
+    late: List<Text> = [
+      "c.mp3,Ada,Tides,Flow,201/2,1994",
+      "d.mp3,Ada,Tides,Ebb,{each(2, 102)}/2,1994",
+    ]
+    namesake: List<Text> = ["e.mp3,Bo,Tides,Rise,1/1,2011"]
+    is_namesake_shelved = each(false, true)
+    if is_namesake_shelved { _ = shelve(namesake) }
+    _ = shelve(if is_namesake_shelved { late } else { late + namesake })
+    expect remembered() == [
+      "Ada/Tides (1994)/1-01 Surf.mp3",
+      "Ada/Tides (1994)/1-02 Ebb.mp3",
+      "Ada/Tides (1994)/2-01 Flow.mp3",
+      "Ada/Tides (1994)/2-02 Calm.mp3",
+      "Bo/Tides (2011)/01 Rise.mp3",
+    ]
+  })
+}
+
+test "tracks that were taken for a set get their numbers back if the album counts that high"
+    with scenarios {
+  with_heap("", [], () => {
+    _ = shelve(["a.mp3,Cy,Sketches,Ink,101"], ["a.lrc"])
+    expected = """
+      Cy/Sketches/  (album, 3 tracks, 2 new)
+        001 Blot.mp3   <- b.mp3
+        099 Chalk.mp3  <- c.mp3
+        101 Ink.mp3    (was 01 Ink.mp3)
+        101 Ink.lrc    (was 01 Ink.lrc)
+        MISSING tracks 2-98, 100
+
+      2 tracks in 1 release. 1 release is incomplete.
+      Shelved 4 files.
+
+      """
+    expect shelve(["b.mp3,Cy,Sketches,Blot,1", "c.mp3,Cy,Sketches,Chalk,99"]) == expected
+
+    _ = shelve(["d.mp3,Cy,Sketches,Wash,102"])
+    expect remembered().last() == "Cy/Sketches/102 Wash.mp3"
+  })
+}
