@@ -1073,3 +1073,14 @@ test "tracks that were taken for a set get their numbers back if the album count
     expect remembered().last() == "Cy/Sketches/102 Wash.mp3"
   })
 }
+
+test "a track that the disk spells another way is remembered, and isn't renamed" with scenarios {
+  with_heap("", [], () => {
+    _ = shelve(["a.mp3,Ada,Tides,Mar\u{e9}e,1"])
+    respelled = each("Ada/Tides/01 Mare\u{301}e.mp3", "Ada/Tides/01 MAR\u{c9}E.MP3")
+    delete_file("shelf/Ada/Tides/01 Mar\u{e9}e.mp3")
+    write_file("shelf/{respelled}", "a.mp3")
+    expect shelve(["b.mp3,Ada,Tides,Flow,2"]).ends_with("Shelved 1 file.\n")
+    expect remembered() == [respelled, "Ada/Tides/02 Flow.mp3"]
+  })
+}

@@ -257,10 +257,13 @@ fn wanted_folder(tracks: [Track], label: Label, space: Space) -> Text {
   "{space.artist_folder(safe_name(label.artist.text))}/{label.folder_name()}"
 }
 
-// A shelved track keeps any "(2)", unless its numbering changes.
-fn wanted_stem(track: Track, label: Label) -> Text {
+// Returns a stem and an ending. A shelved track keeps its spelling and any "(2)", unless its
+// numbering changes.
+fn wanted_name(track: Track, label: Label) -> (Text, Text) {
   (stem, own) = (label.stem_for(track), files.stem_of(track.path))
-  if track.is_shelved() and files.without_copy_number(own) == stem { own } else { stem }
+  is_named = track.is_shelved()
+    and [own, files.without_copy_number(own)].any(one => name_key(one) == name_key(stem))
+  if is_named { (own, files.name_of(track.path)[own.size..]) } else { (stem, ".{track.format}") }
 }
 
 fn shelve(release: Release, label: Label, edit space: Space) -> Album {
@@ -293,7 +296,8 @@ fn shelve(release: Release, label: Label, edit space: Space) -> Album {
         == Int((old space).given_files.has(key)) + times_named(placed, key)
     }
 
-    placed.push(space.give_file(track.path, folder, wanted_stem(track, label), ".{track.format}"))
+    (stem, ending) = wanted_name(track, label)
+    placed.push(space.give_file(track.path, folder, stem, ending))
   }
 
   prove placed.map(file => file.from) == paths
