@@ -1084,3 +1084,24 @@ test "a track that the disk spells another way is remembered, and isn't renamed"
     expect remembered() == [respelled, "Ada/Tides/02 Flow.mp3"]
   })
 }
+
+test "an unfinished move shows what it renames, and --missing waits for it" with scenarios {
+  with_heap("", [], () => {
+    _ = shelve(["a.mp3,Bo,Arcs CD1,Rise,1"])
+    add_batch(["b.mp3,Bo,Arcs CD2,Fall,1"])
+    main_host().edit_disk(disk => { disk.denied = ["shelf/Bo/Arcs/1-01 Rise.mp3"] })
+    expect run_command(move_command).exit_code == 1
+    expect_refusal("--missing shelf", "a move has to be finished first")
+
+    main_host().edit_disk(disk => disk.denied.clear())
+    stdout = """
+      An earlier move has to be finished first. Some of its files may have moved already:
+        Bo/Arcs/1-01 Rise.mp3  (was 01 Rise.mp3)
+        Bo/Arcs/2-01 Fall.mp3  <- b.mp3
+      Shelved 2 files.
+
+      """
+    expect run_command(move_command) == CommandResult { stdout }
+    expect_missing("2 tracks in 1 release. 0 releases are incomplete.\n")
+  })
+}

@@ -51,7 +51,7 @@ pub fn describe_missing(albums: Map<Text, Release>) -> Text {
 }
 
 pub fn describe_unfinished(transfers: [Transfer]) -> Text {
-  lines = transfers.flat_map(transfer => transfer.to.map(to => "  {to}  <- {transfer.from}"))
+  lines = transfers.flat_map(transfer => transfer.to.map(to => "  {to}  {origin(transfer.from)}"))
   printable(
     ["An earlier move has to be finished first. Some of its files may have moved already:"] + lines
   )
@@ -84,18 +84,15 @@ fn album_lines(album: Album, kept: Set<Text>, roots: Roots) -> List<Text> {
   width = contents.map(file => unicode.display_width(name_in(album, file))).max() else 0
   for file in contents {
     note = if kept.has(file.from) { " (copied)" } else { "" }
-    origin = if file.is_in_place(roots) {
-      "(in place)"
-    } else if files.is_shelved(file.from) {
-      "(was {files.name_of(file.from)})"
-    } else {
-      "<- {file.from}{note}"
-    }
-
-    lines.push("  {unicode.pad_end(name_in(album, file), width)}  {origin}")
+    source = if file.is_in_place(roots) { "(in place)" } else { "{origin(file.from)}{note}" }
+    lines.push("  {unicode.pad_end(name_in(album, file), width)}  {source}")
   }
 
   lines + missing_lines(album.missing, album.label)
+}
+
+fn origin(from: Str) -> Text {
+  if files.is_shelved(from) { "(was {files.name_of(from)})" } else { "<- {from}" }
 }
 
 fn name_in(album: Album, file: Placement) -> Text { file.to.trim_prefix("{album.folder}/") }
