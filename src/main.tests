@@ -1105,3 +1105,20 @@ test "an unfinished move shows what it renames, and --missing waits for it" with
     expect_missing("2 tracks in 1 release. 0 releases are incomplete.\n")
   })
 }
+
+fn set_mode(path: Path, mode: u16) {
+  main_host().edit_disk(disk => {
+    with Fs, Disk, FileInfo, FileControl = edit disk { file_details.chmod(path, mode) }
+  })
+}
+
+test "an album isn't forgotten while its folder can't be read" with scenarios {
+  with_heap("", [], () => {
+    _ = shelve(["a.mp3,Ada,Tides,Ebb,1"])
+    closed: Path = if each(false, true) { "shelf/Ada" } else { "shelf/Ada/Tides" }
+    set_mode(closed, 0)
+    _ = shelve(["b.mp3,Bo,Arcs,Rise,1"])
+    set_mode(closed, 0o755)
+    expect shelve(["c.mp3,Ada,Tides,Flow,2"]).starts_with("Ada/Tides/  (album, 2 tracks, 1 new)")
+  })
+}

@@ -8,8 +8,9 @@ import ./release { Release }
 import ./space { Roots }
 import ./track { Track }
 
-// The keys are the albums' folders, relative to the shelf.
-pub type Memory { pub readonly albums: Map<Text, Release> = Map() }
+// The keys are the albums' folders, relative to the shelf. `out_of_sight` has the tracks behind a
+// link or in a closed folder, which don't count for now but may not have gone.
+pub type Memory { pub readonly albums: Map<Text, Release> = Map(), out_of_sight: List<Track> = [] }
 
 pub fn Memory.of(take recorded: List<Track>, shelf: Listing) -> Memory {
   var memory = Memory {}, unknown = Set.of(shelf.files), gone = List<Track>()
@@ -21,9 +22,14 @@ pub fn Memory.of(take recorded: List<Track>, shelf: Listing) -> Memory {
 
   // Some disks list a name in another case, or with its accents apart, than it was given.
   var respelled = Map.of(unknown.keys(), path => (name_key(path), files.shelved(path)))
+  closed = Set.of(shelf.special)
   for track in gone {
-    path = respelled.swap_remove(name_key(shelf_path(track))) else continue
-    memory.add(Track { ..track, path, home: folder_of(path) })
+    folder = folder_of(shelf_path(track))
+    if closed.has(folder) or closed.has(folder_of(folder)) {
+      memory.out_of_sight.push(track)
+    } else if respelled.swap_remove(name_key(shelf_path(track))) is some(path) {
+      memory.add(Track { ..track, path, home: folder_of(path) })
+    }
   }
 
   memory
@@ -69,7 +75,8 @@ pub fn Memory.settled(self, shelf: Listing, roots: Roots, exported: Set<Text>) -
 
 // Returns what the shelf has to remember once the plan has been carried out.
 pub fn Memory.after(self, plan: Plan, roots: Roots) -> Record {
-  var entries = List<Entry>(), planned = Set<Text>(), album_at = Map<Text, Size>()
+  var entries = @out_of_sight.map(track => Entry.of(track, shelf_path(track)))
+  var planned = Set<Text>(), album_at = Map<Text, Size>()
   for at, album in plan.albums {
     album_at[album.folder] = at
     for i, file in album.tracks {
