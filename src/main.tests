@@ -4,6 +4,7 @@ import json
 import server/scenarios {
   CommandResult, check_concurrent, main_host, power_loss, read_file, run_command, write_file,
 }
+import ./files
 
 const tags = """
   path,artist,album,title,track,year
@@ -234,11 +235,17 @@ fn as_promised(shown: Str, shelf: Str, before: Map<Text, List<u8>>) -> Map<Text,
   for line in shown.lines() {
     if line.cut_text("/  (") is (name, some(_)) { folder = "{shelf}/{name}" }
     if line.strip_suffix("(in place)") is some(name) { in_place.push("{folder}/{name.trim()}") }
-    (name, some(origin)) = line.cut_text("  <- ") else continue
-    (from, to) = ("heap/{origin.trim_suffix(" (copied)")}", "{folder}/{name.trim()}")
+    (name, from) = if line.cut_text("  (was ") is (new_name, some(old_name)) {
+      (new_name, "{folder}/{old_name.trim_suffix(")")}")
+    } else {
+      (new_name, some(origin)) = line.cut_text("  <- ") else continue
+      (new_name, "heap/{origin.trim_suffix(" (copied)")}")
+    }
+
+    to = "{folder}/{name.trim()}"
     expect not before.has(to) and not after.has(to)
     after[to] = before[from]
-    if not origin.ends_with(" (copied)") { _ = after.swap_remove(from) }
+    if not line.ends_with(" (copied)") { _ = after.swap_remove(from) }
   }
 
   for path in in_place { after[path] = before[path] }
@@ -1120,5 +1127,70 @@ test "an album isn't forgotten while its folder can't be read" with scenarios {
     _ = shelve(["b.mp3,Bo,Arcs,Rise,1"])
     set_mode(closed, 0o755)
     expect shelve(["c.mp3,Ada,Tides,Flow,2"]).starts_with("Ada/Tides/  (album, 2 tracks, 1 new)")
+  })
+}
+
+data Arrival { batch: Pick, folder: Pick, artist: Pick, is_mono: Bool, disc: Pick, number: Pick }
+type Arrivals = List<Arrival> where it.size <= 9
+
+fn Arrival.row(self, path: Str) -> Text {
+  artist = ["Ada", "Ada feat. Bo", "Bo"][@artist]
+  album = "Tides{if @is_mono { " (Mono)" } else { "" }}{["", " CD1", " CD2"][@disc]}"
+  "{path},{artist},{album},Song {@number},{["1/3", "2/3", "A1/3"][@number]},1999"
+}
+
+// A track with no edition may take that of two thirds of its folder.
+fn Arrival.may_take_edition(self, all: [Arrival]) -> Bool {
+  beside = all.filter(other => other.batch == @batch and other.folder == @folder)
+  not @is_mono and @folder > 0 and beside.count(other => other.is_mono) * 3 >= beside.size * 2
+}
+
+// Returns where each file is now, by its first path.
+fn whereabouts() -> Map<Text, Text> {
+  Map.of_pairs(contents().map((path, bytes) => (bytes.utf8_lossy(), copy path)))
+}
+
+test "whatever the batches, shelved files keep their folders, and no album gets rival files" (
+  drawn: Arrivals,
+  shelf_at: Pick,
+) with scenarios {
+  set_time_limit(120s)
+  shelf = ["shelf", "heap", "heap/in"][shelf_at]
+  with_heap("", ["rip.log"], () => {
+    var arrived = Map<Text, Arrival>()
+    for batch in 0..3 {
+      (earlier, was_at) = (arrived.keys(), whereabouts())
+      var rows = List<Text>(), lyrics = List<Text>()
+      for at, file in drawn {
+        if file.batch != batch { continue }
+        stem = "{["", "x/", "y/"][file.folder]}f{at}"
+        arrived[stem] = file
+        rows.push(file.row("{stem}.mp3"))
+        lyrics.push("{stem}.lrc")
+      }
+
+      add_batch(rows, lyrics)
+      before = contents()
+      shown = run_command("tags.csv heap {shelf}").stdout
+      expect run_command("tags.csv heap {shelf} --move").exit_code == 0
+      expect contents() == as_promised(shown, shelf, before)
+
+      is_at = whereabouts()
+      for stem in earlier {
+        expect files.folder_of(is_at["{stem}.mp3"]) == files.folder_of(was_at["{stem}.mp3"])
+      }
+
+      var places = Set<(Text, Int, Int)>()
+      for stem, file in arrived {
+        path = is_at["{stem}.mp3"]
+        folder = copy files.folder_of(path)
+        expect places.add((folder, max(file.disc, 1), file.number))
+        expect folder.contains("[Mono]") == file.is_mono or file.may_take_edition(drawn)
+        expect is_at["{stem}.lrc"] == path.replace(".mp3", ".lrc")
+      }
+
+      expect remembered(shelf).map(path => "{shelf}/{path}")
+        == arrived.map((stem, _) => is_at["{stem}.mp3"]).sorted()
+    }
   })
 }
