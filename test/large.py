@@ -1,5 +1,6 @@
 #!/usr/bin/env python3
-"""Shelves a large, untidy heap whose true releases are known, with the built program, $PROGRAM.
+"""Shelves a large, untidy heap whose true releases are known, with the built program, $PROGRAM,
+and then completes them from a second batch.
 
 Usage: large.py [RELEASES]. It runs in an empty folder.
 """
@@ -40,7 +41,13 @@ def albums(*arguments):
     return result.stdout
 
 
+def export(rows):
+    with open("tags.csv", "w", newline="") as file:
+        csv.writer(file).writerows([["path", "artist", "album artist", "album", "title", "track", "year"], *rows])
+
+
 rows = []
+late_rows = {}  # The track that each incomplete release gets from the second batch.
 left_out = {}  # What the preview has to call missing, for each release.
 followers = {}  # The track that each lyrics file belongs to.
 for release in range(RELEASES):
@@ -63,6 +70,9 @@ for release in range(RELEASES):
     for disc in range(1, discs + 1):
         for number in range(1, total + 1):
             if (disc, number) == lost:
+                credit = f"Latecomer {release}" if is_compilation else artist
+                album = title + (f" (Disc {disc})" if discs > 1 else "")
+                late_rows[release] = [f"late/r{release}.mp3", credit, "", album, "Late", f"{number}/{total}", year]
                 continue
             folder = "" if is_loose else f"r{release}/" + (f"CD{disc}/" if discs > 1 else "")
             stem = f"{folder}{rng.getrandbits(48):x}"
@@ -85,8 +95,7 @@ for release in range(RELEASES):
                 followers[lyrics[number]] = stem + ".mp3"
 
 rng.shuffle(rows)
-with open("tags.csv", "w", newline="") as file:
-    csv.writer(file).writerows([["path", "artist", "album artist", "album", "title", "track", "year"], *rows])
+export(rows)
 
 before = files_below("heap")
 preview = albums("tags.csv", "heap", "shelf")
@@ -122,3 +131,22 @@ for path, contents in after.items():
         assert after[path[:-4] + ".mp3"] == f"{release} {followers[origin]}"
 assert len(releases_by_folder) == RELEASES
 assert all(len(releases) == 1 for releases in releases_by_folder.values())
+
+sections = [section.split("\n") for section in preview.split("\n\n")[:-1]]
+gaps = [f"{lines[0]}\n{lines[-1]}" for lines in sections if lines[-1].startswith("  MISSING ")]
+assert albums("--missing", "shelf") == "\n\n".join([*gaps, summary + "\n"])
+
+for release, row in late_rows.items():
+    write(row[0], release)
+export(late_rows.values())
+shown = albums("tags.csv", "heap", "shelf", "--move")
+count = f"{incomplete:,}"
+assert shown.endswith(f"{count} tracks in {count} releases. 0 releases are incomplete.\nShelved {count} files.\n"), shown[-200:]
+
+completed = files_below("shelf")
+del completed["shelf/.albums-shelved.json"]
+assert after.items() <= completed.items() and len(completed) == len(after) + incomplete
+for path, contents in completed.items():
+    assert releases_by_folder[os.path.dirname(path)] == {contents.split()[0]}, path
+summary = f"{len(rows) + incomplete:,} tracks in {RELEASES:,} releases. 0 releases are incomplete.\n"
+assert albums("--missing", "shelf") == summary
