@@ -1194,3 +1194,26 @@ test "whatever the batches, shelved files keep their folders, and no album gets 
     }
   })
 }
+
+test "a bonus disc and the disc 1 that names it find each other, whichever comes first"
+    with scenarios {
+  with_heap("", [], () => {
+    (first, bonus) = ("Ink,1,1/2", "Chalk,1,2/2")
+    title = each("Sketches (with Bonus Disc)", "Sketches + Bonus CD")
+    for at, row in each([first, bonus], [bonus, first]) {
+      write_file("tags.csv", "path,artist,album,title,track,disc\n{at}.mp3,Cy,{title},{row}")
+      write_file("heap/{at}.mp3", row)
+      expect run_command(move_command).exit_code == 0
+    }
+
+    expect_missing("2 tracks in 1 release. 0 releases are incomplete.\n")
+  })
+}
+
+test "tracks that have their album's title only from their folder join it too" with scenarios {
+  with_heap("", [], () => {
+    _ = shelve(["a.mp3,Ada,Tides,Surf,1"])
+    shown = shelve(["Tidse/b.mp3,Ada,,Ebb,2", "Tidse/c.mp3,Ada,,Flow,3"])
+    expect shown.starts_with("Ada/Tides/  (album, 3 tracks, 2 new)")
+  })
+}

@@ -1,11 +1,13 @@
 // The remembered albums, as far as their files are still on the shelf.
 import unicode { name_key }
 import ./files { folder_of }
+import ./folder_hints
 import ./inventory { Listing }
 import ./plan { Plan }
 import ./record { Entry, Record }
 import ./release { Release }
 import ./space { Roots }
+import ./spelling { Name }
 import ./track { Track }
 
 // The keys are the albums' folders, relative to the shelf. `out_of_sight` has the tracks behind a
@@ -52,6 +54,36 @@ fn Memory.add(edit self, take track: Track) {
 
 // The remembered albums that aren't sorted afresh. `in_heap` has the heap's paths for their files.
 pub data Settled { tracks: List<Track> = [], in_heap: Set<Text> = Set() }
+
+// Returns the tracks of each album whose title is like that of one from the heap. No other can be
+// joined, and sorting them all would take as long as sorting the whole shelf.
+pub fn Settled.namesakes_of(self, heap: [Track]) -> List<Track> {
+  by_initial =
+    titles_of(folder_hints.from_own_folders(heap)).keys().group_by(title => initial(title))
+  wanted = titles_of(@tracks).filter(title => {
+    by_initial.get(initial(title)) is some(others) and others.any(other => other.is_like(title))
+  })
+
+  homes = Set.of(@tracks.filter_map(track => {
+    if titles(track).any(title => wanted.has(title)) { track.home } else { none }
+  }))
+
+  @tracks.filter(track => homes.has(track.home))
+}
+
+fn titles_of(tracks: [Track]) -> Set<Name> { Set.of(tracks.flat_map(track => titles(track))) }
+
+// Words such as "Bonus Disc" may or may not be part of a title.
+fn titles(track: Track) -> List<Name> {
+  if track.written.bonus is none {
+    [track.album]
+  } else {
+    [track.album, track.with_bonus_as(:disc).album]
+  }
+}
+
+// A typo is never in the first letter.
+fn initial(title: Name) -> Text { title.key.first_chars(1) }
 
 // `exported` has the heap's files that have rows.
 pub fn Memory.settled(self, shelf: Listing, roots: Roots, exported: Set<Text>) -> Settled {

@@ -76,12 +76,16 @@ fn plan_for(
   claim every album in result.albums { keeps_shelved_files(album) }
 
   on_shelf = shelf.files.filter_map(path => roots.heap_path(path))
-  var hosts = copy settled.tracks
+  in_heap = heap.files + heap.special
+  var hosts = List<Track>()
+  if not settled.tracks.is_empty() {
+    hosts = settled.namesakes_of(Inventory.of(rows, heap, heap_names, on_shelf).tracks)
+  }
 
   // A remembered album has a say only if it gains a track where it is. One that can't, as its
   // folder has other music, goes first, since another may then get its tracks.
   loop {
-    check_distinct(hosts, heap.files + heap.special)
+    check_distinct(hosts, in_heap)
     plan = Plan.make(
       Inventory.of(rows, heap, heap_names, on_shelf, hosts),
       Space.new(shelf, roots, settled.in_heap),
