@@ -60,8 +60,9 @@ Moving
 - While `.albums-unfinished.json` is on the shelf, `--move` only finishes that move. Deleting the file gives it up.
 
 Later batches
-- A new track joins a remembered album wherever the rules above would join them if that album lay in the heap, in a folder of its own. A remembered album that gains nothing has no say in how the heap is sorted.
+- A new track joins a remembered album wherever the rules above would join them if that album lay in the heap, in a folder of its own. Remembered albums with one title are weighed together, so a track that fits several goes to the likeliest. A remembered album that gains nothing has no say in how the heap is sorted.
 - A joined album keeps its folder, and stays an album or a compilation. Its old tracks are renamed only if their numbering changes, and then so are the files beside them that are named after them.
 - A remembered album keeps its reading of numbers such as 203, and new tracks are read its way. Numbers up to 50 don't make a remembered set's numbers plain, though the other signs do, and then its tracks get their numbers back.
 - Where shelf and heap overlap, an album with any row in the export is sorted afresh. Any other remembered album isn't part of the heap, and nor is anything in its folder but music that isn't remembered.
 - A track whose file has gone no longer counts, and the next move forgets it. One in a folder that's closed or has become a link doesn't count either, but isn't forgotten.
+- `--missing` takes no other arguments. While it reads the shelf, a move is refused as busy, and so is `--missing` during a move.
