@@ -1,7 +1,7 @@
 # Notes
 
 ## Open questions
-- Where shelf and heap overlap, what if the export's only row in a remembered album's folder is for a file that isn't remembered, such as a late track put there by hand? As built, that's a row of the album, which is sorted afresh, so the late track is shelved apart unless the rest is exported too. It could join instead, but a folder with music that isn't remembered is never joined.
+- Where shelf and heap overlap, should `--complete` let a late track go ahead if the export has its remembered album's rows too? As built, that album is sorted afresh and isn't joined, so it waits if it's still incomplete. Export the late track alone, and it goes ahead.
 
 ## Rules that must always hold
 1. None of my files is lost or overwritten, even if a move is interrupted.
@@ -15,6 +15,8 @@
 9. A later batch never takes a file out of a shelved album's folder, and never merges two shelved albums.
 10. Rules 3 and 4 count what was on the shelf already, so a folder with music that isn't remembered is never joined.
 11. A move that's interrupted and then finished leaves the same shelf, remembered the same way, as one that wasn't.
+12. No track of a waiting release is moved or renamed.
+13. Where nothing waits, `--complete` makes no difference.
 
 ## Other rules
 Reading the tags
@@ -63,6 +65,12 @@ Later batches
 - A new track joins a remembered album wherever the rules above would join them if that album lay in the heap, in a folder of its own. Remembered albums with one title are weighed together, so a track that fits several goes to the likeliest. A remembered album that gains nothing has no say in how the heap is sorted.
 - A joined album keeps its folder, and stays an album or a compilation. Its old tracks are renamed only if their numbering changes, and then so are the files beside them that are named after them.
 - A remembered album keeps its reading of numbers such as 203, and new tracks are read its way. Numbers up to 50 don't make a remembered set's numbers plain, though the other signs do, and then its tracks get their numbers back.
-- Where shelf and heap overlap, an album with any row in the export is sorted afresh. Any other remembered album isn't part of the heap, and nor is anything in its folder but music that isn't remembered.
+- Where shelf and heap overlap, an album with any row in the export is sorted afresh, even if that row is for a track that was put in its folder by hand. Any other remembered album isn't part of the heap, and nor is anything in its folder but music that isn't remembered.
 - A track whose file has gone no longer counts, and the next move forgets it. One in a folder that's closed or has become a link doesn't count either, but isn't forgotten.
 - `--missing` takes no other arguments. While it reads the shelf, a move is refused as busy, and so is `--missing` during a move.
+
+Waiting, with `--complete`
+- Releases, folders and names are worked out first, so a waiting release may keep the plain folder from a complete one, which then gets a mark such as `[2]`.
+- A release with a MISSING line waits, unless it joins a remembered album. The shelf remembers of it only what it did before, even if its tracks are in place.
+- A picture or lyrics file that a waiting release shares with one that goes ahead is copied, and not moved.
+- An unfinished move is finished as it was begun, with or without the option.
