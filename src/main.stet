@@ -20,9 +20,11 @@ data Options {
   heap: cli.File?,
   shelf: cli.File?,
   move: Bool,          // move the files, or finish a move that was interrupted
+  complete: Bool,      // leave new albums in the heap until they miss no tracks
   missing: cli.File?,  // only list what the albums on this shelf still miss
 }
-  where missing is none or (tags is none and not move), "--missing SHELF takes no other arguments",
+  where missing is none or (tags is none and not move and not complete),
+    "--missing SHELF takes no other arguments",
     missing is not none or shelf is not none, "too few arguments for TAGS HEAP SHELF: expected 3"
 
 Options is cli.Cli {
@@ -37,7 +39,8 @@ type Refusal = busy | other_heap(Text) | unfinished_move | no_record
 type Unfinished { problems: List<Text> }
 
 // Returns what to print, and the moves that it describes.
-fn decide(rows: [export.Row], places: Places) -> (Text, Journal) uses files.read {
+fn decide(rows: [export.Row], places: Places, only_complete: Bool) -> (Text, Journal)
+    uses files.read {
   // The moves are those of the very plan that's described, or of the unfinished list that is.
   claim if succeeds {
     (any preview.describe(shown, at) returned text {
@@ -57,15 +60,15 @@ fn decide(rows: [export.Row], places: Places) -> (Text, Journal) uses files.read
     return (preview.describe_unfinished(unfinished.transfers), unfinished)
   }
 
-  (plan, known) = survey.make_plan(rows, recorded, places, roots)
+  (plan, known) = survey.make_plan(rows, recorded, places, roots, only_complete)
   (
     preview.describe(plan, roots),
     Journal { heap: roots.heap, transfers: transfer.list_for(plan, roots), record: known },
   )
 }
 
-fn show(rows: [export.Row], places: Places) uses files.read, Stdout {
-  (description, moves) = decide(rows, places)
+fn show(rows: [export.Row], places: Places, only_complete: Bool) uses files.read, Stdout {
+  (description, moves) = decide(rows, places, only_complete)
   advice = if moves.transfers.is_empty() {
     "There's nothing to move."
   } else {
@@ -97,7 +100,7 @@ fn show_missing(shelf: Path) {
   io.write_stdout(preview.describe_missing(survey.remembered(recorded, shelf).albums))
 }
 
-fn move(rows: [export.Row], places: Places) {
+fn move(rows: [export.Row], places: Places, only_complete: Bool) {
   claim before mover.move_all(made, _, _) {
     any decide returned decided {
       decided.1 == made and any io.write_stdout(shown) returned _ { shown == decided.0 }
@@ -119,7 +122,7 @@ fn move(rows: [export.Row], places: Places) {
     some(lock(places.shelf))
   }
 
-  (description, moves) = decide(rows, places)
+  (description, moves) = decide(rows, places, only_complete)
   io.write_stdout(description)
   failures = mover.move_all(moves, places.heap, places.shelf) catch e { [e] }
   if not failures.is_empty() {
@@ -142,7 +145,11 @@ fn run(options: Options) {
   }
 
   rows = export.parse(io.read(places.tags))
-  if options.move { move(rows, places) } else { show(rows, places) }
+  if options.move {
+    move(rows, places, options.complete)
+  } else {
+    show(rows, places, options.complete)
+  }
 }
 
 fn report(exit_code: u8, message: Str) -> u8 {

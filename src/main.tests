@@ -1021,8 +1021,8 @@ test "a command line has either all three operands or just --missing" with scena
   with_heap(two_copies, two_copies_heap, () => {
     expect_refusal(each("--move", "tags.csv", "tags.csv heap --move"), "too few arguments")
     expect_refusal(
-      "--missing shelf " + each("--move", "tags.csv", "tags.csv heap shelf"),
-      "takes no other arguments",
+      "--missing shelf " + each("--move", "--complete", "tags.csv", "tags.csv heap shelf"),
+      "--missing SHELF takes no other arguments",
     )
   })
 }
@@ -1215,5 +1215,203 @@ test "tracks that have their album's title only from their folder join it too" w
     _ = shelve(["a.mp3,Ada,Tides,Surf,1"])
     shown = shelve(["Tidse/b.mp3,Ada,,Ebb,2", "Tidse/c.mp3,Ada,,Flow,3"])
     expect shown.starts_with("Ada/Tides/  (album, 3 tracks, 2 new)")
+  })
+}
+
+const preview_complete = "tags.csv heap shelf --complete"
+const move_complete = "tags.csv heap shelf --complete --move"
+
+test "with --complete, albums wait in the heap until they're whole" with scenarios {
+  with_heap("", [], () => {
+    first: List<Text> = [
+      "a/rise.mp3,Ada,Arcs,Rise,1/3,2001",
+      "a/fall.mp3,Ada,Arcs,Fall,3/3,2001",
+      "t/surf.mp3,Bo,Tides,Surf,1/2,1999",
+      "t/ebb.mp3,Bo,Tides,Ebb,2/2,1999",
+      "m/one.mp3,Cy,Night Ferry,One,1/3,2004",
+    ]
+    add_batch(first, ["a/rise.lrc", "a/cover.jpg", "t/ebb.lrc", "t/cover.jpg", "t/rip.cue"])
+    shown = """
+      Ada/Arcs (2001)/  (album, 2 tracks, waiting)
+        MISSING track 2
+
+      Bo/Tides (1999)/  (album, 2 tracks)
+        01 Surf.mp3  <- t/surf.mp3
+        02 Ebb.mp3   <- t/ebb.mp3
+        02 Ebb.lrc   <- t/ebb.lrc
+        cover.jpg    <- t/cover.jpg
+
+      Cy/Night Ferry (2004)/  (album, 1 track, waiting)
+        MISSING tracks 2-3
+
+      Staying where they are:
+        t/rip.cue: it isn't music, a picture or lyrics
+
+      5 tracks in 3 releases. 2 releases are incomplete.
+      Waiting: 3 tracks in 2 releases.
+      """
+    expect run_command(preview_complete)
+      == CommandResult { stdout: "{shown}\nNothing has moved yet. Add --move to go ahead.\n" }
+    expect run_command(move_complete) == CommandResult { stdout: "{shown}\nShelved 4 files.\n" }
+    expect_missing("2 tracks in 1 release. 0 releases are incomplete.\n")
+
+    second: List<Text> = [
+      "a/rise.mp3,Ada,Arcs,Rise,1/3,2001",
+      "a/fall.mp3,Ada,Arcs,Fall,3/3,2001",
+      "m/one.mp3,Cy,Night Ferry,One,1/3,2004",
+      "a/peak.mp3,Ada,Arcs,Peak,2/3,2001",
+      "m/two.mp3,Di,Night Ferry,Two,2/3,2004",
+      "m/three.mp3,Ed,Night Ferry,Three,3/3,2004",
+      "d/dawn.mp3,Bo,Tides (Disc 2),Dawn,1/2,1999",
+    ]
+    add_batch(second)
+    stdout = """
+      Ada/Arcs (2001)/  (album, 3 tracks)
+        01 Rise.mp3  <- a/rise.mp3
+        02 Peak.mp3  <- a/peak.mp3
+        03 Fall.mp3  <- a/fall.mp3
+        01 Rise.lrc  <- a/rise.lrc
+        cover.jpg    <- a/cover.jpg
+
+      Bo/Tides (1999)/  (album, 2 discs, 3 tracks, 1 new)
+        1-01 Surf.mp3  (was 01 Surf.mp3)
+        1-02 Ebb.mp3   (was 02 Ebb.mp3)
+        2-01 Dawn.mp3  <- d/dawn.mp3
+        1-02 Ebb.lrc   (was 02 Ebb.lrc)
+        MISSING disc 2 track 2
+
+      Various Artists/Night Ferry (2004)/  (compilation, 3 tracks)
+        01 Cy - One.mp3    <- m/one.mp3
+        02 Di - Two.mp3    <- m/two.mp3
+        03 Ed - Three.mp3  <- m/three.mp3
+
+      Staying where they are:
+        t/rip.cue: it isn't music, a picture or lyrics
+
+      7 tracks in 3 releases. 1 release is incomplete.
+      Shelved 12 files.
+
+      """
+    expect run_command(move_complete) == CommandResult { stdout }
+  })
+}
+
+test "a missing disc or position makes a release wait, and then there may be nothing to move"
+    with scenarios {
+  with_heap("", [], () => {
+    rows = """
+      path,artist,album,title,track,disc,year
+      s/ink.mp3,Cy,Sketches,Ink,1/2,1/2,2010
+      s/chalk.mp3,Cy,Sketches,Chalk,2/2,1/2,2010
+      v/east.flac,Di,Compass,East,A1,,1972
+      v/west.flac,Di,Compass,West,A3,,1972
+      v/north.flac,Di,Compass,North,B1,,1972
+      """
+    stdout = """
+      Cy/Sketches (2010)/  (album, 2 discs, 2 tracks, waiting)
+        MISSING disc 2
+
+      Di/Compass (1972)/  (album, 3 tracks, waiting)
+        MISSING track A2
+
+      5 tracks in 2 releases. 2 releases are incomplete.
+      Waiting: 5 tracks in 2 releases.
+      There's nothing to move.
+
+      """
+    expect_batch("heap", " --complete", rows, ["v/front.jpg"], stdout)
+  })
+}
+
+test "a spare copy of a track waits, while its album goes ahead" with scenarios {
+  with_heap("", [], () => {
+    rows = """
+      path,artist,album,title,track,year
+      t/surf.mp3,Bo,Tides,Surf,1,1999
+      t/ebb.mp3,Bo,Tides,Ebb,2,1999
+      t/flow.mp3,Bo,Tides,Flow,3,1999
+      spare/ebb.mp3,Bo,Tides,Ebb,2,1999
+      """
+    stdout = """
+      Bo/Tides (1999)/  (album, 3 tracks)
+        01 Surf.mp3  <- t/surf.mp3
+        02 Ebb.mp3   <- t/ebb.mp3
+        03 Flow.mp3  <- t/flow.mp3
+
+      Bo/Tides (1999) [2]/  (album, 1 track, waiting)
+        MISSING track 1
+
+      4 tracks in 2 releases. 1 release is incomplete.
+      Waiting: 1 track in 1 release.
+      Shelved 3 files.
+
+      """
+    expect_batch("heap", " --complete --move", rows, [], stdout)
+  })
+}
+
+test "a waiting release keeps its folder's name, and what it shares is only copied" with scenarios {
+  with_heap("", [], () => {
+    add_batch(
+      ["x/a.flac,Ada,Tides,Ebb,1", "x/a.mp3,Ada,Tides,Ebb,1/3", "x/c.mp3,Ada,Tides,Flow,3/3"],
+      ["x/a.lrc", "x/cover.jpg"],
+    )
+    stdout = """
+      Ada/Tides/  (album, 2 tracks, waiting)
+        MISSING track 2
+
+      Ada/Tides [FLAC]/  (album, 1 track)
+        01 Ebb.flac  <- x/a.flac
+        01 Ebb.lrc   <- x/a.lrc (copied)
+        cover.jpg    <- x/cover.jpg (copied)
+
+      3 tracks in 2 releases. 1 release is incomplete.
+      Waiting: 2 tracks in 1 release.
+      Shelved 3 files.
+
+      """
+    expect run_command(move_complete) == CommandResult { stdout }
+
+    add_batch([
+      "x/a.mp3,Ada,Tides,Ebb,1/3", "x/b.mp3,Ada,Tides,Calm,2/3", "x/c.mp3,Ada,Tides,Flow,3/3",
+    ])
+    expect run_command(move_complete).exit_code == 0
+    expect tree() == [
+      "shelf/Ada/Tides [FLAC]/01 Ebb.flac = x/a.flac",
+      "shelf/Ada/Tides [FLAC]/01 Ebb.lrc = x/a.lrc",
+      "shelf/Ada/Tides [FLAC]/cover.jpg = x/cover.jpg",
+      "shelf/Ada/Tides/01 Ebb.lrc = x/a.lrc",
+      "shelf/Ada/Tides/01 Ebb.mp3 = x/a.mp3",
+      "shelf/Ada/Tides/02 Calm.mp3 = x/b.mp3",
+      "shelf/Ada/Tides/03 Flow.mp3 = x/c.mp3",
+      "shelf/Ada/Tides/cover.jpg = x/cover.jpg",
+    ]
+  })
+}
+
+test "an album that's sorted afresh may wait, and is remembered just as it was" with scenarios {
+  with_heap("", [], () => {
+    _ = shelve(["a.mp3,Ada,Tides,Ebb,1/3"], shelf: "heap")
+    add_batch([
+      "Ada/Tides/01 Ebb.mp3,Ada,Tides,{each("Ebb", "Retagged")},1/3",
+      "b.mp3,Ada,Tides,Flow,2/3",
+      "c.mp3,Ada,Tides,Skit,",
+      "Bo/Arcs/01 Rise.mp3,Bo,Arcs,Rise,1/2",
+    ])
+    before = contents()
+    stdout = """
+      Ada/Tides/  (album, 3 tracks, 1 with no number, waiting)
+        MISSING track 3
+
+      Bo/Arcs/  (album, 1 track, waiting)
+        MISSING track 2
+
+      4 tracks in 2 releases. 2 releases are incomplete.
+      Waiting: 4 tracks in 2 releases.
+      Shelved 0 files.
+
+      """
+    expect run_command("tags.csv heap heap --complete --move") == CommandResult { stdout }
+    expect contents() == before
   })
 }

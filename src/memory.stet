@@ -110,6 +110,7 @@ pub fn Memory.after(self, plan: Plan, roots: Roots) -> Record {
   var entries = @out_of_sight.map(track => Entry.of(track, shelf_path(track)))
   var planned = Set<Text>(), album_at = Map<Text, Size>()
   for at, album in plan.albums {
+    if album.is_waiting { continue }
     album_at[album.folder] = at
     for i, file in album.tracks {
       entries.push(Entry.of(album.tags[i], file.to))

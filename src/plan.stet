@@ -21,6 +21,7 @@ pub type Album {
   pub readonly tracks: List<Placement>,
   pub readonly extras: List<Placement> = [],  // Its pictures and lyrics.
   pub readonly tags: List<Track>,             // What's known about each of `tracks`.
+  pub readonly is_waiting: Bool = false,      // If so, its files stay where they are for now.
 }
   claim @tags.size == @tracks.size and every at, file in @tracks { file.from == @tags[at].path }
   claim every file in @tracks + @extras { folder_of(file.to) == @folder }
@@ -36,7 +37,10 @@ pub type Album {
 // How many of its tracks come from the heap.
 pub fn Album.new_count(self) -> Int { @tracks.count(file => not files.is_shelved(file.from)) }
 
-// `kept` has the pictures and lyrics that are only copied, since music that stays needs them too.
+// Whether new tracks join it on the shelf.
+pub fn Album.is_joined(self) -> Bool { @new_count() < @tracks.size }
+
+// `kept` has the pictures and lyrics that are only copied, since music on no album needs them too.
 pub type Plan {
   pub readonly albums: List<Album>,
   pub readonly kept: Set<Text> = Set(),
@@ -47,12 +51,33 @@ pub type Plan {
   claim every key: Text { times_folder_given(@albums, key) <= 1 }
   claim every key: Text { times_name_given(@albums, key) <= 1 }
 
+// Returns those of the albums that go ahead.
 pub fn Plan.placements(self) -> List<Placement> {
   claim every file: Placement {
-    result.has(file) == any album in @albums { album.tracks.has(file) or album.extras.has(file) }
+    result.has(file) == any album in @albums {
+      not album.is_waiting and (album.tracks.has(file) or album.extras.has(file))
+    }
   }
 
-  @albums.flat_map(album => album.tracks + album.extras)
+  @albums.flat_map(album => if album.is_waiting { [] } else { album.tracks + album.extras })
+}
+
+// Returns the files that have to stay where they are, so that an album can only get a copy.
+pub fn Plan.staying(self) -> Set<Text> {
+  var paths = copy @kept
+  for album in @albums {
+    if album.is_waiting {
+      paths.extend((album.tracks + album.extras).map(file => file.from))
+    }
+  }
+
+  paths
+}
+
+pub fn Plan.hold_back_incomplete(edit self) {
+  for edit album in @albums {
+    album.is_waiting = not (album.missing.is_empty() or album.is_joined())
+  }
 }
 
 pub fn Plan.make(inventory: Inventory, take space: Space) -> Plan {

@@ -11,7 +11,8 @@ import ./track { Track }
 import ./transfer { Transfer }
 
 pub fn describe(plan: Plan, roots: Roots) -> Text {
-  var sections = plan.albums.map(album => album_lines(album, plan.kept, roots))
+  staying = plan.staying()
+  var sections = plan.albums.map(album => album_lines(album, staying, roots))
   if not plan.leftovers.is_empty() {
     sections.push(
       ["Staying where they are:"]
@@ -28,7 +29,7 @@ pub fn describe(plan: Plan, roots: Roots) -> Text {
 
   track_count = plan.albums.sum(album => album.new_count())
   incomplete_count = plan.albums.count(album => not album.missing.is_empty())
-  sections.push([summary(track_count, plan.albums.size, incomplete_count)])
+  sections.push([summary(track_count, plan.albums.size, incomplete_count)] + waiting_lines(plan))
   sections.map(lines => printable(lines)).join("\n")
 }
 
@@ -62,14 +63,13 @@ fn printable(lines: [Text]) -> Text {
   lines.map(line => "{printf.replace_control_chars(line)}\n").join("")
 }
 
-// `new_count` is for an album that's joined.
-fn heading(folder: Str, label: Label, tracks: [Track], new_count: Int? = none) -> Text {
+fn heading(folder: Str, label: Label, tracks: [Track], last_fact: Text? = none) -> Text {
   var facts: List<Text> = [if label.is_compilation { "compilation" } else { "album" }]
   if label.disc_count > 1 { facts.push("{label.disc_count} discs") }
   facts.push(tracks.size.with_noun("track", "tracks"))
   unnumbered_count = tracks.count(track => not track.is_numbered())
   if unnumbered_count > 0 { facts.push("{unnumbered_count} with no number") }
-  if new_count is some(count) { facts.push("{count.with_commas()} new") }
+  if last_fact is some(fact) { facts.push(fact) }
   "{folder}/  ({facts.join(", ")})"
 }
 
@@ -78,8 +78,13 @@ fn missing_lines(missing: Missing, label: Label) -> List<Text> {
 }
 
 fn album_lines(album: Album, kept: Set<Text>, roots: Roots) -> List<Text> {
-  new_count: Int? = if album.new_count() < album.tracks.size { album.new_count() } else { none }
-  var lines: List<Text> = [heading(album.folder, album.label, album.tags, new_count)]
+  if album.is_waiting {
+    return [heading(album.folder, album.label, album.tags, "waiting")]
+      + missing_lines(album.missing, album.label)
+  }
+
+  joining: Text? = if album.is_joined() { "{album.new_count().with_commas()} new" } else { none }
+  var lines: List<Text> = [heading(album.folder, album.label, album.tags, joining)]
   contents = (album.tracks + album.extras).filter(file => files.shelf_path(file.from) != file.to)
   width = contents.map(file => unicode.display_width(name_in(album, file))).max() else 0
   for file in contents {
@@ -102,4 +107,11 @@ fn summary(track_count: Int, release_count: Int, incomplete_count: Int) -> Text 
   releases = release_count.with_noun("release", "releases")
   incomplete = incomplete_count.with_noun("release is", "releases are")
   "{tracks} in {releases}. {incomplete} incomplete."
+}
+
+fn waiting_lines(plan: Plan) -> List<Text> {
+  sizes = plan.albums.filter_map(album => if album.is_waiting { album.tracks.size } else { none })
+  if sizes.is_empty() { return [] }
+  tracks = sizes.sum().with_noun("track", "tracks")
+  ["Waiting: {tracks} in {sizes.size.with_noun("release", "releases")}."]
 }

@@ -26,6 +26,7 @@ pub fn make_plan(
   take recorded: List<Track>,
   places: Places,
   roots: Roots,
+  only_complete: Bool,
 ) -> (Plan, Record) {
   var heap = list_tree(places.heap)
   shelf = if roots.shelf is none { Listing {} } else { list_tree(places.shelf) }
@@ -48,7 +49,8 @@ pub fn make_plan(
 
   heap.files.retain(path => not settled.in_heap.has(path))
   heap.special.retain(path => not settled.in_heap.has(path))
-  plan = plan_for(rows, heap, heap_names, shelf, roots, settled)
+  var plan = plan_for(rows, heap, heap_names, shelf, roots, settled)
+  if only_complete { plan.hold_back_incomplete() }
   known = memory.after(plan, roots)
   (plan, known)
 }

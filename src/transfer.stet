@@ -11,10 +11,10 @@ const chunk_bytes = 1 << 20
 // share goes to several places.
 pub data Transfer { from: Text, to: List<Text>, keeps_original: Bool }
 
-// Leaves out the files that are in place already.
+// Leaves out the files that are in place already, and the albums that wait.
 pub fn list_for(plan: Plan, roots: Roots) -> List<Transfer> {
   // The moves are just the plan's, and one transfer has all of a file's.
-  claim every transfer in result { transfer.follows(plan.placements(), plan.kept, roots) }
+  claim every transfer in result { transfer.follows(plan.placements(), plan.staying(), roots) }
   claim every file in plan.placements() {
     file.is_in_place(roots)
       or any transfer in result { transfer.from == file.from and transfer.to.has(file.to) }
@@ -23,11 +23,12 @@ pub fn list_for(plan: Plan, roots: Roots) -> List<Transfer> {
   claim result.all_distinct(transfer => transfer.from)
 
   placements = plan.placements()
+  staying = plan.staying()
   by_source = placements.group_by(file => file.from)
   var transfers = List<Transfer>()
   for from, wanted in by_source {
     invariant every transfer in transfers {
-      transfer.follows(placements, plan.kept, roots) and not _rest.has(transfer.from)
+      transfer.follows(placements, staying, roots) and not _rest.has(transfer.from)
     }
 
     invariant every file in placements {
@@ -39,7 +40,7 @@ pub fn list_for(plan: Plan, roots: Roots) -> List<Transfer> {
     invariant transfers.all_distinct(transfer => transfer.from)
 
     moved = wanted.filter(file => not file.is_in_place(roots))
-    keeps_original = plan.kept.has(from) or wanted.any(file => file.is_in_place(roots))
+    keeps_original = staying.has(from) or wanted.any(file => file.is_in_place(roots))
     transfer = Transfer { from, to: moved.map(file => file.to), keeps_original }
     prove every file in placements {
       if file.from == from { wanted.has(file) }
@@ -47,7 +48,7 @@ pub fn list_for(plan: Plan, roots: Roots) -> List<Transfer> {
 
     prove every file in wanted { file.from == from and placements.has(file) }
     prove every file in wanted { file.is_in_place(roots) or transfer.to.has(file.to) }
-    prove transfer.follows(placements, plan.kept, roots)
+    prove transfer.follows(placements, staying, roots)
     if not moved.is_empty() { transfers.push(transfer) }
   }
 
