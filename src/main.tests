@@ -1415,3 +1415,121 @@ test "an album that's sorted afresh may wait, and is remembered just as it was" 
     expect contents() == before
   })
 }
+
+test "a move is finished as it was begun, with or without --complete" with scenarios {
+  with_heap("", [], () => {
+    add_batch(["a.mp3,Ada,Tides,Ebb,1/2", "b.mp3,Bo,Arcs,Rise,1/1"])
+    (begun, finished) = each((move_complete, move_command), (move_command, move_complete))
+    main_host().edit_disk(disk => {
+      disk.denied = ["shelf/Ada/Tides/01 Ebb.mp3", "shelf/Bo/Arcs/01 Rise.mp3"]
+    })
+
+    expect run_command(begun).exit_code == 1
+    main_host().edit_disk(disk => disk.denied.clear())
+    expect run_command(finished).exit_code == 0
+    if begun == move_complete {
+      expect tree() == ["heap/a.mp3 = a.mp3", "shelf/Bo/Arcs/01 Rise.mp3 = b.mp3"]
+      expect remembered() == ["Bo/Arcs/01 Rise.mp3"]
+    } else {
+      expect tree() == ["shelf/Ada/Tides/01 Ebb.mp3 = a.mp3", "shelf/Bo/Arcs/01 Rise.mp3 = b.mp3"]
+      expect remembered() == ["Ada/Tides/01 Ebb.mp3", "Bo/Arcs/01 Rise.mp3"]
+    }
+  })
+}
+
+test "an interrupted move with --complete leaves the waiting release all its files" with scenarios {
+  set_time_limit(300s)
+  with_heap("", [], () => {
+    add_batch(["x/a.flac,Ada,Tides,Ebb,1", "x/a.mp3,Ada,Tides (Mono),Ebb,1/2"], ["x/a.lrc"])
+    simulate(() => { _ = run_command(move_complete) })
+
+    expect run_command(move_complete).exit_code == 0
+    power_loss()
+    expect tree() == [
+      "heap/x/a.lrc = x/a.lrc",
+      "heap/x/a.mp3 = x/a.mp3",
+      "shelf/Ada/Tides/01 Ebb.flac = x/a.flac",
+      "shelf/Ada/Tides/01 Ebb.lrc = x/a.lrc",
+    ]
+    expect remembered() == ["Ada/Tides/01 Ebb.flac"]
+  })
+}
+
+fn would_wait(section: Str) -> Bool {
+  section.contains("\n  MISSING ") and not section.contains(" new)\n")
+}
+
+// Works out the preview with --complete from the words of the one without it.
+fn with_waiting(shown: Str) -> Text {
+  sections = shown.split_text("\n\n").list()
+  waiting = sections.filter(section => would_wait(section))
+  if waiting.is_empty() { return shown }
+
+  held = waiting.flat_map(section => section.lines().filter_map(line => line.cut_text("  <- ").1))
+  going = sections[..sections.size - 1]
+    .map(section => {
+      lines = section.lines()
+      if would_wait(section) {
+        gaps = lines.filter(line => line.starts_with("  MISSING "))
+        return "{lines[0].trim_suffix(")")}, waiting)\n{gaps.join("\n")}"
+      }
+
+      lines
+        .map(line => {
+          is_shared = line.cut_text("  <- ").1 is some(from) and held.has(from)
+          if is_shared { "{line} (copied)" } else { copy line }
+        })
+        .join("\n")
+    })
+    .join("\n\n")
+
+  summary = sections[sections.size - 1].lines()[0]
+  tracks = held.count(from => from.ends_with(".mp3")).with_noun("track", "tracks")
+  releases = waiting.size.with_noun("release", "releases")
+  advice = if going.contains("  <- ") {
+    "Nothing has moved yet. Add --move to go ahead."
+  } else {
+    "There's nothing to move."
+  }
+
+  "{going}\n\n{summary}\nWaiting: {tracks} in {releases}.\n{advice}\n"
+}
+
+// With no total, an album is whole as soon as it has no gap.
+data Trickle { batch: Pick, folder: Pick, album: Pick, number: Pick, has_total: Bool }
+type Trickles = List<Trickle> where it.size <= 8
+
+fn Trickle.row(self, path: Str) -> Text {
+  album = ["Tides", "Tides (Mono)", "Arcs"][@album]
+  "{path},Ada,{album},Song,{max(@number, 1)}{if @has_total { "/2" } else { "" }},1999"
+}
+
+test "whatever the batches, --complete only holds back the new releases with gaps" (
+  drawn: Trickles,
+  shelf_at: Pick,
+) with scenarios {
+  set_time_limit(120s)
+  shelf = ["shelf", "heap", "heap/in"][shelf_at]
+  with_heap("", ["rip.log"], () => {
+    for batch in 0..3 {
+      var rows = List<Text>(), others = List<Text>()
+      for at, file in drawn {
+        folder = ["", "x/", "y/"][file.folder]
+        path = "{folder}f{at}.mp3"
+        if file.batch == batch { others.append(["{folder}f{at}.lrc", "{folder}cover.jpg"]) }
+        if file.batch == batch or read_file("heap/{path}") is not none { rows.push(file.row(path)) }
+      }
+
+      add_batch(rows, others)
+      before = contents()
+      shown = run_command("tags.csv heap {shelf} --complete").stdout
+      expect shown == with_waiting(run_command("tags.csv heap {shelf}").stdout)
+      expect run_command("tags.csv heap {shelf} --complete --move").exit_code == 0
+      expect contents() == as_promised(shown, shelf, before)
+
+      // The record has just the tracks that have left the heap.
+      expect remembered(shelf).map(path => "{shelf}/{path}")
+        == contents().keys().filter(path => path.ends_with(" Song.mp3")).sorted()
+    }
+  })
+}
