@@ -64,8 +64,16 @@ pub fn Plan.placements(self) -> List<Placement> {
 
 // Returns the files that have to stay where they are, so that an album can only get a copy.
 pub fn Plan.staying(self) -> Set<Text> {
+  claim every path: Text {
+    result.has(path) == (@kept.has(path) or is_held_back(path, @albums))
+  }
+
   var paths = copy @kept
-  for album in @albums {
+  for at, album in @albums {
+    invariant every path: Text {
+      paths.has(path) == (@kept.has(path) or is_held_back(path, @albums[..at]))
+    }
+
     if album.is_waiting {
       paths.extend((album.tracks + album.extras).map(file => file.from))
     }
@@ -75,6 +83,19 @@ pub fn Plan.staying(self) -> Set<Text> {
 }
 
 pub fn Plan.hold_back_incomplete(edit self) {
+  // An album waits just if it misses something, and has no track that counts as shelved.
+  claim every album in @albums {
+    album.is_waiting
+      == (not album.missing.is_empty()
+        and every file in album.tracks { not files.is_shelved(file.from) })
+  }
+
+  // Nothing else changes, so if none waits, it's the same plan.
+  claim identical(self, Plan { ..old self, albums: @albums }) and @albums.size == (old @albums).size
+  claim every at, album in @albums {
+    identical(album, Album { ..(old @albums)[at], is_waiting: album.is_waiting })
+  }
+
   for edit album in @albums {
     album.is_waiting = not (album.missing.is_empty() or album.is_joined())
   }

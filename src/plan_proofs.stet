@@ -35,6 +35,13 @@ pub spec fn Album.fits_on(self, shelf: Listing, roots: Roots) -> Bool {
     and every file in @tracks + @extras { file.is_free_on(shelf, roots) }
 }
 
+// Whether it's a track, a picture or lyrics of an album that waits.
+pub spec fn is_held_back(path: Str, albums: [Album]) -> Bool {
+  any album in albums {
+    album.is_waiting and any file in album.tracks + album.extras { file.from == path }
+  }
+}
+
 spec fn is_mentioned(extra: Str, albums: [Album], leftovers: [Leftover]) -> Bool {
   times_attached(albums, extra) + times_left(leftovers, extra) > 0
 }

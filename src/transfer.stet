@@ -2,7 +2,7 @@
 import file_details
 import io
 import ./files { folder_of }
-import ./plan { Plan }
+import ./plan { Plan, is_held_back }
 import ./space { Placement, Roots }
 
 const chunk_bytes = 1 << 20
@@ -21,6 +21,11 @@ pub fn list_for(plan: Plan, roots: Roots) -> List<Transfer> {
   }
 
   claim result.all_distinct(transfer => transfer.from)
+
+  // No file of a waiting release is moved or renamed. At most, another release gets a copy.
+  claim every transfer in result {
+    if is_held_back(transfer.from, plan.albums) { transfer.keeps_original }
+  }
 
   placements = plan.placements()
   staying = plan.staying()
