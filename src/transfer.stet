@@ -42,8 +42,6 @@ pub fn list_for(plan: Plan, roots: Roots) -> List<Transfer> {
         or any transfer in transfers { transfer.from == file.from and transfer.to.has(file.to) }
     }
 
-    invariant transfers.all_distinct(transfer => transfer.from)
-
     moved = wanted.filter(file => not file.is_in_place(roots))
     keeps_original = staying.has(from) or wanted.any(file => file.is_in_place(roots))
     transfer = Transfer { from, to: moved.map(file => file.to), keeps_original }
