@@ -1,6 +1,6 @@
 #!/usr/bin/env python3
 """Shelves a large, untidy heap whose true releases are known, with the built program, $PROGRAM,
-and then completes them from a second batch.
+and then completes them from a second batch. Then it does the same with --complete.
 
 Usage: large.py [RELEASES]. It runs in an empty folder.
 """
@@ -8,6 +8,7 @@ import collections
 import csv
 import os
 import random
+import shutil
 import subprocess
 import sys
 import time
@@ -150,3 +151,27 @@ for path, contents in completed.items():
     assert releases_by_folder[os.path.dirname(path)] == {contents.split()[0]}, path
 summary = f"{len(rows) + incomplete:,} tracks in {RELEASES:,} releases. 0 releases are incomplete.\n"
 assert albums("--missing", "shelf") == summary
+
+# With --complete, the incomplete releases wait for the second batch, and the shelf ends up the same.
+shutil.rmtree("shelf")
+waiting = {path: contents for path, contents in before.items() if int(contents.split()[0]) in late_rows}
+waiting_rows = [row for row in rows if "heap/" + row[0] in waiting]
+for contents in before.values():
+    release, path = contents.split(" ", 1)
+    write(path, release)
+export(rows)
+shown = albums("tags.csv", "heap", "shelf", "--complete", "--move")
+ending = f"Waiting: {len(waiting_rows):,} tracks in {count} releases.\nShelved {len(before) - len(waiting):,} files.\n"
+assert shown.endswith(ending), shown[-200:]
+assert files_below("heap") == waiting
+summary = f"{len(rows) - len(waiting_rows):,} tracks in {RELEASES - incomplete:,} releases. 0 releases are incomplete.\n"
+assert albums("--missing", "shelf") == summary
+
+for release, row in late_rows.items():
+    write(row[0], release)
+export([*waiting_rows, *late_rows.values()])
+assert "Waiting:" not in albums("tags.csv", "heap", "shelf", "--complete", "--move")
+after_waiting = files_below("shelf")
+del after_waiting["shelf/.albums-shelved.json"]
+assert os.listdir("heap") == []
+assert after_waiting == completed
