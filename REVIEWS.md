@@ -83,3 +83,98 @@ Each was seen, and README.md or NOTES.md allows it.
 - A cover that has no clear owner, in a folder with a whole album and a waiting one, goes to the waiting one in the next run.
 - `--missing` gives no warning when an artist's folder has become a link: its albums just aren't counted. An emptied file still counts as present.
 - If only a folder's name said `Disc 1 of 2`, sorting the shelf onto itself calls disc 1 a whole album.
+
+## 2027-01-07, a second look, at commit eb44440
+The code is as it was above, so those six bugs stand, and aren't repeated. Tried, on the built program:
+- 6,000 generated heaps of two releases with one title, compared with the true answer: albums, sets, guests and compilations, in their own folders, loose, in piles, or filed by track artist.
+- Names that real rips and tags have, bands with a comma or a slash, titles that are only signs, Japanese, Hindi, Thai and Korean names, stray quotes in tab- and bar-separated exports, and an export from a pipe.
+- Folders that are closed or read-only, on the heap and the shelf; a heap inside the shelf; a file that grows during a move; and a new file that arrives during an unfinished one.
+- 100,000 tracks, tidy or loose (5 s), 40,000 singles (8 s), and 6,000 to 10,000 tracks with one title (15 s at most).
+
+No lost file or panic was found. A disk that ignores case still hasn't been tried.
+
+### Bugs, worst first
+They're numbered on from those above, and have the same header.
+
+**7. A file that's still being written leaves a cut-short copy on the shelf, and the move can't be finished.**
+Put SHELF on another disk. Make `a/2.mp3` 30 MB, and append 4 KB to it each millisecond, as a download would, while this is moved with `--complete --move`:
+
+    a/1.mp3,Bo,Tides,Ebb,1/2,2001
+    a/2.mp3,Bo,Tides,Flow,2/2,2001
+
+- Right: once the writing has stopped, the same command finishes the move, as README.md and the message both promise. Part of a file never counts as the track.
+- Seen: the run exits with 1, as "`02 Flow.mp3`: it already exists", and so does the next. That file is the program's own copy, 1.2 MB short, and nothing says so.
+- After giving the move up, as the message offers, `--missing` calls the album complete. The next move shelves the whole file in `Tides (2001) [2]`, where it looks like a spare that can be deleted.
+- A move gets stuck in the same way on one disk, if a new `a/cover.jpg` arrives while it's unfinished, after the old one was moved.
+
+**8. Two compilations with one title swap tracks, if an artist is on both.**
+
+    mix/2004-s1.mp3,Ada,Summer Mix,Song 2004 1,1/3,2004
+    mix/2004-s2.mp3,Bo,Summer Mix,Song 2004 2,2/3,2004
+    mix/2004-s3.mp3,Cy,Summer Mix,Song 2004 3,3/3,2004
+    mix/2005-s1.mp3,Di,Summer Mix,Song 2005 1,1/3,2005
+    mix/2005-s2.mp3,Ed,Summer Mix,Song 2005 2,2/3,2005
+    mix/2005-s3.mp3,Ada,Summer Mix,Song 2005 3,3/3,2005
+
+- Right: two whole compilations, one for each year, by NOTES.md's rule 4. That's what comes out if the files lie at the top of the heap.
+- Seen: Ada's 2005 track goes to the 2004 release, and Cy's 2004 track to the 2005 one. Both are called complete, and the first is filed as `Ada/Summer Mix (2004)`.
+- It's the same if each file is in `ARTIST/Summer Mix/`, and with a compilation tag on every row. An album artist of Various Artists prevents it.
+
+**9. `[CD V0]` in a folder's name is taken for disc 5.**
+V0 and V2 are MP3 quality settings, and rips are often named with them.
+
+    Tides [CD V0]/1.mp3,Bo,Tides,Ebb,1/2,2001
+    Tides [CD V0]/2.mp3,Bo,Tides,Flow,2/2,2001
+
+- Right: one whole album of one disc.
+- Seen: "5 discs", `5-01 Ebb.mp3` and "MISSING discs 1-4", even with a disc tag of `1/1`. With `--complete` it waits for good.
+- With a FLAC copy in `Tides [CD FLAC]`, the two copies become discs 1 and 5 of one album, though a second copy is to be shelved apart. Sorting the shelf onto itself doesn't undo that.
+- `(CD - V2)` gives disc 5 too, `[CD 44.1kHz]` disc 44, and the catalog number `[WARP CD92]` disc 92.
+
+**10. A tagged compilation is split, if one artist has three of its tracks.**
+The header ends with `compilation`. Ten files lie at the top of the heap, with rows like `1.mp3,Bing,Christmas Hits,S1,1,2004,1`. Bing has tracks 1, 3 and 6, and seven other artists have one each.
+
+- Right: one whole compilation. NOTES.md says that scattered tracks are one if a tag says so.
+- Seen: `Bing/Christmas Hits (2004)` misses tracks 2 and 4-5, and `Various Artists/Christmas Hits (2004)` misses 1, 3 and 6.
+- The title needn't be a common one. `Summer Mix` splits if it has only the first seven tracks. With all ten and totals of 10, it splits if it's filed by artist, and each artist's songs have a year of their own.
+
+**11. A band is filed under the first word of its name, if guests are on over a quarter of its tracks.**
+
+    a/1.mp3,"Earth, Wind & Fire",I Am,In the Stone,1/3,1979
+    a/2.mp3,"Earth, Wind & Fire",I Am,Star,2/3,1979
+    a/3.mp3,"Earth, Wind & Fire with The Emotions",I Am,Boogie Wonderland,3/3,1979
+
+- Right: `Earth, Wind & Fire/I Am (1979)`. That joint credit is on every track, and NOTES.md takes one on three quarters for a band's name.
+- Seen: `Earth/I Am (1979)`, though no tag names Earth alone. `AC/DC; Bo` likewise gives `AC`, and `Tyler, The Creator; Frank Ocean` gives `Tyler`. A guest after `feat.` does no harm.
+
+**12. Unrelated files are moved from a folder whose name has a word such as "folder" or "back".**
+The heap has `1.mp3,Bo,Tides,A,1/1,2001` at its top, with `New folder/passwords.txt` and `Misc/x.txt`.
+
+- Right: both text files stay. "New folder" is no more like Scans or Lyrics than "Misc" is.
+- Seen: `passwords.txt` is planned for `Bo/Tides (2001)/`. So are the cover and lyrics in a folder `Back in Black` beside an album's tracks, if its own music is absent or is an `.iso`.
+- This isn't bug 3, as the album's title plays no part.
+
+**13. Sorting the shelf onto itself stops an album with no album tag from being completed.**
+Shelve `Tides/1 Ebb.mp3,Bo,,Ebb,1/3,2001` and `Tides/2 Flow.mp3,Bo,,Flow,2/3,2001`. Export the shelf and sort it onto itself with `--move`, which moves nothing. Then preview `3.mp3,Bo,Tides,Calm,3/3,2001`.
+
+- Right: it completes `Bo/Tides (2001)`, as it does without the sort in between.
+- Seen: it goes to `Tides (2001) [2]`, and both are incomplete.
+
+**14. A title that begins with a number is taken for the track's number, if there's no track tag.**
+A folder has `01-Intro.mp3`, `02-Encore.mp3` and `03-99 Problems.mp3`. Their rows give one artist and album, and the titles `Intro`, `Encore` and `99 Problems`.
+
+- Right: tracks 1 to 3, since the title tag accounts for the 99.
+- Seen: a set of "3 discs", with `3-99 99 Problems.mp3`, that misses disc 2 and tracks 1-98 of disc 3.
+
+**15. Some titles are cut in the wrong place.**
+- `Tides (Deluxe Edition [Remastered])` is shelved as `Tides) (2001) [Deluxe Edition [Remastered]`. Its title is Tides.
+- `Arcs 20th Anniversary Edition` is shelved as `Arcs 20th (2001) [Anniversary Edition]`. Its title is Arcs.
+
+### Known gaps that could hurt, for the owner to decide
+Each was seen, and README.md or NOTES.md allows it.
+- Under a common title with no totals, a guest does split an album that has no folder of its own. Hal's `Greatest Hits` misses track 2, and Wes's track 2 beside it, with the same year, is an album apart. SPEC.md makes no such exception.
+- An edition after a disc counts as the disc's subtitle. So `Ink CD2 - Deluxe Edition` becomes disc 2 of the ordinary `Ink CD1`, and the deluxe disc 1 goes to `[2]`.
+- A record with no total that lacks whole sides counts as whole. With only B1, B2 and D1, `--complete` lets it go ahead.
+- If two thirds of the music at the top of the heap is one album, `Pictures/holiday.jpg` and `cover letter.txt` go with it.
+- While an artist's folder on the shelf can't be read, `--missing` leaves their albums out with no warning, and a late disc goes to a second folder, `Bo_`.
+- If two discs both have a `1.mp3`, then `Lyrics/CD1/1.lrc` and `Lyrics/CD2/1.lrc` become `1.lrc` and `1 (2).lrc`, and match no track.
