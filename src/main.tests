@@ -1,6 +1,7 @@
 // These tests run the real main on a simulated machine.
 import file_details
 import json
+import sim
 import server/scenarios {
   CommandResult, check_concurrent, main_host, power_loss, read_file, run_command, write_file,
 }
@@ -1531,5 +1532,41 @@ test "whatever the batches, --complete only holds back the new releases with gap
       expect remembered(shelf).map(path => "{shelf}/{path}")
         == contents().keys().filter(path => path.ends_with(" Song.mp3")).sorted()
     }
+  })
+}
+
+// Calls `change` just before a move's nth file operation, if it has that many.
+fn move_with_pause(operation: Int, change: concurrent fn() -> Bool) -> (CommandResult, Bool?) {
+  sim.pause_at_file_operation(operation, 1m, () => run_command(move_command), _ => change())
+}
+
+// Whether the shelf has the bytes that a file began with, under a hidden name.
+fn is_being_copied(path: Str) -> Bool {
+  tree().any(line => line.contains("/.") and line.ends_with(" = {path}"))
+}
+
+test "a track that grows while it's copied isn't shelved until it has stopped" with scenarios {
+  with_heap("", [], () => {
+    _ = shelve(["a.mp3,Bo,Tides,Ebb,1/2"])
+    add_batch(["b.mp3,Bo,Tides,Flow,2/2"])
+    main_host().edit_disk(disk => disk.mount("shelf"))
+    (moved, some(true)) = move_with_pause(each(1..=100), () => {
+      is_due = is_being_copied("b.mp3")
+      if is_due { write_file("heap/b.mp3", "b.mp3, whole") }
+      is_due
+    }) else return
+
+    ebb = "shelf/Bo/Tides/01 Ebb.mp3 = a.mp3"
+    expect tree().filter(line => not line.contains(".json")) == ["heap/b.mp3 = b.mp3, whole", ebb]
+    expect moved.exit_code == 1 and moved.stderr.starts_with("albums: heap/b.mp3: it has changed")
+
+    is_given_up = each(false, true)
+    if is_given_up {
+      delete_file("shelf/.albums-unfinished.json")
+      expect run_command("--missing shelf").stdout.contains("MISSING track 2")
+    }
+
+    expect run_command(move_command).exit_code == 0
+    expect tree() == [ebb, "shelf/Bo/Tides/02 Flow.mp3 = b.mp3, whole"]
   })
 }
