@@ -1570,3 +1570,40 @@ test "a track that grows while it's copied isn't shelved until it has stopped" w
     expect tree() == [ebb, "shelf/Bo/Tides/02 Flow.mp3 = b.mp3, whole"]
   })
 }
+
+test "whenever and however a file changes during a move, each of its places gets all of it"
+    with scenarios {
+  set_time_limit(300s)
+  (changed, is_other_disk) = (each("x/a.lrc, whole", "x/a", "X/A.LRC"), each(false, true))
+  with_heap("", [], () => {
+    main_host().edit_disk(disk => { disk.folders["shelf"] = true })
+    if is_other_disk { main_host().edit_disk(disk => disk.mount("shelf")) }
+
+    (ogg, mp3) = ("shelf/Ada/Tides [OGG]/01 Ebb", "shelf/Ada/Tides/01 Ebb")
+    tracks: List<Text> = ["{ogg}.ogg = x/a.ogg", "{mp3}.mp3 = x/a.mp3"]
+    var noticed = List<Bool>()
+    loop {
+      for path in contents().keys() { delete_file(path) }
+      add_batch(["x/a.mp3,Ada,Tides,Ebb,1", "x/a.ogg,Ada,Tides,Ebb,1"], ["x/a.lrc"])
+      (moved, some(true)) = move_with_pause(noticed.size + 1, () => {
+        is_in_heap = read_file("heap/x/a.lrc") is not none
+        if is_in_heap { write_file("heap/x/a.lrc", changed) }
+        is_in_heap
+      }) else break
+
+      if moved.exit_code != 0 {
+        expect moved.exit_code == 1
+          and moved.stderr.starts_with("albums: heap/x/a.lrc: it has changed")
+        expect tree().filter(line => not line.contains(".json"))
+          == ["heap/x/a.lrc = {changed}"] + tracks
+        expect run_command(move_command).exit_code == 0
+      }
+
+      noticed.push(tree() == (tracks + ["{ogg}.lrc = {changed}", "{mp3}.lrc = {changed}"]).sorted())
+    }
+
+    // No program can notice a change during the very call that removes or renames the original.
+    operations_in_call = if is_other_disk { 2 } else { 7 }
+    expect noticed.size > 50 and noticed.find(false) == noticed.size - operations_in_call
+  })
+}
