@@ -4,7 +4,7 @@
 - Where shelf and heap overlap, should `--complete` let a late track go ahead if the export has its remembered album's rows too? As built, that album is sorted afresh and isn't joined, so it waits if it's still incomplete. Export the late track alone, and it goes ahead.
 
 ## Rules that must always hold
-1. None of my files is lost or overwritten, even if a move is interrupted.
+1. None of my files is lost or overwritten, even if a move is interrupted, and a cut-short copy never counts as the track.
 2. Nothing changes until I ask for the move, and then files go where the preview says.
 3. No album gets two files at the same disc and number or position.
 4. Competing editions stay separate, and so do unrelated albums with the same title.
@@ -59,6 +59,8 @@ Moving
 - Of releases that want the same folder, the one with the most tracks gets it. A file whose name is taken gets `(2)`.
 - In a set, a track with no number is named like `2-00 Title`.
 - Names are cut to 200 bytes, and lose the characters that Windows and FAT forbid.
+- A copy is called `.albums-unfinished.copy`, in its album's folder, until it's known to be whole. An interrupted move may leave that file, and finishing the move removes it.
+- If a file that goes to several places changes meanwhile, the run takes back all the copies that it made of it.
 - While `.albums-unfinished.json` is on the shelf, `--move` only finishes that move. Deleting the file gives it up.
 
 Later batches

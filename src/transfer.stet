@@ -67,7 +67,7 @@ spec fn Transfer.follows(self, planned: [Placement], kept: Set<Text>, roots: Roo
 }
 
 pub fn Transfer.carry_out(self, heap: Path, shelf: Path) {
-  // Nothing is replaced, and a file is removed only after its bytes were found in another file.
+  // Nothing is replaced.
   claim never uses files except [
     files.read,
     io.make_folders,
@@ -76,27 +76,44 @@ pub fn Transfer.carry_out(self, heap: Path, shelf: Path) {
     io.remove,
     io.sync_parent,
   ]
+
+  // It removes only its own copies while the original is there, and the original once its bytes
+  // were found in another file, which is at a listed place.
   claim before io.remove(removed, _) {
-    last is_copy(removed, other) returned true and any name in @to { is_at(other, shelf, name) }
+    is_draft(removed, shelf, @to)
+      or (was_draft(removed, shelf, @to)
+        and last io.stat(original) returned some(_)
+        and is_source(original, heap, shelf, @from))
+      or (is_source(removed, heap, shelf, @from)
+        and not @keeps_original
+        and last is_one_entry returned false
+        and last is_copy(removed, other) returned true
+        and (is_listed(other, shelf, @to) or any io.rename_new(from, to, _) returned _ {
+          identical(from, other) and is_listed(to, shelf, @to)
+        }))
   }
 
-  claim before io.remove(_, _) { last is_one_entry returned false }
-  claim if @keeps_original { io.remove never called and io.rename_new never called }
-
-  // It touches only this file, and takes it only to its listed places.
-  claim before io.remove(removed, _) { is_source(removed, heap, shelf, @from) }
+  // A listed name goes only to the original, or to a copy that was found to have all its bytes.
   claim before io.rename_new(from, to, _) {
-    is_source(from, heap, shelf, @from) and any name in @to { is_at(to, shelf, name) }
+    is_listed(to, shelf, @to)
+      and ((is_source(from, heap, shelf, @from) and not @keeps_original)
+        or (is_draft(from, shelf, @to)
+          and last is_copy(original, from) returned true
+          and is_source(original, heap, shelf, @from)))
   }
 
   claim before file_details.copy_new(from, to, _) {
-    is_source(from, heap, shelf, @from) and any name in @to { is_at(to, shelf, name) }
+    is_source(from, heap, shelf, @from) and is_draft(to, shelf, @to)
   }
 
   top = if files.shelf_path(@from) is none { heap } else { shelf }
   relative = files.shelf_path(@from) else @from
   source = below(top, relative)
+  var original = Original { path: source, was: io.stat(source) }
   for at, name in @to {
+    invariant identical(original.path, source)
+      and every made in original.copies { was_draft(made, shelf, @to) }
+
     target = below(shelf, name)
     if not io.exists(source) {
       if not io.exists(target) { fail io.error(source, :missing) }
@@ -106,13 +123,30 @@ pub fn Transfer.carry_out(self, heap: Path, shelf: Path) {
       io.sync_parent(source)
     } else if not is_one_entry(top, relative, shelf, name) {
       io.make_folders(folder_below(shelf, name))
+      draft = below(shelf, draft_for(name))
       if @keeps_original or at < @to.size - 1 {
-        copy_to(source, target)
+        original.copy_to(target, draft)
       } else {
-        move_to(source, target)
+        original.move_to(target, draft)
       }
     }
   }
+}
+
+// A copy has this hidden name until it's known to be whole.
+fn draft_for(name: Str) -> Text { files.join(folder_of(name), ".albums-unfinished.copy") }
+
+spec fn is_draft(path: Path, shelf: Path, names: [Text]) -> Bool {
+  any name in names { is_at(path, shelf, draft_for(name)) }
+}
+
+// Whether it's a copy that this very call gave its name.
+spec fn was_draft(path: Path, shelf: Path, names: [Text]) -> Bool {
+  any io.rename_new(from, to, _) returned _ { is_draft(from, shelf, names) and identical(to, path) }
+}
+
+spec fn is_listed(path: Path, shelf: Path, names: [Text]) -> Bool {
+  any name in names { is_at(path, shelf, name) }
 }
 
 spec fn is_source(path: Path, heap: Path, shelf: Path, from: Text) -> Bool {
@@ -143,20 +177,52 @@ fn is_one_entry(heap: Path, from: Str, shelf: Path, to: Str) -> Bool {
     and io.is_same_file(folder_below(heap, from), folder_below(shelf, to))
 }
 
-fn move_to(source: Path, target: Path) {
-  io.rename_new(source, target) catch io.Error { reason: :cross_device | :exists, .. } {
-    copy_to(source, target)
-    io.remove(source)
+// A file that may still be being written, with how it was at first and the copies made since.
+type Original { path: Path, was: io.Stat?, copies: List<Path> = [] }
+
+// If it has changed, the copies are of no use, and would be in the way of the next run.
+fn Original.check(self, has_same_bytes: Bool = true) {
+  now = io.stat(@path) else fail io.error(@path, :missing)
+  if has_same_bytes and now == @was { return }
+
+  for made in @copies { io.remove(made) }
+  fail io.error(@path, :changed)
+}
+
+fn Original.move_to(edit self, target: Path, draft: Path) {
+  if not @copies.is_empty() { @check() }
+  io.rename_new(@path, target) catch io.Error { reason: :cross_device | :exists, .. } {
+    @copy_to(target, draft)
+    io.remove(@path)
   }
 }
 
 // A file that's there already will do if it has the same bytes.
-fn copy_to(source: Path, target: Path) {
-  file_details.copy_new(source, target) catch io.Error { reason: :exists, .. } {
+fn Original.copy_to(edit self, target: Path, draft: Path) {
+  io.remove(draft, durable: false)  // An interrupted run may have left one.
+  if io.stat_no_follow(target) is none {
+    @make_copy(target, draft) catch e {
+      io.remove(draft)
+      fail e
+    }
+
+    @copies.push(target)
+  } else {
     io.sync_parent(target)
+    if not is_copy(@path, target) { fail io.error(target, :exists) }
   }
 
-  if not is_copy(source, target) { fail io.error(target, :exists) }
+  @check()
+}
+
+fn Original.make_copy(self, target: Path, draft: Path) {
+  file_details.copy_new(@path, draft, durable: false) catch e {
+    @check()  // A change may be why it failed.
+    fail e
+  }
+
+  @check(has_same_bytes: is_copy(@path, draft))
+  io.rename_new(draft, target)  // This makes its bytes durable too.
 }
 
 fn is_copy(original: Path, other: Path) -> Bool {

@@ -71,3 +71,10 @@ test "a file that has vanished is reported, and a path can't lead out" {
     ..,
   }
 }
+
+test "a part of a copy that an interrupted run left is replaced" {
+  Fs.files["shelf/A/.albums-unfinished.copy"] = copy "so".bytes
+  Fs.mount("shelf")
+  one_move.carry_out("heap", "shelf")
+  expect io.list_names("shelf/A") == ["1.mp3"] and contents("shelf/A/1.mp3") == "song"
+}
