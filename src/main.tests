@@ -1607,3 +1607,46 @@ test "whenever and however a file changes during a move, each of its places gets
     expect noticed.size > 50 and noticed.find(false) == noticed.size - operations_in_call
   })
 }
+
+test "two compilations with one title and an artist in common keep their own tracks"
+    with scenarios {
+  rows = """
+    path,artist,album,title,track,year,compilation
+    mix/2004-s1.mp3,Ada,Summer Mix,Song 2004 1,1/3,2004,
+    mix/2004-s2.mp3,Bo,Summer Mix,Song 2004 2,2/3,2004,
+    mix/2004-s3.mp3,Cy,Summer Mix,Song 2004 3,3/3,2004,
+    mix/2005-s1.mp3,Di,Summer Mix,Song 2005 1,1/3,2005,
+    mix/2005-s2.mp3,Ed,Summer Mix,Song 2005 2,2/3,2005,
+    mix/2005-s3.mp3,Ada,Summer Mix,Song 2005 3,3/3,2005,
+    Flo/Winter Beats/2010-s1.mp3,Flo,Winter Beats,Song 2010 1,1/3,2010,1
+    Gus/Winter Beats/2010-s2.mp3,Gus,Winter Beats,Song 2010 2,2/3,2010,1
+    Hal/Winter Beats/2010-s3.mp3,Hal,Winter Beats,Song 2010 3,3/3,2010,1
+    Ike/Winter Beats/2011-s1.mp3,Ike,Winter Beats,Song 2011 1,1/3,2011,1
+    Jo/Winter Beats/2011-s2.mp3,Jo,Winter Beats,Song 2011 2,2/3,2011,1
+    Flo/Winter Beats/2011-s3.mp3,Flo,Winter Beats,Song 2011 3,3/3,2011,1
+    """
+  expected = """
+    Various Artists/Summer Mix (2004)/  (compilation, 3 tracks)
+      01 Ada - Song 2004 1.mp3  <- mix/2004-s1.mp3
+      02 Bo - Song 2004 2.mp3   <- mix/2004-s2.mp3
+      03 Cy - Song 2004 3.mp3   <- mix/2004-s3.mp3
+
+    Various Artists/Summer Mix (2005)/  (compilation, 3 tracks)
+      01 Di - Song 2005 1.mp3   <- mix/2005-s1.mp3
+      02 Ed - Song 2005 2.mp3   <- mix/2005-s2.mp3
+      03 Ada - Song 2005 3.mp3  <- mix/2005-s3.mp3
+
+    Various Artists/Winter Beats (2010)/  (compilation, 3 tracks)
+      01 Flo - Song 2010 1.mp3  <- Flo/Winter Beats/2010-s1.mp3
+      02 Gus - Song 2010 2.mp3  <- Gus/Winter Beats/2010-s2.mp3
+      03 Hal - Song 2010 3.mp3  <- Hal/Winter Beats/2010-s3.mp3
+
+    Various Artists/Winter Beats (2011)/  (compilation, 3 tracks)
+      01 Ike - Song 2011 1.mp3  <- Ike/Winter Beats/2011-s1.mp3
+      02 Jo - Song 2011 2.mp3   <- Jo/Winter Beats/2011-s2.mp3
+      03 Flo - Song 2011 3.mp3  <- Flo/Winter Beats/2011-s3.mp3
+
+    12 tracks in 4 releases. 0 releases are incomplete.
+    """
+  expect_preview(rows, expected)
+}
