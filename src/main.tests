@@ -1650,3 +1650,19 @@ test "two compilations with one title and an artist in common keep their own tra
     """
   expect_preview(rows, expected)
 }
+
+test "an artist's late tracks go to their own years' compilations, though they lie together"
+    with scenarios {
+  with_heap("", [], () => {
+    _ = shelve([
+      "b.mp3,Bo,Summer Mix,Two,2/4,2004",
+      "c.mp3,Cy,Summer Mix,Three,3/4,2004",
+      "d.mp3,Di,Summer Mix,Four,4/4,2004",
+      "e.mp3,Ed,Summer Mix,Ebb,1/4,2005",
+      "f.mp3,Flo,Summer Mix,Flow,2/4,2005",
+      "g.mp3,Gus,Summer Mix,Calm,4/4,2005",
+    ])
+    _ = shelve(["Ada/a.mp3,Ada,Summer Mix,One,1/4,2004", "Ada/b.mp3,Ada,Summer Mix,Surf,3/4,2005"])
+    expect_missing("8 tracks in 2 releases. 0 releases are incomplete.\n")
+  })
+}

@@ -652,3 +652,79 @@ test "a later disc in a folder of its own leaves a namesake as that disc" {
       + ["x/CD2/a3.mp3|Ada|Tides|1/1|year=1985"]
   ) == "a1 a2 a3 / b1 b3 b4"
 }
+
+// Where the tracks of several releases with one title lie.
+type Filing = at_top | in_one_folder | by_artist | by_release
+
+fn Filing.folder(self, artist: Str, title: Str, release: Int) -> Text {
+  match self {
+    :at_top => ""
+    :in_one_folder => "mix/"
+    :by_artist => "{artist}/{title}/"
+    :by_release => "r{release}/"
+  }
+}
+
+// Which of a compilation's six tracks Ada and Bo have, if any, and which is lost.
+type Number = Int where 1 <= it <= 6
+data Volume { ada: Number?, bo: Number?, lost: Number? }
+type Volumes = List<Volume> where 2 <= it.size <= 3
+
+test "each year's compilation keeps its own tracks, whoever is on the others too" (
+  volumes: Volumes,
+  filing: Filing,
+  is_tagged: Bool,
+  has_totals: Bool,
+  is_common_title: Bool,
+) {
+  // Scattered tracks with a common title need a tag or totals to be a compilation at all.
+  title = if is_common_title and (is_tagged or has_totals) { "Gold" } else { "Summer Mix" }
+  tags = "{if has_totals { "/6" } else { "" }}|compilation={Int(is_tagged)}"
+  var lines = List<Text>(), expected = List<List<Text>>()
+  for at, volume in volumes {
+    var members = List<Text>()
+    for number in 1..=6 {
+      if number == volume.lost { continue }
+      artist = if number == volume.ada {
+        "Ada"
+      } else if number == volume.bo {
+        "Bo"
+      } else {
+        "Band {at} {number}"
+      }
+
+      path = "{filing.folder(artist, title, at)}{at}_{number}.mp3"
+      lines.push("{path}|{artist}|{title}|{number}{tags}|year={2004 + at}")
+      members.push(path)
+    }
+
+    expected.push(members.sorted())
+  }
+
+  expect memberships(plan_for(lines)) == expected.sorted()
+}
+
+test "a compilation with songs of two years isn't taken for two, beside a namesake or a copy" {
+  filing = each(Filing.all)
+  (total, years) = each(("7", ["2004", "2005"]), ("6", ["1998", "1999"]))
+  var lines = List<Text>()
+  for number in 1..=6 {
+    (ours, theirs) = (["1998", "1999"][number % 2], years[number % 2])
+    (folder, other) = (filing.folder("A{number}", "Mix", 0), filing.folder("B{number}", "Mix", 1))
+    lines.push("{folder}a{number}.mp3|A{number}|Mix|{number}/6|year={ours}")
+    lines.push("{other}b{number}.flac|B{number}|Mix|{number}/{total}|year={theirs}")
+  }
+
+  lines.append(if total == "7" { ["b7.flac|B7|Mix|7/7|year=2004"] } else { [] })
+  expect albums_of(lines).starts_with("a1 a2 a3 a4 a5 a6 / b1 b2 b3 b4 b5 b6")
+}
+
+test "two artists' collections aren't taken for yearly compilations" {
+  tag = each("", "|compilation=1")
+  expect albums_of(
+    rows("x/a#.mp3|Ada|Gold|#/3|year=199#{tag}", [1, 2, 3])
+      + [(1, 2), (2, 1), (3, 3)].map(((number, year)) => {
+        "y/b{number}.mp3|Bo|Gold|{number}/3|year=199{year}{tag}"
+      })
+  ) == "a1 a2 a3 / b1 b2 b3"
+}
