@@ -33,6 +33,7 @@ Reading the tags
 
 Grouping
 - One artist's tracks with one title are one release wherever they lie, unless their years or totals disagree or their numbers collide. A few tracks with an odd year or total still join the album that they lie beside. Years are ignored in the album's own folder, and on a complete collection with three or more of them.
+- Years do count between compilations with one title, if each year's tracks make a compilation by themselves, and their numbers collide or their totals differ. No track of one then goes to another. But an album's folder with three or more artists, in which no two years have one number, is one release with songs of several years. One with fewer artists and three or more years may be a collection, so such folders can supply only half of a year's compilation.
 - Different positions are different tracks, and the same disc and position is a second copy. Otherwise two tracks with one title are copies, unless both have numbers.
 - A second file for the same track is shelved as an edition of its own, and is never deleted.
 - A track that's credited only to another artist, and isn't a stray, is a guest spot if it's in the album's own folder, whatever its album artist and year. One with another total has to fall within the album's numbers, or have its year.

@@ -11,6 +11,7 @@ pub type Group {
   pub readonly leads: Set<Text>,
   pub readonly album_artists: Set<Text>,
   shelved_in: Set<Text>,  // The folder of any tracks that are on the shelf already.
+  sure_years: Set<Int>,   // The year of any tracks on which it can't be only the song's own.
   front_names: Set<Text>,
   tracks_by_name: Map<Text, Int>,
   tracks_by_lead: Map<Text, Int>,  // The same, but for appearances as a guest.
@@ -45,7 +46,7 @@ fn Disc.absorb(edit self, other: Disc) {
 fn Disc.size_of_sides(self) -> i128 { @sides.values().sum(highest => i128(highest)) }
 
 // `artists` gives the usual spelling for the key of each name in the track's credits.
-pub fn Group.of(track: Track, artists: Map<Text, Name>) -> Group {
+pub fn Group.of(track: Track, artists: Map<Text, Name>, is_year_sure: Bool = false) -> Group {
   claim every other: Track { result.release.has(other) == (other == track) }
 
   credits: List<Credit> = if track.album_artist.is_various() {
@@ -60,6 +61,7 @@ pub fn Group.of(track: Track, artists: Map<Text, Name>) -> Group {
     release: Release.of(track),
     homes: Set.of([track.home]),
     shelved_in: if track.is_shelved() { Set.of([track.home]) } else { Set() },
+    sure_years: if is_year_sure { set_of(track.year) } else { Set() },
     years: set_of(track.year),
     leads: usual_keys(track.artist.names.first_items(1), artists),
     album_artists: usual_keys(track.album_artist.names.first_items(1), artists),
@@ -93,6 +95,7 @@ pub fn Group.size(self) -> Int { @release.tracks.size }
 pub fn Group.has_room_for(self, other: Group) -> Bool {
   @release.has_room_for(other.release)
     and compare(@shelved_in, other.shelved_in) != :disagrees
+    and compare(@sure_years, other.sure_years) != :disagrees
     and not other.numbered_titles.any(
       title => @position_titles.has(title) or @bare_titles.has(title)
     )
@@ -112,6 +115,7 @@ pub fn Group.absorb(edit self, other: Group) {
   @release.absorb(other.release)
   @homes.add_all(other.homes)
   @shelved_in.add_all(other.shelved_in)
+  @sure_years.add_all(other.sure_years)
   @years.add_all(other.years)
   @leads.add_all(other.leads)
   @album_artists.add_all(other.album_artists)

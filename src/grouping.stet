@@ -7,10 +7,11 @@ import ./missing { Missing }
 import ./release { Release }
 import ./spelling { Name }
 import ./track { Track }
+import ./volumes
 
 part grouping_proofs
 
-const artists_on_compilation = 3
+pub const artists_on_compilation = 3
 pub const years_on_collection = 3
 
 // Words of which titles are made that many unrelated albums share, such as "The Very Best Of".
@@ -116,8 +117,19 @@ pub fn label_titles(tracks: [Track]) -> List<Size> {
 pub fn group_namesakes(tracks: [Track], tracks_in_home: Map<Text, Int>) -> List<Group> {
   claim if has_no_repeats(tracks) { hold_just(result, tracks) }
 
+  join_in_stages(tracks, tracks_in_home, volumes.find(tracks, tracks_in_home))
+}
+
+// `with_sure_year` has the paths of the tracks whose year is known to be their release's.
+pub fn join_in_stages(
+  tracks: [Track],
+  tracks_in_home: Map<Text, Int>,
+  with_sure_year: Set<Text> = Set(),
+) -> List<Group> {
+  claim if has_no_repeats(tracks) { hold_just(result, tracks) }
+
   is_generic = has_generic_title(tracks)
-  var groups = join_by_artist(tracks, usual_artists(tracks), tracks_in_home)
+  var groups = join_by_artist(tracks, usual_artists(tracks), tracks_in_home, with_sure_year)
   groups = join_songs_of_many_years(groups)
   groups = join(groups, is_sure_guest_spot)  // Before a compilation can take the guest.
   groups = join_scattered_compilations(groups, is_generic)
@@ -136,6 +148,7 @@ pub fn join_by_artist(
   tracks: [Track],
   artists: Map<Text, Name>,
   tracks_in_home: Map<Text, Int>,
+  with_sure_year: Set<Text> = Set(),
 ) -> List<Group> {
   claim hold_just(result, tracks)
 
@@ -151,7 +164,7 @@ pub fn join_by_artist(
       here.count_of(track) == if track.home == home { tracks.count_of(track) } else { 0 }
     }
 
-    var local = join(batches(here, artists), is_same_album)
+    var local = join(batches(here, artists, with_sure_year), is_same_album)
     if is_album_folder(home, here.size, tracks_in_home[home]) {
       local = join_in_album_folder(local, is_generic)
     }
@@ -163,7 +176,7 @@ pub fn join_by_artist(
 }
 
 // Gathers the tracks that have one lead artist, and look as if they were tagged together.
-fn batches(tracks: [Track], artists: Map<Text, Name>) -> List<Group> {
+fn batches(tracks: [Track], artists: Map<Text, Name>, with_sure_year: Set<Text>) -> List<Group> {
   claim hold_just(result, tracks)
 
   var groups = List<Group>()
@@ -173,7 +186,7 @@ fn batches(tracks: [Track], artists: Map<Text, Name>) -> List<Group> {
       holders(groups, track) == if _rest.has(batch_key(track)) { 0 } else { tracks.count_of(track) }
     }
 
-    singles = batch.map(track => Group.of(track, artists))
+    singles = batch.map(track => Group.of(track, artists, with_sure_year.has(track.path)))
     prove hold_just(singles, batch)
     differences = if batch[0].is_shelved() { Int.max_value() } else { 0 }
     groups.append(join_closest(singles, differences, (_, _) => true))
@@ -188,7 +201,7 @@ fn batch_key(track: Track) -> (Bool, Text) {
 }
 
 // A folder is evidence only if it's mostly given over to one title. The top of the heap never is.
-fn is_album_folder(home: Str, tracks_with_title: Int, all_tracks: Int) -> Bool {
+pub fn is_album_folder(home: Str, tracks_with_title: Int, all_tracks: Int) -> Bool {
   not home.is_empty() and tracks_with_title * 3 > all_tracks * 2
 }
 
