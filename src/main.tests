@@ -1666,3 +1666,39 @@ test "an artist's late tracks go to their own years' compilations, though they l
     expect_missing("8 tracks in 2 releases. 0 releases are incomplete.\n")
   })
 }
+
+test "a folder's words for the sound aren't a disc" with scenarios {
+  rows = """
+    path,artist,album,title,track,year
+    Tides [CD FLAC]/1.flac,Bo,Tides,Ebb,1/2,2001
+    Tides [CD FLAC]/2.flac,Bo,Tides,Flow,2/2,2001
+    Tides [CD V0]/1.mp3,Bo,Tides,Ebb,1/2,2001
+    Tides [CD V0]/2.mp3,Bo,Tides,Flow,2/2,2001
+    Arcs (CD - V2)/1.mp3,Cy,Arcs,Bow,1/1,2002
+    Ink/CD I/1.mp3,Di,Ink,Blot,1/1,2003
+    Ink/CD II/1.mp3,Di,Ink,Nib,1/1,2003
+    Moss [CD 44.1kHz]/1.flac,Ed,Moss,Fern,1/1,2004
+    """
+  expected = """
+    Bo/Tides (2001)/  (album, 2 tracks)
+      01 Ebb.flac   <- Tides [CD FLAC]/1.flac
+      02 Flow.flac  <- Tides [CD FLAC]/2.flac
+
+    Bo/Tides (2001) [MP3]/  (album, 2 tracks)
+      01 Ebb.mp3   <- Tides [CD V0]/1.mp3
+      02 Flow.mp3  <- Tides [CD V0]/2.mp3
+
+    Cy/Arcs (2002)/  (album, 1 track)
+      01 Bow.mp3  <- Arcs (CD - V2)/1.mp3
+
+    Di/Ink (2003)/  (album, 2 discs, 2 tracks)
+      1-01 Blot.mp3  <- Ink/CD I/1.mp3
+      2-01 Nib.mp3   <- Ink/CD II/1.mp3
+
+    Ed/Moss (2004)/  (album, 1 track)
+      01 Fern.flac  <- Moss [CD 44.1kHz]/1.flac
+
+    8 tracks in 5 releases. 0 releases are incomplete.
+    """
+  expect_preview(rows, expected)
+}
