@@ -85,3 +85,34 @@ test "whatever is taken from a title as its edition tells it from the ordinary o
   expect (title.name.key, title.edition.key) != ("tides", "")
   expect title.edition.key.is_empty() == title.edition.label.is_empty()
 }
+
+test "words for the sound are never a disc or a total, and don't hide one" {
+  sound = each(
+    "V0",
+    "v2",
+    "V9 VBR",
+    "44.1kHz",
+    "44.1 kHz",
+    "44,1kHz",
+    "44.1",
+    "48kHz",
+    "88.2k",
+    "96 KHz",
+    "64kbps",
+    "16bit",
+    "24-96",
+    "24-192",
+    "16-44.1",
+    "16/44.1kHz",
+    "24/96kHz",
+  )
+  (open, close) = each(("[", "]"), ("(", ")"), ("- ", ""))
+  (word, gap) = (each("CD", "Disc"), each(" ", " - ", ", ", "/"))
+  expect split_disc("Tides {open}{word}{gap}{sound}{close}").1 is none
+
+  (written, number) = each(("2", 2), ("II", 2), ("V", 5), ("Two", 2), ("44", 44))
+  if gap != "/" or sound.starts_with("V") or sound.ends_with("Hz") {
+    expect split_disc("Tides {open}{word} {written}{gap}{sound}{close}").1
+      == DiscMark { number, total: none }
+  }
+}
