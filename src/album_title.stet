@@ -132,14 +132,29 @@ fn joined(before: Str, after: Str) -> Text { "{before.trim()} {after.trim()}".tr
 
 // Reads what follows a word such as "disc".
 fn read_disc_mark(text: Str) -> DiscMark? {
-  words = spelling.words(text.replace("/", " of "))
+  counted = if text.cut('/') is (before, some(after)) and describes_sound(after) {
+    before
+  } else {
+    text
+  }
+
+  words = spelling.words(counted.replace("/", " of "))
   first = try words.first()
-  is_sample_size = words is ["16" | "24", "bit" | "44" | "48" | "96", ..]
-  if is_sample_size or not (text.starts_with(" ") or first[0].is_digit()) { return none }
+  if describes_sound(text) or not (text.starts_with(" ") or first[0].is_digit()) { return none }
 
   number = try read_disc_number(first)
   total = if words is [_, "of", last, ..] { read_disc_number(last) } else { none }
   DiscMark { number, total: if (total else 0) < number { none } else { total } }
+}
+
+// Whether it begins with an MP3 quality such as "V0", or with a rate or a size of samples.
+fn describes_sound(text: Str) -> Bool {
+  start = text.trim_start_chars(separators)
+  words = spelling.words(start)
+  (start.starts_with("v") and start.get(1)?.is_digit() == true)
+    or ["44.1", "88.2"].any(rate => start.starts_with(rate))
+    or words is [_, "khz" | "kbps", ..] | ["44", "1", "khz", ..]
+    or (words is ["16" | "24", "bit" | "44" | "48" | "88" | "96" | "192", ..])
 }
 
 fn read_disc_number(word: Str) -> Ordinal? {
