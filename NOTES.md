@@ -34,7 +34,7 @@ Reading the tags
 
 Grouping
 - One artist's tracks with one title are one release wherever they lie, unless their years or totals disagree or their numbers collide. A few tracks with an odd year or total still join the album that they lie beside. Years are ignored in the album's own folder, and on a complete collection with three or more of them.
-- Years do count between compilations with one title, if each year's tracks make a compilation by themselves, and their numbers collide or their totals differ. No track of one then goes to another. But an album's folder with three or more artists, in which no two years have one number, is one release with songs of several years. One with fewer artists and three or more years may be a collection, so such folders can supply only half of a year's compilation.
+- Years do count between compilations with one title, if each year's tracks make a compilation by themselves, and their numbers collide or their totals differ. No track of one then goes to another. But an album's folder with three or more artists, in which no two years have one number, is one release with songs of several years. One with fewer artists and three or more years may be a collection, so such folders have to supply under half of a year's compilation.
 - Different positions are different tracks, and the same disc and position is a second copy. Otherwise two tracks with one title are copies, unless both have numbers.
 - A second file for the same track is shelved as an edition of its own, and is never deleted.
 - A track that's credited only to another artist, and isn't a stray, is a guest spot if it's in the album's own folder, whatever its album artist and year. One with another total has to fall within the album's numbers, or have its year.
@@ -43,6 +43,8 @@ Grouping
 - A guest with over half as many tracks as the album's artist can't have another total, and under a common title such as Greatest Hits needs the same one. Two artists with equal shares are on one record unless their years or album artists differ, or the title is a common one.
 - A guest's track from elsewhere has to fill a gap in the album, with nothing to contradict that. An album with its year and total gets it before a compilation can. A guest with over half as many tracks as the album's artist needs the album's year and total. If the title is a common one, or the track has an album artist of its own other than Various Artists, it always needs those, and the guest can't have that many.
 - Scattered tracks are a compilation if a tag says so, or if three or more artists share a year and a total or supply most of the numbers. A common title needs more of that evidence. One with no such tag that fits the gaps of an album with its title is taken for that album's guests, unless it has a folder to itself and none of the album's artists.
+- Tracks with a compilation tag are one release however many of them an artist has, if there are three or more artists and no gap is left. With gaps, there have to be under three tracks for each artist, and either one year, or else three or more years, most of the numbers and an uncommon title. If the years differ, nobody may be on more than half. An artist's tracks that look whole by themselves don't join a compilation of one other year.
+- Where three or more artists have the compilation tag on one title, an album's folder doesn't hold on to its artist's tracks that differ from it in that tag and in their year or total.
 - A release is filed under Various Artists if its album artist says so, or if nobody is on more than half of its tracks. A compilation flag alone doesn't do that. A joint credit on three quarters of its tracks is taken for a band's name.
 - Without a total, only the gaps below the highest number count as missing. Otherwise the commonest total counts, or the larger in a tie. A guest's total counts even if it's the only one, since a false alarm is better than a hidden gap.
 - Where all of a disc's tracks have positions, each gap below a side's highest is named, as in `A2, A3`, or as a run if it's 100 or longer. What else the total calls for is counted, unless the whole set has exactly that many tracks present. On any other disc, positions count as no number for this.

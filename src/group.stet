@@ -205,7 +205,13 @@ pub fn Group.has_album_artist(self) -> Bool { @album_artists.any(key => key != v
 
 // Whether it has more than half of the tracks that its numbers call for.
 pub fn Group.is_mostly_present(self) -> Bool {
-  i128(@numbered_count + @position_count) * 2 > @discs.values().sum(
+  i128(@numbered_count + @position_count) * 2 > @full_size()
+}
+
+pub fn Group.has_gaps(self) -> Bool { i128(@numbered_count + @position_count) < @full_size() }
+
+fn Group.full_size(self) -> i128 {
+  @discs.values().sum(
     disc => max(disc.size_of_sides(), i128(max(disc.highest, disc.totals.keys().max() else 0)))
   )
 }

@@ -133,6 +133,7 @@ pub fn join_in_stages(
   groups = join_songs_of_many_years(groups)
   groups = join(groups, is_sure_guest_spot)  // Before a compilation can take the guest.
   groups = join_scattered_compilations(groups, is_generic)
+  groups = join_tagged_compilations(groups, is_generic)
   groups = join_songs_of_many_years(groups)  // This time for the compilations just found.
   groups = join(groups, is_mistagged_neighbor)
   join(groups, (host, part) => is_guest_spot(host, part, is_generic))
@@ -153,6 +154,9 @@ pub fn join_by_artist(
   claim hold_just(result, tracks)
 
   is_generic = has_generic_title(tracks)
+  tagged_artists =
+    tracks.filter_map(track => if track.is_compilation { track.artist.lead.key } else { none })
+  has_compilation = Set.of(tagged_artists).size >= artists_on_compilation
   var groups = List<Group>()
   by_home = tracks.group_by(track => track.home)
   for home, here in by_home {
@@ -166,7 +170,7 @@ pub fn join_by_artist(
 
     var local = join(batches(here, artists, with_sure_year), is_same_album)
     if is_album_folder(home, here.size, tracks_in_home[home]) {
-      local = join_in_album_folder(local, is_generic)
+      local = join_in_album_folder(local, is_generic, has_compilation)
     }
 
     groups.append(local)
@@ -196,8 +200,8 @@ fn batches(tracks: [Track], artists: Map<Text, Name>, with_sure_year: Set<Text>)
 }
 
 // A shelved album is one batch, whoever is on it.
-fn batch_key(track: Track) -> (Bool, Text) {
-  if track.is_shelved() { (true, "") } else { (false, track.artist.lead.key) }
+fn batch_key(track: Track) -> (Text, Bool)? {
+  if track.is_shelved() { none } else { some((track.artist.lead.key, track.is_compilation)) }
 }
 
 // A folder is evidence only if it's mostly given over to one title. The top of the heap never is.
@@ -210,17 +214,34 @@ fn is_same_album(host: Group, part: Group) -> Bool {
 }
 
 // In an album's own folder, years don't matter, and nor does the total on a few of its tracks.
-fn join_in_album_folder(take groups: List<Group>, is_generic: Bool) -> List<Group> {
+// But if a compilation has the album's title, the artist's tracks from that may be filed there too.
+fn join_in_album_folder(
+  take groups: List<Group>,
+  is_generic: Bool,
+  has_compilation: Bool,
+) -> List<Group> {
   claim have_same_tracks(result, old groups)
 
   by_artist = join(groups, (host, part) => {
     host.is_by_same_artist(part)
       and (host.compare_track_totals(part) != :disagrees or host.outweighs(part))
+      and not (has_compilation and are_album_and_share(host, part))
   })
 
   has_many_artists =
     Set.of(by_artist.flat_map(group => group.leads.keys())).size >= artists_on_compilation
-  join(by_artist, (host, part) => shares_album_folder(host, part, is_generic, has_many_artists))
+  join(by_artist, (host, part) => {
+    shares_album_folder(host, part, is_generic, has_many_artists)
+      and not (has_compilation and are_album_and_share(host, part))
+  })
+}
+
+// Whether they're by one artist, and differ in the compilation tag and also in the year or total.
+fn are_album_and_share(a: Group, b: Group) -> Bool {
+  a.is_tagged_as_compilation() != b.is_tagged_as_compilation()
+    and not (a.is_various() or b.is_various())
+    and a.is_by_same_artist(b)
+    and not a.is_consistent_with(b)
 }
 
 // Whether another artist's tracks in an album's own folder are on that album. A guest's track often
@@ -284,6 +305,77 @@ fn join_scattered_compilations(take groups: List<Group>, is_generic: Bool) -> Li
       }
     },
   )
+}
+
+// If the tags say that it's a compilation, an artist may have any number of its tracks. But an
+// artist's own album may have the tag too, so tracks that look like a whole one are tried last,
+// and two years are then an album's and a compilation's.
+fn join_tagged_compilations(take groups: List<Group>, is_generic: Bool) -> List<Group> {
+  claim if are_disjoint(old groups) { have_same_tracks(result, old groups) }
+
+  if groups.all(group => group.size() == 1 or not group.is_tagged_as_compilation()) {
+    return groups
+  }
+
+  with_gaps = join_shares(
+    groups,
+    group => is_small(group) or group.is_various() or group.has_gaps(),
+    joined => is_shared_compilation(joined, is_generic),
+  )
+  join_shares(
+    with_gaps,
+    _ => true,
+    joined => is_shared_compilation(joined, is_generic) and joined.years.size != 2,
+  )
+}
+
+// Joins the tagged groups that may take part, and first those of one year.
+fn join_shares(
+  take groups: List<Group>,
+  takes_part: fn(Group) -> Bool,
+  is_convincing: fn(Group) -> Bool,
+) -> List<Group> {
+  claim if are_disjoint(old groups) { have_same_tracks(result, old groups) }
+
+  of_one_year = join_on_trial(
+    groups,
+    (host, part) => may_be_shares(host, part)
+      and host.is_consistent_with(part)
+      and takes_part(host)
+      and takes_part(part),
+    is_convincing,
+  )
+  join_on_trial(
+    of_one_year,
+    (host, part) => may_be_shares(host, part)
+      and (is_small(part) or is_one_artists(host) or is_one_artists(part))
+      and takes_part(host)
+      and takes_part(part),
+    is_convincing,
+  )
+}
+
+fn is_one_artists(group: Group) -> Bool { group.leads.size == 1 or not group.is_various() }
+
+fn may_be_shares(host: Group, part: Group) -> Bool {
+  host.is_tagged_as_compilation()
+    and part.is_tagged_as_compilation()
+    and host.has_compatible_totals(part)
+}
+
+// Parts of a few artists' albums may happen to fit, so with gaps it needs under three tracks each.
+fn is_shared_compilation(group: Group, is_generic: Bool) -> Bool {
+  has_one_year = group.years.size <= 1
+  if group.leads.size < artists_on_compilation or not (has_one_year or group.is_various()) {
+    return false
+  }
+
+  is_whole(group)
+    or (group.size() < group.leads.size * 3
+      and (has_one_year
+        or (group.years.size >= years_on_collection
+          and group.is_mostly_present()
+          and not is_generic)))
 }
 
 fn is_small(group: Group) -> Bool { group.size() <= 2 }

@@ -31,7 +31,7 @@ pub fn find(namesakes: [Track], tracks_in_home: Map<Text, Int>) -> Set<Text> {
       // Several artists' collections may well have songs of one year that would fit together.
       doubtful =
         group.release.tracks.count((_, track) => album_folders.get(track.home) == :doubtful)
-      if is_by_several(group) and doubtful * 2 <= group.size() { compilations.push(group) }
+      if is_by_several(group) and doubtful * 2 < group.size() { compilations.push(group) }
     }
   }
 
