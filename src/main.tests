@@ -1768,3 +1768,57 @@ test "a tagged compilation is whole, though it's filed by artist and each has a 
     """
   expect_preview(rows, expected)
 }
+
+test "a late track fills its own edition's gap, though it arrives with another edition"
+    with scenarios {
+  with_heap("", [], () => {
+    first = """
+      path,artist,album,title,track,year
+      a/1.mp3,Bo,Tides,Song 1,1/5,1967
+      a/2.mp3,Bo,Tides,Song 2,2/5,1967
+      a/4.mp3,Bo,Tides,Song 4,4/5,1967
+      a/5.mp3,Bo,Tides,Song 5,5/5,1967
+      b/1.mp3,Bo,Tides (Mono),Song 1,1/5,1967
+      b/2.mp3,Bo,Tides (Mono),Song 2,2/5,1967
+      """
+    first_shown = """
+      Bo/Tides (1967)/  (album, 4 tracks)
+        01 Song 1.mp3  <- a/1.mp3
+        02 Song 2.mp3  <- a/2.mp3
+        04 Song 4.mp3  <- a/4.mp3
+        05 Song 5.mp3  <- a/5.mp3
+        MISSING track 3
+
+      Bo/Tides (1967) [Mono]/  (album, 2 tracks)
+        01 Song 1.mp3  <- b/1.mp3
+        02 Song 2.mp3  <- b/2.mp3
+        MISSING tracks 3-5
+
+      6 tracks in 2 releases. 2 releases are incomplete.
+      Shelved 6 files.
+
+      """
+    expect_batch("heap", " --move", first, [], first_shown)
+
+    more = """
+      path,artist,album,title,track,year
+      x/3.mp3,Bo,Tides,Song 3,3/5,1967
+      x/4.mp3,Bo,Tides (Mono),Song 4,4/5,1967
+      x/5.mp3,Bo,Tides (Mono),Song 5,5/5,1967
+      """
+    more_shown = """
+      Bo/Tides (1967)/  (album, 5 tracks, 1 new)
+        03 Song 3.mp3  <- x/3.mp3
+
+      Bo/Tides (1967) [Mono]/  (album, 4 tracks, 2 new)
+        04 Song 4.mp3  <- x/4.mp3
+        05 Song 5.mp3  <- x/5.mp3
+        MISSING track 3
+
+      3 tracks in 2 releases. 1 release is incomplete.
+      Nothing has moved yet. Add --move to go ahead.
+
+      """
+    expect_batch("more", "", more, [], more_shown)
+  })
+}
