@@ -806,3 +806,44 @@ test "an artist's tracks from a compilation don't run on from his own album in i
       + rows("#/Gold/b#.mp3|Artist #|Gold|#{total}|compilation=1|year={years}", [1, 2, 3, 5, 7, 9])
   ) == "a1 a2 a3 / b1 b2 b3 b4 b5 b6 b7 b8 b9"
 }
+
+// How the ordinary album compares with a track that lies beside two of the mono edition.
+type Ordinary = has_gap | has_track | ends_before | other_artist | other_year | other_total
+type Count = with_total | bare | on_side | on_disc_two
+
+test "a track takes its neighbors' edition just if no ordinary album of its own has a gap for it" {
+  (ordinary, count, folder) = (each(Ordinary.all), each(Count.all), each("", "y/", "y#/"))
+  number = match count {
+    :with_total => "#/6"
+    :bare => "#"
+    :on_side => "A#"
+    :on_disc_two => "#/6|disc=2"
+  }
+
+  tags = "Bo|Tides|{number}|year=1967"
+  (own_tags, own_numbers): (Text, List<Int>) = match ordinary {
+    :has_gap => (tags, [1, 2, 4])
+    :has_track => (tags, [1, 3, 4])
+    :ends_before => (tags.replace("/6", ""), [1, 2])
+    :other_artist => (tags.replace("Bo", "Cy"), [1, 2, 4])
+    :other_year => (tags.replace("1967", "1968"), [1, 2, 4])
+    :other_total => if tags.has('/') { (tags.replace("/6", "/4"), [1, 2, 4]) } else { return }
+  }
+
+  sorted = albums_of(
+    rows("{folder}a#.mp3|{own_tags}", own_numbers)
+      + rows("x/t.mp3|{tags}", [3])
+      + rows("x/m#.mp3|{tags.replace("Tides", "Tides (Mono)")}", [4, 5])
+  )
+  own = rows("a#", own_numbers).join(" ")
+  expect sorted == if ordinary == :has_gap { "{own} t / m4 m5" } else { "{own} / m4 m5 t" }
+}
+
+test "a folder's name still gives its edition, and a gap takes only one track" {
+  ordinary = rows("y/a#.mp3|Bo|Tides|#/5", [1, 2])
+  mono = rows("@/m#.mp3|Bo|Tides (Mono)|#/5", [4, 5]) + ["@/t.mp3|Bo|Tides|3/5"]
+  expect albums_of(ordinary + mono.map(line => line.replace("@", "Tides (Mono)")))
+    == "a1 a2 / m4 m5 t"
+  expect albums_of(ordinary + ["w", "x"].flat_map(at => mono.map(line => line.replace("@", at))))
+    == "a1 a2 t / m4 m5 / m4 m5 t"
+}
