@@ -1,6 +1,7 @@
 // Fills in what the tags leave out, from the folders that the tracks are in.
 import ./album_title { AlbumTitle, split_disc, without_bonus_disc }
 import ./common { commonest }
+import ./editions
 import ./files
 import ./spelling
 import ./strays
@@ -38,10 +39,11 @@ pub fn apply(tracks: [Track]) -> List<Track> {
   claim all_keep_tags(result, tracks)
 
   hinted = from_own_folders(tracks)
-  with_strays_at_home(hinted, tracks, strays.find(hinted, tracks))
+  settled = with_strays_at_home(hinted, tracks, strays.find(hinted, tracks))
+  with_strays_at_home(settled, tracks, editions.find_misplaced(settled, tracks))
 }
 
-// What its folder said doesn't go for a stray from another album.
+// What its folder said doesn't go for a stray from another album or edition.
 fn with_strays_at_home(
   take hinted: List<Track>,
   tagged: [Track],
@@ -171,15 +173,19 @@ fn with_album_from_folder(home: Str, take tracks: List<Track>) -> List<Track> {
   fill_gaps(edit hinted)
   for edit track in hinted {
     if is_untitled_album { track.album = named.name }
-    if track.edition.key.is_empty()
-        and not track.album.is_empty()
-        and named.name.key.contains(track.album.key) {
+    if track.edition.key.is_empty() and names_edition_of(named, track) {
       track.edition = named.edition
     }
   }
 
   fill_gaps(edit hinted)
   hinted
+}
+
+// `named` is what a folder's name says.
+pub fn names_edition_of(named: AlbumTitle, track: Track) -> Bool {
+  not (named.edition.key.is_empty() or track.album.is_empty())
+    and named.name.key.contains(track.album.key)
 }
 
 // Whether tracks that have no album tag are by one artist, and numbered as an album's would be.

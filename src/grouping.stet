@@ -72,7 +72,7 @@ pub fn count_by_home(tracks: [Track]) -> Map<Text, Int> {
 
 // Tracks whose titles are spelled alike are never parted here. So a guest's track stays with its
 // album, even if the guest has another whose title is one letter off.
-fn split_by_title(tracks: [Track]) -> List<List<Track>> {
+pub fn split_by_title(tracks: [Track]) -> List<List<Track>> {
   claim every track: Track {
     result.sum(part => part.count_of(track)) == tracks.count_of(track)
   }

@@ -26,6 +26,24 @@ pub fn Missing.is_empty(self) -> Bool {
     and @unplaced_by_disc.is_empty()
 }
 
+// Whether it could be one of the tracks that are missing.
+pub fn Missing.includes(self, track: Track) -> Bool {
+  if is_spanned(@discs, track.disc) { return true }
+  if track.number is some(number) {
+    return is_spanned(@tracks_by_disc.get(track.disc) else [], number)
+  }
+
+  position = track.position else return false
+  is_spanned(
+    @tracks_by_side.get(Side { disc: track.disc, letter: position.side }) else [],
+    position.number,
+  ) or @unplaced_by_disc.has(track.disc)
+}
+
+fn is_spanned(spans: [Span], number: Int) -> Bool {
+  spans.any(span => span.first <= number <= span.last)
+}
+
 spec fn is_in(span: Span, number: Int) -> Bool { span.first <= number <= span.last }
 
 spec fn covers(spans: [Span], number: Int) -> Bool {
