@@ -1822,3 +1822,35 @@ test "a late track fills its own edition's gap, though it arrives with another e
     expect_batch("more", "", more, [], more_shown)
   })
 }
+
+test "a stranger's song with no album tag stays, unless it comes next" with scenarios {
+  rows = """
+    path,artist,album,title,track,year
+    Downloads/1.mp3,Ada,Tides,Song 1,1,1999
+    Downloads/2.mp3,Ada,Tides,Song 2,2,1999
+    Downloads/3.mp3,Ada,Tides,Song 3,3,1999
+    Downloads/Believe.mp3,Cher,,Believe,11,1998
+    rip/1.mp3,Bo,Arcs,Song 1,1,2001
+    rip/2.mp3,Bo,Arcs,Song 2,2,2001
+    rip/3.mp3,Bo,Arcs,Song 3,3,2001
+    rip/4.mp3,Wes,,Song 4,4,1997
+    """
+  expected = """
+    Ada/Tides (1999)/  (album, 3 tracks)
+      01 Song 1.mp3  <- Downloads/1.mp3
+      02 Song 2.mp3  <- Downloads/2.mp3
+      03 Song 3.mp3  <- Downloads/3.mp3
+
+    Bo/Arcs (2001)/  (album, 4 tracks)
+      01 Song 1.mp3  <- rip/1.mp3
+      02 Song 2.mp3  <- rip/2.mp3
+      03 Song 3.mp3  <- rip/3.mp3
+      04 Song 4.mp3  <- rip/4.mp3
+
+    Staying where they are:
+      Downloads/Believe.mp3: nothing says which album it's from
+
+    7 tracks in 2 releases. 0 releases are incomplete.
+    """
+  expect_preview(rows, expected)
+}
