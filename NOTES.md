@@ -30,6 +30,7 @@ Reading the tags
 - With a disc tag of 2 or more, `Bonus Disc` or `Bonus CD` in the title, the edition or the folder's name means that disc of the album. Edition words beside it still count, and other words in its brackets or after it are the disc's subtitle. Without such a tag it's an edition, and so it is in the name of a folder that has the set's first disc too.
 - If the album's disc 1 has those words in its title or edition too, the bonus disc takes disc 1's edition, however it words them. Of several discs 1, it goes with the one in its folder, or else one that's marked as disc 1 and worded like it, or else one without the words.
 - A track with no album or no edition in its tags takes them from two thirds of its folder, if its number is free there. A folder of one artist's numbered tracks with no album tags is an album of that folder's name.
+- A track with no album tag, whose artist and year are on none of that album's tracks in its folder, takes the title only if its number fills a gap or comes next. With a total, that's any free number up to it, and none past it. A guest or an album artist counts as an artist. Otherwise it stays, with no known album.
 - A track with an album tag takes no edition from its neighbors if an album with no edition, remembered or in the heap, has its artist, title and year, and misses it, as a MISSING line would say. It goes to that album, unless their totals disagree or another such track has filled the gap. A year that both lack counts as the same. An edition in its folder's name still counts.
 - Names are the same whatever their case, accents, punctuation or "The". A name of 5 letters may have one typo, and one of 12 two, but not in its first letter or in a number. Two titles are taken for one only if some of their tracks share a folder, an artist, or a year and a total. An artist's typos are corrected only among albums of one title, so a whole album under a misspelled artist gets its own artist folder.
 

@@ -4,6 +4,7 @@ import ./common { commonest }
 import ./editions
 import ./files
 import ./spelling
+import ./strangers
 import ./strays
 import ./track { Track, times_in }
 
@@ -168,9 +169,10 @@ fn with_album_from_folder(home: Str, take tracks: List<Track>) -> List<Track> {
   named = AlbumTitle.read(files.name_of(home))
   var hinted = tracks
   is_untitled_album = looks_like_one_album(hinted)
+  unrelated = strangers.find(hinted)
 
   // The neighbors' tags come first, since the folder may have other words for their edition.
-  fill_gaps(edit hinted)
+  fill_gaps(edit hinted, unrelated)
   for edit track in hinted {
     if is_untitled_album { track.album = named.name }
     if track.edition.key.is_empty() and names_edition_of(named, track) {
@@ -178,7 +180,7 @@ fn with_album_from_folder(home: Str, take tracks: List<Track>) -> List<Track> {
     }
   }
 
-  fill_gaps(edit hinted)
+  fill_gaps(edit hinted, unrelated)
   hinted
 }
 
@@ -198,7 +200,7 @@ fn looks_like_one_album(tracks: [Track]) -> Bool {
 
 // Where most of a folder is one edition of one album, a track that lacks only the album or the
 // edition in its tags is taken to be on it, if its number is free there.
-fn fill_gaps(edit tracks: List<Track>) {
+fn fill_gaps(edit tracks: List<Track>, unrelated: Set<Text>) {
   claim are_same_files(tracks, old tracks) and keep_tags_in_order(tracks, old tracks)
 
   usual = commonest(tracks.map(track => (track.album.key, track.edition.key))) else return
@@ -215,6 +217,7 @@ fn fill_gaps(edit tracks: List<Track>) {
       track.track_total is some(total) and not totals.is_empty() and not totals.has(total)
     fits = (track.number is not none or (has_sides and track.position is not none))
       and not has_other_total
+      and not unrelated.has(track.path)
     if lacks_only_tag and fits and taken.add(track.slot()) {
       track.album = members[0].album
       track.edition = members[0].edition
