@@ -1854,3 +1854,33 @@ test "a stranger's song with no album tag stays, unless it comes next" with scen
     """
   expect_preview(rows, expected)
 }
+
+test "a track's own year at the end of its album tag is no part of the title" with scenarios {
+  rows = """
+    path,artist,album,title,track,year
+    a/1.mp3,Ada,Tides,Song 1,1/3,1999
+    a/2.mp3,Ada,Tides (1999),Song 2,2/3,1999
+    a/3.mp3,Ada,Tides,Song 3,3/3,1999
+    b/1.mp3,Bo,Arcs (1994),Song 1,1/2,1994
+    b/2.mp3,Bo,Arcs (1994),Song 2,2/2,1994
+    c/1.mp3,Bo,Arcs (2001),Song 1,1/2,2001
+    c/2.mp3,Bo,Arcs (2001),Song 2,2/2,2001
+    """
+  expected = """
+    Ada/Tides (1999)/  (album, 3 tracks)
+      01 Song 1.mp3  <- a/1.mp3
+      02 Song 2.mp3  <- a/2.mp3
+      03 Song 3.mp3  <- a/3.mp3
+
+    Bo/Arcs (1994)/  (album, 2 tracks)
+      01 Song 1.mp3  <- b/1.mp3
+      02 Song 2.mp3  <- b/2.mp3
+
+    Bo/Arcs (2001)/  (album, 2 tracks)
+      01 Song 1.mp3  <- c/1.mp3
+      02 Song 2.mp3  <- c/2.mp3
+
+    7 tracks in 3 releases. 0 releases are incomplete.
+    """
+  expect_preview(rows, expected)
+}
