@@ -1884,3 +1884,35 @@ test "a track's own year at the end of its album tag is no part of the title" wi
     """
   expect_preview(rows, expected)
 }
+
+test "a late track joins an album that was remembered with a year in its title" with scenarios {
+  with_heap("", [], () => {
+    _ = shelve(["a.mp3,Ada,Tides (1999),Ebb,1/2,1999"])
+    if each(false, true) {
+      // An older program kept the year in the title.
+      saved = read_file("shelf/{record.file_name}") else panic("expected a record")
+      older =
+        saved.replace(`"album":"Tides"`, `"album":"Tides (1999)"`).replace(`,"title_year":1999`, "")
+      expect not older.contains("title_year")
+      write_file("shelf/{record.file_name}", older)
+    }
+
+    _ = shelve([
+      "b.mp3,Ada,{each("Tides,Flow,2/2,1999", "Tides (1999),Flow,2/2,1999", "Tides (1999),Flow,2/2,")}",
+    ])
+    expect remembered() == ["Ada/Tides (1999)/01 Ebb.mp3", "Ada/Tides (1999)/02 Flow.mp3"]
+  })
+}
+
+test "running a finished move again leaves in place a track whose title has its year"
+    with scenarios {
+  with_heap("", [], () => {
+    rows: List<Text> = [
+      "Ada/Tides (1999)/01 Ebb.mp3,Bo,Tides (1999),Ebb,1,1999",
+      "b.mp3,Ada,Tides,Flow,2,1999",
+      "c.mp3,Ada,Tides,Calm,3,1999",
+    ]
+    expect shelve(rows, shelf: "heap").ends_with("Shelved 2 files.\n")
+    expect run_command("tags.csv heap heap --move").stdout.ends_with("Shelved 0 files.\n")
+  })
+}

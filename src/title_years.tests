@@ -1,0 +1,91 @@
+import ./files
+import ./samples { rows, shelved }
+
+fn folders(lines: [Text]) -> List<Text> { shelved(lines).map(path => copy files.folder_of(path)) }
+
+test "however a title is written, a track's own year at its end changes nothing" {
+  title = each(
+    "Tides@",
+    "1999@",
+    "Tides (Live)@",
+    "Tides@ CD2",
+    "Tides (Disc 2)@",
+    "Tides@ [Mono]",
+    "Tides (Mono)@",
+    "Tides@ - Remastered",
+    "Tides Deluxe Edition@",
+  )
+  (year, folder) = (each(" (1999)", " [1999]", "(1999)"), each("", "x/", "#/"))
+  row = "{folder}a#.mp3|Ada|{title}|#/3|year=1999-05-01"
+  dated: List<Int> = each([2], [1, 3], [1, 2, 3])
+  lines = [1, 2, 3].flat_map(
+    number => rows(row.replace("@", if dated.has(number) { year } else { "" }), [number])
+  )
+  expect shelved(lines) == shelved(rows(row.replace("@", ""), [1, 2, 3]))
+}
+
+test "any other year, or one that isn't in brackets at the end, makes a different title" {
+  (title, year) = each(
+    ("Tides (2005)", "1999"),
+    ("Tides (1999)", "2005"),
+    ("Tides (1999)", ""),
+    ("Tides 1999", "1999"),
+    ("Tides (Live 1999)", "1999"),
+    ("Tides (1999) Live", "1999"),
+  )
+  found = folders(
+    rows("x/a#.mp3|Ada|Tides|#/4|year=1999", [1, 3])
+      + ["x/a4.mp3|Ada|Tides (1999)|4/4|year=1999", "x/b.mp3|Ada|{title}|2/4|year={year}"]
+  )
+  expect found[..3] == List.filled(3, "Ada/Tides (1999)") and found[3] != found[0]
+}
+
+test "a year that's the whole title stays" {
+  expect folders(["a.mp3|Ada|(1999)|1|year=1999"]) == ["Ada/(1999)"]
+}
+
+test "an album whose tracks all have the year in their title isn't split by one's own year" {
+  (artist, year) = (each("Ada", "Bo"), each("", "1990", "1999"))
+  title = each("Tides", "Gold")
+  lines = rows("x/a#.mp3|Ada|{title} (1999)|#|year=1999", [1, 2, 4])
+    + ["x/a3.mp3|{artist}|{title} (1999)|3|year={year}"]
+  expect folders(lines) == List.filled(4, "Ada/{title} (1999)")
+}
+
+test "a guest stays with the tracks that lose their title's year" {
+  expect folders([
+    "x/a1.mp3|Ada|Tides|1|year=1999",
+    "x/a2.mp3|Ada|Tides (1999)|2|year=1999",
+    "x/a3.mp3|Ada|Tides (1999)|3|year=1999",
+    "x/a4.mp3|Bo|Tides (1999)|4|year=1990",
+  ]) == List.filled(4, "Ada/Tides (1999)")
+  expect folders(
+    rows("a#.mp3|Ada|Gold (1999)|#|year=1999", [1, 2]) + ["a3.mp3|Bo|Gold (1999)|3|year=1999"]
+  ) == List.filled(3, "Ada/Gold (1999)")
+}
+
+test "a release keeps the year in its title if its songs have their own, or it has no brackets" {
+  expect folders(rows("x/a#.mp3|Artist #|Summer (1993)|#|year=199#", [1, 2, 3]))
+    == List.filled(3, "Various Artists/Summer (1993)")
+  expect folders(
+    rows("a#.mp3|Ada|Live 1999|#|year=1999", [1, 2]) + ["a3.mp3|Ada|Live (1999)|3|year=1999"]
+  ) == List.filled(3, "Ada/Live 1999 (1999)")
+}
+
+test "releases whose titles have different years stay apart, even in one folder" {
+  expect folders(
+    rows("x/a#.mp3|Ada|Live (1994)|#|year=1994", [1, 2]) + ["x/b.mp3|Ada|Live (2001)|3|year=2001"]
+  ) == ["Ada/Live (1994)", "Ada/Live (1994)", "Ada/Live (2001)"]
+}
+
+test "a title from a folder's name loses its year too" {
+  lines = rows("Tides (1999)/a#.mp3|Ada||#|year=1999", [1, 2])
+  title = each("Tides", "Tides (1999)")
+  expect samples.plan_of(lines + ["a3.mp3|Ada|{title}|3|year=1999"]).albums.size == 1
+}
+
+test "a bonus disc still finds its set" {
+  title =
+    each("Tides (1999) (with Bonus Disc)", "Tides + Bonus CD (1999)", "Tides (1999) - Bonus Disc")
+  expect samples.plan_of(rows("x/a#.mp3|Ada|{title}|1|disc=#/2|year=1999", [1, 2])).albums.size == 1
+}
