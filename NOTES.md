@@ -1,7 +1,7 @@
 # Notes
 
 ## Open questions
-- Where shelf and heap overlap, should `--complete` let a late track go ahead if the export has its remembered album's rows too? As built, that album is sorted afresh and isn't joined, so it waits if it's still incomplete. Export the late track alone, and it goes ahead.
+- If all of an album is tagged `Tides (1999)`, should a track of its own artist that has another year, or none, be split off? Going by each track's own year, it would be, though it wasn't before. As built, it stays, as a guest does. It's split off only if the album also has tracks with the plain title.
 
 ## Rules that must always hold
 1. None of my files is lost or overwritten, even if a move is interrupted, and a cut-short copy never counts as the track.
@@ -27,6 +27,8 @@ Reading the tags
 - A disc in the album's title outranks the disc tag, and so does its total, as in `Disc 1 of 2`. What follows it is the disc's subtitle, so a title that begins with one counts as no title. A folder such as `CD2` gives the disc of the album that has two thirds of it, if the tag is absent, `1` or `1/1`. So does a file name such as `2-03 Title`. A name such as `203 Title` gives the disc of a track that's tagged 3 and has no disc tag, unless a music file in its folder, with or without a row, has a name numbered 100.
 - Words for the sound, such as `V0`, `44.1kHz`, `64kbps` or `24-96`, are never a disc's number or total, in a title or a folder's name. `CD V` is still disc 5.
 - An edition is a part of the album's title with a word such as Deluxe, Remastered or Mono, or else such a part of the album's folder name. A guest in brackets, as in `(feat. Bo)`, is dropped from the title. Other words in brackets, such as Live, make a different title.
+- A year in round or square brackets that ends a title, but for its edition and disc, is no part of it if it's the track's own year. That goes for a title from a folder's name too. Any other year makes a different title, and tracks whose titles lost different years are never one release. A title that lost its year isn't a common one.
+- That rule doesn't split tracks that would be one release with their titles as written. They all lose the year if it's that of most of those with a year, and otherwise all keep it. But if their album has tracks with the plain title too, each goes by its own year, and only a guest follows the rest.
 - With a disc tag of 2 or more, `Bonus Disc` or `Bonus CD` in the title, the edition or the folder's name means that disc of the album. Edition words beside it still count, and other words in its brackets or after it are the disc's subtitle. Without such a tag it's an edition, and so it is in the name of a folder that has the set's first disc too.
 - If the album's disc 1 has those words in its title or edition too, the bonus disc takes disc 1's edition, however it words them. Of several discs 1, it goes with the one in its folder, or else one that's marked as disc 1 and worded like it, or else one without the words.
 - A track with no album or no edition in its tags takes them from two thirds of its folder, if its number is free there. A folder of one artist's numbered tracks with no album tags is an album of that folder's name.
@@ -73,7 +75,7 @@ Later batches
 - A new track joins a remembered album wherever the rules above would join them if that album lay in the heap, in a folder of its own. Remembered albums with one title are weighed together, so a track that fits several goes to the likeliest. A remembered album that gains nothing has no say in how the heap is sorted.
 - A joined album keeps its folder, and stays an album or a compilation. Its old tracks are renamed only if their numbering changes, and then so are the files beside them that are named after them.
 - A remembered album keeps its reading of numbers such as 203, and new tracks are read its way. Numbers up to 50 don't make a remembered set's numbers plain, though the other signs do, and then its tracks get their numbers back.
-- Where shelf and heap overlap, an album with any row in the export is sorted afresh, even if that row is for a track that was put in its folder by hand. Any other remembered album isn't part of the heap, and nor is anything in its folder but music that isn't remembered.
+- Where shelf and heap overlap, an album with any row in the export is sorted afresh, even if that row is for a track that was put in its folder by hand. So with `--complete` it may wait. Any other remembered album isn't part of the heap, and nor is anything in its folder but music that isn't remembered.
 - A track whose file has gone no longer counts, and the next move forgets it. One in a folder that's closed or has become a link doesn't count either, but isn't forgotten.
 - `--missing` takes no other arguments. While it reads the shelf, a move is refused as busy, and so is `--missing` during a move.
 

@@ -85,6 +85,15 @@ pub fn split_disc(text: Str) -> (Text, DiscMark?) {
   (text, none)
 }
 
+// Returns what comes before a year in brackets that ends a title, and that year.
+pub fn split_year(title: Str) -> (Str, Int)? {
+  ending = title.last_bytes(6)
+  if ending.size != 6 or (ending[0], ending[5]) is not ('(', ')') | ('[', ']') { return none }
+  year = try Int.of(try ending[1..5].parse_digits(10))
+  before = title[..title.size - 6].trim_end_chars(separators)
+  if AlbumTitle.read(before).name.is_empty() { none } else { (before, year) }
+}
+
 // Returns what comes before and after words such as "Bonus Disc" or "Bonus CD 2".
 pub fn cut_bonus_disc(text: Str) -> (Text, Text)? {
   lower = text.lower_ascii()

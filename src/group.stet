@@ -11,7 +11,7 @@ pub type Group {
   pub readonly leads: Set<Text>,
   pub readonly album_artists: Set<Text>,
   shelved_in: Set<Text>,  // The folder of any tracks that are on the shelf already.
-  sure_years: Set<Int>,   // The year of any tracks on which it can't be only the song's own.
+  sure_years: Set<Int>,   // A year that's known to be the release's, and not only a song's.
   front_names: Set<Text>,
   tracks_by_name: Map<Text, Int>,
   tracks_by_lead: Map<Text, Int>,  // The same, but for appearances as a guest.
@@ -61,7 +61,9 @@ pub fn Group.of(track: Track, artists: Map<Text, Name>, is_year_sure: Bool = fal
     release: Release.of(track),
     homes: Set.of([track.home]),
     shelved_in: if track.is_shelved() { Set.of([track.home]) } else { Set() },
-    sure_years: if is_year_sure { set_of(track.year) } else { Set() },
+    sure_years: set_of(
+      if is_year_sure { track.written.title_year else track.year } else { track.written.title_year }
+    ),
     years: set_of(track.year),
     leads: usual_keys(track.artist.names.first_items(1), artists),
     album_artists: usual_keys(track.album_artist.names.first_items(1), artists),

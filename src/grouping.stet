@@ -27,7 +27,10 @@ fn is_generic_title(title: Name) -> Bool {
     .all(word => generic_words.has(word) or (word.size == 1 and word[0].is_digit()))
 }
 
-fn has_generic_title(tracks: [Track]) -> Bool { tracks.any(track => is_generic_title(track.album)) }
+// A title that had a year at its end is no common one.
+fn has_generic_title(tracks: [Track]) -> Bool {
+  tracks.any(track => track.written.title_year is none and is_generic_title(track.album))
+}
 
 pub spec fn has_no_repeats(tracks: [Track]) -> Bool {
   every track: Track { tracks.count_of(track) <= 1 }

@@ -5,7 +5,8 @@ import ./export { Row }
 import ./files
 import ./hundreds
 import ./spelling { Name }
-import ./track { Track, album_of, is_hundredth, times_in }
+import ./title_years
+import ./track { Track, album_titles, is_hundredth, times_in }
 
 // Why a file isn't shelved.
 pub table Reason   | message: Str {
@@ -86,7 +87,7 @@ pub fn Inventory.of(
   }
 
   inventory.tracks.extend(shelved)
-  inventory.tracks = bonus_discs.settle(hundreds.split(inventory.tracks))
+  inventory.tracks = bonus_discs.settle(hundreds.split(title_years.settle(inventory.tracks)))
   for at, path in heap.special {
     invariant every other: Text {
       inventory.times_listed(other)
@@ -146,14 +147,13 @@ fn Changes.new(without_rows: [Text], absent: [Row]) -> Changes {
   music = without_rows.filter(path => files.kind_of(path) == :music and path.has('/'))
   Changes {
     folders_with_new_music: Set.of(music.map(path => copy files.folder_of(path))),
-    albums_with_absent_music: Set.of(absent.map(row => album_of(row).name)),
+    albums_with_absent_music: Set.of(absent.flat_map(row => album_titles(row))),
   }
 }
 
 fn Changes.affect(self, row: Row) -> Bool {
   if not @folders_with_new_music.has(files.folder_of(row.path)) { return false }
-  album = album_of(row).name
-  @albums_with_absent_music.any(other => other.is_like(album))
+  album_titles(row).any(album => @albums_with_absent_music.any(other => other.is_like(album)))
 }
 
 // An export may store an accent apart from its letter where the disk doesn't, or the reverse.

@@ -1,5 +1,6 @@
 // The remembered albums, as far as their files are still on the shelf.
 import unicode { name_key }
+import ./album_title { split_year }
 import ./files { folder_of }
 import ./folder_hints
 import ./inventory { Listing }
@@ -73,13 +74,12 @@ pub fn Settled.namesakes_of(self, heap: [Track]) -> List<Track> {
 
 fn titles_of(tracks: [Track]) -> Set<Name> { Set.of(tracks.flat_map(track => titles(track))) }
 
-// Words such as "Bonus Disc" may or may not be part of a title.
+// Words such as "Bonus Disc" may or may not be part of a title, and so may a year at its end.
 fn titles(track: Track) -> List<Name> {
-  if track.written.bonus is none {
-    [track.album]
-  } else {
-    [track.album, track.with_bonus_as(:disc).album]
-  }
+  var found: List<Name> = [track.album]
+  if track.written.bonus is not none { found.push(track.with_bonus_as(:disc).album) }
+  if split_year(track.album.text) is not none { found.push(track.without_title_year().album) }
+  found
 }
 
 // A typo is never in the first letter.

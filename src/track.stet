@@ -1,5 +1,5 @@
 // What's known about one music file, from its tags and its name.
-import ./album_title { AlbumTitle, Edition, Ordinal }
+import ./album_title { AlbumTitle, Edition, Ordinal, split_year }
 import ./credit { Credit }
 import ./export { Row }
 import ./files
@@ -41,7 +41,8 @@ pub data Track {
   written: Written,
 } where number is none or position is none
 
-// How a track's number and disc were written, for the rules that need other tracks or the folder.
+// How a track's number, disc and album were written, for the rules that need other tracks or the
+// folder.
 pub data Written {
   number: Ordinal?,
   total: Ordinal?,
@@ -50,6 +51,7 @@ pub data Written {
   has_disc: Bool,  // Whether the album's title, a sure tag or a name such as "2-03" gave the disc.
   name_in_hundreds: Int?,  // It's 203 for a name such as "2-03", and 103 for "03".
   bonus: AlbumTags?,  // It's there if they have words such as "Bonus Disc".
+  title_year: Int? = none,  // The year that was taken off the end of its album's title.
 }
 
 pub data AlbumTags { album: Text, edition: Text }
@@ -140,14 +142,46 @@ fn bonus_meaning(row: Row) -> BonusMeaning {
 pub fn Track.with_bonus_as(self, meaning: BonusMeaning) -> Track {
   tags = @written.bonus else return self
   album = tags.read(meaning)
-  Track {
+  worded = Track {
     ..self,
     album: if album.name.is_empty() { @album } else { album.name },
     edition: album.edition,
   }
+
+  if @written.title_year is not none or worded.ends_title_with_year() {
+    worded.without_title_year()
+  } else {
+    worded
+  }
 }
 
-pub fn album_of(row: Row) -> AlbumTitle { read_title(row.album, bonus_meaning(row)) }
+// Whether its album's title ends with the track's own year in brackets.
+pub fn Track.ends_title_with_year(self) -> Bool {
+  split_year(@album.text) is some((_, year)) and @year == year
+}
+
+pub fn Track.without_title_year(self) -> Track {
+  claim result.path == @path
+
+  (title, year) = split_year(@album.text) else return self
+  album = AlbumTags { album: title, edition: @edition.label }.read(:edition)
+  Track {
+    ..self,
+    album: album.name,
+    edition: album.edition,
+    written: Written { ..@written, title_year: year },
+  }
+}
+
+// Returns its album's title as it's written, and also without the row's own year if that ends it.
+pub fn album_titles(row: Row) -> List<Name> {
+  name = read_title(row.album, bonus_meaning(row)).name
+  if split_year(name.text) is some((title, year)) and read_year(row.year) == year {
+    [name, AlbumTitle.read(title).name]
+  } else {
+    [name]
+  }
+}
 
 fn AlbumTags.name_bonus_disc(self) -> Bool {
   album_title.cut_bonus_disc(@album) is not none or album_title.cut_bonus_disc(@edition) is not none
