@@ -4,7 +4,7 @@ import ./folder_hints
 import ./group { Group }
 import ./grouping
 import ./spelling { Name }
-import ./track { Track, times_in }
+import ./track { Slot, Track, times_in }
 
 pub fn settle(take tracks: List<Track>) -> List<Track> {
   claim every path: Text { times_in(result, path) == times_in(old tracks, path) }
@@ -30,6 +30,9 @@ fn titles_to_shorten(hinted: [Track]) -> Map<Text, Name> {
 
   tracks_in_home = grouping.count_by_home(hinted)
   as_tagged = hinted.filter(track => not track.album.is_empty()).map(with_title_year)
+  var parts: Parts = Map()
+  for track in hinted { parts.get_or_insert(part_key(track), []).push(track.slot()) }
+
   var titles = Map<Text, Name>()
   for namesakes in grouping.split_by_title(as_tagged) {
     if not namesakes.any(has_own_year) { continue }
@@ -38,7 +41,7 @@ fn titles_to_shorten(hinted: [Track]) -> Map<Text, Name> {
       copy namesakes
     } else {
       grouping.group_namesakes(namesakes, tracks_in_home)
-        .flat_map(group => losing_year(group, hinted))
+        .flat_map(group => losing_year(group, parts))
     }
 
     for track in losing {
@@ -60,14 +63,14 @@ fn has_own_year(track: Track) -> Bool {
 }
 
 // Of tracks that would be one release with their titles as they are, returns those that lose it.
-fn losing_year(group: Group, all: [Track]) -> List<Track> {
+fn losing_year(group: Group, parts: Parts) -> List<Track> {
   tracks = group.release.in_order()
   own = tracks.filter(has_own_year)
   if own.size == tracks.size or own.is_empty() { return own }
   if tracks.any(track => track.written.title_year is not none) { return tracks }
 
   // Where part of the album has the plain title, each track goes by its own year, but for a guest.
-  if not tracks.any(track => track.is_shelved()) and has_plain_part(group, own[0], all) {
+  if not tracks.any(track => track.is_shelved()) and has_plain_part(group, own[0], parts) {
     artists = Set.of(own.map(track => track.artist.lead.key))
     return tracks.filter(track => has_own_year(track) or not artists.has(track.artist.lead.key))
   }
@@ -80,13 +83,15 @@ fn losing_year(group: Group, all: [Track]) -> List<Track> {
   }
 }
 
+// The slots that are filled for each title, year and artist.
+type Parts = Map<(Text, Int?, Text), List<Slot>>
+
+fn part_key(track: Track) -> (Text, Int?, Text) {
+  (track.album.key, track.year, track.artist.lead.key)
+}
+
 // Whether a track has the sample's artist and year, its title without the year, and a free number.
-fn has_plain_part(group: Group, sample: Track, all: [Track]) -> Bool {
-  title = sample.without_title_year().album.key
-  all.any(track => {
-    track.album.key == title
-      and track.year == sample.year
-      and track.artist.lead.key == sample.artist.lead.key
-      and not group.release.tracks.has(track.slot())
-  })
+fn has_plain_part(group: Group, sample: Track, parts: Parts) -> Bool {
+  slots = parts.get(part_key(sample.without_title_year())) else return false
+  slots.any(slot => not group.release.tracks.has(slot))
 }
