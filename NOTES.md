@@ -27,7 +27,7 @@ Reading the tags
 - A disc in the album's title outranks the disc tag, and so does its total, as in `Disc 1 of 2`. What follows it is the disc's subtitle, so a title that begins with one counts as no title. A folder such as `CD2` gives the disc of the album that has two thirds of it, if the tag is absent, `1` or `1/1`. So does a file name such as `2-03 Title`. A name such as `203 Title` gives the disc of a track that's tagged 3 and has no disc tag, unless a music file in its folder, with or without a row, has a name numbered 100.
 - Words for the sound, such as `V0`, `44.1kHz`, `64kbps` or `24-96`, are never a disc's number or total, in a title or a folder's name. `CD V` is still disc 5.
 - An edition is a part of the album's title with a word such as Deluxe, Remastered or Mono, or else such a part of the album's folder name. A guest in brackets, as in `(feat. Bo)`, is dropped from the title. Other words in brackets, such as Live, make a different title.
-- A year in round or square brackets that ends a title, but for its edition and disc, is no part of it if it's the track's own year. That goes for a title from a folder's name too. Any other year makes a different title, and tracks whose titles lost different years are never one release. A title that lost its year isn't a common one.
+- A year in round or square brackets that ends a title, but for its edition and disc, is no part of it if it's the track's own year. That goes for a title from a folder's name too. Any other year makes a different title, and tracks whose titles lost different years are never one release. Between tracks that lost the same year, no title is a common one.
 - That rule doesn't split tracks that would be one release with their titles as written. They all lose the year if it's that of most of those with a year, and otherwise all keep it. But if their album has tracks with the plain title too, each goes by its own year, and only a guest follows the rest.
 - With a disc tag of 2 or more, `Bonus Disc` or `Bonus CD` in the title, the edition or the folder's name means that disc of the album. Edition words beside it still count, and other words in its brackets or after it are the disc's subtitle. Without such a tag it's an edition, and so it is in the name of a folder that has the set's first disc too.
 - If the album's disc 1 has those words in its title or edition too, the bonus disc takes disc 1's edition, however it words them. Of several discs 1, it goes with the one in its folder, or else one that's marked as disc 1 and worded like it, or else one without the words.

@@ -17,6 +17,7 @@ pub type Group {
   tracks_by_lead: Map<Text, Int>,  // The same, but for appearances as a guest.
   top_lead_count: Int,             // The largest count in tracks_by_lead.
   compilation_count: Int,          // How many tracks are tagged as being on a compilation.
+  dated_count: Int,                // How many had a year taken off their album's title.
   pub readonly numbered_count: Int,
   position_count: Int,
   formats: Set<Text>,
@@ -72,6 +73,7 @@ pub fn Group.of(track: Track, artists: Map<Text, Name>, is_year_sure: Bool = fal
     tracks_by_lead: Map.of(lead_names.keys(), name => (name, 1)),
     top_lead_count: min(lead_names.size, 1),
     compilation_count: if track.is_compilation or track.album_artist.is_various() { 1 } else { 0 },
+    dated_count: if track.written.title_year is none { 0 } else { 1 },
     numbered_count: if track.number is none { 0 } else { 1 },
     position_count: if track.position is none { 0 } else { 1 },
     formats: Set.of([track.format]),
@@ -128,6 +130,7 @@ pub fn Group.absorb(edit self, other: Group) {
   @position_titles.add_all(other.position_titles)
   @bare_titles.add_all(other.bare_titles)
   @compilation_count += other.compilation_count
+  @dated_count += other.dated_count
   @numbered_count += other.numbered_count
   @position_count += other.position_count
   for name, count in other.tracks_by_name { @tracks_by_name.get_or_insert(name, 0) += count }
@@ -201,6 +204,8 @@ pub fn Group.is_various(self) -> Bool {
 }
 
 pub fn Group.is_tagged_as_compilation(self) -> Bool { @compilation_count * 2 > @size() }
+
+pub fn Group.is_dated(self) -> Bool { @dated_count == @size() }
 
 // Whether the tags name someone in particular as the album's artist.
 pub fn Group.has_album_artist(self) -> Bool { @album_artists.any(key => key != various_key) }

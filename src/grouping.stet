@@ -27,10 +27,10 @@ fn is_generic_title(title: Name) -> Bool {
     .all(word => generic_words.has(word) or (word.size == 1 and word[0].is_digit()))
 }
 
-// A title that had a year at its end is no common one.
-fn has_generic_title(tracks: [Track]) -> Bool {
-  tracks.any(track => track.written.title_year is none and is_generic_title(track.album))
-}
+fn has_generic_title(tracks: [Track]) -> Bool { tracks.any(track => is_generic_title(track.album)) }
+
+// Between tracks whose titles had a year at the end, even a common title says much.
+fn are_dated(a: Group, b: Group) -> Bool { a.is_dated() and b.is_dated() }
 
 pub spec fn has_no_repeats(tracks: [Track]) -> Bool {
   every track: Track { tracks.count_of(track) <= 1 }
@@ -139,7 +139,7 @@ pub fn join_in_stages(
   groups = join_tagged_compilations(groups, is_generic)
   groups = join_songs_of_many_years(groups)  // This time for the compilations just found.
   groups = join(groups, is_mistagged_neighbor)
-  join(groups, (host, part) => is_guest_spot(host, part, is_generic))
+  join(groups, (host, part) => is_guest_spot(host, part, is_generic and not are_dated(host, part)))
 }
 
 // Returns the usual spelling for the key of each name in the tracks' credits.
@@ -234,7 +234,7 @@ fn join_in_album_folder(
   has_many_artists =
     Set.of(by_artist.flat_map(group => group.leads.keys())).size >= artists_on_compilation
   join(by_artist, (host, part) => {
-    shares_album_folder(host, part, is_generic, has_many_artists)
+    shares_album_folder(host, part, is_generic and not are_dated(host, part), has_many_artists)
       and not (has_compilation and are_album_and_share(host, part))
   })
 }
@@ -293,7 +293,7 @@ fn join_scattered_compilations(take groups: List<Group>, is_generic: Bool) -> Li
   of_one_year = join_on_trial(
     groups,
     (host, part) => may_be_on_compilation(host, part) and host.is_consistent_with(part),
-    joined => is_compilation(joined, is_generic),
+    joined => is_compilation(joined, is_generic and not joined.is_dated()),
   )
 
   // Stray tracks from many artists' "Greatest Hits" would sooner or later make up a whole album.
@@ -301,10 +301,10 @@ fn join_scattered_compilations(take groups: List<Group>, is_generic: Bool) -> Li
     of_one_year,
     (host, part) => may_be_on_compilation(host, part) and host.has_compatible_totals(part),
     joined => {
-      if is_generic {
+      if is_generic and not joined.is_dated() {
         joined.is_tagged_as_compilation() and is_whole(joined)
       } else {
-        is_compilation(joined, is_generic) and joined.is_mostly_present()
+        is_compilation(joined, is_generic: false) and joined.is_mostly_present()
       }
     },
   )
@@ -378,7 +378,7 @@ fn is_shared_compilation(group: Group, is_generic: Bool) -> Bool {
       and (has_one_year
         or (group.years.size >= years_on_collection
           and group.is_mostly_present()
-          and not is_generic)))
+          and (group.is_dated() or not is_generic))))
 }
 
 fn is_small(group: Group) -> Bool { group.size() <= 2 }

@@ -89,3 +89,10 @@ test "a bonus disc still finds its set" {
     each("Tides (1999) (with Bonus Disc)", "Tides + Bonus CD (1999)", "Tides (1999) - Bonus Disc")
   expect samples.plan_of(rows("x/a#.mp3|Ada|{title}|1|disc=#/2|year=1999", [1, 2])).albums.size == 1
 }
+
+test "a common title that lost its year still holds a guest or a compilation, beside a namesake" {
+  artist = each("Ada", "Artist #")
+  lines = rows("a#.mp3|{artist}|Gold (1999)|#|year=1999", [1, 2, 5])
+    + ["y/a3.mp3|Bo|Gold (1999)|3|year=1999", "z/b.mp3|Cy|Gold|1|year=1985"]
+  expect Set.of(folders(lines)[..4]).size == 1
+}
