@@ -1,7 +1,7 @@
 # Notes
 
 ## Open questions
-- If all of an album is tagged `Tides (1999)`, should a track of its own artist that has another year, or none, be split off? Going by each track's own year, it would be, though it wasn't before. As built, it stays, as a guest does. It's split off only if the album also has tracks with the plain title.
+- If all of an album is tagged `Tides (1999)`, should a track of its own artist that has another year, or none, be split off? Going by each track's own year, it would be, though it wasn't before. As built, it stays, as a guest does. It's split off only if tracks of the album with the plain title lie there too.
 
 ## Rules that must always hold
 1. None of my files is lost or overwritten, even if a move is interrupted, and a cut-short copy never counts as the track.
@@ -28,7 +28,7 @@ Reading the tags
 - Words for the sound, such as `V0`, `44.1kHz`, `64kbps` or `24-96`, are never a disc's number or total, in a title or a folder's name. `CD V` is still disc 5.
 - An edition is a part of the album's title with a word such as Deluxe, Remastered or Mono, or else such a part of the album's folder name. A guest in brackets, as in `(feat. Bo)`, is dropped from the title. Other words in brackets, such as Live, make a different title.
 - A year in round or square brackets that ends a title, but for its edition and disc, is no part of it if it's the track's own year. That goes for a title from a folder's name too. Any other year makes a different title, and tracks whose titles lost different years are never one release. Between tracks that lost the same year, no title is a common one.
-- That rule doesn't split tracks that would be one release with their titles as written. They all lose the year if it's that of most of those with a year, and otherwise all keep it. But if their album has tracks with the plain title too, each goes by its own year, and only a guest follows the rest.
+- That rule doesn't split tracks that would be one release with their titles as written. They all lose the year if it's that of most of those with a year, and otherwise all keep it. But if they lie with tracks of their album that have the plain title, each goes by its own year, and only a guest follows the rest.
 - With a disc tag of 2 or more, `Bonus Disc` or `Bonus CD` in the title, the edition or the folder's name means that disc of the album. Edition words beside it still count, and other words in its brackets or after it are the disc's subtitle. Without such a tag it's an edition, and so it is in the name of a folder that has the set's first disc too.
 - If the album's disc 1 has those words in its title or edition too, the bonus disc takes disc 1's edition, however it words them. Of several discs 1, it goes with the one in its folder, or else one that's marked as disc 1 and worded like it, or else one without the words.
 - A track with no album or no edition in its tags takes them from two thirds of its folder, if its number is free there. A folder of one artist's numbered tracks with no album tags is an album of that folder's name.

@@ -14,26 +14,27 @@ pub fn settle(take tracks: List<Track>) -> List<Track> {
     return tracks
   }
 
-  titles = titles_to_shorten(folder_hints.from_own_folders(tracks))
+  losing = tracks_losing_year(folder_hints.from_own_folders(tracks))
   tracks.map(track => {
-    if titles.get(track.path) is some(album) {
-      Track { ..track, album }.without_title_year()
+    hinted = losing.get(track.path) else return track
+    if track.album.is_empty() {
+      Track { ..track, album: hinted.album, edition: hinted.edition }.without_title_year()
     } else {
-      track
+      track.without_title_year()
     }
   })
 }
 
-// Returns the title that each track has so far, by the paths of those that lose its year.
-fn titles_to_shorten(hinted: [Track]) -> Map<Text, Name> {
+// Returns them by their paths.
+fn tracks_losing_year(hinted: [Track]) -> Map<Text, Track> {
   if not hinted.any(track => split_year(track.album.text) is not none) { return Map() }
 
   tracks_in_home = grouping.count_by_home(hinted)
   as_tagged = hinted.filter(track => not track.album.is_empty()).map(with_title_year)
-  var parts: Parts = Map()
-  for track in hinted { parts.get_or_insert(part_key(track), []).push(track.slot()) }
+  var parts = Map<Part, List<Slot>>()
+  for track in hinted { parts.get_or_insert(Part.of(track), []).push(track.slot()) }
 
-  var titles = Map<Text, Name>()
+  var found = Map<Text, Track>()
   for namesakes in grouping.split_by_title(as_tagged) {
     if not namesakes.any(has_own_year) { continue }
 
@@ -45,11 +46,11 @@ fn titles_to_shorten(hinted: [Track]) -> Map<Text, Name> {
     }
 
     for track in losing {
-      if track.written.title_year is none { titles[track.path] = track.album }
+      if track.written.title_year is none { found[track.path] = track }
     }
   }
 
-  titles
+  found
 }
 
 // A remembered track may have lost it already.
@@ -63,14 +64,15 @@ fn has_own_year(track: Track) -> Bool {
 }
 
 // Of tracks that would be one release with their titles as they are, returns those that lose it.
-fn losing_year(group: Group, parts: Parts) -> List<Track> {
+fn losing_year(group: Group, parts: Map<Part, List<Slot>>) -> List<Track> {
   tracks = group.release.in_order()
   own = tracks.filter(has_own_year)
   if own.size == tracks.size or own.is_empty() { return own }
   if tracks.any(track => track.written.title_year is not none) { return tracks }
 
   // Where part of the album has the plain title, each track goes by its own year, but for a guest.
-  if not tracks.any(track => track.is_shelved()) and has_plain_part(group, own[0], parts) {
+  if not tracks.any(track => track.is_shelved())
+      and own.any(track => lies_with_plain_part(track, group, parts)) {
     artists = Set.of(own.map(track => track.artist.lead.key))
     return tracks.filter(track => has_own_year(track) or not artists.has(track.artist.lead.key))
   }
@@ -83,15 +85,21 @@ fn losing_year(group: Group, parts: Parts) -> List<Track> {
   }
 }
 
-// The slots that are filled for each title, year and artist.
-type Parts = Map<(Text, Int?, Text), List<Slot>>
+// Tracks by one artist in one folder, with one title, edition and year.
+data Part { home: Text, artist: Text, title: Text, edition: Text, year: Int? }
 
-fn part_key(track: Track) -> (Text, Int?, Text) {
-  (track.album.key, track.year, track.artist.lead.key)
+fn Part.of(track: Track) -> Part {
+  Part {
+    home: track.home,
+    artist: track.artist.lead.key,
+    title: track.album.key,
+    edition: track.edition.key,
+    year: track.year,
+  }
 }
 
-// Whether a track has the sample's artist and year, its title without the year, and a free number.
-fn has_plain_part(group: Group, sample: Track, parts: Parts) -> Bool {
-  slots = parts.get(part_key(sample.without_title_year())) else return false
+// Whether a track like this one, but with the plain title, has a number that's free in the group.
+fn lies_with_plain_part(track: Track, group: Group, parts: Map<Part, List<Slot>>) -> Bool {
+  slots = parts.get(Part.of(track.without_title_year())) else return false
   slots.any(slot => not group.release.tracks.has(slot))
 }

@@ -96,3 +96,11 @@ test "a common title that lost its year still holds a guest or a compilation, be
     + ["y/a3.mp3|Bo|Gold (1999)|3|year=1999", "z/b.mp3|Cy|Gold|1|year=1985"]
   expect Set.of(folders(lines)[..4]).size == 1
 }
+
+test "another edition or copy with the plain title doesn't split an album that has the year" {
+  other = each("y/b#.mp3|Ada|Tides", "x/b#.mp3|Ada|Tides (Mono)")
+  lines = rows("x/a#.mp3|Ada|Tides (1999)|#|year=1999", [1, 2])
+    + ["x/a3.mp3|Ada|Tides (1999)|3"]
+    + rows("{other}|#|year=1999", [1, 2, 3, 4])
+  expect samples.plan_of(lines).albums.map(album => album.tracks.size).sorted() == [3, 4]
+}
