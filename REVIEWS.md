@@ -1,5 +1,7 @@
 # Reviews
 
+Bugs 2, 7, 8, 9, 10 and 13 have since been fixed, but for the new cover in 7 and the catalog number in 9. The others stand.
+
 ## 2027-01-07, of commit 4951cdf
 Tried, on the built program:
 - 8,000 generated heaps, in one or two batches, with and without `--complete`, each previewed again and its shelf sorted onto itself. No panic, and every lyrics file stayed with its track.
