@@ -1,13 +1,8 @@
-import ./inventory { Inventory, Leftover, Listing }
-import ./plan { Plan }
-import ./samples { rows }
-import ./space { Roots, Space }
+import ./samples { plan_of, rows }
 
 // Says where the extras go, and which of them stay, when the heap also has these other files.
 fn placed(lines: [Text], extras: [Text], untagged: [Text] = []) -> List<Text> {
-  leftovers = untagged.map(path => Leftover { path, reason: :not_in_export })
-  inventory = Inventory { tracks: samples.tracks(lines), extras, leftovers }
-  made = Plan.make(inventory, Space.new(Listing {}, Roots { heap: "/heap", shelf: none }))
+  made = plan_of(lines, extras + untagged)
   stays =
     extras.filter(path => made.kept.has(path) or made.leftovers.any(left => left.path == path))
   made.albums.flat_map(album => album.extras.map(file => file.to))
@@ -45,7 +40,7 @@ test "each edition gets the lyrics and the cover that they shared" {
 test "a set gets the pictures above, in and beside its disc folders" {
   discs = rows(each("Tides/CD#/a.mp3|Ada|Tides|1", "Tides/Tides CD#/a.mp3|Ada|Tides|1"), [1, 2])
   expect placed(discs, ["Tides/cover.jpg", "Tides/Scans/p1.png"])
-    == ["Ada/Tides/cover.jpg", "Ada/Tides/p1.png"]
+    == ["Ada/Tides/p1.png", "Ada/Tides/cover.jpg"]
   expect placed(rows("x/CD#/a.mp3|Ada|Tides|1", [1, 2]), [
     "x/CD1/cover.jpg", "x/CD2/a.lrc", "x/CD2/cover.jpg",
   ]) == ["Ada/Tides/2-01 a.lrc", "Ada/Tides/cover.jpg", "Ada/Tides/cover (2).jpg"]
@@ -255,13 +250,8 @@ test "each picture and lyrics file goes with its own tracks, and with no others"
 
   for at, album in ["Ada", "Us", "Tides"] { heap.add_album(album, "{above}{album}/", sketches[at]) }
 
-  inventory = Inventory {
-    tracks: samples.tracks(heap.lines),
-    extras: Set.of(heap.expected.map(entry => entry.0) + heap.staying).keys().sorted(),
-    leftovers: heap.untagged.map(path => Leftover { path, reason: :not_in_export }),
-  }
-
-  made = Plan.make(inventory, Space.new(Listing {}, Roots { heap: "/heap", shelf: none }))
+  companions = Set.of(heap.expected.map(entry => entry.0) + heap.staying).keys()
+  made = plan_of(heap.lines, companions + heap.untagged)
   shelved = Map.of(made.albums.flat_map(album => album.tracks), file => (file.from, file.to))
   expected = heap.expected.map(((path, track, ending)) => {
     to = shelved[track]

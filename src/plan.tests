@@ -1,24 +1,16 @@
-import ./inventory { Listing }
-import ./samples { rows }
-import ./space { Roots }
-
-const apart = Roots { heap: "/heap", shelf: "/shelf" }
-const in_place = Roots { heap: "/music", shelf: "/music" }
-
-fn targets(lines: [Text], shelf: [Text] = [], roots: Roots = apart) -> List<Text> {
-  inventory = Inventory { tracks: samples.tracks(lines) }
-  plan = Plan.make(inventory, Space.new(Listing { files: shelf }, roots))
-  plan.albums.flat_map(album => album.tracks.map(placement => placement.to))
-}
+import ./samples { albums_of, memberships, plan_of, rows, targets }
 
 test "an artist's albums share one folder, however each spells the name" {
-  expect targets(["a.MP3|Larks, The|A|1", "b.mp3|The Larks|B|1", "c.mp3|The Larks|C|1"])
+  expect targets(plan_of(["a.MP3|Larks, The|A|1", "b.mp3|The Larks|B|1", "c.mp3|The Larks|C|1"]))
     == ["The Larks/A/01 a.mp3", "The Larks/B/01 b.mp3", "The Larks/C/01 c.mp3"]
-  expect targets(["a.mp3|Larks|A|1"], ["The Larks/B/01 b.mp3"]) == ["The Larks/A/01 a.mp3"]
+  expect targets(plan_of(["a.mp3|Larks|A|1"], on_shelf: ["The Larks/B/01 b.mp3"]))
+    == ["The Larks/A/01 a.mp3"]
 }
 
 test "the fullest copy gets the plain name, and others get their format or a number" {
-  expect targets(["a.mp3|Ada|Tides|1", "b.flac|Ada|TIDES|1"] + rows("x/c#.mp3|Ada|Tides|#", [1, 2]))
+  expect targets(
+    plan_of(["a.mp3|Ada|Tides|1", "b.flac|Ada|TIDES|1"] + rows("x/c#.mp3|Ada|Tides|#", [1, 2]))
+  )
     == [
       "Ada/TIDES [FLAC]/01 b.flac",
       "Ada/Tides/01 c1.mp3",
@@ -27,43 +19,43 @@ test "the fullest copy gets the plain name, and others get their format or a num
     ]
 }
 
-test "an album that's on the shelf already is never added to" {
+test "a folder with music that isn't remembered is never joined" {
   there = each("Ada/Tides/01 Other.mp3", "Ada/tides/CD1/01 Other.mp3")
-  expect targets(["a.mp3|Ada|Tides|1"], [there]) == ["Ada/Tides [2]/01 a.mp3"]
+  expect targets(plan_of(["a.mp3|Ada|Tides|1"], on_shelf: [there])) == ["Ada/Tides [2]/01 a.mp3"]
 }
 
 test "a file in the way of a folder is avoided" {
-  expect targets(["a.mp3|Ada|Tides|1"], ["Ada"]) == ["Ada_/Tides/01 a.mp3"]
-  expect targets(["a.mp3|Ada|Tides|1"], ["Ada/Tides"]) == ["Ada/Tides [MP3]/01 a.mp3"]
+  expect targets(plan_of(["a.mp3|Ada|Tides|1"], on_shelf: ["Ada"])) == ["Ada_/Tides/01 a.mp3"]
+  expect targets(plan_of(["a.mp3|Ada|Tides|1"], on_shelf: ["Ada/Tides"]))
+    == ["Ada/Tides [MP3]/01 a.mp3"]
 }
 
 test "when the shelf is the heap, a newcomer joins its album there" {
   shelf: List<Text> = ["Ada/Tides/01 Ebb.mp3", "new/Flow.mp3"]
-  expect targets(["{shelf[0]}|Ada|Tides|1", "{shelf[1]}|Ada|Tides|2"], shelf, in_place)
+  expect targets(plan_of(["{shelf[0]}|Ada|Tides|1", "{shelf[1]}|Ada|Tides|2"], is_shelf: true))
     == ["Ada/Tides/01 Ebb.mp3", "Ada/Tides/02 Flow.mp3"]
 }
 
 test "tracks that are in place stay there, though the export lacks the rest of their album" {
   (first, second) = ("Ada/Tides/01 Ebb.mp3", "Ada/Tides/02 Flow.mp3")
   row = "{first}|Ada|Tides|1|title=Ebb"
-  expect targets([row], [first, second], in_place) == [first]
+  expect targets(plan_of([row], [second], is_shelf: true)) == [first]
 
   // That doesn't let a track join music that it may compete with, or take a new number beside it.
-  expect targets([row, "b.mp3|Ada|Tides|2"], [first, second, "b.mp3"], in_place)
+  expect targets(plan_of([row, "b.mp3|Ada|Tides|2"], [second], is_shelf: true))
     == ["Ada/Tides [2]/01 Ebb.mp3", "Ada/Tides [2]/02 b.mp3"]
-  expect targets(["{first}|Ada|Tides|2|title=Ebb"], [first, second], in_place)
+  expect targets(plan_of(["{first}|Ada|Tides|2|title=Ebb"], [second], is_shelf: true))
     == ["Ada/Tides [2]/02 Ebb.mp3"]
 }
 
 test "a file never gets a name that another has yet to give up" {
   shelf: List<Text> = ["Ada/Tides/01 X.mp3", "Ada/Tides/02 X.mp3"]
-  expect targets(["{shelf[0]}|Ada|Tides|2", "{shelf[1]}|Ada|Tides|1"], shelf, in_place)
+  expect targets(plan_of(["{shelf[0]}|Ada|Tides|2", "{shelf[1]}|Ada|Tides|1"], is_shelf: true))
     == ["Ada/Tides/01 X (2).mp3", "Ada/Tides/02 X (2).mp3"]
 }
 
 test "a track of no known album stays" {
-  plan =
-    Plan.make(Inventory { tracks: samples.tracks(["a.mp3|Ada||"]) }, Space.new(Listing {}, apart))
+  plan = plan_of(["a.mp3|Ada||"])
   expect plan.albums.is_empty()
     and plan.leftovers == [Leftover { path: "a.mp3", reason: :no_album }]
 }
@@ -95,10 +87,6 @@ fn Sketch.line(self, at: Int, guest: Str = "") -> Text {
   "{@path(at)}|{artists[@artist]}{guest}|{titles[@album]}|{tags}"
 }
 
-fn plan_for(lines: [Text], extras: [Text] = []) -> Plan {
-  Plan.make(Inventory { tracks: samples.tracks(lines), extras }, Space.new(Listing {}, apart))
-}
-
 test "any heap is shelved whole, with no two files at one place" (sketches: List<Sketch>) {
   lines = List.filled_by(sketches.size, at => sketches[at].line(at))
   paths = List.filled_by(sketches.size, at => sketches[at].path(at))
@@ -108,7 +96,7 @@ test "any heap is shelved whole, with no two files at one place" (sketches: List
     ""
   })
 
-  albums = plan_for(lines, lyrics.filter(path => not path.is_empty())).albums
+  albums = plan_of(lines, lyrics.filter(path => not path.is_empty())).albums
   expect albums.flat_map(album => album.tracks.map(file => file.from)).sorted() == paths.sorted()
   expect Set.of(albums.map(album => album.folder.lower_ascii())).size == albums.size
 
@@ -130,17 +118,13 @@ test "any heap is shelved whole, with no two files at one place" (sketches: List
   }
 }
 
-fn memberships(plan: Plan) -> List<List<Text>> {
-  plan.albums.map(album => album.tracks.map(file => file.from).sorted()).sorted()
-}
-
 test "crediting a guest changes no album" (sketches: List<(Sketch, Bool)>) {
   plain = List.filled_by(sketches.size, at => sketches[at].0.line(at))
   credited = List.filled_by(
     sketches.size,
     at => sketches[at].0.line(at, if sketches[at].1 { " feat. Di" } else { "" }),
   )
-  expect memberships(plan_for(credited)) == memberships(plan_for(plain))
+  expect memberships(plan_of(credited)) == memberships(plan_of(plain))
 }
 
 // One track of a known collection, and what has happened to it.
@@ -183,7 +167,7 @@ test "a known collection is put back together, whatever happened to its tracks" 
     expected.push(members.sorted())
   }
 
-  expect memberships(plan_for(lines)) == expected.sorted()
+  expect memberships(plan_of(lines)) == expected.sorted()
 }
 
 // How a tag on a guest's own track compares with the album's.
@@ -257,7 +241,7 @@ test "no guest splits an album in its own folder, or draws in the guest's album 
   guests = billings.filter_map(billing => billing.guest())
   is_clearly_adas = Guest.all.all(guest => guests.count(one => one == guest) * 2 <= billings.size)
 
-  plan = plan_for(lines)
+  plan = plan_of(lines)
   expect memberships(plan) == expected.sorted()
   for album in plan.albums {
     expect album.missing.is_empty()
@@ -307,7 +291,7 @@ test "tracks with one title, year and total are one album, whoever is on them an
     lines.push("{path}|{credit.text()}|Tides|{count}|disc={disc}/{disc_total}|year=1999")
   }
 
-  expect memberships(plan_for(lines)) == [paths.sorted(), rows("y/#.mp3", [1, 12, 2])].sorted()
+  expect memberships(plan_of(lines)) == [paths.sorted(), rows("y/#.mp3", [1, 12, 2])].sorted()
 }
 
 test "neither a typo nor a guest's own album with a similar title splits an album" (
@@ -330,13 +314,14 @@ test "neither a typo nor a guest's own album with a similar title splits an albu
     expected.push(rows("y/#.mp3", numbers))
   }
 
-  expect memberships(plan_for(lines)) == expected.sorted()
+  expect memberships(plan_of(lines)) == expected.sorted()
 }
 
 test "a shelved set stays as it is, though each disc is tagged as the only one" {
   shelf: List<Text> = ["Ada/Tides/1-01 Ebb.mp3", "Ada/Tides/2-01 Flow.mp3"]
   disc = each("1", "1/1")
-  expect targets(shelf.map(path => "{path}|Ada|Tides|1|disc={disc}"), shelf, in_place) == shelf
+  expect targets(plan_of(shelf.map(path => "{path}|Ada|Tides|1|disc={disc}"), is_shelf: true))
+    == shelf
 }
 
 // How the heap shows which disc of a set a track is on, and what its number is.
@@ -375,9 +360,10 @@ test "what's been shelved stays in place when it's exported and shelved again" {
     }
   }
 
-  shelved = plan_for(tags_by_path.map((path, tags) => "{path}|{tags}")).placements()
+  shelved = plan_of(tags_by_path.map((path, tags) => "{path}|{tags}")).placements()
   shelf = shelved.map(file => file.to)
-  again = targets(shelved.map(file => "{file.to}|{tags_by_path[file.from]}"), shelf, in_place)
+  again =
+    targets(plan_of(shelved.map(file => "{file.to}|{tags_by_path[file.from]}"), is_shelf: true))
   expect again == shelf
 }
 
@@ -392,13 +378,14 @@ test "a set in its own folders stays whole, whatever they're called and whatever
     if disc > 2 - strays { others.push("{home}/CD{disc}/b.mp3|Bo|Gold|{disc}") }
   }
 
-  albums = plan_for(set + others).albums
+  albums = plan_of(set + others).albums
   expect albums[0].tracks.map(file => file.from) == set.map(line => copy line.cut('|').0)
   expect albums[1..].all(album => album.label.disc_count == 1)
 }
 
 test "a system's folder on the shelf isn't taken for an artist's" {
-  expect targets(["a.mp3|Trash|Tides|1"], [".Trash/old.txt"]) == ["Trash/Tides/01 a.mp3"]
+  expect targets(plan_of(["a.mp3|Trash|Tides|1"], on_shelf: [".Trash/old.txt"]))
+    == ["Trash/Tides/01 a.mp3"]
 }
 
 // What has become of one of an album's last three tracks. It may lie in the folder of the first or
@@ -450,14 +437,7 @@ test "namesakes get their own tracks back, whichever of their folders those lie 
     expected.push(members.sorted())
   }
 
-  expect memberships(plan_for(lines)) == expected.sorted()
-}
-
-fn albums_of(lines: [Text]) -> Text {
-  memberships(plan_for(lines))
-    .map(paths => paths.map(path => copy files.stem_of(path)).sorted().join(" "))
-    .sorted()
-    .join(" / ")
+  expect memberships(plan_of(lines)) == expected.sorted()
 }
 
 fn ada_in_x(numbers: [Int]) -> List<Text> { rows("x/a#.mp3|Ada|Tides|#/6|year=1999", numbers) }
@@ -562,7 +542,7 @@ test "a stray takes its lyrics along, and leaves each album its cover" {
   lines = rows("x/y/CD1/a#.mp3|Ada|Tides|#/6|year=1999", [1, 2, 4])
     + ["x/y/CD1/b3.mp3|Bo|Tides|3/4|year=1990|title=Ebb"]
     + rows("x/b#.mp3|Bo|Tides|#/4|year=1990", [1, 2])
-  plan = plan_for(lines, ["x/y/Ebb.lrc", "x/y/cover.jpg", "x/cover.jpg"])
+  plan = plan_of(lines, ["x/y/Ebb.lrc", "x/y/cover.jpg", "x/cover.jpg"])
   expect plan.albums.map(album => album.extras.map(file => file.from))
     == [["x/y/cover.jpg"], ["x/y/Ebb.lrc", "x/cover.jpg"]]
 }
@@ -573,13 +553,13 @@ test "a record is listed by side and number, and a compilation's names have the 
     "x/a10 Ebb.mp3|Bo|Tides|a10",
     "x/c.mp3|Ada|Tides|A9|title=Surf",
   ]
-  expect samples.shelved(lines).reversed() == targets(lines)
-  expect targets(lines).map(path => copy files.stem_of(path))
+  expect samples.shelved(lines).reversed() == targets(plan_of(lines))
+  expect targets(plan_of(lines)).map(path => copy files.stem_of(path))
     == ["A9 Ada - Surf", "A10 Bo - Ebb", "B1 Cy -"]
 }
 
 test "lyrics may name a track by its position and title" {
-  plan = plan_for(rows("x/t#.mp3|Ada|Tides|A#|title=Skit", [1, 2]), ["x/a2 - Skit.lrc"])
+  plan = plan_of(rows("x/t#.mp3|Ada|Tides|A#|title=Skit", [1, 2]), ["x/a2 - Skit.lrc"])
   expect plan.albums[0].extras.map(file => file.to) == ["Ada/Tides/A2 Skit.lrc"]
 }
 
@@ -701,7 +681,7 @@ test "each year's compilation keeps its own tracks, whoever is on the others too
     expected.push(members.sorted())
   }
 
-  expect memberships(plan_for(lines)) == expected.sorted()
+  expect memberships(plan_of(lines)) == expected.sorted()
 }
 
 test "a compilation with songs of two years isn't taken for two, beside a namesake or a copy" {
@@ -769,7 +749,7 @@ test "a tagged compilation is one release, however its artists share it, and tak
   numbers = List.filled_by(13, at => at + 1)
   tags = "#{if has_totals { "/13" } else { "" }}|year=1955|compilation={Int(is_own_album_tagged)}"
   lines.append(rows("{own}|Bing|{title}|{tags}", numbers))
-  expect memberships(plan_for(lines)) == [paths.sorted(), rows(own, numbers).sorted()].sorted()
+  expect memberships(plan_of(lines)) == [paths.sorted(), rows(own, numbers).sorted()].sorted()
 }
 
 test "a tagged compilation with gaps keeps an artist's three tracks too" {
@@ -870,7 +850,7 @@ test "a track with no album tag joins its neighbors just if it's akin to them, o
     :album_artist => ("Cher", "year=1998|by=Ada")
   }
 
-  plan = plan_for(
+  plan = plan_of(
     rows("x/a#.mp3|Ada feat. Bo|Tides|{side}#{total}|year=1999", numbers)
       + ["x/b.mp3|{artist}||{side}{number}|{tags}"]
   )
@@ -898,6 +878,6 @@ test "a stranger takes no place from the album's own track, and none on a disc t
 
 test "a stranger's number is no gap in a set that's numbered like 203" {
   lines = rows("x/#.mp3|Ada|Tides|#|year=1999", [101, 102, 201]) + ["x/b.mp3|Cher||11|year=1998"]
-  plan = samples.plan_of(lines)
+  plan = plan_of(lines)
   expect plan.leftovers.size == 1 and plan.albums[0].missing.is_empty()
 }

@@ -1,12 +1,8 @@
-import ./inventory { Inventory, Listing }
 import ./samples
-import ./space { Space }
 
 // Returns what the preview of one album calls missing, as in "disc 2" and "disc 1 track 3".
 fn called_missing(lines: [Text]) -> List<Text> {
-  roots = Roots { heap: "/heap", shelf: none }
-  made = Plan.make(Inventory { tracks: samples.tracks(lines) }, Space.new(Listing {}, roots))
-  shown = describe(made, roots)
+  shown = describe(samples.plan_of(lines), Roots { heap: "/heap", shelf: none })
   found = shown.lines().filter_map(line => line.strip_prefix("  MISSING ")).flat_map(spelled_out)
   verdict = if found.is_empty() { "0 releases are" } else { "1 release is" }
   expect shown.ends_with(" in 1 release. {verdict} incomplete.\n")

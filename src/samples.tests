@@ -1,5 +1,6 @@
-// Helpers that make tracks for tests.
+// Helpers that make tracks and plans for tests.
 import ./export { Row }
+import ./files
 import ./inventory { Inventory, Listing }
 import ./plan { Plan }
 import ./space { Roots, Space }
@@ -32,14 +33,38 @@ pub fn rows(pattern: Str, numbers: [Int]) -> List<Text> {
   numbers.map(number => pattern.replace("#", "{number}"))
 }
 
-// Plans a heap that has just the rows' files and the `others`. With `is_shelf`, it's sorted in
-// place.
-pub fn plan_of(lines: [Text], others: [Text] = [], is_shelf: Bool = false) -> Plan {
+// Every test's plan is made here, by all the steps that a run takes. The heap has just the rows'
+// files and the `others`. With `is_shelf` it's sorted in place, and otherwise to a shelf that has
+// the files `on_shelf`.
+pub fn plan_of(
+  lines: [Text],
+  others: [Text] = [],
+  is_shelf: Bool = false,
+  on_shelf: [Text] = [],
+) -> Plan {
   read = lines.map(line => row(line))
   heap = Listing { files: read.map(one => one.path) + others }
   roots = Roots { heap: "/heap", shelf: if is_shelf { "/heap" } else { "/shelf" } }
-  shelf = if is_shelf { heap } else { Listing {} }
+  shelf = if is_shelf { heap } else { Listing { files: on_shelf } }
   Plan.make(Inventory.of(read, heap, []), Space.new(shelf, roots))
+}
+
+// Returns the tracks' new paths, in the preview's order.
+pub fn targets(plan: Plan) -> List<Text> {
+  plan.albums.flat_map(album => album.tracks.map(file => file.to))
+}
+
+// Returns the paths that each album's tracks come from, all sorted.
+pub fn memberships(plan: Plan) -> List<List<Text>> {
+  plan.albums.map(album => album.tracks.map(file => file.from).sorted()).sorted()
+}
+
+// Names each album by the stems of its files, as in "a1 a2 / b1".
+pub fn albums_of(lines: [Text]) -> Text {
+  memberships(plan_of(lines))
+    .map(paths => paths.map(path => copy files.stem_of(path)).sorted().join(" "))
+    .sorted()
+    .join(" / ")
 }
 
 // Returns each row's new path, having checked that exporting and sorting the shelf moves nothing.
