@@ -1,11 +1,17 @@
 // These tests run the real main on a simulated machine.
-import file_details
-import json
 import sim
 import server/scenarios {
   CommandResult, check_concurrent, main_host, power_loss, read_file, run_command, write_file,
 }
 import ./files
+import ./scenes {
+  Pick, add_batch, as_promised, contents, delete_file, expect_batch, expect_missing, expect_preview,
+  expect_refusal, move_command, remembered, set_mode, shelve, tree, two_copies, two_copies_heap,
+  two_copies_shelved, with_heap,
+}
+
+// Runs a scene on a simulated machine that has the real main, and no files.
+pub fn on_machine(scene: fn()) { scenarios.run(main, autostart: false, () => scene()) }
 
 const tags = """
   path,artist,album,title,track,year
@@ -14,15 +20,6 @@ const tags = """
   gone.mp3,Ada,Tides,Slack,2/3,1999
   loose.mp3,Cy,,Sketch,,
   """
-
-// Each file holds its own path, so that it can be recognized wherever it goes.
-fn with_heap(export_text: Str, paths: [Text], scene: fn()) {
-  scenarios.run(main, autostart: false, () => {
-    write_file("tags.csv", export_text)
-    for path in paths { write_file("heap/{path}", path) }
-    scene()
-  })
-}
 
 test "the preview shows the shelves, what's missing and what stays" with scenarios {
   with_heap(tags, ["x/one.mp3", "three.mp3", "loose.mp3", "rip\u{1b}.log"], () => {
@@ -76,10 +73,7 @@ test "the preview tells a compilation from an album with its title" with scenari
 
 test "a folder that can't be read is listed as staying" with scenarios {
   with_heap(tags, ["x/one.mp3", "closed/b.mp3"], () => {
-    main_host().edit_disk(disk => {
-      with Fs, Disk, FileInfo, FileControl = edit disk { file_details.chmod("heap/closed", 0) }
-    })
-
+    set_mode("heap/closed", 0)
     shown = run_command("tags.csv heap shelf")
     expect shown.exit_code == 0
     expect shown.stdout.contains(
@@ -102,37 +96,6 @@ test "input that can't be used is refused with the reason" with scenarios {
       == CommandResult { exit_code: 2, stderr: "albums: {message}\n" }
   })
 }
-
-// Lists the files in the heap and on the shelf but for its record, each with its first path.
-fn tree() -> List<Text> {
-  main_host().edit_disk(disk => {
-    disk.files
-      .filter_map((path, bytes) => {
-        is_listed = (path.starts_with("heap/") or path.starts_with("shelf/"))
-          and not path.ends_with(record.file_name)
-        if is_listed { "{path} = {bytes.first_items(20).utf8_lossy()}" } else { none }
-      })
-      .sorted()
-  })
-}
-
-const two_copies = """
-  path,artist,album,title,track
-  x/a.flac,Ada,Tides,Ebb,1
-  x/a.mp3,Ada,Tides,Ebb,1
-  b.flac,Ada,Tides,Flow,2
-  """
-const two_copies_heap: List<Text> = ["x/a.flac", "x/a.mp3", "x/a.lrc", "b.flac"]
-
-const two_copies_shelved: List<Text> = [
-  "shelf/Ada/Tides [MP3]/01 Ebb.lrc = x/a.lrc",
-  "shelf/Ada/Tides [MP3]/01 Ebb.mp3 = x/a.mp3",
-  "shelf/Ada/Tides/01 Ebb.flac = x/a.flac",
-  "shelf/Ada/Tides/01 Ebb.lrc = x/a.lrc",
-  "shelf/Ada/Tides/02 Flow.flac = b.flac",
-]
-
-const move_command = "tags.csv heap shelf --move"
 
 test "the move does what the preview showed, and a second one does nothing" with scenarios {
   with_heap(two_copies, two_copies_heap, () => {
@@ -228,37 +191,6 @@ test "two moves at once act as if one ran after the other" with scenarios {
   })
 }
 
-fn contents() -> Map<Text, List<u8>> { main_host().edit_disk(disk => copy disk.files) }
-
-// Returns the files that there would be if a preview's words came true.
-fn as_promised(shown: Str, shelf: Str, before: Map<Text, List<u8>>) -> Map<Text, List<u8>> {
-  var folder = "", after = copy before, in_place = List<Text>()
-  for line in shown.lines() {
-    if line.cut_text("/  (") is (name, some(_)) { folder = "{shelf}/{name}" }
-    if line.strip_suffix("(in place)") is some(name) { in_place.push("{folder}/{name.trim()}") }
-    (name, from) = if line.cut_text("  (was ") is (new_name, some(old_name)) {
-      (new_name, "{folder}/{old_name.trim_suffix(")")}")
-    } else {
-      (new_name, some(origin)) = line.cut_text("  <- ") else continue
-      (new_name, "heap/{origin.trim_suffix(" (copied)")}")
-    }
-
-    to = "{folder}/{name.trim()}"
-    expect not before.has(to) and not after.has(to)
-    after[to] = before[from]
-    if not line.ends_with(" (copied)") { _ = after.swap_remove(from) }
-  }
-
-  for path in in_place { after[path] = before[path] }
-
-  // Every move also leaves a record, which the preview doesn't mention.
-  after["{shelf}/{record.file_name}"] = contents()["{shelf}/{record.file_name}"]
-  after
-}
-
-// These draw on few names, some of which are the very ones that the plan wants.
-type Pick = Int where 0 <= it <= 2
-
 data Loose {
   folder: Pick,
   name: Pick,
@@ -270,6 +202,7 @@ data Loose {
 
 type LooseFiles = List<Loose> where it.size <= 5
 
+// Some of these are the very names that the plan wants.
 const folders: List<Text> = ["x", "Ada/Tides", "in/Ada/Tides"]
 const names: List<Text> = ["01 Ebb", "02 Ebb", "a"]
 const albums: List<Text> = ["Tides", "Tides (Mono)", ""]
@@ -370,15 +303,6 @@ test "whichever tracks were in place, running a finished move again changes noth
     after_first = contents()
     expect run_command(command).exit_code == 0
     expect contents() == after_first
-  })
-}
-
-// The heap has a file for each of the rows, and the `others`.
-fn expect_preview(rows: Str, expected: Str, others: [Text] = []) {
-  paths = rows.lines()[1..].map(line => copy line.cut(',').0)
-  with_heap(rows, paths + others, () => {
-    stdout = "{expected}\nNothing has moved yet. Add --move to go ahead.\n"
-    expect run_command("tags.csv heap shelf") == CommandResult { stdout }
   })
 }
 
@@ -636,33 +560,8 @@ test "a set keeps its later discs from a namesake, and a bonus disc that disc 1 
   expect_preview(rows, expected)
 }
 
-fn remembered(shelf: Str = "shelf") -> List<Text> {
-  saved = read_file("{shelf}/{record.file_name}") else panic("expected a record")
-  json.decode<record.Record>(saved).tracks.map(entry => entry.path)
-}
-
-fn delete_file(path: Str) {
-  expect main_host().edit_disk(disk => disk.files.swap_remove(path)) is not none
-}
-
-// Writes an export, and any of its files that aren't in the heap yet.
-fn add_batch(rows: [Text], others: [Text] = []) {
-  write_file("tags.csv", "path,artist,album,title,track,year\n{rows.join("\n")}")
-  for path in rows.map(row => copy row.cut(',').0) + others {
-    if read_file("heap/{path}") is none { write_file("heap/{path}", path) }
-  }
-}
-
-// Moves a batch, and returns what was printed.
-fn shelve(rows: [Text], others: [Text] = [], shelf: Str = "shelf") -> Text {
-  add_batch(rows, others)
-  moved = run_command("tags.csv heap {shelf} --move")
-  expect moved.stderr == "" and moved.exit_code == 0
-  moved.stdout
-}
-
 test "each move adds to the record, and forgets the files that have gone" with scenarios {
-  with_heap("", [], () => {
+  on_machine(() => {
     _ = shelve(["a.mp3,Ada,Tides,Ebb,1", "b.mp3,Ada,Tides,Flow,2"])
     delete_file("shelf/Ada/Tides/01 Ebb.mp3")
     _ = shelve(["c.mp3,Bo,Arcs,Rise,1"])
@@ -672,7 +571,7 @@ test "each move adds to the record, and forgets the files that have gone" with s
 
 test "sorting an old shelf onto itself makes it known, and never lists the record" with scenarios {
   (first, second) = ("Ada/Tides/01 Ebb.mp3", "Ada/Tides/02 Flow.mp3")
-  with_heap("", [], () => {
+  on_machine(() => {
     rows: List<Text> = ["{first},Ada,Tides,Ebb,1", "{second},Ada,Tides,Flow,2"]
     shown = shelve(rows, shelf: "heap")
     expect shown.ends_with("Shelved 0 files.\n") and remembered("heap") == [first, second]
@@ -687,7 +586,7 @@ test "sorting an old shelf onto itself makes it known, and never lists the recor
 }
 
 test "a damaged record stops the run, until it's deleted" with scenarios {
-  with_heap("", [], () => {
+  on_machine(() => {
     _ = shelve(["a.mp3,Ada,Tides,Ebb,1", "b.mp3,Ada,Tides,Flow,2"])
     path = "shelf/{record.file_name}"
     good = read_file(path) else panic("expected a record")
@@ -728,24 +627,8 @@ test "a move that an older program began is finished" with scenarios {
   })
 }
 
-// The batch has a file for each of the rows, and the `others`.
-fn expect_batch(name: Str, flags: Str, rows: Str, others: [Text], stdout: Str) {
-  write_file("{name}.csv", rows)
-  for path in rows.lines()[1..].map(line => copy line.cut(',').0) + others {
-    write_file("{name}/{path}", path)
-  }
-
-  expect run_command("{name}.csv {name} shelf{flags}") == CommandResult { stdout }
-}
-
-fn expect_missing(stdout: Str) {
-  before = contents()
-  expect run_command("--missing shelf") == CommandResult { stdout }
-  expect contents() == before
-}
-
 test "later batches complete the albums on the shelf" with scenarios {
-  with_heap("", [], () => {
+  on_machine(() => {
     first = """
       path,artist,album,title,track,year
       t/surf.mp3,Ada,Tides,Surf,1/5,1999
@@ -906,7 +789,7 @@ test "later batches complete the albums on the shelf" with scenarios {
 
 test "a shelved album is joined and renumbered wherever the shelf is, and isn't part of the heap"
     with scenarios {
-  with_heap("", [], () => {
+  on_machine(() => {
     shelf = each("shelf", "heap", "heap/in")
     _ = shelve(
       ["a.mp3,Ada,Tides,Ebb,99", "x/b.mp3,Bo,Arcs,Rise,1"],
@@ -930,7 +813,7 @@ test "a shelved album is joined and renumbered wherever the shelf is, and isn't 
 }
 
 test "two shelved albums are never merged, and one that gains nothing has no say" with scenarios {
-  with_heap("", [], () => {
+  on_machine(() => {
     _ = shelve(["a.mp3,Ada,Tides,Surf,1", "b.mp3,Ada,Tides,Ebb,2"])
     _ = shelve(["b.mp3,Ada,Tides,Ebb,2", "c.mp3,Ada,Tides,Flow,3"])
     delete_file("shelf/Ada/Tides [2]/02 Ebb.mp3")
@@ -950,7 +833,7 @@ test "two shelved albums are never merged, and one that gains nothing has no say
 
 test "an interrupted batch leaves the same shelf and record as one that wasn't" with scenarios {
   set_time_limit(300s)
-  with_heap("", [], () => {
+  on_machine(() => {
     for shelf in ["calm", "shelf"] { _ = shelve(["a.mp3,Bo,Arcs CD1,Rise,1"], ["a.lrc"], shelf) }
     second: List<Text> = ["b.mp3,Bo,Arcs CD2,Fall,1"]
     _ = shelve(second, [], "calm")
@@ -970,7 +853,7 @@ test "an interrupted batch leaves the same shelf and record as one that wasn't" 
 
 test "--missing goes in the preview's order, and counts only the files that are there"
     with scenarios {
-  with_heap("", [], () => {
+  on_machine(() => {
     _ = shelve([
       "a.mp3,The Adas,Tides,Ebb,1/2",
       "b.mp3,The Adas,Tides,Flow,2/2",
@@ -1000,13 +883,6 @@ test "--missing goes in the preview's order, and counts only the files that are 
   })
 }
 
-fn expect_refusal(command: Str, reason: Str) {
-  before = contents()
-  refused = run_command(command)
-  expect refused.exit_code == 2 and refused.stdout == "" and refused.stderr.contains(reason)
-  expect contents() == before
-}
-
 test "--missing needs a record, and no unfinished move" with scenarios {
   with_heap(two_copies, two_copies_heap, () => {
     expect_refusal("--missing shelf", "shelf: no such file or folder")
@@ -1029,7 +905,7 @@ test "a command line has either all three operands or just --missing" with scena
 }
 
 test "--missing never sees half of a move" with scenarios {
-  with_heap("", [], () => {
+  on_machine(() => {
     _ = shelve(["a.mp3,Bo,Arcs CD1,Rise,1/2"])
     add_batch(["b.mp3,Bo,Arcs CD2,Fall,1/1"])
     (first, second) = each(("--missing shelf", move_command), (move_command, "--missing shelf"))
@@ -1039,7 +915,7 @@ test "--missing never sees half of a move" with scenarios {
 
 test "a remembered set that was numbered like 203 is completed, whatever a namesake's numbers"
     with scenarios {
-  with_heap("", [], () => {
+  on_machine(() => {
     _ = shelve(["a.mp3,Ada,Tides,Surf,101/2,1994", "b.mp3,Ada,Tides,Calm,202/2,1994"])
     late: List<Text> = [
       "c.mp3,Ada,Tides,Flow,201/2,1994",
@@ -1061,7 +937,7 @@ test "a remembered set that was numbered like 203 is completed, whatever a names
 
 test "tracks that were taken for a set get their numbers back if the album counts that high"
     with scenarios {
-  with_heap("", [], () => {
+  on_machine(() => {
     _ = shelve(["a.mp3,Cy,Sketches,Ink,101"], ["a.lrc"])
     expected = """
       Cy/Sketches/  (album, 3 tracks, 2 new)
@@ -1083,7 +959,7 @@ test "tracks that were taken for a set get their numbers back if the album count
 }
 
 test "a track that the disk spells another way is remembered, and isn't renamed" with scenarios {
-  with_heap("", [], () => {
+  on_machine(() => {
     _ = shelve(["a.mp3,Ada,Tides,Mar\u{e9}e,1"])
     respelled = each("Ada/Tides/01 Mare\u{301}e.mp3", "Ada/Tides/01 MAR\u{c9}E.MP3")
     delete_file("shelf/Ada/Tides/01 Mar\u{e9}e.mp3")
@@ -1094,7 +970,7 @@ test "a track that the disk spells another way is remembered, and isn't renamed"
 }
 
 test "an unfinished move shows what it renames, and --missing waits for it" with scenarios {
-  with_heap("", [], () => {
+  on_machine(() => {
     _ = shelve(["a.mp3,Bo,Arcs CD1,Rise,1"])
     add_batch(["b.mp3,Bo,Arcs CD2,Fall,1"])
     main_host().edit_disk(disk => { disk.denied = ["shelf/Bo/Arcs/1-01 Rise.mp3"] })
@@ -1114,14 +990,8 @@ test "an unfinished move shows what it renames, and --missing waits for it" with
   })
 }
 
-fn set_mode(path: Path, mode: u16) {
-  main_host().edit_disk(disk => {
-    with Fs, Disk, FileInfo, FileControl = edit disk { file_details.chmod(path, mode) }
-  })
-}
-
 test "an album isn't forgotten while its folder can't be read" with scenarios {
-  with_heap("", [], () => {
+  on_machine(() => {
     _ = shelve(["a.mp3,Ada,Tides,Ebb,1"])
     closed: Path = if each(false, true) { "shelf/Ada" } else { "shelf/Ada/Tides" }
     set_mode(closed, 0)
@@ -1198,7 +1068,7 @@ test "whatever the batches, shelved files keep their folders, and no album gets 
 
 test "a bonus disc and the disc 1 that names it find each other, whichever comes first"
     with scenarios {
-  with_heap("", [], () => {
+  on_machine(() => {
     (first, bonus) = ("Ink,1,1/2", "Chalk,1,2/2")
     title = each("Sketches (with Bonus Disc)", "Sketches + Bonus CD")
     for at, row in each([first, bonus], [bonus, first]) {
@@ -1212,7 +1082,7 @@ test "a bonus disc and the disc 1 that names it find each other, whichever comes
 }
 
 test "tracks that have their album's title only from their folder join it too" with scenarios {
-  with_heap("", [], () => {
+  on_machine(() => {
     _ = shelve(["a.mp3,Ada,Tides,Surf,1"])
     shown = shelve(["Tidse/b.mp3,Ada,,Ebb,2", "Tidse/c.mp3,Ada,,Flow,3"])
     expect shown.starts_with("Ada/Tides/  (album, 3 tracks, 2 new)")
@@ -1223,7 +1093,7 @@ const preview_complete = "tags.csv heap shelf --complete"
 const move_complete = "tags.csv heap shelf --complete --move"
 
 test "with --complete, albums wait in the heap until they're whole" with scenarios {
-  with_heap("", [], () => {
+  on_machine(() => {
     first: List<Text> = [
       "a/rise.mp3,Ada,Arcs,Rise,1/3,2001",
       "a/fall.mp3,Ada,Arcs,Fall,3/3,2001",
@@ -1299,7 +1169,7 @@ test "with --complete, albums wait in the heap until they're whole" with scenari
 
 test "a missing disc or position makes a release wait, and then there may be nothing to move"
     with scenarios {
-  with_heap("", [], () => {
+  on_machine(() => {
     rows = """
       path,artist,album,title,track,disc,year
       s/ink.mp3,Cy,Sketches,Ink,1/2,1/2,2010
@@ -1325,7 +1195,7 @@ test "a missing disc or position makes a release wait, and then there may be not
 }
 
 test "a spare copy of a track waits, while its album goes ahead" with scenarios {
-  with_heap("", [], () => {
+  on_machine(() => {
     rows = """
       path,artist,album,title,track,year
       t/surf.mp3,Bo,Tides,Surf,1,1999
@@ -1352,7 +1222,7 @@ test "a spare copy of a track waits, while its album goes ahead" with scenarios 
 }
 
 test "a waiting release keeps its folder's name, and what it shares is only copied" with scenarios {
-  with_heap("", [], () => {
+  on_machine(() => {
     add_batch(
       ["x/a.flac,Ada,Tides,Ebb,1", "x/a.mp3,Ada,Tides,Ebb,1/3", "x/c.mp3,Ada,Tides,Flow,3/3"],
       ["x/a.lrc", "x/cover.jpg"],
@@ -1391,7 +1261,7 @@ test "a waiting release keeps its folder's name, and what it shares is only copi
 }
 
 test "an album that's sorted afresh may wait, and is remembered just as it was" with scenarios {
-  with_heap("", [], () => {
+  on_machine(() => {
     _ = shelve(["a.mp3,Ada,Tides,Ebb,1/3"], shelf: "heap")
     add_batch([
       "Ada/Tides/01 Ebb.mp3,Ada,Tides,{each("Ebb", "Retagged")},1/3",
@@ -1418,7 +1288,7 @@ test "an album that's sorted afresh may wait, and is remembered just as it was" 
 }
 
 test "a move is finished as it was begun, with or without --complete" with scenarios {
-  with_heap("", [], () => {
+  on_machine(() => {
     add_batch(["a.mp3,Ada,Tides,Ebb,1/2", "b.mp3,Bo,Arcs,Rise,1/1"])
     (begun, finished) = each((move_complete, move_command), (move_command, move_complete))
     main_host().edit_disk(disk => {
@@ -1440,7 +1310,7 @@ test "a move is finished as it was begun, with or without --complete" with scena
 
 test "an interrupted move with --complete leaves the waiting release all its files" with scenarios {
   set_time_limit(300s)
-  with_heap("", [], () => {
+  on_machine(() => {
     add_batch(["x/a.flac,Ada,Tides,Ebb,1", "x/a.mp3,Ada,Tides (Mono),Ebb,1/2"], ["x/a.lrc"])
     simulate(() => { _ = run_command(move_complete) })
 
@@ -1546,7 +1416,7 @@ fn is_being_copied(path: Str) -> Bool {
 }
 
 test "a track that grows while it's copied isn't shelved until it has stopped" with scenarios {
-  with_heap("", [], () => {
+  on_machine(() => {
     _ = shelve(["a.mp3,Bo,Tides,Ebb,1/2"])
     add_batch(["b.mp3,Bo,Tides,Flow,2/2"])
     main_host().edit_disk(disk => disk.mount("shelf"))
@@ -1575,7 +1445,7 @@ test "whenever and however a file changes during a move, each of its places gets
     with scenarios {
   set_time_limit(300s)
   (changed, is_other_disk) = (each("x/a.lrc, whole", "x/a", "X/A.LRC"), each(false, true))
-  with_heap("", [], () => {
+  on_machine(() => {
     main_host().edit_disk(disk => { disk.folders["shelf"] = true })
     if is_other_disk { main_host().edit_disk(disk => disk.mount("shelf")) }
 
@@ -1653,7 +1523,7 @@ test "two compilations with one title and an artist in common keep their own tra
 
 test "an artist's late tracks go to their own years' compilations, though they lie together"
     with scenarios {
-  with_heap("", [], () => {
+  on_machine(() => {
     _ = shelve([
       "b.mp3,Bo,Summer Mix,Two,2/4,2004",
       "c.mp3,Cy,Summer Mix,Three,3/4,2004",
@@ -1771,7 +1641,7 @@ test "a tagged compilation is whole, though it's filed by artist and each has a 
 
 test "a late track fills its own edition's gap, though it arrives with another edition"
     with scenarios {
-  with_heap("", [], () => {
+  on_machine(() => {
     first = """
       path,artist,album,title,track,year
       a/1.mp3,Bo,Tides,Song 1,1/5,1967
@@ -1886,7 +1756,7 @@ test "a track's own year at the end of its album tag is no part of the title" wi
 }
 
 test "a late track joins an album that was remembered with a year in its title" with scenarios {
-  with_heap("", [], () => {
+  on_machine(() => {
     _ = shelve(["a.mp3,Ada,Tides (1999),Ebb,1/2,1999"])
     if each(false, true) {
       // An older program kept the year in the title.
@@ -1906,7 +1776,7 @@ test "a late track joins an album that was remembered with a year in its title" 
 
 test "running a finished move again leaves in place a track whose title has its year"
     with scenarios {
-  with_heap("", [], () => {
+  on_machine(() => {
     rows: List<Text> = [
       "Ada/Tides (1999)/01 Ebb.mp3,Bo,Tides (1999),Ebb,1,1999",
       "b.mp3,Ada,Tides,Flow,2,1999",
