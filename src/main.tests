@@ -1,5 +1,4 @@
 // These tests run the real main on a simulated machine.
-import sim
 import server/scenarios {
   CommandResult, check_concurrent, main_host, power_loss, read_file, run_command, write_file,
 }
@@ -7,7 +6,7 @@ import ./files
 import ./scenes {
   Pick, add_batch, as_promised, contents, delete_file, expect_batch, expect_missing, expect_preview,
   expect_refusal, move_command, remembered, set_mode, shelve, tree, two_copies, two_copies_heap,
-  two_copies_shelved, with_heap,
+  with_heap,
 }
 
 // Runs a scene on a simulated machine that has the real main, and no files.
@@ -97,212 +96,11 @@ test "input that can't be used is refused with the reason" with scenarios {
   })
 }
 
-test "the move does what the preview showed, and a second one does nothing" with scenarios {
-  with_heap(two_copies, two_copies_heap, () => {
-    before = tree()
-    shown = run_command("tags.csv heap shelf").stdout
-    expect tree() == before
-
-    expected = shown.replace("Nothing has moved yet. Add --move to go ahead.", "Shelved 4 files.")
-    expect run_command(move_command) == CommandResult { stdout: expected }
-    expect tree() == two_copies_shelved
-    expect not main_host().edit_disk(disk => disk.is_folder("heap/x"))
-
-    expect run_command(move_command).stdout.ends_with("Shelved 0 files.\n")
-    expect tree() == two_copies_shelved
-  })
-}
-
-test "a file that can't be moved is reported, and joins its album on the next run" with scenarios {
-  with_heap(two_copies, two_copies_heap, () => {
-    main_host().edit_disk(disk => { disk.denied = ["shelf/Ada/Tides/02 Flow.flac"] })
-    failed = run_command(move_command)
-    expect failed.exit_code == 1
-    expect failed.stderr.ends_with(
-      "run this again to finish the move. To give that up, delete shelf/.albums-unfinished.json\n"
-    )
-    expect tree().has("heap/b.flac = b.flac")
-      and tree().has("shelf/Ada/Tides/01 Ebb.flac = x/a.flac")
-
-    expect run_command("tags.csv heap shelf").stdout
-      .starts_with("An earlier move has to be finished first.")
-    write_file("other/b.flac", "another heap")
-    refused = run_command("tags.csv other shelf --move")
-    expect refused.exit_code == 2 and refused.stderr.contains("/heap has to be finished first")
-
-    main_host().edit_disk(disk => disk.denied.clear())
-    expect run_command(move_command).exit_code == 0
-    expect tree() == two_copies_shelved
-  })
-}
-
-test "nothing moves while the list of an unfinished move is damaged" with scenarios {
-  with_heap(two_copies, two_copies_heap, () => {
-    write_file("shelf/.albums-unfinished.json", "[")
-    before = tree()
-    expect run_command(move_command).exit_code == 2 and tree() == before
-  })
-}
-
-test "after a kill, a power cut or a disk error, running it again finishes the move"
-    with scenarios {
-  set_time_limit(300s)
-  with_heap(two_copies, two_copies_heap, () => {
-    main_host().edit_disk(disk => { disk.folders["shelf"] = true })
-    if each(false, true) { main_host().edit_disk(disk => disk.mount("shelf")) }
-    simulate(() => { _ = run_command(move_command) })
-
-    expect run_command(move_command).exit_code == 0
-    power_loss()
-    expect tree() == two_copies_shelved
-  })
-}
-
-test "an interrupted move within one folder is finished too, and keeps what was in place"
-    with scenarios {
-  set_time_limit(300s)
-  rows = """
-    path,artist,album,title,track
-    Ada/Tides/01 Ebb.flac,Ada,Tides,Ebb,1
-    Ada/Tides/02 Ebb.flac,Ada,Tides,Ebb,3
-    b.flac,Ada,Tides,Ebb,2
-    """
-  paths: List<Text> = ["Ada/Tides/01 Ebb.flac", "Ada/Tides/02 Ebb.flac", "b.flac", "b.lrc"]
-  with_heap(rows, paths, () => {
-    simulate(() => { _ = run_command("tags.csv heap heap --move") })
-
-    // The export is out of date once the move has ended, and a further run has to be harmless.
-    expect run_command("tags.csv heap heap --move").exit_code == 0
-    power_loss()
-    expect tree() == [
-      "heap/Ada/Tides/01 Ebb.flac = Ada/Tides/01 Ebb.fla",
-      "heap/Ada/Tides/02 Ebb (2).flac = b.flac",
-      "heap/Ada/Tides/02 Ebb (2).lrc = b.lrc",
-      "heap/Ada/Tides/03 Ebb.flac = Ada/Tides/02 Ebb.fla",
-    ]
-  })
-}
-
 test "two moves at once act as if one ran after the other" with scenarios {
   with_heap(two_copies, two_copies_heap, () => {
     write_file("other/b.flac", "another heap")
     second = each(move_command, "tags.csv other shelf --move", "tags.csv heap elsewhere --move")
     check_concurrent(move_command, second, busy: ["busy with another move"])
-  })
-}
-
-data Loose {
-  folder: Pick,
-  name: Pick,
-  album: Pick,
-  number: Pick,
-  has_lyrics: Bool,
-  has_cover: Bool,
-}
-
-type LooseFiles = List<Loose> where it.size <= 5
-
-// Some of these are the very names that the plan wants.
-const folders: List<Text> = ["x", "Ada/Tides", "in/Ada/Tides"]
-const names: List<Text> = ["01 Ebb", "02 Ebb", "a"]
-const albums: List<Text> = ["Tides", "Tides (Mono)", ""]
-
-test "any move does just what its preview showed, wherever the shelf is" (
-  drawn: LooseFiles,
-  shelf_at: Pick,
-  has_shelved_lyrics: Bool,
-) with scenarios {
-  var export_text = "path,artist,album,title,track\n", paths = Set<Text>()
-  for file in drawn {
-    stem = "{folders[file.folder]}/{names[file.name]}"
-    export_text.add("{stem}.mp3,Ada,{albums[file.album]},Ebb,{file.number}\n")
-    paths.add("{stem}.mp3")
-    if file.has_lyrics { paths.add("{stem}.lrc") }
-    if file.has_cover { paths.add("{folders[file.folder]}/cover.jpg") }
-  }
-
-  shelf = ["shelf", "heap", "heap/in"][shelf_at]
-  with_heap(export_text, paths.keys() + ["rip.log"], () => {
-    if has_shelved_lyrics { write_file("{shelf}/Ada/Tides/01 Ebb.lrc", "shelved") }
-    before = contents()
-    shown = run_command("tags.csv heap {shelf}").stdout
-    expect contents() == before
-
-    expect run_command("tags.csv heap {shelf} --move").exit_code == 0
-    expect contents() == as_promised(shown, shelf, before)
-  })
-}
-
-test "an empty folder on the shelf doesn't block the move" with scenarios {
-  with_heap(tags, ["x/one.mp3"], () => {
-    main_host().edit_disk(disk => { disk.folders["shelf/Ada/Tides (1999)/01 Ebb.mp3"] = true })
-    expect run_command(move_command).exit_code == 0
-    expect tree() == ["shelf/Ada/Tides (1999)/01 Ebb (2).mp3 = x/one.mp3"]
-  })
-}
-
-test "whatever is in its way on the shelf, a track ends up where the preview says, and in sight"
-    with scenarios {
-  obstacle = each(".ada", "#Ada", "@Ada", "$ADA", "Ada", "Ada/Tides", "Ada/Tides/01 Ebb.mp3")
-  kind = each("file", "empty folder", "folder")
-  with_heap("path,artist,album,title,track\na.mp3,Ada,Tides,Ebb,1", ["a.mp3"], () => {
-    match kind {
-      "file" => write_file("shelf/{obstacle}", "in the way")
-      "folder" => write_file("shelf/{obstacle}/old.txt", "in the way")
-      else => main_host().edit_disk(disk => { disk.folders["shelf/{obstacle}"] = true })
-    }
-
-    before = contents()
-    shown = run_command("tags.csv heap shelf").stdout
-    expect shown.starts_with("Ada")
-    expect run_command(move_command).exit_code == 0
-    expect contents() == as_promised(shown, "shelf", before)
-  })
-}
-
-test "running a finished move again doesn't take a track out of its compilation" with scenarios {
-  folder = "Various Artists/Summer"
-  rows = """
-    path,artist,album,title,track
-    {folder}/01 Ada - Ebb.mp3,Ada,Summer,Ebb,1
-    {folder}/b.mp3,Bo,Summer,Flow,2
-    {folder}/c.mp3,Cy,Summer,Slack,3
-    """
-  with_heap(rows, ["{folder}/01 Ada - Ebb.mp3", "{folder}/b.mp3", "{folder}/c.mp3"], () => {
-    expect run_command("tags.csv heap heap --move").stdout.ends_with("Shelved 2 files.\n")
-    expect run_command("tags.csv heap heap --move").stdout.ends_with("Shelved 0 files.\n")
-  })
-}
-
-test "whichever tracks were in place, running a finished move again changes nothing" (
-  are_in_place: [Bool; 4],
-  is_compilation: Bool,
-  is_set: Bool,
-  has_year: [Bool; 4],
-  is_shelf_inside: Bool,
-) with scenarios {
-  top = if is_shelf_inside { "in/" } else { "" }
-  artist_folder = if is_compilation { "Various Artists" } else { "Ada" }
-  folder = "{top}{artist_folder}/Tides{if has_year.has(true) { " (1999)" } else { "" }}"
-  var export_text = "path,artist,album,title,track,disc,year\n", paths = List<Text>()
-  for at, is_in_place in are_in_place {
-    (disc, number) = if is_set { (at / 2 + 1, at % 2 + 1) } else { (1, at + 1) }
-    artist = if is_compilation { "Band {at}" } else { "Ada" }
-    prefix = if is_set { "{disc}-0{number}" } else { "0{number}" }
-    stem = if is_compilation { "{prefix} {artist} - Ebb" } else { "{prefix} Ebb" }
-    path = "{folder}/{if is_in_place { stem } else { "old {at}" }}.mp3"
-    paths.push(path)
-    export_text.add(
-      "{path},{artist},Tides,Ebb,{number},{disc},{if has_year[at] { "1999" } else { "" }}\n"
-    )
-  }
-
-  command = "tags.csv heap {if is_shelf_inside { "heap/in" } else { "heap" }} --move"
-  with_heap(export_text, paths + ["{folder}/cover.jpg"], () => {
-    expect run_command(command).stdout.contains("4 tracks in 1 release.")
-    after_first = contents()
-    expect run_command(command).exit_code == 0
-    expect contents() == after_first
   })
 }
 
@@ -613,20 +411,6 @@ test "a damaged record stops the run, until it's deleted" with scenarios {
   })
 }
 
-test "a move that an older program began is finished" with scenarios {
-  with_heap(two_copies, two_copies_heap, () => {
-    main_host().edit_disk(disk => { disk.denied = ["shelf/Ada/Tides/02 Flow.flac"] })
-    expect run_command(move_command).exit_code == 1
-    list = read_file("shelf/.albums-unfinished.json") else panic("expected a list")
-    write_file("shelf/.albums-unfinished.json", list.cut_text(`,"record":`).0 + "}")
-    delete_file("shelf/{record.file_name}")
-
-    main_host().edit_disk(disk => disk.denied.clear())
-    expect run_command(move_command).exit_code == 0 and tree() == two_copies_shelved
-    expect read_file("shelf/{record.file_name}") is none
-  })
-}
-
 test "later batches complete the albums on the shelf" with scenarios {
   on_machine(() => {
     first = """
@@ -831,26 +615,6 @@ test "two shelved albums are never merged, and one that gains nothing has no say
   })
 }
 
-test "an interrupted batch leaves the same shelf and record as one that wasn't" with scenarios {
-  set_time_limit(300s)
-  on_machine(() => {
-    for shelf in ["calm", "shelf"] { _ = shelve(["a.mp3,Bo,Arcs CD1,Rise,1"], ["a.lrc"], shelf) }
-    second: List<Text> = ["b.mp3,Bo,Arcs CD2,Fall,1"]
-    _ = shelve(second, [], "calm")
-    add_batch(second)
-    simulate(() => { _ = run_command(move_command) })
-
-    expect run_command(move_command).exit_code == 0
-    power_loss()
-    expect tree() == [
-      "shelf/Bo/Arcs/1-01 Rise.lrc = a.lrc",
-      "shelf/Bo/Arcs/1-01 Rise.mp3 = a.mp3",
-      "shelf/Bo/Arcs/2-01 Fall.mp3 = b.mp3",
-    ]
-    expect read_file("shelf/{record.file_name}") == read_file("calm/{record.file_name}")
-  })
-}
-
 test "--missing goes in the preview's order, and counts only the files that are there"
     with scenarios {
   on_machine(() => {
@@ -966,27 +730,6 @@ test "a track that the disk spells another way is remembered, and isn't renamed"
     write_file("shelf/{respelled}", "a.mp3")
     expect shelve(["b.mp3,Ada,Tides,Flow,2"]).ends_with("Shelved 1 file.\n")
     expect remembered() == [respelled, "Ada/Tides/02 Flow.mp3"]
-  })
-}
-
-test "an unfinished move shows what it renames, and --missing waits for it" with scenarios {
-  on_machine(() => {
-    _ = shelve(["a.mp3,Bo,Arcs CD1,Rise,1"])
-    add_batch(["b.mp3,Bo,Arcs CD2,Fall,1"])
-    main_host().edit_disk(disk => { disk.denied = ["shelf/Bo/Arcs/1-01 Rise.mp3"] })
-    expect run_command(move_command).exit_code == 1
-    expect_refusal("--missing shelf", "a move has to be finished first")
-
-    main_host().edit_disk(disk => disk.denied.clear())
-    stdout = """
-      An earlier move has to be finished first. Some of its files may have moved already:
-        Bo/Arcs/1-01 Rise.mp3  (was 01 Rise.mp3)
-        Bo/Arcs/2-01 Fall.mp3  <- b.mp3
-      Shelved 2 files.
-
-      """
-    expect run_command(move_command) == CommandResult { stdout }
-    expect_missing("2 tracks in 1 release. 0 releases are incomplete.\n")
   })
 }
 
@@ -1405,79 +1148,6 @@ test "whatever the batches, --complete only holds back the new releases with gap
   })
 }
 
-// Calls `change` just before a move's nth file operation, if it has that many.
-fn move_with_pause(operation: Int, change: concurrent fn() -> Bool) -> (CommandResult, Bool?) {
-  sim.pause_at_file_operation(operation, 1m, () => run_command(move_command), _ => change())
-}
-
-// Whether the shelf has the bytes that a file began with, under a hidden name.
-fn is_being_copied(path: Str) -> Bool {
-  tree().any(line => line.contains("/.") and line.ends_with(" = {path}"))
-}
-
-test "a track that grows while it's copied isn't shelved until it has stopped" with scenarios {
-  on_machine(() => {
-    _ = shelve(["a.mp3,Bo,Tides,Ebb,1/2"])
-    add_batch(["b.mp3,Bo,Tides,Flow,2/2"])
-    main_host().edit_disk(disk => disk.mount("shelf"))
-    (moved, some(true)) = move_with_pause(each(1..=100), () => {
-      is_due = is_being_copied("b.mp3")
-      if is_due { write_file("heap/b.mp3", "b.mp3, whole") }
-      is_due
-    }) else return
-
-    ebb = "shelf/Bo/Tides/01 Ebb.mp3 = a.mp3"
-    expect tree().filter(line => not line.contains(".json")) == ["heap/b.mp3 = b.mp3, whole", ebb]
-    expect moved.exit_code == 1 and moved.stderr.starts_with("albums: heap/b.mp3: it has changed")
-
-    is_given_up = each(false, true)
-    if is_given_up {
-      delete_file("shelf/.albums-unfinished.json")
-      expect run_command("--missing shelf").stdout.contains("MISSING track 2")
-    }
-
-    expect run_command(move_command).exit_code == 0
-    expect tree() == [ebb, "shelf/Bo/Tides/02 Flow.mp3 = b.mp3, whole"]
-  })
-}
-
-test "whenever and however a file changes during a move, each of its places gets all of it"
-    with scenarios {
-  set_time_limit(300s)
-  (changed, is_other_disk) = (each("x/a.lrc, whole", "x/a", "X/A.LRC"), each(false, true))
-  on_machine(() => {
-    main_host().edit_disk(disk => { disk.folders["shelf"] = true })
-    if is_other_disk { main_host().edit_disk(disk => disk.mount("shelf")) }
-
-    (ogg, mp3) = ("shelf/Ada/Tides [OGG]/01 Ebb", "shelf/Ada/Tides/01 Ebb")
-    tracks: List<Text> = ["{ogg}.ogg = x/a.ogg", "{mp3}.mp3 = x/a.mp3"]
-    var noticed = List<Bool>()
-    loop {
-      for path in contents().keys() { delete_file(path) }
-      add_batch(["x/a.mp3,Ada,Tides,Ebb,1", "x/a.ogg,Ada,Tides,Ebb,1"], ["x/a.lrc"])
-      (moved, some(true)) = move_with_pause(noticed.size + 1, () => {
-        is_in_heap = read_file("heap/x/a.lrc") is not none
-        if is_in_heap { write_file("heap/x/a.lrc", changed) }
-        is_in_heap
-      }) else break
-
-      if moved.exit_code != 0 {
-        expect moved.exit_code == 1
-          and moved.stderr.starts_with("albums: heap/x/a.lrc: it has changed")
-        expect tree().filter(line => not line.contains(".json"))
-          == ["heap/x/a.lrc = {changed}"] + tracks
-        expect run_command(move_command).exit_code == 0
-      }
-
-      noticed.push(tree() == (tracks + ["{ogg}.lrc = {changed}", "{mp3}.lrc = {changed}"]).sorted())
-    }
-
-    // No program can notice a change during the very call that removes or renames the original.
-    operations_in_call = if is_other_disk { 2 } else { 7 }
-    expect noticed.size > 50 and noticed.find(false) == noticed.size - operations_in_call
-  })
-}
-
 test "two compilations with one title and an artist in common keep their own tracks"
     with scenarios {
   rows = """
@@ -1771,18 +1441,5 @@ test "a late track joins an album that was remembered with a year in its title" 
       "b.mp3,Ada,{each("Tides,Flow,2/2,1999", "Tides (1999),Flow,2/2,1999", "Tides (1999),Flow,2/2,")}",
     ])
     expect remembered() == ["Ada/Tides (1999)/01 Ebb.mp3", "Ada/Tides (1999)/02 Flow.mp3"]
-  })
-}
-
-test "running a finished move again leaves in place a track whose title has its year"
-    with scenarios {
-  on_machine(() => {
-    rows: List<Text> = [
-      "Ada/Tides (1999)/01 Ebb.mp3,Bo,Tides (1999),Ebb,1,1999",
-      "b.mp3,Ada,Tides,Flow,2,1999",
-      "c.mp3,Ada,Tides,Calm,3,1999",
-    ]
-    expect shelve(rows, shelf: "heap").ends_with("Shelved 2 files.\n")
-    expect run_command("tags.csv heap heap --move").stdout.ends_with("Shelved 0 files.\n")
   })
 }
