@@ -102,89 +102,6 @@ test "two moves at once act as if one ran after the other" with scenarios {
   })
 }
 
-test "a track that lies with a namesake goes to its own artist's album" with scenarios {
-  rows = """
-    path,artist,album artist,album,title,track,year
-    dl/q1.mp3,Queen,Queen,Greatest Hits,Flash,1/5,1981
-    dl/q2.mp3,Queen,Queen,Greatest Hits,Bicycle Race,2/5,1981
-    dl/q4.mp3,Queen,Queen,Greatest Hits,Save Me,4/5,1981
-    dl/q5.mp3,Queen,Queen,Greatest Hits,Killer Queen,5/5,1981
-    abba/a1.mp3,ABBA,ABBA,Greatest Hits,SOS,1/3,1975
-    abba/a2.mp3,ABBA,ABBA,Greatest Hits,Waterloo,2/3,1975
-    dl/a3.mp3,ABBA,ABBA,Greatest Hits,Fernando,3/3,1975
-    """
-  expected = """
-    ABBA/Greatest Hits (1975)/  (album, 3 tracks)
-      01 SOS.mp3       <- abba/a1.mp3
-      02 Waterloo.mp3  <- abba/a2.mp3
-      03 Fernando.mp3  <- dl/a3.mp3
-
-    Queen/Greatest Hits (1981)/  (album, 4 tracks)
-      01 Flash.mp3         <- dl/q1.mp3
-      02 Bicycle Race.mp3  <- dl/q2.mp3
-      04 Save Me.mp3       <- dl/q4.mp3
-      05 Killer Queen.mp3  <- dl/q5.mp3
-      MISSING track 3
-
-    7 tracks in 2 releases. 1 release is incomplete.
-    """
-  expect_preview(rows, expected)
-}
-
-test "a stray doesn't split the scattered compilation that it lies with" with scenarios {
-  rows = """
-    path,artist,album artist,album,title,track,year
-    pile1/v1.mp3,Bo,Various Artists,Tides,One,1/6,1981
-    pile1/v2.mp3,Cy,Various Artists,Tides,Two,2/6,1981
-    pile1/v3.mp3,Di,Various Artists,Tides,Three,3/6,1981
-    pile2/v4.mp3,Ed,Various Artists,Tides,Four,4/6,1981
-    pile2/v5.mp3,Flo,Various Artists,Tides,Five,5/6,1981
-    pile2/v6.mp3,Gus,Various Artists,Tides,Six,6/6,1981
-    pile3/a1.mp3,Ada,,Tides,Surf,1/4,1991
-    pile3/a2.mp3,Ada,,Tides,Ebb,2/4,1991
-    pile3/a3.mp3,Ada,,Tides,Flow,3/4,1991
-    pile1/a4.mp3,Ada,,Tides,Calm,4/4,1991
-    """
-  expected = """
-    Ada/Tides (1991)/  (album, 4 tracks)
-      01 Surf.mp3  <- pile3/a1.mp3
-      02 Ebb.mp3   <- pile3/a2.mp3
-      03 Flow.mp3  <- pile3/a3.mp3
-      04 Calm.mp3  <- pile1/a4.mp3
-
-    Various Artists/Tides (1981)/  (compilation, 6 tracks)
-      01 Bo - One.mp3    <- pile1/v1.mp3
-      02 Cy - Two.mp3    <- pile1/v2.mp3
-      03 Di - Three.mp3  <- pile1/v3.mp3
-      04 Ed - Four.mp3   <- pile2/v4.mp3
-      05 Flo - Five.mp3  <- pile2/v5.mp3
-      06 Gus - Six.mp3   <- pile2/v6.mp3
-
-    10 tracks in 2 releases. 0 releases are incomplete.
-    """
-  expect_preview(rows, expected)
-}
-
-test "an odd track whose artist has nothing elsewhere is still a guest" with scenarios {
-  rows = """
-    path,artist,album artist,album,title,track,year
-    t/1.mp3,Ada,Ada,Tides,Surf,1/4,1991
-    t/2.mp3,Ada,Ada,Tides,Ebb,2/4,1991
-    t/4.mp3,Ada,Ada,Tides,Calm,4/4,1991
-    t/3.mp3,Bo,Bo,Tides,Flow,3/4,1975
-    """
-  expected = """
-    Ada/Tides (1991)/  (album, 4 tracks)
-      01 Surf.mp3  <- t/1.mp3
-      02 Ebb.mp3   <- t/2.mp3
-      03 Flow.mp3  <- t/3.mp3
-      04 Calm.mp3  <- t/4.mp3
-
-    4 tracks in 1 release. 0 releases are incomplete.
-    """
-  expect_preview(rows, expected)
-}
-
 test "vinyl tracks keep their sides and their order" with scenarios {
   rows = """
     path,artist,album,title,track,disc,year

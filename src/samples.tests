@@ -74,3 +74,9 @@ pub fn shelved(lines: [Text], others: [Text] = []) -> List<Text> {
   expect plan_of(moved, is_shelf: true).placements().filter(file => file.to != file.from) == []
   lines.map(line => new_paths[line.cut('|').0])
 }
+
+// Rows for Ada's album of six tracks, in the folder x.
+pub fn ada_in_x(numbers: [Int]) -> List<Text> { rows("x/a#.mp3|Ada|Tides|#/6|year=1999", numbers) }
+
+// The generated heaps draw on few values, so that tracks often compete.
+pub type Few = Int where 0 <= it <= 3
