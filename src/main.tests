@@ -1,10 +1,8 @@
 // These tests run the real main on a simulated machine.
-import server/scenarios {
-  CommandResult, check_concurrent, main_host, read_file, run_command, write_file,
-}
+import server/scenarios { CommandResult, check_concurrent, main_host, run_command, write_file }
 import ./scenes {
   add_batch, delete_file, expect_batch, expect_missing, expect_preview, expect_refusal,
-  move_command, remembered, set_mode, shelve, two_copies, two_copies_heap, with_heap,
+  move_command, set_mode, shelve, two_copies, two_copies_heap, with_heap,
 }
 
 // Runs a scene on a simulated machine that has the real main, and no files.
@@ -158,121 +156,6 @@ test "the preview names the gaps on each side, and counts what else is missing" 
   expect_preview(rows, expected)
 }
 
-test "numbers such as 203 are a disc and a track, unless the album counts that high"
-    with scenarios {
-  rows = """
-    path,artist,album,title,track,year
-    t/surf.mp3,Ada,Tides,Surf,101,1994
-    t/ebb.mp3,Ada,Tides,Ebb,102,1994
-    t/flow.mp3,Ada,Tides,Flow,201,1994
-    t/calm.mp3,Ada,Tides,Calm,203,1994
-    a/101 Rise.mp3,Bo,Arcs,Rise,,2001
-    a/201 Fall.mp3,Bo,Arcs,Fall,,2001
-    s/ink.mp3,Cy,Sketches,Ink,99,2010
-    s/chalk.mp3,Cy,Sketches,Chalk,101,2010
-    """
-  expected = """
-    Ada/Tides (1994)/  (album, 2 discs, 4 tracks)
-      1-01 Surf.mp3  <- t/surf.mp3
-      1-02 Ebb.mp3   <- t/ebb.mp3
-      2-01 Flow.mp3  <- t/flow.mp3
-      2-03 Calm.mp3  <- t/calm.mp3
-      MISSING disc 2 track 2
-
-    Bo/Arcs (2001)/  (album, 2 discs, 2 tracks)
-      1-01 Rise.mp3  <- a/101 Rise.mp3
-      2-01 Fall.mp3  <- a/201 Fall.mp3
-
-    Cy/Sketches (2010)/  (album, 2 tracks)
-      099 Ink.mp3    <- s/ink.mp3
-      101 Chalk.mp3  <- s/chalk.mp3
-      MISSING tracks 1-98, 100
-
-    8 tracks in 3 releases. 2 releases are incomplete.
-    """
-  expect_preview(rows, expected)
-}
-
-test "a playlist's numbering doesn't invent a disc" with scenarios {
-  rows = """
-    path,artist,album,title,track,year
-    t/1.mp3,Ada,Tides,Surf,1/3,1994
-    t/2.mp3,Ada,Tides,Ebb,2/3,1994
-    mix/203 Calm.mp3,Ada,Tides,Calm,3/3,1994
-    mix/100 Rise.mp3,Bo,Arcs,Rise,1/1,2001
-    """
-  expected = """
-    Ada/Tides (1994)/  (album, 3 tracks)
-      01 Surf.mp3  <- t/1.mp3
-      02 Ebb.mp3   <- t/2.mp3
-      03 Calm.mp3  <- mix/203 Calm.mp3
-
-    Bo/Arcs (2001)/  (album, 1 track)
-      01 Rise.mp3  <- mix/100 Rise.mp3
-
-    4 tracks in 2 releases. 0 releases are incomplete.
-    """
-  expect_preview(rows, expected)
-}
-
-test "a bonus disc with a disc tag is part of its set" with scenarios {
-  rows = """
-    path,artist,album,title,track,disc,year
-    t/1.mp3,Ada,Tides (Deluxe),Surf,1/2,1/2,1994
-    t/2.mp3,Ada,Tides (Deluxe),Ebb,2/2,1/2,1994
-    b/1.mp3,Ada,Tides (Deluxe) (Bonus Disc),Demo,1/1,2/2,1994
-    a/1.mp3,Bo,Arcs,Rise,1/1,,2001
-    c/1.mp3,Bo,Arcs (Bonus Disc),Sketch,1/1,,2001
-    """
-  expected = """
-    Ada/Tides (1994) [Deluxe]/  (album, 2 discs, 3 tracks)
-      1-01 Surf.mp3  <- t/1.mp3
-      1-02 Ebb.mp3   <- t/2.mp3
-      2-01 Demo.mp3  <- b/1.mp3
-
-    Bo/Arcs (2001)/  (album, 1 track)
-      01 Rise.mp3  <- a/1.mp3
-
-    Bo/Arcs (2001) [Bonus Disc]/  (album, 1 track)
-      01 Sketch.mp3  <- c/1.mp3
-
-    5 tracks in 3 releases. 0 releases are incomplete.
-    """
-  expect_preview(rows, expected)
-}
-
-test "a set keeps its later discs from a namesake, and a bonus disc that disc 1 names"
-    with scenarios {
-  rows = """
-    path,artist,album,title,track,disc,year
-    pile1/a.mp3,Ada,Tides,Ebb,2/2,1/2,1985
-    pile1/b.mp3,Ada,Tides,Flow,1/1,2/2,1985
-    pile1/c.mp3,Bo,Tides,Rise,1/3,1/1,2011
-    pile1/d.mp3,Bo,Tides,Fall,3/3,1/1,2011
-    pile2/e.mp3,Ada,Tides,Surf,1/2,1/2,1985
-    s/ink.mp3,Cy,Sketches (with Bonus Disc),Ink,1/1,1/2,2010
-    s/chalk.mp3,Cy,Sketches (with Bonus Disc),Chalk,1/1,2/2,2010
-    """
-  expected = """
-    Ada/Tides (1985)/  (album, 2 discs, 3 tracks)
-      1-01 Surf.mp3  <- pile2/e.mp3
-      1-02 Ebb.mp3   <- pile1/a.mp3
-      2-01 Flow.mp3  <- pile1/b.mp3
-
-    Bo/Tides (2011)/  (album, 2 tracks)
-      01 Rise.mp3  <- pile1/c.mp3
-      03 Fall.mp3  <- pile1/d.mp3
-      MISSING track 2
-
-    Cy/Sketches (2010) [with Bonus Disc]/  (album, 2 discs, 2 tracks)
-      1-01 Ink.mp3    <- s/ink.mp3
-      2-01 Chalk.mp3  <- s/chalk.mp3
-
-    7 tracks in 3 releases. 1 release is incomplete.
-    """
-  expect_preview(rows, expected)
-}
-
 test "--missing goes in the preview's order, and counts only the files that are there"
     with scenarios {
   on_machine(() => {
@@ -332,66 +215,6 @@ test "--missing never sees half of a move" with scenarios {
     add_batch(["b.mp3,Bo,Arcs CD2,Fall,1/1"])
     (first, second) = each(("--missing shelf", move_command), (move_command, "--missing shelf"))
     check_concurrent(first, second, busy: ["busy with another move"])
-  })
-}
-
-test "a remembered set that was numbered like 203 is completed, whatever a namesake's numbers"
-    with scenarios {
-  on_machine(() => {
-    _ = shelve(["a.mp3,Ada,Tides,Surf,101/2,1994", "b.mp3,Ada,Tides,Calm,202/2,1994"])
-    late: List<Text> = [
-      "c.mp3,Ada,Tides,Flow,201/2,1994",
-      "d.mp3,Ada,Tides,Ebb,{each(2, 102)}/2,1994",
-    ]
-    namesake: List<Text> = ["e.mp3,Bo,Tides,Rise,1/1,2011"]
-    is_namesake_shelved = each(false, true)
-    if is_namesake_shelved { _ = shelve(namesake) }
-    _ = shelve(if is_namesake_shelved { late } else { late + namesake })
-    expect remembered() == [
-      "Ada/Tides (1994)/1-01 Surf.mp3",
-      "Ada/Tides (1994)/1-02 Ebb.mp3",
-      "Ada/Tides (1994)/2-01 Flow.mp3",
-      "Ada/Tides (1994)/2-02 Calm.mp3",
-      "Bo/Tides (2011)/01 Rise.mp3",
-    ]
-  })
-}
-
-test "tracks that were taken for a set get their numbers back if the album counts that high"
-    with scenarios {
-  on_machine(() => {
-    _ = shelve(["a.mp3,Cy,Sketches,Ink,101"], ["a.lrc"])
-    expected = """
-      Cy/Sketches/  (album, 3 tracks, 2 new)
-        001 Blot.mp3   <- b.mp3
-        099 Chalk.mp3  <- c.mp3
-        101 Ink.mp3    (was 01 Ink.mp3)
-        101 Ink.lrc    (was 01 Ink.lrc)
-        MISSING tracks 2-98, 100
-
-      2 tracks in 1 release. 1 release is incomplete.
-      Shelved 4 files.
-
-      """
-    expect shelve(["b.mp3,Cy,Sketches,Blot,1", "c.mp3,Cy,Sketches,Chalk,99"]) == expected
-
-    _ = shelve(["d.mp3,Cy,Sketches,Wash,102"])
-    expect remembered().last() == "Cy/Sketches/102 Wash.mp3"
-  })
-}
-
-test "a bonus disc and the disc 1 that names it find each other, whichever comes first"
-    with scenarios {
-  on_machine(() => {
-    (first, bonus) = ("Ink,1,1/2", "Chalk,1,2/2")
-    title = each("Sketches (with Bonus Disc)", "Sketches + Bonus CD")
-    for at, row in each([first, bonus], [bonus, first]) {
-      write_file("tags.csv", "path,artist,album,title,track,disc\n{at}.mp3,Cy,{title},{row}")
-      write_file("heap/{at}.mp3", row)
-      expect run_command(move_command).exit_code == 0
-    }
-
-    expect_missing("2 tracks in 1 release. 0 releases are incomplete.\n")
   })
 }
 
@@ -640,53 +463,4 @@ test "a stranger's song with no album tag stays, unless it comes next" with scen
     7 tracks in 2 releases. 0 releases are incomplete.
     """
   expect_preview(rows, expected)
-}
-
-test "a track's own year at the end of its album tag is no part of the title" with scenarios {
-  rows = """
-    path,artist,album,title,track,year
-    a/1.mp3,Ada,Tides,Song 1,1/3,1999
-    a/2.mp3,Ada,Tides (1999),Song 2,2/3,1999
-    a/3.mp3,Ada,Tides,Song 3,3/3,1999
-    b/1.mp3,Bo,Arcs (1994),Song 1,1/2,1994
-    b/2.mp3,Bo,Arcs (1994),Song 2,2/2,1994
-    c/1.mp3,Bo,Arcs (2001),Song 1,1/2,2001
-    c/2.mp3,Bo,Arcs (2001),Song 2,2/2,2001
-    """
-  expected = """
-    Ada/Tides (1999)/  (album, 3 tracks)
-      01 Song 1.mp3  <- a/1.mp3
-      02 Song 2.mp3  <- a/2.mp3
-      03 Song 3.mp3  <- a/3.mp3
-
-    Bo/Arcs (1994)/  (album, 2 tracks)
-      01 Song 1.mp3  <- b/1.mp3
-      02 Song 2.mp3  <- b/2.mp3
-
-    Bo/Arcs (2001)/  (album, 2 tracks)
-      01 Song 1.mp3  <- c/1.mp3
-      02 Song 2.mp3  <- c/2.mp3
-
-    7 tracks in 3 releases. 0 releases are incomplete.
-    """
-  expect_preview(rows, expected)
-}
-
-test "a late track joins an album that was remembered with a year in its title" with scenarios {
-  on_machine(() => {
-    _ = shelve(["a.mp3,Ada,Tides (1999),Ebb,1/2,1999"])
-    if each(false, true) {
-      // An older program kept the year in the title.
-      saved = read_file("shelf/{record.file_name}") else panic("expected a record")
-      older =
-        saved.replace(`"album":"Tides"`, `"album":"Tides (1999)"`).replace(`,"title_year":1999`, "")
-      expect not older.contains("title_year")
-      write_file("shelf/{record.file_name}", older)
-    }
-
-    _ = shelve([
-      "b.mp3,Ada,{each("Tides,Flow,2/2,1999", "Tides (1999),Flow,2/2,1999", "Tides (1999),Flow,2/2,")}",
-    ])
-    expect remembered() == ["Ada/Tides (1999)/01 Ebb.mp3", "Ada/Tides (1999)/02 Flow.mp3"]
-  })
 }

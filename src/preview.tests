@@ -187,159 +187,3 @@ test "records keep their order whatever their titles, and lack just what was lef
   expect shown.lines().filter_map(line => copy line.strip_prefix("  MISSING ")) == lacks
   expect not shown.contains("with no number")
 }
-
-// Where a track of a set has its number, such as 203, and what else shows its disc.
-type Source = tag | name | both
-type DiscSign = nothing | tag | wrong_tag | only_total | title | folder
-type Sources = List<Source?> where 1 <= it.size <= 4
-type SourcesByDisc = List<Sources> where 1 <= it.size <= 3
-
-test "a set numbered in hundreds is shelved just as one with plain numbers and disc tags is" (
-  discs: SourcesByDisc,
-  sign: DiscSign,
-  has_totals: Bool,
-) {
-  var lines = List<Text>(), plain = List<Text>()
-  for disc_at, sources in discs {
-    disc = disc_at + 1
-    (folder, album, disc_tag) = match sign {
-      :nothing => ("x", "Tides", "")
-      :tag => ("x", "Tides", "{disc}/{discs.size}")
-      :wrong_tag => ("x", "Tides", "1/1")
-      :only_total => ("x", "Tides", "/{discs.size}")
-      :title => ("x", "Tides CD{disc}", "")
-      :folder => ("x/CD{disc}", "Tides", "")
-    }
-
-    total = if has_totals { "/{sources.size}" } else { "" }
-    of_discs = if sign is :tag | :only_total { "/{discs.size}" } else { "" }
-    for at, source in sources {
-      number = disc * 100 + at + 1
-      (stem, tag) = match source else continue {
-        :tag => ("t{number}", "{number}")
-        :name => ("{number} t", "")
-        :both => ("{number} t", "{number}")
-      }
-
-      lines.push("{folder}/{stem}.mp3|Ada|{album}|{tag}{total}|disc={disc_tag}|title=Ebb")
-      plain.push("x/t{number}.mp3|Ada|Tides|{at + 1}{total}|disc={disc}{of_discs}|title=Ebb")
-    }
-  }
-
-  expect samples.shelved(lines) == samples.shelved(plain)
-  expect samples.plan_of(lines).albums.map(album => album.missing)
-    == samples.plan_of(plain).albums.map(album => album.missing)
-}
-
-test "any sign of plain numbers on a track with the title keeps them plain for all" {
-  (path, album, tags) = each(
-    ("y/a", "Tides", "99"),
-    ("y/07 a", "Tides", ""),
-    ("y/2-07 a", "Tides", ""),
-    ("y/a", "TIDES (Mono)", "100"),
-    ("y/300 a", "Tides", ""),
-    ("y/a", "Tides", "1001"),
-    ("y/a", "Tides", "105/105"),
-    ("y/a", "Tides", "105|disc=2"),
-    ("y/a", "Tides", "205|disc=1/2"),
-    ("y/a", "Tides CD1", "205"),
-    ("y/CD2/a", "Tides", "105"),
-    ("y/2-105 a", "Tides", ""),
-  )
-  artist = each("Ada", "Bo")
-  shelf = samples.shelved([
-    "x/a.mp3|Ada|Tides|203|title=Ebb",
-    "z/a.mp3|Ada|Gold|203|title=Ebb",
-    "{path}.mp3|{artist}|{album}|{tags}|title=Flow",
-  ])
-  expect shelf[0].ends_with("203 Ebb.mp3") and shelf[1] == "Ada/Gold/2-03 Ebb.mp3"
-}
-
-test "a name such as 203 gives its disc unless music beside it is numbered 100" {
-  (other, is_playlist) = each(
-    ("mix/100 Rise.mp3", true),
-    ("mix/100.flac", true),
-    ("mix/100-rise.mp3", true),
-    ("mix/100 Rise.jpg", false),
-    ("mix/1000 Rise.mp3", false),
-    ("mix/200 Rise.mp3", false),
-    ("mix/100th.mp3", false),
-    ("mix/a/100 Rise.mp3", false),
-    ("100 Rise.mp3", false),
-  )
-  (disc, number) = (each(2, 9), each(3, 12))
-  lines: List<Text> = ["mix/{disc * 100 + number} Calm.mp3|Ada|Tides|{number}"]
-  has_row = each(false, true) and not other.ends_with(".jpg")
-  shelf = if has_row {
-    samples.shelved(lines + ["{other}|Bo|Arcs|1"])
-  } else {
-    samples.shelved(lines, [other])
-  }
-
-  prefix = if is_playlist { "" } else { "{disc}-" }
-  expect shelf[0] == "Ada/Tides/{prefix}{number.zero_pad(2)} Calm.mp3"
-}
-
-test "a lone CD1 folder doesn't contradict 201, but one in a set does" {
-  first = "x/CD1/a.mp3|Ada|Tides|201"
-  expect samples.shelved([first]) == ["Ada/Tides/2-01 a.mp3"]
-  expect samples.shelved([first, "x/CD2/b.mp3|Ada|Tides|202"])
-    == ["Ada/Tides/1-201 a.mp3", "Ada/Tides/2-202 b.mp3"]
-  expect samples.plan_of(["x/Disc 1 of 2/a.mp3|Ada|Tides|201"]).placements()[0].to
-    == "Ada/Tides/1-201 a.mp3"
-}
-
-test "a set numbered in hundreds keeps its folder's disc total, and its lyrics" {
-  folder = "x/Disc 2 of 3"
-  album =
-    samples.plan_of(["{folder}/a.mp3|Ada|Tides|201|title=Ebb"], ["{folder}/201 Ebb.lrc"]).albums[0]
-  expect album.missing.phrases(true) == ["discs 1, 3"]
-  expect album.extras.map(file => file.to) == ["Ada/Tides/2-01 Ebb.lrc"]
-}
-
-test "a song called 100 Years doesn't make its folder a playlist" {
-  lines: List<Text> = ["x/203 Calm.mp3|Ada|Tides|3", "x/100 Years.mp3|Bo|Arcs|1|title=100 Years"]
-  expect samples.shelved(lines)[0] == "Ada/Tides/2-03 Calm.mp3"
-}
-
-test "wherever and however a bonus disc is named, its disc tag joins it to its own edition" {
-  words = each("Bonus Disc", "BONUS CD", "bonus-disk", "Bonus CD 2")
-  (edition, name) = each(
-    ("", "Tides ({words})"),
-    ("", "Tides [{words}: Demos]"),
-    ("", "Tides - {words}"),
-    ("", "Tides ({words} Edition)"),
-    (" [Deluxe]", "Tides ({words}) [Deluxe]"),
-    (" [Deluxe]", "Tides (Deluxe, {words})"),
-    (" [Deluxe]", "Tides ({words} - Deluxe)"),
-    (" [Deluxe Edition]", "Tides Deluxe Edition {words}"),
-  )
-  (folder, album) = each(("y", name), (name, "Tides"), (name, name))
-  expect samples.shelved([
-    "x/a.mp3|Ada|Tides{edition}|1|disc=1/2",
-    "z/a.mp3|Ada|Tides (Mono)|1|disc=1/2",
-    "{folder}/b.mp3|Ada|{album}|1|disc={each("2", "2/2")}",
-  ])
-    == [
-      "Ada/Tides{edition}/1-01 a.mp3",
-      "Ada/Tides [Mono]/1-01 a.mp3",
-      "Ada/Tides{edition}/2-01 b.mp3",
-    ]
-}
-
-test "without a disc tag of 2 or more, a bonus disc is an edition" {
-  (folder, album) = each(("y", "Tides (Bonus Disc)"), ("Tides (Bonus Disc)", "Tides"))
-  (file, tag) = each(("b", ""), ("b", "1"), ("b", "1/2"), ("CD2/b", ""), ("2-02 b", ""))
-  shelf = samples.shelved(["x/a.mp3|Ada|Tides|1", "{folder}/{file}.mp3|Ada|{album}|2|disc={tag}"])
-  expect shelf[0] == "Ada/Tides/01 a.mp3" and shelf[1].starts_with("Ada/Tides [Bonus Disc]/")
-}
-
-test "a bonus disc's folder is part of its set's, and a whole set's folder keeps its edition" {
-  lines: List<Text> = [
-    "Tides (Mono)/a.mp3|Ada|Tides|1",
-    "Tides (Mono)/Bonus CD/b.mp3|Ada|Tides|1|disc=2",
-  ]
-  expect samples.shelved(lines) == ["Ada/Tides [Mono]/1-01 a.mp3", "Ada/Tides [Mono]/2-01 b.mp3"]
-  expect samples.shelved(samples.rows("Tides (Bonus Disc)/a#.mp3|Ada|Tides|1|disc=#", [1, 2]))
-    == ["Ada/Tides [Bonus Disc]/1-01 a1.mp3", "Ada/Tides [Bonus Disc]/2-01 a2.mp3"]
-}

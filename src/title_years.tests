@@ -1,5 +1,9 @@
+import server/scenarios { read_file, write_file }
 import ./files
+import ./main { on_machine }
+import ./record
 import ./samples { rows, shelved }
+import ./scenes { expect_preview, remembered, shelve }
 
 fn folders(lines: [Text]) -> List<Text> { shelved(lines).map(path => copy files.folder_of(path)) }
 
@@ -103,4 +107,53 @@ test "another edition or copy with the plain title doesn't split an album that h
     + ["x/a3.mp3|Ada|Tides (1999)|3"]
     + rows("{other}|#|year=1999", [1, 2, 3, 4])
   expect samples.plan_of(lines).albums.map(album => album.tracks.size).sorted() == [3, 4]
+}
+
+test "a track's own year at the end of its album tag is no part of the title" with scenarios {
+  rows = """
+    path,artist,album,title,track,year
+    a/1.mp3,Ada,Tides,Song 1,1/3,1999
+    a/2.mp3,Ada,Tides (1999),Song 2,2/3,1999
+    a/3.mp3,Ada,Tides,Song 3,3/3,1999
+    b/1.mp3,Bo,Arcs (1994),Song 1,1/2,1994
+    b/2.mp3,Bo,Arcs (1994),Song 2,2/2,1994
+    c/1.mp3,Bo,Arcs (2001),Song 1,1/2,2001
+    c/2.mp3,Bo,Arcs (2001),Song 2,2/2,2001
+    """
+  expected = """
+    Ada/Tides (1999)/  (album, 3 tracks)
+      01 Song 1.mp3  <- a/1.mp3
+      02 Song 2.mp3  <- a/2.mp3
+      03 Song 3.mp3  <- a/3.mp3
+
+    Bo/Arcs (1994)/  (album, 2 tracks)
+      01 Song 1.mp3  <- b/1.mp3
+      02 Song 2.mp3  <- b/2.mp3
+
+    Bo/Arcs (2001)/  (album, 2 tracks)
+      01 Song 1.mp3  <- c/1.mp3
+      02 Song 2.mp3  <- c/2.mp3
+
+    7 tracks in 3 releases. 0 releases are incomplete.
+    """
+  expect_preview(rows, expected)
+}
+
+test "a late track joins an album that was remembered with a year in its title" with scenarios {
+  on_machine(() => {
+    _ = shelve(["a.mp3,Ada,Tides (1999),Ebb,1/2,1999"])
+    if each(false, true) {
+      // An older program kept the year in the title.
+      saved = read_file("shelf/{record.file_name}") else panic("expected a record")
+      older =
+        saved.replace(`"album":"Tides"`, `"album":"Tides (1999)"`).replace(`,"title_year":1999`, "")
+      expect not older.contains("title_year")
+      write_file("shelf/{record.file_name}", older)
+    }
+
+    _ = shelve([
+      "b.mp3,Ada,{each("Tides,Flow,2/2,1999", "Tides (1999),Flow,2/2,1999", "Tides (1999),Flow,2/2,")}",
+    ])
+    expect remembered() == ["Ada/Tides (1999)/01 Ebb.mp3", "Ada/Tides (1999)/02 Flow.mp3"]
+  })
 }
