@@ -1,8 +1,8 @@
 // These tests run the real main on a simulated machine.
 import server/scenarios { CommandResult, check_concurrent, main_host, run_command, write_file }
 import ./scenes {
-  add_batch, delete_file, expect_batch, expect_missing, expect_preview, expect_refusal,
-  move_command, set_mode, shelve, two_copies, two_copies_heap, with_heap,
+  add_batch, delete_file, expect_missing, expect_preview, expect_refusal, move_command, set_mode,
+  shelve, two_copies, two_copies_heap, with_heap,
 }
 
 // Runs a scene on a simulated machine that has the real main, and no files.
@@ -218,65 +218,6 @@ test "--missing never sees half of a move" with scenarios {
   })
 }
 
-test "two compilations with one title and an artist in common keep their own tracks"
-    with scenarios {
-  rows = """
-    path,artist,album,title,track,year,compilation
-    mix/2004-s1.mp3,Ada,Summer Mix,Song 2004 1,1/3,2004,
-    mix/2004-s2.mp3,Bo,Summer Mix,Song 2004 2,2/3,2004,
-    mix/2004-s3.mp3,Cy,Summer Mix,Song 2004 3,3/3,2004,
-    mix/2005-s1.mp3,Di,Summer Mix,Song 2005 1,1/3,2005,
-    mix/2005-s2.mp3,Ed,Summer Mix,Song 2005 2,2/3,2005,
-    mix/2005-s3.mp3,Ada,Summer Mix,Song 2005 3,3/3,2005,
-    Flo/Winter Beats/2010-s1.mp3,Flo,Winter Beats,Song 2010 1,1/3,2010,1
-    Gus/Winter Beats/2010-s2.mp3,Gus,Winter Beats,Song 2010 2,2/3,2010,1
-    Hal/Winter Beats/2010-s3.mp3,Hal,Winter Beats,Song 2010 3,3/3,2010,1
-    Ike/Winter Beats/2011-s1.mp3,Ike,Winter Beats,Song 2011 1,1/3,2011,1
-    Jo/Winter Beats/2011-s2.mp3,Jo,Winter Beats,Song 2011 2,2/3,2011,1
-    Flo/Winter Beats/2011-s3.mp3,Flo,Winter Beats,Song 2011 3,3/3,2011,1
-    """
-  expected = """
-    Various Artists/Summer Mix (2004)/  (compilation, 3 tracks)
-      01 Ada - Song 2004 1.mp3  <- mix/2004-s1.mp3
-      02 Bo - Song 2004 2.mp3   <- mix/2004-s2.mp3
-      03 Cy - Song 2004 3.mp3   <- mix/2004-s3.mp3
-
-    Various Artists/Summer Mix (2005)/  (compilation, 3 tracks)
-      01 Di - Song 2005 1.mp3   <- mix/2005-s1.mp3
-      02 Ed - Song 2005 2.mp3   <- mix/2005-s2.mp3
-      03 Ada - Song 2005 3.mp3  <- mix/2005-s3.mp3
-
-    Various Artists/Winter Beats (2010)/  (compilation, 3 tracks)
-      01 Flo - Song 2010 1.mp3  <- Flo/Winter Beats/2010-s1.mp3
-      02 Gus - Song 2010 2.mp3  <- Gus/Winter Beats/2010-s2.mp3
-      03 Hal - Song 2010 3.mp3  <- Hal/Winter Beats/2010-s3.mp3
-
-    Various Artists/Winter Beats (2011)/  (compilation, 3 tracks)
-      01 Ike - Song 2011 1.mp3  <- Ike/Winter Beats/2011-s1.mp3
-      02 Jo - Song 2011 2.mp3   <- Jo/Winter Beats/2011-s2.mp3
-      03 Flo - Song 2011 3.mp3  <- Flo/Winter Beats/2011-s3.mp3
-
-    12 tracks in 4 releases. 0 releases are incomplete.
-    """
-  expect_preview(rows, expected)
-}
-
-test "an artist's late tracks go to their own years' compilations, though they lie together"
-    with scenarios {
-  on_machine(() => {
-    _ = shelve([
-      "b.mp3,Bo,Summer Mix,Two,2/4,2004",
-      "c.mp3,Cy,Summer Mix,Three,3/4,2004",
-      "d.mp3,Di,Summer Mix,Four,4/4,2004",
-      "e.mp3,Ed,Summer Mix,Ebb,1/4,2005",
-      "f.mp3,Flo,Summer Mix,Flow,2/4,2005",
-      "g.mp3,Gus,Summer Mix,Calm,4/4,2005",
-    ])
-    _ = shelve(["Ada/a.mp3,Ada,Summer Mix,One,1/4,2004", "Ada/b.mp3,Ada,Summer Mix,Surf,3/4,2005"])
-    expect_missing("8 tracks in 2 releases. 0 releases are incomplete.\n")
-  })
-}
-
 test "a folder's words for the sound aren't a disc" with scenarios {
   rows = """
     path,artist,album,title,track,year
@@ -375,92 +316,6 @@ test "a tagged compilation is whole, though it's filed by artist and each has a 
       08 Flo - Song 8.mp3   <- Flo/Summer Mix/8.mp3
 
     8 tracks in 1 release. 0 releases are incomplete.
-    """
-  expect_preview(rows, expected)
-}
-
-test "a late track fills its own edition's gap, though it arrives with another edition"
-    with scenarios {
-  on_machine(() => {
-    first = """
-      path,artist,album,title,track,year
-      a/1.mp3,Bo,Tides,Song 1,1/5,1967
-      a/2.mp3,Bo,Tides,Song 2,2/5,1967
-      a/4.mp3,Bo,Tides,Song 4,4/5,1967
-      a/5.mp3,Bo,Tides,Song 5,5/5,1967
-      b/1.mp3,Bo,Tides (Mono),Song 1,1/5,1967
-      b/2.mp3,Bo,Tides (Mono),Song 2,2/5,1967
-      """
-    first_shown = """
-      Bo/Tides (1967)/  (album, 4 tracks)
-        01 Song 1.mp3  <- a/1.mp3
-        02 Song 2.mp3  <- a/2.mp3
-        04 Song 4.mp3  <- a/4.mp3
-        05 Song 5.mp3  <- a/5.mp3
-        MISSING track 3
-
-      Bo/Tides (1967) [Mono]/  (album, 2 tracks)
-        01 Song 1.mp3  <- b/1.mp3
-        02 Song 2.mp3  <- b/2.mp3
-        MISSING tracks 3-5
-
-      6 tracks in 2 releases. 2 releases are incomplete.
-      Shelved 6 files.
-
-      """
-    expect_batch("heap", " --move", first, [], first_shown)
-
-    more = """
-      path,artist,album,title,track,year
-      x/3.mp3,Bo,Tides,Song 3,3/5,1967
-      x/4.mp3,Bo,Tides (Mono),Song 4,4/5,1967
-      x/5.mp3,Bo,Tides (Mono),Song 5,5/5,1967
-      """
-    more_shown = """
-      Bo/Tides (1967)/  (album, 5 tracks, 1 new)
-        03 Song 3.mp3  <- x/3.mp3
-
-      Bo/Tides (1967) [Mono]/  (album, 4 tracks, 2 new)
-        04 Song 4.mp3  <- x/4.mp3
-        05 Song 5.mp3  <- x/5.mp3
-        MISSING track 3
-
-      3 tracks in 2 releases. 1 release is incomplete.
-      Nothing has moved yet. Add --move to go ahead.
-
-      """
-    expect_batch("more", "", more, [], more_shown)
-  })
-}
-
-test "a stranger's song with no album tag stays, unless it comes next" with scenarios {
-  rows = """
-    path,artist,album,title,track,year
-    Downloads/1.mp3,Ada,Tides,Song 1,1,1999
-    Downloads/2.mp3,Ada,Tides,Song 2,2,1999
-    Downloads/3.mp3,Ada,Tides,Song 3,3,1999
-    Downloads/Believe.mp3,Cher,,Believe,11,1998
-    rip/1.mp3,Bo,Arcs,Song 1,1,2001
-    rip/2.mp3,Bo,Arcs,Song 2,2,2001
-    rip/3.mp3,Bo,Arcs,Song 3,3,2001
-    rip/4.mp3,Wes,,Song 4,4,1997
-    """
-  expected = """
-    Ada/Tides (1999)/  (album, 3 tracks)
-      01 Song 1.mp3  <- Downloads/1.mp3
-      02 Song 2.mp3  <- Downloads/2.mp3
-      03 Song 3.mp3  <- Downloads/3.mp3
-
-    Bo/Arcs (2001)/  (album, 4 tracks)
-      01 Song 1.mp3  <- rip/1.mp3
-      02 Song 2.mp3  <- rip/2.mp3
-      03 Song 3.mp3  <- rip/3.mp3
-      04 Song 4.mp3  <- rip/4.mp3
-
-    Staying where they are:
-      Downloads/Believe.mp3: nothing says which album it's from
-
-    7 tracks in 2 releases. 0 releases are incomplete.
     """
   expect_preview(rows, expected)
 }

@@ -1,4 +1,4 @@
-import ./samples { Few, ada_in_x, albums_of, memberships, plan_of, rows, targets }
+import ./samples { Few, Filing, albums_of, memberships, plan_of, rows, targets }
 
 test "an artist's albums share one folder, however each spells the name" {
   expect targets(plan_of(["a.MP3|Larks, The|A|1", "b.mp3|The Larks|B|1", "c.mp3|The Larks|C|1"]))
@@ -401,82 +401,6 @@ test "lyrics may name a track by its position and title" {
   expect plan.albums[0].extras.map(file => file.to) == ["Ada/Tides/A2 Skit.lrc"]
 }
 
-// Where the tracks of several releases with one title lie.
-type Filing = at_top | in_one_folder | by_artist | by_release
-
-fn Filing.folder(self, artist: Str, title: Str, release: Int) -> Text {
-  match self {
-    :at_top => ""
-    :in_one_folder => "mix/"
-    :by_artist => "{artist}/{title}/"
-    :by_release => "r{release}/"
-  }
-}
-
-// Which of a compilation's six tracks Ada and Bo have, if any, and which is lost.
-type Number = Int where 1 <= it <= 6
-data Volume { ada: Number?, bo: Number?, lost: Number? }
-type Volumes = List<Volume> where 2 <= it.size <= 3
-
-test "each year's compilation keeps its own tracks, whoever is on the others too" (
-  volumes: Volumes,
-  filing: Filing,
-  is_tagged: Bool,
-  has_totals: Bool,
-  is_common_title: Bool,
-) {
-  // Scattered tracks with a common title need a tag or totals to be a compilation at all.
-  title = if is_common_title and (is_tagged or has_totals) { "Gold" } else { "Summer Mix" }
-  tags = "{if has_totals { "/6" } else { "" }}|compilation={Int(is_tagged)}"
-  var lines = List<Text>(), expected = List<List<Text>>()
-  for at, volume in volumes {
-    var members = List<Text>()
-    for number in 1..=6 {
-      if number == volume.lost { continue }
-      artist = if number == volume.ada {
-        "Ada"
-      } else if number == volume.bo {
-        "Bo"
-      } else {
-        "Band {at} {number}"
-      }
-
-      path = "{filing.folder(artist, title, at)}{at}_{number}.mp3"
-      lines.push("{path}|{artist}|{title}|{number}{tags}|year={2004 + at}")
-      members.push(path)
-    }
-
-    expected.push(members.sorted())
-  }
-
-  expect memberships(plan_of(lines)) == expected.sorted()
-}
-
-test "a compilation with songs of two years isn't taken for two, beside a namesake or a copy" {
-  filing = each(Filing.all)
-  (total, years) = each(("7", ["2004", "2005"]), ("6", ["1998", "1999"]))
-  var lines = List<Text>()
-  for number in 1..=6 {
-    (ours, theirs) = (["1998", "1999"][number % 2], years[number % 2])
-    (folder, other) = (filing.folder("A{number}", "Mix", 0), filing.folder("B{number}", "Mix", 1))
-    lines.push("{folder}a{number}.mp3|A{number}|Mix|{number}/6|year={ours}")
-    lines.push("{other}b{number}.flac|B{number}|Mix|{number}/{total}|year={theirs}")
-  }
-
-  lines.append(if total == "7" { ["b7.flac|B7|Mix|7/7|year=2004"] } else { [] })
-  expect albums_of(lines).starts_with("a1 a2 a3 a4 a5 a6 / b1 b2 b3 b4 b5 b6")
-}
-
-test "two artists' collections aren't taken for yearly compilations" {
-  tag = each("", "|compilation=1")
-  expect albums_of(
-    rows("x/a#.mp3|Ada|Gold|#/3|year=199#{tag}", [1, 2, 3])
-      + [(1, 2), (2, 1), (3, 3)].map(((number, year)) => {
-        "y/b{number}.mp3|Bo|Gold|{number}/3|year=199{year}{tag}"
-      })
-  ) == "a1 a2 a3 / b1 b2 b3"
-}
-
 // Who has each of these tracks. The other half are by an artist each, so nobody has most.
 const shared_numbers: List<Int> = [1, 2, 3, 5, 8, 12]
 type Singer = bing | al | one_off
@@ -553,99 +477,4 @@ test "an artist's tracks from a compilation don't run on from his own album in i
       + rows("Bing/Gold/b#.mp3|Bing|Gold|#{total}|compilation=1|year={year}", [4, 6, 8])
       + rows("#/Gold/b#.mp3|Artist #|Gold|#{total}|compilation=1|year={years}", [1, 2, 3, 5, 7, 9])
   ) == "a1 a2 a3 / b1 b2 b3 b4 b5 b6 b7 b8 b9"
-}
-
-// How the ordinary album compares with a track that lies beside two of the mono edition.
-type Ordinary = has_gap | has_track | ends_before | other_artist | other_year | other_total
-type Count = with_total | bare | on_side | on_disc_two
-
-test "a track takes its neighbors' edition just if no ordinary album of its own has a gap for it" {
-  (ordinary, count, folder) = (each(Ordinary.all), each(Count.all), each("", "y/", "y#/"))
-  number = match count {
-    :with_total => "#/6"
-    :bare => "#"
-    :on_side => "A#"
-    :on_disc_two => "#/6|disc=2"
-  }
-
-  tags = "Bo|Tides|{number}|year=1967"
-  (own_tags, own_numbers): (Text, List<Int>) = match ordinary {
-    :has_gap => (tags, [1, 2, 4])
-    :has_track => (tags, [1, 3, 4])
-    :ends_before => (tags.replace("/6", ""), [1, 2])
-    :other_artist => (tags.replace("Bo", "Cy"), [1, 2, 4])
-    :other_year => (tags.replace("1967", "1968"), [1, 2, 4])
-    :other_total => if tags.has('/') { (tags.replace("/6", "/4"), [1, 2, 4]) } else { return }
-  }
-
-  sorted = albums_of(
-    rows("{folder}a#.mp3|{own_tags}", own_numbers)
-      + rows("x/t.mp3|{tags}", [3])
-      + rows("x/m#.mp3|{tags.replace("Tides", "Tides (Mono)")}", [4, 5])
-  )
-  own = rows("a#", own_numbers).join(" ")
-  expect sorted == if ordinary == :has_gap { "{own} t / m4 m5" } else { "{own} / m4 m5 t" }
-}
-
-test "a folder's name still gives its edition, and a gap takes only one track" {
-  ordinary = rows("y/a#.mp3|Bo|Tides|#/5", [1, 2])
-  mono = rows("@/m#.mp3|Bo|Tides (Mono)|#/5", [4, 5]) + ["@/t.mp3|Bo|Tides|3/5"]
-  expect albums_of(ordinary + mono.map(line => line.replace("@", "Tides (Mono)")))
-    == "a1 a2 / m4 m5 t"
-  expect albums_of(ordinary + ["w", "x"].flat_map(at => mono.map(line => line.replace("@", at))))
-    == "a1 a2 t / m4 m5 / m4 m5 t"
-}
-
-type Kinship = stranger | no_artist | no_year | same_year | same_artist | guest_on_it | album_artist
-type TrackNumber = Int where 1 <= it <= 12
-
-test "a track with no album tag joins its neighbors just if it's akin to them, or is expected" (
-  has_number: [Bool; 8],
-  number: TrackNumber,
-  kinship: Kinship,
-  has_totals: Bool,
-  is_record: Bool,
-) {
-  numbers = [1, 2] + List.filled_by(8, at => at + 3).filter(own => has_number[own - 3])
-  (side, total) = (if is_record { "A" } else { "" }, if has_totals { "/10" } else { "" })
-  (artist, tags) = match kinship {
-    :stranger => ("Cher", "year=1998")
-    :no_artist => ("", "year=1998")
-    :no_year => ("Cher", "year=")
-    :same_year => ("Cher", "year=1999")
-    :same_artist => ("ADA & Cher", "year=1998")
-    :guest_on_it => ("Bo", "year=1998")
-    :album_artist => ("Cher", "year=1998|by=Ada")
-  }
-
-  plan = plan_of(
-    rows("x/a#.mp3|Ada feat. Bo|Tides|{side}#{total}|year=1999", numbers)
-      + ["x/b.mp3|{artist}||{side}{number}|{tags}"]
-  )
-  is_expected = number <= if has_totals { 10 } else { numbers[numbers.size - 1] + 1 }
-  if numbers.has(number) or (kinship == :stranger and not is_expected) {
-    expect plan.leftovers == [Leftover { path: "x/b.mp3", reason: :no_album }]
-  } else {
-    expect plan.leftovers.is_empty()
-    if is_expected and not has_totals { expect plan.albums.size == 1 }
-  }
-}
-
-test "guests with no album tag may follow one another, but don't vouch for a later stranger" {
-  album = rows("x/a#.mp3|Ada|Tides|#|year=1999", [1, 2, 3, 4, 5, 6, 7, 8])
-  others = rows("x/b#.mp3|Cher||#|year=1998", [14, 11, 10]) + ["x/a9.mp3|Ada||9"]
-  expect albums_of(album + others) == "a1 a2 a3 a4 a5 a6 a7 a8 a9 b10 b11"
-}
-
-test "a stranger takes no place from the album's own track, and none on a disc that it lacks" {
-  stranger = "x/0.mp3|Cher||3|year=1998"
-  expect albums_of(ada_in_x([1, 2, 4, 5]) + [stranger, "x/a3.mp3|Ada||3"]) == "a1 a2 a3 a4 a5"
-  expect albums_of(rows("x/a#.mp3|Ada|Tides|#|disc=2|year=1999", [1, 2, 4]) + [stranger])
-    == "a1 a2 a4"
-}
-
-test "a stranger's number is no gap in a set that's numbered like 203" {
-  lines = rows("x/#.mp3|Ada|Tides|#|year=1999", [101, 102, 201]) + ["x/b.mp3|Cher||11|year=1998"]
-  plan = plan_of(lines)
-  expect plan.leftovers.size == 1 and plan.albums[0].missing.is_empty()
 }

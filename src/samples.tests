@@ -80,3 +80,15 @@ pub fn ada_in_x(numbers: [Int]) -> List<Text> { rows("x/a#.mp3|Ada|Tides|#/6|yea
 
 // The generated heaps draw on few values, so that tracks often compete.
 pub type Few = Int where 0 <= it <= 3
+
+// Where the tracks of several releases with one title lie.
+pub type Filing = at_top | in_one_folder | by_artist | by_release
+
+pub fn Filing.folder(self, artist: Str, title: Str, release: Int) -> Text {
+  match self {
+    :at_top => ""
+    :in_one_folder => "mix/"
+    :by_artist => "{artist}/{title}/"
+    :by_release => "r{release}/"
+  }
+}
