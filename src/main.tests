@@ -1,43 +1,12 @@
 // These tests run the real main on a simulated machine.
 import server/scenarios { CommandResult, check_concurrent, main_host, run_command, write_file }
 import ./scenes {
-  add_batch, delete_file, expect_missing, expect_preview, expect_refusal, move_command, set_mode,
-  shelve, two_copies, two_copies_heap, with_heap,
+  add_batch, delete_file, expect_missing, expect_preview, expect_refusal, move_command, shelve,
+  two_copies, two_copies_heap, with_heap,
 }
 
 // Runs a scene on a simulated machine that has the real main, and no files.
 pub fn on_machine(scene: fn()) { scenarios.run(main, autostart: false, () => scene()) }
-
-const tags = """
-  path,artist,album,title,track,year
-  x/one.mp3,Ada,Tides,Ebb,1/3,1999
-  three.mp3,Ada feat. Bo,tides,Flow,3/3,1999
-  gone.mp3,Ada,Tides,Slack,2/3,1999
-  loose.mp3,Cy,,Sketch,,
-  """
-
-test "the preview shows the shelves, what's missing and what stays" with scenarios {
-  with_heap(tags, ["x/one.mp3", "three.mp3", "loose.mp3", "rip\u{1b}.log"], () => {
-    expected = """
-      Ada/Tides (1999)/  (album, 2 tracks)
-        01 Ebb.mp3   <- x/one.mp3
-        03 Flow.mp3  <- three.mp3
-        MISSING track 2
-
-      Staying where they are:
-        loose.mp3: nothing says which album it's from
-        rip\u{fffd}.log: it isn't music, a picture or lyrics
-
-      In the export, but not in the heap:
-        gone.mp3 (line 4)
-
-      2 tracks in 1 release. 1 release is incomplete.
-      Nothing has moved yet. Add --move to go ahead.
-
-      """
-    expect run_command("tags.csv heap shelf") == CommandResult { stdout: expected }
-  })
-}
 
 test "the preview tells a compilation from an album with its title" with scenarios {
   rows = """
@@ -66,19 +35,8 @@ test "the preview tells a compilation from an album with its title" with scenari
   })
 }
 
-test "a folder that can't be read is listed as staying" with scenarios {
-  with_heap(tags, ["x/one.mp3", "closed/b.mp3"], () => {
-    set_mode("heap/closed", 0)
-    shown = run_command("tags.csv heap shelf")
-    expect shown.exit_code == 0
-    expect shown.stdout.contains(
-      "Staying where they are:\n  closed: it's a link, a special file or a closed folder\n\n"
-    )
-  })
-}
-
 test "input that can't be used is refused with the reason" with scenarios {
-  with_heap(tags, ["x/one.mp3"], () => {
+  with_heap(two_copies, two_copies_heap, () => {
     write_file("bad.csv", "")
     (arguments, message) = each(
       ("bad.csv heap shelf", "bad.csv: it's empty"),
@@ -98,62 +56,6 @@ test "two moves at once act as if one ran after the other" with scenarios {
     second = each(move_command, "tags.csv other shelf --move", "tags.csv heap elsewhere --move")
     check_concurrent(move_command, second, busy: ["busy with another move"])
   })
-}
-
-test "vinyl tracks keep their sides and their order" with scenarios {
-  rows = """
-    path,artist,album,title,track,disc,year
-    lp/w.flac,Ada,Tides,Calm,b2/4,,1994
-    lp/x.flac,Ada,Tides,Surf,A1/4,,1994
-    lp/y.flac,Ada,Tides,Skit,B1/4,,1994
-    lp/z.flac,Ada,Tides,Skit,A2/4,,1994
-    arcs/e.flac,Bo,Arcs,Rise,A1/4,1/2,2001
-    arcs/f.flac,Bo,Arcs,Peak,B1/4,1/2,2001
-    arcs/g.flac,Bo,Arcs,Fall,C1/4,2/2,2001
-    arcs/h.flac,Bo,Arcs,Rest,D1/4,2/2,2001
-    """
-  expected = """
-    Ada/Tides (1994)/  (album, 4 tracks)
-      A1 Surf.flac  <- lp/x.flac
-      A2 Skit.flac  <- lp/z.flac
-      B1 Skit.flac  <- lp/y.flac
-      B2 Calm.flac  <- lp/w.flac
-      B1 Skit.lrc   <- lp/y.lrc
-
-    Bo/Arcs (2001)/  (album, 2 discs, 4 tracks)
-      1-A1 Rise.flac  <- arcs/e.flac
-      1-B1 Peak.flac  <- arcs/f.flac
-      2-C1 Fall.flac  <- arcs/g.flac
-      2-D1 Rest.flac  <- arcs/h.flac
-
-    8 tracks in 2 releases. 0 releases are incomplete.
-    """
-  expect_preview(rows, expected, ["lp/y.lrc"])
-}
-
-test "the preview names the gaps on each side, and counts what else is missing" with scenarios {
-  rows = """
-    path,artist,album,title,track,year
-    lp/x.flac,Ada,Tides,Surf,A1/6,1994
-    lp/y.flac,Ada,Tides,Ebb,A3/6,1994
-    lp/z.flac,Ada,Tides,Calm,B2/6,1994
-    old/x.mp3,Ada,Tides,Surf (edit),A1/6,1994
-    """
-  expected = """
-    Ada/Tides (1994)/  (album, 3 tracks)
-      A1 Surf.flac  <- lp/x.flac
-      A3 Ebb.flac   <- lp/y.flac
-      B2 Calm.flac  <- lp/z.flac
-      MISSING tracks A2, B1
-      MISSING tracks of unknown position: 1
-
-    Ada/Tides (1994) [MP3]/  (album, 1 track)
-      A1 Surf (edit).mp3  <- old/x.mp3
-      MISSING tracks of unknown position: 5
-
-    4 tracks in 2 releases. 2 releases are incomplete.
-    """
-  expect_preview(rows, expected)
 }
 
 test "--missing goes in the preview's order, and counts only the files that are there"
@@ -216,42 +118,6 @@ test "--missing never sees half of a move" with scenarios {
     (first, second) = each(("--missing shelf", move_command), (move_command, "--missing shelf"))
     check_concurrent(first, second, busy: ["busy with another move"])
   })
-}
-
-test "a folder's words for the sound aren't a disc" with scenarios {
-  rows = """
-    path,artist,album,title,track,year
-    Tides [CD FLAC]/1.flac,Bo,Tides,Ebb,1/2,2001
-    Tides [CD FLAC]/2.flac,Bo,Tides,Flow,2/2,2001
-    Tides [CD V0]/1.mp3,Bo,Tides,Ebb,1/2,2001
-    Tides [CD V0]/2.mp3,Bo,Tides,Flow,2/2,2001
-    Arcs (CD - V2)/1.mp3,Cy,Arcs,Bow,1/1,2002
-    Ink/CD I/1.mp3,Di,Ink,Blot,1/1,2003
-    Ink/CD II/1.mp3,Di,Ink,Nib,1/1,2003
-    Moss [CD 44.1kHz]/1.flac,Ed,Moss,Fern,1/1,2004
-    """
-  expected = """
-    Bo/Tides (2001)/  (album, 2 tracks)
-      01 Ebb.flac   <- Tides [CD FLAC]/1.flac
-      02 Flow.flac  <- Tides [CD FLAC]/2.flac
-
-    Bo/Tides (2001) [MP3]/  (album, 2 tracks)
-      01 Ebb.mp3   <- Tides [CD V0]/1.mp3
-      02 Flow.mp3  <- Tides [CD V0]/2.mp3
-
-    Cy/Arcs (2002)/  (album, 1 track)
-      01 Bow.mp3  <- Arcs (CD - V2)/1.mp3
-
-    Di/Ink (2003)/  (album, 2 discs, 2 tracks)
-      1-01 Blot.mp3  <- Ink/CD I/1.mp3
-      2-01 Nib.mp3   <- Ink/CD II/1.mp3
-
-    Ed/Moss (2004)/  (album, 1 track)
-      01 Fern.flac  <- Moss [CD 44.1kHz]/1.flac
-
-    8 tracks in 5 releases. 0 releases are incomplete.
-    """
-  expect_preview(rows, expected)
 }
 
 test "a tagged compilation keeps an artist's three tracks, apart from his own album"

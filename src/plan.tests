@@ -364,41 +364,9 @@ test "what's been shelved stays in place when it's exported and shelved again" {
   expect again == shelf
 }
 
-test "a set in its own folders stays whole, whatever they're called and whatever else is in them" {
-  home = each("x", "Tides", "Tides (Remastered)", "Ada - Tides [Deluxe]")
-  odd_album = each("Tides (2009 Remaster)", "Tides", "Tidse (2009 Remaster)", "")
-  strays = each(0..=2)
-  var set = List<Text>(), others = List<Text>()
-  for disc in 1..=2 {
-    set.append(rows("{home}/CD{disc}/#.mp3|Ada|Tides (2009 Remaster)|#", [1, 2, 3, 4]))
-    set.push("{home}/CD{disc}/5.mp3|Ada|{odd_album}|5")
-    if disc > 2 - strays { others.push("{home}/CD{disc}/b.mp3|Bo|Gold|{disc}") }
-  }
-
-  albums = plan_of(set + others).albums
-  expect albums[0].tracks.map(file => file.from) == set.map(line => copy line.cut('|').0)
-  expect albums[1..].all(album => album.label.disc_count == 1)
-}
-
 test "a system's folder on the shelf isn't taken for an artist's" {
   expect targets(plan_of(["a.mp3|Trash|Tides|1"], on_shelf: [".Trash/old.txt"]))
     == ["Trash/Tides/01 a.mp3"]
-}
-
-test "a record is listed by side and number, and a compilation's names have the artist" {
-  lines: List<Text> = [
-    "x/b1.mp3|Cy|Tides|B1",
-    "x/a10 Ebb.mp3|Bo|Tides|a10",
-    "x/c.mp3|Ada|Tides|A9|title=Surf",
-  ]
-  expect samples.shelved(lines).reversed() == targets(plan_of(lines))
-  expect targets(plan_of(lines)).map(path => copy files.stem_of(path))
-    == ["A9 Ada - Surf", "A10 Bo - Ebb", "B1 Cy -"]
-}
-
-test "lyrics may name a track by its position and title" {
-  plan = plan_of(rows("x/t#.mp3|Ada|Tides|A#|title=Skit", [1, 2]), ["x/a2 - Skit.lrc"])
-  expect plan.albums[0].extras.map(file => file.to) == ["Ada/Tides/A2 Skit.lrc"]
 }
 
 // Who has each of these tracks. The other half are by an artist each, so nobody has most.

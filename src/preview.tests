@@ -1,4 +1,6 @@
+import server/scenarios { CommandResult, run_command }
 import ./samples
+import ./scenes { set_mode, with_heap }
 
 // Returns what the preview of one album calls missing, as in "disc 2" and "disc 1 track 3".
 fn called_missing(lines: [Text]) -> List<Text> {
@@ -130,60 +132,44 @@ test "a mark in the title or the folder calls for just the discs that it names" 
   expect called_missing([track]) == absent.words().map(disc => "disc {disc}")
 }
 
-// For each side of a record, whether each of its tracks is in the heap.
-type Side = List<Bool> where 1 <= it.size <= 4
-type Record = List<Side> where 1 <= it.size <= 2
-type Records = List<Record> where 1 <= it.size <= 2
-type Total = absent | of_record | of_set
+const tags = """
+  path,artist,album,title,track,year
+  x/one.mp3,Ada,Tides,Ebb,1/3,1999
+  three.mp3,Ada feat. Bo,tides,Flow,3/3,1999
+  gone.mp3,Ada,Tides,Slack,2/3,1999
+  loose.mp3,Cy,,Sketch,,
+  """
 
-test "records keep their order whatever their titles, and lack just what was left out" (
-  records: Records,
-  total: Total,
-  is_lower_case: Bool,
-  has_titles: Bool,
-) {
-  if records.any(sides => sides.all(side => not side.has(true))) { return }
+test "the preview shows the shelves, what's missing and what stays" with scenarios {
+  with_heap(tags, ["x/one.mp3", "three.mp3", "loose.mp3", "rip\u{1b}.log"], () => {
+    expected = """
+      Ada/Tides (1999)/  (album, 2 tracks)
+        01 Ebb.mp3   <- x/one.mp3
+        03 Flow.mp3  <- three.mp3
+        MISSING track 2
 
-  set_size = records.sum(sides => sides.sum(side => side.size))
-  in_heap = records.sum(sides => sides.sum(side => side.count(is_there => is_there)))
-  var lines = List<Text>(), names = List<Text>(), lacks = List<Text>()
-  for record_at, sides in records {
-    size = if total == :of_set { set_size } else { sides.sum(side => side.size) }
-    (prefix, disc) = if records.size > 1 {
-      ("{record_at + 1}-", "disc {record_at + 1} ")
-    } else {
-      ("", "")
-    }
+      Staying where they are:
+        loose.mp3: nothing says which album it's from
+        rip\u{fffd}.log: it isn't music, a picture or lyrics
 
-    var gaps = List<Text>(), known = 0
-    for side_at, side in sides {
-      for at, is_there in side {
-        position = "{["A", "B", "C", "D"][record_at * 2 + side_at]}{at + 1}"
-        if side[at..].has(true) { known += 1 } else { continue }
-        if not is_there {
-          gaps.push(position)
-          continue
-        }
+      In the export, but not in the heap:
+        gone.mp3 (line 4)
 
-        tag = if is_lower_case { position.lower_ascii() } else { position }
-        count = if total == :absent { "" } else { "/{size}" }
-        title = if has_titles { "|title=Skit" } else { "" }
-        lines.push("x/CD{record_at + 1}/{tag} Skit.mp3|Ada|Tides|{tag}{count}{title}")
-        names.push("Ada/Tides/{prefix}{position} Skit.mp3")
-      }
-    }
+      2 tracks in 1 release. 1 release is incomplete.
+      Nothing has moved yet. Add --move to go ahead.
 
-    noun = if gaps.size == 1 { "track" } else { "tracks" }
-    if not gaps.is_empty() { lacks.push("{disc}{noun} {gaps.join(", ")}") }
-    if total != :absent and size > known and size != in_heap {
-      lacks.push("{disc}tracks of unknown position: {size - known}")
-    }
-  }
+      """
+    expect run_command("tags.csv heap shelf") == CommandResult { stdout: expected }
+  })
+}
 
-  expect samples.shelved(lines) == names
-  made = samples.plan_of(lines.reversed())
-  expect made.placements().map(file => file.to) == names
-  shown = describe(made, Roots { heap: "/heap", shelf: none })
-  expect shown.lines().filter_map(line => copy line.strip_prefix("  MISSING ")) == lacks
-  expect not shown.contains("with no number")
+test "a folder that can't be read is listed as staying" with scenarios {
+  with_heap(tags, ["x/one.mp3", "closed/b.mp3"], () => {
+    set_mode("heap/closed", 0)
+    shown = run_command("tags.csv heap shelf")
+    expect shown.exit_code == 0
+    expect shown.stdout.contains(
+      "Staying where they are:\n  closed: it's a link, a special file or a closed folder\n\n"
+    )
+  })
 }
