@@ -1,4 +1,6 @@
+import server/scenarios
 import ./samples { plan_of, rows }
+import ./scenes { expect_preview }
 
 // Says where the extras go, and which of them stay, when the heap also has these other files.
 fn placed(lines: [Text], extras: [Text], untagged: [Text] = []) -> List<Text> {
@@ -297,4 +299,39 @@ test "pictures deep in an album's folder of scans follow it, but a tree of photo
 test "a disc that stays keeps a cover that's named after its set" {
   expect placed(rows("x/CD1/a#.mp3|Ada|Tides|#", [1, 2]), ["x/Tides.jpg"], ["x/CD2/b.mp3"])
     == ["Ada/Tides/Tides.jpg", "x/Tides.jpg stays"]
+}
+
+test "two copies in one folder each get its lyrics, its cover and its scans" with scenarios {
+  export_text = """
+    path,artist,album,title,track,year
+    x/a.flac,Ada,Tides,Ebb,1/2,1999
+    x/b.flac,Ada,Tides,Flow,2/2,1999
+    x/a.mp3,Ada,Tides,Ebb,1/2,1999
+    x/b.mp3,Ada,Tides,Flow,2/2,1999
+    """
+  expected = """
+    Ada/Tides (1999)/  (album, 2 tracks)
+      01 Ebb.flac    <- x/a.flac
+      02 Flow.flac   <- x/b.flac
+      01 Ebb.en.lrc  <- x/a.en.lrc
+      02 Flow.txt    <- x/flow.txt
+      back.png       <- x/Scans/back.png
+      cover.jpg      <- x/cover.jpg
+
+    Ada/Tides (1999) [MP3]/  (album, 2 tracks)
+      01 Ebb.mp3     <- x/a.mp3
+      02 Flow.mp3    <- x/b.mp3
+      01 Ebb.en.lrc  <- x/a.en.lrc
+      02 Flow.txt    <- x/flow.txt
+      back.png       <- x/Scans/back.png
+      cover.jpg      <- x/cover.jpg
+
+    Staying where they are:
+      holiday.jpg: it doesn't clearly belong to any music that's being shelved
+
+    4 tracks in 2 releases. 0 releases are incomplete.
+    """
+  expect_preview(export_text, expected, [
+    "x/a.en.lrc", "x/flow.txt", "x/Scans/back.png", "x/cover.jpg", "holiday.jpg",
+  ])
 }

@@ -50,6 +50,12 @@ test "input that can't be used is refused with the reason" with scenarios {
   })
 }
 
+test "nothing moves if the export has no album column" with scenarios {
+  with_heap("path,artist,title\na.mp3,Ada,Ebb\n", ["a.mp3"], () => {
+    expect_refusal(move_command, "column")
+  })
+}
+
 test "two moves at once act as if one ran after the other" with scenarios {
   with_heap(two_copies, two_copies_heap, () => {
     write_file("other/b.flac", "another heap")

@@ -1,8 +1,8 @@
-import server/scenarios { run_command, write_file }
+import server/scenarios { CommandResult, run_command, write_file }
 import ./main { on_machine }
 import ./scenes {
-  Pick, add_batch, as_promised, contents, delete_file, expect_batch, expect_missing, remembered,
-  shelve, tree, with_heap,
+  Pick, add_batch, as_promised, contents, delete_file, expect_batch, expect_missing, expect_refusal,
+  remembered, shelve, tree, with_heap,
 }
 
 // Later batches join the albums that the shelf remembers.
@@ -281,5 +281,38 @@ test "whatever the batches, shelved files keep their folders, and no album gets 
       expect remembered(shelf).map(path => "{shelf}/{path}")
         == arrived.map((stem, _) => is_at["{stem}.mp3"]).sorted()
     }
+  })
+}
+
+test "a shelf with no record is sorted onto itself, and then completed in place" with scenarios {
+  on_machine(() => {
+    add_batch([
+      "Ada/Tides (1999)/01 Ebb.mp3,Ada,Tides,Ebb,1/3,1999",
+      "new/flow.mp3,Ada,Tides,Flow,2/3,1999",
+    ])
+    expect_refusal("--missing heap", "record")
+
+    sorted = """
+      Ada/Tides (1999)/  (album, 2 tracks)
+        01 Ebb.mp3   (in place)
+        02 Flow.mp3  <- new/flow.mp3
+        MISSING track 3
+
+      2 tracks in 1 release. 1 release is incomplete.
+      Shelved 1 file.
+
+      """
+    expect run_command("tags.csv heap heap --move") == CommandResult { stdout: sorted }
+
+    add_batch(["calm.mp3,Ada feat. Bo,Tidse,Calm,3/3,1999"])
+    stdout = """
+      Ada/Tides (1999)/  (album, 3 tracks, 1 new)
+        03 Calm.mp3  <- calm.mp3
+
+      1 track in 1 release. 0 releases are incomplete.
+      Shelved 1 file.
+
+      """
+    expect run_command("tags.csv heap heap --complete --move") == CommandResult { stdout }
   })
 }

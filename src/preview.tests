@@ -1,6 +1,6 @@
 import server/scenarios { CommandResult, run_command }
 import ./samples
-import ./scenes { set_mode, with_heap }
+import ./scenes { expect_preview, set_mode, with_heap }
 
 // Returns what the preview of one album calls missing, as in "disc 2" and "disc 1 track 3".
 fn called_missing(lines: [Text]) -> List<Text> {
@@ -172,4 +172,66 @@ test "a folder that can't be read is listed as staying" with scenarios {
       "Staying where they are:\n  closed: it's a link, a special file or a closed folder\n\n"
     )
   })
+}
+
+test "the preview lists the rows and files that don't match, and makes names safe" with scenarios {
+  export_text = """
+    SourceFile\tArtist\tAlbum\tTitle\tTrack Number\tTotal Tracks\tDate\tGenre
+    heap/x/a.mp3\tAC/DC\tLive: Part 1\tWho? Me\t1\t3\t1992-10-27\tRock
+    heap/x/b.mp3\tAC/DC\tLive: Part 1\t12" Mix\t2\t3\t1992-10-27\tRock
+    heap/x/gone.mp3\tAC/DC\tLive: Part 1\tEncore\t3\t3\t1992-10-27\tRock
+    heap/twice.mp3\tBo\tArcs\tRise\t1\t2\t2001\tPop
+    heap/twice.mp3\tBo\tArcs\tFall\t2\t2\t2001\tPop
+    """
+  stdout = """
+    AC-DC/Live - Part 1 (1992)/  (album, 2 tracks)
+      01 Who Me.mp3   <- x/a.mp3
+      02 12' Mix.mp3  <- x/b.mp3
+      MISSING track 3
+
+    Staying where they are:
+      new.mp3: the export has no row for it
+      twice.mp3: the export has different rows for it
+      x/rip.cue: it isn't music, a picture or lyrics
+
+    In the export, but not in the heap:
+      heap/x/gone.mp3 (line 4)
+
+    2 tracks in 1 release. 1 release is incomplete.
+    Nothing has moved yet. Add --move to go ahead.
+
+    """
+  with_heap(export_text, ["x/a.mp3", "x/b.mp3", "twice.mp3", "new.mp3", "x/rip.cue"], () => {
+    expect run_command("tags.csv heap shelf") == CommandResult { stdout }
+  })
+}
+
+test "the preview shows a set with no tags, and one that's numbered straight through"
+    with scenarios {
+  export_text = """
+    path,artist,album,title,track,disc,year
+    Demos/CD1/01 Ebb.mp3,Ada,,,,,
+    Demos/CD1/02 Flow.mp3,Ada,,,,,
+    Demos/CD2/01 Calm.mp3,Ada,,,,,
+    b/rise.mp3,Bo,Arcs,Rise,1/5,1/2,2001
+    b/peak.mp3,Bo,Arcs,Peak,2/5,1/2,2001
+    b/fall.mp3,Bo,Arcs,Fall,3/5,2/2,2001
+    b/rest.mp3,Bo,Arcs,Rest,5/5,2/2,2001
+    """
+  expected = """
+    Ada/Demos/  (album, 2 discs, 3 tracks)
+      1-01 Ebb.mp3   <- Demos/CD1/01 Ebb.mp3
+      1-02 Flow.mp3  <- Demos/CD1/02 Flow.mp3
+      2-01 Calm.mp3  <- Demos/CD2/01 Calm.mp3
+
+    Bo/Arcs (2001)/  (album, 2 discs, 4 tracks)
+      1-01 Rise.mp3  <- b/rise.mp3
+      1-02 Peak.mp3  <- b/peak.mp3
+      2-03 Fall.mp3  <- b/fall.mp3
+      2-05 Rest.mp3  <- b/rest.mp3
+      MISSING disc 2 track 4
+
+    7 tracks in 2 releases. 1 release is incomplete.
+    """
+  expect_preview(export_text, expected)
 }

@@ -157,3 +157,25 @@ test "a late track joins an album that was remembered with a year in its title" 
     expect remembered() == ["Ada/Tides (1999)/01 Ebb.mp3", "Ada/Tides (1999)/02 Flow.mp3"]
   })
 }
+
+test "an artist's own track with another year, or none, stays with its album" with scenarios {
+  export_text = """
+    path,artist,album,title,track,year
+    t/1.mp3,Ada,Tides (1999),Surf,1/5,1999
+    t/2.mp3,Ada,Tides (1999),Ebb,2/5,1990
+    t/3.mp3,Ada,Tides (1999),Flow,3/5,1999
+    t/4.mp3,Ada,Tides (1999),Calm,4/5,
+    t/5.mp3,Ada,Tides (1999),Dawn,5/5,1999
+    """
+  expected = """
+    Ada/Tides (1999)/  (album, 5 tracks)
+      01 Surf.mp3  <- t/1.mp3
+      02 Ebb.mp3   <- t/2.mp3
+      03 Flow.mp3  <- t/3.mp3
+      04 Calm.mp3  <- t/4.mp3
+      05 Dawn.mp3  <- t/5.mp3
+
+    5 tracks in 1 release. 0 releases are incomplete.
+    """
+  expect_preview(export_text, expected)
+}
