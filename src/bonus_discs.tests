@@ -80,7 +80,7 @@ test "a bonus disc's folder is part of its set's, and a whole set's folder keeps
 }
 
 test "a bonus disc with a disc tag is part of its set" with scenarios {
-  rows = """
+  export_text = """
     path,artist,album,title,track,disc,year
     t/1.mp3,Ada,Tides (Deluxe),Surf,1/2,1/2,1994
     t/2.mp3,Ada,Tides (Deluxe),Ebb,2/2,1/2,1994
@@ -102,12 +102,12 @@ test "a bonus disc with a disc tag is part of its set" with scenarios {
 
     5 tracks in 3 releases. 0 releases are incomplete.
     """
-  expect_preview(rows, expected)
+  expect_preview(export_text, expected)
 }
 
 test "a set keeps its later discs from a namesake, and a bonus disc that disc 1 names"
     with scenarios {
-  rows = """
+  export_text = """
     path,artist,album,title,track,disc,year
     pile1/a.mp3,Ada,Tides,Ebb,2/2,1/2,1985
     pile1/b.mp3,Ada,Tides,Flow,1/1,2/2,1985
@@ -134,7 +134,7 @@ test "a set keeps its later discs from a namesake, and a bonus disc that disc 1 
 
     7 tracks in 3 releases. 1 release is incomplete.
     """
-  expect_preview(rows, expected)
+  expect_preview(export_text, expected)
 }
 
 test "a bonus disc and the disc 1 that names it find each other, whichever comes first"

@@ -1,9 +1,8 @@
+// A file that changes while it's being moved never leaves part of itself on the shelf.
 import sim
 import server/scenarios { CommandResult, main_host, read_file, run_command, write_file }
 import ./main { on_machine }
 import ./scenes { add_batch, contents, delete_file, move_command, shelve, tree }
-
-// A file that changes while it's being moved never leaves part of itself on the shelf.
 
 // Calls `change` just before a move's nth file operation, if it has that many.
 fn move_with_pause(operation: Int, change: concurrent fn() -> Bool) -> (CommandResult, Bool?) {

@@ -67,7 +67,7 @@ test "a position is free only on a record" {
 }
 
 test "a folder's words for the sound aren't a disc" with scenarios {
-  rows = """
+  export_text = """
     path,artist,album,title,track,year
     Tides [CD FLAC]/1.flac,Bo,Tides,Ebb,1/2,2001
     Tides [CD FLAC]/2.flac,Bo,Tides,Flow,2/2,2001
@@ -99,7 +99,7 @@ test "a folder's words for the sound aren't a disc" with scenarios {
 
     8 tracks in 5 releases. 0 releases are incomplete.
     """
-  expect_preview(rows, expected)
+  expect_preview(export_text, expected)
 }
 
 test "a set in its own folders stays whole, whatever they're called and whatever else is in them" {

@@ -5,7 +5,7 @@ import ./scenes { expect_preview, remembered, shelve }
 
 test "numbers such as 203 are a disc and a track, unless the album counts that high"
     with scenarios {
-  rows = """
+  export_text = """
     path,artist,album,title,track,year
     t/surf.mp3,Ada,Tides,Surf,101,1994
     t/ebb.mp3,Ada,Tides,Ebb,102,1994
@@ -35,11 +35,11 @@ test "numbers such as 203 are a disc and a track, unless the album counts that h
 
     8 tracks in 3 releases. 2 releases are incomplete.
     """
-  expect_preview(rows, expected)
+  expect_preview(export_text, expected)
 }
 
 test "a playlist's numbering doesn't invent a disc" with scenarios {
-  rows = """
+  export_text = """
     path,artist,album,title,track,year
     t/1.mp3,Ada,Tides,Surf,1/3,1994
     t/2.mp3,Ada,Tides,Ebb,2/3,1994
@@ -57,7 +57,7 @@ test "a playlist's numbering doesn't invent a disc" with scenarios {
 
     4 tracks in 2 releases. 0 releases are incomplete.
     """
-  expect_preview(rows, expected)
+  expect_preview(export_text, expected)
 }
 
 // Where a track of a set has its number, such as 203, and what else shows its disc.

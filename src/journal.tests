@@ -1,11 +1,10 @@
+// A move that fails or is interrupted is finished by running it again.
 import server/scenarios { CommandResult, main_host, power_loss, read_file, run_command, write_file }
 import ./main { on_machine }
 import ./scenes {
   add_batch, delete_file, expect_missing, expect_refusal, move_command, shelve, tree, two_copies,
   two_copies_heap, two_copies_shelved, with_heap,
 }
-
-// A move that fails or is interrupted is finished by running it again.
 
 test "a file that can't be moved is reported, and joins its album on the next run" with scenarios {
   with_heap(two_copies, two_copies_heap, () => {
@@ -90,14 +89,14 @@ test "after a kill, a power cut or a disk error, running it again finishes the m
 test "an interrupted move within one folder is finished too, and keeps what was in place"
     with scenarios {
   set_time_limit(300s)
-  rows = """
+  export_text = """
     path,artist,album,title,track
     Ada/Tides/01 Ebb.flac,Ada,Tides,Ebb,1
     Ada/Tides/02 Ebb.flac,Ada,Tides,Ebb,3
     b.flac,Ada,Tides,Ebb,2
     """
   paths: List<Text> = ["Ada/Tides/01 Ebb.flac", "Ada/Tides/02 Ebb.flac", "b.flac", "b.lrc"]
-  with_heap(rows, paths, () => {
+  with_heap(export_text, paths, () => {
     simulate(() => { _ = run_command("tags.csv heap heap --move") })
 
     // The export is out of date once the move has ended, and a further run has to be harmless.

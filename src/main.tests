@@ -9,14 +9,14 @@ import ./scenes {
 pub fn on_machine(scene: fn()) { scenarios.run(main, autostart: false, () => scene()) }
 
 test "the preview tells a compilation from an album with its title" with scenarios {
-  rows = """
+  export_text = """
     path,artist,album,title,track,disc
     mix/a.mp3,Ada,Summer,Ebb,1,1/2
     mix/b.mp3,Bo,Summer,Flow,2,1/2
     mix/c.mp3,Cy,Summer,Slack,3,1/2
     own/a.mp3,Ada,Summer,Ebb,1,
     """
-  with_heap(rows, ["mix/a.mp3", "mix/b.mp3", "mix/c.mp3", "own/a.mp3"], () => {
+  with_heap(export_text, ["mix/a.mp3", "mix/b.mp3", "mix/c.mp3", "own/a.mp3"], () => {
     expected = """
       Ada/Summer/  (album, 1 track)
         01 Ebb.mp3  <- own/a.mp3
@@ -128,7 +128,7 @@ test "--missing never sees half of a move" with scenarios {
 
 test "a tagged compilation keeps an artist's three tracks, apart from his own album"
     with scenarios {
-  rows = """
+  export_text = """
     path,artist,album,title,track,year,compilation
     1.mp3,Bing,Christmas Hits,Song 1,1,2004,1
     2.mp3,Al,Christmas Hits,Song 2,2,2004,1
@@ -160,12 +160,12 @@ test "a tagged compilation keeps an artist's three tracks, apart from his own al
 
     11 tracks in 2 releases. 0 releases are incomplete.
     """
-  expect_preview(rows, expected)
+  expect_preview(export_text, expected)
 }
 
 test "a tagged compilation is whole, though it's filed by artist and each has a year"
     with scenarios {
-  rows = """
+  export_text = """
     path,artist,album,title,track,year,compilation
     Bing/Summer Mix/1.mp3,Bing,Summer Mix,Song 1,1/8,1960,1
     Al/Summer Mix/2.mp3,Al,Summer Mix,Song 2,2/8,1961,1
@@ -189,5 +189,5 @@ test "a tagged compilation is whole, though it's filed by artist and each has a 
 
     8 tracks in 1 release. 0 releases are incomplete.
     """
-  expect_preview(rows, expected)
+  expect_preview(export_text, expected)
 }

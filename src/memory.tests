@@ -1,11 +1,10 @@
+// Later batches join the albums that the shelf remembers.
 import server/scenarios { CommandResult, run_command, write_file }
 import ./main { on_machine }
 import ./scenes {
   Pick, add_batch, as_promised, contents, delete_file, expect_batch, expect_missing, expect_refusal,
   remembered, shelve, tree, with_heap,
 }
-
-// Later batches join the albums that the shelf remembers.
 
 test "later batches complete the albums on the shelf" with scenarios {
   on_machine(() => {

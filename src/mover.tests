@@ -1,11 +1,10 @@
+// A move does what its preview showed, and running it again changes nothing.
 import server/scenarios { CommandResult, main_host, run_command, write_file }
 import ./main { on_machine }
 import ./scenes {
   Pick, add_batch, as_promised, contents, move_command, shelve, tree, two_copies, two_copies_heap,
   two_copies_shelved, with_heap,
 }
-
-// A move does what its preview showed, and running it again changes nothing.
 
 test "the move does what the preview showed, and a second one does nothing" with scenarios {
   with_heap(two_copies, two_copies_heap, () => {
@@ -86,13 +85,13 @@ test "whatever is in its way on the shelf, a track ends up where the preview say
 
 test "running a finished move again doesn't take a track out of its compilation" with scenarios {
   folder = "Various Artists/Summer"
-  rows = """
+  export_text = """
     path,artist,album,title,track
     {folder}/01 Ada - Ebb.mp3,Ada,Summer,Ebb,1
     {folder}/b.mp3,Bo,Summer,Flow,2
     {folder}/c.mp3,Cy,Summer,Slack,3
     """
-  with_heap(rows, ["{folder}/01 Ada - Ebb.mp3", "{folder}/b.mp3", "{folder}/c.mp3"], () => {
+  with_heap(export_text, ["{folder}/01 Ada - Ebb.mp3", "{folder}/b.mp3", "{folder}/c.mp3"], () => {
     expect run_command("tags.csv heap heap --move").stdout.ends_with("Shelved 2 files.\n")
     expect run_command("tags.csv heap heap --move").stdout.ends_with("Shelved 0 files.\n")
   })

@@ -1,10 +1,10 @@
 import server/scenarios
+import ./inventory { Leftover }
 import ./samples { ada_in_x, albums_of, plan_of, rows }
 import ./scenes { expect_preview }
-import ./inventory
 
 test "a stranger's song with no album tag stays, unless it comes next" with scenarios {
-  rows = """
+  export_text = """
     path,artist,album,title,track,year
     Downloads/1.mp3,Ada,Tides,Song 1,1,1999
     Downloads/2.mp3,Ada,Tides,Song 2,2,1999
@@ -32,7 +32,7 @@ test "a stranger's song with no album tag stays, unless it comes next" with scen
 
     7 tracks in 2 releases. 0 releases are incomplete.
     """
-  expect_preview(rows, expected)
+  expect_preview(export_text, expected)
 }
 
 type Kinship = stranger | no_artist | no_year | same_year | same_artist | guest_on_it | album_artist
@@ -63,7 +63,7 @@ test "a track with no album tag joins its neighbors just if it's akin to them, o
   )
   is_expected = number <= if has_totals { 10 } else { numbers[numbers.size - 1] + 1 }
   if numbers.has(number) or (kinship == :stranger and not is_expected) {
-    expect plan.leftovers == [inventory.Leftover { path: "x/b.mp3", reason: :no_album }]
+    expect plan.leftovers == [Leftover { path: "x/b.mp3", reason: :no_album }]
   } else {
     expect plan.leftovers.is_empty()
     if is_expected and not has_totals { expect plan.albums.size == 1 }

@@ -3,7 +3,7 @@ import ./samples { Few, ada_in_x, albums_of, memberships, plan_of, rows }
 import ./scenes { expect_preview }
 
 test "a track that lies with a namesake goes to its own artist's album" with scenarios {
-  rows = """
+  export_text = """
     path,artist,album artist,album,title,track,year
     dl/q1.mp3,Queen,Queen,Greatest Hits,Flash,1/5,1981
     dl/q2.mp3,Queen,Queen,Greatest Hits,Bicycle Race,2/5,1981
@@ -28,11 +28,11 @@ test "a track that lies with a namesake goes to its own artist's album" with sce
 
     7 tracks in 2 releases. 1 release is incomplete.
     """
-  expect_preview(rows, expected)
+  expect_preview(export_text, expected)
 }
 
 test "a stray doesn't split the scattered compilation that it lies with" with scenarios {
-  rows = """
+  export_text = """
     path,artist,album artist,album,title,track,year
     pile1/v1.mp3,Bo,Various Artists,Tides,One,1/6,1981
     pile1/v2.mp3,Cy,Various Artists,Tides,Two,2/6,1981
@@ -62,11 +62,11 @@ test "a stray doesn't split the scattered compilation that it lies with" with sc
 
     10 tracks in 2 releases. 0 releases are incomplete.
     """
-  expect_preview(rows, expected)
+  expect_preview(export_text, expected)
 }
 
 test "an odd track whose artist has nothing elsewhere is still a guest" with scenarios {
-  rows = """
+  export_text = """
     path,artist,album artist,album,title,track,year
     t/1.mp3,Ada,Ada,Tides,Surf,1/4,1991
     t/2.mp3,Ada,Ada,Tides,Ebb,2/4,1991
@@ -82,7 +82,7 @@ test "an odd track whose artist has nothing elsewhere is still a guest" with sce
 
     4 tracks in 1 release. 0 releases are incomplete.
     """
-  expect_preview(rows, expected)
+  expect_preview(export_text, expected)
 }
 
 // What has become of one of an album's last three tracks. It may lie in the folder of the first or

@@ -110,7 +110,7 @@ test "another edition or copy with the plain title doesn't split an album that h
 }
 
 test "a track's own year at the end of its album tag is no part of the title" with scenarios {
-  rows = """
+  export_text = """
     path,artist,album,title,track,year
     a/1.mp3,Ada,Tides,Song 1,1/3,1999
     a/2.mp3,Ada,Tides (1999),Song 2,2/3,1999
@@ -136,7 +136,7 @@ test "a track's own year at the end of its album tag is no part of the title" wi
 
     7 tracks in 3 releases. 0 releases are incomplete.
     """
-  expect_preview(rows, expected)
+  expect_preview(export_text, expected)
 }
 
 test "a late track joins an album that was remembered with a year in its title" with scenarios {

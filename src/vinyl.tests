@@ -1,3 +1,4 @@
+// The tracks of a vinyl record have positions such as A1 in place of numbers.
 import server/scenarios
 import ./files
 import ./preview { describe }
@@ -5,10 +6,8 @@ import ./samples { plan_of, rows, targets }
 import ./scenes { expect_preview }
 import ./space { Roots }
 
-// The tracks of a vinyl record have positions such as A1 in place of numbers.
-
 test "vinyl tracks keep their sides and their order" with scenarios {
-  rows = """
+  export_text = """
     path,artist,album,title,track,disc,year
     lp/w.flac,Ada,Tides,Calm,b2/4,,1994
     lp/x.flac,Ada,Tides,Surf,A1/4,,1994
@@ -35,11 +34,11 @@ test "vinyl tracks keep their sides and their order" with scenarios {
 
     8 tracks in 2 releases. 0 releases are incomplete.
     """
-  expect_preview(rows, expected, ["lp/y.lrc"])
+  expect_preview(export_text, expected, ["lp/y.lrc"])
 }
 
 test "the preview names the gaps on each side, and counts what else is missing" with scenarios {
-  rows = """
+  export_text = """
     path,artist,album,title,track,year
     lp/x.flac,Ada,Tides,Surf,A1/6,1994
     lp/y.flac,Ada,Tides,Ebb,A3/6,1994
@@ -60,7 +59,7 @@ test "the preview names the gaps on each side, and counts what else is missing" 
 
     4 tracks in 2 releases. 2 releases are incomplete.
     """
-  expect_preview(rows, expected)
+  expect_preview(export_text, expected)
 }
 
 test "a record is listed by side and number, and a compilation's names have the artist" {

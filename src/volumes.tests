@@ -5,7 +5,7 @@ import ./scenes { expect_missing, expect_preview, shelve }
 
 test "two compilations with one title and an artist in common keep their own tracks"
     with scenarios {
-  rows = """
+  export_text = """
     path,artist,album,title,track,year,compilation
     mix/2004-s1.mp3,Ada,Summer Mix,Song 2004 1,1/3,2004,
     mix/2004-s2.mp3,Bo,Summer Mix,Song 2004 2,2/3,2004,
@@ -43,7 +43,7 @@ test "two compilations with one title and an artist in common keep their own tra
 
     12 tracks in 4 releases. 0 releases are incomplete.
     """
-  expect_preview(rows, expected)
+  expect_preview(export_text, expected)
 }
 
 test "an artist's late tracks go to their own years' compilations, though they lie together"

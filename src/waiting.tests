@@ -1,11 +1,10 @@
+// With --complete, a release that misses something waits in the heap.
 import server/scenarios { CommandResult, main_host, power_loss, read_file, run_command }
 import ./main { on_machine }
 import ./scenes {
   Pick, add_batch, as_promised, contents, expect_batch, expect_missing, move_command, remembered,
   shelve, tree, with_heap,
 }
-
-// With --complete, a release that misses something waits in the heap.
 
 const preview_complete = "tags.csv heap shelf --complete"
 const move_complete = "tags.csv heap shelf --complete --move"
@@ -88,7 +87,7 @@ test "with --complete, albums wait in the heap until they're whole" with scenari
 test "a missing disc or position makes a release wait, and then there may be nothing to move"
     with scenarios {
   on_machine(() => {
-    rows = """
+    export_text = """
       path,artist,album,title,track,disc,year
       s/ink.mp3,Cy,Sketches,Ink,1/2,1/2,2010
       s/chalk.mp3,Cy,Sketches,Chalk,2/2,1/2,2010
@@ -108,13 +107,13 @@ test "a missing disc or position makes a release wait, and then there may be not
       There's nothing to move.
 
       """
-    expect_batch("heap", " --complete", rows, ["v/front.jpg"], stdout)
+    expect_batch("heap", " --complete", export_text, ["v/front.jpg"], stdout)
   })
 }
 
 test "a spare copy of a track waits, while its album goes ahead" with scenarios {
   on_machine(() => {
-    rows = """
+    export_text = """
       path,artist,album,title,track,year
       t/surf.mp3,Bo,Tides,Surf,1,1999
       t/ebb.mp3,Bo,Tides,Ebb,2,1999
@@ -135,7 +134,7 @@ test "a spare copy of a track waits, while its album goes ahead" with scenarios 
       Shelved 3 files.
 
       """
-    expect_batch("heap", " --complete --move", rows, [], stdout)
+    expect_batch("heap", " --complete --move", export_text, [], stdout)
   })
 }
 
