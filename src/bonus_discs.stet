@@ -4,6 +4,7 @@ import ./folder_hints
 import ./group { Group, compare }
 import ./grouping
 import ./spelling { Name }
+import ./titles
 import ./track { Track, times_in }
 
 pub fn settle(take tracks: List<Track>) -> List<Track> {
@@ -14,7 +15,10 @@ pub fn settle(take tracks: List<Track>) -> List<Track> {
   hinted = folder_hints.from_own_folders(tracks).filter(track => not track.album.is_empty())
   tracks_in_home = grouping.count_by_home(hinted)
   var sets = Map<Text, (Name, Edition)>()
-  for namesakes in by_title(hinted) {
+
+  // The words may be part of a first disc's title, as in "Tides + Bonus CD".
+  for same_title in titles.gather_indexes(hinted.map(track => track.with_bonus_as(:disc))) {
+    namesakes = same_title.map(at => hinted[at])
     if not (namesakes.any(is_on_bonus_disc) and namesakes.any(announces_bonus_disc)) { continue }
 
     // A bonus disc that's shelved with other discs has found its set.
@@ -50,14 +54,6 @@ fn is_on_bonus_disc(track: Track) -> Bool {
 
 fn announces_bonus_disc(track: Track) -> Bool {
   track.written.bonus is not none and track.disc == 1 and not is_on_bonus_disc(track)
-}
-
-// The words may be part of a first disc's title, as in "Tides + Bonus CD".
-fn by_title(tracks: [Track]) -> List<List<Track>> {
-  labels = grouping.label_titles(tracks.map(track => track.with_bonus_as(:disc)))
-  var found = Map<Size, List<Track>>()
-  for at, track in tracks { found.get_or_insert(labels[at], []).push(track) }
-  found.values()
 }
 
 // Returns a track from disc 1 of the album that the bonus disc most likely came with.

@@ -5,6 +5,7 @@ import ./folder_hints
 import ./group { Group, compare }
 import ./grouping
 import ./missing { Missing }
+import ./titles
 import ./track { Track }
 
 // For the path of each, returns it as it would be beside that album. `tagged` has the same tracks
@@ -19,7 +20,7 @@ pub fn find_misplaced(hinted: [Track], tagged: [Track]) -> Map<Text, Track> {
 
   tracks_in_home = grouping.count_by_home(hinted)
   var found = Map<Text, Track>()
-  for namesakes in grouping.split_by_title(hinted.filter(track => not track.album.is_empty())) {
+  for namesakes in titles.gather(hinted.filter(track => not track.album.is_empty())) {
     doubtful = namesakes.filter(track => has_neighbors_edition(track, ordinary))
     if doubtful.is_empty() { continue }
 

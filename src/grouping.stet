@@ -1,11 +1,11 @@
 // Decides which tracks form a release. Each track starts alone, and groups with the same album
 // title are joined in stages, with the strongest evidence first.
-import graph
 import ./files
 import ./group { Group, compare }
 import ./missing { Missing }
 import ./release { Release }
 import ./spelling { Name }
+import ./titles
 import ./track { Track }
 import ./volumes
 
@@ -13,21 +13,6 @@ part grouping_proofs
 
 pub const artists_on_compilation = 3
 pub const years_on_collection = 3
-
-// Words of which titles are made that many unrelated albums share, such as "The Very Best Of".
-const generic_words: List<Text> = [
-  "the", "of", "in", "and", "greatest", "hits", "best", "very", "live", "concert", "unplugged",
-  "collection", "anthology", "essential", "ultimate", "definitive", "gold", "platinum", "singles",
-  "demo", "demos", "ep", "remixes", "untitled", "christmas", "album", "vol", "volume", "i", "ii",
-  "iii",
-]
-
-fn is_generic_title(title: Name) -> Bool {
-  spelling.words(title.text)
-    .all(word => generic_words.has(word) or (word.size == 1 and word[0].is_digit()))
-}
-
-fn has_generic_title(tracks: [Track]) -> Bool { tracks.any(track => is_generic_title(track.album)) }
 
 // Between tracks whose titles had a year at the end, even a common title says much.
 fn are_dated(a: Group, b: Group) -> Bool { a.is_dated() and b.is_dated() }
@@ -52,7 +37,7 @@ pub fn releases(tracks: [Track]) -> List<Release> {
   tracks_in_home = count_by_home(ordered)
 
   var found = List<Release>()
-  by_title = split_by_title(ordered)
+  by_title = titles.gather(ordered)
   for at, namesakes in by_title {
     invariant if has_no_repeats(tracks) {
       every track: Track {
@@ -73,50 +58,6 @@ pub fn count_by_home(tracks: [Track]) -> Map<Text, Int> {
   counts
 }
 
-// Tracks whose titles are spelled alike are never parted here. So a guest's track stays with its
-// album, even if the guest has another whose title is one letter off.
-pub fn split_by_title(tracks: [Track]) -> List<List<Track>> {
-  claim every track: Track {
-    result.sum(part => part.count_of(track)) == tracks.count_of(track)
-  }
-
-  labels = label_titles(tracks)
-  var by_title = Map<Size, List<Track>>()
-  for at, track in tracks { by_title.get_or_insert(labels[at], []).push(track) }
-  by_title.values()
-}
-
-// What two tracks have to share, for one's album title to be taken for a typo of the other's.
-type Tie = home(Text) | artist(Text) | year_and_total(Int, Int)
-
-fn ties_of(track: Track) -> List<Tie> {
-  var ties: List<Tie> = [:home(track.home), :artist(track.owner().lead.key)]
-  for name in track.owner().names { ties.push_unique(:artist(name.key)) }
-  if (track.year, track.track_total) is (some(year), some(total)) {
-    ties.push(:year_and_total(year, total))
-  }
-
-  ties
-}
-
-// Returns a label for each track, which is the same for spellings of one album title.
-pub fn label_titles(tracks: [Track]) -> List<Size> {
-  var same = graph.UnionFind.new()
-  var first_uses = Map<Text, Size>(), titles_by_tie = Map<Tie, List<Name>>()
-  for at, track in tracks {
-    _ = same.union(at, first_uses.get_or_insert(track.album.key, at))
-    for tie in ties_of(track) { titles_by_tie.get_or_insert(tie, []).push(track.album) }
-  }
-
-  for _, titles in titles_by_tie {
-    for key, usual in spelling.corrections(titles) {
-      _ = same.union(first_uses[key], first_uses[usual.key])
-    }
-  }
-
-  same.labels(tracks.size)
-}
-
 pub fn group_namesakes(tracks: [Track], tracks_in_home: Map<Text, Int>) -> List<Group> {
   claim if has_no_repeats(tracks) { hold_just(result, tracks) }
 
@@ -131,7 +72,7 @@ pub fn join_in_stages(
 ) -> List<Group> {
   claim if has_no_repeats(tracks) { hold_just(result, tracks) }
 
-  is_generic = has_generic_title(tracks)
+  is_generic = titles.is_common_for(tracks)
   var groups = join_by_artist(tracks, usual_artists(tracks), tracks_in_home, with_sure_year)
   groups = join_songs_of_many_years(groups)
   groups = join(groups, is_sure_guest_spot)  // Before a compilation can take the guest.
@@ -156,7 +97,7 @@ pub fn join_by_artist(
 ) -> List<Group> {
   claim hold_just(result, tracks)
 
-  is_generic = has_generic_title(tracks)
+  is_generic = titles.is_common_for(tracks)
   tagged_artists =
     tracks.filter_map(track => if track.is_compilation { track.artist.lead.key } else { none })
   has_compilation = Set.of(tagged_artists).size >= artists_on_compilation

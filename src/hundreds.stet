@@ -2,7 +2,7 @@
 import ./album_title { Ordinal }
 import ./files
 import ./folder_hints
-import ./grouping
+import ./titles
 import ./track { Track, times_in }
 
 // Beside a remembered 101, a higher number is nearer to that than to the start of a disc.
@@ -15,10 +15,8 @@ pub fn split(take tracks: List<Track>) -> List<Track> {
 
   // A folder may give a track its title or its disc.
   hinted = folder_hints.from_own_folders(tracks)
-  labels = grouping.label_titles(hinted)
-  var by_title = Map<Size, List<Track>>(), disc_totals = Map<Text, Ordinal?>()
-  for at, track in hinted { by_title.get_or_insert(labels[at], []).push(track) }
-  for _, namesakes in by_title {
+  var disc_totals = Map<Text, Ordinal?>()
+  for namesakes in titles.gather(hinted) {
     if are_plain(namesakes) { continue }
     for track in namesakes { disc_totals[track.path] = track.disc_total }
   }

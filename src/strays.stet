@@ -5,20 +5,20 @@ import ./folder_hints { keeps_tags }
 import ./group { Group }
 import ./grouping
 import ./spelling { Name }
+import ./titles
 import ./track { Slot, Track }
 
 // For the path of each stray, returns a track of its own album. `tagged` has the same tracks as
 // `hinted`, without what their folders said.
 pub fn find(hinted: [Track], tagged: [Track]) -> Map<Text, Track> {
-  labels = grouping.label_titles(hinted)
-  titled = List.filled_by(hinted.size, at => at).filter(at => not hinted[at].album.is_empty())
   tagged_at = indexes_by_path(tagged)
   tracks_in_home = grouping.count_by_home(hinted)
 
   var found = Map<Text, Track>()
-  for _, same_title in titled.group_by(at => labels[at]) {
+  for same_title in titles.gather_indexes(hinted) {
     first = hinted[same_title[0]]
-    if same_title.all(at => hinted[at].home == first.home)
+    if first.album.is_empty()
+        or same_title.all(at => hinted[at].home == first.home)
         or same_title.all(at => has_year_and_total_of(hinted[at], first)) {
       continue
     }

@@ -4,6 +4,7 @@ import ./folder_hints
 import ./group { Group }
 import ./grouping
 import ./spelling { Name }
+import ./titles
 import ./track { Slot, Track, times_in }
 
 pub fn settle(take tracks: List<Track>) -> List<Track> {
@@ -35,7 +36,7 @@ fn tracks_losing_year(hinted: [Track]) -> Map<Text, Track> {
   for track in hinted { parts.get_or_insert(Part.of(track), []).push(track.slot()) }
 
   var found = Map<Text, Track>()
-  for namesakes in grouping.split_by_title(as_tagged) {
+  for namesakes in titles.gather(as_tagged) {
     if not namesakes.any(has_own_year) { continue }
 
     losing = if namesakes.all(has_own_year) {
