@@ -11,18 +11,45 @@ pub fn gather(tracks: [Track]) -> List<List<Track>> {
     result.sum(part => part.count_of(track)) == tracks.count_of(track)
   }
 
-  gather_indexes(tracks).map(indexes => indexes.map(at => tracks[at]))
+  var parts = List<List<Track>>()
+  by_title = gather_indexes(tracks)
+  for done, indexes in by_title {
+    invariant every track: Track {
+      parts.sum(part => part.count_of(track))
+        == by_title[..done].sum(earlier => earlier.count(at => tracks.get(at) == track))
+    }
+
+    parts.push(indexes.map(at => tracks[at]))
+  }
+
+  parts
 }
 
 // The same, but it returns where the tracks are in the list.
 pub fn gather_indexes(tracks: [Track]) -> List<List<Size>> {
+  claim every indexes in result {
+    every at in indexes { at < tracks.size }
+  }
+
   claim every track: Track {
     result.sum(indexes => indexes.count(at => tracks.get(at) == track)) == tracks.count_of(track)
   }
 
   labels = label(tracks)
   var by_title = Map<Size, List<Size>>()
-  for at in 0..tracks.size { by_title.get_or_insert(labels[at], []).push(at) }
+  for done in 0..tracks.size {
+    invariant every _, indexes in by_title {
+      every at in indexes { at < tracks.size }
+    }
+
+    invariant every track: Track {
+      by_title.values().sum(indexes => indexes.count(at => tracks.get(at) == track))
+        == tracks[..done].count_of(track)
+    }
+
+    by_title.get_or_insert(labels[done], []).push(done)
+  }
+
   by_title.values()
 }
 
