@@ -1,5 +1,6 @@
 // Finds the tracks that took an edition from their neighbors, but fill a gap in the ordinary one.
 import ./album_title { AlbumTitle, Edition }
+import ./destination { Destination }
 import ./files
 import ./folder_hints
 import ./group { Group, compare }
@@ -8,9 +9,9 @@ import ./missing { Missing }
 import ./titles
 import ./track { Track }
 
-// For the path of each, returns it as it would be beside that album. `tagged` has the same tracks
-// as `hinted`, without what their folders said.
-pub fn find_misplaced(hinted: [Track], tagged: [Track]) -> Map<Text, Track> {
+// For the path of each, returns where it belongs. `tagged` has the same tracks as `hinted`, without
+// what their folders said.
+pub fn find_misplaced(hinted: [Track], tagged: [Track]) -> Map<Text, Destination> {
   var ordinary = Set<Text>()
   for track in tagged {
     if track.edition.key.is_empty() and not track.album.is_empty() { ordinary.add(track.path) }
@@ -19,7 +20,7 @@ pub fn find_misplaced(hinted: [Track], tagged: [Track]) -> Map<Text, Track> {
   if not hinted.any(track => has_neighbors_edition(track, ordinary)) { return Map() }
 
   tracks_in_home = grouping.count_by_home(hinted)
-  var found = Map<Text, Track>()
+  var found = Map<Text, Destination>()
   for namesakes in titles.gather(hinted.filter(track => not track.album.is_empty())) {
     doubtful = namesakes.filter(track => has_neighbors_edition(track, ordinary))
     if doubtful.is_empty() { continue }
@@ -34,7 +35,8 @@ pub fn find_misplaced(hinted: [Track], tagged: [Track]) -> Map<Text, Track> {
       part = Group.of(plain, artists)
       gaps = List.filled_by(albums.size, at => at).filter(at => has_gap_for(albums[at], part))
       best = gaps.min_by(at => albums[at].differences(part)) else continue
-      found[track.path] = Track { ..plain, home: albums[best].release.tracks.value_at(0).home }
+      home = albums[best].release.tracks.value_at(0).home
+      found[track.path] = Destination { ..Destination.beside(plain), home }
       albums[best].absorb(part)
     }
   }

@@ -1,6 +1,7 @@
 // Fills in what the tags leave out, from the folders that the tracks are in.
 import ./album_title { AlbumTitle, split_disc, without_bonus_disc }
 import ./common { commonest }
+import ./destination { Destination }
 import ./editions
 import ./files
 import ./spelling
@@ -48,21 +49,27 @@ pub fn apply(tracks: [Track]) -> List<Track> {
 fn with_strays_at_home(
   take hinted: List<Track>,
   tagged: [Track],
-  mates: Map<Text, Track>,
+  destinations: Map<Text, Destination>,
 ) -> List<Track> {
   proved require are_same_files(hinted, tagged) and all_keep_tags(hinted, tagged)
   claim are_same_files(result, tagged) and all_keep_tags(result, tagged)
 
   var settled = hinted
-  settled.retain(track => not mates.has(track.path))
+  settled.retain(track => not destinations.has(track.path))
 
   for at, track in tagged {
     invariant every path: Text {
       times_in(settled, path)
-        == if mates.has(path) { times_in(tagged[..at], path) } else { times_in(tagged, path) }
+        == if destinations.has(path) {
+          times_in(tagged[..at], path)
+        } else {
+          times_in(tagged, path)
+        }
     }
 
-    if mates.get(track.path) is some(mate) { settled.push(strays.beside(track, mate)) }
+    if destinations.get(track.path) is some(destination) {
+      settled.push(destination.receive(track))
+    }
   }
 
   settled

@@ -1,20 +1,20 @@
 // Finds the tracks that lie with an album of their title, but fill a gap in a namesake elsewhere.
 import ./credit { Credit }
+import ./destination { Destination }
 import ./files { folder_of }
-import ./folder_hints { keeps_tags }
 import ./group { Group }
 import ./grouping
 import ./spelling { Name }
 import ./titles
 import ./track { Slot, Track }
 
-// For the path of each stray, returns a track of its own album. `tagged` has the same tracks as
-// `hinted`, without what their folders said.
-pub fn find(hinted: [Track], tagged: [Track]) -> Map<Text, Track> {
+// For the path of each stray, returns where it belongs. `tagged` has the same tracks as `hinted`,
+// without what their folders said.
+pub fn find(hinted: [Track], tagged: [Track]) -> Map<Text, Destination> {
   tagged_at = indexes_by_path(tagged)
   tracks_in_home = grouping.count_by_home(hinted)
 
-  var found = Map<Text, Track>()
+  var found = Map<Text, Destination>()
   for same_title in titles.gather_indexes(hinted) {
     first = hinted[same_title[0]]
     if first.album.is_empty()
@@ -31,25 +31,10 @@ pub fn find(hinted: [Track], tagged: [Track]) -> Map<Text, Track> {
       artists: grouping.usual_artists(tracks),
     }
 
-    for path, mate in namesakes.strays(tracks_in_home) { found[path] = mate }
+    for path, destination in namesakes.strays(tracks_in_home) { found[path] = destination }
   }
 
   found
-}
-
-// Returns the track as it would be if it lay beside the other one.
-pub fn beside(tagged: Track, mate: Track) -> Track {
-  claim keeps_tags(result, tagged)
-
-  takes_disc = not (tagged.is_disc_sure or mate.is_disc_sure)
-  Track {
-    ..tagged,
-    home: mate.home,
-    album: if tagged.album.key.is_empty() { mate.album } else { tagged.album },
-    edition: if tagged.edition.key.is_empty() { mate.edition } else { tagged.edition },
-    disc: if takes_disc { mate.disc } else { tagged.disc },
-    disc_total: if takes_disc { mate.disc_total } else { tagged.disc_total },
-  }
 }
 
 fn indexes_by_path(tracks: [Track]) -> Map<Text, Size> {
@@ -66,7 +51,7 @@ type Namesakes {
 
 fn Namesakes.as_tagged(self, track: Track) -> read Track { @tagged[@index_of[track.path]] }
 
-fn Namesakes.strays(self, tracks_in_home: Map<Text, Int>) -> Map<Text, Track> {
+fn Namesakes.strays(self, tracks_in_home: Map<Text, Int>) -> Map<Text, Destination> {
   odd = odd_paths(@tracks)
   by_home = List.filled_by(@tracks.size, at => Size(at)).group_by(at => @tracks[at].home)
   scattered = @tracks.filter(track => {
@@ -88,16 +73,16 @@ fn Namesakes.strays(self, tracks_in_home: Map<Text, Int>) -> Map<Text, Track> {
     others = @tracks.filter(track => not paths.has(track.path))
     var trial = Trial.of(grouping.join_by_artist(others, @artists, tracks_in_home))
     places = suspects.map(suspect => @place(suspect.track, edit trial))
-    var mates = Map<Text, Track>()
-    for done, (at, mate) in places {
+    var found = Map<Text, Destination>()
+    for done, (at, destination) in places {
       suspect = suspects[done]
       if trial.albums[at].release.tracks.any((_, other) => @is_kin(suspect, other, as_they_lie)) {
-        mates[suspect.track.path] = mate
+        found[suspect.track.path] = destination
       }
     }
 
-    if mates.size == suspects.size { return mates }
-    suspects.retain(suspect => mates.has(suspect.track.path))
+    if found.size == suspects.size { return found }
+    suspects.retain(suspect => found.has(suspect.track.path))
   }
 
   Map()
@@ -198,8 +183,8 @@ fn Namesakes.are_one_album(self, a: Group, b: Group) -> Bool {
   })
 }
 
-// Puts the track in a gap among those like it. Returns that album, and the track that it's beside.
-fn Namesakes.place(self, track: Track, edit trial: Trial) -> (Size, Track) {
+// Puts the track in a gap among those like it. Returns that album, and the track's place with it.
+fn Namesakes.place(self, track: Track, edit trial: Trial) -> (Size, Destination) {
   tagged = @as_tagged(track)
 
   // A folder such as CD2 does give its disc, if no other album is in it.
@@ -207,7 +192,7 @@ fn Namesakes.place(self, track: Track, edit trial: Trial) -> (Size, Track) {
     folder_of(other.path) != folder_of(track.path) or @are_alike(track, other)
   })
 
-  var gaps = List<(Size, Track, Group)>()
+  var gaps = List<(Size, Destination, Group)>()
   for at, album in trial.albums {
     var discs = Set<Int>()
     for _, mate in album.release.tracks {
@@ -216,8 +201,12 @@ fn Namesakes.place(self, track: Track, edit trial: Trial) -> (Size, Track) {
       }
 
       discs.add(mate.disc)
-      neighbor = if keeps_disc { Track { ..track, home: mate.home } } else { copy mate }
-      moved = beside(tagged, neighbor)
+      destination = Destination {
+        ..Destination.beside(if keeps_disc { track } else { mate }),
+        home: mate.home,
+      }
+
+      moved = destination.receive(tagged)
       part = Group.of(moved, @artists)
       if not (album.has_room_for(part) and has_total_of_its_disc(moved, album)) { continue }
 
@@ -226,21 +215,21 @@ fn Namesakes.place(self, track: Track, edit trial: Trial) -> (Size, Track) {
       })
 
       if album.expects(part) or (not had_disc and @may_be_further_disc(track, moved.disc, mate)) {
-        gaps.push((at, neighbor, part))
+        gaps.push((at, destination, part))
       }
     }
   }
 
   if gaps.find_min_by(gap => trial.albums[gap.0].differences(gap.2)) is some(best) {
-    (at, mate, part) = gaps[best]
+    (at, destination, part) = gaps[best]
     trial.albums[at].absorb(part)
-    return (at, mate)
+    return (at, destination)
   }
 
   // Its kin may all be strays too, so it starts an album for them, in a home of its own.
   alone = Track { ..tagged, home: track.path, album: track.album }
   trial.albums.push(Group.of(alone, @artists))
-  (trial.albums.size - 1, alone)
+  (trial.albums.size - 1, Destination.beside(alone))
 }
 
 // Discs differ in length, so only its artist's tracks on the same disc count, if there are any.
