@@ -7,12 +7,12 @@ import ./spelling { Name }
 import ./titles
 import ./track { Track, times_in }
 
-pub fn settle(take tracks: List<Track>) -> List<Track> {
+pub fn match_editions(take tracks: List<Track>) -> List<Track> {
   claim every path: Text { times_in(result, path) == times_in(old tracks, path) }
 
   if not (tracks.any(is_on_bonus_disc) and tracks.any(announces_bonus_disc)) { return tracks }
 
-  hinted = folder_hints.from_own_folders(tracks).filter(track => not track.album.is_empty())
+  hinted = folder_hints.apply(tracks).filter(track => not track.album.is_empty())
   tracks_in_home = grouping.count_by_home(hinted)
   var sets = Map<Text, (Name, Edition)>()
 

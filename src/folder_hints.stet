@@ -1,15 +1,12 @@
 // Fills in what the tags leave out, from the folders that the tracks are in.
 import ./album_title { AlbumTitle, split_disc, without_bonus_disc }
 import ./common { commonest }
-import ./destination { Destination }
-import ./editions
 import ./files
 import ./spelling
 import ./strangers
-import ./strays
 import ./track { Track, times_in }
 
-spec fn are_same_files(a: [Track], b: [Track]) -> Bool {
+pub spec fn are_same_files(a: [Track], b: [Track]) -> Bool {
   every path: Text { times_in(a, path) == times_in(b, path) }
 }
 
@@ -37,45 +34,6 @@ spec fn keep_tags_in_order(hinted: [Track], tagged: [Track]) -> Bool {
 }
 
 pub fn apply(tracks: [Track]) -> List<Track> {
-  claim every path: Text { times_in(result, path) == times_in(tracks, path) }
-  claim all_keep_tags(result, tracks)
-
-  hinted = from_own_folders(tracks)
-  settled = with_strays_at_home(hinted, tracks, strays.find(hinted, tracks))
-  with_strays_at_home(settled, tracks, editions.find_misplaced(settled, tracks))
-}
-
-// What its folder said doesn't go for a stray from another album or edition.
-fn with_strays_at_home(
-  take hinted: List<Track>,
-  tagged: [Track],
-  destinations: Map<Text, Destination>,
-) -> List<Track> {
-  proved require are_same_files(hinted, tagged) and all_keep_tags(hinted, tagged)
-  claim are_same_files(result, tagged) and all_keep_tags(result, tagged)
-
-  var settled = hinted
-  settled.retain(track => not destinations.has(track.path))
-
-  for at, track in tagged {
-    invariant every path: Text {
-      times_in(settled, path)
-        == if destinations.has(path) {
-          times_in(tagged[..at], path)
-        } else {
-          times_in(tagged, path)
-        }
-    }
-
-    if destinations.get(track.path) is some(destination) {
-      settled.push(destination.receive(track))
-    }
-  }
-
-  settled
-}
-
-pub fn from_own_folders(tracks: [Track]) -> List<Track> {
   claim every path: Text { times_in(result, path) == times_in(tracks, path) }
   claim all_keep_tags(result, tracks)
 

@@ -1,8 +1,9 @@
 import server/scenarios
+import ./refining
 import ./samples { plan_of, rows }
 import ./scenes { expect_preview }
 
-fn hinted(lines: [Text]) -> List<Track> { apply(samples.tracks(lines)) }
+fn hinted(lines: [Text]) -> List<Track> { refining.fill_blanks(samples.tracks(lines)) }
 
 fn albums(lines: [Text]) -> List<Text> {
   hinted(lines).map(track => "{track.album.text} {track.edition.label}".trim())

@@ -14,7 +14,7 @@ pub fn split(take tracks: List<Track>) -> List<Track> {
   if not tracks.any(track => split_number(track) is not none or was_split(track)) { return tracks }
 
   // A folder may give a track its title or its disc.
-  hinted = folder_hints.from_own_folders(tracks)
+  hinted = folder_hints.apply(tracks)
   var disc_totals = Map<Text, Ordinal?>()
   for namesakes in titles.gather(hinted) {
     if are_plain(namesakes) { continue }

@@ -1,11 +1,8 @@
 // Matches the export's rows with the files that are really in the heap.
 import unicode
-import ./bonus_discs
 import ./export { Row }
 import ./files
-import ./hundreds
 import ./spelling { Name }
-import ./title_years
 import ./track { Track, album_titles, is_hundredth, times_in }
 
 // Why a file isn't shelved.
@@ -87,7 +84,6 @@ pub fn Inventory.of(
   }
 
   inventory.tracks.extend(shelved)
-  inventory.tracks = bonus_discs.settle(hundreds.split(title_years.settle(inventory.tracks)))
   for at, path in heap.special {
     invariant every other: Text {
       inventory.times_listed(other)

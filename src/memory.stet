@@ -59,8 +59,7 @@ pub data Settled { tracks: List<Track> = [], in_heap: Set<Text> = Set() }
 // Returns the tracks of each album whose title is like that of one from the heap. No other can be
 // joined, and sorting them all would take as long as sorting the whole shelf.
 pub fn Settled.namesakes_of(self, heap: [Track]) -> List<Track> {
-  by_initial =
-    titles_of(folder_hints.from_own_folders(heap)).keys().group_by(title => initial(title))
+  by_initial = titles_of(folder_hints.apply(heap)).keys().group_by(title => initial(title))
   wanted = titles_of(@tracks).filter(title => {
     by_initial.get(initial(title)) is some(others) and others.any(other => other.is_like(title))
   })

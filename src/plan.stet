@@ -8,6 +8,7 @@ import ./grouping
 import ./inventory { Inventory, Leftover, Listing }
 import ./missing { Missing }
 import ./naming { Label, safe_name }
+import ./refining
 import ./release { Release }
 import ./space { Placement, Roots, Space, meet_no_other_music }
 import ./track { Track, times_in }
@@ -112,7 +113,8 @@ pub fn Plan.make(inventory: Inventory, take space: Space) -> Plan {
   }
 
   // The albums' tracks are just those whose album is known, from their tags or their folder.
-  spec hinted = folder_hints.apply(inventory.tracks)
+  spec tagged = refining.correct_tags(inventory.tracks)
+  spec hinted = refining.fill_blanks(tagged)
   claim if inventory.has_no_repeats() {
     every track: Track {
       times_held(result.albums, track)
@@ -120,9 +122,10 @@ pub fn Plan.make(inventory: Inventory, take space: Space) -> Plan {
     }
   }
 
-  // What an album knows of its tracks is what their tags said, with only the blanks filled in.
+  // What an album knows of its tracks is what their corrected tags say, with only the blanks filled
+  // in.
   claim if inventory.has_no_repeats() {
-    every album in result.albums { folder_hints.all_keep_tags(album.tags, inventory.tracks) }
+    every album in result.albums { folder_hints.all_keep_tags(album.tags, tagged) }
   }
 
   // Each picture and lyrics file goes to an album, or is listed as staying.
@@ -130,7 +133,7 @@ pub fn Plan.make(inventory: Inventory, take space: Space) -> Plan {
 
   claim every album in result.albums { album.fits_on((old space).shelf, (old space).roots) }
 
-  tracks = folder_hints.apply(inventory.tracks)
+  tracks = refining.fill_blanks(refining.correct_tags(inventory.tracks))
   unplaced = tracks.filter(track => track.album.is_empty())
   leftovers =
     inventory.leftovers + unplaced.map(track => Leftover { path: track.path, reason: :no_album })

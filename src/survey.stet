@@ -6,6 +6,7 @@ import ./inventory { Inventory, Listing }
 import ./memory { Memory, Settled }
 import ./plan { Album, Plan, times_left, times_shelved }
 import ./record { Record }
+import ./refining
 import ./space { Roots, Space }
 import ./track { Track, times_in }
 
@@ -81,7 +82,8 @@ fn plan_for(
   in_heap = heap.files + heap.special
   var hosts = List<Track>()
   if not settled.tracks.is_empty() {
-    hosts = settled.namesakes_of(Inventory.of(rows, heap, heap_names, on_shelf).tracks)
+    new_tracks = Inventory.of(rows, heap, heap_names, on_shelf).tracks
+    hosts = settled.namesakes_of(refining.correct_tags(new_tracks))
   }
 
   // A remembered album has a say only if it gains a track where it is. One that can't, as its

@@ -7,7 +7,7 @@ import ./spelling { Name }
 import ./titles
 import ./track { Slot, Track, times_in }
 
-pub fn settle(take tracks: List<Track>) -> List<Track> {
+pub fn take_off(take tracks: List<Track>) -> List<Track> {
   claim every path: Text { times_in(result, path) == times_in(old tracks, path) }
 
   // A folder's name may give the title.
@@ -15,7 +15,7 @@ pub fn settle(take tracks: List<Track>) -> List<Track> {
     return tracks
   }
 
-  losing = tracks_losing_year(folder_hints.from_own_folders(tracks))
+  losing = tracks_losing_year(folder_hints.apply(tracks))
   tracks.map(track => {
     hinted = losing.get(track.path) else return track
     if track.album.is_empty() {
