@@ -10,14 +10,14 @@ pub type Group {
   pub readonly years: Set<Int>,
   pub readonly leads: Set<Text>,
   pub readonly album_artists: Set<Text>,
+  pub readonly has_common_title: Bool,  // Whether unrelated albums may well have its title too.
   shelved_in: Set<Text>,  // The folder of any tracks that are on the shelf already.
-  sure_years: Set<Int>,   // A year that's known to be the release's, and not only a song's.
+  sure_years: Set<Int>,  // A year that's known to be the release's, and not only a song's.
   front_names: Set<Text>,
   tracks_by_name: Map<Text, Int>,
   tracks_by_lead: Map<Text, Int>,  // The same, but for appearances as a guest.
   top_lead_count: Int,             // The largest count in tracks_by_lead.
   compilation_count: Int,          // How many tracks are tagged as being on a compilation.
-  dated_count: Int,                // How many had a year taken off their album's title.
   pub readonly numbered_count: Int,
   position_count: Int,
   formats: Set<Text>,
@@ -47,7 +47,12 @@ fn Disc.absorb(edit self, other: Disc) {
 fn Disc.size_of_sides(self) -> i128 { @sides.values().sum(highest => i128(highest)) }
 
 // `artists` gives the usual spelling for the key of each name in the track's credits.
-pub fn Group.of(track: Track, artists: Map<Text, Name>, is_year_sure: Bool = false) -> Group {
+pub fn Group.of(
+  track: Track,
+  artists: Map<Text, Name>,
+  is_year_sure: Bool = false,
+  is_title_common: Bool = false,
+) -> Group {
   claim every other: Track { result.release.has(other) == (other == track) }
 
   credits: List<Credit> = if track.album_artist.is_various() {
@@ -58,9 +63,13 @@ pub fn Group.of(track: Track, artists: Map<Text, Name>, is_year_sure: Bool = fal
 
   names = usual_keys(credits.flat_map(credit => credit.names), artists)
   lead_names = usual_keys(credits.flat_map(credit => copy credit.names_without_guests()), artists)
+
+  // "Gold (1999)" says much more than "Gold" does, even once the year has been taken off.
+  has_common_title = is_title_common and track.written.title_year is none
   Group {
     release: Release.of(track),
     homes: Set.of([track.home]),
+    has_common_title,
     shelved_in: if track.is_shelved() { Set.of([track.home]) } else { Set() },
     sure_years: set_of(
       if is_year_sure { track.written.title_year else track.year } else { track.written.title_year }
@@ -73,7 +82,6 @@ pub fn Group.of(track: Track, artists: Map<Text, Name>, is_year_sure: Bool = fal
     tracks_by_lead: Map.of(lead_names.keys(), name => (name, 1)),
     top_lead_count: min(lead_names.size, 1),
     compilation_count: if track.is_compilation or track.album_artist.is_various() { 1 } else { 0 },
-    dated_count: if track.written.title_year is none { 0 } else { 1 },
     numbered_count: if track.number is none { 0 } else { 1 },
     position_count: if track.position is none { 0 } else { 1 },
     formats: Set.of([track.format]),
@@ -130,7 +138,7 @@ pub fn Group.absorb(edit self, other: Group) {
   @position_titles.add_all(other.position_titles)
   @bare_titles.add_all(other.bare_titles)
   @compilation_count += other.compilation_count
-  @dated_count += other.dated_count
+  @has_common_title = @has_common_title or other.has_common_title
   @numbered_count += other.numbered_count
   @position_count += other.position_count
   for name, count in other.tracks_by_name { @tracks_by_name.get_or_insert(name, 0) += count }
@@ -204,8 +212,6 @@ pub fn Group.is_various(self) -> Bool {
 }
 
 pub fn Group.is_tagged_as_compilation(self) -> Bool { @compilation_count * 2 > @size() }
-
-pub fn Group.is_dated(self) -> Bool { @dated_count == @size() }
 
 // Whether the tags name someone in particular as the album's artist.
 pub fn Group.has_album_artist(self) -> Bool { @album_artists.any(key => key != various_key) }

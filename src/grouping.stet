@@ -14,9 +14,6 @@ part grouping_proofs
 pub const artists_on_compilation = 3
 pub const years_on_collection = 3
 
-// Between tracks whose titles had a year at the end, even a common title says much.
-fn are_dated(a: Group, b: Group) -> Bool { a.is_dated() and b.is_dated() }
-
 pub spec fn has_no_repeats(tracks: [Track]) -> Bool {
   every track: Track { tracks.count_of(track) <= 1 }
 }
@@ -72,15 +69,14 @@ pub fn join_in_stages(
 ) -> List<Group> {
   claim if has_no_repeats(tracks) { hold_just(result, tracks) }
 
-  is_generic = titles.is_common_for(tracks)
   var groups = join_by_artist(tracks, usual_artists(tracks), tracks_in_home, with_sure_year)
   groups = join_songs_of_many_years(groups)
   groups = join(groups, is_sure_guest_spot)  // Before a compilation can take the guest.
-  groups = join_scattered_compilations(groups, is_generic)
-  groups = join_tagged_compilations(groups, is_generic)
+  groups = join_scattered_compilations(groups)
+  groups = join_tagged_compilations(groups)
   groups = join_songs_of_many_years(groups)  // This time for the compilations just found.
   groups = join(groups, is_mistagged_neighbor)
-  join(groups, (host, part) => is_guest_spot(host, part, is_generic and not are_dated(host, part)))
+  join(groups, is_guest_spot)
 }
 
 // Returns the usual spelling for the key of each name in the tracks' credits.
@@ -97,7 +93,7 @@ pub fn join_by_artist(
 ) -> List<Group> {
   claim hold_just(result, tracks)
 
-  is_generic = titles.is_common_for(tracks)
+  is_title_common = titles.is_common_for(tracks)
   tagged_artists =
     tracks.filter_map(track => if track.is_compilation { track.artist.lead.key } else { none })
   has_compilation = Set.of(tagged_artists).size >= artists_on_compilation
@@ -112,9 +108,9 @@ pub fn join_by_artist(
       here.count_of(track) == if track.home == home { tracks.count_of(track) } else { 0 }
     }
 
-    var local = join(batches(here, artists, with_sure_year), is_same_album)
+    var local = join(batches(here, artists, with_sure_year, is_title_common), is_same_album)
     if is_album_folder(home, here.size, tracks_in_home[home]) {
-      local = join_in_album_folder(local, is_generic, has_compilation)
+      local = join_in_album_folder(local, has_compilation)
     }
 
     groups.append(local)
@@ -124,7 +120,12 @@ pub fn join_by_artist(
 }
 
 // Gathers the tracks that have one lead artist, and look as if they were tagged together.
-fn batches(tracks: [Track], artists: Map<Text, Name>, with_sure_year: Set<Text>) -> List<Group> {
+fn batches(
+  tracks: [Track],
+  artists: Map<Text, Name>,
+  with_sure_year: Set<Text>,
+  is_title_common: Bool,
+) -> List<Group> {
   claim hold_just(result, tracks)
 
   var groups = List<Group>()
@@ -134,7 +135,8 @@ fn batches(tracks: [Track], artists: Map<Text, Name>, with_sure_year: Set<Text>)
       holders(groups, track) == if _rest.has(batch_key(track)) { 0 } else { tracks.count_of(track) }
     }
 
-    singles = batch.map(track => Group.of(track, artists, with_sure_year.has(track.path)))
+    singles =
+      batch.map(track => Group.of(track, artists, with_sure_year.has(track.path), is_title_common))
     prove hold_just(singles, batch)
     differences = if batch[0].is_shelved() { Int.max_value() } else { 0 }
     groups.append(join_closest(singles, differences, (_, _) => true))
@@ -159,11 +161,7 @@ fn is_same_album(host: Group, part: Group) -> Bool {
 
 // In an album's own folder, years don't matter, and nor does the total on a few of its tracks.
 // But if a compilation has the album's title, the artist's tracks from that may be filed there too.
-fn join_in_album_folder(
-  take groups: List<Group>,
-  is_generic: Bool,
-  has_compilation: Bool,
-) -> List<Group> {
+fn join_in_album_folder(take groups: List<Group>, has_compilation: Bool) -> List<Group> {
   claim have_same_tracks(result, old groups)
 
   by_artist = join(groups, (host, part) => {
@@ -175,7 +173,7 @@ fn join_in_album_folder(
   has_many_artists =
     Set.of(by_artist.flat_map(group => group.leads.keys())).size >= artists_on_compilation
   join(by_artist, (host, part) => {
-    shares_album_folder(host, part, is_generic and not are_dated(host, part), has_many_artists)
+    shares_album_folder(host, part, has_many_artists)
       and not (has_compilation and are_album_and_share(host, part))
   })
 }
@@ -190,7 +188,8 @@ fn are_album_and_share(a: Group, b: Group) -> Bool {
 
 // Whether another artist's tracks in an album's own folder are on that album. A guest's track often
 // has the album artist, the year and the total of the record that it first came out on.
-fn shares_album_folder(host: Group, part: Group, is_generic: Bool, has_many_artists: Bool) -> Bool {
+fn shares_album_folder(host: Group, part: Group, has_many_artists: Bool) -> Bool {
+  is_title_common = host.has_common_title or part.has_common_title
   years = compare(host.years, part.years)
   totals = host.compare_track_totals(part)
   if totals == :disagrees {
@@ -198,11 +197,11 @@ fn shares_album_folder(host: Group, part: Group, is_generic: Bool, has_many_arti
   }
 
   if host.outweighs(part) { return true }
-  if part.size() < host.size() and (totals == :agrees or not is_generic) { return true }
+  if part.size() < host.size() and (totals == :agrees or not is_title_common) { return true }
 
   has_other_owner = compare(host.album_artists, part.album_artists) == :disagrees
   if has_many_artists { return not has_other_owner or is_small(part) }
-  not (has_other_owner or years == :disagrees or is_generic)  // Two artists share a record.
+  not (has_other_owner or years == :disagrees or is_title_common)  // Two artists share a record.
 }
 
 // A few tracks with the wrong year or total, which lie beside the album and fill its gaps.
@@ -228,13 +227,13 @@ fn join_songs_of_many_years(take groups: List<Group>) -> List<Group> {
 }
 
 // A compilation whose tracks were filed under their artists, or lie loose among other music.
-fn join_scattered_compilations(take groups: List<Group>, is_generic: Bool) -> List<Group> {
+fn join_scattered_compilations(take groups: List<Group>) -> List<Group> {
   claim if are_disjoint(old groups) { have_same_tracks(result, old groups) }
 
   of_one_year = join_on_trial(
     groups,
     (host, part) => may_be_on_compilation(host, part) and host.is_consistent_with(part),
-    joined => is_compilation(joined, is_generic and not joined.is_dated()),
+    is_compilation,
   )
 
   // Stray tracks from many artists' "Greatest Hits" would sooner or later make up a whole album.
@@ -242,10 +241,10 @@ fn join_scattered_compilations(take groups: List<Group>, is_generic: Bool) -> Li
     of_one_year,
     (host, part) => may_be_on_compilation(host, part) and host.has_compatible_totals(part),
     joined => {
-      if is_generic and not joined.is_dated() {
+      if joined.has_common_title {
         joined.is_tagged_as_compilation() and is_whole(joined)
       } else {
-        is_compilation(joined, is_generic: false) and joined.is_mostly_present()
+        is_compilation(joined) and joined.is_mostly_present()
       }
     },
   )
@@ -254,7 +253,7 @@ fn join_scattered_compilations(take groups: List<Group>, is_generic: Bool) -> Li
 // If the tags say that it's a compilation, an artist may have any number of its tracks. But an
 // artist's own album may have the tag too, so tracks that look like a whole one are tried last,
 // and two years are then an album's and a compilation's.
-fn join_tagged_compilations(take groups: List<Group>, is_generic: Bool) -> List<Group> {
+fn join_tagged_compilations(take groups: List<Group>) -> List<Group> {
   claim if are_disjoint(old groups) { have_same_tracks(result, old groups) }
 
   if groups.all(group => group.size() == 1 or not group.is_tagged_as_compilation()) {
@@ -264,12 +263,12 @@ fn join_tagged_compilations(take groups: List<Group>, is_generic: Bool) -> List<
   with_gaps = join_shares(
     groups,
     group => is_small(group) or group.is_various() or group.has_gaps(),
-    joined => is_shared_compilation(joined, is_generic),
+    is_shared_compilation,
   )
   join_shares(
     with_gaps,
     _ => true,
-    joined => is_shared_compilation(joined, is_generic) and joined.years.size != 2,
+    joined => is_shared_compilation(joined) and joined.years.size != 2,
   )
 }
 
@@ -308,7 +307,7 @@ fn may_be_shares(host: Group, part: Group) -> Bool {
 }
 
 // Parts of a few artists' albums may happen to fit, so with gaps it needs under three tracks each.
-fn is_shared_compilation(group: Group, is_generic: Bool) -> Bool {
+fn is_shared_compilation(group: Group) -> Bool {
   has_one_year = group.years.size <= 1
   if group.leads.size < artists_on_compilation or not (has_one_year or group.is_various()) {
     return false
@@ -319,7 +318,7 @@ fn is_shared_compilation(group: Group, is_generic: Bool) -> Bool {
       and (has_one_year
         or (group.years.size >= years_on_collection
           and group.is_mostly_present()
-          and (group.is_dated() or not is_generic))))
+          and not group.has_common_title)))
 }
 
 fn is_small(group: Group) -> Bool { group.size() <= 2 }
@@ -337,12 +336,12 @@ fn may_be_on_compilation(host: Group, part: Group) -> Bool {
     and not is_claimed(part)
 }
 
-fn is_compilation(group: Group, is_generic: Bool) -> Bool {
+fn is_compilation(group: Group) -> Bool {
   if group.is_tagged_as_compilation() { return true }
   if group.leads.size < artists_on_compilation { return false }
 
   is_tagged_alike = group.years.size == 1 and group.has_track_totals()
-  if not is_generic { return is_tagged_alike or group.is_mostly_present() }
+  if not group.has_common_title { return is_tagged_alike or group.is_mostly_present() }
   group.is_mostly_present()
     and (is_tagged_alike
       or (is_whole(group) and (group.homes.size == 1 or group.has_track_totals())))
@@ -351,13 +350,13 @@ fn is_compilation(group: Group, is_generic: Bool) -> Bool {
 // Tracks that are credited to guests alone, and fill gaps in the album. If the title is a common
 // one, or the tracks name an album artist of their own, both their year and their total have to
 // agree, and they have to be few.
-fn is_guest_spot(host: Group, part: Group, is_generic: Bool) -> Bool {
+fn is_guest_spot(host: Group, part: Group) -> Bool {
   if not host.has_compatible_totals(part) { return false }
 
   years = compare(host.years, part.years)
   totals = host.compare_track_totals(part)
   are_few = host.outweighs(part) or may_be_guests(part, host) or may_be_guests(host, part)
-  if is_generic or part.has_album_artist() {
+  if host.has_common_title or part.has_common_title or part.has_album_artist() {
     return are_few and host.expects(part) and years == :agrees and totals == :agrees
   }
 
