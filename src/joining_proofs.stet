@@ -1,19 +1,19 @@
-// The terms and lemmas that show that grouping neither loses a track nor repeats one.
-part of grouping
+// The terms and lemmas that show that joining neither loses a track nor repeats one.
+part of joining
 
-spec fn holders(groups: [Group], track: Track) -> Int {
+pub spec fn holders(groups: [Group], track: Track) -> Int {
   groups.count(group => group.release.has(track))
 }
 
-spec fn are_disjoint(groups: [Group]) -> Bool {
+pub spec fn are_disjoint(groups: [Group]) -> Bool {
   every track: Track { holders(groups, track) <= 1 }
 }
 
-spec fn have_same_tracks(a: [Group], b: [Group]) -> Bool {
+pub spec fn have_same_tracks(a: [Group], b: [Group]) -> Bool {
   every track: Track { holders(a, track) == holders(b, track) }
 }
 
-spec fn hold_just(groups: [Group], tracks: [Track]) -> Bool {
+pub spec fn hold_just(groups: [Group], tracks: [Track]) -> Bool {
   every track: Track { holders(groups, track) == tracks.count_of(track) }
 }
 
