@@ -1,5 +1,6 @@
 // A release while it's being put together, with a summary of what its tracks' tags say.
 import ./credit { Credit, various_key }
+import ./missing { Missing }
 import ./release { Release }
 import ./spelling { Name }
 import ./track { Track }
@@ -102,6 +103,8 @@ fn set_of(number: Int?) -> Set<Int> {
 }
 
 pub fn Group.size(self) -> Int { @release.tracks.size }
+
+pub fn Group.is_small(self) -> Bool { @size() <= 2 }
 
 // Two tracks with one title are taken for copies, unless both have numbers or both have positions.
 pub fn Group.has_room_for(self, other: Group) -> Bool {
@@ -220,6 +223,9 @@ pub fn Group.has_album_artist(self) -> Bool { @album_artists.any(key => key != v
 pub fn Group.is_mostly_present(self) -> Bool {
   i128(@numbered_count + @position_count) * 2 > @full_size()
 }
+
+// Whether the preview would call nothing missing.
+pub fn Group.is_whole(self) -> Bool { Missing.of(@release.in_order()).is_empty() }
 
 pub fn Group.has_gaps(self) -> Bool { i128(@numbered_count + @position_count) < @full_size() }
 

@@ -1,18 +1,17 @@
 // Decides which tracks form a release. Each track starts alone, and groups with the same album
 // title are joined in stages, with the strongest evidence first.
+import ./compilations { artists_on_compilation }
 import ./files
 import ./group { Group, compare }
 import ./joining {
   are_disjoint, have_same_tracks, hold_just, holders, join, join_closest, join_on_trial,
 }
-import ./missing { Missing }
 import ./release { Release }
 import ./spelling { Name }
 import ./titles
 import ./track { Track }
 import ./volumes
 
-pub const artists_on_compilation = 3
 pub const years_on_collection = 3
 
 pub spec fn has_no_repeats(tracks: [Track]) -> Bool {
@@ -73,8 +72,7 @@ pub fn join_in_stages(
   var groups = join_by_artist(tracks, usual_artists(tracks), tracks_in_home, with_sure_year)
   groups = join_songs_of_many_years(groups)
   groups = join(groups, is_sure_guest_spot)  // Before a compilation can take the guest.
-  groups = join_scattered_compilations(groups)
-  groups = join_tagged_compilations(groups)
+  groups = compilations.join_scattered(groups)
   groups = join_songs_of_many_years(groups)  // This time for the compilations just found.
   groups = join(groups, is_mistagged_neighbor)
   join(groups, is_guest_spot)
@@ -95,9 +93,7 @@ pub fn join_by_artist(
   claim hold_just(result, tracks)
 
   is_title_common = titles.is_common_for(tracks)
-  tagged_artists =
-    tracks.filter_map(track => if track.is_compilation { track.artist.lead.key } else { none })
-  has_compilation = Set.of(tagged_artists).size >= artists_on_compilation
+  has_compilation = compilations.has_tagged_compilation(tracks)
   var groups = List<Group>()
   by_home = tracks.group_by(track => track.home)
   for home, here in by_home {
@@ -168,23 +164,15 @@ fn join_in_album_folder(take groups: List<Group>, has_compilation: Bool) -> List
   by_artist = join(groups, (host, part) => {
     host.is_by_same_artist(part)
       and (host.compare_track_totals(part) != :disagrees or host.outweighs(part))
-      and not (has_compilation and are_album_and_share(host, part))
+      and not (has_compilation and compilations.are_album_and_part(host, part))
   })
 
   has_many_artists =
     Set.of(by_artist.flat_map(group => group.leads.keys())).size >= artists_on_compilation
   join(by_artist, (host, part) => {
     shares_album_folder(host, part, has_many_artists)
-      and not (has_compilation and are_album_and_share(host, part))
+      and not (has_compilation and compilations.are_album_and_part(host, part))
   })
-}
-
-// Whether they're by one artist, and differ in the compilation tag and also in the year or total.
-fn are_album_and_share(a: Group, b: Group) -> Bool {
-  a.is_tagged_as_compilation() != b.is_tagged_as_compilation()
-    and not (a.is_various() or b.is_various())
-    and a.is_by_same_artist(b)
-    and not a.is_consistent_with(b)
 }
 
 // Whether another artist's tracks in an album's own folder are on that album. A guest's track often
@@ -201,7 +189,7 @@ fn shares_album_folder(host: Group, part: Group, has_many_artists: Bool) -> Bool
   if part.size() < host.size() and (totals == :agrees or not is_title_common) { return true }
 
   has_other_owner = compare(host.album_artists, part.album_artists) == :disagrees
-  if has_many_artists { return not has_other_owner or is_small(part) }
+  if has_many_artists { return not has_other_owner or part.is_small() }
   not (has_other_owner or years == :disagrees or is_title_common)  // Two artists share a record.
 }
 
@@ -223,129 +211,8 @@ fn join_songs_of_many_years(take groups: List<Group>) -> List<Group> {
     (host, part) => host.is_by_same_artist(part) and host.has_compatible_totals(part),
     joined => (joined.years.size >= years_on_collection
         or (joined.is_various() and joined.has_track_totals()))
-      and is_whole(joined),
+      and joined.is_whole(),
   )
-}
-
-// A compilation whose tracks were filed under their artists, or lie loose among other music.
-fn join_scattered_compilations(take groups: List<Group>) -> List<Group> {
-  claim if are_disjoint(old groups) { have_same_tracks(result, old groups) }
-
-  of_one_year = join_on_trial(
-    groups,
-    (host, part) => may_be_on_compilation(host, part) and host.is_consistent_with(part),
-    is_compilation,
-  )
-
-  // Stray tracks from many artists' "Greatest Hits" would sooner or later make up a whole album.
-  join_on_trial(
-    of_one_year,
-    (host, part) => may_be_on_compilation(host, part) and host.has_compatible_totals(part),
-    joined => {
-      if joined.has_common_title {
-        joined.is_tagged_as_compilation() and is_whole(joined)
-      } else {
-        is_compilation(joined) and joined.is_mostly_present()
-      }
-    },
-  )
-}
-
-// If the tags say that it's a compilation, an artist may have any number of its tracks. But an
-// artist's own album may have the tag too, so tracks that look like a whole one are tried last,
-// and two years are then an album's and a compilation's.
-fn join_tagged_compilations(take groups: List<Group>) -> List<Group> {
-  claim if are_disjoint(old groups) { have_same_tracks(result, old groups) }
-
-  if groups.all(group => group.size() == 1 or not group.is_tagged_as_compilation()) {
-    return groups
-  }
-
-  with_gaps = join_shares(
-    groups,
-    group => is_small(group) or group.is_various() or group.has_gaps(),
-    is_shared_compilation,
-  )
-  join_shares(
-    with_gaps,
-    _ => true,
-    joined => is_shared_compilation(joined) and joined.years.size != 2,
-  )
-}
-
-// Joins the tagged groups that may take part, and first those of one year.
-fn join_shares(
-  take groups: List<Group>,
-  takes_part: fn(Group) -> Bool,
-  is_convincing: fn(Group) -> Bool,
-) -> List<Group> {
-  claim if are_disjoint(old groups) { have_same_tracks(result, old groups) }
-
-  of_one_year = join_on_trial(
-    groups,
-    (host, part) => may_be_shares(host, part)
-      and host.is_consistent_with(part)
-      and takes_part(host)
-      and takes_part(part),
-    is_convincing,
-  )
-  join_on_trial(
-    of_one_year,
-    (host, part) => may_be_shares(host, part)
-      and (is_small(part) or is_one_artists(host) or is_one_artists(part))
-      and takes_part(host)
-      and takes_part(part),
-    is_convincing,
-  )
-}
-
-fn is_one_artists(group: Group) -> Bool { group.leads.size == 1 or not group.is_various() }
-
-fn may_be_shares(host: Group, part: Group) -> Bool {
-  host.is_tagged_as_compilation()
-    and part.is_tagged_as_compilation()
-    and host.has_compatible_totals(part)
-}
-
-// Parts of a few artists' albums may happen to fit, so with gaps it needs under three tracks each.
-fn is_shared_compilation(group: Group) -> Bool {
-  has_one_year = group.years.size <= 1
-  if group.leads.size < artists_on_compilation or not (has_one_year or group.is_various()) {
-    return false
-  }
-
-  is_whole(group)
-    or (group.size() < group.leads.size * 3
-      and (has_one_year
-        or (group.years.size >= years_on_collection
-          and group.is_mostly_present()
-          and not group.has_common_title)))
-}
-
-fn is_small(group: Group) -> Bool { group.size() <= 2 }
-
-fn is_whole(group: Group) -> Bool { Missing.of(group.release.in_order()).is_empty() }
-
-fn is_claimed(group: Group) -> Bool {
-  group.has_album_artist() and not group.is_tagged_as_compilation()
-}
-
-fn may_be_on_compilation(host: Group, part: Group) -> Bool {
-  is_small(part)
-    and (is_small(host) or host.is_various())
-    and not is_claimed(host)
-    and not is_claimed(part)
-}
-
-fn is_compilation(group: Group) -> Bool {
-  if group.is_tagged_as_compilation() { return true }
-  if group.leads.size < artists_on_compilation { return false }
-
-  is_tagged_alike = group.years.size == 1 and group.has_track_totals()
-  if not group.has_common_title { return is_tagged_alike or group.is_mostly_present() }
-  group.is_mostly_present()
-    and (is_tagged_alike
-      or (is_whole(group) and (group.homes.size == 1 or group.has_track_totals())))
 }
 
 // Tracks that are credited to guests alone, and fill gaps in the album. If the title is a common
@@ -369,7 +236,7 @@ fn is_guest_spot(host: Group, part: Group) -> Bool {
 
 // A guest who has the year and the total of what's clearly one artist's album.
 fn is_sure_guest_spot(host: Group, part: Group) -> Bool {
-  not (is_small(host) or host.is_various())
+  not (host.is_small() or host.is_various())
     and host.outweighs(part)
     and host.has_compatible_totals(part)
     and host.expects(part)
