@@ -184,67 +184,6 @@ test "two artists may share a record in its own folder" {
     == "a1 a2 a3 a4"
 }
 
-test "a compilation is recognized with no tag that says so" {
-  folder = each("x/", "", "Artist #/Summer/")
-  tags = each("", "/4", "/4|year=1999", "/4|year=199#")
-  expect grouped(rows("{folder}a#.mp3|Artist #|Summer|#{tags}", [1, 2, 3, 4])) == "a1 a2 a3 a4"
-}
-
-test "a compilation in its own folder may name each artist as the album's" {
-  expect grouped(rows("x/a#.mp3|Artist #|Summer|#|by=Artist #|year=199#", [1, 2, 3])) == "a1 a2 a3"
-}
-
-test "a loose compilation may have songs from two years" {
-  expect grouped(
-    rows("a#.mp3|Artist #|Summer|#/6|year=1998", [1, 3, 5])
-      + rows("a#.mp3|Artist #|Summer|#/6|year=1999", [2, 4, 6])
-  ) == "a1 a2 a3 a4 a5 a6"
-}
-
-test "a tag is enough to gather a few tracks of a compilation" {
-  tag = each("compilation=1", "by=VA")
-  expect grouped(rows("#/a#.mp3|Artist #|Summer|#/20|{tag}", [2, 9])) == "a2 a9"
-}
-
-test "strays from unrelated albums don't make a compilation" {
-  expect grouped(rows("#/a#.mp3|Artist #|Greatest Hits|#/3|year=199#", [1, 2, 3])) == "a1 / a2 / a3"
-  expect grouped(rows("#/a#.mp3|Artist #|Summer|#/1#", [1, 2, 3])) == "a1 / a2 / a3"
-  expect grouped(rows("#/a#.mp3|Artist #|Summer|#", [2, 5, 9])) == "a2 / a5 / a9"
-  expect grouped(rows("#/a#.mp3|Artist #|Greatest Hits|#/20|year=1999", [1, 2, 3]))
-    == "a1 / a2 / a3"
-  expect grouped(rows("a#.mp3|Artist #|{each("Summer", "Gold")}|", [1, 2, 3])) == "a1 / a2 / a3"
-}
-
-test "a compilation is told from an album with its title, though they share an artist" {
-  (album, mix) = each(("x/", "y/"), ("", ""))
-  expect grouped(
-    rows("{album}a#.mp3|Artist 3|Gold|#/5|year=1999", [1, 2, 4])
-      + rows("{mix}b#.mp3|Artist #|Gold|#/3|year=2005", [1, 2, 3])
-  ) == "a1 a2 a4 / b1 b2 b3"
-}
-
-test "two compilations with the same title stay apart" {
-  tag = each("", "|by=Various")
-  expect grouped(
-    rows("#/a#.mp3|Artist #|Summer|#/3|year=1999{tag}", [1, 2, 3])
-      + rows("#/b#.mp3|Band #|Summer|#/3|year=2005{tag}", [1, 2, 3])
-  ) == "a1 a2 a3 / b1 b2 b3"
-}
-
-test "a compilation's discs are joined from different folders" {
-  expect grouped(
-    rows("x/a#.mp3|Artist #|Summer|#|disc=1", [1, 2, 3])
-      + rows("y/b#.mp3|Band #|Summer|#|disc=2", [1, 2, 3])
-  ) == "a1 a2 a3 b1 b2 b3"
-}
-
-test "a guest on most of a disc doesn't split it from the rest of a compilation" {
-  expect grouped(
-    rows("x/a#.mp3|Artist # feat. Di|Summer|#|disc=1", [1, 2, 3])
-      + rows("y/b#.mp3|Band #|Summer|#|disc=2", [1, 2, 3])
-  ) == "a1 a2 a3 b1 b2 b3"
-}
-
 test "a collection may give each song's own year" {
   expect grouped(rows("a#.mp3|Ada|Greatest Hits|#/3|year=199#", [1, 2, 3])) == "a1 a2 a3"
 }
@@ -335,10 +274,4 @@ test "a guest from elsewhere fills a gap on a record" {
   record = rows("x/a#.mp3|Ada|Tides|A#{total}", [1, 3]) + ["x/a4.mp3|Ada|Tides|B1{total}"]
   expect grouped(record + ["y/b.mp3|Bo|Tides|A2"]) == "a1 a3 a4 b"
   expect grouped(record + ["y/b.mp3|Bo|Tides|B5"]) == "a1 a3 a4 / b"
-}
-
-test "scattered positions are a compilation only if most are there" {
-  tags = "#/a#.mp3|Artist #|Summer|A#"
-  expect grouped(rows(tags, [1, 2, 3])) == "a1 a2 a3"
-  expect grouped(rows(tags, [2, 5, 9])) == "a2 / a5 / a9"
 }

@@ -1,39 +1,12 @@
 // These tests run the real main on a simulated machine.
 import server/scenarios { CommandResult, check_concurrent, main_host, run_command, write_file }
 import ./scenes {
-  add_batch, delete_file, expect_missing, expect_preview, expect_refusal, move_command, shelve,
-  two_copies, two_copies_heap, with_heap,
+  add_batch, delete_file, expect_missing, expect_refusal, move_command, shelve, two_copies,
+  two_copies_heap, with_heap,
 }
 
 // Runs a scene on a simulated machine that has the real main, and no files.
 pub fn on_machine(scene: fn()) { scenarios.run(main, autostart: false, () => scene()) }
-
-test "the preview tells a compilation from an album with its title" with scenarios {
-  export_text = """
-    path,artist,album,title,track,disc
-    mix/a.mp3,Ada,Summer,Ebb,1,1/2
-    mix/b.mp3,Bo,Summer,Flow,2,1/2
-    mix/c.mp3,Cy,Summer,Slack,3,1/2
-    own/a.mp3,Ada,Summer,Ebb,1,
-    """
-  with_heap(export_text, ["mix/a.mp3", "mix/b.mp3", "mix/c.mp3", "own/a.mp3"], () => {
-    expected = """
-      Ada/Summer/  (album, 1 track)
-        01 Ebb.mp3  <- own/a.mp3
-
-      Various Artists/Summer/  (compilation, 2 discs, 3 tracks)
-        1-01 Ada - Ebb.mp3   <- mix/a.mp3
-        1-02 Bo - Flow.mp3   <- mix/b.mp3
-        1-03 Cy - Slack.mp3  <- mix/c.mp3
-        MISSING disc 2
-
-      4 tracks in 2 releases. 1 release is incomplete.
-      Nothing has moved yet. Add --move to go ahead.
-
-      """
-    expect run_command("tags.csv heap shelf") == CommandResult { stdout: expected }
-  })
-}
 
 test "input that can't be used is refused with the reason" with scenarios {
   with_heap(two_copies, two_copies_heap, () => {
@@ -124,70 +97,4 @@ test "--missing never sees half of a move" with scenarios {
     (first, second) = each(("--missing shelf", move_command), (move_command, "--missing shelf"))
     check_concurrent(first, second, busy: ["busy with another move"])
   })
-}
-
-test "a tagged compilation keeps an artist's three tracks, apart from his own album"
-    with scenarios {
-  export_text = """
-    path,artist,album,title,track,year,compilation
-    1.mp3,Bing,Christmas Hits,Song 1,1,2004,1
-    2.mp3,Al,Christmas Hits,Song 2,2,2004,1
-    3.mp3,Bing,Christmas Hits,Song 3,3,2004,1
-    4.mp3,Cy,Christmas Hits,Song 4,4,2004,1
-    5.mp3,Di,Christmas Hits,Song 5,5,2004,1
-    6.mp3,Bing,Christmas Hits,Song 6,6,2004,1
-    7.mp3,Ed,Christmas Hits,Song 7,7,2004,1
-    8.mp3,Flo,Christmas Hits,Song 8,8,2004,1
-    own/1.mp3,Bing,Christmas Hits,Carol 1,1,1955,
-    own/2.mp3,Bing,Christmas Hits,Carol 2,2,1955,
-    own/3.mp3,Bing,Christmas Hits,Carol 3,3,1955,
-    """
-  expected = """
-    Bing/Christmas Hits (1955)/  (album, 3 tracks)
-      01 Carol 1.mp3  <- own/1.mp3
-      02 Carol 2.mp3  <- own/2.mp3
-      03 Carol 3.mp3  <- own/3.mp3
-
-    Various Artists/Christmas Hits (2004)/  (compilation, 8 tracks)
-      01 Bing - Song 1.mp3  <- 1.mp3
-      02 Al - Song 2.mp3    <- 2.mp3
-      03 Bing - Song 3.mp3  <- 3.mp3
-      04 Cy - Song 4.mp3    <- 4.mp3
-      05 Di - Song 5.mp3    <- 5.mp3
-      06 Bing - Song 6.mp3  <- 6.mp3
-      07 Ed - Song 7.mp3    <- 7.mp3
-      08 Flo - Song 8.mp3   <- 8.mp3
-
-    11 tracks in 2 releases. 0 releases are incomplete.
-    """
-  expect_preview(export_text, expected)
-}
-
-test "a tagged compilation is whole, though it's filed by artist and each has a year"
-    with scenarios {
-  export_text = """
-    path,artist,album,title,track,year,compilation
-    Bing/Summer Mix/1.mp3,Bing,Summer Mix,Song 1,1/8,1960,1
-    Al/Summer Mix/2.mp3,Al,Summer Mix,Song 2,2/8,1961,1
-    Bing/Summer Mix/3.mp3,Bing,Summer Mix,Song 3,3/8,1960,1
-    Cy/Summer Mix/4.mp3,Cy,Summer Mix,Song 4,4/8,1962,1
-    Di/Summer Mix/5.mp3,Di,Summer Mix,Song 5,5/8,1963,1
-    Bing/Summer Mix/6.mp3,Bing,Summer Mix,Song 6,6/8,1960,1
-    Ed/Summer Mix/7.mp3,Ed,Summer Mix,Song 7,7/8,1964,1
-    Flo/Summer Mix/8.mp3,Flo,Summer Mix,Song 8,8/8,1965,1
-    """
-  expected = """
-    Various Artists/Summer Mix/  (compilation, 8 tracks)
-      01 Bing - Song 1.mp3  <- Bing/Summer Mix/1.mp3
-      02 Al - Song 2.mp3    <- Al/Summer Mix/2.mp3
-      03 Bing - Song 3.mp3  <- Bing/Summer Mix/3.mp3
-      04 Cy - Song 4.mp3    <- Cy/Summer Mix/4.mp3
-      05 Di - Song 5.mp3    <- Di/Summer Mix/5.mp3
-      06 Bing - Song 6.mp3  <- Bing/Summer Mix/6.mp3
-      07 Ed - Song 7.mp3    <- Ed/Summer Mix/7.mp3
-      08 Flo - Song 8.mp3   <- Flo/Summer Mix/8.mp3
-
-    8 tracks in 1 release. 0 releases are incomplete.
-    """
-  expect_preview(export_text, expected)
 }

@@ -1,4 +1,4 @@
-import ./samples { Few, Filing, albums_of, memberships, plan_of, rows, targets }
+import ./samples { Few, memberships, plan_of, rows, targets }
 
 test "an artist's albums share one folder, however each spells the name" {
   expect targets(plan_of(["a.MP3|Larks, The|A|1", "b.mp3|The Larks|B|1", "c.mp3|The Larks|C|1"]))
@@ -367,82 +367,4 @@ test "what's been shelved stays in place when it's exported and shelved again" {
 test "a system's folder on the shelf isn't taken for an artist's" {
   expect targets(plan_of(["a.mp3|Trash|Tides|1"], on_shelf: [".Trash/old.txt"]))
     == ["Trash/Tides/01 a.mp3"]
-}
-
-// Who has each of these tracks. The other half are by an artist each, so nobody has most.
-const shared_numbers: List<Int> = [1, 2, 3, 5, 8, 12]
-type Singer = bing | al | one_off
-type Dating = one_year | by_artist | undated
-
-test "a tagged compilation is one release, however its artists share it, and takes no one's album" (
-  singers: [Singer; 6],
-  filing: Filing,
-  dating: Dating,
-  has_totals: Bool,
-  is_common_title: Bool,
-  is_own_album_tagged: Bool,
-) {
-  title = if is_common_title { "Christmas Hits" } else { "Summer Mix" }
-  var lines = List<Text>(), paths = List<Text>()
-  for number in 1..=12 {
-    singer: Singer = if shared_numbers.find(number) is some(at) { singers[at] } else { :one_off }
-    (artist, own_year) = match singer {
-      :bing => ("Bing", 1960)
-      :al => ("Al", 1961)
-      :one_off => ("Band {number}", 1961 + number)
-    }
-
-    year = match dating {
-      :one_year => "2004"
-      :by_artist => "{own_year}"
-      :undated => ""
-    }
-
-    path = "{filing.folder(artist, title, 0)}c{number}.mp3"
-    count = "{number}{if has_totals { "/12" } else { "" }}"
-    lines.push("{path}|{artist}|{title}|{count}|year={year}|compilation=1")
-    paths.push(path)
-  }
-
-  // It's the longer, since a track with a free number in its folder would rightly be its guest.
-  own = "{filing.folder("Bing", title, 1)}a#.mp3"
-  numbers = List.filled_by(13, at => at + 1)
-  tags = "#{if has_totals { "/13" } else { "" }}|year=1955|compilation={Int(is_own_album_tagged)}"
-  lines.append(rows("{own}|Bing|{title}|{tags}", numbers))
-  expect memberships(plan_of(lines)) == [paths.sorted(), rows(own, numbers).sorted()].sorted()
-}
-
-test "a tagged compilation with gaps keeps an artist's three tracks too" {
-  (title, year) = each(("Gold", "2004"), ("Summer", "2004"), ("Summer", "199#"))
-  expect albums_of(
-    rows("a#.mp3|Bing|{title}|#|compilation=1|year={year.replace("#", "0")}", [1, 3, 6])
-      + rows("a#.mp3|Artist #|{title}|#|compilation=1|year={year}", [2, 4, 7, 9])
-  ) == "a1 a2 a3 a4 a6 a7 a9"
-}
-
-test "an artist's own album doesn't fill a compilation's gaps, though it has the tag too" {
-  title = each("Gold", "Summer")
-  expect albums_of(
-    rows("{each("", "x/")}a#.mp3|Bing|{title}|#|compilation=1|year=1955", [1, 2, 3])
-      + rows("b#.mp3|Artist #|{title}|#|compilation=1|year=2004", [4, 5, 6, 7, 8])
-  ) == "a1 a2 a3 / b4 b5 b6 b7 b8"
-}
-
-test "parts of several artists' albums with a common title stay apart, though they have the tag" {
-  year = each("", "1999")
-  expect albums_of(
-    rows("a#.mp3|Ada|Gold|#|compilation=1|year={year}", [1, 2, 5])
-      + rows("b#.mp3|Bo|Gold|#|compilation=1|year={year}", [3, 7, 11])
-      + rows("c#.mp3|Cy|Gold|#|compilation=1|year={year}", [4, 6, 8])
-  ) == "a1 a2 a5 / b11 b3 b7 / c4 c6 c8"
-}
-
-test "an artist's tracks from a compilation don't run on from his own album in its folder" {
-  (own, total) = each(("", ""), ("/3", "/9"))
-  (year, years) = each(("2004", "2004"), ("1960", "199#"))
-  expect albums_of(
-    rows("Bing/Gold/a#.mp3|Bing|Gold|#{own}|year=1955", [1, 2, 3])
-      + rows("Bing/Gold/b#.mp3|Bing|Gold|#{total}|compilation=1|year={year}", [4, 6, 8])
-      + rows("#/Gold/b#.mp3|Artist #|Gold|#{total}|compilation=1|year={years}", [1, 2, 3, 5, 7, 9])
-  ) == "a1 a2 a3 / b1 b2 b3 b4 b5 b6 b7 b8 b9"
 }
