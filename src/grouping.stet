@@ -3,8 +3,10 @@
 import ./compilations { artists_on_compilation }
 import ./files
 import ./group { Group, compare }
+import ./guests { is_guest_in_album_folder, is_guest_spot, is_sure_guest_spot }
 import ./joining {
-  are_disjoint, have_same_tracks, hold_just, holders, join, join_closest, join_on_trial,
+  any_differences, are_disjoint, have_same_tracks, hold_just, holders, join, join_closest,
+  join_on_trial,
 }
 import ./release { Release }
 import ./spelling { Name }
@@ -105,7 +107,8 @@ pub fn join_by_artist(
       here.count_of(track) == if track.home == home { tracks.count_of(track) } else { 0 }
     }
 
-    var local = join(batches(here, artists, with_sure_year, is_title_common), is_same_album)
+    var local =
+      join(join_tagged_alike(here, artists, with_sure_year, is_title_common), is_same_album)
     if is_album_folder(home, here.size, tracks_in_home[home]) {
       local = join_in_album_folder(local, has_compilation)
     }
@@ -116,8 +119,9 @@ pub fn join_by_artist(
   join(groups, is_same_album)
 }
 
-// Gathers the tracks that have one lead artist, and look as if they were tagged together.
-fn batches(
+// Makes one folder's first groups, of the tracks that have one lead artist and look as if they were
+// tagged together. A remembered album is a release already, so it's one group whatever its tags.
+fn join_tagged_alike(
   tracks: [Track],
   artists: Map<Text, Name>,
   with_sure_year: Set<Text>,
@@ -126,24 +130,24 @@ fn batches(
   claim hold_just(result, tracks)
 
   var groups = List<Group>()
-  by_lead = tracks.group_by(track => batch_key(track))
-  for _, batch in by_lead {
+  by_lead = tracks.group_by(track => tagging_key(track))
+  for _, alike in by_lead {
     invariant every track: Track {
-      holders(groups, track) == if _rest.has(batch_key(track)) { 0 } else { tracks.count_of(track) }
+      holders(groups, track)
+        == if _rest.has(tagging_key(track)) { 0 } else { tracks.count_of(track) }
     }
 
     singles =
-      batch.map(track => Group.of(track, artists, with_sure_year.has(track.path), is_title_common))
-    prove hold_just(singles, batch)
-    differences = if batch[0].is_shelved() { Int.max_value() } else { 0 }
+      alike.map(track => Group.of(track, artists, with_sure_year.has(track.path), is_title_common))
+    prove hold_just(singles, alike)
+    differences = if alike[0].is_shelved() { any_differences } else { 0 }
     groups.append(join_closest(singles, differences, (_, _) => true))
   }
 
   groups
 }
 
-// A shelved album is one batch, whoever is on it.
-fn batch_key(track: Track) -> (Text, Bool)? {
+fn tagging_key(track: Track) -> (Text, Bool)? {
   if track.is_shelved() { none } else { some((track.artist.lead.key, track.is_compilation)) }
 }
 
@@ -170,27 +174,9 @@ fn join_in_album_folder(take groups: List<Group>, has_compilation: Bool) -> List
   has_many_artists =
     Set.of(by_artist.flat_map(group => group.leads.keys())).size >= artists_on_compilation
   join(by_artist, (host, part) => {
-    shares_album_folder(host, part, has_many_artists)
+    is_guest_in_album_folder(host, part, has_many_artists)
       and not (has_compilation and compilations.are_album_and_part(host, part))
   })
-}
-
-// Whether another artist's tracks in an album's own folder are on that album. A guest's track often
-// has the album artist, the year and the total of the record that it first came out on.
-fn shares_album_folder(host: Group, part: Group, has_many_artists: Bool) -> Bool {
-  is_title_common = host.has_common_title or part.has_common_title
-  years = compare(host.years, part.years)
-  totals = host.compare_track_totals(part)
-  if totals == :disagrees {
-    return host.outweighs(part) and (host.expects(part) or years == :agrees)
-  }
-
-  if host.outweighs(part) { return true }
-  if part.size() < host.size() and (totals == :agrees or not is_title_common) { return true }
-
-  has_other_owner = compare(host.album_artists, part.album_artists) == :disagrees
-  if has_many_artists { return not has_other_owner or part.is_small() }
-  not (has_other_owner or years == :disagrees or is_title_common)  // Two artists share a record.
 }
 
 // A few tracks with the wrong year or total, which lie beside the album and fill its gaps.
@@ -213,43 +199,4 @@ fn join_songs_of_many_years(take groups: List<Group>) -> List<Group> {
         or (joined.is_various() and joined.has_track_totals()))
       and joined.is_whole(),
   )
-}
-
-// Tracks that are credited to guests alone, and fill gaps in the album. If the title is a common
-// one, or the tracks name an album artist of their own, both their year and their total have to
-// agree, and they have to be few.
-fn is_guest_spot(host: Group, part: Group) -> Bool {
-  if not host.has_compatible_totals(part) { return false }
-
-  years = compare(host.years, part.years)
-  totals = host.compare_track_totals(part)
-  are_few = host.outweighs(part) or may_be_guests(part, host) or may_be_guests(host, part)
-  if host.has_common_title or part.has_common_title or part.has_album_artist() {
-    return are_few and host.expects(part) and years == :agrees and totals == :agrees
-  }
-
-  if years == :agrees and (totals == :agrees or host.lacks_discs_of(part)) { return true }
-  if not (are_few and host.expects(part)) { return false }
-  if part.numbered_count == 0 and not host.expects_positions(part) { return years == :agrees }
-  years != :disagrees or (totals == :agrees and compare(host.homes, part.homes) == :agrees)
-}
-
-// A guest who has the year and the total of what's clearly one artist's album.
-fn is_sure_guest_spot(host: Group, part: Group) -> Bool {
-  not (host.is_small() or host.is_various())
-    and host.outweighs(part)
-    and host.has_compatible_totals(part)
-    and host.expects(part)
-    and compare(host.years, part.years) == :agrees
-    and host.compare_track_totals(part) == :agrees
-}
-
-// Several guests on one album look like a compilation, but one with no tag. If they have a folder
-// of their own, the album's artist is in it too.
-fn may_be_guests(group: Group, album: Group) -> Bool {
-  group.is_various()
-    and not group.is_tagged_as_compilation()
-    and (group.homes.size > 1
-      or compare(group.homes, album.homes) == :agrees
-      or compare(group.leads, album.leads) == :agrees)
 }

@@ -35,6 +35,9 @@ fn fewest_differences(groups: [Group], belongs: fn(Group, Group) -> Bool) -> Int
   fewest
 }
 
+// For `join_closest`, it lets groups be joined however much their tags differ.
+pub const any_differences = Int.max_value()
+
 // Each group goes into the first one before it that will have it, and has at most this many
 // `differences` from it.
 pub fn join_closest(
