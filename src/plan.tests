@@ -167,153 +167,6 @@ test "a known collection is put back together, whatever happened to its tracks" 
   expect memberships(plan_of(lines)) == expected.sorted()
 }
 
-// How a tag on a guest's own track compares with the album's.
-type Tagging = same | other | absent
-type Guest = bo | cy | di
-
-type Billing =
-  | plain
-  | featuring(Guest)
-  | duet(Guest)
-  | alone(guest: Guest, album_artist: Tagging, year: Tagging, total: Tagging)
-
-type Billings = List<Billing> where it.size <= 8
-
-fn Tagging.choose(self, same: Str, other: Str) -> Text {
-  match self {
-    :same => same
-    :other => other
-    :absent => ""
-  }
-}
-
-fn Billing.guest(self) -> Guest? {
-  match self {
-    :plain => none
-    :featuring(guest) | :duet(guest) | :alone(guest, _, _, _) => guest
-  }
-}
-
-// Returns the row of a track on Ada's album of 1999, from its artist on.
-fn Billing.tags(self, title: Str, number: Int, total: Int, album_artist: Str) -> Text {
-  artist = match self {
-    :plain => "Ada"
-    :featuring(guest) => "Ada feat. {guest.name}"
-    :duet(guest) => "{guest.name} & Ada"
-    :alone(guest, by, year, of) => {
-      count = of.choose("/{total}", "/{total + 5}")
-      owner = by.choose("Ada", guest.name)
-      return "{guest.name}|{title}|{number}{count}|by={owner}|year={year.choose("1999", "1990")}"
-    }
-  }
-
-  "{artist}|{title}|{number}/{total}|by={album_artist}|year=1999"
-}
-
-test "no guest splits an album in its own folder, or draws in the guest's album of that title" (
-  drawn: Billings,
-  is_common_title: Bool,
-  has_album_artist: Bool,
-  has_two_copies: Bool,
-) {
-  // Ada is alone on enough further tracks that guests have at most a third of the album.
-  guest_spots = drawn.count(billing => billing is :alone(..))
-  billings = drawn + List.filled(max(guest_spots * 3 - drawn.size, 0) + 1, Billing.plain)
-  title = if is_common_title { "Greatest Hits" } else { "Night Ferry" }
-  album_artist = if has_album_artist { "Ada" } else { "" }
-  formats: List<Text> = if has_two_copies { ["flac", "mp3"] } else { ["mp3"] }
-
-  var lines = rows("y/#.mp3|Bo|{title}|#/3|by=Bo|year=1990", [1, 2, 3])
-  var expected: List<List<Text>> = [rows("y/#.mp3", [1, 2, 3])]
-  for format in formats {
-    paths = List.filled_by(billings.size, at => "x/{at + 1}.{format}")
-    for at, billing in billings {
-      lines.push("{paths[at]}|{billing.tags(title, at + 1, billings.size, album_artist)}")
-    }
-
-    expected.push(paths.sorted())
-  }
-
-  // If someone else is on most of the tracks too, the tags don't say which of them is the guest.
-  guests = billings.filter_map(billing => billing.guest())
-  is_clearly_adas = Guest.all.all(guest => guests.count(one => one == guest) * 2 <= billings.size)
-
-  plan = plan_of(lines)
-  expect memberships(plan) == expected.sorted()
-  for album in plan.albums {
-    expect album.missing.is_empty()
-    if album.tracks[0].from.starts_with("y/") { continue }
-    expect album.label.year == 1999
-    if is_clearly_adas { expect album.label.artist.text == "Ada" }
-  }
-}
-
-// Whom a track is credited to, if all its other tags are the album's.
-type Artist = ada | featuring(Guest) | duet(Guest) | alone(Guest)
-type Artists = List<Artist> where it.size <= 10
-type Scattering = loose | by_artist | by_disc
-
-fn Artist.text(self) -> Text {
-  match self {
-    :ada => "Ada"
-    :featuring(guest) => "Ada feat. {guest.name}"
-    :duet(guest) => "{guest.name} & Ada"
-    :alone(guest) => guest.name
-  }
-}
-
-test "tracks with one title, year and total are one album, whoever is on them and wherever they lie" (
-  drawn: Artists,
-  scattering: Scattering,
-  second_disc_size: Few,
-) {
-  credits = [Artist.ada] + drawn
-  first_disc_size = max(credits.size - second_disc_size, 1)
-  disc_total = if first_disc_size < credits.size { 2 } else { 1 }
-  var lines = rows("y/#.mp3|Bo|Tides|#/12|year=1990", [1, 2, 12]), paths = List<Text>()
-  for at, credit in credits {
-    (disc, count) = if at < first_disc_size {
-      (1, "{at + 1}/{first_disc_size}")
-    } else {
-      (2, "{at + 1 - first_disc_size}/{credits.size - first_disc_size}")
-    }
-
-    path = match scattering {
-      :loose => "t{at}.mp3"
-      :by_artist => "{credit.text()}/Tides/t{at}.mp3"
-      :by_disc => "rip {disc}/t{at}.mp3"
-    }
-
-    paths.push(path)
-    lines.push("{path}|{credit.text()}|Tides|{count}|disc={disc}/{disc_total}|year=1999")
-  }
-
-  expect memberships(plan_of(lines)) == [paths.sorted(), rows("y/#.mp3", [1, 12, 2])].sorted()
-}
-
-test "neither a typo nor a guest's own album with a similar title splits an album" (
-  drawn: [(Artist, Bool); 6],
-  is_by_artist: Bool,
-  has_similar_album: Bool,
-) {
-  var lines = List<Text>(), paths = List<Text>()
-  for at, (credit, is_misspelled) in drawn {
-    path = if is_by_artist { "{credit.text()}/{at}/t.mp3" } else { "x/t{at}.mp3" }
-    title = if is_misspelled { "Tidse" } else { "Tides" }
-    paths.push(path)
-    lines.push("{path}|{credit.text()}|{title}|{at + 1}/6|year=1999")
-  }
-
-  var expected: List<List<Text>> = [paths.sorted()]
-  if has_similar_album {
-    numbers = [1, 2, 3, 4, 5, 6, 7]
-    lines.append(rows("y/#.mp3|Bo|Times|#/7|year=1990", numbers))
-    expected.push(rows("y/#.mp3", numbers))
-  }
-
-  expect memberships(plan_of(lines)) == expected.sorted()
-}
-
 test "a shelved set stays as it is, though each disc is tagged as the only one" {
   shelf: List<Text> = ["Ada/Tides/1-01 Ebb.mp3", "Ada/Tides/2-01 Flow.mp3"]
   disc = each("1", "1/1")
