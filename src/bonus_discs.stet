@@ -21,10 +21,10 @@ pub fn match_editions(take tracks: List<Track>) -> List<Track> {
     namesakes = same_title.map(at => hinted[at])
     if not (namesakes.any(is_on_bonus_disc) and namesakes.any(announces_bonus_disc)) { continue }
 
-    // A bonus disc that's shelved with other discs has found its set.
+    // A bonus disc that's remembered with other discs has found its set.
     settled = Set.of(
       namesakes
-        .filter(track => track.is_shelved() and not is_on_bonus_disc(track))
+        .filter(track => track.is_remembered() and not is_on_bonus_disc(track))
         .map(track => track.home)
     )
     others = namesakes.filter(track => not is_on_bonus_disc(track) or settled.has(track.home))

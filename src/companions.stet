@@ -31,7 +31,7 @@ type Scope {
   releases_by_title: Map<Text, Set<Size>> = Map(),
   track_releases: List<Size> = [],
   has_tracks_below: Bool = false,
-  unshelved_count: Int = 0,
+  unplanned_count: Int = 0,
   main_releases: List<Size> = [],
 }
 
@@ -42,12 +42,12 @@ pub type Finder {
   albums: List<(Text, Text)>,  // The artist and title of each release, which its editions share.
 }
 
-// `labels` has one for each release, and `unshelved` has the music files that aren't on any.
-pub fn Finder.new(releases: [Release], labels: [Label], unshelved: [Text]) -> Finder {
+// `labels` has one for each release, and `unplanned` has the music files that aren't on any.
+pub fn Finder.new(releases: [Release], labels: [Label], unplanned: [Text]) -> Finder {
   var finder = Finder { albums: labels.map(label => (label.artist.key, label.title.key)) }
   for at, release in releases {
     for _, track in release.tracks {
-      if track.is_shelved() { continue }
+      if track.is_remembered() { continue }
       finder.artists_by_track[track.path] = track.artist.lead.key
       for folder in folders_around(track) {
         edit scope = finder.scopes.get_or_insert(folder, Scope {})
@@ -57,20 +57,20 @@ pub fn Finder.new(releases: [Release], labels: [Label], unshelved: [Text]) -> Fi
     }
   }
 
-  for path in unshelved {
+  for path in unplanned {
     edit scope = finder.scopes.get_or_insert(files.folder_of(path), Scope {})
     scope.add_file_names(path)
-    scope.unshelved_count += 1
+    scope.unplanned_count += 1
   }
 
   // If an album is in a folder below, it has to share this one with all else that's below it.
-  finder.music_counts = count_by_folder(finder.artists_by_track.keys() + unshelved)
-  unshelved_counts = count_by_folder(unshelved)
+  finder.music_counts = count_by_folder(finder.artists_by_track.keys() + unplanned)
+  unplanned_counts = count_by_folder(unplanned)
   for folder, edit scope in finder.scopes {
-    var music_count = scope.track_releases.size + scope.unshelved_count
+    var music_count = scope.track_releases.size + scope.unplanned_count
     if scope.has_tracks_below {
       music_count = finder.music_counts[folder]
-      scope.unshelved_count = unshelved_counts.get(folder) else 0
+      scope.unplanned_count = unplanned_counts.get(folder) else 0
     }
 
     scope.find_main_releases(finder.albums, music_count)
@@ -219,10 +219,10 @@ fn Scope.namesakes(self, name: Str, path: Str) -> List<Text>? {
 }
 
 fn Finder.following(self, tracks: [Text], ending: Str) -> Companion {
-  shelved = Set.of(tracks).filter(track => @artists_by_track.has(track))
+  planned = Set.of(tracks).filter(track => @artists_by_track.has(track))
   Companion {
-    owners: shelved.map(track => Owner.track(track, ending)),
-    is_still_needed: tracks.any(track => not shelved.has(track)),
+    owners: planned.map(track => Owner.track(track, ending)),
+    is_still_needed: tracks.any(track => not planned.has(track)),
   }
 }
 
@@ -240,7 +240,7 @@ fn Finder.of_named_album(self, path: Str, scope: Scope, is_top: Bool) -> Compani
   if Set.of(releases.map(release => @albums[release])).size > 1 { return Companion {} }
   Companion {
     owners: releases.map(release => Owner.release(release)),
-    is_still_needed: not is_top and scope.unshelved_count > 0,
+    is_still_needed: not is_top and scope.unplanned_count > 0,
   }
 }
 
@@ -249,6 +249,6 @@ fn of_main_album(path: Str, scope: Scope, is_top: Bool) -> Companion {
   if is_top and not has_side_word(path) { return Companion {} }
   Companion {
     owners: scope.main_releases.map(release => Owner.release(release)),
-    is_still_needed: scope.unshelved_count > 0,
+    is_still_needed: scope.unplanned_count > 0,
   }
 }

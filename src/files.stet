@@ -37,13 +37,14 @@ pub fn join(folder: Str, name: Str) -> Text {
   if folder.is_empty() { name } else { "{folder}/{name}" }
 }
 
-// Among the heap's files, one that counts as shelved goes by a slash and its path on the shelf.
-pub fn shelved(on_shelf: Str) -> Text { "/{on_shelf}" }
+// A remembered file is one of an album in the shelf's record. Among the heap's files, it goes by a
+// slash and its path on the shelf.
+pub fn remembered_path(on_shelf: Str) -> Text { "/{on_shelf}" }
 
-// Undoes `shelved`, and returns none for a file of the heap.
+// Undoes `remembered_path`, and returns none for a file of the heap.
 pub fn shelf_path(path: Str) -> Str? { path.strip_prefix("/") }
 
-pub fn is_shelved(path: Str) -> Bool { path.starts_with("/") }
+pub fn is_remembered(path: Str) -> Bool { path.starts_with("/") }
 
 expect folder_of("a/b.c/d.e.MP3") == "a/b.c" and folder_of("d.mp3") == ""
 expect stem_of("a/b.c/d.e.MP3") == "d.e" and extension_of("a/b.c/d.e.MP3") == "mp3"

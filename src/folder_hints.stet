@@ -48,7 +48,7 @@ pub fn apply(tracks: [Track]) -> List<Track> {
     invariant all_keep_tags(with_discs, tracks)
 
     with_discs.append(
-      if files.is_shelved(folder) {
+      if files.is_remembered(folder) {
         in_folder
       } else {
         with_bonus_disc(folder, with_disc_from_name(folder, in_folder))
@@ -66,7 +66,7 @@ pub fn apply(tracks: [Track]) -> List<Track> {
 
     invariant all_keep_tags(hinted, tracks)
 
-    says_nothing = home.is_empty() or files.is_shelved(home)
+    says_nothing = home.is_empty() or files.is_remembered(home)
     hinted.append(if says_nothing { in_home } else { with_album_from_folder(home, in_home) })
   }
 

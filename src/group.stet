@@ -12,7 +12,7 @@ pub type Group {
   pub readonly leads: Set<Text>,
   pub readonly album_artists: Set<Text>,
   pub readonly has_common_title: Bool,  // Whether unrelated albums may well have its title too.
-  shelved_in: Set<Text>,  // The folder of any tracks that are on the shelf already.
+  remembered_in: Set<Text>,  // The folder of any remembered tracks.
   sure_years: Set<Int>,  // A year that's known to be the release's, and not only a song's.
   front_names: Set<Text>,
   tracks_by_name: Map<Text, Int>,
@@ -71,7 +71,7 @@ pub fn Group.of(
     release: Release.of(track),
     homes: Set.of([track.home]),
     has_common_title,
-    shelved_in: if track.is_shelved() { Set.of([track.home]) } else { Set() },
+    remembered_in: if track.is_remembered() { Set.of([track.home]) } else { Set() },
     sure_years: set_of(
       if is_year_sure { track.written.title_year else track.year } else { track.written.title_year }
     ),
@@ -109,7 +109,7 @@ pub fn Group.is_small(self) -> Bool { @size() <= 2 }
 // Two tracks with one title are taken for copies, unless both have numbers or both have positions.
 pub fn Group.has_room_for(self, other: Group) -> Bool {
   @release.has_room_for(other.release)
-    and compare(@shelved_in, other.shelved_in) != :disagrees
+    and compare(@remembered_in, other.remembered_in) != :disagrees
     and compare(@sure_years, other.sure_years) != :disagrees
     and not other.numbered_titles.any(
       title => @position_titles.has(title) or @bare_titles.has(title)
@@ -129,7 +129,7 @@ pub fn Group.absorb(edit self, other: Group) {
 
   @release.absorb(other.release)
   @homes.add_all(other.homes)
-  @shelved_in.add_all(other.shelved_in)
+  @remembered_in.add_all(other.remembered_in)
   @sure_years.add_all(other.sure_years)
   @years.add_all(other.years)
   @leads.add_all(other.leads)

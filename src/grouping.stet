@@ -140,7 +140,7 @@ fn join_tagged_alike(
     singles =
       alike.map(track => Group.of(track, artists, with_sure_year.has(track.path), is_title_common))
     prove hold_just(singles, alike)
-    differences = if alike[0].is_shelved() { any_differences } else { 0 }
+    differences = if alike[0].is_remembered() { any_differences } else { 0 }
     groups.append(join_closest(singles, differences, (_, _) => true))
   }
 
@@ -148,7 +148,7 @@ fn join_tagged_alike(
 }
 
 fn tagging_key(track: Track) -> (Text, Bool)? {
-  if track.is_shelved() { none } else { some((track.artist.lead.key, track.is_compilation)) }
+  if track.is_remembered() { none } else { some((track.artist.lead.key, track.is_compilation)) }
 }
 
 // A folder is evidence only if it's mostly given over to one title. The top of the heap never is.

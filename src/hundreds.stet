@@ -56,7 +56,9 @@ fn on_its_disc(track: Track, disc_total: Ordinal?) -> Track {
 }
 
 // Whether it's remembered as a track such as 2-03, though it was numbered 203.
-fn was_split(track: Track) -> Bool { track.is_shelved() and track.written.number != track.number }
+fn was_split(track: Track) -> Bool {
+  track.is_remembered() and track.written.number != track.number
+}
 
 fn unsplit(track: Track) -> Track {
   claim result.path == track.path
@@ -75,7 +77,7 @@ fn unsplit(track: Track) -> Track {
 fn are_plain(namesakes: [Track]) -> Bool {
   // On the shelf, a track that had 203 only in its name is "2-03", beside those that are
   // tagged 203.
-  is_shelved = namesakes.all(track => {
+  have_shelf_names = namesakes.all(track => {
     split_number(track) is none or track.written.name_in_hundreds == track.number
   })
 
@@ -89,11 +91,11 @@ fn are_plain(namesakes: [Track]) -> Bool {
 
     // A remembered album keeps its reading, and a late track may be numbered 3 and not 203.
     if was_split(track) { return false }
-    if track.is_shelved() and number > 100 { return true }
+    if track.is_remembered() and number > 100 { return true }
     if has_remembered_set and number <= highest_number_on_disc { return false }
 
-    (disc, _) =
-      split_number(track) else return track.written.is_tagged or number >= 100 or not is_shelved
+    (disc, _) = split_number(track)
+      else return track.written.is_tagged or number >= 100 or not have_shelf_names
     is_disc_known = track.written.has_disc
       or (not track.is_disc_sure and track.home != files.folder_of(track.path))
     (track.written.total else 0) >= number or (is_set and is_disc_known and track.disc != disc)

@@ -38,18 +38,18 @@ pub spec fn Inventory.has_no_repeats(self) -> Bool {
 }
 
 // A row's path is relative to the heap, or begins with one of the `heap_names`. `on_shelf` has the
-// heap's files that are on the shelf too, and `shelved` the remembered tracks that others may join.
+// heap's files that are on the shelf too, and `remembered` the shelf's tracks that others may join.
 pub fn Inventory.of(
   rows: [Row],
   heap: Listing,
   heap_names: [Text],
   on_shelf: [Text] = [],
-  shelved: [Track] = [],
+  remembered: [Track] = [],
 ) -> Inventory {
   // Each file of the heap is a track, an extra or a leftover, and no music is an extra.
   claim every path: Text {
     result.times_listed(path)
-      == heap.files.count_of(path) + heap.special.count_of(path) + times_in(shelved, path)
+      == heap.files.count_of(path) + heap.special.count_of(path) + times_in(remembered, path)
   }
 
   claim every path in result.extras { files.kind_of(path) != :music }
@@ -83,13 +83,13 @@ pub fn Inventory.of(
     }
   }
 
-  inventory.tracks.extend(shelved)
+  inventory.tracks.extend(remembered)
   for at, path in heap.special {
     invariant every other: Text {
       inventory.times_listed(other)
         == heap.files.count_of(other)
           + heap.special[..at].count_of(other)
-          + times_in(shelved, other)
+          + times_in(remembered, other)
     }
 
     inventory.leave(path, :not_a_file)

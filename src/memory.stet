@@ -24,7 +24,7 @@ pub fn Memory.of(take recorded: List<Track>, shelf: Listing) -> Memory {
   if gone.is_empty() { return memory }
 
   // Some disks list a name in another case, or with its accents apart, than it was given.
-  var respelled = Map.of(unknown.keys(), path => (name_key(path), files.shelved(path)))
+  var respelled = Map.of(unknown.keys(), path => (name_key(path), files.remembered_path(path)))
   closed = Set.of(shelf.special)
   for track in gone {
     folder = folder_of(shelf_path(track))

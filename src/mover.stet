@@ -66,7 +66,7 @@ pub fn move_all(moves: Journal, heap: Path, shelf: Path) -> List<io.Error> {
 fn remove_emptied_folders(transfers: [Transfer], heap: Path) {
   var folders = Set<Text>()
   for transfer in transfers {
-    if files.is_shelved(transfer.from) { continue }
+    if files.is_remembered(transfer.from) { continue }
     var folder = folder_of(transfer.from)
     while not folder.is_empty() and folders.add(folder) { folder = folder_of(folder) }
   }

@@ -80,8 +80,8 @@ fn majority(years: [Int]) -> Int? {
 
 // Returns none for a compilation.
 fn main_artist(tracks: [Track]) -> Name? {
-  // A shelved album stays where it was filed.
-  if tracks.first_where(track => track.is_shelved()) is some(track)
+  // A remembered album stays where it was filed.
+  if tracks.first_where(track => track.is_remembered()) is some(track)
       and files.shelf_path(track.path) is some(path) {
     filed = Name(path.cut('/').0)
     return if filed.key == various_key { none } else { filed }

@@ -36,7 +36,7 @@ pub type Album {
   }
 
 // How many of its tracks come from the heap.
-pub fn Album.new_count(self) -> Int { @tracks.count(file => not files.is_shelved(file.from)) }
+pub fn Album.new_count(self) -> Int { @tracks.count(file => not files.is_remembered(file.from)) }
 
 // Whether new tracks join it on the shelf.
 pub fn Album.is_joined(self) -> Bool { @new_count() < @tracks.size }
@@ -84,11 +84,11 @@ pub fn Plan.staying(self) -> Set<Text> {
 }
 
 pub fn Plan.hold_back_incomplete(edit self) {
-  // An album waits just if it misses something, and has no track that counts as shelved.
+  // An album waits just if it misses something, and has no remembered track.
   claim every album in @albums {
     album.is_waiting
       == (not album.missing.is_empty()
-        and every file in album.tracks { not files.is_shelved(file.from) })
+        and every file in album.tracks { not files.is_remembered(file.from) })
   }
 
   // Nothing else changes, so if none waits, it's the same plan.
@@ -107,7 +107,7 @@ pub fn Plan.make(inventory: Inventory, take space: Space) -> Plan {
   claim if inventory.has_no_repeats() {
     every path: Text {
       inventory.extras.has(path)
-        or times_shelved(result.albums, path) + times_left(result.leftovers, path)
+        or times_planned(result.albums, path) + times_left(result.leftovers, path)
           == inventory.times_listed(path)
     }
   }
@@ -151,21 +151,21 @@ pub fn Plan.make(inventory: Inventory, take space: Space) -> Plan {
   var free = space
   albums = shelve_all(releases, labels, edit free)
   prove if inventory.has_no_repeats() {
-    every path: Text { times_shelved(albums, path) == times_in(titled, path) }
+    every path: Text { times_planned(albums, path) == times_in(titled, path) }
   } by {
     prove every track: Track { titled.count_of(track) <= times_in(tracks, track.path) }
 
     // No track is repeated, so grouping and shelving keep each one just once.
     prove every track: Track { times_held(albums, track) == titled.count_of(track) }
 
-    prove every path: Text { times_shelved(albums, path) == times_in(titled, path) } by {
+    prove every path: Text { times_planned(albums, path) == times_in(titled, path) } by {
       shelves_each_path(albums, titled, path)
     }
   }
 
-  unshelved = leftovers.map(left => left.path).filter(path => files.kind_of(path) == :music)
+  unplanned = leftovers.map(left => left.path).filter(path => files.kind_of(path) == :music)
   var plan = Plan { albums, leftovers, absent: inventory.absent }
-  plan.add_extras(inventory.extras, Finder.new(releases, labels, unshelved), edit free)
+  plan.add_extras(inventory.extras, Finder.new(releases, labels, unplanned), edit free)
 
   plan.put_in_order()
   plan
@@ -253,13 +253,13 @@ fn named_after_renamed(
   new_stems: Map<Text, (Size, Text)>,
   shelf: [Text],
 ) -> List<(Text, Size, Text, Text)> {
-  shelved = new_stems.keys().filter(path => files.is_shelved(path))
-  if shelved.all(path => files.stem_of(path) == new_stems[path].1) { return [] }
+  remembered = new_stems.keys().filter(path => files.is_remembered(path))
+  if remembered.all(path => files.stem_of(path) == new_stems[path].1) { return [] }
 
-  by_stem = Map.of(shelved, path => (name_key("{folder_of(path)}/{files.stem_of(path)}"), path))
+  by_stem = Map.of(remembered, path => (name_key("{folder_of(path)}/{files.stem_of(path)}"), path))
   shelf.filter_map(on_shelf => {
     if files.kind_of(on_shelf) == :music { return none }
-    path = files.shelved(on_shelf)
+    path = files.remembered_path(on_shelf)
     stems = companions.stems_in(path)
     stem = try stems.first_where(one => by_stem.has(name_key("{folder_of(path)}/{one}")))
     track = by_stem[name_key("{folder_of(path)}/{stem}")]
@@ -306,11 +306,11 @@ fn wanted_folder(tracks: [Track], label: Label, space: Space) -> Text {
   "{space.artist_folder(safe_name(label.artist.text))}/{label.folder_name()}"
 }
 
-// Returns a stem and an ending. A shelved track keeps its spelling and any "(2)", unless its
+// Returns a stem and an ending. A remembered track keeps its spelling and any "(2)", unless its
 // numbering changes.
 fn wanted_name(track: Track, label: Label) -> (Text, Text) {
   (stem, own) = (label.stem_for(track), files.stem_of(track.path))
-  is_named = track.is_shelved()
+  is_named = track.is_remembered()
     and [own, files.without_copy_number(own)].any(one => name_key(one) == name_key(stem))
   if is_named { (own, files.name_of(track.path)[own.size..]) } else { (stem, ".{track.format}") }
 }

@@ -13,7 +13,7 @@ spec fn times_name_given(albums: [Album], key: Str) -> Int {
   albums.sum(album => times_named(album.tracks, key) + times_named(album.extras, key))
 }
 
-pub spec fn times_shelved(albums: [Album], path: Str) -> Int {
+pub spec fn times_planned(albums: [Album], path: Str) -> Int {
   albums.sum(album => times_in(album.tags, path))
 }
 
@@ -48,7 +48,7 @@ spec fn is_mentioned(extra: Str, albums: [Album], leftovers: [Leftover]) -> Bool
 
 spec fn have_same_tracks(a: [Album], b: [Album]) -> Bool {
   (every track: Track { times_held(a, track) == times_held(b, track) })
-    and every path: Text { times_shelved(a, path) == times_shelved(b, path) }
+    and every path: Text { times_planned(a, path) == times_planned(b, path) }
 }
 
 // Whether the albums have just one use for each name, which the space won't hand out again.
@@ -65,7 +65,7 @@ spec fn are_recorded_in(albums: [Album], space: Space) -> Bool {
 spec fn all_tags(albums: [Album]) -> [Track] {
   claim every track: Track { result.count_of(track) == times_held(albums, track) }
 
-  claim every path: Text { times_in(result, path) == times_shelved(albums, path) }
+  claim every path: Text { times_in(result, path) == times_planned(albums, path) }
 
   last = albums.last() else return []
   all_tags(albums[..albums.size - 1]) + last.tags
@@ -74,7 +74,7 @@ spec fn all_tags(albums: [Album]) -> [Track] {
 proof fn shelves_each_path(albums: [Album], tracks: [Track], path: Text) {
   require every track: Track { times_held(albums, track) == tracks.count_of(track) }
 
-  claim times_shelved(albums, path) == times_in(tracks, path)
+  claim times_planned(albums, path) == times_in(tracks, path)
 
   prove is_permutation(all_tags(albums), tracks)
 }

@@ -97,7 +97,7 @@ fn album_lines(album: Album, kept: Set<Text>, roots: Roots) -> List<Text> {
 }
 
 fn origin(from: Str) -> Text {
-  if files.is_shelved(from) { "(was {files.name_of(from)})" } else { "<- {from}" }
+  if files.is_remembered(from) { "(was {files.name_of(from)})" } else { "<- {from}" }
 }
 
 fn name_in(album: Album, file: Placement) -> Text { file.to.trim_prefix("{album.folder}/") }

@@ -57,7 +57,7 @@ pub fn Entry.of(track: Track, path: Str) -> Entry {
 }
 
 pub fn Entry.track(self) -> Track {
-  path = files.shelved(@path)
+  path = files.remembered_path(@path)
   Track {
     path,
     home: files.folder_of(path),
@@ -102,11 +102,11 @@ pub fn load(shelf: Path) -> List<Track>? {
   saved = io.read(path)
   record = json.decode_saved<Record>(saved) catch _ { fail Damaged {} }
   tracks = record.tracks.map(entry => entry.track())
-  if not could_be_shelved(tracks) { fail Damaged {} }
+  if not are_plausible(tracks) { fail Damaged {} }
   tracks
 }
 
-fn could_be_shelved(tracks: [Track]) -> Bool {
+fn are_plausible(tracks: [Track]) -> Bool {
   var editions = Map<Text, Text>()
   for track in tracks {
     if track.path.count("/") != 3

@@ -24,7 +24,7 @@ fn Roots.is_in_folder(self, in_heap: Str, on_shelf: Str) -> Bool {
   @heap_path(on_shelf) == folder_of(in_heap)
 }
 
-// `from` is relative to the heap unless it's from `files.shelved`, and `to` to the shelf.
+// `from` is relative to the heap unless it's from `files.remembered_path`, and `to` to the shelf.
 pub data Placement { from: Text, to: Text }
 
 pub fn Placement.is_in_place(self, roots: Roots) -> Bool { roots.is_same_file(@to, @from) }
@@ -54,7 +54,7 @@ pub spec fn meet_no_other_music(own: [Text], folder: Text, shelf: Listing, roots
           and name_key(there) returns key
           and name_key(folder) returns wanted
           and roots.heap_path(path) returns in_heap
-          and files.shelved(path) returns remembered {
+          and files.remembered_path(path) returns remembered {
         key != wanted or own.has(remembered) or (in_heap is some(file) and own.has(file))
       }
     }
@@ -90,7 +90,7 @@ fn is_music_in_folder(path: Str) -> Bool {
   files.kind_of(path) == :music and not folder_of(path).is_empty()
 }
 
-// `settled` has the heap's paths for the files that count as shelved, though they lie in it.
+// `settled` has the heap's paths for the remembered files that lie in it.
 pub fn Space.new(shelf: Listing, roots: Roots, settled: Set<Text> = Set()) -> Space {
   claim result.shelf == shelf and result.roots == roots
 
@@ -185,7 +185,7 @@ fn Space.is_free_for(self, folder: Str, own_tracks: Set<Text>, are_named: Bool) 
   if @formats_of_given_folders.has(folder_key) or @occupants.has(folder_key) { return false }
   music = @music_by_folder.get(folder_key) else return true
   music.all(
-    path => own_tracks.has(files.shelved(path))
+    path => own_tracks.has(files.remembered_path(path))
       or (@roots.heap_path(path) is some(own) and own_tracks.has(own))
   ) or (are_named and own_tracks.all(path => @roots.is_in_folder(path, folder)))
 }

@@ -55,7 +55,7 @@ fn Namesakes.strays(self, tracks_in_home: Map<Text, Int>) -> Map<Text, Destinati
   odd = odd_paths(@tracks)
   by_home = List.filled_by(@tracks.size, at => Size(at)).group_by(at => @tracks[at].home)
   scattered = @tracks.filter(track => {
-    not track.is_shelved()
+    not track.is_remembered()
       and (odd.has(track.path) or @is_disc_of_odd_set(track, by_home[track.home], odd))
       and @tracks.any(other => other.home != track.home and @are_alike(track, other))
   })

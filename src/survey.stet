@@ -4,7 +4,7 @@ import ./export { Row }
 import ./files { folder_of }
 import ./inventory { Inventory, Listing }
 import ./memory { Memory, Settled }
-import ./plan { Album, Plan, times_left, times_shelved }
+import ./plan { Album, Plan, times_left, times_planned }
 import ./record { Record }
 import ./refining
 import ./space { Roots, Space }
@@ -68,15 +68,15 @@ fn plan_for(
   claim if every path: Text { (heap.files + heap.special).count_of(path) <= 1 } {
     every path in heap.files + heap.special {
       if files.kind_of(path) == :music {
-        times_shelved(result.albums, path) + times_left(result.leftovers, path) == 1
+        times_planned(result.albums, path) + times_left(result.leftovers, path) == 1
       }
     }
   }
 
   claim every album in result.albums { album.fits_on(shelf, roots) }
 
-  // No shelved file leaves its folder, and so no two shelved albums are merged.
-  claim every album in result.albums { keeps_shelved_files(album) }
+  // No remembered file leaves its folder, and so no two remembered albums are merged.
+  claim every album in result.albums { keeps_remembered_files(album) }
 
   on_shelf = shelf.files.filter_map(path => roots.heap_path(path))
   in_heap = heap.files + heap.special
@@ -94,27 +94,27 @@ fn plan_for(
       Inventory.of(rows, heap, heap_names, on_shelf, hosts),
       Space.new(shelf, roots, settled.in_heap),
     )
-    if plan.albums.all(album => album.new_count() > 0 and keeps_shelved_files(album)) {
+    if plan.albums.all(album => album.new_count() > 0 and keeps_remembered_files(album)) {
       return plan
     }
 
     var unfit =
-      shelved_folders(plan, album => album.new_count() > 0 and not keeps_shelved_files(album))
+      remembered_folders(plan, album => album.new_count() > 0 and not keeps_remembered_files(album))
     if unfit.is_empty() {
-      unfit = shelved_folders(plan, album => album.new_count() == 0)
+      unfit = remembered_folders(plan, album => album.new_count() == 0)
     }
 
     hosts.retain(track => not unfit.has(folder_of(track.path)))
   }
 }
 
-fn keeps_shelved_files(album: Album) -> Bool {
+fn keeps_remembered_files(album: Album) -> Bool {
   (album.tracks + album.extras).all(file => {
     if files.shelf_path(file.from) is some(path) { folder_of(path) == album.folder } else { true }
   })
 }
 
-fn shelved_folders(plan: Plan, is_chosen: fn(Album) -> Bool) -> Set<Text> {
+fn remembered_folders(plan: Plan, is_chosen: fn(Album) -> Bool) -> Set<Text> {
   var folders = Set<Text>()
   for album in plan.albums {
     if is_chosen(album) {
@@ -122,20 +122,20 @@ fn shelved_folders(plan: Plan, is_chosen: fn(Album) -> Bool) -> Set<Text> {
     }
   }
 
-  folders.retain(folder => files.is_shelved(folder))
+  folders.retain(folder => files.is_remembered(folder))
   folders
 }
 
-fn check_distinct(shelved: [Track], heap: [Text]) {
-  claim every path: Text { times_in(shelved, path) + Int(heap.has(path)) <= 1 }
+fn check_distinct(remembered: [Track], heap: [Text]) {
+  claim every path: Text { times_in(remembered, path) + Int(heap.has(path)) <= 1 }
 
   var seen = Set.of(heap)
-  for at, track in shelved {
+  for at, track in remembered {
     invariant every path: Text {
-      times_in(shelved[..at], path) + Int(heap.has(path)) == Int(seen.has(path))
+      times_in(remembered[..at], path) + Int(heap.has(path)) == Int(seen.has(path))
     }
 
-    if not seen.add(track.path) { panic("each shelved track has a path of its own") }
+    if not seen.add(track.path) { panic("each remembered track has a path of its own") }
   }
 }
 

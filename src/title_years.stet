@@ -72,7 +72,7 @@ fn losing_year(group: Group, parts: Map<Part, List<Slot>>) -> List<Track> {
   if tracks.any(track => track.written.title_year is not none) { return tracks }
 
   // Where part of the album has the plain title, each track goes by its own year, but for a guest.
-  if not tracks.any(track => track.is_shelved())
+  if not tracks.any(track => track.is_remembered())
       and own.any(track => lies_with_plain_part(track, group, parts)) {
     artists = Set.of(own.map(track => track.artist.lead.key))
     return tracks.filter(track => has_own_year(track) or not artists.has(track.artist.lead.key))

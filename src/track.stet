@@ -59,7 +59,7 @@ pub data AlbumTags { album: Text, edition: Text }
 // What words such as "Bonus Disc" name.
 pub type BonusMeaning = disc | edition
 
-pub fn Track.is_shelved(self) -> Bool { files.is_shelved(@path) }
+pub fn Track.is_remembered(self) -> Bool { files.is_remembered(@path) }
 
 pub fn Track.is_numbered(self) -> Bool { @number is not none or @position is not none }
 

@@ -48,7 +48,7 @@ fn contents_of(tracks: [Track]) -> Contents {
   by_slot = tracks.group_by(track => track.slot())
   if year_count(tracks) < 2 or by_slot.any((_, rivals) => year_count(rivals) > 1) {
     :separable
-  } else if tracks[0].is_shelved() or artist_count(tracks) >= artists_on_compilation {
+  } else if tracks[0].is_remembered() or artist_count(tracks) >= artists_on_compilation {
     :one_release
   } else if year_count(tracks) >= grouping.years_on_collection {
     :doubtful
