@@ -22,15 +22,16 @@ pub fn match_editions(take tracks: List<Track>) -> List<Track> {
     if not (namesakes.any(is_on_bonus_disc) and namesakes.any(announces_bonus_disc)) { continue }
 
     // A bonus disc that's remembered with other discs has found its set.
-    settled = Set.of(
+    remembered_sets = Set.of(
       namesakes
         .filter(track => track.is_remembered() and not is_on_bonus_disc(track))
         .map(track => track.home)
     )
-    others = namesakes.filter(track => not is_on_bonus_disc(track) or settled.has(track.home))
+    others =
+      namesakes.filter(track => not is_on_bonus_disc(track) or remembered_sets.has(track.home))
     albums = grouping.group_namesakes(others, tracks_in_home)
     worded = namesakes
-      .filter(track => is_on_bonus_disc(track) and not settled.has(track.home))
+      .filter(track => is_on_bonus_disc(track) and not remembered_sets.has(track.home))
       .map(track => track.with_bonus_as(:edition))
     for disc in grouping.group_namesakes(worded, tracks_in_home) {
       first = first_disc_for(disc, albums) else continue

@@ -54,14 +54,14 @@ pub fn Inventory.of(
 
   claim every path in result.extras { files.kind_of(path) != :music }
 
-  finder = Finder.new(heap.files + heap.special, heap_names)
+  index = PathIndex.new(heap.files + heap.special, heap_names)
   var inventory = Inventory {}, rows_by_path = Map<Text, List<Row>>()
   for row in rows {
     invariant every path, found in rows_by_path {
       every one in found { one.path == path }
     }
 
-    if finder.find(row.path) is some(path) {
+    if index.find(row.path) is some(path) {
       rows_by_path.get_or_insert(path, []).push_unique(Row { ..row, path, line: 0 })
     } else if files.kind_of(row.path) is some(:music) | none {
       inventory.absent.push(row)
@@ -100,8 +100,8 @@ pub fn Inventory.of(
 
 // Returns the heap's files that have a row.
 pub fn exported(rows: [Row], heap: Listing, heap_names: [Text]) -> Set<Text> {
-  finder = Finder.new(heap.files + heap.special, heap_names)
-  Set.of(rows.filter_map(row => finder.find(row.path)))
+  index = PathIndex.new(heap.files + heap.special, heap_names)
+  Set.of(rows.filter_map(row => index.find(row.path)))
 }
 
 fn Inventory.add_music(edit self, path: Text, rows: [Row], changes: Changes, playlists: Set<Text>) {
@@ -153,17 +153,17 @@ fn Changes.affect(self, row: Row) -> Bool {
 }
 
 // An export may store an accent apart from its letter where the disk doesn't, or the reverse.
-type Finder { paths: Set<Text>, by_composed_form: Map<Text, List<Text>>, prefixes: List<Text> }
+type PathIndex { paths: Set<Text>, by_composed_form: Map<Text, List<Text>>, prefixes: List<Text> }
 
-fn Finder.new(paths: [Text], heap_names: [Text]) -> Finder {
-  Finder {
+fn PathIndex.new(paths: [Text], heap_names: [Text]) -> PathIndex {
+  PathIndex {
     paths: Set.of(paths),
     by_composed_form: paths.group_by(path => unicode.nfc(path)),
     prefixes: [""] + heap_names.map(name => "{name.trim_prefix("./").trim_end_chars("/")}/"),
   }
 }
 
-fn Finder.find(self, written: Str) -> Text? {
+fn PathIndex.find(self, written: Str) -> Text? {
   for spelled in [copy written, written.trim().replace("\\", "/")] {
     for prefix in @prefixes {
       path = spelled.trim_prefix("./").strip_prefix(prefix) else continue

@@ -53,12 +53,13 @@ fn Memory.add(edit self, take track: Track) {
   }
 }
 
-// The remembered albums that aren't sorted afresh. `in_heap` has the heap's paths for their files.
-pub data Settled { tracks: List<Track> = [], in_heap: Set<Text> = Set() }
+// The remembered albums that new tracks may join, since they aren't sorted afresh. `in_heap` has
+// the heap's paths for their files.
+pub data Joinable { tracks: List<Track> = [], in_heap: Set<Text> = Set() }
 
 // Returns the tracks of each album whose title is like that of one from the heap. No other can be
 // joined, and sorting them all would take as long as sorting the whole shelf.
-pub fn Settled.namesakes_of(self, heap: [Track]) -> List<Track> {
+pub fn Joinable.namesakes_of(self, heap: [Track]) -> List<Track> {
   by_initial = titles_of(folder_hints.apply(heap)).keys().group_by(title => initial(title))
   wanted = titles_of(@tracks).filter(title => {
     by_initial.get(initial(title)) is some(others) and others.any(other => other.is_like(title))
@@ -85,23 +86,23 @@ fn titles(track: Track) -> List<Name> {
 fn initial(title: Name) -> Text { title.key.first_chars(1) }
 
 // `exported` has the heap's files that have rows.
-pub fn Memory.settled(self, shelf: Listing, roots: Roots, exported: Set<Text>) -> Settled {
+pub fn Memory.joinable(self, shelf: Listing, roots: Roots, exported: Set<Text>) -> Joinable {
   contents =
     (shelf.files + shelf.special).group_by(path => path.split('/').list().first_items(2).join("/"))
-  var settled = Settled {}
+  var joinable = Joinable {}
   for folder, album in @albums {
     paths = contents[folder]
     if paths.any(path => roots.heap_path(path) is some(own) and exported.has(own)) { continue }
 
-    settled.tracks.append(album.tracks.values())
+    joinable.tracks.append(album.tracks.values())
     known = Set.of(album.tracks.map((_, track) => copy shelf_path(track)))
     for path in paths {
       in_heap = roots.heap_path(path) else continue
-      if known.has(path) or files.kind_of(path) != :music { settled.in_heap.add(in_heap) }
+      if known.has(path) or files.kind_of(path) != :music { joinable.in_heap.add(in_heap) }
     }
   }
 
-  settled
+  joinable
 }
 
 // Returns what the shelf has to remember once the plan has been carried out.

@@ -64,7 +64,7 @@ pub fn Plan.placements(self) -> List<Placement> {
 }
 
 // Returns the files that have to stay where they are, so that an album can only get a copy.
-pub fn Plan.staying(self) -> Set<Text> {
+pub fn Plan.originals_to_keep(self) -> Set<Text> {
   claim every path: Text {
     result.has(path) == (@kept.has(path) or is_held_back(path, @albums))
   }

@@ -11,8 +11,8 @@ import ./track { Track }
 import ./transfer { Transfer }
 
 pub fn describe(plan: Plan, roots: Roots) -> Text {
-  staying = plan.staying()
-  var sections = plan.albums.map(album => album_lines(album, staying, roots))
+  kept = plan.originals_to_keep()
+  var sections = plan.albums.map(album => album_lines(album, kept, roots))
   if not plan.leftovers.is_empty() {
     sections.push(
       ["Staying where they are:"]

@@ -90,8 +90,8 @@ fn is_music_in_folder(path: Str) -> Bool {
   files.kind_of(path) == :music and not folder_of(path).is_empty()
 }
 
-// `settled` has the heap's paths for the remembered files that lie in it.
-pub fn Space.new(shelf: Listing, roots: Roots, settled: Set<Text> = Set()) -> Space {
+// `remembered_in_heap` has the heap's paths for the remembered files that lie in it.
+pub fn Space.new(shelf: Listing, roots: Roots, remembered_in_heap: Set<Text> = Set()) -> Space {
   claim result.shelf == shelf and result.roots == roots
 
   paths = shelf.files + shelf.special
@@ -116,7 +116,7 @@ pub fn Space.new(shelf: Listing, roots: Roots, settled: Set<Text> = Set()) -> Sp
     }
 
     // An artist keeps the spelling that they have on the shelf, unless that's being sorted too.
-    is_being_sorted = roots.heap_path(path) is some(in_heap) and not settled.has(in_heap)
+    is_being_sorted = roots.heap_path(path) is some(in_heap) and not remembered_in_heap.has(in_heap)
     if not is_being_sorted and path.cut('/') is (artist, some(_)) and not is_system_folder(artist) {
       _ = artist_folders.get_or_insert(Name(artist).key, artist)
     }

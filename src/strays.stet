@@ -120,8 +120,10 @@ fn Trial.of(take albums: List<Group>) -> Trial {
 // A track that's odd in its folder. `slots_here` are those of the tracks like it in that folder.
 type Suspect { track: Track, slots_here: Set<Slot>, standing: Standing }
 
-// How it stands on the album that it would be on, if nothing were taken for a stray.
-type Standing = loose | misfit | settled
+// How it stands on the album that it would be on, if nothing were taken for a stray. A loose track
+// fits it, but most of those like it lie elsewhere. A misfit differs from its neighbors on it. Any
+// other is anchored, and leaves only for another album.
+type Standing = loose | misfit | anchored
 
 // `scattered` has the odd tracks that are like some in another folder.
 fn Namesakes.as_suspect(self, track: Track, scattered: Set<Text>, trial: Trial) -> Suspect? {
@@ -150,7 +152,7 @@ fn Namesakes.as_suspect(self, track: Track, scattered: Set<Text>, trial: Trial) 
   standing: Standing = match trial.odd.has(track.path) {
     false if slots_here.size * 2 <= slots.size => :loose
     true if Set.of(own_years).size < grouping.years_on_collection => :misfit
-    else => :settled
+    else => :anchored
   }
 
   suspect = Suspect { track, slots_here, standing }

@@ -3,7 +3,7 @@ import io
 import ./export { Row }
 import ./files { folder_of }
 import ./inventory { Inventory, Listing }
-import ./memory { Memory, Settled }
+import ./memory { Joinable, Memory }
 import ./plan { Album, Plan, times_left, times_planned }
 import ./record { Record }
 import ./refining
@@ -42,15 +42,15 @@ pub fn make_plan(
 
   memory = Memory.of(recorded, shelf)
   heap_names: List<Text> = [places.heap.display(), roots.heap]
-  settled = if memory.albums.is_empty() {
-    Settled {}
+  joinable = if memory.albums.is_empty() {
+    Joinable {}
   } else {
-    memory.settled(shelf, roots, inventory.exported(rows, heap, heap_names))
+    memory.joinable(shelf, roots, inventory.exported(rows, heap, heap_names))
   }
 
-  heap.files.retain(path => not settled.in_heap.has(path))
-  heap.special.retain(path => not settled.in_heap.has(path))
-  var plan = plan_for(rows, heap, heap_names, shelf, roots, settled)
+  heap.files.retain(path => not joinable.in_heap.has(path))
+  heap.special.retain(path => not joinable.in_heap.has(path))
+  var plan = plan_for(rows, heap, heap_names, shelf, roots, joinable)
   if only_complete { plan.hold_back_incomplete() }
   known = memory.after(plan, roots)
   (plan, known)
@@ -62,7 +62,7 @@ fn plan_for(
   heap_names: [Text],
   shelf: Listing,
   roots: Roots,
-  settled: Settled,
+  joinable: Joinable,
 ) -> Plan {
   // Each music file of the heap is in exactly one album, or else is listed once as staying.
   claim if every path: Text { (heap.files + heap.special).count_of(path) <= 1 } {
@@ -81,9 +81,9 @@ fn plan_for(
   on_shelf = shelf.files.filter_map(path => roots.heap_path(path))
   in_heap = heap.files + heap.special
   var hosts = List<Track>()
-  if not settled.tracks.is_empty() {
+  if not joinable.tracks.is_empty() {
     new_tracks = Inventory.of(rows, heap, heap_names, on_shelf).tracks
-    hosts = settled.namesakes_of(refining.correct_tags(new_tracks))
+    hosts = joinable.namesakes_of(refining.correct_tags(new_tracks))
   }
 
   // A remembered album has a say only if it gains a track where it is. One that can't, as its
@@ -92,7 +92,7 @@ fn plan_for(
     check_distinct(hosts, in_heap)
     plan = Plan.make(
       Inventory.of(rows, heap, heap_names, on_shelf, hosts),
-      Space.new(shelf, roots, settled.in_heap),
+      Space.new(shelf, roots, joinable.in_heap),
     )
     if plan.albums.all(album => album.new_count() > 0 and keeps_remembered_files(album)) {
       return plan

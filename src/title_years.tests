@@ -21,9 +21,9 @@ test "however a title is written, a track's own year at its end changes nothing"
   )
   (year, folder) = (each(" (1999)", " [1999]", "(1999)"), each("", "x/", "#/"))
   row = "{folder}a#.mp3|Ada|{title}|#/3|year=1999-05-01"
-  dated: List<Int> = each([2], [1, 3], [1, 2, 3])
+  with_year: List<Int> = each([2], [1, 3], [1, 2, 3])
   lines = [1, 2, 3].flat_map(
-    number => rows(row.replace("@", if dated.has(number) { year } else { "" }), [number])
+    number => rows(row.replace("@", if with_year.has(number) { year } else { "" }), [number])
   )
   expect shelved(lines) == shelved(rows(row.replace("@", ""), [1, 2, 3]))
 }

@@ -14,7 +14,10 @@ pub data Transfer { from: Text, to: List<Text>, keeps_original: Bool }
 // Leaves out the files that are in place already, and the albums that wait.
 pub fn list_for(plan: Plan, roots: Roots) -> List<Transfer> {
   // The moves are just the plan's, and one transfer has all of a file's.
-  claim every transfer in result { transfer.follows(plan.placements(), plan.staying(), roots) }
+  claim every transfer in result {
+    transfer.follows(plan.placements(), plan.originals_to_keep(), roots)
+  }
+
   claim every file in plan.placements() {
     file.is_in_place(roots)
       or any transfer in result { transfer.from == file.from and transfer.to.has(file.to) }
@@ -28,12 +31,12 @@ pub fn list_for(plan: Plan, roots: Roots) -> List<Transfer> {
   }
 
   placements = plan.placements()
-  staying = plan.staying()
+  kept = plan.originals_to_keep()
   by_source = placements.group_by(file => file.from)
   var transfers = List<Transfer>()
   for from, wanted in by_source {
     invariant every transfer in transfers {
-      transfer.follows(placements, staying, roots) and not _rest.has(transfer.from)
+      transfer.follows(placements, kept, roots) and not _rest.has(transfer.from)
     }
 
     invariant every file in placements {
@@ -43,7 +46,7 @@ pub fn list_for(plan: Plan, roots: Roots) -> List<Transfer> {
     }
 
     moved = wanted.filter(file => not file.is_in_place(roots))
-    keeps_original = staying.has(from) or wanted.any(file => file.is_in_place(roots))
+    keeps_original = kept.has(from) or wanted.any(file => file.is_in_place(roots))
     transfer = Transfer { from, to: moved.map(file => file.to), keeps_original }
     prove every file in placements {
       if file.from == from { wanted.has(file) }
@@ -51,7 +54,7 @@ pub fn list_for(plan: Plan, roots: Roots) -> List<Transfer> {
 
     prove every file in wanted { file.from == from and placements.has(file) }
     prove every file in wanted { file.is_in_place(roots) or transfer.to.has(file.to) }
-    prove transfer.follows(placements, staying, roots)
+    prove transfer.follows(placements, kept, roots)
     if not moved.is_empty() { transfers.push(transfer) }
   }
 
@@ -180,8 +183,8 @@ fn is_one_entry(heap: Path, from: Str, shelf: Path, to: Str) -> Bool {
 // A file that may still be being written, with how it was at first and the copies made since.
 type Original { path: Path, was: io.Stat?, copies: List<Path> = [] }
 
-// If it has changed, the copies are of no use, and would be in the way of the next run.
-fn Original.check(self, has_same_bytes: Bool = true) {
+// It then fails too. The copies are of no use, and would be in the way of the next run.
+fn Original.delete_copies_if_changed(self, has_same_bytes: Bool = true) {
   now = io.stat(@path) else fail io.error(@path, :missing)
   if has_same_bytes and now == @was { return }
 
@@ -190,7 +193,7 @@ fn Original.check(self, has_same_bytes: Bool = true) {
 }
 
 fn Original.move_to(edit self, target: Path, draft: Path) {
-  if not @copies.is_empty() { @check() }
+  if not @copies.is_empty() { @delete_copies_if_changed() }
   io.rename_new(@path, target) catch io.Error { reason: :cross_device | :exists, .. } {
     @copy_to(target, draft)
     io.remove(@path)
@@ -212,16 +215,16 @@ fn Original.copy_to(edit self, target: Path, draft: Path) {
     if not is_copy(@path, target) { fail io.error(target, :exists) }
   }
 
-  @check()
+  @delete_copies_if_changed()
 }
 
 fn Original.make_copy(self, target: Path, draft: Path) {
   file_details.copy_new(@path, draft, durable: false) catch e {
-    @check()  // A change may be why it failed.
+    @delete_copies_if_changed()  // A change may be why it failed.
     fail e
   }
 
-  @check(has_same_bytes: is_copy(@path, draft))
+  @delete_copies_if_changed(has_same_bytes: is_copy(@path, draft))
   io.rename_new(draft, target)  // This makes its bytes durable too.
 }
 

@@ -15,11 +15,11 @@ pub fn find(namesakes: [Track], tracks_in_home: Map<Text, Int>) -> Set<Text> {
     }
   }
 
-  dated = namesakes.filter(
+  with_year = namesakes.filter(
     track => track.year is not none and album_folders.get(track.home) != :one_release
   )
   var compilations = List<Group>()
-  for _, of_year in dated.group_by(track => track.year) {
+  for _, of_year in with_year.group_by(track => track.year) {
     if artist_count(of_year) < 2 { continue }
 
     // It's sorted as if the other years weren't in the album's folders.
