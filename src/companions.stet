@@ -1,6 +1,6 @@
 // Finds the tracks or releases that each picture and lyrics file belongs to.
 import unicode
-import ./common { commonest }
+import ./common { commonest, is_two_thirds }
 import ./files
 import ./folder_hints
 import ./naming { Label }
@@ -144,7 +144,7 @@ fn picture_key(name: Str) -> Text {
 fn Scope.find_main_releases(edit self, albums: [(Text, Text)], music_count: Int) {
   usual = commonest(@track_releases.map(release => albums[release])) else return
   theirs = @track_releases.filter(release => albums[release] == usual)
-  if theirs.size * 3 >= music_count * 2 { @main_releases = Set.of(theirs).keys() }
+  if is_two_thirds(theirs.size, music_count) { @main_releases = Set.of(theirs).keys() }
 }
 
 pub fn Finder.companion(self, path: Str) -> Companion {

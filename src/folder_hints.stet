@@ -1,6 +1,6 @@
 // Fills in what the tags leave out, from the folders that the tracks are in.
 import ./album_title { AlbumTitle, split_disc, without_bonus_disc }
-import ./common { commonest }
+import ./common { commonest, is_two_thirds }
 import ./files
 import ./spelling
 import ./strangers
@@ -83,7 +83,7 @@ fn with_disc_from_name(folder: Str, take tracks: List<Track>) -> List<Track> {
   usual = spelling.corrections(titles)
   keys = titles.map(title => usual[title.key].key)
   main_key = commonest(keys)
-  if keys.count(key => key == main_key) * 3 < keys.size * 2 { return tracks }
+  if not is_two_thirds(keys.count(key => key == main_key), keys.size) { return tracks }
 
   var in_set = tracks
   for edit track in in_set {
@@ -105,7 +105,7 @@ fn with_bonus_disc(folder: Str, take tracks: List<Track>) -> List<Track> {
 
   name = without_bonus_disc(files.name_of(folder)) else return tracks
   untagged = tracks.count(track => track.written.disc_tag is none)
-  if tracks.any(track => track.written.disc_tag == 1) or untagged * 3 >= tracks.size * 2 {
+  if tracks.any(track => track.written.disc_tag == 1) or is_two_thirds(untagged, tracks.size) {
     return tracks
   }
 
@@ -170,7 +170,7 @@ fn fill_gaps(edit tracks: List<Track>, unrelated: Set<Text>) {
 
   usual = commonest(tracks.map(track => (track.album.key, track.edition.key))) else return
   members = tracks.filter(track => (track.album.key, track.edition.key) == usual)
-  if usual.0.is_empty() or members.size * 3 < tracks.size * 2 { return }
+  if usual.0.is_empty() or not is_two_thirds(members.size, tracks.size) { return }
 
   var taken = Set.of(members.map(track => track.slot()))
   totals = Set.of(members.filter_map(track => track.track_total))

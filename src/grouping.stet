@@ -1,5 +1,6 @@
 // Decides which tracks form a release. Each track starts alone, and groups with the same album
 // title are joined in stages, with the strongest evidence first.
+import ./common { is_over_two_thirds }
 import ./compilations { artists_on_compilation }
 import ./files
 import ./group { Group, compare }
@@ -152,8 +153,10 @@ fn tagging_key(track: Track) -> (Text, Bool)? {
 }
 
 // A folder is evidence only if it's mostly given over to one title. The top of the heap never is.
+// It takes more than the two thirds that fill in a blank, since this overrules years and artists:
+// two namesakes and one other song in a pile aren't an album.
 pub fn is_album_folder(home: Str, tracks_with_title: Int, all_tracks: Int) -> Bool {
-  not home.is_empty() and tracks_with_title * 3 > all_tracks * 2
+  not home.is_empty() and is_over_two_thirds(tracks_with_title, all_tracks)
 }
 
 fn is_same_album(host: Group, part: Group) -> Bool {

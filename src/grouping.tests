@@ -80,6 +80,13 @@ test "one track's wrong year or total doesn't split it from its neighbors" {
   ) == "a1 a2 a3 a4"
 }
 
+test "a folder is an album's own, where years don't matter, only if over two thirds has its title" {
+  album =
+    rows("x/a#.mp3|Ada|Tides|#|year=1999", [1, 2]) + rows("x/b#.mp3|Ada|Tides|#|year=2009", [3, 4])
+  expect grouped(album + rows("x/c#.mp3|Cy|Arcs|#", [1])) == "a1 a2 b3 b4 / c1"
+  expect grouped(album + rows("x/c#.mp3|Cy|Arcs|#", [1, 2])) == "a1 a2 / b3 b4 / c1 c2"
+}
+
 test "a stray track goes to the edition that it agrees with, and not to the nearest" {
   expect grouped(
     rows("a#.mp3|Ada|Tides|#/3|year=1999", [1, 2])

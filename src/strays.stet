@@ -121,8 +121,8 @@ fn Trial.of(take albums: List<Group>) -> Trial {
 type Suspect { track: Track, slots_here: Set<Slot>, standing: Standing }
 
 // How it stands on the album that it would be on, if nothing were taken for a stray. A loose track
-// fits it, but most of those like it lie elsewhere. A misfit differs from its neighbors on it. Any
-// other is anchored, and leaves only for another album.
+// fits it, but half or more of those like it lie elsewhere. A misfit differs from its neighbors on
+// it. Any other is anchored, and leaves only for another album.
 type Standing = loose | misfit | anchored
 
 // `scattered` has the odd tracks that are like some in another folder.
