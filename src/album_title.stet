@@ -5,6 +5,11 @@ import ./spelling { Name }
 
 pub type Ordinal = Int where it >= 1
 
+// A total that's below its own number, as in "13/12", is a mistake, and counts as none.
+pub fn total_for(number: Ordinal, total: Ordinal?) -> Ordinal? {
+  if (total else 0) < number { none } else { total }
+}
+
 const separators = ascii_set(" -_:,.")
 const disc_words: List<Text> = ["disc", "disk", "cd"]
 const spelled_numbers: List<Text> = ["one", "two", "three", "four", "five", "six"]
@@ -61,28 +66,38 @@ pub fn AlbumTitle.read(tag: Str) -> AlbumTitle {
 
 // Removes a mark such as "CD2" or "(Disc 1: The Hits)", and returns the disc that it names.
 pub fn split_disc(text: Str) -> (Text, DiscMark?) {
+  (start, (length, disc)) = find_at_word(text, leading_disc) else return (text, none)
+  (before, after) = (text[..start].trim_end_chars(separators), text[start + length..])
+  if after.get(0) is not some(')' | ']') { return (joined(before, after), disc) }
+  if before.bytes.last() is some('(' | '[') {
+    return (joined(before[..before.size - 1], after[1..]), disc)
+  }
+
+  ("{before}{after}", disc)
+}
+
+// Returns the length of a disc's mark that begins the text, and that disc. What follows the number,
+// up to the next bracket, is the disc's own subtitle.
+fn leading_disc(lower: Str) -> (Int, DiscMark)? {
+  start = try disc_word_length(lower)
+  end = lower.find_in(ascii_set("()[]")) else lower.size
+  (end, try read_disc_mark(lower[start..end]))
+}
+
+fn disc_word_length(lower: Str) -> Int? {
+  (try disc_words.first_where(known => lower.starts_with(known))).size
+}
+
+// Tries `read` on the text in lower case, from each word on. Returns its first answer, and where
+// that word starts.
+fn find_at_word<T: Copy + Owned>(text: Str, read: fn(Str) -> T?) -> (Int, T)? {
   lower = text.lower_ascii()
   for at in 0..lower.size {
     if at > 0 and not is_word_break(lower[at - 1]) { continue }
-    if not lower.is_boundary(at) { continue }
-    word = disc_words.first_where(known => lower[at..].starts_with(known)) else continue
-
-    // What follows the number, up to the next bracket, is the disc's own subtitle.
-    end = at + (lower[at..].find_in(ascii_set("()[]")) else lower.size - at)
-    disc = read_disc_mark(lower[at + word.size..end]) else continue
-    (before, after) = (text[..at].trim_end_chars(separators), text[end..])
-    if after.get(0) is some(')' | ']') {
-      if before.bytes.last() is some('(' | '[') {
-        return (joined(before[..before.size - 1], after[1..]), disc)
-      }
-
-      return ("{before}{after}", disc)
-    }
-
-    return (joined(before, after), disc)
+    if lower.is_boundary(at) and read(lower[at..]) is some(found) { return (at, found) }
   }
 
-  (text, none)
+  none
 }
 
 // Returns what comes before a year in brackets that ends a title, and that year.
@@ -96,24 +111,20 @@ pub fn split_year(title: Str) -> (Str, Int)? {
 
 // Returns what comes before and after words such as "Bonus Disc" or "Bonus CD 2".
 pub fn cut_bonus_disc(text: Str) -> (Text, Text)? {
-  lower = text.lower_ascii()
-  for at in 0..lower.size {
-    if at > 0 and not is_word_break(lower[at - 1]) { continue }
-    if not lower.is_boundary(at) { continue }
-    after_bonus = lower[at..].strip_prefix("bonus") else continue
-    disc = after_bonus.trim_start_chars(separators)
-    word = disc_words.first_where(known => disc.starts_with(known)) else continue
-    after_disc = disc[word.size..]
-    if after_disc.get(0) is some(next) and next.is_letter() { continue }
+  (start, length) = try find_at_word(text, bonus_disc_length)
+  (text[..start].trim_end_chars(separators), text[start + length..].trim_start_chars(separators))
+}
 
-    rest = after_disc.trim_start()
-    digit_count = rest.skip(0, ascii_set("0123456789"))
-    is_numbered = digit_count <= 2 and rest.get(digit_count)?.is_letter() != true
-    end = text.size - rest.size + if is_numbered { digit_count } else { 0 }
-    return (text[..at].trim_end_chars(separators), text[end..].trim_start_chars(separators))
-  }
+// Returns the length of such words, if they begin the text.
+fn bonus_disc_length(lower: Str) -> Int? {
+  disc = (try lower.strip_prefix("bonus")).trim_start_chars(separators)
+  after_disc = disc[(try disc_word_length(disc))..]
+  if after_disc.get(0) is some(next) and next.is_letter() { return none }
 
-  none
+  rest = after_disc.trim_start()
+  digit_count = rest.skip(0, ascii_set("0123456789"))
+  is_numbered = digit_count <= 2 and rest.get(digit_count)?.is_letter() != true
+  lower.size - rest.size + if is_numbered { digit_count } else { 0 }
 }
 
 // Removes those words from a title or a folder's name. Of the others in their brackets, or after
@@ -153,7 +164,7 @@ fn read_disc_mark(text: Str) -> DiscMark? {
 
   number = try read_disc_number(first)
   total = if words is [_, "of", last, ..] { read_disc_number(last) } else { none }
-  DiscMark { number, total: if (total else 0) < number { none } else { total } }
+  DiscMark { number, total: total_for(number, total) }
 }
 
 // Whether it begins with an MP3 quality such as "V0", or with a rate or a size of samples.

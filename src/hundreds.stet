@@ -1,5 +1,5 @@
 // Reads a track number such as 203 as disc 2, track 3, unless its album may really count that high.
-import ./album_title { Ordinal }
+import ./album_title { Ordinal, total_for }
 import ./files
 import ./folder_hints
 import ./titles
@@ -50,8 +50,8 @@ fn on_its_disc(track: Track, disc_total: Ordinal?) -> Track {
     disc,
     is_disc_sure: true,
     number,
-    track_total: if (track.written.total else 0) < number { none } else { track.written.total },
-    disc_total: if (disc_total else 0) < disc { none } else { disc_total },
+    track_total: total_for(number, track.written.total),
+    disc_total: total_for(disc, disc_total),
   }
 }
 

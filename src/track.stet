@@ -1,5 +1,5 @@
 // What's known about one music file, from its tags and its name.
-import ./album_title { AlbumTitle, Edition, Ordinal, split_year }
+import ./album_title { AlbumTitle, Edition, Ordinal, split_year, total_for }
 import ./credit { Credit }
 import ./export { Row }
 import ./files
@@ -116,8 +116,8 @@ pub fn Track.read(row: Row, is_in_playlist: Bool = false) -> Track {
     is_disc_sure: album.disc is not none or disc > 1 or is_tag_sure,
     number,
     position,
-    track_total: if (track_total else 0) < (number else 1) { none } else { track_total },
-    disc_total: if (disc_total else 0) < least_disc_total { none } else { disc_total },
+    track_total: total_for(number else 1, track_total),
+    disc_total: total_for(least_disc_total, disc_total),
     year: read_year(row.year),
     is_compilation: row.compilation.lower_ascii() is "1" | "yes" | "true",
     written: Written {
