@@ -1,5 +1,5 @@
 // What's known about one music file, from its tags and its name.
-import ./album_title { AlbumTitle, Edition, Ordinal, split_year, total_for }
+import ./album_title { AlbumTitle, DiscMark, Edition, Ordinal, split_year, total_for }
 import ./credit { Credit }
 import ./export { Row }
 import ./files
@@ -93,16 +93,9 @@ pub fn Track.read(row: Row, is_in_playlist: Bool = false) -> Track {
   position = Position.read(split_count(row.track).0)
   from_name = FileName.read_with_position(row, position) else FileName.read(row)
   (tagged_number, track_total) = read_count(row.track, row.track_total)
-  (tagged_disc, tagged_disc_total) = read_count(row.disc, row.disc_total)
-  disc_total = album.disc?.total else tagged_disc_total
   number = if position is none { tagged_number else from_name.number } else { none }
-  named_disc = from_name.disc_of(tagged_number else from_name.number, is_in_playlist)
-
-  // A name such as "2-03", which is what the shelf has, outranks a tag of "1" or "1/1".
-  is_tag_sure = (tagged_disc else 1) > 1 or (disc_total else 1) > 1
-  overruling_disc = if is_tag_sure or from_name.disc is none { none } else { named_disc }
-  disc = album.disc?.number else overruling_disc else tagged_disc else named_disc else 1
-  least_disc_total = if album.disc is none { disc } else { max(disc, 2) }
+  disc =
+    DiscReading.of(row, album.disc, from_name, tagged_number else from_name.number, is_in_playlist)
   Track {
     path: row.path,
     home: files.folder_of(row.path),
@@ -112,25 +105,61 @@ pub fn Track.read(row: Row, is_in_playlist: Bool = false) -> Track {
     album: album.name,
     edition: album.edition,
     title: Name(if row.title.is_empty() { from_name.title } else { row.title }),
-    disc,
-    is_disc_sure: album.disc is not none or disc > 1 or is_tag_sure,
+    disc: disc.number,
+    is_disc_sure: disc.is_sure,
     number,
     position,
     track_total: total_for(number else 1, track_total),
-    disc_total: total_for(least_disc_total, disc_total),
+    disc_total: disc.total,
     year: read_year(row.year),
     is_compilation: row.compilation.lower_ascii() is "1" | "yes" | "true",
     written: Written {
       number,
       total: track_total,
       is_tagged: tagged_number is not none,
-      disc_tag: tagged_disc,
-      has_disc: album.disc is not none
-        or (is_tag_sure and tagged_disc is not none)
-        or (from_name.disc is not none and named_disc is not none),
+      disc_tag: disc.tag,
+      has_disc: disc.is_written,
       name_in_hundreds: from_name.number.map(own => (from_name.disc else 1) * 100 + own),
       bonus: if tags.name_bonus_disc() { tags } else { none },
     },
+  }
+}
+
+// A track's disc. `is_sure` and `is_written` are a Track's `is_disc_sure` and `written.has_disc`.
+type DiscReading {
+  number: Ordinal,
+  total: Ordinal?,
+  tag: Ordinal?,
+  is_sure: Bool,
+  is_written: Bool,
+}
+
+// The first of these gives the disc: the album's title, a sure tag, a name such as "2-03", a tag of
+// "1" or "1/1", and a name such as "203".
+fn DiscReading.of(
+  row: Row,
+  in_title: DiscMark?,
+  name: FileName,
+  track: Ordinal?,
+  is_in_playlist: Bool,
+) -> DiscReading {
+  (tag, tagged_total) = read_count(row.disc, row.disc_total)
+  if in_title is some(DiscMark { number, total }) {
+    // A title names its disc only in a set, so a total of 1 is wrong even on disc 1.
+    set_total = total_for(max(number, 2), total else tagged_total)
+    return DiscReading { number, total: set_total, tag, is_sure: true, is_written: true }
+  }
+
+  is_tag_sure = (tag else 1) > 1 or (tagged_total else 1) > 1
+  named = name.disc_of(track, is_in_playlist)
+  is_named_outright = name.disc is not none and named is not none
+  number = (if is_named_outright and not is_tag_sure { named } else { tag }) else named else 1
+  DiscReading {
+    number,
+    total: total_for(number, tagged_total),
+    tag,
+    is_sure: number > 1 or is_tag_sure,
+    is_written: (is_tag_sure and tag is not none) or is_named_outright,
   }
 }
 
