@@ -75,29 +75,61 @@ fn unsplit(track: Track) -> Track {
 
 // Whether any of the tracks with one title shows that their numbers are only numbers.
 fn are_plain(namesakes: [Track]) -> Bool {
-  // On the shelf, a track that had 203 only in its name is "2-03", beside those that are
-  // tagged 203.
-  have_shelf_names = namesakes.all(track => {
-    split_number(track) is none or track.written.name_in_hundreds == track.number
-  })
+  excuses = Excuses.of(namesakes)
 
   // A lone "CD1" folder isn't shelved as a set, so the shelf would lose what it says.
   is_set =
     namesakes.any(track => track.is_disc_sure or track.disc > 1 or (track.disc_total else 1) > 1)
 
-  has_remembered_set = namesakes.any(was_split)
-  namesakes.any(track => {
-    number = track.number else return false
+  // A remembered album keeps its reading, so one that was split gives no sign of its own.
+  namesakes.any(
+    track => not was_split(track)
+      and (is_remembered_as_plain(track)
+        or (has_low_number(track) and not excuses.cover(track))
+        or has_high_number_with_no_disc(track)
+        or has_total_as_high_as_number(track)
+        or (is_set and contradicts_known_disc(track)))
+  )
+}
 
-    // A remembered album keeps its reading, and a late track may be numbered 3 and not 203.
-    if was_split(track) { return false }
-    if track.is_remembered() and number > 100 { return true }
-    if has_remembered_set and number <= highest_number_on_disc { return false }
+fn is_remembered_as_plain(track: Track) -> Bool {
+  track.is_remembered() and (track.number else 0) > 100
+}
 
-    (disc, _) = split_number(track)
-      else return track.written.is_tagged or number >= 100 or not have_shelf_names
-    is_disc_known = track.written.has_disc
-      or (not track.is_disc_sure and track.home != files.folder_of(track.path))
-    (track.written.total else 0) >= number or (is_set and is_disc_known and track.disc != disc)
-  })
+fn has_low_number(track: Track) -> Bool { track.number is some(number) and number < 100 }
+
+// That's a round hundred, or a number above 999.
+fn has_high_number_with_no_disc(track: Track) -> Bool {
+  (track.number else 0) >= 100 and split_number(track) is none
+}
+
+fn has_total_as_high_as_number(track: Track) -> Bool {
+  split_number(track) is not none and (track.written.total else 0) >= (track.number else 0)
+}
+
+// The disc is known if it was written, or if a folder such as "CD2" gave it.
+fn contradicts_known_disc(track: Track) -> Bool {
+  (disc, _) = split_number(track) else return false
+  is_from_folder = not track.is_disc_sure and track.home != files.folder_of(track.path)
+  (track.written.has_disc or is_from_folder) and track.disc != disc
+}
+
+// The two ways in which a set that's numbered like 203 comes to have low numbers too.
+type Excuses {
+  has_remembered_set: Bool,  // A late track for it may be numbered 3.
+  has_shelf_names: Bool,  // On the shelf, a track that had 203 only in its name is called "2-03".
+}
+
+fn Excuses.of(namesakes: [Track]) -> Excuses {
+  Excuses {
+    has_remembered_set: namesakes.any(was_split),
+    has_shelf_names: namesakes.all(track => {
+      split_number(track) is none or track.written.name_in_hundreds == track.number
+    }),
+  }
+}
+
+fn Excuses.cover(self, low: Track) -> Bool {
+  (@has_remembered_set and (low.number else 0) <= highest_number_on_disc)
+    or (@has_shelf_names and not low.written.is_tagged)
 }
