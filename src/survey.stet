@@ -86,27 +86,32 @@ fn plan_for(
     hosts = joinable.namesakes_of(refining.correct_tags(new_tracks))
   }
 
-  // A remembered album has a say only if it gains a track where it is. One that can't, as its
-  // folder has other music, goes first, since another may then get its tracks.
+  // A remembered album has a say only if it gains a track where it is, so the plan is made again
+  // without those that don't. An album that fails either test has remembered tracks, so each round
+  // leaves fewer hosts, and with none every album passes.
   loop {
     check_distinct(hosts, in_heap)
     plan = Plan.make(
       Inventory.of(rows, heap, heap_names, on_shelf, hosts),
       Space.new(shelf, roots, joinable.in_heap),
     )
-    if plan.albums.all(album => album.new_count() > 0 and keeps_remembered_files(album)) {
-      return plan
-    }
+    if not plan.albums.any(album => is_uprooted(album) or gains_nothing(album)) { return plan }
 
-    var unfit =
-      remembered_folders(plan, album => album.new_count() > 0 and not keeps_remembered_files(album))
-    if unfit.is_empty() {
-      unfit = remembered_folders(plan, album => album.new_count() == 0)
-    }
-
-    hosts.retain(track => not unfit.has(folder_of(track.path)))
+    dropped = folders_to_drop(plan)
+    hosts.retain(track => not dropped.has(folder_of(track.path)))
   }
 }
+
+// The uprooted albums go first, since one that gains nothing may then get their new tracks.
+fn folders_to_drop(plan: Plan) -> Set<Text> {
+  uprooted = remembered_folders(plan, is_uprooted)
+  if uprooted.is_empty() { remembered_folders(plan, gains_nothing) } else { uprooted }
+}
+
+// Whether it gains tracks only by leaving its folder, as it would if that has other music.
+fn is_uprooted(album: Album) -> Bool { album.new_count() > 0 and not keeps_remembered_files(album) }
+
+fn gains_nothing(album: Album) -> Bool { album.new_count() == 0 }
 
 fn keeps_remembered_files(album: Album) -> Bool {
   (album.tracks + album.extras).all(file => {
