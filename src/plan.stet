@@ -168,6 +168,14 @@ pub fn Plan.make(inventory: Inventory, take space: Space) -> Plan {
   plan.add_extras(inventory.extras, Finder.new(releases, labels, unplanned), edit free)
 
   plan.put_in_order()
+
+  // Each track of an album is one of those that were refined.
+  prove if inventory.has_no_repeats() {
+    every album in plan.albums {
+      every track in album.tags { tracks.has(track) }
+    }
+  }
+
   plan
 }
 
