@@ -47,7 +47,8 @@ fn Disc.absorb(edit self, other: Disc) {
 // How many tracks its positions call for.
 fn Disc.size_of_sides(self) -> i128 { @sides.values().sum(highest => i128(highest)) }
 
-// `artists` gives the usual spelling for the key of each name in the track's credits.
+// `artists` gives the usual spelling for the key of each name in the track's credits. The flags say
+// what all the tracks with its title show of its year and of that title.
 pub fn Group.of(
   track: Track,
   artists: Map<Text, Name>,
