@@ -50,10 +50,10 @@ These are the rules that neither SPEC.md nor README.md gives. A *common title* i
 ### Grouping
 - One artist's tracks with one title are one release wherever they lie, unless their years or totals disagree or their numbers collide. A few tracks with an odd year or total join the album that they lie beside. Years are ignored in the album's own folder, and on a complete collection with three or more of them.
 - A second file for the same disc and number or position is a copy, and is shelved as an edition of its own. So is a second track with one title, unless both have numbers or both have positions.
-- A track that's credited only to another artist, and isn't a stray, is a guest on an album in these cases. A *large* guest has over half as many tracks as the album's artist.
+- A track that's credited only to another artist, and isn't a stray, may be a guest on an album. A *large* guest has over half as many tracks as the album's artist.
   - In the album's own folder, it's one whatever its album artist and year. With another total, it has to fall within the album's numbers or have its year, and can't be large. Under a common title, a large guest needs the same total. Two artists with equally many tracks are on one record unless their years or album artists differ, or the title is a common one.
   - From elsewhere, it has to fill a gap, with nothing to contradict that. It needs the album's year and total if it's large, if the title is a common one, or if it has an album artist of its own other than Various Artists, and in those last two cases it can't be large. An album with its year and total gets it before a compilation can.
-- A stray, which goes back to its own album as README.md says, is treated as if it lay beside that album's tracks.
+- A *stray* is a track that lies with another album of its title, and goes back to its own as README.md says. It's treated as if it lay beside that album's tracks.
   - Its year, or its total on its disc, isn't the commonest for its title in its folder. In a tie, it stays if the folder's other tracks would fit its album as guests. A disc that only one album has in a folder is odd there if that album is odd on the discs that it shares.
   - Its album may be its album artist's, and a tag that both lack counts as the same. Copies of the tracks that lie with it aren't that album, and nor are the guests on another part or copy of the one that it lies with, or the rest of a collection with three or more years.
   - A disc that its album lacks is a gap, unless the disc totals rule it out, or that album has no disc tags and the stray lies with others of its disc.
@@ -61,7 +61,7 @@ These are the rules that neither SPEC.md nor README.md gives. A *common title* i
   - With one or two tracks each, they need a compilation tag, or three or more artists who share a year and a total or supply most of the numbers. A common title needs more of that evidence. One with no tag that fits the gaps of an album with its title is taken for that album's guests, unless it has a folder to itself and none of the album's artists.
   - If an artist has more, they need the tag and three or more artists. With gaps, there also have to be under three tracks for each artist, and either one year, or else three or more years, most of the numbers and an uncommon title. If the years differ, nobody may be on more than half.
 - An artist's own album stays apart from a compilation with its title. Tracks that look whole by themselves don't join a compilation of one other year. Where three or more artists have the compilation tag on that title, the album's folder doesn't hold on to its artist's tracks that differ from it in that tag and in their year or total.
-- Compilations with one title that README.md tells apart by their years also need numbers that collide or totals that differ, and then no track of one goes to another. But an album's own folder with three or more artists, in which no two years have one number, is one release with songs of several years. One with fewer artists and three or more years may be a collection, so such folders have to supply under half of a year's compilation.
+- Years tell compilations with one title apart only if their numbers collide or their totals differ, and then no track of one goes to another. But an album's own folder with three or more artists, in which no two years have one number, is one release with songs of several years. One with fewer artists and three or more years may be a collection, so such folders have to supply under half of a year's compilation.
 - A release is filed under Various Artists if its album artist says so, or if nobody is on more than half of its tracks. A compilation flag alone doesn't do that. A joint credit on three quarters of its tracks is taken for a band's name.
 
 ### Missing tracks
